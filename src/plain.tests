@@ -1,0 +1,36 @@
+// The plain two-copy calculation that the tests compare the engine with. It calls none of the
+// engine's code, and works the other way around: each cell hands out its shares.
+import random
+
+// Returns a grid, in rows of `width` cells, after this many steps.
+pub fn after(start: [u32], width: Int, steps: Int) -> List<u32> {
+  height = start.size / width
+  var current = start.map(value => Int(value))
+  for _ in 0..steps {
+    var next = copy current
+    for at, value in current {
+      (x, y) = (at % width, at / width)
+      for (to_x, to_y) in [(x, y - 1), (x, y + 1), (x - 1, y), (x + 1, y)] {
+        if 0 <= to_x < width and 0 <= to_y < height {
+          next[at] -= value / 8
+          next[to_y * width + to_x] += value / 8
+        }
+      }
+    }
+
+    current = next
+  }
+
+  current.map(value => u32(value))
+}
+
+// Values from the whole range, so that one wrong neighbor still shows several steps later.
+pub fn noise(count: Int, seed: Int) -> List<u32> {
+  var rng = random.new(seed)
+  List.filled_by(count, _ => u32(rng.below(1 << 32)))
+}
+
+test "a peak spreads, and a corner keeps what it can't give away" {
+  expect after([0, 0, 0, 0, 80, 0, 0, 0, 0], 3, 1) == [0, 10, 0, 10, 40, 10, 0, 10, 0]
+  expect after([87, 0, 0, 0], 2, 1) == [67, 10, 10, 0]
+}
