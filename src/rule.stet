@@ -1,4 +1,5 @@
 // The spreading calculation, for one cell and for one row.
+import cpu/simd512
 
 // A cell gives an eighth of its value to each of its four neighbors, and gets an eighth of each of
 // theirs. At the grid's edge, pass the cell itself as the missing neighbor, so that it keeps that
@@ -25,6 +26,7 @@ pub simd fn spread_row(edit above: [u32], middle: [u32], below: [u32]) {
     )
   }
 
+  simd512.enable()
   last = middle.size - 1
   above[0] = next_value(middle[0], above[0], below[0], middle[0], middle[min(1, last)])
   for x in 1..last {

@@ -1,0 +1,46 @@
+import ./geometry { Dimensions }
+import ./plain
+
+// Advances one tile of a noisy grid in a window, and compares it with the plain calculation.
+fn check_tile(grid: Dimensions, tile: Rect, steps: Int, core_count: Side) {
+  whole = grid.area()
+  start = plain.noise(whole.cell_count(), steps)
+  area = tile.grown(steps, whole)
+  var window = Window.new(area, area.cell_count())
+  for y in area.top..area.bottom {
+    window.row(area, y).copy_from(start[y * grid.width + area.left..][..area.width()])
+  }
+
+  window.advance(tile, steps, core_count)
+
+  expected = plain.after(start, grid.width, steps)
+  for y in tile.top..tile.bottom {
+    expect window.row(tile, y) == expected[y * grid.width + tile.left..][..tile.width()]
+  }
+}
+
+type Gap = Int where 0 <= it <= 12
+
+test "a tile anywhere in a grid advances as the plain calculation does" (
+  left: Gap,
+  right: Gap,
+  above: Gap,
+  below: Gap,
+  width: Gap,
+  height: Gap,
+  steps: Gap,
+) {
+  tile = Rect { left, top: above, right: left + width + 1, bottom: above + height + 1 }
+  check_tile(Dimensions { width: tile.right + right, height: tile.bottom + below }, tile, steps, 4)
+}
+
+test "tall windows, with deep sweeps and several bands" {
+  grid = Dimensions { width: 3, height: each(90, 300, 701) }
+  middle = Rect { left: 1, top: 40, right: 2, bottom: grid.height - 9 }
+  check_tile(grid, each(grid.area(), middle), 19, each(1, 4))
+}
+
+test "bands that are thinner than a sweep is deep" {
+  tile = Rect { left: 0, top: 130, right: 2, bottom: 131 }
+  check_tile(Dimensions { width: 2, height: 262 }, tile, 129, 2)
+}
