@@ -1,0 +1,66 @@
+// A grid's folder. It holds `cells`, `journal` and, during a pass, `scratch`.
+import io
+import ./geometry { Dimensions, cell_bytes }
+import ./journal { Journal }
+
+pub type FolderError =
+  | busy
+  | no_journal
+  | has_journal
+  | lost_journal
+  | damaged_journal
+  | wrong_size(found: Int, expected: Int)
+
+pub FolderError is Shown {
+  fn text(self) -> LogLine {
+    match self {
+      :busy => "the grid is busy with another command"
+      :no_journal => "there's no journal in that folder, so run init first"
+      :has_journal => "that folder already has a journal"
+      :lost_journal => "the journal of an unfinished pass is missing, so the cells may be uneven"
+      :damaged_journal => "the journal is damaged"
+      :wrong_size(found, expected) => "the cells file has {found} bytes, but should have {expected}"
+    }
+  }
+}
+
+pub fn cells_path(folder: Path) -> Path { "{folder}/cells" }
+pub fn scratch_path(folder: Path) -> Path { "{folder}/scratch" }
+fn journal_path(folder: Path) -> Path { "{folder}/journal" }
+
+// A run may take days, so this doesn't wait for one.
+pub fn lock(folder: Path, shared: Bool = false) -> io.Lock {
+  io.lock("{folder}/", 0s, shared) catch io.Error { reason: :busy, .. } { fail FolderError.busy }
+}
+
+pub fn load_journal(folder: Path) -> Journal {
+  encoded = io.read(journal_path(folder)) catch io.Error { reason: :missing, .. } {
+    fail FolderError.no_journal
+  }
+
+  journal.decode(encoded) else fail FolderError.damaged_journal
+}
+
+// The journal is durable when this returns. After a crash, it's the old one or the new one.
+pub fn save_journal(folder: Path, entry: Journal) {
+  io.save(journal_path(folder), journal.encode(entry))
+}
+
+pub fn check_size(cells: io.File, grid: Dimensions) {
+  (found, expected) = (cells.size(), cell_bytes * grid.area().cell_count())
+  if found != expected { fail FolderError.wrong_size(found, expected) }
+}
+
+// Takes the cells that are in the folder as step 0, without copying them.
+pub fn init(folder: Path, grid: Dimensions) {
+  _lock = lock(folder)
+  if io.exists(journal_path(folder)) { fail FolderError.has_journal }
+  if io.exists(scratch_path(folder)) { fail FolderError.lost_journal }
+  cells = io.open_to_write(cells_path(folder), create: false)
+  check_size(cells, grid)
+
+  // Whatever wrote the cells may not have synced them, or their name.
+  cells.sync()
+  io.sync(folder)
+  save_journal(folder, :even(grid, 0))
+}

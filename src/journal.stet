@@ -1,0 +1,61 @@
+// The journal says which step every cell of the grid is at. It's replaced whole at each change.
+import bytes { Bytes }
+import crc
+import ./geometry { Dimensions }
+import ./tiling { Tile, Tiling, first_tile, max_step }
+
+pub type Step = Int where 0 <= it <= max_step
+
+pub type Journal = even(grid: Dimensions, step: Step) | uneven(Pass)
+
+pub Journal is Bytes { is_saved = true }
+
+// A pass that's under way. The tiles before `tile` are durably at `to_step`, and those after it are
+// still at `from_step()`.
+pub data Pass { tiling: Tiling, to_step: Step, tile: Tile, phase: Phase }
+  where tiling.steps <= to_step and tiling.has(tile)
+
+pub type Phase =
+  | untouched    // The tile has its old values.
+  | overwriting  // It may have any mix of old and new, and the scratch file has all the new ones.
+
+pub fn Pass.from_step(self) -> Step { @to_step - @tiling.steps }
+
+pub fn Pass.new(tiling: Tiling, from_step: Step) -> Pass {
+  Pass { tiling, to_step: from_step + tiling.steps, tile: first_tile, phase: :untouched }
+}
+
+// What to record once the tile's new values are durable in the grid.
+pub fn Pass.after_overwrite(self) -> Journal {
+  // No tile is skipped or stepped twice, and the grid is only even once the last one is done.
+  claim match result {
+    :uneven(next) => next == Pass { ..self, tile: next.tile, phase: :untouched }
+      and @tiling.turn(next.tile) == @tiling.turn(@tile) + 1
+    :even(grid, step) =>
+      grid == @tiling.grid and step == @to_step and @tiling.turn(@tile) + 1 == @tiling.tile_count()
+  }
+
+  tile = @tiling.tile_after(@tile) else return :even(@tiling.grid, @to_step)
+  :uneven(Pass { ..self, tile, phase: :untouched })
+}
+
+pub fn Journal.grid(self) -> Dimensions {
+  match self {
+    :even(grid, _) => grid
+    :uneven(pass) => pass.tiling.grid
+  }
+}
+
+pub fn encode(journal: Journal) -> List<u8> {
+  var encoded = bytes.encode(journal)
+  encoded.put_le32(crc.crc32c(0, encoded))
+  encoded
+}
+
+// Returns none if the bytes are damaged.
+pub fn decode(encoded: [u8]) -> Journal? {
+  checksum = try encoded.le32(encoded.size - 4)
+  body = encoded[..encoded.size - 4]
+  if crc.crc32c(0, body) != checksum { return none }
+  bytes.try_decode<Journal>(body)
+}
