@@ -39,6 +39,12 @@ pub fn Rect.grown(self, margin: Int, bounds: Rect) -> Rect {
   }
 }
 
+pub fn Rect.overlap(self, other: Rect) -> Rect? {
+  (left, right) = (max(@left, other.left), min(@right, other.right))
+  (top, bottom) = (max(@top, other.top), min(@bottom, other.bottom))
+  if left < right and top < bottom { Rect { left, top, right, bottom } } else { none }
+}
+
 // Returns a cell's position when this rectangle is stored row by row.
 pub fn Rect.index_of(self, x: Coordinate, y: Coordinate) -> Size {
   require @left <= x < @right, @top <= y < @bottom

@@ -1,0 +1,82 @@
+// Moves rectangles of cells between a file and a window.
+import crc
+import io
+import ./geometry { Rect, cell_bytes }
+import ./window { Window, spare_rows }
+
+// Larger reads and writes are no faster.
+const batch_bytes = 256 * 1024
+
+// A part of a file that holds `area` row by row, from the byte at `start`.
+pub data Region { start: Int, area: Rect }
+
+pub fn Region.end(self) -> Int { @start + cell_bytes * @area.cell_count() }
+
+// Calls `f` with each run of rows of `part` that's contiguous in the file, its offset, and a buffer
+// of its size. The buffer fits in the window's spare rows.
+fn each_batch<E>(
+  region: Region,
+  part: Rect,
+  window_area: Rect,
+  f: fn(Rect, Int, edit [u8]) fails E,
+) {
+  require region.area.contains(part)
+
+  row_bytes = cell_bytes * part.width()
+  batch_rows = if part.width() == region.area.width() {
+    (batch_bytes / row_bytes).clamp(1, spare_rows(window_area.height()))
+  } else {
+    1
+  }
+
+  var buffer = List.filled(batch_rows * row_bytes, u8(0))
+  for top in part.top..part.bottom by batch_rows {
+    rows = Rect { ..part, top, bottom: min(top + batch_rows, part.bottom) }
+    offset = region.start + cell_bytes * region.area.index_of(part.left, top)
+    f(rows, offset, edit buffer[..rows.height() * row_bytes])
+  }
+}
+
+// Reads `part`, and keeps those of its cells that are in the window. Returns the checksum of it
+// all.
+pub fn read(file: io.File, region: Region, part: Rect, edit window: Window) -> u32 {
+  var checksum = u32(0)
+  window_area = window.area
+  each_batch(region, part, window_area, (rows, offset, edit buffer) => {
+    if file.read_at(offset, edit buffer) < buffer.size { fail file.error(:changed) }
+    checksum = crc.crc32c(checksum, buffer)
+    kept = rows.overlap(window_area) else return
+    for y in kept.top..kept.bottom {
+      decode(buffer[cell_bytes * rows.index_of(kept.left, y)..], edit window.row(kept, y))
+    }
+  })
+
+  checksum
+}
+
+// Writes `part` from the window, and returns its checksum.
+pub fn write(file: io.File, region: Region, part: Rect, window: Window) -> u32 {
+  var checksum = u32(0)
+  each_batch(region, part, window.area, (rows, offset, edit buffer) => {
+    for y in rows.top..rows.bottom {
+      encode(window.row(rows, y), edit buffer[cell_bytes * rows.index_of(rows.left, y)..])
+    }
+
+    checksum = crc.crc32c(checksum, buffer)
+    file.write_at(offset, buffer)
+  })
+
+  checksum
+}
+
+simd fn decode(bytes: [u8], edit cells: [u32]) {
+  require cell_bytes * cells.size <= bytes.size
+
+  for i in 0..cells.size { cells[i] = bytes.load_le32(cell_bytes * i) }
+}
+
+simd fn encode(cells: [u32], edit bytes: [u8]) {
+  require cell_bytes * cells.size <= bytes.size
+
+  for i in 0..cells.size { bytes.store_le32(cell_bytes * i, cells[i]) }
+}
