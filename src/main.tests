@@ -4,11 +4,9 @@ import server/scenarios {
 }
 import ./plain
 
-fn cell_file(cells: [u32]) -> List<u8> { cells.flat_map(cell => copy cell.le_bytes()[..]) }
-
 // Runs a scene on a machine where the folder g has just these cells.
 fn with_cells(cells: [u32], scene: fn()) {
-  scenarios.run(main, autostart: false, files: [("g/cells", cell_file(cells))], scene)
+  scenarios.run(main, autostart: false, files: [("g/cells", plain.file_bytes(cells))], scene)
 }
 
 // The same, once they've been made a grid.

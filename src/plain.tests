@@ -30,6 +30,8 @@ pub fn noise(count: Int, seed: Int) -> List<u32> {
   List.filled_by(count, _ => u32(rng.below(1 << 32)))
 }
 
+pub fn file_bytes(cells: [u32]) -> List<u8> { cells.flat_map(cell => copy cell.le_bytes()[..]) }
+
 test "a peak spreads, and a corner keeps what it can't give away" {
   expect after([0, 0, 0, 0, 80, 0, 0, 0, 0], 3, 1) == [0, 10, 0, 10, 40, 10, 0, 10, 0]
   expect after([87, 0, 0, 0], 2, 1) == [67, 10, 10, 0]

@@ -1,0 +1,78 @@
+// Takes a pass through the grid, a tile at a time. Each visit has two halves, and each half ends
+// with a sync and then a journal entry:
+//
+// 1. Put the tile's old borders and its new values in the scratch file. The grid is untouched, so
+//    after a crash this half starts again.
+// 2. Overwrite the tile. After a crash, this half starts again from the scratch file's copy.
+import cores
+import io
+import ./cell_file { Region }
+import ./folder
+import ./geometry { Rect }
+import ./journal { Journal, Pass }
+import ./planner
+import ./scratch
+import ./window { Window }
+
+// Visits the remaining tiles, and returns the last journal entry, which is an even one.
+pub fn finish(path: Path, cells: io.File, start: Pass) -> Journal {
+  tiling = start.tiling
+  scratch_file = scratch.open(folder.scratch_path(path), tiling)
+  capacity = planner.largest_window(tiling).area().cell_count()
+  var window = Window.new(tiling.window(start.tile), capacity), pass = start
+  loop {
+    entry = visit(path, cells, scratch_file, pass, edit window)
+    :uneven(next) = entry else return entry
+    pass = next
+  }
+}
+
+fn visit(
+  path: Path,
+  cells: io.File,
+  scratch_file: io.File,
+  pass: Pass,
+  edit window: Window,
+) -> Journal {
+  window.move_to(pass.tiling.window(pass.tile))
+  match pass.phase {
+    :untouched => {
+      prepare_tile(cells, scratch_file, pass, edit window)
+      scratch_file.sync()
+      folder.save_journal(path, :uneven(Pass { ..pass, phase: :overwriting }))
+    }
+    :overwriting => scratch.load(scratch_file, pass, :new_values(pass.tile), edit window)
+  }
+
+  overwrite_tile(cells, pass, window)
+  cells.sync()
+  entry = pass.after_overwrite()
+  folder.save_journal(path, entry)
+  entry
+}
+
+fn grid_region(pass: Pass) -> Region { Region { start: 0, area: pass.tiling.grid.area() } }
+
+fn prepare_tile(cells: io.File, scratch_file: io.File, pass: Pass, edit window: Window) {
+  tiling = pass.tiling
+  area = tiling.area(pass.tile)
+
+  // The rows above the tile have all been overwritten, and so have the cells to its left. The saved
+  // borders supply both, so they're loaded last.
+  unvisited_rows = Rect { ..window.area, top: area.top }
+  _ = cell_file.read(cells, grid_region(pass), unvisited_rows, edit window)
+  for border in tiling.borders_read_by(pass.tile) {
+    scratch.load(scratch_file, pass, :border(border), edit window)
+  }
+
+  for border in tiling.borders_saved_by(pass.tile) {
+    scratch.save(scratch_file, pass, :border(border), window)
+  }
+
+  window.advance(area, tiling.steps, cores.count())
+  scratch.save(scratch_file, pass, :new_values(pass.tile), window)
+}
+
+fn overwrite_tile(cells: io.File, pass: Pass, window: Window) {
+  _ = cell_file.write(cells, grid_region(pass), pass.tiling.area(pass.tile), window)
+}
