@@ -1,13 +1,19 @@
 // The gridstep command.
 import cli
 import io
+import settings
+import ./engine { Request }
 import ./folder
 import ./geometry { Dimensions, Side }
+import ./journal { Step }
+import ./planner { Limits }
 import ./report
 
 // Steps a grid in place. FOLDER/cells holds it row by row, as little-endian 32-bit integers.
 type Command =
   | init(folder: cli.File, GridOptions)  // take FOLDER/cells as step 0
+  | plan(folder: cli.File, RunOptions)   // print the pass that run would take next
+  | run(folder: cli.File, RunOptions)    // advance the grid, or resume a run that was stopped
   | status(folder: cli.File)             // say which step the grid is at
 
 data GridOptions {
@@ -15,14 +21,61 @@ data GridOptions {
   height: Side,  // rows
 }
 
+data RunOptions {
+  to: Step,            // the step to reach, counting from init
+  memory: ByteCount,   // the most memory for cells, such as 512M
+  scratch: ByteCount,  // the most disk space beside the cells
+}
+
+data ByteCount { bytes: Int }
+
+ByteCount is Shown {
+  fn text(self) -> Text { "{@bytes}" }
+}
+
+ByteCount is FromText {
+  misfit = "must be a size, such as 4096, 64K or 2G"
+
+  fn read(text: Str) -> ByteCount? {
+    ByteCount { bytes: try settings.SizeBase.binary.parse_size(text) }
+  }
+}
+
 Command is cli.Cli
 GridOptions is cli.Cli
+
+RunOptions is cli.Cli {
+  to as "--to STEP", memory as "--memory SIZE", scratch as "--scratch SIZE"
+}
+
+fn RunOptions.request(self) -> Request {
+  Request { to_step: @to, limits: Limits { memory: @memory.bytes, scratch: @scratch.bytes } }
+}
+
+fn print_plan(path: Path, request: Request) {
+  journal = folder.load_journal(path)
+  Console.print(match engine.next_pass(journal, request) {
+    some(pass) => report.pass_summary(pass)
+    none => report.status(journal)
+  })
+}
+
+fn run(path: Path, request: Request) {
+  journal = engine.run(path, request, pass => {
+    Console.print(report.pass_summary(pass))
+    _ = Stdout.flush()  // A progress line that's lost is no reason to stop the run.
+  })
+
+  Console.print(report.status(journal))
+}
 
 fn execute(command: Command) {
   match command {
     :init(named, GridOptions { width, height }) => {
       folder.init(named.path(), Dimensions { width, height })
     }
+    :plan(named, options) => print_plan(named.path(), options.request())
+    :run(named, options) => run(named.path(), options.request())
     :status(named) => Console.print(report.status(folder.load_journal(named.path())))
   }
 }

@@ -1,6 +1,6 @@
 // These tests run the real main on a simulated machine.
 import server/scenarios {
-  CommandResult, check_all_or_nothing, remove_file, run_command, write_file,
+  CommandResult, check_all_or_nothing, read_file_bytes, remove_file, run_command, write_file,
 }
 import ./plain
 
@@ -54,5 +54,65 @@ test "a damaged or lost journal is reported" with scenarios {
     write_file("g/scratch", "borders")
     expect run_command("init g --width 3 --height 2")
       == refusal("the journal of an unfinished pass is missing, so the cells may be uneven")
+  })
+}
+
+fn holds_step(start: [u32], width: Int, step: Int) -> Bool {
+  read_file_bytes("g/cells") == plain.file_bytes(plain.after(start, width, step))
+}
+
+test "run prints each pass, and plan prints the first without taking it" with scenarios {
+  start = plain.noise(20 * 20, 1)
+  with_grid(start, 20, () => {
+    first = "steps 0 to 3: 49 tiles of 3 x 3, 540 bytes of memory, 840 of scratch\n"
+    expect run_command("plan g --to 4 --memory 600 --scratch 1K") == CommandResult { stdout: first }
+    expect holds_step(start, 20, 0)
+
+    second = "steps 3 to 4: 9 tiles of 7 x 7, 540 bytes of memory, 848 of scratch\n"
+    expect run_command("run g --to 4 --memory 600 --scratch 1K")
+      == CommandResult { stdout: "{first}{second}20 x 20 cells at step 4\n" }
+    expect holds_step(start, 20, 4) and read_file_bytes("g/scratch") is none
+  })
+}
+
+test "a run that's repeated or refused leaves the cells alone" with scenarios {
+  start = plain.noise(6, 1)
+  with_grid(start, 3, () => {
+    expect run_command("run g --to 5 --memory 1M --scratch 1M").exit_code == 0
+    expect run_command("run g --to 5 --memory 0 --scratch 0")
+      == CommandResult { stdout: "3 x 2 cells at step 5\n" }
+    expect run_command("run g --to 4 --memory 1M --scratch 1M")
+      == refusal("the grid can't go back from step 5")
+    expect run_command("run g --to 6 --memory 10 --scratch 1M")
+      == refusal("not even one step fits in that memory and scratch space")
+    expect run_command("run g --to 6 --memory lots --scratch 1M").exit_code == 2
+    expect holds_step(start, 3, 5)
+
+    write_file("g/cells", "short")
+    expect run_command("run g --to 6 --memory 1M --scratch 1M")
+      == refusal("the cells file has 5 bytes, but should have 24")
+  })
+}
+
+type SmallSide = Int where 1 <= it <= 10
+type SmallCount = Int where 0 <= it <= 6
+
+// These limits always fit one step.
+data SmallRun { steps: SmallCount, memory: SmallCount, scratch: SmallCount }
+
+test "any two runs give the plain calculation's grid" (
+  width: SmallSide,
+  height: SmallSide,
+  runs: [SmallRun; 2],
+) with scenarios {
+  start = plain.noise(width * height, 1)
+  with_grid(start, width, () => {
+    var step = 0
+    for SmallRun { steps, memory, scratch } in runs {
+      step += steps
+      limits = "--memory {200 + 80 * memory} --scratch {450 + 50 * scratch}"
+      expect run_command("run g --to {step} {limits}").exit_code == 0
+      expect holds_step(start, width, step)
+    }
   })
 }

@@ -1,6 +1,7 @@
 // The lines that the commands print.
 import ./geometry { Dimensions }
-import ./journal { Journal }
+import ./journal { Journal, Pass }
+import ./planner
 
 fn size_text(size: Dimensions) -> Text { "{size.width} x {size.height}" }
 
@@ -14,4 +15,12 @@ pub fn status(journal: Journal) -> Text {
       "{grid} between steps {pass.from_step()} and {pass.to_step}, with {done}{overwrite}"
     }
   }
+}
+
+pub fn pass_summary(pass: Pass) -> Text {
+  tiling = pass.tiling
+  tiles = "{tiling.tile_count().with_noun("tile", "tiles")} of {size_text(tiling.tile)}"
+  memory = "{planner.memory_needed(tiling).with_commas()} bytes of memory"
+  scratch = "{planner.scratch_needed(tiling).with_commas()} of scratch"
+  "steps {pass.from_step()} to {pass.to_step}: {tiles}, {memory}, {scratch}"
 }
