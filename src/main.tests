@@ -1,6 +1,7 @@
 // These tests run the real main on a simulated machine.
 import server/scenarios {
-  CommandResult, check_all_or_nothing, read_file_bytes, remove_file, run_command, write_file,
+  CommandResult, check_all_or_nothing, check_concurrent, power_loss, read_file_bytes, remove_file,
+  run_command, write_file,
 }
 import ./plain
 
@@ -114,5 +115,28 @@ test "any two runs give the plain calculation's grid" (
       expect run_command("run g --to {step} {limits}").exit_code == 0
       expect holds_step(start, width, step)
     }
+  })
+}
+
+// A 16 x 16 grid takes this in one pass of 3 x 3 tiles.
+const tiled_run = "run g --to 1 --memory 448 --scratch 1K"
+
+test "after a kill, a power cut or a disk fault, the same command finishes the grid"
+    with scenarios {
+  start = plain.noise(16 * 16, 1)
+  with_grid(start, 16, () => {
+    expect run_command(tiled_run.replace("run", "plan")).stdout.contains("9 tiles")
+    simulate(() => { _ = run_command(tiled_run) })
+
+    expect run_command(tiled_run).exit_code == 0
+    power_loss()
+    expect run_command("status g").stdout == "16 x 16 cells at step 1\n"
+    expect holds_step(start, 16, 1)
+  })
+}
+
+test "two runs at once act as if one ran after the other" with scenarios {
+  with_grid(plain.noise(16 * 16, 1), 16, () => {
+    check_concurrent(tiled_run, "run g --to 2 --memory 1K --scratch 1K", busy: ["is busy"])
   })
 }

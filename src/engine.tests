@@ -1,0 +1,152 @@
+// These tests stop a run at each of its disk changes in turn.
+import sim
+import system { FakeDisk }
+import ./geometry { Dimensions }
+import ./plain
+import ./planner
+
+with Fs, Disk, FileInfo, FileControl = FakeDisk.new()
+
+// The first pass has 3 x 4 tiles, so both kinds of border slot are reused. A shorter pass follows.
+const grid = Dimensions { width: 12, height: 13 }
+const request = Request { to_step: 3, limits: Limits { memory: 448, scratch: 684 } }
+
+fn start_cells() -> List<u32> { plain.noise(grid.width * grid.height, 1) }
+
+fn make_grid() {
+  Fs.files["g/cells"] = plain.file_bytes(start_cells())
+  folder.init("g", grid)
+}
+
+fn run_quietly(asked: Request = request) {
+  _ = run("g", asked, _ => {})
+}
+
+fn expect_step(step: Int) {
+  expect folder.load_journal("g") == :even(grid, step)
+  expect io.read("g/cells") == plain.file_bytes(plain.after(start_cells(), grid.width, step))
+}
+
+// Checks what the journal says of each tile, and that the files are within the limit.
+fn expect_true_journal() {
+  names = io.list_names("g").filter(name => name != "cells")
+  expect names.sum(name => io.read("g/{name}").size) <= request.limits.scratch
+
+  match folder.load_journal("g") {
+    :even(_, step) => expect_step(step)
+    :uneven(pass) => expect_frontier(pass)
+  }
+}
+
+fn expect_frontier(pass: Pass) {
+  before = plain.after(start_cells(), grid.width, pass.from_step())
+  after = plain.after(start_cells(), grid.width, pass.to_step)
+  frontier = (pass.tile.row, pass.tile.column)
+  for at, cell in io.read("g/cells").load_le32s(value => value) {
+    place = (at / grid.width / pass.tiling.tile.height, at % grid.width / pass.tiling.tile.width)
+    if place < frontier {
+      expect cell == after[at]
+    } else if place > frontier or pass.phase is :untouched {
+      expect cell == before[at]
+    }
+  }
+}
+
+// A whole run makes fewer disk changes than this.
+const max_changes = 450
+
+// Runs until the disk fails one change, after this many.
+fn run_until_error(changes: Int) {
+  Fs.failing_changes = [changes]
+  run_quietly() catch io.Error(_) {}
+  Fs.failing_changes = []
+}
+
+fn run_until_power_cut(changes: Int, seed: Int) {
+  Disk.garbles_torn_writes = true
+  Disk.power_loss_after = changes
+  run_quietly() catch io.Error(_) {}
+  Disk.restart(seed)
+}
+
+test "the tests below reach every change of two passes" {
+  make_grid()
+  changes_before = Disk.changes_tried
+  var tile_counts = List<Int>()
+  _ = run("g", request, pass => tile_counts.push(pass.tiling.tile_count()))
+  expect tile_counts == [12, 4]
+  expect Disk.changes_tried - changes_before < max_changes
+}
+
+test "after a power cut at any change, the journal is true and the next run finishes" {
+  set_time_limit(120s)
+  make_grid()
+  run_until_power_cut(each(0..max_changes), each(0..4))
+  expect_true_journal()
+
+  run_quietly()
+  Disk.restart(0)
+  expect_step(3)
+}
+
+test "after an error at any change, a power cut early in the next run loses nothing" {
+  set_time_limit(120s)
+  make_grid()
+  changes = each(0..max_changes)
+  run_until_error(changes)
+  run_until_power_cut(each(3, 7, 12, 20), changes)
+  expect_true_journal()
+
+  run_quietly()
+  expect_step(3)
+}
+
+test "a run survives a series of errors and power cuts" (stops: [(u8, Bool); 6]) {
+  make_grid()
+  for (changes, is_power_cut) in stops {
+    if is_power_cut {
+      run_until_power_cut(changes % 64, Sim.below(10))
+    } else {
+      run_until_error(changes % 64)
+    }
+
+    expect_true_journal()
+  }
+
+  run_quietly()
+  expect_step(3)
+}
+
+test "a disk with no room for the scratch file leaves the grid even" {
+  make_grid()
+  Fs.free_bytes = 100
+  expect run_quietly() fails io.Error { reason: :full, .. }
+  expect_step(0)
+}
+
+test "an unfinished pass keeps its tiling, and later passes follow the new limits" {
+  make_grid()
+  run_until_power_cut(80, 0)
+  expect run_quietly(Request { ..request, to_step: 1 }) fails Refusal.already_past(2)
+  expect run_quietly(Request {
+    ..request,
+    limits: Limits { memory: 447, scratch: 1000 },
+  }) fails Refusal.unfinished_pass_needs(448, 684)
+
+  var steps = List<Int>()
+  roomy = Request { to_step: 9, limits: Limits { memory: 1000, scratch: 1000 } }
+  _ = run("g", roomy, pass => steps.push(pass.tiling.steps))
+  expect steps == [2, 7]
+  expect_step(9)
+}
+
+test "a damaged scratch byte either stops the run or isn't needed" (changes: u8, position: u8) {
+  make_grid()
+  run_until_power_cut(50 + changes % 200, 0)  // This is in the first pass.
+  var bytes = io.read("g/scratch")
+  bytes[Int(position) % bytes.size] ^= 0x40
+  io.save("g/scratch", bytes)
+
+  run_quietly() catch scratch.Damaged(_) { return expect_true_journal() }
+  expect_step(3)
+}
