@@ -57,6 +57,13 @@ pub fn next_pass(journal: Journal, request: Request) -> Pass? {
 
 // Calls `announce` before each pass, and returns the last journal entry.
 pub fn run(path: Path, request: Request, announce: fn(Pass)) -> Journal {
+  claim if succeeds { result is :even(_, step) and step == request.to_step }
+
+  // The scratch file is only dropped once every tile is durably at the same step.
+  claim before io.remove(_, _) {
+    last folder.save_journal(_, saved) returned _ and saved is :even(..)
+  } except [announce]
+
   _lock = folder.lock(path)
   var journal = folder.load_journal(path)
   cells = io.open_to_write(folder.cells_path(path), create: false)

@@ -16,15 +16,35 @@ import ./window { Window }
 
 // Visits the remaining tiles, and returns the last journal entry, which is an even one.
 pub fn finish(path: Path, cells: io.File, start: Pass) -> Journal {
+  claim if succeeds { result == :even(start.tiling.grid, start.to_step) }
+
+  // After the first, each visit takes up just what the journal has.
+  claim before visit(pass: visited) {
+    if folder.save_journal called {
+      last folder.save_journal(_, saved) returned _ and saved == :uneven(visited)
+    } else {
+      visited == start
+    }
+  }
+
   tiling = start.tiling
   scratch_file = scratch.open(folder.scratch_path(path), tiling)
   capacity = planner.largest_window(tiling).area().cell_count()
   var window = Window.new(tiling.window(start.tile), capacity), pass = start
   loop {
+    invariant pass.tiling == start.tiling and pass.to_step == start.to_step
+
     entry = visit(path, cells, scratch_file, pass, edit window)
     :uneven(next) = entry else return entry
     pass = next
   }
+}
+
+// Whether the journal has recorded this tile's overwrite, with its step number.
+spec fn is_journaled(pass: Pass) -> Bool {
+  pass.phase is :overwriting
+    or (last folder.save_journal(_, saved) returned _
+      and saved == :uneven(Pass { ..pass, phase: :overwriting }))
 }
 
 fn visit(
@@ -34,6 +54,29 @@ fn visit(
   pass: Pass,
   edit window: Window,
 ) -> Journal {
+  // Only the scratch file is written until the journal has the overwrite, and only the grid after.
+  claim before io.File.write_at(file, _, _) {
+    file.name == if is_journaled(pass) { cells.name } else { scratch_file.name }
+  }
+
+  // The journal never vouches for a write that hasn't been synced.
+  claim before folder.save_journal(_, _) {
+    after io.File.write_at(_, _, _) returned _ { io.File.sync returned _ }
+  }
+
+  claim before folder.save_journal(_, _) {
+    last io.File.sync(file) returned _
+      and file.name == if is_journaled(pass) { cells.name } else { scratch_file.name }
+  }
+
+  // The next tile, which may reuse a border's slot, isn't reached until this one is durable.
+  claim if succeeds {
+    result == pass.after_overwrite()
+      and overwrite_tile returned _
+      and last folder.save_journal(_, saved) returned _
+      and saved == result
+  }
+
   window.move_to(pass.tiling.window(pass.tile))
   match pass.phase {
     :untouched => {
