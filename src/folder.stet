@@ -9,6 +9,7 @@ pub type FolderError =
   | has_journal
   | lost_journal
   | damaged_journal
+  | uneven
   | wrong_size(found: Int, expected: Int)
 
 pub FolderError is Shown {
@@ -19,6 +20,7 @@ pub FolderError is Shown {
       :has_journal => "that folder already has a journal"
       :lost_journal => "the journal of an unfinished pass is missing, so the cells may be uneven"
       :damaged_journal => "the journal is damaged"
+      :uneven => "the grid is in the middle of a pass, so run it again to finish"
       :wrong_size(found, expected) => "the cells file has {found} bytes, but should have {expected}"
     }
   }
@@ -63,4 +65,32 @@ pub fn init(folder: Path, grid: Dimensions) {
   cells.sync()
   io.sync(folder)
   save_journal(folder, :even(grid, 0))
+}
+
+const piece_bytes = 64 * 1024
+
+// Passes the cells to `add` as text, with a line for each row.
+pub fn show(folder: Path, add: fn([u8]) fails io.Error) {
+  // A grid whose tiles are at different steps is never shown.
+  claim before io.File.read_exact(_, _, _) {
+    last load_journal(_) returned entry and entry is :even(..)
+  } except [add]
+
+  _lock = lock(folder, shared: true)
+  :even(grid, _) = load_journal(folder) else fail FolderError.uneven
+  cells = io.open(cells_path(folder))
+  check_size(cells, grid)
+
+  size = cell_bytes * grid.area().cell_count()
+  for start in 0..size by piece_bytes {
+    piece = cells.read_exact(start, min(piece_bytes, size - start)) else fail cells.error(:changed)
+    var text = ""
+    for at in 0..piece.size by cell_bytes {
+      ends_row = (start + at + cell_bytes) % (cell_bytes * grid.width) == 0
+      text.add_int(piece.load_le32(at))
+      text.push(if ends_row { '\n' } else { ' ' })
+    }
+
+    add(text)
+  }
 }

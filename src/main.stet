@@ -8,17 +8,26 @@ import ./geometry { Dimensions, Side }
 import ./journal { Step }
 import ./planner { Limits }
 import ./report
+import ./sample
 
 // Steps a grid in place. FOLDER/cells holds it row by row, as little-endian 32-bit integers.
 type Command =
+  | generate(SampleOptions)              // write random cells to standard output
   | init(folder: cli.File, GridOptions)  // take FOLDER/cells as step 0
   | plan(folder: cli.File, RunOptions)   // print the pass that run would take next
   | run(folder: cli.File, RunOptions)    // advance the grid, or resume a run that was stopped
   | status(folder: cli.File)             // say which step the grid is at
+  | show(folder: cli.File)               // print the cells as text
 
 data GridOptions {
   width: Side,   // cells in a row
   height: Side,  // rows
+}
+
+data SampleOptions {
+  width: Side,    // cells in a row
+  height: Side,   // rows
+  seed: Int = 1,  // the same seed gives the same cells
 }
 
 data RunOptions {
@@ -43,6 +52,7 @@ ByteCount is FromText {
 
 Command is cli.Cli
 GridOptions is cli.Cli
+SampleOptions is cli.Cli
 
 RunOptions is cli.Cli {
   to as "--to STEP", memory as "--memory SIZE", scratch as "--scratch SIZE"
@@ -71,12 +81,16 @@ fn run(path: Path, request: Request) {
 
 fn execute(command: Command) {
   match command {
+    :generate(SampleOptions { width, height, seed }) => {
+      io.with_stdout(add => sample.generate(Dimensions { width, height }, seed, add))
+    }
     :init(named, GridOptions { width, height }) => {
       folder.init(named.path(), Dimensions { width, height })
     }
     :plan(named, options) => print_plan(named.path(), options.request())
     :run(named, options) => run(named.path(), options.request())
     :status(named) => Console.print(report.status(folder.load_journal(named.path())))
+    :show(named) => io.with_stdout(add => folder.show(named.path(), add))
   }
 }
 

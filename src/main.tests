@@ -1,7 +1,7 @@
 // These tests run the real main on a simulated machine.
 import server/scenarios {
   CommandResult, check_all_or_nothing, check_concurrent, power_loss, read_file_bytes, remove_file,
-  run_command, write_file,
+  run_command, set_disk_fault, write_file,
 }
 import ./plain
 
@@ -138,5 +138,31 @@ test "after a kill, a power cut or a disk fault, the same command finishes the g
 test "two runs at once act as if one ran after the other" with scenarios {
   with_grid(plain.noise(16 * 16, 1), 16, () => {
     check_concurrent(tiled_run, "run g --to 2 --memory 1K --scratch 1K", busy: ["is busy"])
+  })
+}
+
+test "show prints a line for each row" with scenarios {
+  with_grid([0, 0, 0, 0, 80, 0], 3, () => {
+    expect run_command("run g --to 1 --memory 1M --scratch 1M").exit_code == 0
+    expect run_command("show g") == CommandResult { stdout: "0 10 0\n10 50 10\n" }
+  })
+}
+
+test "show keeps its rows across the pieces that it reads" with scenarios {
+  cells = plain.noise(7 * 2400, 1)
+  expected = cells.chunks(7).map(row => row.map(cell => "{cell}").join(" ") + "\n").join("")
+  with_grid(cells, 7, () => { expect run_command("show g").stdout == expected })
+}
+
+test "a half-stepped grid has a status, but isn't shown" with scenarios {
+  with_grid(plain.noise(16 * 16, 1), 16, () => {
+    set_disk_fault(:error_after(20))
+    expect run_command(tiled_run).exit_code == 1
+    set_disk_fault(:ok)
+
+    expect run_command("status g").stdout
+      == "16 x 16 cells between steps 0 and 1, with 2 of 9 tiles done, and the next being overwritten\n"
+    expect run_command("show g")
+      == refusal("the grid is in the middle of a pass, so run it again to finish")
   })
 }

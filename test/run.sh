@@ -20,12 +20,21 @@ expect_text() {
 }
 
 mkdir grid
-head -c 24 /dev/zero > grid/cells
+"$PROGRAM" generate --width 3 --height 2 > grid/cells
 expect_exit 1 "$PROGRAM" status grid
 expect_text err 'run init first'
 expect_exit 0 "$PROGRAM" init grid --width 3 --height 2
 expect_exit 0 "$PROGRAM" status grid
 expect_text out '3 x 2 cells at step 0'
+
+# Cells spread, and their total stays the same.
+total() { tr ' ' '\n' < "$1" | awk '{ sum += $1 } END { print sum }'; }
+"$PROGRAM" show grid > before
+expect_exit 0 "$PROGRAM" run grid --to 5 --memory 1K --scratch 1K
+expect_text out '3 x 2 cells at step 5'
+"$PROGRAM" show grid > after
+[ "$(cat before)" != "$(cat after)" ]
+[ "$(total before)" = "$(total after)" ]
 
 expect_exit 2 "$PROGRAM" init grid
 expect_exit 0 "$PROGRAM" --help
