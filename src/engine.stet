@@ -5,9 +5,10 @@ import ./journal { Journal, Pass, Step }
 import ./passes
 import ./planner { Limits }
 import ./scratch
+import ./tiling { Steps, Tiling }
 
 // The step is a total and not a count, so repeating a request never steps the grid too far.
-pub data Request { to_step: Step, limits: Limits }
+pub data Request { to_step: Step, limits: Limits, max_steps_per_pass: Steps? = none }
 
 pub type Refusal =
   | already_past(step: Step)
@@ -35,6 +36,21 @@ pub fn next_pass(journal: Journal, request: Request) -> Pass? {
 
   claim (succeeds and result is none) == (journal == :even(journal.grid(), request.to_step))
 
+  // A new pass starts where the grid is, and takes the most steps that the request allows.
+  claim if journal is :even(grid, step) {
+    every other: Tiling {
+      if other.grid == grid
+          and step + other.steps <= request.to_step
+          and other.steps <= (request.max_steps_per_pass else other.steps)
+          and request.limits.allow(other) {
+        succeeds
+          and result is some(pass)
+          and pass.from_step() == step
+          and pass.tiling.steps >= other.steps
+      }
+    }
+  }
+
   match journal {
     :uneven(pass) => {
       if pass.to_step > request.to_step { fail Refusal.already_past(pass.to_step) }
@@ -48,7 +64,7 @@ pub fn next_pass(journal: Journal, request: Request) -> Pass? {
     :even(grid, step) => {
       if step > request.to_step { fail Refusal.already_past(step) }
       if step == request.to_step { return none }
-      wanted = request.to_step - step
+      wanted = min(request.to_step - step, request.max_steps_per_pass else request.to_step)
       tiling = planner.plan(grid, wanted, request.limits) else fail Refusal.nothing_fits
       Pass.new(tiling, step)
     }

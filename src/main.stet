@@ -9,6 +9,7 @@ import ./journal { Step }
 import ./planner { Limits }
 import ./report
 import ./sample
+import ./tiling { Steps }
 
 // Steps a grid in place. FOLDER/cells holds it row by row, as little-endian 32-bit integers.
 type Command =
@@ -31,9 +32,10 @@ data SampleOptions {
 }
 
 data RunOptions {
-  to: Step,            // the step to reach, counting from init
-  memory: ByteCount,   // the most memory for cells, such as 512M
-  scratch: ByteCount,  // the most disk space beside the cells
+  to: Step,                    // the step to reach, counting from init
+  memory: ByteCount,           // the most memory for cells, such as 512M
+  scratch: ByteCount,          // the most disk space beside the cells
+  max_steps_per_pass: Steps?,  // take fewer steps than fit, for larger tiles
 }
 
 data ByteCount { bytes: Int }
@@ -59,7 +61,8 @@ RunOptions is cli.Cli {
 }
 
 fn RunOptions.request(self) -> Request {
-  Request { to_step: @to, limits: Limits { memory: @memory.bytes, scratch: @scratch.bytes } }
+  limits = Limits { memory: @memory.bytes, scratch: @scratch.bytes }
+  Request { to_step: @to, limits, max_steps_per_pass: @max_steps_per_pass }
 }
 
 fn print_plan(path: Path, request: Request) {

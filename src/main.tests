@@ -166,3 +166,13 @@ test "a half-stepped grid has a status, but isn't shown" with scenarios {
       == refusal("the grid is in the middle of a pass, so run it again to finish")
   })
 }
+
+test "the steps of a pass can be capped" with scenarios {
+  start = plain.noise(6, 1)
+  with_grid(start, 3, () => {
+    output = run_command("run g --to 5 --memory 1M --scratch 1M --max-steps-per-pass 2").stdout
+    expect output.lines().map(line => line.cut(':').0)
+      == ["steps 0 to 2", "steps 2 to 4", "steps 4 to 5", "3 x 2 cells at step 5"]
+    expect holds_step(start, 3, 5)
+  })
+}
