@@ -1,0 +1,68 @@
+#!/usr/bin/env python3
+"""Kills the built program, $PROGRAM, again and again as it steps a grid that's far larger than its
+limits, and compares every cell of the result with a plain calculation."""
+import os
+import random
+import subprocess
+import time
+
+PROGRAM = os.environ["PROGRAM"]
+WIDTH, HEIGHT, STEPS = 2003, 1501, 70
+MEMORY, SCRATCH = 512 << 10, 1 << 20
+LIMITS = [f"--memory={MEMORY}", f"--scratch={SCRATCH}", "--max-steps-per-pass=40"]
+RUN = [PROGRAM, "run", "grid", f"--to={STEPS}", *LIMITS]
+
+
+def plain_result(cells):
+    """Holds the grid as one large integer with 32 bits a cell, and makes a new one at each step."""
+    def mask(row, rows):
+        return int.from_bytes(row * rows, "little")
+
+    low_29_bits, no_bits = b"\xff\xff\xff\x1f", bytes(4)
+    everywhere = mask(low_29_bits * WIDTH, HEIGHT)
+    has_east = mask(low_29_bits * (WIDTH - 1) + no_bits, HEIGHT)
+    has_south = mask(low_29_bits * WIDTH, HEIGHT - 1)
+    grid = int.from_bytes(cells, "little")
+    for _ in range(STEPS):
+        shares = (grid >> 3) & everywhere
+        for has_neighbor, distance in [(has_east, 32), (has_south, 32 * WIDTH)]:
+            gain = ((shares >> distance) & has_neighbor) - (shares & has_neighbor)
+            grid += gain - (gain << distance)
+    return grid.to_bytes(len(cells), "little")
+
+
+def status():
+    return subprocess.check_output([PROGRAM, "status", "grid"], text=True)
+
+
+def main():
+    start = random.Random(1).randbytes(4 * WIDTH * HEIGHT)
+    os.mkdir("grid")
+    with open("grid/cells", "wb") as file:
+        file.write(start)
+    subprocess.check_call([PROGRAM, "init", "grid", f"--width={WIDTH}", f"--height={HEIGHT}"])
+
+    uneven_stops = 0
+    for kill in range(50):
+        before = status()
+        process = subprocess.Popen(RUN, stdout=subprocess.DEVNULL)
+        while process.poll() is None and status() == before:
+            pass
+        time.sleep(kill % 10 / 5000)
+        process.kill()
+        assert process.wait() in (0, -9)
+
+        uneven_stops += "between steps" in status()
+        names = [name for name in os.listdir("grid") if name != "cells"]
+        assert sum(os.path.getsize(f"grid/{name}") for name in names) <= SCRATCH, names
+
+    assert uneven_stops > 0, "no kill came in the middle of a pass"
+    subprocess.check_call(RUN)
+    assert status() == f"{WIDTH} x {HEIGHT} cells at step {STEPS}\n"
+    assert sorted(os.listdir("grid")) == ["cells", "journal"]
+    with open("grid/cells", "rb") as file:
+        assert file.read() == plain_result(start), "the cells differ from the plain calculation's"
+    print(f"{uneven_stops} kills left an uneven grid")
+
+
+main()
