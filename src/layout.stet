@@ -110,10 +110,10 @@ pub proof fn borders_outlive_their_readers(
   block_is_in_its_part(tiling, other)
   if other is :border(later) and later.edge == border.edge {
     (first, second) = (tiling.turn(border.owner), tiling.turn(later.owner))
-    turns_differ(tiling, border.owner, later.owner)
     match border.edge {
       :right => slots_differ(first, second, 2, right_slot(tiling))
       :bottom => {
+        // The last reader comes before the ring has gone all the way around.
         prove tiling.turn(reader) - first < ring_slots(tiling)
         slots_differ(first, second, ring_slots(tiling), bottom_slot(tiling))
       }

@@ -48,20 +48,10 @@ proof fn area_grows(rect: Rect, width: Int, height: Int) {
 proof fn ring_fits(tiling: Tiling, slot: Int) {
   require tiling.tile.height < tiling.grid.height, 0 <= slot < ring_slots(tiling)
   claim (slot + 1) * bottom_slot(tiling) <= bottom_space(tiling)
-
-  prove (tiling.columns() + 2) * tiling.tile.width <= tiling.grid.width + 3 * tiling.tile.width
-  prove (slot + 1) * bottom_slot(tiling) <= ring_slots(tiling) * bottom_slot(tiling)
-}
-
-proof fn turns_differ(tiling: Tiling, a: Tile, b: Tile) {
-  require tiling.has(a), tiling.has(b), a != b
-  claim tiling.turn(a) != tiling.turn(b)
 }
 
 proof fn slots_differ(first: Int, second: Int, slots: Int, size: Int) {
   require 0 <= first < second < first + slots, size > 0
   claim (first % slots) * size + size <= (second % slots) * size
     or (second % slots) * size + size <= (first % slots) * size
-
-  prove first % slots != second % slots
 }

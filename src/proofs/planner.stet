@@ -30,7 +30,6 @@ proof fn smallest_needs_least(other: Tiling, steps: Steps) {
     product_grows(smallest.tile.width, smallest.tile.height, other.tile.width, other.tile.height)
     product_grows(steps, smallest.tile.height, other.steps, other.tile.height)
     product_grows(steps, smallest.tile.width, other.steps, other.tile.width)
-    product_grows(steps, other.grid.width, other.steps, other.grid.width)
   }
 }
 
