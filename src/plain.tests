@@ -30,6 +30,16 @@ pub fn noise(count: Int, seed: Int) -> List<u32> {
   List.filled_by(count, _ => u32(rng.below(1 << 32)))
 }
 
+pub type Bits = Int where 0 <= it <= 32
+
+// Values from a range of this many bits, which is at the bottom, at the top or somewhere between.
+pub fn narrow_noise(count: Int, bits: Bits, seed: Int) -> List<u32> {
+  var rng = random.new(seed)
+  highest_start = (1 << 32) - (1 << bits)
+  start = [0, highest_start, rng.below(highest_start + 1)][seed % 3]
+  List.filled_by(count, _ => u32(start + rng.below(1 << bits)))
+}
+
 pub fn file_bytes(cells: [u32]) -> List<u8> { cells.flat_map(cell => copy cell.le_bytes()[..]) }
 
 test "a peak spreads, and a corner keeps what it can't give away" {

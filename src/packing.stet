@@ -1,0 +1,151 @@
+// Packs several cells into each 64-bit word, as many as the range of their values allows.
+//
+// A step never takes a value out of a range that's made of whole groups of eight, and it gives the
+// same differences if a multiple of eight is taken off every cell. So cells that fit a packing
+// still fit it after any number of steps, and can be stepped without being unpacked.
+import cpu/simd512
+import ./geometry { cell_bytes }
+
+pub const word_bytes = 8
+
+// The words in a vector.
+pub const lanes = 8
+
+const value_count = 1 << 32
+
+pub type Fields = Int where 2 <= it <= 16
+
+// Each word has `fields` equal fields, each of which holds a cell's value less `base`.
+pub data Packing { fields: Fields, base: u32 } where is_valid(fields, base)
+
+// It holds any cells.
+pub const widest = Packing { fields: 2, base: 0 }
+
+// Both ends are included.
+pub data ValueRange { low: u32, high: u32 } where low <= high
+
+fn field_capacity(fields: Fields) -> Int { 1 << (64 / fields) }
+
+pub fn is_valid(fields: Fields, base: u32) -> Bool {
+  base % 8 == 0 and Int(base) + field_capacity(fields) <= value_count
+}
+
+pub fn Packing.bits(self) -> Int { 64 / @fields }
+
+pub fn Packing.range(self) -> ValueRange {
+  ValueRange { low: @base, high: u32(Int(@base) + field_capacity(@fields) - 1) }
+}
+
+pub fn ValueRange.contains(self, inner: ValueRange) -> Bool {
+  @low <= inner.low and inner.high <= @high
+}
+
+// Returns the narrowest packing that holds a range, with its spare room shared between both ends.
+pub fn for_range(range: ValueRange) -> Packing {
+  low = Int(range.low) / 8 * 8
+  needed = Int(range.high) / 8 * 8 + 8 - low
+  for fields in reverse 3..=16 {
+    capacity = field_capacity(fields)
+    if needed <= capacity {
+      base = (low - (capacity - needed) / 16 * 8).clamp(0, value_count - capacity)
+      return Packing { fields, base: u32(base) }
+    }
+  }
+
+  widest
+}
+
+// Returns a packing that holds all that this one does, and `range` too.
+pub fn Packing.widened(self, range: ValueRange) -> Packing {
+  own = @range()
+  if own.contains(range) { return self }
+  for_range(ValueRange { low: min(own.low, range.low), high: max(own.high, range.high) })
+}
+
+// Takes cells as they are in a file.
+pub simd fn range_of(cells: [u8]) -> ValueRange {
+  require cells.size >= cell_bytes
+
+  simd512.enable()
+  var low = u32.max_value(), high = u32(0)
+  for i in 0..cells.size / cell_bytes {
+    cell = cells.load_le32(cell_bytes * i)
+    (low, high) = (min(low, cell), max(high, cell))
+  }
+
+  ValueRange { low, high }
+}
+
+// A packed line of cells fills the lowest field of every word, then the next field, and so on. It
+// takes a whole number of vectors.
+pub fn Packing.vector_count(self, cell_count: Size) -> Size { cell_count.ceil_div(lanes * @fields) }
+
+pub fn Packing.line_bytes(self, cell_count: Size) -> Size {
+  @vector_count(cell_count) * lanes * word_bytes
+}
+
+// Some cells in a row that are all in the same field of their words.
+data Run { first_cell: Size, first_word: Size, count: Size, shift: Shift }
+
+type Shift = Int where 0 <= it < 64
+
+// Cuts `count` cells of a line into runs, starting at the line's cell `first`.
+inline fn Packing.each_run(self, word_count: Size, first: Size, count: Size, f: fn(Run)) {
+  require first + count <= word_count * @fields
+
+  var done: Size = 0
+  while done < count {
+    (field, first_word) = ((first + done) / word_count, (first + done) % word_count)
+    run_count = min(word_count - first_word, count - done)
+    f(Run { first_cell: done, first_word, count: run_count, shift: field * @bits() })
+    done += run_count
+  }
+}
+
+// Puts cells in a line whose fields are still zero there, starting at its cell `first`.
+pub fn Packing.pack(self, cells: [u8], edit line: [u8], first: Size) {
+  @each_run(line.size / word_bytes, first, cells.size / cell_bytes, run => {
+    edit words = line[word_bytes * run.first_word..][..word_bytes * run.count]
+    pack_run(cells[cell_bytes * run.first_cell..], edit words, @base, run.shift)
+  })
+}
+
+// Fills `cells` from the start of a line.
+pub fn Packing.unpack(self, line: [u8], edit cells: [u8]) {
+  mask = u32(field_capacity(@fields) - 1)
+  @each_run(line.size / word_bytes, 0, cells.size / cell_bytes, run => {
+    edit part = cells[cell_bytes * run.first_cell..][..cell_bytes * run.count]
+    unpack_run(line[word_bytes * run.first_word..], edit part, @base, run.shift, mask)
+  })
+}
+
+// Returns a line of this packing in a wider one.
+pub fn Packing.repack(self, line: [u8], cell_count: Size, wider: Packing) -> List<u8> {
+  require wider.range().contains(@range())
+
+  var cells = List.filled(cell_bytes * cell_count, u8(0))
+  @unpack(line, edit cells)
+  var wide_line = List.filled(wider.line_bytes(cell_count), u8(0))
+  wider.pack(cells, edit wide_line, 0)
+  wide_line
+}
+
+simd fn pack_run(cells: [u8], edit words: [u8], base: u32, shift: Shift) {
+  require words.size / word_bytes <= cells.size / cell_bytes
+
+  simd512.enable()
+  for i in 0..words.size / word_bytes {
+    field = u64(cells.load_le32(cell_bytes * i) - base) << shift
+    words.store_le64(word_bytes * i, words.load_le64(word_bytes * i) | field)
+  }
+}
+
+simd fn unpack_run(words: [u8], edit cells: [u8], base: u32, shift: Shift, mask: u32) {
+  require cells.size / cell_bytes <= words.size / word_bytes
+
+  simd512.enable()
+  for i in 0..cells.size / cell_bytes {
+    field = u32.wrap(words.load_le64(word_bytes * i) >> shift) & mask
+    cells.store_le32(cell_bytes * i, base + field)
+  }
+}
