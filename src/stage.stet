@@ -1,0 +1,166 @@
+// A stage takes bands of packed rows in order, from top to bottom, and advances each by a few
+// steps.
+//
+// A step turns three rows into the middle one's next values, and three cells of a line into one. So
+// a band comes out one row higher for each step, and its lines start one cell further to the right.
+// Nothing is computed twice, since a stage keeps each step's last two rows for the next band.
+import cpu/simd512
+import ./packing { Packing, lanes }
+import ./strips { Shape, Strips, Vector, block }
+
+// The rows from `top` up to `bottom` are stepped as if they were the whole grid. A band may reach
+// past them, and its rows there have no meaning.
+pub data Edges { top: Int, bottom: Int }
+
+// Each has a row for each step.
+pub type Stage { above: Strips, middle: Strips }
+
+// The shape of rows that can take this many steps in one stage.
+pub fn shape_for(cell_count: Size, most_steps: Size, height: Size) -> Shape {
+  Shape { cell_count, overhang: 2 * most_steps, height }
+}
+
+pub fn Stage.new(band: Strips, steps: Size) -> Stage {
+  require 2 * steps <= band.shape.overhang
+
+  shape = Shape { ..band.shape, height: steps }
+  Stage { above: Strips(shape, band.packing), middle: Strips(shape, band.packing) }
+}
+
+pub fn Stage.steps(self) -> Size { @middle.shape.height }
+
+// `top` is the band's first row as it comes in. Its packing can't be narrower than the last band's.
+pub fn Stage.advance(edit self, edit band: Strips, top: Int, edges: Edges) {
+  require band.shape.height >= 2
+
+  (bottom, last_top) = (top + band.shape.height, top - @steps() + 1)
+  if bottom <= edges.top or last_top > edges.bottom { return }
+
+  @above.widen(band.packing)
+  @middle.widen(band.packing)
+  band.extend()
+  if edges.top < last_top and bottom <= edges.bottom { return @sweep(edit band, 0, @steps()) }
+
+  for step in 0..@steps() {
+    @mirror_edges(edit band, step, top - step, edges)
+    @sweep(edit band, step, step + 1)
+  }
+}
+
+// Makes the first and last rows stand in for their own missing neighbors.
+fn Stage.mirror_edges(edit self, edit band: Strips, step: Size, top: Int, edges: Edges) {
+  (first, past_last) = (edges.top - top, edges.bottom - top)
+  stride = band.stride()
+  if first == 0 {
+    @middle.row(step).copy_from(band.row(0))
+  } else if 0 < first < band.shape.height {
+    band.vectors.copy_items(first * stride, (first - 1) * stride, stride)
+  }
+
+  if past_last == 0 {
+    band.row(0).copy_from(@middle.row(step))
+  } else if 0 < past_last < band.shape.height {
+    band.vectors.copy_items((past_last - 1) * stride, past_last * stride, stride)
+  }
+}
+
+// A block of vectors and the two that follow it.
+const reach = block + 2
+
+// Takes a block of columns through all of these steps while it's in the fastest cache. Each step
+// works two vectors to the left of the one before, where that one's results are ready.
+simd fn Stage.sweep(edit self, edit band: Strips, first_step: Size, end_step: Size) {
+  simd512.enable()
+  (stride, height, mask) = (band.stride(), band.shape.height, share_mask(band.packing))
+  for start in 0..band.length() + 2 * @steps() by block {
+    for step in first_step..min(end_step, (start + block) / 2) {
+      x = block + start - 2 * step
+      at = step * stride + x
+      for i in 0..block {
+        @above.vectors.prefetch(at + 2 * block + i)
+        @middle.vectors.prefetch(at + 2 * block + i)
+      }
+
+      edit above = @above.vectors[at..][..reach]
+      edit middle = @middle.vectors[at..][..reach]
+      step_block(edit band.vectors[x..], stride, height, edit above, edit middle, mask)
+    }
+  }
+}
+
+// Steps the block at the start of each row, in place.
+//
+// A cell's east and south neighbors are also the north and west ones of the cell that's diagonally
+// below it, so their shares are added once for both.
+inline fn step_block(
+  edit rows: [Vector],
+  stride: Size,
+  height: Size,
+  edit above: [Vector],
+  edit middle: [Vector],
+  mask: u64,
+) {
+  require above.size == reach, middle.size == reach
+
+  // For the last row that was read: its shares, and its next values without the east and south
+  // ones.
+  var shares = [[u64(0); lanes]; reach], partial = [[u64(0); lanes]; block]
+  for i in 0..reach { shares[i] = share(middle[i], mask) }
+  for i in 0..block {
+    north_and_west = sum(share(above[i + 1], mask), shares[i])
+    partial[i] = sum(kept(middle[i + 1], shares[i + 1]), north_and_west)
+  }
+
+  next_above = rows[(height - 2) * stride..][..block]
+  for i in 0..block { above[i] = next_above[i] }
+  next_middle = rows[(height - 1) * stride..][..block]
+  for i in 0..block { middle[i] = next_middle[i] }
+
+  var at: Size = 0
+  for _ in 0..height {
+    edit row = rows[at..][..reach]
+    var north_and_west = sum(shares[1], share(row[0], mask))
+    for i in 0..block {
+      own = row[i + 1]
+      shares[i + 1] = share(own, mask)
+      east_and_south = sum(shares[i + 2], shares[i + 1])
+      row[i] = sum(partial[i], east_and_south)
+      partial[i] = sum(kept(own, shares[i + 1]), north_and_west)
+      north_and_west = east_and_south
+    }
+
+    shares[block + 1] = share(row[block + 1], mask)
+    at += stride
+  }
+}
+
+// All but the top three bits of each field.
+fn share_mask(packed: Packing) -> u64 {
+  var mask = u64(0)
+  for field in 0..packed.fields {
+    mask |= ((u64(1) << (packed.bits() - 3)) - 1) << (field * packed.bits())
+  }
+
+  mask
+}
+
+// A field's next value fits the field, and so does each part of it. So nothing below carries or
+// borrows between fields, or wraps, though the compiler can't tell that from a mask in a variable.
+
+inline fn share(own: Vector, mask: u64) -> Vector {
+  var eighths = [u64(0); lanes]
+  for lane in 0..lanes { eighths[lane] = (own[lane] >> 3) & mask }
+  eighths
+}
+
+inline fn kept(own: Vector, eighths: Vector) -> Vector {
+  var rest = [u64(0); lanes]
+  for lane in 0..lanes { rest[lane] = own[lane] -% (eighths[lane] <<% 2) }
+  rest
+}
+
+inline fn sum(a: Vector, b: Vector) -> Vector {
+  var total = [u64(0); lanes]
+  for lane in 0..lanes { total[lane] = a[lane] +% b[lane] }
+  total
+}

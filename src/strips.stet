@@ -1,0 +1,133 @@
+// Packed lines in memory, laid out so that the neighbors of a vector's cells are whole vectors.
+//
+// A line is cut into strips of equal length, one for each field of each lane. The line's vector x
+// holds cell x of every strip. So a step needs no shuffles, except to carry each strip on into the
+// next, which `extend` does once for several steps.
+import cpu/simd512
+import ./packing { Packing, lanes, word_bytes }
+
+pub type Vector = [u64; lanes]
+
+pub const vector_bytes = lanes * word_bytes
+
+// The vectors that are stepped together. A row has room for a block on either side.
+pub const block = 8
+
+pub data Shape {
+  cell_count: Size,  // in a line
+  overhang: Size,    // the vectors that `extend` adds to a line
+  height: Size,
+}
+
+// From the start of one row to the next. It's odd, which spreads a column over the cache's sets.
+fn Shape.stride_in(self, packed: Packing) -> Size {
+  (packed.vector_count(@cell_count) + @overhang + 2 * block + 2) | 1
+}
+
+pub fn Shape.most_bytes(self) -> Int { vector_bytes * @stride_in(packing.widest) * @height }
+
+pub type Strips {
+  pub readonly shape: Shape,
+  pub readonly packing: Packing,
+  pub vectors: List<Vector>,
+}
+
+pub fn Strips.new(shape: Shape, packed: Packing) -> Strips {
+  vectors = List.filled(shape.stride_in(packed) * shape.height, [u64(0); lanes])
+  Strips { shape, packing: packed, vectors }
+}
+
+pub fn Strips.stride(self) -> Size { @shape.stride_in(@packing) }
+
+// The length of a strip.
+pub fn Strips.length(self) -> Size { @packing.vector_count(@shape.cell_count) }
+
+// A whole row, whose line starts at the vector `block`.
+pub fn Strips.row(self, y: Size) -> edit [Vector] { @vectors[y * @stride()..][..@stride()] }
+
+fn Strips.line(self, y: Size) -> edit [Vector] { @vectors[y * @stride() + block..][..@length()] }
+
+// Takes a line as `Packing.pack` leaves it.
+pub fn Strips.load(edit self, y: Size, line: [u8]) { interleave(line, edit @line(y)) }
+
+pub fn Strips.store(self, y: Size, edit line: [u8]) { deinterleave(@line(y), edit line) }
+
+// Follows each strip with the start of the next one.
+pub simd fn Strips.extend(edit self) {
+  simd512.enable()
+  (length, overhang, bits) = (@length(), @shape.overhang, @packing.bits())
+  for y in 0..@shape.height {
+    edit row = @row(y)
+    for x in block..block + overhang {
+      start = row[x]
+      var next = [u64(0); lanes]
+      for lane in 0..lanes { next[lane] = start[(lane + 1) % lanes] }
+      for lane in 0..lanes { next[lane] >>= if lane == lanes - 1 { bits } else { 0 } }
+      row[length + x] = next
+    }
+  }
+}
+
+// Keeps every line's cells. It does nothing if they're packed that way already.
+pub fn Strips.widen(edit self, wider: Packing) {
+  if wider == @packing { return }
+
+  var wide = Strips.new(@shape, wider)
+  var line = List.filled(@packing.line_bytes(@shape.cell_count), u8(0))
+  for y in 0..@shape.height {
+    @store(y, edit line)
+    wide.load(y, @packing.repack(line, @shape.cell_count, wider))
+  }
+
+  wide.extend()
+  self = wide
+}
+
+simd fn interleave(line: [u8], edit vectors: [Vector]) {
+  require line.size == vector_bytes * vectors.size
+
+  simd512.enable()
+  length = vectors.size
+  whole = length - length % lanes
+  for x in 0..whole by lanes {
+    var square = [[u64(0); lanes]; lanes]
+    for lane in 0..lanes {
+      words = line[word_bytes * (lane * length + x)..][..vector_bytes]
+      for i in 0..lanes { square[lane][i] = words.load_le64(word_bytes * i) }
+    }
+
+    edit part = vectors[x..][..lanes]
+    for i in 0..lanes {
+      for lane in 0..lanes { part[i][lane] = square[lane][i] }
+    }
+  }
+
+  for lane in 0..lanes {
+    for x in whole..length { vectors[x][lane] = line.load_le64(word_bytes * (lane * length + x)) }
+  }
+}
+
+simd fn deinterleave(vectors: [Vector], edit line: [u8]) {
+  require line.size == vector_bytes * vectors.size
+
+  simd512.enable()
+  length = vectors.size
+  whole = length - length % lanes
+  for x in 0..whole by lanes {
+    part = vectors[x..][..lanes]
+    var loaded = [[u64(0); lanes]; lanes], square = [[u64(0); lanes]; lanes]
+    for i in 0..lanes { loaded[i] = part[i] }
+    for lane in 0..lanes {
+      for i in 0..lanes { square[lane][i] = loaded[i][lane] }
+    }
+
+    for lane in 0..lanes {
+      edit words = line[word_bytes * (lane * length + x)..][..vector_bytes]
+      for i in 0..lanes { words.store_le64(word_bytes * i, square[lane][i]) }
+    }
+  }
+
+  for lane in 0..lanes {
+    for x in whole..length { line.store_le64(word_bytes * (lane * length + x), vectors[x][lane]) }
+  }
+}
