@@ -94,7 +94,11 @@ pub fn run(path: Path, request: Request, announce: fn(Pass)) -> Journal {
     announce(pass)
 
     // A pass is only journaled at its first overwrite. Until then, another run may plan a new one.
-    if journal is :even(..) { scratch.create(folder.scratch_path(path), pass.tiling) }
+    if journal is :even(..) {
+      size = scratch.file_bytes(pass.tiling)
+      scratch.create(folder.scratch_path(path), size, planner.memory_needed(pass.tiling))
+    }
+
     journal = passes.finish(path, cells, pass)
   }
 }

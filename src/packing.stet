@@ -21,6 +21,9 @@ pub data Packing { fields: Fields, base: u32 } where is_valid(fields, base)
 // It holds any cells.
 pub const widest = Packing { fields: 2, base: 0 }
 
+// No cells take less room than they do in this one.
+pub const narrowest = Packing { fields: 16, base: 0 }
+
 // Both ends are included.
 pub data ValueRange { low: u32, high: u32 } where low <= high
 

@@ -28,7 +28,7 @@ pub fn finish(path: Path, cells: io.File, start: Pass) -> Journal {
   }
 
   tiling = start.tiling
-  scratch_file = scratch.open(folder.scratch_path(path), tiling)
+  scratch_file = scratch.open(folder.scratch_path(path), scratch.file_bytes(tiling))
   capacity = planner.largest_window(tiling).area().cell_count()
   var window = Window.new(tiling.window(start.tile), capacity), pass = start
   loop {

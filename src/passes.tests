@@ -24,7 +24,7 @@ test "a pass with any tiling gives the plain calculation's grid" (
   tiling = Tiling { grid, tile, steps }
   start = plain.noise(grid.area().cell_count(), steps)
   Fs.files["g/cells"] = plain.file_bytes(start)
-  scratch.create("g/scratch", tiling)
+  scratch.create("g/scratch", scratch.file_bytes(tiling), planner.memory_needed(tiling))
 
   expect finish("g", io.open_to_write("g/cells"), Pass.new(tiling, 7)) == :even(grid, 7 + steps)
   expect Fs.files["g/cells"] == plain.file_bytes(plain.after(start, grid.width, steps))

@@ -5,7 +5,6 @@ import ./cell_file { Region }
 import ./geometry { cell_bytes }
 import ./journal { Pass }
 import ./layout { Block }
-import ./planner
 import ./tiling { Tiling }
 import ./window { Window }
 
@@ -15,20 +14,19 @@ pub Damaged is Shown {
   fn text(self) -> LogLine { "the scratch file is damaged, so the pass can't be finished" }
 }
 
-fn file_bytes(tiling: Tiling) -> Int { cell_bytes * layout.file_size(tiling) }
+pub fn file_bytes(tiling: Tiling) -> Int { cell_bytes * layout.file_size(tiling) }
 
 // Writes the whole file, so that a disk that's too full fails here, while the grid is still even.
-pub fn create(path: Path, tiling: Tiling) {
+pub fn create(path: Path, size: Int, memory: Int) {
   file = io.open_to_write(path)
-  size = file_bytes(tiling)
-  zeros = List.filled(min(1 << 20, planner.memory_needed(tiling)), u8(0))
+  zeros = List.filled(min(1 << 20, memory), u8(0))
   for at in 0..size by zeros.size { file.write_at(at, zeros[..min(zeros.size, size - at)]) }
   file.sync()
 }
 
-pub fn open(path: Path, tiling: Tiling) -> io.File {
+pub fn open(path: Path, size: Int) -> io.File {
   file = io.open_to_write(path, create: false)
-  if file.size() != file_bytes(tiling) { fail Damaged {} }
+  if file.size() != size { fail Damaged {} }
   file
 }
 

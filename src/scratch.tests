@@ -16,8 +16,8 @@ fn save_and_load(tile: Tile, from_step: Int, damaged_byte: Int? = none) {
   area = halves.area(first_tile)
   var saved = Window.new(area, 4), loaded = Window.new(area, 4)
   for y in 0..2 { saved.row(area, y).copy_from(plain.noise(2, y)) }
-  create("scratch", halves)
-  file = open("scratch", halves)
+  create("scratch", file_bytes(halves), 16)
+  file = open("scratch", file_bytes(halves))
   save(file, Pass.new(halves, 0), :new_values(first_tile), saved)
   if damaged_byte is some(at) { file.write_at(at, [~io.read("scratch")[at]]) }
 
@@ -38,5 +38,5 @@ test "another tile's or another step's block is refused" {
 
 test "a file of the wrong size is refused" {
   io.save("scratch", "short")
-  expect open("scratch", halves) fails Damaged {}
+  expect open("scratch", file_bytes(halves)) fails Damaged {}
 }

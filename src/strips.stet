@@ -62,7 +62,10 @@ pub simd fn Strips.extend(edit self) {
       start = row[x]
       var next = [u64(0); lanes]
       for lane in 0..lanes { next[lane] = start[(lane + 1) % lanes] }
-      for lane in 0..lanes { next[lane] >>= if lane == lanes - 1 { bits } else { 0 } }
+      for lane in 0..lanes {
+        next[lane] >>= if lane == lanes - 1 { bits } else { 0 }
+      }
+
       row[length + x] = next
     }
   }
@@ -103,7 +106,9 @@ simd fn interleave(line: [u8], edit vectors: [Vector]) {
   }
 
   for lane in 0..lanes {
-    for x in whole..length { vectors[x][lane] = line.load_le64(word_bytes * (lane * length + x)) }
+    for x in whole..length {
+      vectors[x][lane] = line.load_le64(word_bytes * (lane * length + x))
+    }
   }
 }
 
@@ -128,6 +133,8 @@ simd fn deinterleave(vectors: [Vector], edit line: [u8]) {
   }
 
   for lane in 0..lanes {
-    for x in whole..length { line.store_le64(word_bytes * (lane * length + x), vectors[x][lane]) }
+    for x in whole..length {
+      line.store_le64(word_bytes * (lane * length + x), vectors[x][lane])
+    }
   }
 }

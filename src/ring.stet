@@ -1,0 +1,128 @@
+// Pieces of old rows, and the scratch file that keeps them during a pass in bands.
+//
+// The file is a ring. Positions count all the bytes that the pass has saved, so they only grow.
+import crc
+import io
+import ./banding { Banding, header_bytes }
+import ./geometry { cell_bytes }
+import ./packing { Fields, Packing }
+import ./scratch { Damaged }
+
+// A few rows, each as a packed line. The buffers are kept from one piece to the next.
+pub type Piece {
+  pub readonly packing: Packing = packing.narrowest,
+  lines: List<u8> = [],
+  cells: List<u8> = [],
+}
+
+pub fn Piece.new() -> Piece { Piece {} }
+
+pub fn Piece.record_bytes(self) -> Size { header_bytes + @lines.size }
+
+pub fn Piece.line(self, bands: Banding, row: Size) -> [u8] {
+  size = @packing.line_bytes(bands.line_cells())
+  @lines[row * size..][..size]
+}
+
+fn resize(edit buffer: List<u8>, size: Size) {
+  buffer.reserve(max(size - buffer.size, 0))
+  buffer.grow_to(size, 0)
+  buffer.truncate(size)
+}
+
+// Reads a piece that hasn't been overwritten. It keeps the packing `previous` if that holds it.
+pub fn Piece.read(edit self, cells: io.File, bands: Banding, index: Size, previous: Packing?) {
+  (rows, row_bytes) = (bands.rows_in(index), bands.row_bytes())
+  resize(edit @cells, rows * row_bytes)
+  if cells.read_at(bands.piece_top(index) * row_bytes, edit @cells) < @cells.size {
+    fail cells.error(:changed)
+  }
+
+  range = packing.range_of(@cells)
+  @packing = previous?.widened(range) else packing.for_range(range)
+  line_bytes = @packing.line_bytes(bands.line_cells())
+  resize(edit @lines, rows * line_bytes)
+  for y in 0..rows {
+    row = @cells[y * row_bytes..][..row_bytes]
+    pack_mirrored(@packing, row, bands.steps, edit @lines[y * line_bytes..][..line_bytes])
+  }
+}
+
+fn pack_mirrored(packed: Packing, row: [u8], margin: Size, edit line: [u8]) {
+  width = row.size / cell_bytes
+  line.fill(0)
+  packed.pack(mirrored(row[..cell_bytes * margin]), edit line, 0)
+  packed.pack(row, edit line, margin)
+  packed.pack(mirrored(row[cell_bytes * (width - margin)..]), edit line, margin + width)
+}
+
+fn mirrored(cells: [u8]) -> List<u8> {
+  var image = List.filled(cells.size, u8(0))
+  for at in 0..cells.size by cell_bytes {
+    image.store_le32(cells.size - cell_bytes - at, cells.load_le32(at))
+  }
+
+  image
+}
+
+// `to_step` is the step that the pass is taking the grid to.
+pub type Ring { pub readonly file: io.File, bands: Banding, to_step: Int }
+
+pub fn Ring.open(path: Path, bands: Banding, to_step: Int) -> Ring {
+  file = scratch.open(path, bands.ring_bytes)
+  if bands.ring_bytes < bands.least_ring_bytes() { fail Damaged {} }
+  Ring { file, bands, to_step }
+}
+
+// A header has the fields, the base and a checksum. That also covers the step number and the
+// piece's place in the grid, so a record that was left there by another piece or pass doesn't
+// match.
+fn Ring.header(self, piece: Piece, index: Size) -> [u8; header_bytes] {
+  var header = [u8(0); header_bytes], checksum = crc.crc32c(0, piece.lines)
+  for number in [@to_step, index, piece.packing.fields, Int(piece.packing.base)] {
+    checksum = crc.crc32c(checksum, u64(number).le_bytes())
+  }
+
+  header.store_le32(0, u32(piece.packing.fields))
+  header.store_le32(4, piece.packing.base)
+  header.store_le32(8, checksum)
+  header
+}
+
+// It isn't durable until the file is synced.
+pub fn Ring.save(self, position: Int, index: Size, piece: Piece) {
+  @write(position, @header(piece, index))
+  @write(position + header_bytes, piece.lines)
+}
+
+pub fn Ring.load(self, position: Int, index: Size, edit piece: Piece) {
+  var header = [u8(0); header_bytes]
+  @read(position, edit header)
+  fields = Fields.of(header.load_le32(0)) else fail Damaged {}
+  base = header.load_le32(4)
+  if not packing.is_valid(fields, base) { fail Damaged {} }
+
+  piece.packing = Packing { fields, base }
+  resize(edit piece.lines, @bands.record_bytes(piece.packing, @bands.rows_in(index)) - header_bytes)
+  @read(position + header_bytes, edit piece.lines)
+  if header != @header(piece, index) { fail Damaged {} }
+}
+
+// Returns a position's offset in the file, and how many of `size` bytes come before the file's end.
+fn Ring.locate(self, position: Int, size: Size) -> (Int, Size) {
+  offset = position % @bands.ring_bytes
+  (offset, min(size, @bands.ring_bytes - offset))
+}
+
+fn Ring.write(self, position: Int, bytes: [u8]) {
+  (offset, size) = @locate(position, bytes.size)
+  @file.write_at(offset, bytes[..size])
+  if size < bytes.size { @file.write_at(0, bytes[size..]) }
+}
+
+fn Ring.read(self, position: Int, edit bytes: [u8]) {
+  (offset, size) = @locate(position, bytes.size)
+  var count = @file.read_at(offset, edit bytes[..size])
+  if size < bytes.size { count += @file.read_at(0, edit bytes[size..]) }
+  if count < bytes.size { fail Damaged {} }
+}
