@@ -21,5 +21,7 @@ test "a grid that's narrow, or small beside its border, is left to tiles" {
 test "the largest numbers don't overflow" {
   grid = Dimensions { width: each(min_width, max_side), height: max_side }
   most = Int.max_value()
-  _ = plan(grid, each(1, grid.width / 4, most), most, each(1 << 56, most), each(1, max_side))
+  steps = each(1, min_width / 4, max_side / 64, most)
+  chosen = plan(grid, steps, most, most, each(1, max_side))
+  expect (chosen is not none) == (steps <= grid.width / 4)
 }

@@ -52,6 +52,7 @@ pub fn next_pass(journal: Journal, request: Request) -> Pass? {
   }
 
   match journal {
+    :banded(_) => panic("no run writes this yet")
     :uneven(pass) => {
       if pass.to_step > request.to_step { fail Refusal.already_past(pass.to_step) }
       if not request.limits.allow(pass.tiling) {

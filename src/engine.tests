@@ -35,6 +35,7 @@ fn expect_true_journal() {
   match folder.load_journal("g") {
     :even(_, step) => expect_step(step)
     :uneven(pass) => expect_frontier(pass)
+    :banded(_) => panic("this grid is too narrow for bands")
   }
 }
 

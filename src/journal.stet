@@ -1,12 +1,13 @@
 // The journal says which step every cell of the grid is at. It's replaced whole at each change.
 import bytes { Bytes }
 import crc
-import ./geometry { Dimensions }
+import ./banding { Banding }
+import ./geometry { Coordinate, Dimensions }
 import ./tiling { Tile, Tiling, first_tile, max_step }
 
 pub type Step = Int where 0 <= it <= max_step
 
-pub type Journal = even(grid: Dimensions, step: Step) | uneven(Pass)
+pub type Journal = even(grid: Dimensions, step: Step) | uneven(Pass) | banded(BandPass)
 
 pub Journal is Bytes { is_saved = true }
 
@@ -33,16 +34,39 @@ pub fn Pass.after_overwrite(self) -> Journal {
       and @tiling.turn(next.tile) == @tiling.turn(@tile) + 1
     :even(grid, step) =>
       grid == @tiling.grid and step == @to_step and @tiling.turn(@tile) + 1 == @tiling.tile_count()
+    :banded(_) => false
   }
 
   tile = @tiling.tile_after(@tile) else return :even(@tiling.grid, @to_step)
   :uneven(Pass { ..self, tile, phase: :untouched })
 }
 
+// A pass in bands that's under way. The rows above `done_rows` are durably at `to_step`. The rest
+// of the first `saved_pieces` may be any mix of old and new, and the rows below those are
+// untouched.
+//
+// The ring has the old values of every saved piece that's still needed, from `ring_start` on.
+pub data BandPass {
+  bands: Banding,
+  to_step: Step,
+  done_rows: Coordinate,
+  saved_pieces: Coordinate,
+  ring_start: Size,
+} where bands.steps <= to_step and done_rows <= saved_pieces * bands.piece_rows
+
+pub fn BandPass.new(bands: Banding, from_step: Step) -> BandPass {
+  BandPass { bands, to_step: from_step + bands.steps, done_rows: 0, saved_pieces: 0, ring_start: 0 }
+}
+
+pub fn BandPass.from_step(self) -> Step { @to_step - @bands.steps }
+pub fn BandPass.saved_rows(self) -> Size { @bands.piece_top(@saved_pieces) }
+pub fn BandPass.first_needed(self) -> Size { @bands.first_needed(@done_rows) }
+
 pub fn Journal.grid(self) -> Dimensions {
   match self {
     :even(grid, _) => grid
     :uneven(pass) => pass.tiling.grid
+    :banded(pass) => pass.bands.grid
   }
 }
 

@@ -1,3 +1,4 @@
+import ./banding { max_workers }
 import ./geometry { max_side }
 import ./planner
 
@@ -26,4 +27,25 @@ test "two copies of a journal with the largest numbers fit the planner's allowan
   tile = Tile { column: tiling.columns() - 1, row: tiling.rows() - 1 }
   pass = Pass { tiling, to_step: max_step, tile, phase: :overwriting }
   expect 2 * encode(:uneven(pass)).size <= planner.journal_allowance
+}
+
+test "so do two copies of a pass in bands" {
+  bands = Banding {
+    grid: Dimensions { width: max_side, height: max_side },
+    steps: max_side,
+    piece_rows: 64,
+    band_pieces: 64,
+    workers: max_workers,
+    ring_bytes: 1 << 56,
+  }
+
+  pass = BandPass {
+    bands,
+    to_step: max_step,
+    done_rows: max_side,
+    saved_pieces: max_side,
+    ring_start: 1 << 56,
+  }
+
+  expect 2 * encode(:banded(pass)).size <= planner.journal_allowance
 }

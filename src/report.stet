@@ -14,6 +14,12 @@ pub fn status(journal: Journal) -> Text {
       overwrite = if pass.phase is :overwriting { ", and the next being overwritten" } else { "" }
       "{grid} between steps {pass.from_step()} and {pass.to_step}, with {done}{overwrite}"
     }
+    :banded(pass) => {
+      done = "{pass.done_rows} of {pass.bands.grid.height} rows done"
+      open_rows = pass.saved_rows() - pass.done_rows
+      overwrite = if open_rows > 0 { ", and the next {open_rows} being overwritten" } else { "" }
+      "{grid} between steps {pass.from_step()} and {pass.to_step}, with {done}{overwrite}"
+    }
   }
 }
 
