@@ -7,6 +7,7 @@ import ./banding { Banding, header_bytes }
 import ./geometry { cell_bytes }
 import ./packing { Fields, Packing }
 import ./scratch { Damaged }
+import ./strips { Strips }
 
 // A few rows, each as a packed line. The buffers are kept from one piece to the next.
 pub type Piece {
@@ -19,7 +20,7 @@ pub fn Piece.new() -> Piece { Piece {} }
 
 pub fn Piece.record_bytes(self) -> Size { header_bytes + @lines.size }
 
-pub fn Piece.line(self, bands: Banding, row: Size) -> [u8] {
+fn Piece.line(self, bands: Banding, row: Size) -> [u8] {
   size = @packing.line_bytes(bands.line_cells())
   @lines[row * size..][..size]
 }
@@ -46,6 +47,32 @@ pub fn Piece.read(edit self, cells: io.File, bands: Banding, index: Size, previo
     row = @cells[y * row_bytes..][..row_bytes]
     pack_mirrored(@packing, row, bands.steps, edit @lines[y * line_bytes..][..line_bytes])
   }
+}
+
+// Puts the piece in a band that's packed at least as widely, from the band's row `first` on.
+pub fn Piece.copy_to(self, bands: Banding, index: Size, edit band: Strips, first: Size) {
+  for y in 0..bands.rows_in(index) {
+    line = @line(bands, y)
+    if band.packing == @packing {
+      band.load(first + y, line)
+    } else {
+      band.load(first + y, @packing.repack(line, bands.line_cells(), band.packing))
+    }
+  }
+}
+
+// Returns rows of a band that has taken all of its steps, as they go in the cells file. By then its
+// lines start at the grid's first column.
+pub fn Piece.unpack_from(edit self, bands: Banding, band: Strips, first: Size, rows: Size) -> edit [u8] {
+  row_bytes = bands.row_bytes()
+  resize(edit @cells, rows * row_bytes)
+  resize(edit @lines, band.packing.line_bytes(bands.line_cells()))
+  for y in 0..rows {
+    band.store(first + y, edit @lines)
+    band.packing.unpack(@lines, edit @cells[y * row_bytes..][..row_bytes])
+  }
+
+  @cells
 }
 
 fn pack_mirrored(packed: Packing, row: [u8], margin: Size, edit line: [u8]) {

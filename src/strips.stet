@@ -71,6 +71,11 @@ pub simd fn Strips.extend(edit self) {
   }
 }
 
+// Changes the packing of rows that are about to be loaded again.
+pub fn Strips.reuse(edit self, packed: Packing) {
+  if packed != @packing { self = Strips.new(@shape, packed) }
+}
+
 // Keeps every line's cells. It does nothing if they're packed that way already.
 pub fn Strips.widen(edit self, wider: Packing) {
   if wider == @packing { return }

@@ -1,0 +1,196 @@
+// Takes a pass through the grid in bands, with three kinds of thread that all work at once:
+//
+// - The saver copies old rows into the ring, as far ahead as there's room.
+// - The journalist syncs both files, and then journals how far the saving and overwriting have got.
+// - The workers take bands in turn. Each loads its band, follows the worker before it through the
+//   stages, and overwrites the band's rows once the journal has them as saved.
+import cores
+import io
+import tasks
+import ./banding { Banding }
+import ./folder
+import ./journal { BandPass, Journal }
+import ./ledger { Ledger }
+import ./packing { Packing }
+import ./ring { Piece, Ring }
+import ./stage { Edges, Stage }
+import ./strips { Strips }
+
+locked port Progress = Ledger {
+  next_position,
+  has_room,
+  note_saved,
+  position_of,
+  may_overwrite,
+  note_written,
+  next_entry,
+  note_journaled,
+}
+
+// They wake the journalist, and the threads that wait for it.
+const progressed = tasks.Notify.new()
+const journaled = tasks.Notify.new()
+
+// Returns the last journal entry, which is an even one.
+pub fn finish(path: Path, cells: io.File, start: BandPass) -> Journal {
+  claim if succeeds { result == :even(start.bands.grid, start.to_step) }
+
+  bands = start.bands
+  old_rows = Ring.open(folder.scratch_path(path), bands, start.to_step)
+  with Progress = recover(old_rows, start), Relay = Stations(bands) {
+    cores.each(2 + bands.workers, thread => match thread {
+      0 => keep_journal(path, cells, old_rows.file, start)
+      1 => save_pieces(cells, old_rows, start)
+      else => work(cells, old_rows, start, thread - 2)
+    })
+  }
+
+  last_entry = Journal.even(bands.grid, start.to_step)
+  folder.save_journal(path, last_entry)
+  last_entry
+}
+
+// Finds and checks the pieces that an earlier run saved.
+fn recover(old_rows: Ring, start: BandPass) -> Ledger {
+  var found = Ledger(start), piece = Piece()
+  for index in start.first_needed()..start.saved_pieces {
+    old_rows.load(found.next_position(), index, edit piece)
+    found.note_saved(piece.record_bytes())
+  }
+
+  found
+}
+
+// A thread's waits are canceled when another thread fails, and that failure is the one reported.
+fn wait(change: tasks.Notify, is_ready: nonblocking fn() -> Bool) {
+  if not change.wait_until(forever, is_ready) { fail NoAnswer {} }
+}
+
+// Returns once every row's new values are durable.
+fn keep_journal(path: Path, cells: io.File, scratch_file: io.File, start: BandPass) {
+  loop {
+    :ok(entry) = progressed.wait_for_item(() => Progress.next_entry()) else fail NoAnswer {}
+    _ = tasks.all(() => cells.sync(), () => scratch_file.sync())
+    if entry.done_rows == start.bands.grid.height { return }
+
+    folder.save_journal(path, :banded(entry))
+    Progress.note_journaled(entry)
+    journaled.wake_all()
+  }
+}
+
+fn save_pieces(cells: io.File, old_rows: Ring, start: BandPass) {
+  var piece = Piece(), previous: Packing? = none
+  for index in start.saved_pieces..start.bands.piece_count() {
+    piece.read(cells, start.bands, index, previous)
+    previous = piece.packing
+    wait(journaled, () => Progress.has_room(piece.record_bytes()))
+    old_rows.save(Progress.next_position(), index, piece)
+    Progress.note_saved(piece.record_bytes())
+    progressed.wake_all()
+  }
+}
+
+// Every band goes through the same stations in order: loading, each stage, and overwriting.
+type Stations { turns: List<Size>, stages: List<Stage?>, packing: Packing? = none }
+
+locked port Relay = Stations { is_turn, end_turn, swap_stage, swap_packing }
+
+const turn_ended = tasks.Notify.new()
+
+fn Stations.new(bands: Banding) -> Stations {
+  count = bands.stage_count()
+  Stations { turns: List.filled(count + 2, 0), stages: List.filled_by(count, _ => none) }
+}
+
+fn Stations.is_turn(self, station: Size, turn: Size) -> Bool { @turns[station] == turn }
+fn Stations.end_turn(edit self, station: Size) { @turns[station] += 1 }
+
+fn Stations.swap_stage(edit self, index: Size, take given: Stage?) -> Stage? {
+  replace(edit @stages[index], given)
+}
+
+fn Stations.swap_packing(edit self, given: Packing?) -> Packing? { replace(edit @packing, given) }
+
+// Runs `f` once every earlier band has left the station.
+fn at_station<E>(station: Size, turn: Size, f: fn() fails E) {
+  wait(turn_ended.derive(station), () => Relay.is_turn(station, turn))
+  f()
+  Relay.end_turn(station)
+  turn_ended.derive(station).wake_all()
+}
+
+fn work(cells: io.File, old_rows: Ring, start: BandPass, worker: Size) {
+  bands = start.bands
+
+  // After a restart, the first rows come out wrong, but they're all done already.
+  edges = Edges { top: bands.piece_top(start.first_needed()), bottom: bands.grid.height }
+  turn_count = (edges.bottom + bands.steps - edges.top).ceil_div(bands.band_rows())
+  var band = Strips(bands.band_shape(), packing.narrowest), piece = Piece()
+  for turn in worker..turn_count by bands.workers {
+    top = edges.top + turn * bands.band_rows()
+    at_station(0, turn, () => load_band(cells, old_rows, bands, top, edit piece, edit band))
+    for index in 0..bands.stage_count() {
+      at_station(index + 1, turn, () => step_band(bands, index, top, edges, edit band))
+    }
+
+    at_station(bands.stage_count() + 1, turn, () => {
+      overwrite_band(cells, start, top - bands.steps, band, edit piece)
+    })
+  }
+}
+
+// A band is packed at least as widely as the one before it, since the stages mix their rows.
+fn load_band(
+  cells: io.File,
+  old_rows: Ring,
+  bands: Banding,
+  top: Size,
+  edit piece: Piece,
+  edit band: Strips,
+) {
+  var packed = Relay.swap_packing(none)
+  if packed is some(previous) { band.reuse(previous) }
+
+  first = top / bands.piece_rows
+  for index in first..min(first + bands.band_pieces, bands.piece_count()) {
+    // A piece can't be overwritten until it's saved and this band has been stepped.
+    match Progress.position_of(index) {
+      some(position) => old_rows.load(position, index, edit piece)
+      none => piece.read(cells, bands, index, packed)
+    }
+
+    if packed is none { band.reuse(piece.packing) }
+    band.widen(band.packing.widened(piece.packing.range()))
+    packed = band.packing
+    piece.copy_to(bands, index, edit band, bands.piece_top(index) - top)
+  }
+
+  _ = Relay.swap_packing(packed)
+}
+
+fn step_band(bands: Banding, index: Size, top: Size, edges: Edges, edit band: Strips) {
+  earlier_steps = index * bands.stage_steps()
+  var held = Relay.swap_stage(index, none) else {
+    Stage(band, min(bands.stage_steps(), bands.steps - earlier_steps))
+  }
+
+  held.advance(edit band, top - earlier_steps, edges)
+  _ = Relay.swap_stage(index, held)
+}
+
+// `top` is the band's first row now that it has been stepped. The band may reach past the grid.
+fn overwrite_band(cells: io.File, start: BandPass, top: Int, band: Strips, edit piece: Piece) {
+  bands = start.bands
+  end = min(top + bands.band_rows(), bands.grid.height)
+  var row = max(top, start.done_rows)
+  while row < end {
+    bottom = min(bands.piece_top(row / bands.piece_rows + 1), end)
+    new_values = piece.unpack_from(bands, band, row - top, bottom - row)
+    wait(journaled, () => Progress.may_overwrite(bottom))
+    cells.write_at(row * bands.row_bytes(), new_values)
+    Progress.note_written(bottom)
+    progressed.wake_all()
+    row = bottom
+  }
+}
