@@ -1,6 +1,9 @@
+import sim
 import system { FakeDisk }
+import ./engine { Refusal, Request }
 import ./geometry { Dimensions }
 import ./plain
+import ./planner { Limits }
 import ./scratch
 
 with Fs, Disk, FileInfo, FileControl = FakeDisk.new()
@@ -55,4 +58,142 @@ test "the threads may run in any order" {
   grid = Dimensions { width: 9, height: 14 }
   bare = Banding { grid, steps: 5, piece_rows: 1, band_pieces: 2, workers: 3, ring_bytes: 0 }
   simulate(only: [], () => check_pass(plain.noise(9 * 14, 1), bare, each(0, 1500)))
+}
+
+// The tests below stop a run of this pass. It goes around its ring several times.
+const sample = Banding {
+  grid: Dimensions { width: 20, height: 23 },
+  steps: 5,
+  piece_rows: 2,
+  band_pieces: 2,
+  workers: 2,
+  ring_bytes: 1500,
+}
+
+const request = Request { to_step: 5, limits: Limits { memory: 1 << 20, scratch: 1756 } }
+
+// The lower rows need wider fields.
+fn sample_cells(step: Int) -> List<u32> {
+  var cells = plain.noise(20 * 23, 1)
+  for at in 0..cells.size { cells[at] >>= [22, 17, 0][at / 160] }
+  plain.after(cells, 20, step)
+}
+
+fn begin_sample() {
+  Fs.files["g/cells"] = plain.file_bytes(sample_cells(0))
+  folder.init("g", sample.grid)
+  scratch.create("g/scratch", sample.ring_bytes, 1 << 20)
+  folder.save_journal("g", :banded(BandPass(sample, 0)))
+}
+
+fn run_quietly(asked: Request = request) {
+  _ = engine.run("g", asked, _ => {})
+}
+
+fn run_until_error(changes: Int) {
+  Fs.failing_changes = [changes]
+  run_quietly() catch io.Error(_) {}
+  Fs.failing_changes = []
+}
+
+fn run_until_power_cut(changes: Int, seed: Int) {
+  Disk.garbles_torn_writes = true
+  Disk.power_loss_after = changes
+  run_quietly() catch io.Error(_) {}
+  Disk.restart(seed)
+}
+
+fn expect_finished() {
+  expect folder.load_journal("g") == :even(sample.grid, 5)
+  expect io.read("g/cells") == plain.file_bytes(sample_cells(5))
+}
+
+// Checks what the journal says of each row, and that the files are within the limit.
+fn expect_true_journal() {
+  names = io.list_names("g").filter(name => name != "cells")
+  expect names.sum(name => io.read("g/{name}").size) <= request.limits.scratch
+
+  :banded(pass) = folder.load_journal("g") else return expect_finished()
+  cells = io.read("g/cells").load_le32s(value => value)
+  (done, saved) = (20 * pass.done_rows, 20 * pass.saved_rows())
+  expect cells[..done] == sample_cells(5)[..done] and cells[saved..] == sample_cells(0)[saved..]
+}
+
+// A whole run makes fewer disk changes than this.
+const max_changes = 220
+
+test "the tests below reach every change of the pass" {
+  begin_sample()
+  changes_before = Disk.changes_tried
+  run_quietly()
+  expect max_changes / 2 < Disk.changes_tried - changes_before < max_changes
+}
+
+test "after a power cut at any change, the journal is true and the next run finishes" {
+  set_time_limit(120s)
+  begin_sample()
+  run_until_power_cut(each(0..max_changes), each(0..4))
+  expect_true_journal()
+
+  run_quietly()
+  Disk.restart(0)
+  expect_finished()
+}
+
+test "after an error at any change, a power cut early in the next run loses nothing" {
+  set_time_limit(120s)
+  begin_sample()
+  changes = each(0..max_changes)
+  run_until_error(changes)
+  run_until_power_cut(each(3, 7, 12, 20), changes)
+  expect_true_journal()
+
+  run_quietly()
+  expect_finished()
+}
+
+test "a run survives a series of errors and power cuts, with its threads in any order" (
+  stops: [(u8, Bool); 5],
+) {
+  begin_sample()
+  simulate(only: [], () => {
+    for (changes, is_power_cut) in stops {
+      if is_power_cut {
+        run_until_power_cut(changes % 64, Sim.below(10))
+      } else {
+        run_until_error(changes % 64)
+      }
+
+      expect_true_journal()
+    }
+  })
+
+  run_quietly()
+  expect_finished()
+}
+
+test "an unfinished pass keeps its bands, and is refused if they don't fit" {
+  begin_sample()
+  run_until_power_cut(60, 0)
+  memory = sample.memory_needed()
+  expect run_quietly(Request { ..request, to_step: 4 }) fails Refusal.already_past(5)
+  small = each(Limits { memory: memory - 1, scratch: 1756 }, Limits { memory, scratch: 1755 })
+  expect run_quietly(Request { ..request, limits: small }) fails Refusal.unfinished_pass_needs(
+    memory,
+    1756,
+  )
+
+  run_quietly(Request { ..request, limits: Limits { memory, scratch: 1756 } })
+  expect_finished()
+}
+
+test "a damaged scratch byte either stops the run or isn't needed" (changes: u8, position: u16) {
+  begin_sample()
+  run_until_power_cut(changes % 100, 0)
+  var bytes = io.read("g/scratch")
+  bytes[Int(position) % bytes.size] ^= 0x40
+  io.save("g/scratch", bytes)
+
+  run_quietly() catch scratch.Damaged(_) { return expect_true_journal() }
+  expect_finished()
 }

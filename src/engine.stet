@@ -1,14 +1,22 @@
 // Runs passes until the grid reaches a step, starting from wherever the journal says that it is.
 import io
+import ./band_pass
 import ./folder
-import ./journal { Journal, Pass, Step }
+import ./geometry { Side }
+import ./journal { Journal, Step }
+import ./method { AnyPass }
 import ./passes
 import ./planner { Limits }
 import ./scratch
 import ./tiling { Steps, Tiling }
 
 // The step is a total and not a count, so repeating a request never steps the grid too far.
-pub data Request { to_step: Step, limits: Limits, max_steps_per_pass: Steps? = none }
+pub data Request {
+  to_step: Step,
+  limits: Limits,
+  max_steps_per_pass: Steps? = none,
+  core_count: Side = 1,
+}
 
 pub type Refusal =
   | already_past(step: Step)
@@ -28,10 +36,10 @@ pub Refusal is Shown {
 }
 
 // Returns the pass to resume or begin, or none if the grid is at the requested step.
-pub fn next_pass(journal: Journal, request: Request) -> Pass? {
+pub fn next_pass(journal: Journal, request: Request) -> AnyPass? {
   // No pass overshoots or breaks a limit, even one that was begun with other limits.
   claim if succeeds and result is some(pass) {
-    pass.to_step <= request.to_step and request.limits.allow(pass.tiling)
+    pass.to_step() <= request.to_step and pass.fits(request.limits)
   }
 
   claim (succeeds and result is none) == (journal == :even(journal.grid(), request.to_step))
@@ -46,34 +54,39 @@ pub fn next_pass(journal: Journal, request: Request) -> Pass? {
         succeeds
           and result is some(pass)
           and pass.from_step() == step
-          and pass.tiling.steps >= other.steps
+          and pass.steps() >= other.steps
       }
     }
   }
 
   match journal {
-    :banded(_) => panic("no run writes this yet")
-    :uneven(pass) => {
-      if pass.to_step > request.to_step { fail Refusal.already_past(pass.to_step) }
-      if not request.limits.allow(pass.tiling) {
-        memory = planner.memory_needed(pass.tiling)
-        fail Refusal.unfinished_pass_needs(memory, planner.scratch_needed(pass.tiling))
-      }
-
-      pass
-    }
+    :uneven(pass) => resume(:in_tiles(pass), request)
+    :banded(pass) => resume(:in_bands(pass), request)
     :even(grid, step) => {
       if step > request.to_step { fail Refusal.already_past(step) }
       if step == request.to_step { return none }
       wanted = min(request.to_step - step, request.max_steps_per_pass else request.to_step)
       tiling = planner.plan(grid, wanted, request.limits) else fail Refusal.nothing_fits
-      Pass.new(tiling, step)
+      method.choose(tiling, step, request.limits, request.core_count)
     }
   }
 }
 
+fn resume(pass: AnyPass, request: Request) -> AnyPass {
+  claim if succeeds {
+    result == pass and pass.to_step() <= request.to_step and pass.fits(request.limits)
+  }
+
+  if pass.to_step() > request.to_step { fail Refusal.already_past(pass.to_step()) }
+  if not pass.fits(request.limits) {
+    fail Refusal.unfinished_pass_needs(pass.needs().memory, pass.needs().scratch)
+  }
+
+  pass
+}
+
 // Calls `announce` before each pass, and returns the last journal entry.
-pub fn run(path: Path, request: Request, announce: fn(Pass)) -> Journal {
+pub fn run(path: Path, request: Request, announce: fn(AnyPass)) -> Journal {
   claim if succeeds { result is :even(_, step) and step == request.to_step }
 
   // The scratch file is only dropped once every tile is durably at the same step.
@@ -94,12 +107,14 @@ pub fn run(path: Path, request: Request, announce: fn(Pass)) -> Journal {
     pass = next_pass(journal, request) else return journal
     announce(pass)
 
-    // A pass is only journaled at its first overwrite. Until then, another run may plan a new one.
+    // Until a pass journals its first overwrite, another run may plan a new one.
     if journal is :even(..) {
-      size = scratch.file_bytes(pass.tiling)
-      scratch.create(folder.scratch_path(path), size, planner.memory_needed(pass.tiling))
+      scratch.create(folder.scratch_path(path), pass.scratch_file_bytes(), pass.needs().memory)
     }
 
-    journal = passes.finish(path, cells, pass)
+    journal = match pass {
+      :in_tiles(start) => passes.finish(path, cells, start)
+      :in_bands(start) => band_pass.finish(path, cells, start)
+    }
   }
 }

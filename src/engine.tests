@@ -2,6 +2,7 @@
 import sim
 import system { FakeDisk }
 import ./geometry { Dimensions }
+import ./journal { Pass }
 import ./plain
 import ./planner
 
@@ -74,7 +75,10 @@ test "the tests below reach every change of two passes" {
   make_grid()
   changes_before = Disk.changes_tried
   var tile_counts = List<Int>()
-  _ = run("g", request, pass => tile_counts.push(pass.tiling.tile_count()))
+  _ = run("g", request, pass => if pass is :in_tiles(tiled) {
+    tile_counts.push(tiled.tiling.tile_count())
+  })
+
   expect tile_counts == [12, 4]
   expect Disk.changes_tried - changes_before < max_changes
 }
@@ -136,7 +140,7 @@ test "an unfinished pass keeps its tiling, and later passes follow the new limit
 
   var steps = List<Int>()
   roomy = Request { to_step: 9, limits: Limits { memory: 1000, scratch: 1000 } }
-  _ = run("g", roomy, pass => steps.push(pass.tiling.steps))
+  _ = run("g", roomy, pass => steps.push(pass.steps()))
   expect steps == [2, 7]
   expect_step(9)
 }

@@ -1,5 +1,6 @@
 // The gridstep command.
 import cli
+import cores
 import io
 import settings
 import ./engine { Request }
@@ -62,7 +63,12 @@ RunOptions is cli.Cli {
 
 fn RunOptions.request(self) -> Request {
   limits = Limits { memory: @memory.bytes, scratch: @scratch.bytes }
-  Request { to_step: @to, limits, max_steps_per_pass: @max_steps_per_pass }
+  Request {
+    to_step: @to,
+    limits,
+    max_steps_per_pass: @max_steps_per_pass,
+    core_count: cores.count(),
+  }
 }
 
 fn print_plan(path: Path, request: Request) {

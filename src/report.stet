@@ -1,7 +1,7 @@
 // The lines that the commands print.
 import ./geometry { Dimensions }
-import ./journal { Journal, Pass }
-import ./planner
+import ./journal { BandPass, Journal, Pass }
+import ./method { AnyPass }
 
 fn size_text(size: Dimensions) -> Text { "{size.width} x {size.height}" }
 
@@ -23,10 +23,20 @@ pub fn status(journal: Journal) -> Text {
   }
 }
 
-pub fn pass_summary(pass: Pass) -> Text {
-  tiling = pass.tiling
-  tiles = "{tiling.tile_count().with_noun("tile", "tiles")} of {size_text(tiling.tile)}"
-  memory = "{planner.memory_needed(tiling).with_commas()} bytes of memory"
-  scratch = "{planner.scratch_needed(tiling).with_commas()} of scratch"
-  "steps {pass.from_step()} to {pass.to_step}: {tiles}, {memory}, {scratch}"
+fn parts(pass: AnyPass) -> Text {
+  match pass {
+    :in_tiles(Pass { tiling, .. }) => {
+      "{tiling.tile_count().with_noun("tile", "tiles")} of {size_text(tiling.tile)}"
+    }
+    :in_bands(BandPass { bands, .. }) => {
+      band = Dimensions { ..bands.grid, height: min(bands.band_rows(), bands.grid.height) }
+      "{bands.grid.height.ceil_div(band.height).with_noun("band", "bands")} of {size_text(band)}"
+    }
+  }
+}
+
+pub fn pass_summary(pass: AnyPass) -> Text {
+  memory = "{pass.needs().memory.with_commas()} bytes of memory"
+  scratch = "{pass.needs().scratch.with_commas()} of scratch"
+  "steps {pass.from_step()} to {pass.to_step()}: {parts(pass)}, {memory}, {scratch}"
 }

@@ -63,7 +63,13 @@ pub fn Piece.copy_to(self, bands: Banding, index: Size, edit band: Strips, first
 
 // Returns rows of a band that has taken all of its steps, as they go in the cells file. By then its
 // lines start at the grid's first column.
-pub fn Piece.unpack_from(edit self, bands: Banding, band: Strips, first: Size, rows: Size) -> edit [u8] {
+pub fn Piece.unpack_from(
+  edit self,
+  bands: Banding,
+  band: Strips,
+  first: Size,
+  rows: Size,
+) -> edit [u8] {
   row_bytes = bands.row_bytes()
   resize(edit @cells, rows * row_bytes)
   resize(edit @lines, band.packing.line_bytes(bands.line_cells()))
