@@ -105,12 +105,16 @@ inline fn Packing.each_run(self, word_count: Size, first: Size, count: Size, f: 
   }
 }
 
-// Puts cells in a line whose fields are still zero there, starting at its cell `first`.
-pub fn Packing.pack(self, cells: [u8], edit line: [u8], first: Size) {
+// Puts cells in a line whose fields are still zero there, starting at its cell `first`. Returns
+// false if one doesn't fit, and the line is then spoiled.
+pub fn Packing.pack(self, cells: [u8], edit line: [u8], first: Size) -> Bool {
+  var used_bits = u32(0)
   @each_run(line.size / word_bytes, first, cells.size / cell_bytes, run => {
     edit words = line[word_bytes * run.first_word..][..word_bytes * run.count]
-    pack_run(cells[cell_bytes * run.first_cell..], edit words, @base, run.shift)
+    used_bits |= pack_run(cells[cell_bytes * run.first_cell..], edit words, @base, run.shift)
   })
+
+  Int(used_bits) < field_capacity(@fields)
 }
 
 // Fills `cells` from the start of a line.
@@ -129,22 +133,28 @@ pub fn Packing.repack(self, line: [u8], cell_count: Size, wider: Packing) -> Lis
   var cells = List.filled(cell_bytes * cell_count, u8(0))
   @unpack(line, edit cells)
   var wide_line = List.filled(wider.line_bytes(cell_count), u8(0))
-  wider.pack(cells, edit wide_line, 0)
+  if not wider.pack(cells, edit wide_line, 0) { panic("a wider packing holds every cell") }
   wide_line
 }
 
-simd fn pack_run(cells: [u8], edit words: [u8], base: u32, shift: Shift) {
+// Returns every bit that's set in any field. A cell below the base wraps around to a number that's
+// too large for a field, so this one test finds the cells that are out of range either way.
+simd fn pack_run(cells: [u8], edit words: [u8], base: u32, shift: Shift) -> u32 {
   require words.size / word_bytes <= cells.size / cell_bytes
 
   simd512.enable()
+  var used_bits = u32(0)
   for i in 0..words.size / word_bytes {
-    field = u64(cells.load_le32(cell_bytes * i) - base) << shift
-    words.store_le64(word_bytes * i, words.load_le64(word_bytes * i) | field)
+    field = cells.load_le32(cell_bytes * i) -% base
+    used_bits |= field
+    words.store_le64(word_bytes * i, words.load_le64(word_bytes * i) | (u64(field) <<% shift))
   }
+
+  used_bits
 }
 
 simd fn unpack_run(words: [u8], edit cells: [u8], base: u32, shift: Shift, mask: u32) {
-  require cells.size / cell_bytes <= words.size / word_bytes
+  require cells.size / cell_bytes <= words.size / word_bytes, mask <= u32.max_value() - base
 
   simd512.enable()
   for i in 0..cells.size / cell_bytes {

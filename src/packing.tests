@@ -13,8 +13,8 @@ test "cells of any range come back from a line, and from a wider one" (
   var line = List.filled(packing.line_bytes(count), u8(0))
   var unpacked = List.filled(cells.size, u8(0))
   cut = Int(seed) % count
-  packing.pack(cells[cell_bytes * cut..], edit line, cut)
-  packing.pack(cells[..cell_bytes * cut], edit line, 0)
+  expect packing.pack(cells[cell_bytes * cut..], edit line, cut)
+  expect packing.pack(cells[..cell_bytes * cut], edit line, 0)
   packing.unpack(line, edit unpacked)
   expect unpacked == cells
 
@@ -32,4 +32,13 @@ test "a range gets the narrowest fields that hold its groups of eight" {
   expect for_range(ValueRange { low: 7, high: 256 }).fields == 7
   expect for_range(ValueRange { low: top, high: top }) == Packing { fields: 16, base: top - 15 }
   expect for_range(ValueRange { low: 0, high: top }) == widest
+}
+
+test "packing finds a cell that doesn't fit" (range: ValueRange, count: Count, anywhere: u32) {
+  packing = for_range(range)
+  ValueRange { low, high } = packing.range()
+  odd_one = each(anywhere, low -% 1, high +% 1, low, high)
+  var cells = List.filled(count, low), line = List.filled(packing.line_bytes(count), u8(0))
+  cells[Int(anywhere) % count] = odd_one
+  expect packing.pack(plain.file_bytes(cells), edit line, 0) == (low <= odd_one <= high)
 }

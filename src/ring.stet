@@ -39,14 +39,27 @@ pub fn Piece.read(edit self, cells: io.File, bands: Banding, index: Size, previo
     fail cells.error(:changed)
   }
 
+  if previous is some(packed) and @pack(bands, rows, packed) { return }
+
   range = packing.range_of(@cells)
-  @packing = previous?.widened(range) else packing.for_range(range)
-  line_bytes = @packing.line_bytes(bands.line_cells())
+  if not @pack(bands, rows, previous?.widened(range) else packing.for_range(range)) {
+    panic("the packing was chosen to hold these cells")
+  }
+}
+
+// Returns false if a cell doesn't fit.
+fn Piece.pack(edit self, bands: Banding, rows: Size, packed: Packing) -> Bool {
+  (row_bytes, line_bytes) = (bands.row_bytes(), packed.line_bytes(bands.line_cells()))
+  @packing = packed
   resize(edit @lines, rows * line_bytes)
   for y in 0..rows {
-    row = @cells[y * row_bytes..][..row_bytes]
-    pack_mirrored(@packing, row, bands.steps, edit @lines[y * line_bytes..][..line_bytes])
+    edit line = @lines[y * line_bytes..][..line_bytes]
+    if not pack_mirrored(packed, @cells[y * row_bytes..][..row_bytes], bands.steps, edit line) {
+      return false
+    }
   }
+
+  true
 }
 
 // Puts the piece in a band that's packed at least as widely, from the band's row `first` on.
@@ -81,12 +94,12 @@ pub fn Piece.unpack_from(
   @cells
 }
 
-fn pack_mirrored(packed: Packing, row: [u8], margin: Size, edit line: [u8]) {
+fn pack_mirrored(packed: Packing, row: [u8], margin: Size, edit line: [u8]) -> Bool {
   width = row.size / cell_bytes
   line.fill(0)
   packed.pack(mirrored(row[..cell_bytes * margin]), edit line, 0)
-  packed.pack(row, edit line, margin)
-  packed.pack(mirrored(row[cell_bytes * (width - margin)..]), edit line, margin + width)
+    and packed.pack(row, edit line, margin)
+    and packed.pack(mirrored(row[cell_bytes * (width - margin)..]), edit line, margin + width)
 }
 
 fn mirrored(cells: [u8]) -> List<u8> {

@@ -19,7 +19,7 @@ fn check_stage(cells: [u32], width: Size, steps: Size, band_rows: Size, widen_at
     var line = List.filled(packed.line_bytes(width), u8(0))
     for y in top..min(top + band_rows, height) {
       line.fill(0)
-      packed.pack(bytes[4 * width * y..][..4 * width], edit line, 0)
+      expect packed.pack(bytes[4 * width * y..][..4 * width], edit line, 0)
       band.load(y - top, line)
     }
 
