@@ -1,7 +1,8 @@
-// Takes a pass through the grid in bands, with three kinds of thread that all work at once:
+// Takes a pass through the grid in bands, with four kinds of thread that all work at once:
 //
 // - The saver copies old rows into the ring, as far ahead as there's room.
-// - The journalist syncs both files, and then journals how far the saving and overwriting have got.
+// - The syncer makes the saving and overwriting durable, as far as they've got.
+// - The journalist journals how far that is.
 // - The workers take bands in turn. Each loads its band, follows the worker before it through the
 //   stages, and overwrites the band's rows once the journal has them as saved.
 import cores
@@ -24,11 +25,14 @@ locked port Progress = Ledger {
   may_overwrite,
   note_written,
   next_entry,
+  note_synced,
+  synced_entry,
   note_journaled,
 }
 
-// They wake the journalist, and the threads that wait for it.
+// They wake the syncer, the journalist, and the threads that wait for the journal.
 const progressed = tasks.Notify.new()
+const synced = tasks.Notify.new()
 const journaled = tasks.Notify.new()
 
 // Returns the last journal entry, which is an even one.
@@ -38,10 +42,11 @@ pub fn finish(path: Path, cells: io.File, start: BandPass) -> Journal {
   bands = start.bands
   old_rows = Ring.open(folder.scratch_path(path), bands, start.to_step)
   with Progress = recover(old_rows, start), Relay = Stations(bands) {
-    cores.each(2 + bands.workers, thread => match thread {
-      0 => keep_journal(path, cells, old_rows.file, start)
-      1 => save_pieces(cells, old_rows, start)
-      else => work(cells, old_rows, start, thread - 2)
+    cores.each(3 + bands.workers, thread => match thread {
+      0 => keep_journal(path, bands.grid.height)
+      1 => keep_syncing(cells, old_rows.file, bands.grid.height)
+      2 => save_pieces(cells, old_rows, start)
+      else => work(cells, old_rows, start, thread - 3)
     })
   }
 
@@ -66,12 +71,31 @@ fn wait(change: tasks.Notify, is_ready: nonblocking fn() -> Bool) {
   if not change.wait_until(forever, is_ready) { fail NoAnswer {} }
 }
 
+fn wait_for(change: tasks.Notify, pick: nonblocking fn() -> BandPass?) -> BandPass {
+  :ok(entry) = change.wait_for_item(pick) else fail NoAnswer {}
+  entry
+}
+
+fn wake_syncer() {
+  if Progress.next_entry() is not none { progressed.wake_all() }
+}
+
 // Returns once every row's new values are durable.
-fn keep_journal(path: Path, cells: io.File, scratch_file: io.File, start: BandPass) {
+fn keep_syncing(cells: io.File, scratch_file: io.File, height: Size) {
   loop {
-    :ok(entry) = progressed.wait_for_item(() => Progress.next_entry()) else fail NoAnswer {}
+    entry = wait_for(progressed, () => Progress.next_entry())
     _ = tasks.all(() => cells.sync(), () => scratch_file.sync())
-    if entry.done_rows == start.bands.grid.height { return }
+    Progress.note_synced(entry)
+    synced.wake_all()
+    if entry.done_rows == height { return }
+  }
+}
+
+// This has its own thread so that the disk isn't idle between syncs. It leaves out the last entry.
+fn keep_journal(path: Path, height: Size) {
+  loop {
+    entry = wait_for(synced, () => Progress.synced_entry())
+    if entry.done_rows == height { return }
 
     folder.save_journal(path, :banded(entry))
     Progress.note_journaled(entry)
@@ -87,7 +111,7 @@ fn save_pieces(cells: io.File, old_rows: Ring, start: BandPass) {
     wait(journaled, () => Progress.has_room(piece.record_bytes()))
     old_rows.save(Progress.next_position(), index, piece)
     Progress.note_saved(piece.record_bytes())
-    progressed.wake_all()
+    wake_syncer()
   }
 }
 
@@ -190,7 +214,7 @@ fn overwrite_band(cells: io.File, start: BandPass, top: Int, band: Strips, edit 
     wait(journaled, () => Progress.may_overwrite(bottom))
     cells.write_at(row * bands.row_bytes(), new_values)
     Progress.note_written(bottom)
-    progressed.wake_all()
+    wake_syncer()
     row = bottom
   }
 }

@@ -53,10 +53,10 @@ pub fn Banding.least_ring_bytes(self) -> Int {
   (@steps.ceil_div(@piece_rows) + 1) * @record_bytes(packing.widest, @piece_rows)
 }
 
-// The workers follow each other through the stages, so there should be more stages than workers.
-pub fn Banding.stage_steps(self) -> Side { (@steps / (2 * @workers)).clamp(4, max_stage_steps) }
+pub fn Banding.stage_count(self) -> Side { @steps.ceil_div(max_stage_steps) }
 
-pub fn Banding.stage_count(self) -> Size { @steps.ceil_div(@stage_steps()) }
+// The last stage may take fewer.
+pub fn Banding.stage_steps(self) -> Side { @steps.ceil_div(@stage_count()) }
 
 pub fn Banding.band_shape(self) -> Shape {
   stage.shape_for(@line_cells(), @stage_steps(), @band_rows())
@@ -76,16 +76,19 @@ pub fn Banding.memory_needed(self) -> Int {
 }
 
 // On a narrower grid, most of a vector's work would go into its overhang.
-const min_width = 256
+const min_width = 512
 
 // A piece this size stays in a core's cache, and larger reads and writes are no faster.
-const piece_bytes = 256 * 1024
+const piece_bytes = 128 * 1024
 
-// A block of this many rows fits the fastest cache.
-const best_band_rows = 32
+// A block of 64 rows just fits the fastest cache. A taller band makes fewer trips through the
+// stages' rows, which only pays if there are too many of those to stay in cache.
+fn best_band_rows(steps: Side) -> RowCount {
+  if steps > 64 { 64 } else { 32 }
+}
 
 // With this much of the ring beyond the border, the disk stays busy between journal entries.
-const ring_lead_bytes = 16 << 20
+const ring_lead_bytes = 32 << 20
 
 // Returns a way to take these steps in bands, or none if they don't fit or don't suit the grid.
 pub fn plan(
@@ -106,7 +109,7 @@ pub fn plan(
     return none
   }
 
-  var band_rows = best_band_rows, workers = min(core_count + 1, max_workers)
+  var band_rows = best_band_rows(steps), workers = min(core_count, max_workers)
   while band_rows >= 2 {
     if with_ring(grid, steps, band_rows, workers, ring_space) is some(candidate)
         and candidate.memory_needed() <= memory {

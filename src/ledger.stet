@@ -5,12 +5,17 @@ import ./journal { BandPass }
 
 // `positions` has the ring position of each piece from `journaled.first_needed()` on, and then
 // the position for the next one.
-pub type Ledger { journaled: BandPass, positions: Deque<Size>, written_rows: Size }
+pub type Ledger {
+  journaled: BandPass,
+  synced: BandPass,
+  positions: Deque<Size>,
+  written_rows: Size,
+}
 
 pub fn Ledger.new(journaled: BandPass) -> Ledger {
   var positions = Deque<Size>()
   positions.push_back(journaled.ring_start)
-  Ledger { journaled, positions, written_rows: journaled.done_rows }
+  Ledger { journaled, synced: journaled, positions, written_rows: journaled.done_rows }
 }
 
 fn Ledger.saved_pieces(self) -> Size { @journaled.first_needed() + @positions.size - 1 }
@@ -37,7 +42,7 @@ pub fn Ledger.may_overwrite(self, bottom: Size) -> Bool { bottom <= @journaled.s
 pub fn Ledger.note_written(edit self, bottom: Size) { @written_rows = bottom }
 
 // Each entry costs several syncs, so it waits for this much, unless the overwrites would stall.
-const bytes_per_entry = 8 << 20
+const bytes_per_entry = 2 << 20
 
 // Returns the entry that will be true once both files are synced, or none if it isn't due yet.
 pub fn Ledger.next_entry(self) -> BandPass? {
@@ -49,9 +54,16 @@ pub fn Ledger.next_entry(self) -> BandPass? {
     ring_start: @positions[bands.first_needed(@written_rows) - @journaled.first_needed()],
   }
 
-  is_large = (entry.done_rows - @journaled.done_rows) * bands.row_bytes() >= bytes_per_entry
-  is_urgent = @journaled.saved_rows() - @written_rows < bands.band_rows()
-  if entry != @journaled and (is_large or is_urgent) { entry } else { none }
+  is_large = (entry.done_rows - @synced.done_rows) * bands.row_bytes() >= bytes_per_entry
+  is_urgent = @synced.saved_rows() - @written_rows < bands.band_rows()
+  if entry != @synced and (is_large or is_urgent) { entry } else { none }
+}
+
+pub fn Ledger.note_synced(edit self, entry: BandPass) { @synced = entry }
+
+// Returns the latest entry that's true, unless it's in the journal already.
+pub fn Ledger.synced_entry(self) -> BandPass? {
+  if @synced == @journaled { none } else { @synced }
 }
 
 // Drops the pieces whose readers are all durably done.

@@ -4,13 +4,14 @@ import ./packing
 
 type Few = Int where 1 <= it <= 5
 type Height = Int where 1 <= it <= 30
-type Action = save(packing.Fields) | write | begin_entry | end_entry
+type Action = save(packing.Fields) | write | begin_sync | end_sync | begin_entry | end_entry
 
 // A model of a pass. `ring` says which piece each 64 bytes of the file belong to.
 type Model {
   ledger: Ledger,
   durable: BandPass,
   ring: List<Int>,
+  syncing: BandPass? = none,
   saving: BandPass? = none,
   record_sizes: List<Size> = [],
   written_rows: Size = 0,
@@ -35,7 +36,9 @@ fn Model.act(edit self, action: Action) {
       @written_rows += 1
       @ledger.note_written(@written_rows)
     }
-    :begin_entry => if @saving is none { @saving = @ledger.next_entry() }
+    :begin_sync => if @syncing is none { @syncing = @ledger.next_entry() }
+    :end_sync => if @syncing.take() is some(entry) { @ledger.note_synced(entry) }
+    :begin_entry => if @saving is none { @saving = @ledger.synced_entry() }
     :end_entry => if @saving.take() is some(entry) {
       @ledger.note_journaled(entry)
       @durable = entry
@@ -70,7 +73,7 @@ test "in any order of events, the smallest ring keeps what's needed and lets the
   ring = List.filled(start.bands.ring_bytes / 64, -1)
   var model = Model { ledger: Ledger(start), durable: start, ring }
   for _ in 0..2 * height + 2 {
-    for action in actions + [:save(2), :begin_entry, :end_entry, :write] {
+    for action in actions + [:save(2), :begin_sync, :end_sync, :begin_entry, :end_entry, :write] {
       model.act(action)
       model.expect_recoverable()
     }

@@ -177,33 +177,33 @@ test "the steps of a pass can be capped" with scenarios {
   })
 }
 
-// A 256 x 40 grid takes this in one pass of bands.
-const banded_run = "run g --to 3 --memory 4M --scratch 12K"
+// A 512 x 40 grid takes this in one pass of bands.
+const banded_run = "run g --to 3 --memory 8M --scratch 24K"
 
 test "a wide grid goes in bands, and a kill, a power cut or a disk fault doesn't spoil it"
     with scenarios {
-  start = plain.noise(256 * 40, 1)
-  expected = plain.file_bytes(plain.after(start, 256, 3))
-  with_grid(start, 256, () => {
+  start = plain.noise(512 * 40, 1)
+  expected = plain.file_bytes(plain.after(start, 512, 3))
+  with_grid(start, 512, () => {
     planned = run_command(banded_run.replace("run", "plan")).stdout
-    expect planned.starts_with("steps 0 to 3: 2 bands of 256 x 32, ")
+    expect planned.starts_with("steps 0 to 3: 2 bands of 512 x 32, ")
     simulate(() => { _ = run_command(banded_run) })
 
     expect run_command(banded_run).exit_code == 0
     power_loss()
-    expect run_command("status g").stdout == "256 x 40 cells at step 3\n"
+    expect run_command("status g").stdout == "512 x 40 cells at step 3\n"
     expect read_file_bytes("g/cells") == expected and read_file_bytes("g/scratch") is none
   })
 }
 
 test "a grid that's half-stepped in bands has a status, but isn't shown" with scenarios {
-  with_grid(plain.noise(256 * 40, 1), 256, () => {
+  with_grid(plain.noise(512 * 40, 1), 512, () => {
     set_disk_fault(:error_after(30))
     expect run_command(banded_run).exit_code == 1
     set_disk_fault(:ok)
 
     expect run_command("status g").stdout
-      == "256 x 40 cells between steps 0 and 3, with 12 of 40 rows done\n"
+      == "512 x 40 cells between steps 0 and 3, with 12 of 40 rows done\n"
     expect run_command("show g")
       == refusal("the grid is in the middle of a pass, so run it again to finish")
   })

@@ -77,8 +77,8 @@ simd fn Stage.sweep(edit self, edit band: Strips, first_step: Size, end_step: Si
       x = block + start - 2 * step
       at = step * stride + x
       for i in 0..block {
-        @above.vectors.prefetch(at + 2 * block + i)
-        @middle.vectors.prefetch(at + 2 * block + i)
+        @above.vectors.prefetch(at + reach + i)
+        @middle.vectors.prefetch(at + reach + i)
       }
 
       edit above = @above.vectors[at..][..reach]
