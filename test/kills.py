@@ -1,16 +1,15 @@
 #!/usr/bin/env python3
 """Kills the built program, $PROGRAM, again and again as it steps a grid that's far larger than its
-limits, and compares every cell of the result with a plain calculation."""
+limits, and compares every cell of the result with a plain calculation. It does that in tiles, and
+in bands with a roomy ring and a tight one."""
 import os
 import random
+import shutil
 import subprocess
 import time
 
 PROGRAM = os.environ["PROGRAM"]
 WIDTH, HEIGHT, STEPS = 2003, 1501, 70
-MEMORY, SCRATCH = 512 << 10, 1 << 20
-LIMITS = [f"--memory={MEMORY}", f"--scratch={SCRATCH}", "--max-steps-per-pass=40"]
-RUN = [PROGRAM, "run", "grid", f"--to={STEPS}", *LIMITS]
 
 
 def plain_result(cells):
@@ -35,17 +34,20 @@ def status():
     return subprocess.check_output([PROGRAM, "status", "grid"], text=True)
 
 
-def main():
-    start = random.Random(1).randbytes(4 * WIDTH * HEIGHT)
+def check(start, expected, method, memory, scratch):
+    limits = [f"--memory={memory}", f"--scratch={scratch}", "--max-steps-per-pass=40"]
+    request = ["grid", f"--to={STEPS}", *limits]
+    run = [PROGRAM, "run", *request]
     os.mkdir("grid")
     with open("grid/cells", "wb") as file:
         file.write(start)
     subprocess.check_call([PROGRAM, "init", "grid", f"--width={WIDTH}", f"--height={HEIGHT}"])
+    assert method in subprocess.check_output([PROGRAM, "plan", *request], text=True)
 
     uneven_stops = 0
     for kill in range(50):
         before = status()
-        process = subprocess.Popen(RUN, stdout=subprocess.DEVNULL)
+        process = subprocess.Popen(run, stdout=subprocess.DEVNULL)
         while process.poll() is None and status() == before:
             pass
         time.sleep(kill % 10 / 5000)
@@ -54,15 +56,30 @@ def main():
 
         uneven_stops += "between steps" in status()
         names = [name for name in os.listdir("grid") if name != "cells"]
-        assert sum(os.path.getsize(f"grid/{name}") for name in names) <= SCRATCH, names
+        assert sum(os.path.getsize(f"grid/{name}") for name in names) <= scratch, names
 
     assert uneven_stops > 0, "no kill came in the middle of a pass"
-    subprocess.check_call(RUN)
+    subprocess.check_call(run)
     assert status() == f"{WIDTH} x {HEIGHT} cells at step {STEPS}\n"
     assert sorted(os.listdir("grid")) == ["cells", "journal"]
     with open("grid/cells", "rb") as file:
-        assert file.read() == plain_result(start), "the cells differ from the plain calculation's"
-    print(f"{uneven_stops} kills left an uneven grid")
+        assert file.read() == expected, "the cells differ from the plain calculation's"
+    shutil.rmtree("grid")
+    print(f"in {method}, {uneven_stops} kills left an uneven grid")
+
+
+def main():
+    noise = random.Random(1).randbytes(4 * WIDTH * HEIGHT)
+    expected = plain_result(noise)
+    check(noise, expected, "tiles", 512 << 10, 1 << 20)
+    check(noise, expected, "bands", 4 << 20, 400 << 10)
+
+    # The top quarter's values have one byte, the next quarter's two, and so on.
+    growing = bytearray(noise)
+    for byte in range(1, 4):
+        count = byte * WIDTH * HEIGHT // 4
+        growing[byte:4 * count:4] = bytes(count)
+    check(growing, plain_result(growing), "bands", 4 << 20, 2 << 20)
 
 
 main()
