@@ -39,6 +39,16 @@ const journaled = tasks.Notify.new()
 pub fn finish(path: Path, cells: io.File, start: BandPass) -> Journal {
   claim if succeeds { result == :even(start.bands.grid, start.to_step) }
 
+  // The grid is only journaled as even once every thread has ended without a failure.
+  claim before folder.save_journal(_, _) { run_threads returned _ }
+
+  run_threads(path, cells, start)
+  last_entry = Journal.even(start.bands.grid, start.to_step)
+  folder.save_journal(path, last_entry)
+  last_entry
+}
+
+fn run_threads(path: Path, cells: io.File, start: BandPass) {
   bands = start.bands
   old_rows = Ring.open(folder.scratch_path(path), bands, start.to_step)
   with Progress = recover(old_rows, start), Relay = Stations(bands) {
@@ -49,10 +59,6 @@ pub fn finish(path: Path, cells: io.File, start: BandPass) -> Journal {
       else => work(cells, old_rows, start, thread - 3)
     })
   }
-
-  last_entry = Journal.even(bands.grid, start.to_step)
-  folder.save_journal(path, last_entry)
-  last_entry
 }
 
 // Finds and checks the pieces that an earlier run saved.
@@ -82,22 +88,43 @@ fn wake_syncer() {
 
 // Returns once every row's new values are durable.
 fn keep_syncing(cells: io.File, scratch_file: io.File, height: Size) {
+  // An entry is only passed on once both files have been synced since it was drawn up.
+  claim before Progress.note_synced(entry) {
+    last wait_for(_, _) returned drawn_up
+      and drawn_up == entry
+      and after wait_for(_, _) returned _ { sync_both returned _ }
+  }
+
   loop {
     entry = wait_for(progressed, () => Progress.next_entry())
-    _ = tasks.all(() => cells.sync(), () => scratch_file.sync())
+    sync_both(cells, scratch_file)
     Progress.note_synced(entry)
     synced.wake_all()
     if entry.done_rows == height { return }
   }
 }
 
+fn sync_both(cells: io.File, scratch_file: io.File) {
+  claim if succeeds {
+    any io.File.sync(file) returned _ { file.name == cells.name }
+      and any io.File.sync(file) returned _ { file.name == scratch_file.name }
+  }
+
+  _ = tasks.all(() => cells.sync(), () => scratch_file.sync())
+}
+
 // This has its own thread so that the disk isn't idle between syncs. It leaves out the last entry.
 fn keep_journal(path: Path, height: Size) {
+  // No overwrite is allowed, and no saved piece is dropped, until the entry for it is durable.
+  claim before Progress.note_journaled(entry) {
+    last folder.save_progress(_, saved) returned _ and saved == entry
+  }
+
   loop {
     entry = wait_for(synced, () => Progress.synced_entry())
     if entry.done_rows == height { return }
 
-    folder.save_journal(path, :banded(entry))
+    folder.save_progress(path, entry)
     Progress.note_journaled(entry)
     journaled.wake_all()
   }

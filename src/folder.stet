@@ -1,7 +1,7 @@
 // A grid's folder. It holds `cells`, `journal` and, during a pass, `scratch`.
 import io
 import ./geometry { Dimensions, cell_bytes }
-import ./journal { Journal }
+import ./journal { BandPass, Journal }
 
 pub type FolderError =
   | busy
@@ -46,6 +46,11 @@ pub fn load_journal(folder: Path) -> Journal {
 // The journal is durable when this returns. After a crash, it's the old one or the new one.
 pub fn save_journal(folder: Path, entry: Journal) {
   io.save(journal_path(folder), journal.encode(entry))
+}
+
+// The same, for the thread that journals a pass in bands while it's under way.
+pub fn save_progress(folder: Path, pass: BandPass) {
+  io.save(journal_path(folder), journal.encode(:banded(pass)))
 }
 
 pub fn check_size(cells: io.File, grid: Dimensions) {

@@ -4,9 +4,13 @@
 // A step turns three rows into the middle one's next values, and three cells of a line into one. So
 // a band comes out one row higher for each step, and its lines start one cell further to the right.
 // Nothing is computed twice, since a stage keeps each step's last two rows for the next band.
+import arrays
 import cpu/simd512
-import ./packing { Packing, lanes }
+import ./packing { lanes }
+import ./rule
 import ./strips { Shape, Strips, Vector, block }
+
+part proofs/stage
 
 // The rows from `top` up to `bottom` are stepped as if they were the whole grid. A band may reach
 // past them, and its rows there have no meaning.
@@ -71,7 +75,7 @@ const reach = block + 2
 // works two vectors to the left of the one before, where that one's results are ready.
 simd fn Stage.sweep(edit self, edit band: Strips, first_step: Size, end_step: Size) {
   simd512.enable()
-  (stride, height, mask) = (band.stride(), band.shape.height, share_mask(band.packing))
+  (stride, height, mask) = (band.stride(), band.shape.height, share_masks[band.packing.fields])
   for start in 0..band.length() + 2 * @steps() by block {
     for step in first_step..min(end_step, (start + block) / 2) {
       x = block + start - 2 * step
@@ -134,28 +138,34 @@ inline fn step_block(
   }
 }
 
-// All but the top three bits of each field.
-fn share_mask(packed: Packing) -> u64 {
+// For each number of fields in a word, all but the top three bits of each field.
+const share_masks: [u64; 17] = arrays.filled_by(share_mask)
+
+fn share_mask(fields: Int) -> u64 {
   var mask = u64(0)
-  for field in 0..packed.fields {
-    mask |= ((u64(1) << (packed.bits() - 3)) - 1) << (field * packed.bits())
+  for field in 0..fields {
+    bits = 64 / fields
+    mask |= ((u64(1) << (bits - 3)) - 1) << (field * bits)
   }
 
   mask
 }
 
-// A field's next value fits the field, and so does each part of it. So nothing below carries or
-// borrows between fields, or wraps, though the compiler can't tell that from a mask in a variable.
+// The wrapping operators below never wrap. `fields_follow_the_rule` proves that a word's fields
+// come out exactly as they would apart, which the compiler can't tell from a mask in a variable.
+
+inline fn word_share(own: u64, mask: u64) -> u64 { (own >> 3) & mask }
+inline fn word_kept(own: u64, eighths: u64) -> u64 { own -% (eighths <<% 2) }
 
 inline fn share(own: Vector, mask: u64) -> Vector {
   var eighths = [u64(0); lanes]
-  for lane in 0..lanes { eighths[lane] = (own[lane] >> 3) & mask }
+  for lane in 0..lanes { eighths[lane] = word_share(own[lane], mask) }
   eighths
 }
 
 inline fn kept(own: Vector, eighths: Vector) -> Vector {
   var rest = [u64(0); lanes]
-  for lane in 0..lanes { rest[lane] = own[lane] -% (eighths[lane] <<% 2) }
+  for lane in 0..lanes { rest[lane] = word_kept(own[lane], eighths[lane]) }
   rest
 }
 
