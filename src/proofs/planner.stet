@@ -28,7 +28,6 @@ proof fn smallest_needs_least(other: Tiling, steps: Steps) {
       large.height + window.spare_rows(large.height),
     )
     product_grows(smallest.tile.width, smallest.tile.height, other.tile.width, other.tile.height)
-    product_grows(steps, smallest.tile.height, other.steps, other.tile.height)
     product_grows(steps, smallest.tile.width, other.steps, other.tile.width)
   }
 }
