@@ -69,8 +69,7 @@ pub fn Banding.memory_needed(self) -> Int {
   // A piece as it's read and as it's packed, and a few lines in transit.
   buffers = 3 * @piece_rows + 4
 
-  // Rows are held twice while they're packed again more widely.
-  worker = @band_rows() + max(@band_rows(), @stage_steps()) + buffers
+  worker = @band_rows() + buffers
   most_records = @ring_bytes / @record_bytes(packing.narrowest, @piece_rows) + 2
   row * (2 * @steps + @workers * worker + buffers) + 16 * most_records
 }

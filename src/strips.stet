@@ -32,9 +32,13 @@ pub type Strips {
   pub vectors: List<Vector>,
 }
 
+// There's room for the widest packing, which takes no memory until it's used. A new list for each
+// wider packing would leave the old ones in the heap, beyond the memory limit.
 pub fn Strips.new(shape: Shape, packed: Packing) -> Strips {
-  vectors = List.filled(shape.stride_in(packed) * shape.height, [u64(0); lanes])
-  Strips { shape, packing: packed, vectors }
+  var rows = Strips { shape, packing: packed, vectors: [] }
+  rows.vectors.reserve(shape.most_bytes() / vector_bytes)
+  rows.reuse(packed)
+  rows
 }
 
 pub fn Strips.stride(self) -> Size { @shape.stride_in(@packing) }
@@ -73,22 +77,25 @@ pub simd fn Strips.extend(edit self) {
 
 // Changes the packing of rows that are about to be loaded again.
 pub fn Strips.reuse(edit self, packed: Packing) {
-  if packed != @packing { self = Strips.new(@shape, packed) }
+  @packing = packed
+  @vectors.grow_to(@stride() * @shape.height, [u64(0); lanes])
 }
 
 // Keeps every line's cells. It does nothing if they're packed that way already.
 pub fn Strips.widen(edit self, wider: Packing) {
   if wider == @packing { return }
 
-  var wide = Strips.new(@shape, wider)
-  var line = List.filled(@packing.line_bytes(@shape.cell_count), u8(0))
-  for y in 0..@shape.height {
-    @store(y, edit line)
-    wide.load(y, @packing.repack(line, @shape.cell_count, wider))
+  (narrow, stride, length) = (@packing, @stride(), @length())
+  var line = List.filled(narrow.line_bytes(@shape.cell_count), u8(0))
+  @reuse(wider)
+
+  // The rows move apart, so the last goes first.
+  for y in reverse 0..@shape.height {
+    deinterleave(@vectors[y * stride + block..][..length], edit line)
+    @load(y, narrow.repack(line, @shape.cell_count, wider))
   }
 
-  wide.extend()
-  self = wide
+  @extend()
 }
 
 simd fn interleave(line: [u8], edit vectors: [Vector]) {
