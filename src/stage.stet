@@ -4,7 +4,6 @@
 // A step turns three rows into the middle one's next values, and three cells of a line into one. So
 // a band comes out one row higher for each step, and its lines start one cell further to the right.
 // Nothing is computed twice, since a stage keeps each step's last two rows for the next band.
-import arrays
 import cpu/simd512
 import ./packing { lanes }
 import ./rule
@@ -139,16 +138,18 @@ inline fn step_block(
 }
 
 // For each number of fields in a word, all but the top three bits of each field.
-const share_masks: [u64; 17] = arrays.filled_by(share_mask)
+const share_masks = all_share_masks()
 
-fn share_mask(fields: Int) -> u64 {
-  var mask = u64(0)
-  for field in 0..fields {
+fn all_share_masks() -> [u64; 17] {
+  var masks = [u64(0); 17]
+  for fields in 2..=16 {
     bits = 64 / fields
-    mask |= ((u64(1) << (bits - 3)) - 1) << (field * bits)
+    for field in 0..fields {
+      masks[fields] |= ((u64(1) << (bits - 3)) - 1) << (field * bits)
+    }
   }
 
-  mask
+  masks
 }
 
 // The wrapping operators below never wrap. `fields_follow_the_rule` proves that a word's fields
