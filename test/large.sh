@@ -1,25 +1,35 @@
 #!/bin/sh
-# Steps a 256 MiB grid in tiles, and in bands with tight limits, with roomy ones, and on one core.
+# Steps a 256 MiB grid in one tile, in many, and in bands with tight limits, with roomy ones, and on
+# one core.
 set -e
 set -u
 
 size='--width 8192 --height 8192'
 
-# Leaves the checksum of the stepped cells in a file with this name, which starts with the method.
-step_with_limits() {
+# Takes a name, a pattern that every pass's line has to match, and the options of the run. Leaves the
+# checksum of the stepped cells in a file with that name.
+step() {
   name=$1
+  method=$2
+  shift 2
   mkdir grid
   "$PROGRAM" generate $size > grid/cells
   "$PROGRAM" init grid $size
-  "$PROGRAM" run grid --to 50 --memory "$2" --scratch "$3" > printed
-  grep -q " ${name%%_*} of " printed
+  "$PROGRAM" run grid "$@" > printed
+  grep -q -- "$method" printed
+  [ "$(grep -c '^steps ' printed)" = "$(grep -c -- "$method" printed)" ]
   cksum < grid/cells > "$name"
   rm -r grid
 }
 
-step_with_limits tiles 3M 16M
-step_with_limits bands_tight 8M 2M
-step_with_limits bands_roomy 512M 512M
+# These steps are too many for one pass in bands.
+step deep_tile ': 1 tile of 8192 x 8192,' --to 2100 --memory 1G --scratch 1G
+step deep_bands ' bands of ' --to 2100 --memory 1G --scratch 1G --max-steps-per-pass 1050
+cmp deep_tile deep_bands
+
+step tiles ' tiles of ' --to 50 --memory 3M --scratch 16M
+step bands_tight ' bands of ' --to 50 --memory 8M --scratch 2M
+step bands_roomy ' bands of ' --to 50 --memory 512M --scratch 512M
 export STET_CORES=1
-step_with_limits bands_alone 16M 16M
+step bands_alone ' bands of ' --to 50 --memory 16M --scratch 16M
 for result in bands_*; do cmp tiles "$result"; done
