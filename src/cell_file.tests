@@ -1,12 +1,14 @@
 import system { FakeDisk }
+import ./geometry { Dimensions }
 import ./plain
 
 with Fs, Disk, FileInfo, FileControl = FakeDisk.new()
 
 const region = Region { start: 8, area: Rect { left: 2, top: 1, right: 6, bottom: 21 } }
+const largest = Dimensions { width: 4, height: 20 }
 
 fn noisy_window(area: Rect) -> Window {
-  var window = Window.new(area, area.cell_count())
+  var window = Window.new(area, largest)
   for y in area.top..area.bottom { window.row(area, y).copy_from(plain.noise(area.width(), y)) }
   window
 }
@@ -18,7 +20,7 @@ test "a part of what was written reads back into a window that it overlaps" {
   expect checksum == crc.crc32c(0, Fs.files["cells"][8..]) and file.size() == region.end()
 
   part = each(region.area, Rect { left: 3, top: 4, right: 6, bottom: 15 })
-  var window = Window.new(Rect { left: 4, top: 9, right: 8, bottom: 12 }, 12)
+  var window = Window.new(Rect { left: 4, top: 9, right: 8, bottom: 12 }, largest)
   expect (read(file, region, part, edit window) == checksum) == (part == region.area)
   for y in 9..12 {
     expect window.row(window.area, y) == written.row(region.area, y)[2..] + [0, 0]

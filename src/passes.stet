@@ -29,8 +29,8 @@ pub fn finish(path: Path, cells: io.File, start: Pass) -> Journal {
 
   tiling = start.tiling
   scratch_file = scratch.open(folder.scratch_path(path), scratch.file_bytes(tiling))
-  capacity = planner.largest_window(tiling).area().cell_count()
-  var window = Window.new(tiling.window(start.tile), capacity), pass = start
+  var window = Window.new(tiling.window(start.tile), planner.largest_window(tiling), cores.count())
+  var pass = start
   loop {
     invariant pass.tiling == start.tiling and pass.to_step == start.to_step
 
@@ -112,7 +112,7 @@ fn prepare_tile(cells: io.File, scratch_file: io.File, pass: Pass, edit window: 
     scratch.save(scratch_file, pass, :border(border), window)
   }
 
-  window.advance(area, tiling.steps, cores.count())
+  window.advance(area, tiling.steps)
   scratch.save(scratch_file, pass, :new_values(pass.tile), window)
 }
 

@@ -14,7 +14,7 @@ const halves = Tiling {
 // Saves the first tile's new values for a pass from step 0, and loads a tile back.
 fn save_and_load(tile: Tile, from_step: Int, damaged_byte: Int? = none) {
   area = halves.area(first_tile)
-  var saved = Window.new(area, 4), loaded = Window.new(area, 4)
+  var saved = Window.new(area, halves.tile), loaded = Window.new(area, halves.tile)
   for y in 0..2 { saved.row(area, y).copy_from(plain.noise(2, y)) }
   create("scratch", file_bytes(halves), 16)
   file = open("scratch", file_bytes(halves))

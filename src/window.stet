@@ -2,7 +2,8 @@
 //
 // A rectangle is stepped as if it were the whole grid. Where it isn't, wrong values creep in from
 // its edge by one cell a step, so a margin of n cells keeps its middle right for n steps.
-import ./geometry { Coordinate, Rect, Side }
+import parallel
+import ./geometry { Coordinate, Dimensions, Rect, Side }
 import ./rule
 
 // The most steps in one sweep through memory. Deeper sweeps would outgrow a core's cache.
@@ -12,12 +13,20 @@ const max_depth = 16
 const min_band_rows = 128
 
 // `cells` holds `area` row by row. It may be longer, so that one buffer serves every tile.
-pub type Window { pub readonly area: Rect, cells: List<u32> } where area.cell_count() <= cells.size
+pub type Window { pub readonly area: Rect, cells: List<u32>, depth: Side, buffers: List<Buffers> }
+  where area.cell_count() <= cells.size
 
-pub fn Window.new(area: Rect, capacity: Size) -> Window {
-  require area.cell_count() <= capacity
+// It has room for any area up to the size `largest`.
+pub fn Window.new(area: Rect, largest: Dimensions, core_count: Side = 1) -> Window {
+  require area.cell_count() <= largest.area().cell_count()
 
-  Window { area, cells: List.filled(capacity, u32(0)) }
+  sweep = choose_sweep(largest.height, core_count)
+  Window {
+    area,
+    cells: List.filled(largest.area().cell_count(), u32(0)),
+    depth: sweep.depth,
+    buffers: List.filled_by(sweep.bands, _ => Buffers(largest.width, sweep.depth)),
+  }
 }
 
 // Reuses the buffer for another area. The caller has to fill in its cells.
@@ -37,84 +46,120 @@ pub fn spare_rows(height: Side) -> Size { 5 + height / 8 }
 // How a sweep is shared among the cores, and how many steps it takes.
 data Sweep { bands: Side, depth: Side }
 
+fn band_count(height: Side, core_count: Side) -> Side {
+  (height / min_band_rows).clamp(1, core_count)
+}
+
 // Each band holds two rows for each step, one in transit, and `depth` rows of each neighbor.
 fn choose_sweep(height: Side, core_count: Side) -> Sweep {
   claim result.bands * (4 * result.depth + 1) <= spare_rows(height)
 
-  bands = (height / min_band_rows).clamp(1, core_count)
+  bands = band_count(height, core_count)
   rows_each = spare_rows(height) / bands
   Sweep { bands, depth: min((rows_each - 1) / 4, max_depth) }
 }
 
 // Advances the cells of `tile`, given a window that reaches `steps` cells beyond it or ends where
 // the grid does. The window's other cells are left with no meaning.
-pub fn Window.advance(edit self, tile: Rect, steps: Int, core_count: Side) {
+pub fn Window.advance(edit self, tile: Rect, steps: Int) {
   require @area.contains(tile)
 
-  sweep = choose_sweep(@area.height(), core_count)
+  bands = band_count(@area.height(), @buffers.size)
   var steps_left = steps
   while steps_left > 0 {
-    depth = min(steps_left, sweep.depth)
+    depth = min(steps_left, @depth)
     steps_left -= depth
-    @sweep(tile.grown(steps_left, @area), Sweep { ..sweep, depth })
+    @sweep(tile.grown(steps_left, @area), Sweep { bands, depth })
   }
 }
 
-// The old rows that a band needs from its neighbors, which are being overwritten meanwhile.
-type Margins { above: List<u32>, below: List<u32> }
+// What a core holds as it sweeps a band. The lists are made once, since freed ones would stay in
+// the heap, beyond the memory limit.
+type Buffers {
+  above: List<u32>,  // old rows of the neighboring bands, which are being overwritten meanwhile
+  below: List<u32>,
+  row: List<u32>,  // the one in transit
+  stages: List<Stage>,
+}
+
+fn Buffers.new(width: Side, depth: Side) -> Buffers {
+  Buffers {
+    above: with_room(depth * width),
+    below: with_room(depth * width),
+    row: with_room(width),
+    stages: List.filled_by(depth, _ => Stage { above: with_room(width), middle: with_room(width) }),
+  }
+}
+
+fn with_room(cell_count: Size) -> List<u32> {
+  var cells = List<u32>()
+  cells.reserve(cell_count)
+  cells
+}
+
+fn copy_over(edit row: List<u32>, source: [u32]) {
+  row.clear()
+  row.extend(source)
+}
 
 // Advances the cells of `target` by the sweep's depth, with each band of rows on its own core.
 fn Window.sweep(edit self, target: Rect, sweep: Sweep) {
   source = target.grown(sweep.depth, @area)
-  band_rows = target.height().ceil_div(sweep.bands)
-  var margins = List<Margins>()
-  for top in target.top..target.bottom by band_rows {
-    bottom = min(top + band_rows, target.bottom)
-    margins.push(Margins {
-      above: @copy_rows(source, max(top - sweep.depth, source.top), top),
-      below: @copy_rows(source, bottom, min(bottom + sweep.depth, source.bottom)),
-    })
+  columns = Columns {
+    stride: @area.width(),
+    first: source.left - @area.left,
+    count: source.width(),
   }
 
-  stride = @area.width()
-  first_column = source.left - @area.left
-  edit rows = @cells[(target.top - @area.top) * stride..(target.bottom - @area.top) * stride]
-  rows.parallel_chunks(band_rows * stride, (start, edit band) => {
-    columns = Columns { stride, first: first_column, count: source.width() }
-    sweep_band(edit band, columns, margins[start / (band_rows * stride)], sweep.depth)
-  })
-}
+  (first_row, end_row) = (source.top - @area.top, source.bottom - @area.top)
+  (top, bottom) = (target.top - @area.top, target.bottom - @area.top)
+  band_rows = target.height().ceil_div(sweep.bands)
+  edit buffers = @buffers[..target.height().ceil_div(band_rows)]
+  for band in 0..buffers.size {
+    (start, end) = (top + band * band_rows, min(top + (band + 1) * band_rows, bottom))
+    columns.copy_rows(@cells, max(start - sweep.depth, first_row), start, edit buffers[band].above)
+    columns.copy_rows(@cells, end, min(end + sweep.depth, end_row), edit buffers[band].below)
+  }
 
-fn Window.copy_rows(self, part: Rect, top: Coordinate, bottom: Coordinate) -> List<u32> {
-  var rows = List<u32>()
-  rows.reserve((bottom - top) * part.width())
-  for y in top..bottom { rows.extend(@row(part, y)) }
-  rows
+  edit rows = @cells[top * columns.stride..bottom * columns.stride]
+  parallel.each_index(buffers.size, band => {
+    sweep_band(
+      edit rows.chunk_up_to(band, band_rows * columns.stride),
+      columns,
+      sweep.depth,
+      edit buffers[band],
+    )
+  })
 }
 
 // The columns to advance, in rows of `stride` cells.
 data Columns { stride: Side, first: Coordinate, count: Side }
 
+fn Columns.copy_rows(self, cells: [u32], top: Size, bottom: Size, edit rows: List<u32>) {
+  rows.clear()
+  for y in top..bottom { rows.extend(cells[y * @stride + @first..][..@count]) }
+}
+
 // Streams a band through one stage for each step, so that it's read and written only once.
-fn sweep_band(edit band: [u32], columns: Columns, margins: Margins, depth: Side) {
+fn sweep_band(edit band: [u32], columns: Columns, depth: Side, edit buffers: Buffers) {
   width = columns.count
-  band_start = margins.above.size / width
+  band_start = buffers.above.size / width
   band_end = band_start + band.size / columns.stride
-  row_count = band_end + margins.below.size / width
-  var stages = List.filled_by(depth, _ => Stage.new(width)), row = List.filled(width, u32(0))
+  row_count = band_end + buffers.below.size / width
+  edit row = buffers.row
 
   // Each stage is one row behind the one before it.
   for tick in 0..band_end + depth {
     if tick < band_start {
-      row.copy_from(margins.above[tick * width..][..width])
+      copy_over(edit row, buffers.above[tick * width..][..width])
     } else if tick < band_end {
-      row.copy_from(band[(tick - band_start) * columns.stride + columns.first..][..width])
+      copy_over(edit row, band[(tick - band_start) * columns.stride + columns.first..][..width])
     } else if tick < row_count {
-      row.copy_from(margins.below[(tick - band_end) * width..][..width])
+      copy_over(edit row, buffers.below[(tick - band_end) * width..][..width])
     }
 
     for level in max(tick - row_count, 0)..min(tick + 1, depth) {
-      stages[level].feed(edit row, tick - level, row_count)
+      buffers.stages[level].feed(edit row, tick - level, row_count)
     }
 
     finished = tick - depth
@@ -127,20 +172,16 @@ fn sweep_band(edit band: [u32], columns: Columns, margins: Margins, depth: Side)
 // One step of a sweep. It holds the last two rows that it was given.
 type Stage { above: List<u32>, middle: List<u32> }
 
-fn Stage.new(width: Side) -> Stage {
-  Stage { above: List.filled(width, u32(0)), middle: List.filled(width, u32(0)) }
-}
-
 // Takes row `y`, and leaves row `y - 1` in its place, one step on. The first and last rows stand in
 // for their own missing neighbors, so `y` runs up to `row_count` itself, where `row` is ignored.
 fn Stage.feed(edit self, edit row: List<u32>, y: Int, row_count: Int) {
   if y == 0 {
-    @above.copy_from(row)
-    @middle.copy_from(row)
+    copy_over(edit @above, row)
+    copy_over(edit @middle, row)
     return
   }
 
-  if y == row_count { row.copy_from(@middle) }
+  if y == row_count { copy_over(edit row, @middle) }
   rule.spread_row(edit @above, @middle, row)
   swap(edit @above, edit @middle)
   swap(edit @middle, edit row)

@@ -6,12 +6,13 @@ fn check_tile(grid: Dimensions, tile: Rect, steps: Int, core_count: Side) {
   whole = grid.area()
   start = plain.noise(whole.cell_count(), steps)
   area = tile.grown(steps, whole)
-  var window = Window.new(area, area.cell_count())
+  var window =
+    Window.new(area, Dimensions { width: area.width(), height: area.height() }, core_count)
   for y in area.top..area.bottom {
     window.row(area, y).copy_from(start[y * grid.width + area.left..][..area.width()])
   }
 
-  window.advance(tile, steps, core_count)
+  window.advance(tile, steps)
 
   expected = plain.after(start, grid.width, steps)
   for y in tile.top..tile.bottom {
