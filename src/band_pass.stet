@@ -15,6 +15,7 @@ import ./ledger { Ledger }
 import ./packing { Packing }
 import ./ring { Piece, Ring }
 import ./stage { Edges, Stage }
+import ./stations { Stations }
 import ./strips { Strips }
 
 locked port Progress = Ledger {
@@ -36,28 +37,31 @@ const synced = tasks.Notify.new()
 const journaled = tasks.Notify.new()
 
 // Returns the last journal entry, which is an even one.
-pub fn finish(path: Path, cells: io.File, start: BandPass) -> Journal {
+pub fn finish(path: Path, cells: io.File, start: BandPass, edit stations: Stations) -> Journal {
   claim if succeeds { result == :even(start.bands.grid, start.to_step) }
 
   // The grid is only journaled as even once every thread has ended without a failure.
   claim before folder.save_journal(_, _) { run_threads returned _ }
 
-  run_threads(path, cells, start)
+  run_threads(path, cells, start, edit stations)
   last_entry = Journal.even(start.bands.grid, start.to_step)
   folder.save_journal(path, last_entry)
   last_entry
 }
 
-fn run_threads(path: Path, cells: io.File, start: BandPass) {
+fn run_threads(path: Path, cells: io.File, start: BandPass, edit stations: Stations) {
   bands = start.bands
   old_rows = Ring.open(folder.scratch_path(path), bands, start.to_step)
-  with Progress = recover(old_rows, start), Relay = Stations(bands) {
+  stations.begin_pass(bands)
+  with Progress = recover(old_rows, start), Relay = stations.hand_over() {
     cores.each(3 + bands.workers, thread => match thread {
       0 => keep_journal(path, bands.grid.height)
       1 => keep_syncing(cells, old_rows.file, bands.grid.height)
       2 => save_pieces(cells, old_rows, start)
       else => work(cells, old_rows, start, thread - 3)
     })
+
+    stations = Relay.hand_over()
   }
 }
 
@@ -131,7 +135,7 @@ fn keep_journal(path: Path, height: Size) {
 }
 
 fn save_pieces(cells: io.File, old_rows: Ring, start: BandPass) {
-  var piece = Piece(), previous: Packing? = none
+  var piece = Relay.take_piece(), previous: Packing? = none
   for index in start.saved_pieces..start.bands.piece_count() {
     piece.read(cells, start.bands, index, previous)
     previous = piece.packing
@@ -140,28 +144,23 @@ fn save_pieces(cells: io.File, old_rows: Ring, start: BandPass) {
     Progress.note_saved(piece.record_bytes())
     wake_syncer()
   }
+
+  Relay.keep_piece(piece)
 }
 
-// Every band goes through the same stations in order: loading, each stage, and overwriting.
-type Stations { turns: List<Size>, stages: List<Stage?>, packing: Packing? = none }
-
-locked port Relay = Stations { is_turn, end_turn, swap_stage, swap_packing }
+locked port Relay = Stations {
+  is_turn,
+  end_turn,
+  swap_stage,
+  swap_packing,
+  take_band,
+  keep_band,
+  take_piece,
+  keep_piece,
+  hand_over,
+}
 
 const turn_ended = tasks.Notify.new()
-
-fn Stations.new(bands: Banding) -> Stations {
-  count = bands.stage_count()
-  Stations { turns: List.filled(count + 2, 0), stages: List.filled_by(count, _ => none) }
-}
-
-fn Stations.is_turn(self, station: Size, turn: Size) -> Bool { @turns[station] == turn }
-fn Stations.end_turn(edit self, station: Size) { @turns[station] += 1 }
-
-fn Stations.swap_stage(edit self, index: Size, take given: Stage?) -> Stage? {
-  replace(edit @stages[index], given)
-}
-
-fn Stations.swap_packing(edit self, given: Packing?) -> Packing? { replace(edit @packing, given) }
 
 // Runs `f` once every earlier band has left the station.
 fn at_station<E>(station: Size, turn: Size, f: fn() fails E) {
@@ -177,7 +176,8 @@ fn work(cells: io.File, old_rows: Ring, start: BandPass, worker: Size) {
   // After a restart, the first rows come out wrong, but they're all done already.
   edges = Edges { top: bands.piece_top(start.first_needed()), bottom: bands.grid.height }
   turn_count = (edges.bottom + bands.steps - edges.top).ceil_div(bands.band_rows())
-  var band = Strips(bands.band_shape(), packing.narrowest), piece = Piece()
+  var band = Relay.take_band() else Strips(bands.band_shape(), packing.narrowest)
+  var piece = Relay.take_piece()
   for turn in worker..turn_count by bands.workers {
     top = edges.top + turn * bands.band_rows()
     at_station(0, turn, () => load_band(cells, old_rows, bands, top, edit piece, edit band))
@@ -189,6 +189,9 @@ fn work(cells: io.File, old_rows: Ring, start: BandPass, worker: Size) {
       overwrite_band(cells, start, top - bands.steps, band, edit piece)
     })
   }
+
+  Relay.keep_band(band)
+  Relay.keep_piece(piece)
 }
 
 // A band is packed at least as widely as the one before it, since the stages mix their rows.
@@ -226,6 +229,7 @@ fn step_band(bands: Banding, index: Size, top: Size, edges: Edges, edit band: St
     Stage(band, min(bands.stage_steps(), bands.steps - earlier_steps))
   }
 
+  if top == edges.top { held.reuse(band.packing) }
   held.advance(edit band, top - earlier_steps, edges)
   _ = Relay.swap_stage(index, held)
 }

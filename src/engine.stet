@@ -8,6 +8,7 @@ import ./method { AnyPass }
 import ./passes
 import ./planner { Limits }
 import ./scratch
+import ./stations { Stations }
 import ./tiling { Steps, Tiling }
 
 // The step is a total and not a count, so repeating a request never steps the grid too far.
@@ -102,6 +103,7 @@ pub fn run(path: Path, request: Request, announce: fn(AnyPass)) -> Journal {
   // An earlier run may have been stopped before its last entry was durable, and this one is about
   // to rely on it.
   folder.save_journal(path, journal)
+  var stations = Stations()
   loop {
     if journal is :even(..) { io.remove(folder.scratch_path(path)) }
     pass = next_pass(journal, request) else return journal
@@ -113,8 +115,11 @@ pub fn run(path: Path, request: Request, announce: fn(AnyPass)) -> Journal {
     }
 
     journal = match pass {
-      :in_tiles(start) => passes.finish(path, cells, start)
-      :in_bands(start) => band_pass.finish(path, cells, start)
+      :in_tiles(start) => {
+        stations = Stations()  // The tiles need that memory.
+        passes.finish(path, cells, start)
+      }
+      :in_bands(start) => band_pass.finish(path, cells, start, edit stations)
     }
   }
 }

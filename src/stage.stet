@@ -5,7 +5,7 @@
 // a band comes out one row higher for each step, and its lines start one cell further to the right.
 // Nothing is computed twice, since a stage keeps each step's last two rows for the next band.
 import cpu/simd512
-import ./packing { lanes }
+import ./packing { Packing, lanes }
 import ./rule
 import ./strips { Shape, Strips, Vector, block }
 
@@ -28,6 +28,12 @@ pub fn Stage.new(band: Strips, steps: Size) -> Stage {
 
   shape = Shape { ..band.shape, height: steps }
   Stage { above: Strips(shape, band.packing), middle: Strips(shape, band.packing) }
+}
+
+// Gives up the rows that it holds, for a new pass whose first band has this packing.
+pub fn Stage.reuse(edit self, packed: Packing) {
+  @above.reuse(packed)
+  @middle.reuse(packed)
 }
 
 pub fn Stage.steps(self) -> Size { @middle.shape.height }
