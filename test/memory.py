@@ -1,0 +1,79 @@
+#!/usr/bin/env python3
+"""Checks the peak memory of the built program, $PROGRAM, against what its plan says, which is
+never more than --memory."""
+import os
+import random
+import re
+import shutil
+import subprocess
+import time
+
+PROGRAM = os.environ["PROGRAM"]
+MIB = 1 << 20
+
+# README.md allows the program itself this much beside its cells.
+OWN_MEMORY = 5 * MIB
+
+# The heap keeps some of what a pass frees, which the next one may not be able to use.
+KEPT_BETWEEN_PASSES = 5 * MIB
+
+
+def make_grid(width, height):
+    """The values grow from row to row, so a pass in bands goes through every packing."""
+    noise = int.from_bytes(random.Random(1).randbytes(4 * width), "little")
+    ones = int.from_bytes(b"\1\0\0\0" * width, "little")
+    os.mkdir("grid")
+    with open("grid/cells", "wb") as file:
+        for y in range(height):
+            highest = (2 << (y * 32 // height)) - 1
+            file.write((noise & (ones * highest)).to_bytes(4 * width, "little"))
+    subprocess.check_call([PROGRAM, "init", "grid", f"--width={width}", f"--height={height}"])
+
+
+def peak_so_far(pid):
+    """The peak that wait4 gives would count this script's own memory too."""
+    with open(f"/proc/{pid}/status") as file:
+        found = re.search(r"VmHWM:\s*(\d+) kB", file.read())
+    return 1024 * int(found[1]) if found else 0
+
+
+def run(options, cores):
+    """Returns the lines of the run's passes, and its peak memory."""
+    command = [PROGRAM, "run", "grid", "--scratch=1G", *options]
+    with open("printed", "w+") as printed:
+        settings = {**os.environ, "STET_CORES": str(cores)}
+        process = subprocess.Popen(command, env=settings, stdout=printed)
+        peak = 0
+        while process.poll() is None:
+            peak = max(peak, peak_so_far(process.pid))
+            time.sleep(0.002)
+        assert process.returncode == 0, command
+        printed.seek(0)
+        return printed.read().splitlines()[:-1], peak
+
+
+def check(method, width, height, steps, memory, passes=1, cores=4):
+    make_grid(width, height)
+    options = [f"--to={steps * passes}", f"--max-steps-per-pass={steps}", f"--memory={memory}"]
+    lines, peak = run(options, cores)
+    shutil.rmtree("grid")
+    assert len(lines) == passes and all(method in line for line in lines), lines[0]
+
+    planned = int(re.search(r"([\d,]+) bytes of memory", lines[0])[1].replace(",", ""))
+    allowed = planned + OWN_MEMORY + (KEPT_BETWEEN_PASSES if passes > 1 else 0)
+    print(f"{lines[-1]}: the peak was {peak:,}")
+    assert planned <= memory and peak <= allowed, f"{peak:,} is more than {allowed:,}"
+
+
+def main():
+    check("bands", 16384, 2048, 100, 24 * MIB)
+    check("bands", 16384, 2048, 100, 24 * MIB, cores=1)
+    check("bands", 16384, 2048, 400, 256 * MIB)
+    check("bands", 65536, 1024, 64, 96 * MIB)
+    check("bands", 16384, 512, 24, 16 * MIB, passes=30)
+    check("tiles", 2560, 2560, 642, 16 * MIB)
+    check("tiles", 500, 32768, 20, 16 * MIB, passes=5)
+    check("tiles", 4_000_000, 1, 3, 32 * MIB)
+
+
+main()
