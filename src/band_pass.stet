@@ -39,6 +39,7 @@ const journaled = tasks.Notify.new()
 // Returns the last journal entry, which is an even one.
 pub fn finish(path: Path, cells: io.File, start: BandPass, edit stations: Stations) -> Journal {
   claim if succeeds { result == :even(start.bands.grid, start.to_step) }
+  claim if succeeds { folder.has_journaled(path, result) }
 
   // The grid is only journaled as even once every thread has ended without a failure.
   claim before folder.save_journal(_, _) { run_threads returned _ }

@@ -90,10 +90,18 @@ fn resume(pass: AnyPass, request: Request) -> AnyPass {
 pub fn run(path: Path, request: Request, announce: fn(AnyPass)) -> Journal {
   claim if succeeds { result is :even(_, step) and step == request.to_step }
 
-  // The scratch file is only dropped once every tile is durably at the same step.
-  claim before io.remove(_, _) {
-    last folder.save_journal(_, saved) returned _ and saved is :even(..)
+  // The scratch file is only dropped once every cell is durably at the same step. The threads of a
+  // pass in bands write the journal too, so that entry has to come after they've all ended.
+  claim before io.remove(removed, _) {
+    removed == folder.scratch_path(path)
+      and last folder.save_journal(saved_in, saved) returned _
+      and saved_in == path
+      and saved is :even(..)
+      and band_pass.run_threads never failed
+      and after band_pass.run_threads(_, _, _, _) returned _ { folder.save_journal returned _ }
   } except [announce]
+
+  claim never uses folder.save_progress except [band_pass.run_threads, announce]
 
   _lock = folder.lock(path)
   var journal = folder.load_journal(path)
@@ -105,6 +113,8 @@ pub fn run(path: Path, request: Request, announce: fn(AnyPass)) -> Journal {
   folder.save_journal(path, journal)
   var stations = Stations()
   loop {
+    invariant folder.has_journaled(path, journal)
+
     if journal is :even(..) { io.remove(folder.scratch_path(path)) }
     pass = next_pass(journal, request) else return journal
     announce(pass)

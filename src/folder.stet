@@ -43,13 +43,30 @@ pub fn load_journal(folder: Path) -> Journal {
   journal.decode(encoded) else fail FolderError.damaged_journal
 }
 
+spec fn has_replaced_journal(folder: Path, entry: Journal) -> Bool {
+  last io.save(path, encoded, is_durable) returned _
+    and path == journal_path(folder)
+    and encoded == journal.encode(entry)
+    and is_durable
+}
+
 // The journal is durable when this returns. After a crash, it's the old one or the new one.
 pub fn save_journal(folder: Path, entry: Journal) {
+  claim if succeeds { has_replaced_journal(folder, entry) }
+
   io.save(journal_path(folder), journal.encode(entry))
 }
 
-// The same, for the thread that journals a pass in bands while it's under way.
+// Whether this is the latest entry that `save_journal` was given, and it was saved.
+pub spec fn has_journaled(folder: Path, entry: Journal) -> Bool {
+  last save_journal(saved_in, saved) returned _ and saved_in == folder and saved == entry
+}
+
+// Does what `save_journal` does, for the thread that journals a pass in bands. It has its own name
+// because a claim can't ask for the last call of a function that other threads call.
 pub fn save_progress(folder: Path, pass: BandPass) {
+  claim if succeeds { has_replaced_journal(folder, :banded(pass)) }
+
   io.save(journal_path(folder), journal.encode(:banded(pass)))
 }
 

@@ -12,6 +12,21 @@ import ./report
 import ./sample
 import ./tiling { Steps }
 
+// The claims on what's journaled, written and removed name these calls, so there can be no others.
+claim never uses io.remove except [engine.run]
+
+claim never uses files except [
+  files.read,
+  folder.lock,
+  folder.save_journal,
+  folder.save_progress,
+  io.open_to_write,
+  io.File.write_at,
+  io.File.sync,
+  io.sync,
+  io.remove,
+]
+
 // Steps a grid in place. FOLDER/cells holds it row by row, as little-endian 32-bit integers.
 type Command =
   | generate(SampleOptions)              // write random cells to standard output

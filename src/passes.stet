@@ -17,6 +17,7 @@ import ./window { Window }
 // Visits the remaining tiles, and returns the last journal entry, which is an even one.
 pub fn finish(path: Path, cells: io.File, start: Pass) -> Journal {
   claim if succeeds { result == :even(start.tiling.grid, start.to_step) }
+  claim if succeeds { folder.has_journaled(path, result) }
 
   // After the first, each visit takes up just what the journal has.
   claim before visit(pass: visited) {
@@ -73,8 +74,7 @@ fn visit(
   claim if succeeds {
     result == pass.after_overwrite()
       and overwrite_tile returned _
-      and last folder.save_journal(_, saved) returned _
-      and saved == result
+      and folder.has_journaled(path, result)
   }
 
   window.move_to(pass.tiling.window(pass.tile))
