@@ -4,6 +4,8 @@ import io
 import ./geometry { Rect, cell_bytes }
 import ./window { Window, spare_rows }
 
+part proofs/cell_file
+
 // Larger reads and writes are no faster.
 const batch_bytes = 256 * 1024
 
@@ -11,6 +13,21 @@ const batch_bytes = 256 * 1024
 pub data Region { start: Int, area: Rect }
 
 pub fn Region.end(self) -> Int { @start + cell_bytes * @area.cell_count() }
+
+pub spec fn Region.offset_of(self, x: Int, y: Int) -> Int {
+  @start + cell_bytes * ((y - @area.top) * (@area.right - @area.left) + x - @area.left)
+}
+
+// Whether `size` bytes from `at` are in the region, and hold no cell that's outside `part`.
+pub spec fn Region.only_has(self, part: Rect, at: Int, size: Int) -> Bool {
+  @start <= at
+    and at + size <= @offset_of(@area.left, @area.bottom)
+    and every y in @area.top..@area.bottom {
+      every x in @area.left..@area.right {
+        if at - cell_bytes < @offset_of(x, y) < at + size { part.has(x, y) }
+      }
+    }
+}
 
 // Calls `f` with each run of rows of `part` that's contiguous in the file, its offset, and a buffer
 // of its size. The buffer fits in the window's spare rows.
@@ -33,6 +50,7 @@ fn each_batch<E>(
   for top in part.top..part.bottom by batch_rows {
     rows = Rect { ..part, top, bottom: min(top + batch_rows, part.bottom) }
     offset = region.start + cell_bytes * region.area.index_of(part.left, top)
+    proof rows_are_contiguous(region, rows)
     f(rows, offset, edit buffer[..rows.height() * row_bytes])
   }
 }
@@ -40,6 +58,10 @@ fn each_batch<E>(
 // Reads `part`, and keeps those of its cells that are in the window. Returns the checksum of it
 // all.
 pub fn read(file: io.File, region: Region, part: Rect, edit window: Window) -> u32 {
+  claim before io.File.read_at(source, at, buffer) {
+    source.name == file.name and region.only_has(part, at, buffer.size)
+  }
+
   var checksum = u32(0)
   window_area = window.area
   each_batch(region, part, window_area, (rows, offset, edit buffer) => {
@@ -56,6 +78,10 @@ pub fn read(file: io.File, region: Region, part: Rect, edit window: Window) -> u
 
 // Writes `part` from the window, and returns its checksum.
 pub fn write(file: io.File, region: Region, part: Rect, window: Window) -> u32 {
+  claim before io.File.write_at(written, at, bytes) {
+    written.name == file.name and region.only_has(part, at, bytes.size)
+  }
+
   var checksum = u32(0)
   each_batch(region, part, window.area, (rows, offset, edit buffer) => {
     for y in rows.top..rows.bottom {

@@ -55,6 +55,7 @@ pub fn file_size(tiling: Tiling) -> Int {
 
 pub fn start(tiling: Tiling, block: Block) -> Int {
   require is_stored(tiling, block)
+  claim never panics
 
   match block {
     :new_values(_) => 0
@@ -63,17 +64,18 @@ pub fn start(tiling: Tiling, block: Block) -> Int {
     }
     :border(Border { owner, edge: :bottom }) => {
       slot = tiling.turn(owner) % ring_slots(tiling)
+      proof ring_fits(tiling, slot)
       tile_slot(tiling) + right_space(tiling) + slot * bottom_slot(tiling)
     }
   }
 }
 
-spec fn end(tiling: Tiling, block: Block) -> Int {
+pub spec fn end(tiling: Tiling, block: Block) -> Int {
   if not is_stored(tiling, block) { return 0 }
   start(tiling, block) + area(tiling, block).cell_count() + 1
 }
 
-spec fn writer(block: Block) -> Tile {
+pub spec fn writer(block: Block) -> Tile {
   match block {
     :new_values(tile) => tile
     :border(border) => border.owner
@@ -84,6 +86,13 @@ spec fn are_apart(tiling: Tiling, a: Block, b: Block) -> Bool {
   is_stored(tiling, a)
     and is_stored(tiling, b)
     and (end(tiling, a) <= start(tiling, b) or end(tiling, b) <= start(tiling, a))
+}
+
+// Whether a border has been saved by this tile's visit, and will be read at or after it.
+pub spec fn is_needed(tiling: Tiling, border: Border, tile: Tile) -> Bool {
+  tiling.saves(border) and tiling.turn(border.owner) <= tiling.turn(tile) and any reader: Tile {
+    tiling.has(reader) and reads(reader, border) and tiling.turn(tile) <= tiling.turn(reader)
+  }
 }
 
 // No block lies outside the file.

@@ -10,8 +10,10 @@ import ./cell_file { Region }
 import ./folder
 import ./geometry { Rect }
 import ./journal { Journal, Pass }
+import ./layout
 import ./planner
 import ./scratch
+import ./tiling { Border, reads }
 import ./window { Window }
 
 // Visits the remaining tiles, and returns the last journal entry, which is an even one.
@@ -60,6 +62,24 @@ fn visit(
     file.name == if is_journaled(pass) { cells.name } else { scratch_file.name }
   }
 
+  // In the grid, it writes only to its own tile.
+  claim before io.File.write_at(_, at, bytes) {
+    if is_journaled(pass) {
+      grid_region(pass).only_has(pass.tiling.area(pass.tile), at, bytes.size)
+    }
+  }
+
+  // In the scratch file, it touches no earlier tile's border that it or a later tile reads.
+  claim before io.File.write_at(_, at, bytes) {
+    every border: Border {
+      if not is_journaled(pass)
+          and border.owner != pass.tile
+          and layout.is_needed(pass.tiling, border, pass.tile) {
+        scratch.is_clear_of(pass.tiling, :border(border), at, bytes.size)
+      }
+    }
+  }
+
   // The journal never vouches for a write that hasn't been synced.
   claim before folder.save_journal(_, _) {
     after io.File.write_at(_, _, _) returned _ { io.File.sync returned _ }
@@ -97,6 +117,23 @@ fn visit(
 fn grid_region(pass: Pass) -> Region { Region { start: 0, area: pass.tiling.grid.area() } }
 
 fn prepare_tile(cells: io.File, scratch_file: io.File, pass: Pass, edit window: Window) {
+  // It loads every border that the tile reads, and saves the tile's own before they're stepped.
+  claim before Window.advance(_, _, _) {
+    every border: Border {
+      if pass.tiling.saves(border) and reads(pass.tile, border) {
+        scratch.load(block: :border(border)) returned _
+      }
+    }
+  }
+
+  claim before Window.advance(_, _, _) {
+    every border: Border {
+      if pass.tiling.saves(border) and border.owner == pass.tile {
+        scratch.save(block: :border(border)) returned _
+      }
+    }
+  }
+
   tiling = pass.tiling
   area = tiling.area(pass.tile)
 

@@ -5,7 +5,7 @@ import ./cell_file { Region }
 import ./geometry { cell_bytes }
 import ./journal { Pass }
 import ./layout { Block }
-import ./tiling { Tiling }
+import ./tiling { Border, Tiling }
 import ./window { Window }
 
 pub data Damaged {}
@@ -46,8 +46,48 @@ fn seal(cells_checksum: u32, pass: Pass, region: Region) -> [u8; 4] {
   checksum.le_bytes()
 }
 
+// Whether `size` bytes from `at` are all in a block's place.
+pub spec fn is_in_block(tiling: Tiling, block: Block, at: Int, size: Int) -> Bool {
+  layout.is_stored(tiling, block)
+    and cell_bytes * layout.start(tiling, block) <= at
+    and at + size <= cell_bytes * layout.end(tiling, block)
+}
+
+// Whether `size` bytes from `at` are clear of a block's place.
+pub spec fn is_clear_of(tiling: Tiling, block: Block, at: Int, size: Int) -> Bool {
+  layout.is_stored(tiling, block)
+    and (at + size <= cell_bytes * layout.start(tiling, block)
+      or cell_bytes * layout.end(tiling, block) <= at)
+}
+
+pub spec fn spares_borders(tiling: Tiling, block: Block, at: Int, size: Int) -> Bool {
+  every border: Border {
+    if layout.is_needed(tiling, border, layout.writer(block)) and block != :border(border) {
+      is_clear_of(tiling, :border(border), at, size)
+    }
+  }
+}
+
 // Copies a block from the window. It isn't durable until the file is synced.
 pub fn save(file: io.File, pass: Pass, block: Block, window: Window) {
+  claim before io.File.write_at(written, at, bytes) {
+    written.name == file.name and is_in_block(pass.tiling, block, at, bytes.size)
+  }
+
+  // It stays inside the file, and touches no other border that a tile has yet to read.
+  claim before io.File.write_at(_, at, bytes) {
+    0 <= at
+      and at + bytes.size <= cell_bytes * layout.file_size(pass.tiling)
+      and spares_borders(pass.tiling, block, at, bytes.size)
+  }
+
+  proof {
+    if layout.is_stored(pass.tiling, block) {
+      layout.blocks_fit_the_file(pass.tiling, block)
+      layout.needed_borders_are_apart(pass.tiling, block)
+    }
+  }
+
   region = region_of(pass.tiling, block)
   checksum = cell_file.write(file, region, region.area, window)
   file.write_at(region.end(), seal(checksum, pass, region))
@@ -55,6 +95,10 @@ pub fn save(file: io.File, pass: Pass, block: Block, window: Window) {
 
 // Copies as much of a block as overlaps the window.
 pub fn load(file: io.File, pass: Pass, block: Block, edit window: Window) {
+  claim before io.File.read_at(source, at, buffer) {
+    source.name == file.name and is_in_block(pass.tiling, block, at, buffer.size)
+  }
+
   region = region_of(pass.tiling, block)
   checksum = cell_file.read(file, region, region.area, edit window)
   stored = file.read_exact(region.end(), cell_bytes) else fail Damaged {}

@@ -55,3 +55,27 @@ proof fn slots_differ(first: Int, second: Int, slots: Int, size: Int) {
   claim (first % slots) * size + size <= (second % slots) * size
     or (second % slots) * size + size <= (first % slots) * size
 }
+
+// A block is apart from every other border that's still needed when it's written.
+pub proof fn needed_borders_are_apart(tiling: Tiling, block: Block) {
+  require is_stored(tiling, block)
+  claim every border: Border {
+    if is_needed(tiling, border, writer(block)) and block != :border(border) {
+      are_apart(tiling, :border(border), block)
+    }
+  }
+
+  prove every border: Border {
+    every reader: Tile {
+      if tiling.saves(border)
+          and tiling.has(reader)
+          and reads(reader, border)
+          and block != :border(border)
+          and tiling.turn(border.owner) <= tiling.turn(writer(block)) <= tiling.turn(reader) {
+        are_apart(tiling, :border(border), block)
+      }
+    }
+  } by {
+    borders_outlive_their_readers(tiling, border, reader, block)
+  }
+}
