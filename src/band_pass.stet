@@ -19,8 +19,7 @@ import ./stations { Stations }
 import ./strips { Strips }
 
 locked port Progress = Ledger {
-  next_position,
-  has_room,
+  position_for,
   note_saved,
   position_of,
   may_overwrite,
@@ -68,13 +67,14 @@ fn run_threads(path: Path, cells: io.File, start: BandPass, edit stations: Stati
 
 // Finds and checks the pieces that an earlier run saved.
 fn recover(old_rows: Ring, start: BandPass) -> Ledger {
-  var found = Ledger(start), piece = Piece()
+  var position = start.ring_start, positions: List<Size> = [position], piece = Piece()
   for index in start.first_needed()..start.saved_pieces {
-    old_rows.load(found.next_position(), index, edit piece)
-    found.note_saved(piece.record_bytes())
+    old_rows.load(position, index, edit piece)
+    position += piece.record_bytes()
+    positions.push(position)
   }
 
-  found
+  Ledger(start, positions)
 }
 
 // A thread's waits are canceled when another thread fails, and that failure is the one reported.
@@ -82,9 +82,9 @@ fn wait(change: tasks.Notify, is_ready: nonblocking fn() -> Bool) {
   if not change.wait_until(forever, is_ready) { fail NoAnswer {} }
 }
 
-fn wait_for(change: tasks.Notify, pick: nonblocking fn() -> BandPass?) -> BandPass {
-  :ok(entry) = change.wait_for_item(pick) else fail NoAnswer {}
-  entry
+fn wait_for<T: Owned>(change: tasks.Notify, pick: nonblocking fn() -> T?) -> T {
+  :ok(item) = change.wait_for_item(pick) else fail NoAnswer {}
+  item
 }
 
 fn wake_syncer() {
@@ -95,7 +95,7 @@ fn wake_syncer() {
 fn keep_syncing(cells: io.File, scratch_file: io.File, height: Size) {
   // An entry is only passed on once both files have been synced since it was drawn up.
   claim before Progress.note_synced(entry) {
-    last wait_for(_, _) returned drawn_up
+    last wait_for<BandPass>(_, _) returned drawn_up
       and drawn_up == entry
       and after wait_for(_, _) returned _ { sync_both returned _ }
   }
@@ -140,9 +140,9 @@ fn save_pieces(cells: io.File, old_rows: Ring, start: BandPass) {
   for index in start.saved_pieces..start.bands.piece_count() {
     piece.read(cells, start.bands, index, previous)
     previous = piece.packing
-    wait(journaled, () => Progress.has_room(piece.record_bytes()))
-    old_rows.save(Progress.next_position(), index, piece)
-    Progress.note_saved(piece.record_bytes())
+    position = wait_for(journaled, () => Progress.position_for(piece.record_bytes()))
+    old_rows.save(position, index, piece)
+    Progress.note_saved(index, position, piece.record_bytes())
     wake_syncer()
   }
 
@@ -243,9 +243,9 @@ fn overwrite_band(cells: io.File, start: BandPass, top: Int, band: Strips, edit 
   while row < end {
     bottom = min(bands.piece_top(row / bands.piece_rows + 1), end)
     new_values = piece.unpack_from(bands, band, row - top, bottom - row)
-    wait(journaled, () => Progress.may_overwrite(bottom))
+    wait(journaled, () => Progress.may_overwrite(row, bottom))
     cells.write_at(row * bands.row_bytes(), new_values)
-    Progress.note_written(bottom)
+    Progress.note_written(row, bottom)
     wake_syncer()
     row = bottom
   }

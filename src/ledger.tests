@@ -24,17 +24,15 @@ fn Model.act(edit self, action: Action) {
       piece = @record_sizes.size
       if piece == bands.piece_count() { return }
       size = bands.record_bytes(packing.Packing { fields, base: 0 }, bands.rows_in(piece))
-      if not @ledger.has_room(size) { return }
-      for at in 0..size by 64 {
-        @ring[(@ledger.next_position() + at) / 64 % @ring.size] = piece
-      }
+      position = @ledger.position_for(size) else return
+      for at in 0..size by 64 { @ring[(position + at) / 64 % @ring.size] = piece }
 
-      @ledger.note_saved(size)
+      @ledger.note_saved(piece, position, size)
       @record_sizes.push(size)
     }
-    :write => if @ledger.may_overwrite(@written_rows + 1) {
+    :write => if @ledger.may_overwrite(@written_rows, @written_rows + 1) {
+      @ledger.note_written(@written_rows, @written_rows + 1)
       @written_rows += 1
-      @ledger.note_written(@written_rows)
     }
     :begin_sync => if @syncing is none { @syncing = @ledger.next_entry() }
     :end_sync => if @syncing.take() is some(entry) { @ledger.note_synced(entry) }
@@ -71,7 +69,7 @@ test "in any order of events, the smallest ring keeps what's needed and lets the
   bare = Banding { grid, steps, piece_rows, band_pieces: 2, workers: 1, ring_bytes: 0 }
   start = BandPass(Banding { ..bare, ring_bytes: bare.least_ring_bytes() }, 0)
   ring = List.filled(start.bands.ring_bytes / 64, -1)
-  var model = Model { ledger: Ledger(start), durable: start, ring }
+  var model = Model { ledger: Ledger(start, [0]), durable: start, ring }
   for _ in 0..2 * height + 2 {
     for action in actions + [:save(2), :begin_sync, :end_sync, :begin_entry, :end_entry, :write] {
       model.act(action)
