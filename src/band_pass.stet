@@ -10,6 +10,7 @@ import io
 import tasks
 import ./banding { Banding }
 import ./folder
+import ./geometry { cell_bytes }
 import ./journal { BandPass, Journal }
 import ./ledger { Ledger }
 import ./packing { Packing }
@@ -100,6 +101,15 @@ fn keep_syncing(cells: io.File, scratch_file: io.File, height: Size) {
       and after wait_for(_, _) returned _ { sync_both returned _ }
   }
 
+  // It's the ledger's own entry, and the last one has every row as done.
+  claim before Progress.note_synced(entry) {
+    last Progress.next_entry returned some(drawn_up) and drawn_up == entry
+  }
+
+  claim if succeeds {
+    last Progress.note_synced(entry) returned _ and entry.done_rows == height
+  }
+
   loop {
     entry = wait_for(progressed, () => Progress.next_entry())
     sync_both(cells, scratch_file)
@@ -125,6 +135,11 @@ fn keep_journal(path: Path, height: Size) {
     last folder.save_progress(_, saved) returned _ and saved == entry
   }
 
+  // Only an entry that the ledger has as synced is journaled.
+  claim before folder.save_progress(_, entry) {
+    last Progress.synced_entry returned some(confirmed) and confirmed == entry
+  }
+
   loop {
     entry = wait_for(synced, () => Progress.synced_entry())
     if entry.done_rows == height { return }
@@ -140,13 +155,30 @@ fn save_pieces(cells: io.File, old_rows: Ring, start: BandPass) {
   for index in start.saved_pieces..start.bands.piece_count() {
     piece.read(cells, start.bands, index, previous)
     previous = piece.packing
-    position = wait_for(journaled, () => Progress.position_for(piece.record_bytes()))
-    old_rows.save(position, index, piece)
-    Progress.note_saved(index, position, piece.record_bytes())
-    wake_syncer()
+    save_piece(old_rows, index, piece)
   }
 
   Relay.keep_piece(piece)
+}
+
+fn save_piece(old_rows: Ring, index: Size, piece: Piece) {
+  // It's written only where the ledger has room for it.
+  claim never uses io.File.write_at except [Ring.save]
+  claim before Ring.save(_, position, _, record) {
+    last Progress.position_for(size) returned some(given)
+      and (given, size) == (position, record.record_bytes())
+  }
+
+  // The ledger is told just what was written, and only afterward.
+  claim before Progress.note_saved(noted, position, size) {
+    last Ring.save(_, saved_at, saved, record) returned _
+      and (noted, position, size) == (saved, saved_at, record.record_bytes())
+  }
+
+  position = wait_for(journaled, () => Progress.position_for(piece.record_bytes()))
+  old_rows.save(position, index, piece)
+  Progress.note_saved(index, position, piece.record_bytes())
+  wake_syncer()
 }
 
 locked port Relay = Stations {
@@ -242,11 +274,39 @@ fn overwrite_band(cells: io.File, start: BandPass, top: Int, band: Strips, edit 
   var row = max(top, start.done_rows)
   while row < end {
     bottom = min(bands.piece_top(row / bands.piece_rows + 1), end)
-    new_values = piece.unpack_from(bands, band, row - top, bottom - row)
-    wait(journaled, () => Progress.may_overwrite(row, bottom))
-    cells.write_at(row * bands.row_bytes(), new_values)
-    Progress.note_written(row, bottom)
-    wake_syncer()
+    overwrite_rows(
+      cells,
+      bands,
+      row,
+      bottom,
+      piece.unpack_from(bands, band, row - top, bottom - row),
+    )
     row = bottom
   }
+}
+
+fn overwrite_rows(cells: io.File, bands: Banding, top: Size, bottom: Size, new_values: [u8]) {
+  require new_values.size == (bottom - top) * bands.row_bytes()
+
+  // Only rows whose overwrite is in the journal are written.
+  claim before io.File.write_at(_, at, bytes) {
+    last Progress.may_overwrite(first, end) returned true
+      and are_rows(bands, first, end, at, bytes.size)
+  }
+
+  // The ledger is told just what was written, and only afterward.
+  claim before Progress.note_written(first, end) {
+    last io.File.write_at(file, at, bytes) returned _
+      and file.name == cells.name
+      and are_rows(bands, first, end, at, bytes.size)
+  }
+
+  wait(journaled, () => Progress.may_overwrite(top, bottom))
+  cells.write_at(top * bands.row_bytes(), new_values)
+  Progress.note_written(top, bottom)
+  wake_syncer()
+}
+
+spec fn are_rows(bands: Banding, top: Int, bottom: Int, at: Int, size: Int) -> Bool {
+  at == top * cell_bytes * bands.grid.width and at + size == bottom * cell_bytes * bands.grid.width
 }

@@ -99,6 +99,10 @@ fn Ledger.saved_pieces(self) -> Size { @journaled.first_needed() + @positions.si
 
 fn Ledger.next_position(self) -> Size { @positions[@positions.size - 1] }
 
+fn Ledger.has_room(self, record_bytes: Size) -> Bool {
+  @next_position() + record_bytes - @journaled.ring_start <= @journaled.bands.ring_bytes
+}
+
 // Returns where the next piece goes, or none if that would drop one that the journal still relies
 // on.
 pub fn Ledger.position_for(self, record_bytes: Size) -> Size? {
@@ -111,12 +115,11 @@ pub fn Ledger.position_for(self, record_bytes: Size) -> Size? {
     }
   }
 
-  has_room = @next_position() + record_bytes - @journaled.ring_start <= @journaled.bands.ring_bytes
-  if has_room { @next_position() } else { none }
+  if @has_room(record_bytes) { @next_position() } else { none }
 }
 
 pub fn Ledger.note_saved(edit self, piece: Size, position: Size, record_bytes: Size) {
-  require piece == @saved_pieces(), @position_for(record_bytes) == position
+  require piece == @saved_pieces(), position == @next_position(), @has_room(record_bytes)
   claim @place_of(piece) == position and @place_of(piece + 1) == position + record_bytes
 
   @positions.push_back(position + record_bytes)
@@ -142,7 +145,7 @@ pub fn Ledger.may_overwrite(self, top: Size, bottom: Size) -> Bool {
 }
 
 pub fn Ledger.note_written(edit self, top: Size, bottom: Size) {
-  require top == @written_rows, top <= bottom, @may_overwrite(top, bottom)
+  require top == @written_rows, top <= bottom <= @journaled.saved_rows()
 
   @written_rows = bottom
 }

@@ -3,17 +3,27 @@ import cli
 import cores
 import io
 import settings
+import ./band_pass
 import ./engine { Request }
 import ./folder
 import ./geometry { Dimensions, Side }
 import ./journal { Step }
+import ./passes
 import ./planner { Limits }
 import ./report
 import ./sample
+import ./scratch
 import ./tiling { Steps }
 
 // The claims on what's journaled, written and removed name these calls, so there can be no others.
 claim never uses io.remove except [engine.run]
+
+claim never uses io.File.write_at except [
+  scratch.create,
+  passes.visit,
+  band_pass.save_piece,
+  band_pass.overwrite_rows,
+]
 
 claim never uses files except [
   files.read,

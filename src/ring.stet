@@ -135,8 +135,33 @@ fn Ring.header(self, piece: Piece, index: Size) -> [u8; header_bytes] {
   header
 }
 
+// Whether `size` bytes of the file from `at` all belong to the record at this position.
+spec fn Ring.is_within(self, position: Int, record_bytes: Int, at: Int, size: Int) -> Bool {
+  ring_bytes = @bands.ring_bytes
+  ring_bytes > 0
+    and 0 <= at
+    and at + size <= ring_bytes
+    and every offset in at..at + size { (offset - position).floor_mod(ring_bytes) < record_bytes }
+}
+
+// Whether every byte of the file that belongs to the record at this position has been written.
+spec fn Ring.has_written(self, position: Int, record_bytes: Int) -> Bool {
+  @bands.ring_bytes > 0 and every byte in position..position + record_bytes {
+    any io.File.write_at(_, at, bytes) returned _ {
+      at <= byte % @bands.ring_bytes < at + bytes.size
+    }
+  }
+}
+
 // It isn't durable until the file is synced.
-pub fn Ring.save(self, position: Int, index: Size, piece: Piece) {
+pub fn Ring.save(self, position: Size, index: Size, piece: Piece) {
+  require piece.record_bytes() <= @bands.ring_bytes
+  claim before io.File.write_at(file, at, bytes) {
+    file.name == @file.name and @is_within(position, piece.record_bytes(), at, bytes.size)
+  }
+
+  claim if succeeds { @has_written(position, piece.record_bytes()) }
+
   @write(position, @header(piece, index))
   @write(position + header_bytes, piece.lines)
 }
