@@ -79,6 +79,8 @@ const reach = block + 2
 // Takes a block of columns through all of these steps while it's in the fastest cache. Each step
 // works two vectors to the left of the one before, where that one's results are ready.
 simd fn Stage.sweep(edit self, edit band: Strips, first_step: Size, end_step: Size) {
+  require band.shape.height >= 2, 2 * @steps() <= band.shape.overhang
+
   simd512.enable()
   (stride, height, mask) = (band.stride(), band.shape.height, share_masks[band.packing.fields])
   for start in 0..band.length() + 2 * @steps() by block {
@@ -92,17 +94,15 @@ simd fn Stage.sweep(edit self, edit band: Strips, first_step: Size, end_step: Si
 
       edit above = @above.vectors[at..][..reach]
       edit middle = @middle.vectors[at..][..reach]
-      step_block(edit band.vectors[x..], stride, height, edit above, edit middle, mask)
+      step_block(edit band.vectors, x, stride, height, edit above, edit middle, mask)
     }
   }
 }
 
-// Steps the block at the start of each row, in place.
-//
-// A cell's east and south neighbors are also the north and west ones of the cell that's diagonally
-// below it, so their shares are added once for both.
+// Steps the block at the vector `x` of each row, in place.
 inline fn step_block(
   edit rows: [Vector],
+  x: Size,
   stride: Size,
   height: Size,
   edit above: [Vector],
@@ -110,9 +110,47 @@ inline fn step_block(
   mask: u64,
 ) {
   require above.size == reach, middle.size == reach
+  proved require x + reach <= stride, 2 <= height
+  spec input = Column { above: old above, middle: old middle, rows: old rows, x, stride }
+  claim input.is_stepped(rows, height, mask)
+  claim above == input.row(height - 2)[..block] + (old above)[block..]
+  claim middle == input.row(height - 1)[..block] + (old middle)[block..]
 
-  // For the last row that was read: its shares, and its next values without the east and south
-  // ones.
+  var (shares, partial) = begin_block(above, middle, mask)
+  next_above = rows[(height - 2) * stride + x..][..block]
+  for i in 0..block { above[i] = next_above[i] }
+  next_middle = rows[(height - 1) * stride + x..][..block]
+  for i in 0..block { middle[i] = next_middle[i] }
+
+  var at = x
+  for y in 0..height {
+    invariant at == y * stride + x and rows.size == input.rows.size
+    invariant input.is_stepped(rows, y, mask)
+    invariant are_shares(shares, input.row(y - 1), mask)
+    invariant are_partial(partial, input.row(y - 2), input.row(y - 1), mask)
+
+    step_row(
+      edit rows[at..][..reach],
+      edit shares,
+      edit partial,
+      mask,
+      proof_only(input.row(y - 2)),
+      proof_only(input.row(y - 1)),
+    )
+    at += stride
+  }
+}
+
+// For the last row that was read, returns its shares, and its next values without the east and
+// south ones.
+inline fn begin_block(
+  above: [Vector],
+  middle: [Vector],
+  mask: u64,
+) -> ([Vector; reach], [Vector; block]) {
+  require above.size == reach, middle.size == reach
+  claim are_shares(result.0, middle, mask) and are_partial(result.1, above, middle, mask)
+
   var shares = [[u64(0); lanes]; reach], partial = [[u64(0); lanes]; block]
   for i in 0..reach { shares[i] = share(middle[i], mask) }
   for i in 0..block {
@@ -120,27 +158,43 @@ inline fn step_block(
     partial[i] = sum(kept(middle[i + 1], shares[i + 1]), north_and_west)
   }
 
-  next_above = rows[(height - 2) * stride..][..block]
-  for i in 0..block { above[i] = next_above[i] }
-  next_middle = rows[(height - 1) * stride..][..block]
-  for i in 0..block { middle[i] = next_middle[i] }
+  (shares, partial)
+}
 
-  var at: Size = 0
-  for _ in 0..height {
-    edit row = rows[at..][..reach]
-    var north_and_west = sum(shares[1], share(row[0], mask))
-    for i in 0..block {
-      own = row[i + 1]
-      shares[i + 1] = share(own, mask)
-      east_and_south = sum(shares[i + 2], shares[i + 1])
-      row[i] = sum(partial[i], east_and_south)
-      partial[i] = sum(kept(own, shares[i + 1]), north_and_west)
-      north_and_west = east_and_south
+// Replaces the first block of a row with the next values of the row above it.
+//
+// A cell's east and south neighbors are also the north and west ones of the cell that's diagonally
+// below it, so their shares are added once for both.
+inline fn step_row(
+  edit row: [Vector],
+  edit shares: [Vector; reach],
+  edit partial: [Vector; block],
+  mask: u64,
+  above: ProofOnly<List<Vector>>,
+  middle: ProofOnly<List<Vector>>,
+) {
+  require row.size == reach
+  proved require are_shares(shares, middle, mask) and are_partial(partial, above, middle, mask)
+  claim are_shares(shares, old row, mask) and are_partial(partial, middle, old row, mask)
+  claim every i in 0..reach {
+    if i < block {
+      is_next(row[i], above, middle, old row, i, mask)
+    } else {
+      row[i] == (old row)[i]
     }
-
-    shares[block + 1] = share(row[block + 1], mask)
-    at += stride
   }
+
+  var north_and_west = sum(shares[1], share(row[0], mask))
+  for i in 0..block {
+    own = row[i + 1]
+    shares[i + 1] = share(own, mask)
+    east_and_south = sum(shares[i + 2], shares[i + 1])
+    row[i] = sum(partial[i], east_and_south)
+    partial[i] = sum(kept(own, shares[i + 1]), north_and_west)
+    north_and_west = east_and_south
+  }
+
+  shares[block + 1] = share(row[block + 1], mask)
 }
 
 // For each number of fields in a word, all but the top three bits of each field.
@@ -165,18 +219,24 @@ inline fn word_share(own: u64, mask: u64) -> u64 { (own >> 3) & mask }
 inline fn word_kept(own: u64, eighths: u64) -> u64 { own -% (eighths <<% 2) }
 
 inline fn share(own: Vector, mask: u64) -> Vector {
+  claim every lane in 0..lanes { result[lane] == word_share(own[lane], mask) }
+
   var eighths = [u64(0); lanes]
   for lane in 0..lanes { eighths[lane] = word_share(own[lane], mask) }
   eighths
 }
 
 inline fn kept(own: Vector, eighths: Vector) -> Vector {
+  claim every lane in 0..lanes { result[lane] == word_kept(own[lane], eighths[lane]) }
+
   var rest = [u64(0); lanes]
   for lane in 0..lanes { rest[lane] = word_kept(own[lane], eighths[lane]) }
   rest
 }
 
 inline fn sum(a: Vector, b: Vector) -> Vector {
+  claim every lane in 0..lanes { result[lane] == a[lane] +% b[lane] }
+
   var total = [u64(0); lanes]
   for lane in 0..lanes { total[lane] = a[lane] +% b[lane] }
   total

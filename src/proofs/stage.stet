@@ -36,3 +36,91 @@ pub proof fn fields_follow_the_rule(own: u64, north: u64, south: u64, west: u64,
     }
   } by bits
 }
+
+spec fn vector_at(vectors: [Vector], stride: Int, y: Int, x: Int) -> Vector {
+  vectors.get(y * stride + x) else [u64(0); lanes]
+}
+
+// Whether `next` is the next step of `middle[i + 1]`.
+spec fn is_next(
+  next: Vector,
+  above: [Vector],
+  middle: [Vector],
+  below: [Vector],
+  i: Int,
+  mask: u64,
+) -> Bool {
+  0 <= i
+    and i + 2 < middle.size
+    and above.size == middle.size == below.size
+    and every lane in 0..lanes {
+      next[lane] == next_word(
+        Words {
+          own: middle[i + 1][lane],
+          north: above[i + 1][lane],
+          south: below[i + 1][lane],
+          west: middle[i][lane],
+          east: middle[i + 2][lane],
+        },
+        mask,
+      )
+    }
+}
+
+spec fn are_shares(shares: [Vector; reach], row: [Vector], mask: u64) -> Bool {
+  row.size == reach and every i in 1..reach {
+    every lane in 0..lanes { shares[i][lane] == word_share(row[i][lane], mask) }
+  }
+}
+
+spec fn are_partial(
+  partial: [Vector; block],
+  above: [Vector],
+  middle: [Vector],
+  mask: u64,
+) -> Bool {
+  above.size == reach and middle.size == reach and every i in 0..block {
+    every lane in 0..lanes {
+      own = middle[i + 1][lane]
+      partial[i][lane]
+        == word_kept(own, word_share(own, mask))
+          +% (word_share(above[i + 1][lane], mask) +% word_share(middle[i][lane], mask))
+    }
+  }
+}
+
+// What `step_block` is given.
+spec data Column {
+  above: List<Vector>,
+  middle: List<Vector>,
+  rows: List<Vector>,
+  x: Int,
+  stride: Int,
+}
+
+// The stage's rows are just above the band's.
+spec fn Column.row(self, y: Int) -> [Vector] {
+  claim result.size == reach
+
+  range_list(0, reach).map(i => if y == -2 {
+    vector_at(@above, 0, 0, i)
+  } else if y == -1 {
+    vector_at(@middle, 0, 0, i)
+  } else {
+    vector_at(@rows, @stride, y, @x + i)
+  })
+}
+
+// The block is stepped in the first rows, and nothing else has changed.
+spec fn Column.is_stepped(self, rows: [Vector], done: Int, mask: u64) -> Bool {
+  every y: Size {
+    every x in 0..@stride {
+      now = vector_at(rows, @stride, y, x)
+      if y < done and @x <= x < @x + block {
+        is_next(now, @row(y - 2), @row(y - 1), @row(y), x - @x, mask)
+      } else {
+        now == vector_at(@rows, @stride, y, x)
+      }
+    }
+  }
+}
