@@ -9,7 +9,7 @@ import ./packing { Packing, lanes }
 import ./rule
 import ./strips { Shape, Strips, Vector, block }
 
-part proofs/stage
+part proofs/stage, proofs/sweep
 
 // The rows from `top` up to `bottom` are stepped as if they were the whole grid. A band may reach
 // past them, and its rows there have no meaning.
@@ -79,12 +79,22 @@ const reach = block + 2
 // Takes a block of columns through all of these steps while it's in the fastest cache. Each step
 // works two vectors to the left of the one before, where that one's results are ready.
 simd fn Stage.sweep(edit self, edit band: Strips, first_step: Size, end_step: Size) {
-  require band.shape.height >= 2, 2 * @steps() <= band.shape.overhang
+  require band.shape.height >= 2,
+    2 * @steps() <= band.shape.overhang,
+    first_step < end_step <= @steps()
+
+  spec input = Sweep.of(old self, old band, first_step, end_step)
+  claim input.is_done(@rows_with(band), band.length() + 2 * @steps())
 
   simd512.enable()
   (stride, height, mask) = (band.stride(), band.shape.height, share_masks[band.packing.fields])
-  for start in 0..band.length() + 2 * @steps() by block {
+  for column in 0..(band.length() + 2 * @steps()).ceil_div(block) {
+    invariant input.is_under_way(@rows_with(band), column * block, first_step)
+
+    start = column * block
     for step in first_step..min(end_step, (start + block) / 2) {
+      invariant input.is_under_way(@rows_with(band), start, step)
+
       x = block + start - 2 * step
       at = step * stride + x
       for i in 0..block {
@@ -92,9 +102,11 @@ simd fn Stage.sweep(edit self, edit band: Strips, first_step: Size, end_step: Si
         @middle.vectors.prefetch(at + reach + i)
       }
 
+      spec before = @rows_with(band)
       edit above = @above.vectors[at..][..reach]
       edit middle = @middle.vectors[at..][..reach]
       step_block(edit band.vectors, x, stride, height, edit above, edit middle, mask)
+      proof block_moves_on(input, before, @rows_with(band), start, step)
     }
   }
 }
