@@ -6,6 +6,9 @@ pub const max_side = 1 << 28
 // A cell is stored as a little-endian u32.
 pub const cell_bytes = 4
 
+// The cell at an index, among cells that are stored as they are in a file.
+pub spec fn stored_cell(cells: [u8], index: Int) -> u32 { cells.le32(cell_bytes * index) else 0 }
+
 pub type Side = Int where 1 <= it <= max_side
 pub type Coordinate = Int where 0 <= it <= max_side
 

@@ -5,7 +5,7 @@
 // a band comes out one row higher for each step, and its lines start one cell further to the right.
 // Nothing is computed twice, since a stage keeps each step's last two rows for the next band.
 import cpu/simd512
-import ./packing { Packing, lanes }
+import ./packing { Packing, field_of, lanes }
 import ./rule
 import ./strips { Shape, Strips, Vector, block }
 

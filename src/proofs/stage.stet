@@ -12,10 +12,6 @@ spec fn next_word(words: Words, mask: u64) -> u64 {
     +% word_share(words.east, mask)
 }
 
-spec fn field_of(word: u64, bits: Int, field: Int) -> u32 {
-  u32.wrap((word >> (field * bits)) & ((u64(1) << bits) - 1))
-}
-
 spec fn follows_rule(words: Words, fields: Int, field: Int) -> Bool {
   bits = 64 / fields
   field_of(next_word(words, share_masks[fields]), bits, field) == rule.next_value(
