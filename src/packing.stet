@@ -114,6 +114,11 @@ pub spec fn Packing.cell(self, line: [u8], index: Int) -> Int {
   @value(word_of(line, index % word_count), index / word_count)
 }
 
+// Whether a line starts with these cells.
+pub spec fn Packing.holds(self, line: [u8], cells: [Int]) -> Bool {
+  every i in 0..cells.size { @cell(line, i) == cells[i] }
+}
+
 // Some cells in a row that are all in the same field of their words.
 data Run { first_word: Size, count: Size, field: Size }
 

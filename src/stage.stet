@@ -7,7 +7,7 @@
 import cpu/simd512
 import ./packing { Packing, field_of, lanes }
 import ./rule
-import ./strips { Shape, Strips, Vector, block }
+import ./strips { Shape, Strips, Vector, block, vector_at }
 
 part proofs/stage, proofs/sweep
 

@@ -4,7 +4,9 @@
 // holds cell x of every strip. So a step needs no shuffles, except to carry each strip on into the
 // next, which `extend` does once for several steps.
 import cpu/simd512
-import ./packing { Packing, lanes, word_bytes }
+import ./packing { Packing, lanes, word_bytes, word_of }
+
+part proofs/strips
 
 pub type Vector = [u64; lanes]
 
@@ -46,15 +48,75 @@ pub fn Strips.stride(self) -> Size { @shape.stride_in(@packing) }
 // The length of a strip.
 pub fn Strips.length(self) -> Size { @packing.vector_count(@shape.cell_count) }
 
+pub spec fn vector_at(vectors: [Vector], stride: Int, y: Int, x: Int) -> Vector {
+  vectors.get(y * stride + x) else [u64(0); lanes]
+}
+
+// Whether a line's vector `x` has the right cell of each strip, as far as `cells` goes.
+pub spec fn holds_cells(
+  vector: Vector,
+  packed: Packing,
+  length: Int,
+  x: Int,
+  cells: [Int],
+) -> Bool {
+  every lane in 0..lanes {
+    every field in 0..packed.fields {
+      index = (field * lanes + lane) * length + x
+      if 0 <= index < cells.size { packed.value(vector[lane], field) == cells[index] }
+    }
+  }
+}
+
+// Whether a row's line starts with these cells, and each strip goes on for `overhang` more of them.
+pub spec fn Strips.holds(self, y: Int, cells: [Int], overhang: Int) -> Bool {
+  cells.size <= @shape.cell_count and every x in block..block + @length() + overhang {
+    holds_cells(vector_at(@vectors, @stride(), y, x), @packing, @length(), x - block, cells)
+  }
+}
+
+// Whether every row but one is just as it is in `earlier`.
+pub spec fn Strips.keeps_other_rows(self, earlier: Strips, changed: Int) -> Bool {
+  every y: Size {
+    every x in 0..@stride() {
+      if y != changed {
+        vector_at(@vectors, @stride(), y, x) == vector_at(earlier.vectors, @stride(), y, x)
+      }
+    }
+  }
+}
+
 // A whole row, whose line starts at the vector `block`.
 pub fn Strips.row(self, y: Size) -> edit [Vector] { @vectors[y * @stride()..][..@stride()] }
 
 fn Strips.line(self, y: Size) -> edit [Vector] { @vectors[y * @stride() + block..][..@length()] }
 
 // Takes a line as `Packing.pack` leaves it.
-pub fn Strips.load(edit self, y: Size, line: [u8]) { interleave(line, edit @line(y)) }
+pub fn Strips.load(edit self, y: Size, line: [u8]) {
+  claim @keeps_other_rows(old self, y)
+  claim every cells: List<Int> {
+    if @packing.holds(line, cells) and cells.size <= @shape.cell_count { @holds(y, cells, 0) }
+  }
 
-pub fn Strips.store(self, y: Size, edit line: [u8]) { deinterleave(@line(y), edit line) }
+  interleave(line, edit @line(y))
+  prove is_interleaved(self, y, line)
+  prove every cells: List<Int> {
+    if @packing.holds(line, cells) and cells.size <= @shape.cell_count { @holds(y, cells, 0) }
+  } by {
+    line_gives_row(self, y, line, cells)
+  }
+}
+
+pub fn Strips.store(self, y: Size, edit line: [u8]) {
+  claim every cells: List<Int> {
+    if @holds(y, cells, 0) { @packing.holds(line, cells) }
+  } by {
+    row_gives_line(self, y, line, cells)
+  }
+
+  deinterleave(@line(y), edit line)
+  prove is_interleaved(self, y, line)
+}
 
 // Follows each strip with the start of the next one.
 pub simd fn Strips.extend(edit self) {
@@ -100,11 +162,15 @@ pub fn Strips.widen(edit self, wider: Packing) {
 
 simd fn interleave(line: [u8], edit vectors: [Vector]) {
   require line.size == vector_bytes * vectors.size
+  claim have_same_words(line, vectors, vectors.size, 0)
 
   simd512.enable()
   length = vectors.size
   whole = length - length % lanes
-  for x in 0..whole by lanes {
+  for group in 0..whole / lanes {
+    invariant have_same_words(line, vectors, group * lanes, 0)
+
+    x = group * lanes
     var square = [[u64(0); lanes]; lanes]
     for lane in 0..lanes {
       words = line[word_bytes * (lane * length + x)..][..vector_bytes]
@@ -118,7 +184,14 @@ simd fn interleave(line: [u8], edit vectors: [Vector]) {
   }
 
   for lane in 0..lanes {
+    invariant have_same_words(line, vectors, whole, lane)
+
     for x in whole..length {
+      invariant have_same_words(line, vectors, whole, lane)
+      invariant every done in whole..x {
+        vectors[done][lane] == word_of(line, lane * length + done)
+      }
+
       vectors[x][lane] = line.load_le64(word_bytes * (lane * length + x))
     }
   }
@@ -126,11 +199,15 @@ simd fn interleave(line: [u8], edit vectors: [Vector]) {
 
 simd fn deinterleave(vectors: [Vector], edit line: [u8]) {
   require line.size == vector_bytes * vectors.size
+  claim have_same_words(line, vectors, vectors.size, 0)
 
   simd512.enable()
   length = vectors.size
   whole = length - length % lanes
-  for x in 0..whole by lanes {
+  for group in 0..whole / lanes {
+    invariant have_same_words(line, vectors, group * lanes, 0)
+
+    x = group * lanes
     part = vectors[x..][..lanes]
     var loaded = [[u64(0); lanes]; lanes], square = [[u64(0); lanes]; lanes]
     for i in 0..lanes { loaded[i] = part[i] }
@@ -138,15 +215,40 @@ simd fn deinterleave(vectors: [Vector], edit line: [u8]) {
       for i in 0..lanes { square[lane][i] = loaded[i][lane] }
     }
 
+    prove every lane in 0..lanes {
+      every i in 0..lanes { square[lane][i] == vectors[x + i][lane] }
+    }
+
     for lane in 0..lanes {
-      edit words = line[word_bytes * (lane * length + x)..][..vector_bytes]
-      for i in 0..lanes { words.store_le64(word_bytes * i, square[lane][i]) }
+      invariant have_same_words(line, vectors, x, 0)
+      invariant every done in 0..lane {
+        every at in x..x + lanes { vectors[at][done] == word_of(line, done * length + at) }
+      }
+
+      store_vector(edit line, lane * length + x, square[lane])
     }
   }
 
   for lane in 0..lanes {
+    invariant have_same_words(line, vectors, whole, lane)
+
     for x in whole..length {
+      invariant have_same_words(line, vectors, whole, lane)
+      invariant every done in whole..x {
+        vectors[done][lane] == word_of(line, lane * length + done)
+      }
+
       line.store_le64(word_bytes * (lane * length + x), vectors[x][lane])
     }
   }
+}
+
+inline fn store_vector(edit line: [u8], first: Size, vector: Vector) {
+  claim every word in 0..line.size / word_bytes {
+    word_of(line, word)
+      == if first <= word < first + lanes { vector[word - first] } else { word_of(old line, word) }
+  }
+
+  edit words = line[word_bytes * first..][..vector_bytes]
+  for i in 0..lanes { words.store_le64(word_bytes * i, vector[i]) }
 }

@@ -33,10 +33,6 @@ pub proof fn fields_follow_the_rule(own: u64, north: u64, south: u64, west: u64,
   } by bits
 }
 
-spec fn vector_at(vectors: [Vector], stride: Int, y: Int, x: Int) -> Vector {
-  vectors.get(y * stride + x) else [u64(0); lanes]
-}
-
 // Whether `next` is the next step of `middle[i + 1]`.
 spec fn is_next(
   next: Vector,
