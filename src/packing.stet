@@ -65,6 +65,7 @@ pub fn for_range(range: ValueRange) -> Packing {
 // Returns a packing that holds all that this one does, and `range` too.
 pub fn Packing.widened(self, range: ValueRange) -> Packing {
   claim result.range().contains(@range()) and result.range().contains(range)
+  claim result.fields <= @fields
 
   own = @range()
   if own.contains(range) { return self }

@@ -4,7 +4,7 @@
 // holds cell x of every strip. So a step needs no shuffles, except to carry each strip on into the
 // next, which `extend` does once for several steps.
 import cpu/simd512
-import ./packing { Packing, lanes, word_bytes, word_of }
+import ./packing { Packing, field_of, lanes, word_bytes, word_of }
 
 part proofs/strips
 
@@ -19,7 +19,7 @@ pub data Shape {
   cell_count: Size,  // in a line
   overhang: Size,    // the vectors that `extend` adds to a line
   height: Size,
-}
+} where cell_count > 0
 
 // From the start of one row to the next. It's odd, which spreads a column over the cache's sets.
 fn Shape.stride_in(self, packed: Packing) -> Size {
@@ -86,6 +86,15 @@ pub spec fn Strips.keeps_other_rows(self, earlier: Strips, changed: Int) -> Bool
   }
 }
 
+// Whether each line has all the cells that it has in `earlier`, with this overhang.
+pub spec fn Strips.keeps_lines_of(self, earlier: Strips, overhang: Int) -> Bool {
+  every y in 0..@shape.height {
+    every cells: List<Int> {
+      if earlier.holds(y, cells, 0) { @holds(y, cells, overhang) }
+    }
+  }
+}
+
 // A whole row, whose line starts at the vector `block`.
 pub fn Strips.row(self, y: Size) -> edit [Vector] { @vectors[y * @stride()..][..@stride()] }
 
@@ -94,6 +103,10 @@ fn Strips.line(self, y: Size) -> edit [Vector] { @vectors[y * @stride() + block.
 // Takes a line as `Packing.pack` leaves it.
 pub fn Strips.load(edit self, y: Size, line: [u8]) {
   claim @keeps_other_rows(old self, y)
+  claim every at in 0..y * @stride() {
+    vector_at(@vectors, 0, 0, at) == vector_at(old @vectors, 0, 0, at)
+  }
+
   claim every cells: List<Int> {
     if @packing.holds(line, cells) and cells.size <= @shape.cell_count { @holds(y, cells, 0) }
   }
@@ -120,21 +133,62 @@ pub fn Strips.store(self, y: Size, edit line: [u8]) {
 
 // Follows each strip with the start of the next one.
 pub simd fn Strips.extend(edit self) {
+  claim @keeps_lines_of(old self, @shape.overhang)
+
   simd512.enable()
   (length, overhang, bits) = (@length(), @shape.overhang, @packing.bits())
   for y in 0..@shape.height {
-    edit row = @row(y)
-    for x in block..block + overhang {
-      start = row[x]
-      var next = [u64(0); lanes]
-      for lane in 0..lanes { next[lane] = start[(lane + 1) % lanes] }
-      for lane in 0..lanes {
-        next[lane] >>= if lane == lanes - 1 { bits } else { 0 }
+    invariant every other in 0..@shape.height {
+      if other < y {
+        is_extended(self, old self, other)
+      } else {
+        is_same_row(self, old self, other)
       }
+    }
 
-      row[length + x] = next
+    spec before = self
+    extend_row(edit @row(y), length, overhang, bits)
+    prove @keeps_other_rows(before, y)
+    prove is_extended(self, old self, y)
+  }
+
+  proof extending_keeps_lines(self, old self)
+}
+
+inline fn extend_row(edit row: [Vector], length: Size, overhang: Size, bits: Size) {
+  proved require length > 0
+  claim every x in 0..row.size {
+    if block + length <= x < block + length + overhang {
+      is_next_strips(row[x], row[x - length], bits)
+    } else {
+      row[x] == (old row)[x]
     }
   }
+
+  for at in block..block + overhang {
+    invariant every x in 0..row.size {
+      if block + length <= x < at + length {
+        is_next_strips(row[x], row[x - length], bits)
+      } else {
+        row[x] == (old row)[x]
+      }
+    }
+
+    row[length + at] = next_strips(row[at], bits)
+  }
+}
+
+// Moves each lane down by one. The first comes around to the last, with its fields moved down.
+inline fn next_strips(start: Vector, bits: Size) -> Vector {
+  claim is_next_strips(result, start, bits)
+
+  var next = [u64(0); lanes]
+  for lane in 0..lanes { next[lane] = start[(lane + 1) % lanes] }
+  for lane in 0..lanes {
+    next[lane] >>= if lane == lanes - 1 { bits } else { 0 }
+  }
+
+  next
 }
 
 // Changes the packing of rows that are about to be loaded again.
@@ -145,6 +199,14 @@ pub fn Strips.reuse(edit self, packed: Packing) {
 
 // Keeps every line's cells. It does nothing if they're packed that way already.
 pub fn Strips.widen(edit self, wider: Packing) {
+  require wider.fields <= @packing.fields
+  claim @packing == wider
+  claim if wider == old @packing {
+    @vectors == old @vectors
+  } else {
+    @keeps_lines_of(old self, @shape.overhang)
+  }
+
   if wider == @packing { return }
 
   (narrow, stride, length) = (@packing, @stride(), @length())
@@ -153,8 +215,27 @@ pub fn Strips.widen(edit self, wider: Packing) {
 
   // The rows move apart, so the last goes first.
   for y in reverse 0..@shape.height {
+    invariant @packing == wider and line.size == vector_bytes * length
+    invariant every done in y..@shape.height {
+      every cells: List<Int> {
+        if (old self).holds(done, cells, 0) { @holds(done, cells, 0) }
+      }
+    }
+
+    invariant every at in 0..y * stride {
+      vector_at(@vectors, 0, 0, at) == vector_at(old @vectors, 0, 0, at)
+    }
+
     deinterleave(@vectors[y * stride + block..][..length], edit line)
+    prove is_interleaved(old self, y, line)
+    prove every cells: List<Int> {
+      if (old self).holds(y, cells, 0) { narrow.holds(line, cells) }
+    } by {
+      row_gives_line(old self, y, line, cells)
+    }
+
     @load(y, narrow.repack(line, @shape.cell_count, wider))
+    prove stride <= @stride()
   }
 
   @extend()
