@@ -56,7 +56,11 @@ pub fn Banding.least_ring_bytes(self) -> Int {
 pub fn Banding.stage_count(self) -> Side { @steps.ceil_div(max_stage_steps) }
 
 // The last stage may take fewer.
-pub fn Banding.stage_steps(self) -> Side { @steps.ceil_div(@stage_count()) }
+pub fn Banding.stage_steps(self) -> Side {
+  claim result <= min(@steps, max_stage_steps)
+
+  @steps.ceil_div(@stage_count())
+}
 
 pub fn Banding.band_shape(self) -> Shape {
   stage.shape_for(@line_cells(), @stage_steps(), @band_rows())
@@ -64,6 +68,8 @@ pub fn Banding.band_shape(self) -> Shape {
 
 // This is for cells that can't be packed any smaller.
 pub fn Banding.memory_needed(self) -> Int {
+  claim never panics
+
   row = Shape { ..@band_shape(), height: 1 }.most_bytes()
 
   // A piece as it's read and as it's packed, and a few lines in transit.

@@ -5,15 +5,39 @@
 // a band comes out one row higher for each step, and its lines start one cell further to the right.
 // Nothing is computed twice, since a stage keeps each step's last two rows for the next band.
 import cpu/simd512
+import ./model { Grid }
 import ./packing { Packing, field_of, lanes }
 import ./rule
 import ./strips { Shape, Strips, Vector, block, vector_at }
 
-part proofs/stage, proofs/sweep
+part proofs/stage, proofs/sweep, proofs/advance
 
 // The rows from `top` up to `bottom` are stepped as if they were the whole grid. A band may reach
 // past them, and its rows there have no meaning.
 pub data Edges { top: Int, bottom: Int }
+
+// What a band should hold: the plain calculation's lines at a step, from the grid's row `top` on.
+pub spec data Frame { grid: Grid, step: Int, top: Int, margin: Int }
+
+pub spec fn Frame.has_row(self, y: Int) -> Bool { 0 <= @top + y < @grid.size.height }
+pub spec fn Frame.line(self, y: Int) -> [Int] { @grid.line(@step, @top + y, @margin) }
+
+pub spec fn Frame.is_in(self, band: Strips, overhang: Int) -> Bool {
+  every y in 0..band.shape.height {
+    if @has_row(y) { band.holds(y, @line(y), overhang) }
+  }
+}
+
+pub spec fn Frame.after(self, steps: Int) -> Frame {
+  Frame { grid: @grid, step: @step + steps, top: @top - steps, margin: @margin - steps }
+}
+
+// Its lines fit the band, and have a cell of their mirror images for each of these steps.
+pub spec fn Frame.allows(self, steps: Int, band: Strips) -> Bool {
+  @step >= 0
+    and steps <= @margin <= @grid.size.width
+    and @grid.size.width + 2 * @margin <= band.shape.cell_count
+}
 
 // Each has a row for each step.
 pub type Stage { above: Strips, middle: Strips }
@@ -38,9 +62,32 @@ pub fn Stage.reuse(edit self, packed: Packing) {
 
 pub fn Stage.steps(self) -> Size { @middle.shape.height }
 
+// Whether each step has the two rows that come before a band's. That's always so at the grid's top.
+pub spec fn Stage.is_ready_for(self, frame: Frame) -> Bool {
+  every step in 0..@steps() { @keeps_rows(step, frame.after(step), 0) }
+}
+
+// Whether a call of `advance` is given this frame's rows, in their turn.
+pub spec fn Stage.is_given(self, frame: Frame, band: Strips, top: Int, edges: Edges) -> Bool {
+  frame.top == top - edges.top
+    and frame.grid.size.height == edges.bottom - edges.top
+    and frame.allows(@steps(), band)
+    and frame.is_in(band, 0)
+    and @is_ready_for(frame)
+}
+
 // `top` is the band's first row as it comes in. Its packing can't be narrower than the last band's.
 pub fn Stage.advance(edit self, edit band: Strips, top: Int, edges: Edges) {
-  require band.shape.height >= 2
+  require band.shape.height >= 2, 0 < 2 * @steps() <= band.shape.overhang, edges.top < edges.bottom
+  require @above.shape == @middle.shape, @middle.shape.has_lines_of(band.shape)
+
+  // The plain calculation's rows come out, and the stage is then ready for the next band.
+  claim every frame: Frame {
+    if (old self).is_given(frame, old band, top, edges) {
+      frame.after(@steps()).is_in(band, 0)
+        and @is_ready_for(Frame { ..frame, top: frame.top + band.shape.height })
+    }
+  }
 
   (bottom, last_top) = (top + band.shape.height, top - @steps() + 1)
   if bottom <= edges.top or last_top > edges.bottom { return }
@@ -48,16 +95,34 @@ pub fn Stage.advance(edit self, edit band: Strips, top: Int, edges: Edges) {
   @above.widen(band.packing)
   @middle.widen(band.packing)
   band.extend()
-  if edges.top < last_top and bottom <= edges.bottom { return @sweep(edit band, 0, @steps()) }
+  spec given = Given { stage: old self, band: old band, top, edges }
+  proof widening_keeps_frames(given, self, band)
+  if edges.top < last_top and bottom <= edges.bottom {
+    spec before = (self, band)
+    @sweep(edit band, 0, @steps())
+    proof sweep_takes_all_steps(given, before.0, before.1, self, band)
+  } else {
+    for step in 0..@steps() {
+      invariant given.is_at(self, band, step)
 
-  for step in 0..@steps() {
-    @mirror_edges(edit band, step, top - step, edges)
-    @sweep(edit band, step, step + 1)
+      spec before = (self, band)
+      @mirror_edges(edit band, step, top - step, edges)
+      spec mirrored = (self, band)
+      @sweep(edit band, step, step + 1)
+      proof sweep_takes_one_step(
+        given, before.0, before.1, mirrored.0, mirrored.1, self, band, step,
+      )
+    }
   }
+
+  proof all_steps_are_taken(given, self, band)
 }
 
 // Makes the first and last rows stand in for their own missing neighbors.
 fn Stage.mirror_edges(edit self, edit band: Strips, step: Size, top: Int, edges: Edges) {
+  proved require @suits(band), edges.top < edges.bottom
+  claim has_mirrored(old self, old band, self, band, step, edges.top - top, edges.bottom - top)
+
   (first, past_last) = (edges.top - top, edges.bottom - top)
   stride = band.stride()
   if first == 0 {

@@ -4,6 +4,7 @@
 // holds cell x of every strip. So a step needs no shuffles, except to carry each strip on into the
 // next, which `extend` does once for several steps.
 import cpu/simd512
+import ./geometry { max_side }
 import ./packing { Packing, field_of, lanes, word_bytes, word_of }
 
 part proofs/strips
@@ -19,11 +20,15 @@ pub data Shape {
   cell_count: Size,  // in a line
   overhang: Size,    // the vectors that `extend` adds to a line
   height: Size,
-} where cell_count > 0
+} where 0 < cell_count <= 3 * max_side and overhang <= cell_count
 
 // From the start of one row to the next. It's odd, which spreads a column over the cache's sets.
 fn Shape.stride_in(self, packed: Packing) -> Size {
   (packed.vector_count(@cell_count) + @overhang + 2 * block + 2) | 1
+}
+
+pub fn Shape.has_lines_of(self, other: Shape) -> Bool {
+  @cell_count == other.cell_count and @overhang == other.overhang
 }
 
 pub fn Shape.most_bytes(self) -> Int { vector_bytes * @stride_in(packing.widest) * @height }
