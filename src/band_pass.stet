@@ -274,13 +274,8 @@ fn overwrite_band(cells: io.File, start: BandPass, top: Int, band: Strips, edit 
   var row = max(top, start.done_rows)
   while row < end {
     bottom = min(bands.piece_top(row / bands.piece_rows + 1), end)
-    overwrite_rows(
-      cells,
-      bands,
-      row,
-      bottom,
-      piece.unpack_from(bands, band, row - top, bottom - row),
-    )
+    piece.unpack_from(bands, band, row - top, bottom - row)
+    overwrite_rows(cells, bands, row, bottom, piece.cells)
     row = bottom
   }
 }

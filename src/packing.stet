@@ -157,6 +157,7 @@ pub spec fn Packing.has_packed(
 // Puts cells in a line whose fields are still zero there, starting at its cell `first`. Returns
 // false if one doesn't fit, and the line is then spoiled.
 pub fn Packing.pack(self, cells: [u8], edit line: [u8], first: Size) -> Bool {
+  require first + cells.size / cell_bytes <= line.size / word_bytes * @fields
   claim if result {
     @has_packed(cells, cells.size / cell_bytes, old line, line, first)
   }

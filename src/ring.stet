@@ -4,7 +4,8 @@
 import crc
 import io
 import ./banding { Banding, header_bytes }
-import ./geometry { cell_bytes }
+import ./geometry { cell_bytes, stored_cell }
+import ./model { reflected }
 import ./packing { Fields, Packing }
 import ./scratch { Damaged }
 import ./strips { Strips }
@@ -13,7 +14,7 @@ import ./strips { Strips }
 pub type Piece {
   pub readonly packing: Packing = packing.narrowest,
   lines: List<u8> = [],
-  cells: List<u8> = [],
+  pub readonly cells: List<u8> = [],
 }
 
 pub fn Piece.new() -> Piece { Piece {} }
@@ -25,7 +26,33 @@ fn Piece.line(self, bands: Banding, row: Size) -> [u8] {
   @lines[row * size..][..size]
 }
 
+// The cells of a line, including its mirror images.
+pub spec fn Piece.holds(self, bands: Banding, row: Int, cells: [Int]) -> Bool {
+  size = @packing.line_bytes(bands.line_cells())
+  row >= 0
+    and (row + 1) * size <= @lines.size
+    and cells.size == bands.line_cells()
+    and @packing.holds(@lines[row * size..][..size], cells)
+}
+
+// A row of some stored cells, with its mirror images.
+pub spec fn mirrored_row(cells: [u8], bands: Banding, y: Int) -> [Int] {
+  claim result.size == bands.line_cells()
+  claim every i in 0..result.size {
+    result[i]
+      == stored_cell(cells, y * bands.grid.width + reflected(i - bands.steps, bands.grid.width))
+  }
+
+  range_list(0, bands.line_cells()).map(
+    i => Int(
+      stored_cell(cells, y * bands.grid.width + reflected(i - bands.steps, bands.grid.width))
+    )
+  )
+}
+
 fn resize(edit buffer: List<u8>, size: Size) {
+  claim buffer.size == size
+
   buffer.reserve(max(size - buffer.size, 0))
   buffer.grow_to(size, 0)
   buffer.truncate(size)
@@ -33,6 +60,19 @@ fn resize(edit buffer: List<u8>, size: Size) {
 
 // Reads a piece that hasn't been overwritten. It keeps the packing `previous` if that holds it.
 pub fn Piece.read(edit self, cells: io.File, bands: Banding, index: Size, previous: Packing?) {
+  claim before io.File.read_at(file, at, buffer) {
+    file.name == cells.name
+      and at == bands.piece_top(index) * bands.row_bytes()
+      and buffer.size == bands.rows_in(index) * bands.row_bytes()
+  }
+
+  // Each row that was read is a line, with its mirror images.
+  claim if succeeds {
+    last io.File.read_at(_, _, buffer) returned count
+      and count == buffer.size
+      and every y in 0..bands.rows_in(index) { @holds(bands, y, mirrored_row(buffer, bands, y)) }
+  }
+
   (rows, row_bytes) = (bands.rows_in(index), bands.row_bytes())
   resize(edit @cells, rows * row_bytes)
   if cells.read_at(bands.piece_top(index) * row_bytes, edit @cells) < @cells.size {
@@ -49,10 +89,16 @@ pub fn Piece.read(edit self, cells: io.File, bands: Banding, index: Size, previo
 
 // Returns false if a cell doesn't fit.
 fn Piece.pack(edit self, bands: Banding, rows: Size, packed: Packing) -> Bool {
+  claim if result {
+    every y in 0..rows { @holds(bands, y, mirrored_row(@cells, bands, y)) }
+  }
+
   (row_bytes, line_bytes) = (bands.row_bytes(), packed.line_bytes(bands.line_cells()))
   @packing = packed
   resize(edit @lines, rows * line_bytes)
   for y in 0..rows {
+    invariant every done in 0..y { @holds(bands, done, mirrored_row(@cells, bands, done)) }
+
     edit line = @lines[y * line_bytes..][..line_bytes]
     if not pack_mirrored(packed, @cells[y * row_bytes..][..row_bytes], bands.steps, edit line) {
       return false
@@ -64,7 +110,33 @@ fn Piece.pack(edit self, bands: Banding, rows: Size, packed: Packing) -> Bool {
 
 // Puts the piece in a band that's packed at least as widely, from the band's row `first` on.
 pub fn Piece.copy_to(self, bands: Banding, index: Size, edit band: Strips, first: Size) {
+  require band.shape.cell_count == bands.line_cells()
+  claim every y in 0..bands.rows_in(index) {
+    every cells: List<Int> {
+      if @holds(bands, y, cells) { band.holds(first + y, cells, 0) }
+    }
+  }
+
+  // The band's earlier rows stay as they are.
+  claim every y in 0..first {
+    every cells: List<Int> {
+      if (old band).holds(y, cells, 0) { band.holds(y, cells, 0) }
+    }
+  }
+
   for y in 0..bands.rows_in(index) {
+    invariant every done in 0..y {
+      every cells: List<Int> {
+        if @holds(bands, done, cells) { band.holds(first + done, cells, 0) }
+      }
+    }
+
+    invariant every done in 0..first {
+      every cells: List<Int> {
+        if (old band).holds(done, cells, 0) { band.holds(done, cells, 0) }
+      }
+    }
+
     line = @line(bands, y)
     if band.packing == @packing {
       band.load(first + y, line)
@@ -74,38 +146,65 @@ pub fn Piece.copy_to(self, bands: Banding, index: Size, edit band: Strips, first
   }
 }
 
-// Returns rows of a band that has taken all of its steps, as they go in the cells file. By then its
-// lines start at the grid's first column.
-pub fn Piece.unpack_from(
-  edit self,
-  bands: Banding,
-  band: Strips,
-  first: Size,
-  rows: Size,
-) -> edit [u8] {
+// Fills `cells` with rows of a band that has taken all of its steps, as they go in the cells file.
+// By then its lines start at the grid's first column.
+pub fn Piece.unpack_from(edit self, bands: Banding, band: Strips, first: Size, rows: Size) {
+  claim @cells.size == rows * bands.row_bytes()
+  claim every y in 0..rows {
+    every cells: List<Int> {
+      if band.holds(first + y, cells, 0) and cells.size == bands.grid.width {
+        is_row(@cells, y, cells)
+      }
+    }
+  }
+
   row_bytes = bands.row_bytes()
   resize(edit @cells, rows * row_bytes)
   resize(edit @lines, band.packing.line_bytes(bands.line_cells()))
   for y in 0..rows {
+    invariant every done in 0..y {
+      every cells: List<Int> {
+        if band.holds(first + done, cells, 0) and cells.size == bands.grid.width {
+          is_row(@cells, done, cells)
+        }
+      }
+    }
+
     band.store(first + y, edit @lines)
     band.packing.unpack(@lines, edit @cells[y * row_bytes..][..row_bytes])
   }
+}
 
-  @cells
+spec fn is_row(stored: [u8], y: Int, cells: [Int]) -> Bool {
+  every x in 0..cells.size { stored_cell(stored, y * cells.size + x) == cells[x] }
 }
 
 fn pack_mirrored(packed: Packing, row: [u8], margin: Size, edit line: [u8]) -> Bool {
-  width = row.size / cell_bytes
+  spec width = row.size / cell_bytes
+  proved require row.size % cell_bytes == 0
+  claim if result {
+    every i in 0..width + 2 * margin {
+      packed.cell(line, i) == stored_cell(row, reflected(i - margin, width))
+    }
+  }
+
+  count = row.size / cell_bytes
   line.fill(0)
+  proof packing.zeros_are_empty(packed, line)
   packed.pack(mirrored(row[..cell_bytes * margin]), edit line, 0)
     and packed.pack(row, edit line, margin)
-    and packed.pack(mirrored(row[cell_bytes * (width - margin)..]), edit line, margin + width)
+    and packed.pack(mirrored(row[cell_bytes * (count - margin)..]), edit line, margin + count)
 }
 
 fn mirrored(cells: [u8]) -> List<u8> {
+  proved require cells.size % cell_bytes == 0
+  spec count = cells.size / cell_bytes
+  claim result.size == cells.size
+    and every i in 0..count { stored_cell(result, i) == stored_cell(cells, count - 1 - i) }
+
   var image = List.filled(cells.size, u8(0))
-  for at in 0..cells.size by cell_bytes {
-    image.store_le32(cells.size - cell_bytes - at, cells.load_le32(at))
+  for i in 0..cells.size / cell_bytes {
+    image.store_le32(cell_bytes * i, cells.load_le32(cells.size - cell_bytes * (i + 1)))
   }
 
   image
