@@ -1,6 +1,6 @@
 // The plain two-copy calculation, for claims. It's never run, and it calls none of the engine's
 // code.
-import ./geometry { Dimensions }
+import ./geometry { Dimensions, Rect }
 
 part proofs/model
 

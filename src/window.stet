@@ -3,8 +3,11 @@
 // A rectangle is stepped as if it were the whole grid. Where it isn't, wrong values creep in from
 // its edge by one cell a step, so a margin of n cells keeps its middle right for n steps.
 import parallel
-import ./geometry { Coordinate, Dimensions, Rect, Side }
+import ./geometry { Coordinate, Dimensions, Rect, Side, max_side }
+import ./model { Grid }
 import ./rule
+
+part proofs/window
 
 // The most steps in one sweep through memory. Deeper sweeps would outgrow a core's cache.
 const max_depth = 16
@@ -59,17 +62,56 @@ fn choose_sweep(height: Side, core_count: Side) -> Sweep {
   Sweep { bands, depth: min((rows_each - 1) / 4, max_depth) }
 }
 
+// Whether the cells of `part` are the plain calculation's at a step.
+pub spec fn Window.holds(self, grid: Grid, step: Int, part: Rect) -> Bool {
+  every y in part.top..part.bottom {
+    every x in part.left..part.right {
+      @cell(x - @area.left, y - @area.top) == grid.value(step, x, y)
+    }
+  }
+}
+
+// It counts from the window's corner.
+spec fn Window.cell(self, x: Int, y: Int) -> u32 { cell_at(@cells, @area.width(), x, y) }
+
+spec fn cell_at(cells: [u32], stride: Int, x: Int, y: Int) -> u32 {
+  cells.get(y * stride + x) else 0
+}
+
 // Advances the cells of `tile`, given a window that reaches `steps` cells beyond it or ends where
 // the grid does. The window's other cells are left with no meaning.
 pub fn Window.advance(edit self, tile: Rect, steps: Int) {
-  require @area.contains(tile)
+  require @area.contains(tile), steps >= 0
+  claim every grid: Grid {
+    whole = grid.size.area()
+    if whole.contains(@area)
+        and @area == tile.grown(steps, whole)
+        and (old self).holds(grid, 0, @area) {
+      @holds(grid, steps, tile)
+    }
+  } by {
+    window_is_enough(old self, self, grid, tile, steps)
+  }
 
   bands = band_count(@area.height(), @buffers.size)
   var steps_left = steps
   while steps_left > 0 {
+    invariant 0 <= steps_left <= steps
+      and @follows((old self).as_grid(), steps - steps_left, tile.grown(steps_left, @area))
+
+    spec before = self
     depth = min(steps_left, @depth)
     steps_left -= depth
     @sweep(tile.grown(steps_left, @area), Sweep { bands, depth })
+    proof sweeps_add_up(
+      (old self).as_grid(),
+      before,
+      self,
+      tile,
+      steps - steps_left - depth,
+      depth,
+      steps_left,
+    )
   }
 }
 
@@ -98,12 +140,16 @@ fn with_room(cell_count: Size) -> List<u32> {
 }
 
 fn copy_over(edit row: List<u32>, source: [u32]) {
+  claim row == source
+
   row.clear()
   row.extend(source)
 }
 
 // Advances the cells of `target` by the sweep's depth, with each band of rows on its own core.
 fn Window.sweep(edit self, target: Rect, sweep: Sweep) {
+  claim @follows((old self).as_grid(), sweep.depth, target)
+
   source = target.grown(sweep.depth, @area)
   columns = Columns {
     stride: @area.width(),
@@ -115,7 +161,10 @@ fn Window.sweep(edit self, target: Rect, sweep: Sweep) {
   (top, bottom) = (target.top - @area.top, target.bottom - @area.top)
   band_rows = target.height().ceil_div(sweep.bands)
   edit buffers = @buffers[..target.height().ceil_div(band_rows)]
+  spec cut = Cut { window: old self, target, depth: sweep.depth, band_rows }
   for band in 0..buffers.size {
+    invariant every done in 0..band { cut.has_margins(buffers[done], done) }
+
     (start, end) = (top + band * band_rows, min(top + (band + 1) * band_rows, bottom))
     columns.copy_rows(@cells, max(start - sweep.depth, first_row), start, edit buffers[band].above)
     columns.copy_rows(@cells, end, min(end + sweep.depth, end_row), edit buffers[band].below)
@@ -123,25 +172,56 @@ fn Window.sweep(edit self, target: Rect, sweep: Sweep) {
 
   edit rows = @cells[top * columns.stride..bottom * columns.stride]
   parallel.each_index(buffers.size, band => {
+    invariant every later in band..buffers.size { cut.has_margins(buffers[later], later) }
+    invariant cut.is_swept(rows, band)
+
+    prove cut.columns() == columns and rows.size == target.height() * columns.stride
+    prove cut.start(band) == band * (band_rows * columns.stride)
+    prove cut.start(band + 1) == min((band + 1) * (band_rows * columns.stride), rows.size)
+    spec (before, margins) = (rows, buffers[band])
     sweep_band(
       edit rows.chunk_up_to(band, band_rows * columns.stride),
       columns,
       sweep.depth,
       edit buffers[band],
     )
+    proof band_is_swept(cut, before, rows, margins, band)
   })
+
+  proof target_is_swept(cut, rows, self, buffers.size)
 }
 
 // The columns to advance, in rows of `stride` cells.
 data Columns { stride: Side, first: Coordinate, count: Side }
 
 fn Columns.copy_rows(self, cells: [u32], top: Size, bottom: Size, edit rows: List<u32>) {
+  require top <= bottom
+  claim @are_copied(cells, top, bottom, rows)
+
   rows.clear()
-  for y in top..bottom { rows.extend(cells[y * @stride + @first..][..@count]) }
+  for y in top..bottom {
+    invariant @are_copied(cells, top, y, rows)
+
+    rows.extend(cells[y * @stride + @first..][..@count])
+  }
 }
 
 // Streams a band through one stage for each step, so that it's read and written only once.
 fn sweep_band(edit band: [u32], columns: Columns, depth: Side, edit buffers: Buffers) {
+  require columns.first + columns.count <= columns.stride, band.size >= columns.stride
+  require band.size / columns.stride
+      + buffers.above.size / columns.count
+      + buffers.below.size / columns.count
+    <= max_side
+  spec input = columns.as_grid(old band, old buffers)
+  claim columns.are_stepped(
+    band,
+    input,
+    depth,
+    (old buffers).above.size / columns.count,
+    band.size / columns.stride,
+  )
+
   width = columns.count
   band_start = buffers.above.size / width
   band_end = band_start + band.size / columns.stride
@@ -150,6 +230,13 @@ fn sweep_band(edit band: [u32], columns: Columns, depth: Side, edit buffers: Buf
 
   // Each stage is one row behind the one before it.
   for tick in 0..band_end + depth {
+    invariant columns.are_stepped(band, input, depth, band_start, tick - depth - band_start)
+    invariant every at in max(tick - band_start, 0) * columns.stride..band.size {
+      band[at] == (old band)[at]
+    }
+
+    invariant are_fed(buffers.stages, input, depth, tick, 0)
+
     if tick < band_start {
       copy_over(edit row, buffers.above[tick * width..][..width])
     } else if tick < band_end {
@@ -158,8 +245,18 @@ fn sweep_band(edit band: [u32], columns: Columns, depth: Side, edit buffers: Buf
       copy_over(edit row, buffers.below[(tick - band_end) * width..][..width])
     }
 
+    prove if tick < row_count { is_row(row, input, 0, tick) }
     for level in max(tick - row_count, 0)..min(tick + 1, depth) {
-      buffers.stages[level].feed(edit row, tick - level, row_count)
+      invariant are_fed(buffers.stages, input, depth, tick, level)
+      invariant if 0 <= tick - level < row_count { is_row(row, input, level, tick - level) }
+
+      buffers.stages[level].feed(
+        edit row,
+        tick - level,
+        row_count,
+        proof_only(input),
+        proof_only(level),
+      )
     }
 
     finished = tick - depth
@@ -174,7 +271,20 @@ type Stage { above: List<u32>, middle: List<u32> }
 
 // Takes row `y`, and leaves row `y - 1` in its place, one step on. The first and last rows stand in
 // for their own missing neighbors, so `y` runs up to `row_count` itself, where `row` is ignored.
-fn Stage.feed(edit self, edit row: List<u32>, y: Int, row_count: Int) {
+fn Stage.feed(
+  edit self,
+  edit row: List<u32>,
+  y: Int,
+  row_count: Int,
+  grid: ProofOnly<Grid>,
+  step: ProofOnly<Size>,
+) {
+  proved require row_count == grid.size.height, 0 <= y <= row_count
+  proved require (y == 0 or @is_before(grid, step, y))
+    and (y == row_count or is_row(row, grid, step, y))
+  claim y == row_count or @is_before(grid, step, y + 1)
+  claim y == 0 or is_row(row, grid, step + 1, y - 1)
+
   if y == 0 {
     copy_over(edit @above, row)
     copy_over(edit @middle, row)
@@ -183,6 +293,10 @@ fn Stage.feed(edit self, edit row: List<u32>, y: Int, row_count: Int) {
 
   if y == row_count { copy_over(edit row, @middle) }
   rule.spread_row(edit @above, @middle, row)
+  prove every x in 0..row.size { @above[x] == grid.value(step + 1, x, y - 1) } by {
+    model.edges_are_mirrors(grid, step, x, y - 1)
+  }
+
   swap(edit @above, edit @middle)
   swap(edit @middle, edit row)
 }

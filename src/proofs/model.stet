@@ -43,3 +43,50 @@ pub proof fn lines_step_alike(grid: Grid, step: Int, y: Int, margin: Int) {
     edges_are_mirrors(grid, step, reflected(i + 1 - margin, grid.size.width), y)
   }
 }
+
+// Whether `part` starts as the cells that `whole` has in an area at a step.
+pub spec fn is_part(part: Grid, whole: Grid, step: Int, area: Rect) -> Bool {
+  step >= 0
+    and whole.size.area().contains(area)
+    and part.size.width == area.width()
+    and part.size.height == area.height()
+    and every y in 0..area.height() {
+      every x in 0..area.width() {
+        part.value(0, x, y) == whole.value(step, area.left + x, area.top + y)
+      }
+    }
+}
+
+// Whether an area has every cell of the grid that's within `steps` cells of this one.
+pub spec fn surrounds(area: Rect, grid: Dimensions, x: Int, y: Int, steps: Int) -> Bool {
+  area.has(x, y)
+    and area.left <= max(x - steps, 0)
+    and min(x + steps + 1, grid.width) <= area.right
+    and area.top <= max(y - steps, 0)
+    and min(y + steps + 1, grid.height) <= area.bottom
+}
+
+// A part that's stepped as if it were the whole grid only goes wrong from its edges, a cell a step.
+pub proof fn parts_step_alike(
+  part: Grid,
+  whole: Grid,
+  step: Int,
+  area: Rect,
+  steps: Int,
+  x: Int,
+  y: Int,
+) {
+  require is_part(part, whole, step, area), steps >= 0, surrounds(area, whole.size, x, y, steps)
+  decreases steps
+  claim part.value(steps, x - area.left, y - area.top) == whole.value(step + steps, x, y)
+
+  if steps > 0 {
+    parts_step_alike(part, whole, step, area, steps - 1, x, y)
+    parts_step_alike(part, whole, step, area, steps - 1, x, max(y - 1, 0))
+    parts_step_alike(part, whole, step, area, steps - 1, x, min(y + 1, whole.size.height - 1))
+    parts_step_alike(part, whole, step, area, steps - 1, max(x - 1, 0), y)
+    parts_step_alike(part, whole, step, area, steps - 1, min(x + 1, whole.size.width - 1), y)
+    edges_are_mirrors(part, steps - 1, x - area.left, y - area.top)
+    edges_are_mirrors(whole, step + steps - 1, x, y)
+  }
+}
