@@ -18,7 +18,7 @@ pub type Ledger {
   claim describes(@synced, @journaled, @positions.items(), @written_rows)
   claim every method { @keeps_promises_of(old self) }
 
-fn fit_the_ring(positions: [Size], ring_bytes: Size) -> Bool {
+spec fn fit_the_ring(positions: [Size], ring_bytes: Size) -> Bool {
   positions.size > 0
     and positions[positions.size - 1] - positions[0] <= ring_bytes
     and every j in 0..positions.size {
@@ -82,7 +82,8 @@ spec fn Ledger.keeps_promises_of(self, earlier: Ledger) -> Bool {
 
 // Takes the positions of the saved pieces that the entry needs, and then the one after them.
 pub fn Ledger.new(journaled: BandPass, positions: [Size]) -> Ledger {
-  require fit_the_ring(positions, journaled.bands.ring_bytes), positions[0] == journaled.ring_start
+  require positions.first() == journaled.ring_start, positions.is_sorted()
+  require positions[positions.size - 1] - journaled.ring_start <= journaled.bands.ring_bytes
   require journaled.first_needed() + positions.size == journaled.saved_pieces + 1
   require journaled.done_rows <= journaled.saved_rows()
   claim result.journaled == journaled and result.written_rows == journaled.done_rows
