@@ -86,19 +86,27 @@ fn resume(pass: AnyPass, request: Request) -> AnyPass {
   pass
 }
 
+// The threads of a pass in bands write the journal too, so the entry has to come after they've all
+// ended.
+spec fn is_even(path: Path) -> Bool {
+  last folder.save_journal(saved_in, saved) returned _
+    and saved_in == path
+    and saved is :even(..)
+    and band_pass.run_threads never failed
+    and after band_pass.run_threads(_, _, _, _) returned _ { folder.save_journal returned _ }
+}
+
 // Calls `announce` before each pass, and returns the last journal entry.
 pub fn run(path: Path, request: Request, announce: fn(AnyPass)) -> Journal {
   claim if succeeds { result is :even(_, step) and step == request.to_step }
 
-  // The scratch file is only dropped once every cell is durably at the same step. The threads of a
-  // pass in bands write the journal too, so that entry has to come after they've all ended.
+  // The scratch file is only dropped, or made anew, once every cell is durably at the same step.
   claim before io.remove(removed, _) {
-    removed == folder.scratch_path(path)
-      and last folder.save_journal(saved_in, saved) returned _
-      and saved_in == path
-      and saved is :even(..)
-      and band_pass.run_threads never failed
-      and after band_pass.run_threads(_, _, _, _) returned _ { folder.save_journal returned _ }
+    removed == folder.scratch_path(path) and is_even(path)
+  } except [announce]
+
+  claim before scratch.create(made, _, _) {
+    made == folder.scratch_path(path) and is_even(path)
   } except [announce]
 
   claim never uses folder.save_progress except [band_pass.run_threads, announce]
