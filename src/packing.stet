@@ -192,13 +192,10 @@ pub fn Packing.unpack(self, line: [u8], edit cells: [u8]) {
   (count, mask) = (cells.size / cell_bytes, u32(field_capacity(@fields) - 1))
   var done: Size = 0
   while done < count {
-    invariant done <= count and every i in 0..done { stored_cell(cells, i) == @cell(line, i) }
-
     run = @next_run(line.size / word_bytes, 0, count, done)
     edit part = cells[cell_bytes * done..][..cell_bytes * run.count]
     unpack_run(line[word_bytes * run.first_word..], edit part, @base, run.field * @bits(), mask)
     prove every i in done..done + run.count { stored_cell(cells, i) == @cell(line, i) } by {
-      prove stored_cell(cells, i) == stored_cell(part, i - done)
       cell_is_in_word(self, line, run.field, run.first_word + i - done)
       mask_gives_field(self, word_of(line, run.first_word + i - done), run.field)
     }

@@ -131,12 +131,6 @@ pub fn Piece.copy_to(self, bands: Banding, index: Size, edit band: Strips, first
       }
     }
 
-    invariant every done in 0..first {
-      every cells: List<Int> {
-        if (old band).holds(done, cells, 0) { band.holds(done, cells, 0) }
-      }
-    }
-
     line = @line(bands, y)
     if band.packing == @packing {
       band.load(first + y, line)

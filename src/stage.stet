@@ -103,6 +103,7 @@ pub fn Stage.advance(edit self, edit band: Strips, top: Int, edges: Edges) {
     proof sweep_takes_all_steps(given, before.0, before.1, self, band)
   } else {
     for step in 0..@steps() {
+      // The band has the plain calculation's rows after this many steps.
       invariant given.is_at(self, band, step)
 
       spec before = (self, band)
@@ -238,7 +239,7 @@ inline fn begin_block(
   (shares, partial)
 }
 
-// Replaces the first block of a row with the next values of the row above it.
+// Replaces the first block of a row with the next values of the row above it, which was `middle`.
 //
 // A cell's east and south neighbors are also the north and west ones of the cell that's diagonally
 // below it, so their shares are added once for both.

@@ -117,7 +117,6 @@ pub fn Strips.load(edit self, y: Size, line: [u8]) {
   }
 
   interleave(line, edit @line(y))
-  prove is_interleaved(self, y, line)
   prove every cells: List<Int> {
     if @packing.holds(line, cells) and cells.size <= @shape.cell_count { @holds(y, cells, 0) }
   } by {
@@ -133,7 +132,6 @@ pub fn Strips.store(self, y: Size, edit line: [u8]) {
   }
 
   deinterleave(@line(y), edit line)
-  prove is_interleaved(self, y, line)
 }
 
 // Follows each strip with the start of the next one.
@@ -151,10 +149,7 @@ pub simd fn Strips.extend(edit self) {
       }
     }
 
-    spec before = self
     extend_row(edit @row(y), length, overhang, bits)
-    prove @keeps_other_rows(before, y)
-    prove is_extended(self, old self, y)
   }
 
   proof extending_keeps_lines(self, old self)
@@ -170,17 +165,7 @@ inline fn extend_row(edit row: [Vector], length: Size, overhang: Size, bits: Siz
     }
   }
 
-  for at in block..block + overhang {
-    invariant every x in 0..row.size {
-      if block + length <= x < at + length {
-        is_next_strips(row[x], row[x - length], bits)
-      } else {
-        row[x] == (old row)[x]
-      }
-    }
-
-    row[length + at] = next_strips(row[at], bits)
-  }
+  for at in block..block + overhang { row[length + at] = next_strips(row[at], bits) }
 }
 
 // Moves each lane down by one. The first comes around to the last, with its fields moved down.
@@ -220,7 +205,6 @@ pub fn Strips.widen(edit self, wider: Packing) {
 
   // The rows move apart, so the last goes first.
   for y in reverse 0..@shape.height {
-    invariant @packing == wider and line.size == vector_bytes * length
     invariant every done in y..@shape.height {
       every cells: List<Int> {
         if (old self).holds(done, cells, 0) { @holds(done, cells, 0) }
@@ -270,14 +254,7 @@ simd fn interleave(line: [u8], edit vectors: [Vector]) {
   }
 
   for lane in 0..lanes {
-    invariant have_same_words(line, vectors, whole, lane)
-
     for x in whole..length {
-      invariant have_same_words(line, vectors, whole, lane)
-      invariant every done in whole..x {
-        vectors[done][lane] == word_of(line, lane * length + done)
-      }
-
       vectors[x][lane] = line.load_le64(word_bytes * (lane * length + x))
     }
   }
@@ -291,8 +268,6 @@ simd fn deinterleave(vectors: [Vector], edit line: [u8]) {
   length = vectors.size
   whole = length - length % lanes
   for group in 0..whole / lanes {
-    invariant have_same_words(line, vectors, group * lanes, 0)
-
     x = group * lanes
     part = vectors[x..][..lanes]
     var loaded = [[u64(0); lanes]; lanes], square = [[u64(0); lanes]; lanes]
@@ -306,7 +281,6 @@ simd fn deinterleave(vectors: [Vector], edit line: [u8]) {
     }
 
     for lane in 0..lanes {
-      invariant have_same_words(line, vectors, x, 0)
       invariant every done in 0..lane {
         every at in x..x + lanes { vectors[at][done] == word_of(line, done * length + at) }
       }
@@ -316,8 +290,6 @@ simd fn deinterleave(vectors: [Vector], edit line: [u8]) {
   }
 
   for lane in 0..lanes {
-    invariant have_same_words(line, vectors, whole, lane)
-
     for x in whole..length {
       invariant have_same_words(line, vectors, whole, lane)
       invariant every done in whole..x {

@@ -96,6 +96,7 @@ pub fn Window.advance(edit self, tile: Rect, steps: Int) {
   bands = band_count(@area.height(), @buffers.size)
   var steps_left = steps
   while steps_left > 0 {
+    // The cells that the tile still depends on are right so far.
     invariant 0 <= steps_left <= steps
       and @follows((old self).as_grid(), steps - steps_left, tile.grown(steps_left, @area))
 
@@ -163,8 +164,6 @@ fn Window.sweep(edit self, target: Rect, sweep: Sweep) {
   edit buffers = @buffers[..target.height().ceil_div(band_rows)]
   spec cut = Cut { window: old self, target, depth: sweep.depth, band_rows }
   for band in 0..buffers.size {
-    invariant every done in 0..band { cut.has_margins(buffers[done], done) }
-
     (start, end) = (top + band * band_rows, min(top + (band + 1) * band_rows, bottom))
     columns.copy_rows(@cells, max(start - sweep.depth, first_row), start, edit buffers[band].above)
     columns.copy_rows(@cells, end, min(end + sweep.depth, end_row), edit buffers[band].below)
@@ -173,7 +172,6 @@ fn Window.sweep(edit self, target: Rect, sweep: Sweep) {
   edit rows = @cells[top * columns.stride..bottom * columns.stride]
   parallel.each_index(buffers.size, band => {
     invariant every later in band..buffers.size { cut.has_margins(buffers[later], later) }
-    invariant cut.is_swept(rows, band)
 
     prove cut.columns() == columns and rows.size == target.height() * columns.stride
     prove cut.start(band) == band * (band_rows * columns.stride)
@@ -199,11 +197,7 @@ fn Columns.copy_rows(self, cells: [u32], top: Size, bottom: Size, edit rows: Lis
   claim @are_copied(cells, top, bottom, rows)
 
   rows.clear()
-  for y in top..bottom {
-    invariant @are_copied(cells, top, y, rows)
-
-    rows.extend(cells[y * @stride + @first..][..@count])
-  }
+  for y in top..bottom { rows.extend(cells[y * @stride + @first..][..@count]) }
 }
 
 // Streams a band through one stage for each step, so that it's read and written only once.
@@ -230,12 +224,11 @@ fn sweep_band(edit band: [u32], columns: Columns, depth: Side, edit buffers: Buf
 
   // Each stage is one row behind the one before it.
   for tick in 0..band_end + depth {
+    // The rows that have come out are stepped, and those that haven't gone in are untouched.
     invariant columns.are_stepped(band, input, depth, band_start, tick - depth - band_start)
     invariant every at in max(tick - band_start, 0) * columns.stride..band.size {
       band[at] == (old band)[at]
     }
-
-    invariant are_fed(buffers.stages, input, depth, tick, 0)
 
     if tick < band_start {
       copy_over(edit row, buffers.above[tick * width..][..width])
@@ -245,7 +238,6 @@ fn sweep_band(edit band: [u32], columns: Columns, depth: Side, edit buffers: Buf
       copy_over(edit row, buffers.below[(tick - band_end) * width..][..width])
     }
 
-    prove if tick < row_count { is_row(row, input, 0, tick) }
     for level in max(tick - row_count, 0)..min(tick + 1, depth) {
       invariant are_fed(buffers.stages, input, depth, tick, level)
       invariant if 0 <= tick - level < row_count { is_row(row, input, level, tick - level) }
@@ -271,6 +263,7 @@ type Stage { above: List<u32>, middle: List<u32> }
 
 // Takes row `y`, and leaves row `y - 1` in its place, one step on. The first and last rows stand in
 // for their own missing neighbors, so `y` runs up to `row_count` itself, where `row` is ignored.
+// For the proof, they're the rows of `grid` at `step`.
 fn Stage.feed(
   edit self,
   edit row: List<u32>,
@@ -293,9 +286,6 @@ fn Stage.feed(
 
   if y == row_count { copy_over(edit row, @middle) }
   rule.spread_row(edit @above, @middle, row)
-  prove every x in 0..row.size { @above[x] == grid.value(step + 1, x, y - 1) } by {
-    model.edges_are_mirrors(grid, step, x, y - 1)
-  }
 
   swap(edit @above, edit @middle)
   swap(edit @middle, edit row)

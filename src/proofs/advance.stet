@@ -103,7 +103,6 @@ proof fn row_is_stepped(
       east: input.word(step, y - 1, x + 2, lane),
     }
 
-    prove input.word(step + 1, y, x, lane) == next_word(words, input.mask)
     values_follow_the_rule(words, band.packing, field)
   }
 }
@@ -145,7 +144,6 @@ proof fn words_are_plain(
 
   overhang = 2 * (stage.steps() - step)
   if y < 0 {
-    prove stage.keeps_rows(step, frame.after(step), 0)
     if y == -2 {
       prove stage.above.holds(step, frame.after(step).line(y), overhang)
     } else {
@@ -155,7 +153,6 @@ proof fn words_are_plain(
     prove band.holds(y, frame.after(step).line(y), overhang)
   } else {
     last = frame.after(step - 1)
-    prove last.has_row(y - 1)
     words_are_plain(stage, band, frame, first, end, step - 1, y - 2)
     words_are_plain(stage, band, frame, first, end, step - 1, y - 1)
     words_are_plain(stage, band, frame, first, end, step - 1, y)
@@ -221,16 +218,6 @@ proof fn sweep_takes_steps(
     }
   } by {
     words_are_plain(stage, band, frame, first, end, end, y)
-    words_are_held(
-      input,
-      band,
-      new_band,
-      y,
-      end,
-      y,
-      frame.after(end).line(y),
-      2 * (stage.steps() - end),
-    )
   }
 
   prove every step in 0..stage.steps() {
@@ -291,8 +278,6 @@ proof fn line_is_kept(earlier: Strips, rows: Strips, y: Int, cells: [Int], overh
     0 <= overhang <= rows.shape.overhang
   require earlier.holds(y, cells, overhang), every cell in cells { 0 <= cell <= u32.max_value() }
   claim rows.holds(y, cells, overhang)
-
-  prove earlier.holds(y, cells, 0)
 }
 
 proof fn widening_keeps_frames(given: Given, stage: Stage, band: Strips) {
@@ -303,7 +288,6 @@ proof fn widening_keeps_frames(given: Given, stage: Stage, band: Strips) {
   prove every frame: Frame {
     if given.has(frame) { stage.has_taken(band, frame, 0) }
   } by {
-    unfold given.has(frame)
     prove every y in 0..band.shape.height {
       if frame.has_row(y) { band.holds(y, frame.line(y), 2 * stage.steps()) }
     } by {
@@ -313,7 +297,6 @@ proof fn widening_keeps_frames(given: Given, stage: Stage, band: Strips) {
 
     prove every step in 0..stage.steps() { stage.keeps_rows(step, frame.after(step), 0) } by {
       (now, overhang) = (frame.after(step), 2 * (stage.steps() - step))
-      prove given.stage.keeps_rows(step, now, 0)
       if now.has_row(-1) {
         line_is_kept(given.stage.above, stage.above, step, now.line(-2), overhang)
         line_is_kept(given.stage.middle, stage.middle, step, now.line(-1), overhang)
@@ -350,10 +333,6 @@ proof fn sweep_takes_all_steps(
   prove every frame: Frame {
     if given.has(frame) { new_stage.has_taken(new_band, frame, stage.steps()) }
   } by {
-    unfold given.has(frame)
-    prove stage.has_taken(band, frame, 0)
-    prove stage.keeps_rows(0, frame.after(0), 0)
-    prove stage.is_mirrored(band, frame, 0)
     sweep_takes_steps(stage, band, new_stage, new_band, frame, 0, stage.steps())
   }
 }
@@ -447,14 +426,10 @@ proof fn edges_are_mirrored(
       copy_holds(new_band, y, band, y + 1, now.line(y + 1), overhang)
     } else if y > 0 {
       copy_holds(new_band, y, band, y - 1, now.line(y - 1), overhang)
-    } else {
-      copy_holds(new_band, y, stage.middle, step, now.line(-1), overhang)
     }
   }
 
-  if now.has_row(-1) {
-    copy_holds(new_stage.middle, step, stage.middle, step, now.line(-1), overhang)
-  } else if now.has_row(0) {
+  if now.has_row(0) and not now.has_row(-1) {
     copy_holds(new_stage.middle, step, band, 0, now.line(0), overhang)
   }
 
@@ -466,7 +441,6 @@ proof fn edges_are_mirrored(
     )
   } by {
     (then, y) = (frame.after(other), if other < step { band.shape.height } else { 0 })
-    prove stage.keeps_rows(other, then, y)
     if then.has_row(y - 1) {
       copy_holds(
         new_stage.middle,
@@ -509,7 +483,6 @@ proof fn sweep_takes_one_step(
   prove every frame: Frame {
     if given.has(frame) { new_stage.has_taken(new_band, frame, step + 1) }
   } by {
-    unfold given.has(frame)
     edges_are_mirrored(stage, band, mirrored_stage, mirrored_band, frame, step)
     sweep_takes_steps(mirrored_stage, mirrored_band, new_stage, new_band, frame, step, step + 1)
   }
@@ -521,13 +494,6 @@ proof fn all_steps_are_taken(given: Given, stage: Stage, band: Strips) {
     if given.stage.is_given(frame, given.band, given.top, given.edges) {
       frame.after(stage.steps()).is_in(band, 0)
         and stage.is_ready_for(Frame { ..frame, top: frame.top + band.shape.height })
-    }
-  } by {
-    unfold given.has(frame)
-    prove stage.has_taken(band, frame, stage.steps())
-    next = Frame { ..frame, top: frame.top + band.shape.height }
-    prove every step in 0..stage.steps() { stage.keeps_rows(step, next.after(step), 0) } by {
-      prove stage.keeps_rows(step, frame.after(step), band.shape.height)
     }
   }
 }

@@ -16,8 +16,6 @@ pub proof fn edges_are_mirrors(grid: Grid, step: Int, x: Int, y: Int) {
     grid.value(step, max(x - 1, 0), y),
     grid.value(step, min(x + 1, grid.size.width - 1), y),
   )
-
-  unfold grid.value(step + 1, x, y)
 }
 
 // Whether `next` is the next step of the line `middle`, which loses a cell at each end.
@@ -37,6 +35,7 @@ pub proof fn lines_step_alike(grid: Grid, step: Int, y: Int, margin: Int) {
   spec below = grid.line(step, y + 1, margin)
   claim is_next_line(next, above, middle, below)
 
+  // A cell of an image has the same neighbors as the cell that it shows, with two of them swapped.
   prove every i in 0..next.size {
     next[i] == spread(middle[i + 1], above[i + 1], below[i + 1], middle[i], middle[i + 2])
   } by {
@@ -86,7 +85,5 @@ pub proof fn parts_step_alike(
     parts_step_alike(part, whole, step, area, steps - 1, x, min(y + 1, whole.size.height - 1))
     parts_step_alike(part, whole, step, area, steps - 1, max(x - 1, 0), y)
     parts_step_alike(part, whole, step, area, steps - 1, min(x + 1, whole.size.width - 1), y)
-    edges_are_mirrors(part, steps - 1, x - area.left, y - area.top)
-    edges_are_mirrors(whole, step + steps - 1, x, y)
   }
 }

@@ -7,9 +7,6 @@ pub proof fn cell_is_in_word(packed: Packing, line: [u8], field: Int, word: Int)
   require 0 <= field, 0 <= word < word_count
 
   claim packed.cell(line, field * word_count + word) == packed.value(word_of(line, word), field)
-
-  prove (field * word_count + word) / word_count == field
-  unfold packed.cell(line, field * word_count + word)
 }
 
 pub proof fn zeros_are_empty(packed: Packing, line: [u8]) {
@@ -21,8 +18,6 @@ proof fn mask_gives_field(packed: Packing, word: u64, field: Int) {
   require 0 <= field < packed.fields
   claim u32.wrap(word >> (field * packed.bits())) & u32(field_capacity(packed.fields) - 1)
     == field_of(word, packed.bits(), field)
-
-  cases packed.fields
 }
 
 spec fn sets_one_field(word: u64, value: u32, fields: Int, field: Int, other: Int) -> Bool {
@@ -84,11 +79,6 @@ proof fn run_is_packed(packed: Packing, cells: [u8], before: [u8], line: [u8], r
   } by {
     field = i / word_count
     word = i % word_count
-    prove field < packed.fields
-    cell_is_in_word(packed, line, field, word)
-    cell_is_in_word(packed, before, field, word)
-    prove (first <= i < first + run.count)
-      == (field == run.field and run.first_word <= word < run.first_word + run.count)
     if run.first_word <= word < run.first_word + run.count {
       value_is_put(
         packed,

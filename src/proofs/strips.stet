@@ -26,18 +26,6 @@ proof fn line_gives_row(rows: Strips, y: Int, line: [u8], cells: [Int]) {
     rows.packing.holds(line, cells),
     cells.size <= rows.shape.cell_count
   claim rows.holds(y, cells, 0)
-
-  spec length = rows.length()
-  prove every x in block..block + length {
-    every lane in 0..lanes {
-      every field in 0..rows.packing.fields {
-        rows.packing.value(vector_at(rows.vectors, rows.stride(), y, x)[lane], field)
-          == rows.packing.cell(line, (field * lanes + lane) * length + x - block)
-      }
-    }
-  } by {
-    packing.cell_is_in_word(rows.packing, line, field, lane * length + x - block)
-  }
 }
 
 proof fn row_gives_line(rows: Strips, y: Int, line: [u8], cells: [Int]) {
@@ -58,6 +46,11 @@ proof fn row_gives_line(rows: Strips, y: Int, line: [u8], cells: [Int]) {
       cells,
     )
     packing.cell_is_in_word(rows.packing, line, field, lane * length + x)
+
+    // So the line and the row have the cell in the same field of the same word.
+    word = vector_at(rows.vectors, rows.stride(), y, block + x)[lane]
+    prove word == word_of(line, lane * length + x)
+    prove rows.packing.value(word, field) == cells[i]
   }
 }
 

@@ -119,6 +119,7 @@ proof fn block_moves_on(input: Sweep, before: Rows, now: Rows, start: Int, step:
 
   claim input.is_under_way(now, start, step + 1)
 
+  // The step before has got far enough, and this one hasn't touched the block yet.
   prove every y in -2..input.height {
     every i in 0..reach {
       if x + i >= block { input.has(column.row(y)[i], step, y, x + i) }
@@ -128,6 +129,8 @@ proof fn block_moves_on(input: Sweep, before: Rows, now: Rows, start: Int, step:
   }
 
   band_moves_on(input, column, now.band, start, step)
+
+  // The stage keeps the block's last two rows.
   stage_moves_on(input, before.above, now.above, -2, column.row(input.height - 2), start, step)
   stage_moves_on(input, before.middle, now.middle, -1, column.row(input.height - 1), start, step)
 }
@@ -164,6 +167,7 @@ proof fn band_moves_on(input: Sweep, column: Column, now: [Vector], start: Int, 
   require column.is_stepped(now, input.height, input.mask)
   claim input.band_is_at(now, start, step + 1)
 
+  // Each new vector comes from its five neighbors.
   prove every y in 0..input.height {
     every x in block..input.stride {
       if column.x <= x < column.x + block {
@@ -204,6 +208,7 @@ proof fn stage_moves_on(
 
   claim input.stage_is_at(now, y, start, step + 1)
 
+  // No other step's row is touched.
   prove every other: Size {
     every at in block..input.stride {
       vector_at(now, input.stride, other, at)

@@ -39,7 +39,6 @@ proof fn window_is_enough(before: Window, now: Window, grid: Grid, tile: Rect, s
   if whole.contains(now.area)
       and now.area == tile.grown(steps, whole)
       and before.holds(grid, 0, now.area) {
-    prove model.is_part(before.as_grid(), grid, 0, now.area)
     prove every y in tile.top..tile.bottom {
       every x in tile.left..tile.right {
         now.cell(x - now.area.left, y - now.area.top) == grid.value(steps, x, y)
@@ -79,8 +78,6 @@ proof fn near_cells_decide(
     near_cells_decide(start, window, step, source, steps - 1, x, min(y + 1, start.size.height - 1))
     near_cells_decide(start, window, step, source, steps - 1, max(x - 1, 0), y)
     near_cells_decide(start, window, step, source, steps - 1, min(x + 1, start.size.width - 1), y)
-    model.edges_are_mirrors(window.as_grid(), steps - 1, x, y)
-    model.edges_are_mirrors(start, step + steps - 1, x, y)
   }
 }
 
@@ -275,9 +272,6 @@ proof fn band_is_swept(cut: Cut, before: [u32], now: [u32], margins: Buffers, ba
       prove cell_at(before[from..to], columns.stride, area.left + x, y - above)
         == cell_at(before, columns.stride, area.left + x, top + y - above)
     }
-
-    prove columns.cell(before[from..to], margins, x, y)
-      == cut.window.cell(area.left + x, area.top + y)
   }
 
   prove every y in top..bottom {
