@@ -19,7 +19,7 @@ At each step, a cell gives an eighth of its value, rounded down, to each of its 
 A grid is a folder. Its file `cells` holds the rows one after another, as little-endian unsigned 32-bit integers. For your own data, move that file in and run `init`, which copies nothing. When `run` exits with 0, the same file is the result. In the middle of a pass it's a mix of two steps, and `status` says so.
 
 - `--to` is the step to reach, counting from `init`, so repeating a command is safe.
-- `--memory` covers the cells in memory and their buffers. The program itself took up to 6 MB more on four cores.
+- `--memory` covers the cells in memory and their buffers. On four cores, the program itself takes up to 5 MiB more, or 10 in a run of several passes.
 - `--scratch` covers the bytes of the folder's other two files, `scratch` and `journal`. K, M and G are powers of 1,024.
 - Each pass takes the most steps that fit. `plan` shows whether it goes in bands or in tiles, and the most memory that it may need. Tiles are several times slower, and so are bands if the border leaves only a few rows of scratch space. A lower `--max-steps-per-pass` helps with both.
 
@@ -61,30 +61,44 @@ Cells that use all 32 bits can't be packed as tightly. With those, the second lo
 
 ## What's proved
 
+The claims are about calls that return. None says that a run finishes. `src/model.stet` is the plain two-copy calculation that they refer to.
+
 For every pass:
 
 - A new pass fits the limits, and no tile size would fit more steps, among tiles that are at least as thick as their borders or span the grid. This goes by the planner's formulas for memory and scratch space.
-- The scratch file is removed only once the journal has the whole grid at one step.
+- The scratch file is removed or made anew only once the journal has the whole grid at one step, and after any threads that write the journal have ended. No other file is removed.
 - `show` reads no cells unless the journal has them all at one step.
 - A cell's value never overflows.
 
-In bands:
+In bands, each part that handles cells in memory is proved on its own. Passing the right rows from one part to the next is only tested.
 
-- The arithmetic on a packed word gives each of its fields just what the rule gives it, in every packing.
-- The syncing thread passes on a journal entry only after it has synced both files. The journal's thread tells the others of an entry only after it's saved. The grid is journaled as finished only once every thread has ended without a failure.
+- Rows that are read from the grid are packed with every cell intact, between their mirror images. Copying them into a band, widening them and unpacking them change no cell.
+- Given its bands in order, a stage gives the plain calculation's rows, in every packing and at all four edges. That covers the vector code that runs.
+
+In bands, a ledger decides what the threads may write:
+
+- A saved row keeps its place in the ring until the journal has every row within n of it as done. A new record shares no byte of the file with one that's kept, and is written whole, and only in the place that the ledger gave it.
+- A row is overwritten only once a saved journal entry has it as in the ring, and never once it's done.
+- A journal entry is true of the writes: its done rows have all been overwritten, no row below its saved ones has been, and the pieces that it needs have been written to the ring from where it says. It stays true until a later entry is saved. This says nothing of the values that were written.
+- The threads tell the ledger just what they wrote, after they wrote it. Both files are synced between drawing up an entry and journaling it.
+- The grid is journaled as finished only once every thread has ended without a failure, and the syncing thread only ends that way with every row done.
 
 In tiles:
 
-- Every old value that a later tile needs is in a border that its owner saves and that tile reads.
-- No other block is given any of a border's place in the scratch file until its last reader's visit is over.
+- Given a window with the old values around a tile, stepping it in memory gives the plain calculation's tile, on any number of cores. Filling the window from the files and writing its values back are only tested.
+- Every old value that a later tile needs is in a border that its owner saves, before it steps, and that the later tile loads.
+- A visit writes to no cell of the grid outside its tile, and to no byte of an earlier tile's border that has yet to be read. A block is written and read only in its own place in the scratch file, which is clear of every other border that's still needed.
 - A visit writes to the grid only after the overwrite is journaled, and syncs its writes before each journal entry. The next visit starts only after that, with no tile skipped or repeated.
-- One row's step follows the rule.
+
+## What's checked as it runs
+
+- Checksums on the journal and on each scratch block, on every read. `cells` has none.
+- In bands, that pieces are saved and rows are overwritten in order with no gaps, and that an entry is still true when a thread reports it synced or saved. The ledger's proofs rely on these checks, and the run stops if one fails.
 
 ## What's only tested
 
-- That the finished grid equals a plain two-copy calculation in every cell. This covers the packing, the stepping in memory, and which bytes are read and written.
-- In bands, that a journal entry is true, that no row is overwritten before the journal allows it, and that the ring keeps each row until its readers are durably done. The threads are tried in many orders.
+- That the whole finished grid equals a plain two-copy calculation in every cell. Beyond the proved parts, this covers the order in which bands go through the stages, that a row is read before it's overwritten, that scratch data reads back as it was saved, and where a restart begins. The threads are tried in many orders.
 - Recovery in both methods, after a simulated power cut or disk error at each change of a small run, and after real kills.
-- That the files stay within the scratch formula, and that a second command is refused during a run.
-
-Real memory use was only measured by hand. Checksums on the journal and on each scratch block are checked on every read. `cells` has none.
+- That the smallest ring lets a pass end, that the files stay within the scratch formula, and that a second command is refused during a run.
+- That the built program's peak memory is within its plan and the allowance above, in both methods, through every packing and over many passes (`test/memory.py`).
+- That a 256 MiB grid comes out the same in one tile, in many, and in bands (`test/large.sh`).
