@@ -51,6 +51,13 @@ pub fn finish(path: Path, cells: io.File, start: BandPass, edit stations: Statio
 }
 
 fn run_threads(path: Path, cells: io.File, start: BandPass, edit stations: Stations) {
+  // The ledger only hears from the functions whose claims say that they tell it the truth.
+  claim never uses Ledger.note_saved except [save_piece]
+  claim never uses Ledger.note_written except [overwrite_rows]
+  claim never uses Ledger.note_synced except [keep_syncing]
+  claim never uses Ledger.note_journaled except [keep_journal]
+  claim never uses folder.save_progress except [keep_journal]
+
   bands = start.bands
   old_rows = Ring.open(folder.scratch_path(path), bands, start.to_step)
   stations.begin_pass(bands)

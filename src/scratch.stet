@@ -99,6 +99,10 @@ pub fn load(file: io.File, pass: Pass, block: Block, edit window: Window) {
     source.name == file.name and is_in_block(pass.tiling, block, at, buffer.size)
   }
 
+  claim before io.File.read_exact(source, at, size) {
+    source.name == file.name and is_in_block(pass.tiling, block, at, size)
+  }
+
   region = region_of(pass.tiling, block)
   checksum = cell_file.read(file, region, region.area, edit window)
   stored = file.read_exact(region.end(), cell_bytes) else fail Damaged {}
