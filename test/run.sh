@@ -36,6 +36,27 @@ expect_text out '3 x 2 cells at step 5'
 [ "$(cat before)" != "$(cat after)" ]
 [ "$(total before)" = "$(total after)" ]
 
+# A run finishes though nobody reads its lines, as after `| head`, or there's no room for them.
+mkfifo unread
+exec 3<> unread 4> unread 3<&-
+unread() { "$@" >&4; }
+no_room() { "$@" > /dev/full; }
+passes='--memory 1K --scratch 1K --max-steps-per-pass 1'
+expect_exit 0 unread "$PROGRAM" run grid --to 8 $passes
+expect_exit 0 "$PROGRAM" status grid
+expect_text out '3 x 2 cells at step 8'
+expect_exit 0 no_room "$PROGRAM" run grid --to 11 $passes
+expect_exit 0 "$PROGRAM" status grid
+expect_text out '3 x 2 cells at step 11'
+
+# What the other commands print is their result, so losing it is a failure.
+for command in 'status grid' 'show grid' "plan grid --to 12 $passes" 'generate --width 3 --height 2'
+do
+  expect_exit 141 unread "$PROGRAM" $command
+  expect_exit 1 no_room "$PROGRAM" $command
+  expect_text err 'the disk is full'
+done
+
 expect_exit 2 "$PROGRAM" init grid
 expect_exit 0 "$PROGRAM" --help
 expect_text out usage
