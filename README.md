@@ -23,7 +23,7 @@ A grid is a folder. Its file `cells` holds the rows one after another, as little
 - `--scratch` covers the bytes of the folder's other two files, `scratch` and `journal`. K, M and G are powers of 1,024.
 - Each pass takes the most steps that fit. `plan` shows whether it goes in bands or in tiles, and the most memory that it may need. Tiles are several times slower, and so are bands if the border leaves only a few rows of scratch space. A lower `--max-steps-per-pass` helps with both.
 
-The exit code is 2 for a wrong command line, and 1 for a refusal or a disk error.
+The exit code is 2 for a wrong command line, and 1 for a refusal or a disk error. `run` carries on if its lines can't be printed. The other commands exit with 141 if their reader goes away, as after `| head`.
 
 ## How it works
 

@@ -96,21 +96,25 @@ fn RunOptions.request(self) -> Request {
   }
 }
 
+fn print_result(line: Str) { io.with_stdout(add => add("{line}\n")) }
+
+// A run's result is the grid, so a line that's lost is no reason to stop it or to fail. A buffered
+// print would end the program once its reader had gone.
+fn print_progress(line: Str) {
+  io.write_stdout("{line}\n") catch io.Error(_) {}
+}
+
 fn print_plan(path: Path, request: Request) {
   journal = folder.load_journal(path)
-  Console.print(match engine.next_pass(journal, request) {
+  print_result(match engine.next_pass(journal, request) {
     some(pass) => report.pass_summary(pass)
     none => report.status(journal)
   })
 }
 
 fn run(path: Path, request: Request) {
-  journal = engine.run(path, request, pass => {
-    Console.print(report.pass_summary(pass))
-    _ = Stdout.flush()  // A progress line that's lost is no reason to stop the run.
-  })
-
-  Console.print(report.status(journal))
+  journal = engine.run(path, request, pass => print_progress(report.pass_summary(pass)))
+  print_progress(report.status(journal))
 }
 
 fn execute(command: Command) {
@@ -123,7 +127,7 @@ fn execute(command: Command) {
     }
     :plan(named, options) => print_plan(named.path(), options.request())
     :run(named, options) => run(named.path(), options.request())
-    :status(named) => Console.print(report.status(folder.load_journal(named.path())))
+    :status(named) => print_result(report.status(folder.load_journal(named.path())))
     :show(named) => io.with_stdout(add => folder.show(named.path(), add))
   }
 }
