@@ -129,6 +129,18 @@ test "a disk with no room for the scratch file leaves the grid even" {
   expect_step(0)
 }
 
+const thrifty = Request { to_step: 3, limits: Limits { memory: 448, scratch: 400 } }
+
+test "a scratch file that doesn't fit gives its room back, and a smaller one then does" {
+  make_grid()
+  Fs.free_bytes = thrifty.limits.scratch
+  expect run_quietly() fails io.Error { reason: :full, .. }
+  expect Fs.free_bytes == thrifty.limits.scratch
+
+  run_quietly(thrifty)
+  expect_step(3)
+}
+
 test "an unfinished pass keeps its tiling, and later passes follow the new limits" {
   make_grid()
   run_until_power_cut(80, 0)
