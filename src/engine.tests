@@ -28,10 +28,13 @@ fn expect_step(step: Int) {
   expect io.read("g/cells") == plain.file_bytes(plain.after(start_cells(), grid.width, step))
 }
 
+fn bytes_beside_cells() -> Int {
+  io.list_names("g").filter(name => name != "cells").sum(name => io.read("g/{name}").size)
+}
+
 // Checks what the journal says of each tile, and that the files are within the limit.
 fn expect_true_journal() {
-  names = io.list_names("g").filter(name => name != "cells")
-  expect names.sum(name => io.read("g/{name}").size) <= request.limits.scratch
+  expect bytes_beside_cells() <= request.limits.scratch
 
   match folder.load_journal("g") {
     :even(_, step) => expect_step(step)
@@ -137,6 +140,18 @@ test "a scratch file that doesn't fit gives its room back, and a smaller one the
   expect run_quietly() fails io.Error { reason: :full, .. }
   expect Fs.free_bytes == thrifty.limits.scratch
 
+  run_quietly(thrifty)
+  expect_step(3)
+}
+
+test "whatever a stopped run leaves beside an even grid, the next needs no room but its own" {
+  set_time_limit(120s)
+  make_grid()
+  run_until_power_cut(each(0..max_changes), each(0..2))
+  if folder.load_journal("g") is not :even(..) { return }
+
+  // Something else fills the disk, but for what the next run is given.
+  Fs.free_bytes = max(thrifty.limits.scratch - bytes_beside_cells(), 0)
   run_quietly(thrifty)
   expect_step(3)
 }
