@@ -96,13 +96,26 @@ spec fn is_even(path: Path) -> Bool {
     and after band_pass.run_threads(_, _, _, _) returned _ { folder.save_journal returned _ }
 }
 
+// Whether the journal was even when this run found it, has been synced since, and has had no other
+// entry.
+spec fn is_still_even(path: Path) -> Bool {
+  last folder.load_journal(loaded_from) returned found
+    and loaded_from == path
+    and found is :even(..)
+    and band_pass.run_threads never called
+    and not (folder.save_journal returned _)
+    and (every folder.save_journal(_, saved) failed _ { saved == found })
+    and last io.sync(synced) returned _
+    and synced == path
+}
+
 // Calls `announce` before each pass, and returns the last journal entry.
 pub fn run(path: Path, request: Request, announce: fn(AnyPass)) -> Journal {
   claim if succeeds { result is :even(_, step) and step == request.to_step }
 
   // The scratch file is only dropped, or made anew, once every cell is durably at the same step.
   claim before io.remove(removed, _) {
-    removed == folder.scratch_path(path) and is_even(path)
+    removed == folder.scratch_path(path) and (is_even(path) or is_still_even(path))
   } except [announce]
 
   claim before scratch.create(made, _, _) {
@@ -116,9 +129,7 @@ pub fn run(path: Path, request: Request, announce: fn(AnyPass)) -> Journal {
   cells = io.open_to_write(folder.cells_path(path), create: false)
   folder.check_size(cells, journal.grid())
 
-  // An earlier run may have been stopped before its last entry was durable, and this one is about
-  // to rely on it.
-  folder.save_journal(path, journal)
+  save_again(path, journal)
   var stations = Stations()
   loop {
     invariant folder.has_journaled(path, journal)
@@ -128,9 +139,7 @@ pub fn run(path: Path, request: Request, announce: fn(AnyPass)) -> Journal {
     announce(pass)
 
     // Until a pass journals its first overwrite, another run may plan a new one.
-    if journal is :even(..) {
-      scratch.create(folder.scratch_path(path), pass.scratch_file_bytes(), pass.needs().memory)
-    }
+    if journal is :even(..) { make_scratch(path, pass) }
 
     journal = match pass {
       :in_tiles(start) => {
@@ -139,5 +148,26 @@ pub fn run(path: Path, request: Request, announce: fn(AnyPass)) -> Journal {
       }
       :in_bands(start) => band_pass.finish(path, cells, start, edit stations)
     }
+  }
+}
+
+// An earlier run may have been stopped before its last entry was durable, and this one is about to
+// rely on it. If the disk is full, that run's scratch file may be what has taken the room.
+fn save_again(path: Path, journal: Journal) {
+  folder.save_journal(path, journal) catch io.Error(error) {
+    if error.reason is not :full or journal is not :even(..) { fail error }
+
+    io.sync(path)
+    io.remove(folder.scratch_path(path))
+    folder.save_journal(path, journal)
+  }
+}
+
+// A file that doesn't fit has filled the disk, so it isn't left there.
+fn make_scratch(path: Path, pass: AnyPass) {
+  file = folder.scratch_path(path)
+  scratch.create(file, pass.scratch_file_bytes(), pass.needs().memory) catch io.Error(error) {
+    io.remove(file) catch io.Error(_) {}  // The first error is the one to report.
+    fail error
   }
 }
