@@ -74,6 +74,7 @@ def main():
     check("tiles", 2560, 2560, 642, 16 * MIB)
     check("tiles", 500, 32768, 20, 16 * MIB, passes=5)
     check("tiles", 4_000_000, 1, 3, 32 * MIB)
+    check("tile", 8_000_000, 2, 1, 214 * MIB, passes=3)
 
 
 main()
