@@ -65,6 +65,18 @@ def check(method, width, height, steps, memory, passes=1, cores=4):
     assert planned <= memory and peak <= allowed, f"{peak:,} is more than {allowed:,}"
 
 
+def draw(rng, low, high):
+    """Each order of magnitude is as likely as the next."""
+    return int(low * (high / low) ** rng.random())
+
+
+def check_drawn_tiles(rng):
+    """The steps are too many for bands, and the tiles take all of the memory."""
+    height = draw(rng, 1, 64)
+    width, steps = 16_000_000 // height, height // 2 + 1
+    check("tile", width, height, steps, draw(rng, 32, 160) * MIB, passes=rng.randint(1, 3))
+
+
 def main():
     check("bands", 16384, 2048, 100, 24 * MIB)
     check("bands", 16384, 2048, 100, 24 * MIB, cores=1)
@@ -75,6 +87,10 @@ def main():
     check("tiles", 500, 32768, 20, 16 * MIB, passes=5)
     check("tiles", 4_000_000, 1, 3, 32 * MIB)
     check("tile", 8_000_000, 2, 1, 214 * MIB, passes=3)
+
+    rng = random.Random(1)
+    for _ in range(10):
+        check_drawn_tiles(rng)
 
 
 main()
