@@ -6,7 +6,8 @@ import ./window { Window, spare_rows }
 
 part proofs/cell_file
 
-// Larger reads and writes are no faster.
+// Larger reads and writes are no faster. The plan has no room for a buffer, since a sweep takes the
+// window's spare rows, so this much counts as the program's own memory.
 const batch_bytes = 256 * 1024
 
 // A part of a file that holds `area` row by row, from the byte at `start`.
@@ -29,8 +30,8 @@ pub spec fn Region.only_has(self, part: Rect, at: Int, size: Int) -> Bool {
     }
 }
 
-// Calls `f` with each run of rows of `part` that's contiguous in the file, its offset, and a buffer
-// of its size. The buffer fits in the window's spare rows.
+// Calls `f` with each batch of `part` in the file's order, its offset, and a buffer of its size. A
+// batch is contiguous in the file: a few rows, or a stretch of a long one.
 fn each_batch<E>(
   region: Region,
   part: Rect,
@@ -46,12 +47,16 @@ fn each_batch<E>(
     1
   }
 
-  var buffer = List.filled(batch_rows * row_bytes, u8(0))
+  batch_columns = min(part.width(), batch_bytes / cell_bytes)
+  var buffer = List.filled(cell_bytes * batch_columns * batch_rows, u8(0))
   for top in part.top..part.bottom by batch_rows {
-    rows = Rect { ..part, top, bottom: min(top + batch_rows, part.bottom) }
-    offset = region.start + cell_bytes * region.area.index_of(part.left, top)
-    proof rows_are_contiguous(region, rows)
-    f(rows, offset, edit buffer[..rows.height() * row_bytes])
+    bottom = min(top + batch_rows, part.bottom)
+    for left in part.left..part.right by batch_columns {
+      rows = Rect { left, top, right: min(left + batch_columns, part.right), bottom }
+      offset = region.start + cell_bytes * region.area.index_of(left, top)
+      proof rows_are_contiguous(region, rows)
+      f(rows, offset, edit buffer[..cell_bytes * rows.cell_count()])
+    }
   }
 }
 
