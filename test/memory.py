@@ -52,14 +52,16 @@ def run(options, cores):
         return printed.read().splitlines()[:-1], peak
 
 
-def check(method, width, height, steps, memory, passes=1, cores=4):
+def check(method, width, height, steps, memory, passes=1, cores=4, short_by=0):
+    """The last pass takes `short_by` fewer steps than the others."""
     make_grid(width, height)
-    options = [f"--to={steps * passes}", f"--max-steps-per-pass={steps}", f"--memory={memory}"]
+    to_step = steps * passes - short_by
+    options = [f"--to={to_step}", f"--max-steps-per-pass={steps}", f"--memory={memory}"]
     lines, peak = run(options, cores)
     shutil.rmtree("grid")
     assert len(lines) == passes and all(method in line for line in lines), lines[0]
 
-    planned = int(re.search(r"([\d,]+) bytes of memory", lines[0])[1].replace(",", ""))
+    planned = max(int(re.search(r"(\d+) bytes of", line.replace(",", ""))[1]) for line in lines)
     allowed = planned + OWN_MEMORY + (KEPT_BETWEEN_PASSES if passes > 1 else 0)
     print(f"{lines[-1]}: the peak was {peak:,}")
     assert planned <= memory and peak <= allowed, f"{peak:,} is more than {allowed:,}"
@@ -83,6 +85,8 @@ def main():
     check("bands", 16384, 2048, 400, 256 * MIB)
     check("bands", 65536, 1024, 64, 96 * MIB)
     check("bands", 16384, 512, 24, 16 * MIB, passes=30)
+    check("bands", 85642, 400, 187, 512 * MIB)
+    check("bands", 58665, 658, 322, 512 * MIB, passes=2, short_by=207)
     check("tiles", 2560, 2560, 642, 16 * MIB)
     check("tiles", 500, 32768, 20, 16 * MIB, passes=5)
     check("tiles", 4_000_000, 1, 3, 32 * MIB)
