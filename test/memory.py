@@ -79,6 +79,15 @@ def check_drawn_tiles(rng):
     check("tile", width, height, steps, draw(rng, 32, 160) * MIB, passes=rng.randint(1, 3))
 
 
+def check_drawn_bands(rng, eighth):
+    """The stages hold most of the grid, and a second pass may follow with other lists. The heap's
+    sizes repeat as a width doubles, so it's drawn from one eighth of a doubling."""
+    width, steps = int(60_000 * 2 ** ((eighth + rng.random()) / 8)), rng.randint(160, 220)
+    passes = 1 + eighth % 2
+    short_by = (passes - 1) * rng.randrange(steps)
+    check("bands", width, 2 * steps, steps, 1024 * MIB, passes=passes, short_by=short_by)
+
+
 def main():
     check("bands", 16384, 2048, 100, 24 * MIB)
     check("bands", 16384, 2048, 100, 24 * MIB, cores=1)
@@ -95,6 +104,8 @@ def main():
     rng = random.Random(1)
     for _ in range(10):
         check_drawn_tiles(rng)
+    for eighth in range(8):
+        check_drawn_bands(rng, eighth)
 
 
 main()
