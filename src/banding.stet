@@ -66,18 +66,25 @@ pub fn Banding.band_shape(self) -> Shape {
   stage.shape_for(@line_cells(), @stage_steps(), @band_rows())
 }
 
+// The heap rounds a list up by as much as a quarter, but no more than this. Huge pages, or the
+// list that was there before, make all of it count.
+const most_rounding = 4 << 20
+
 // This is for cells that can't be packed any smaller.
 pub fn Banding.memory_needed(self) -> Int {
   claim never panics
 
   row = Shape { ..@band_shape(), height: 1 }.most_bytes()
 
-  // A piece as it's read and as it's packed, and a few lines in transit.
-  buffers = 3 * @piece_rows + 4
+  // Each stage has two lists of rows, and each worker has one.
+  strips = row * (2 * @steps + @workers * @band_rows())
+  rounding = min(strips / 4, (2 * @stage_count() + @workers) * most_rounding)
 
-  worker = @band_rows() + buffers
+  // A piece as it's read and as it's packed, and a few lines in transit.
+  buffers = row * (3 * @piece_rows + 4)
+
   most_records = @ring_bytes / @record_bytes(packing.narrowest, @piece_rows) + 2
-  row * (2 * @steps + @workers * worker + buffers) + 16 * most_records
+  strips + rounding + (@workers + 1) * buffers + 16 * most_records
 }
 
 // On a narrower grid, most of a vector's work would go into its overhang.

@@ -9,7 +9,8 @@ test "a nearly full disk still has room for the deepest border that tiles allow"
 }
 
 test "less memory means thinner bands, and then none" {
-  expect plan(forecast, 24, 12 << 20, 1 << 30, 4)?.band_rows() == 16
+  expect plan(forecast, 24, 13 << 20, 1 << 30, 4)?.band_rows() == 16
+  expect plan(forecast, 24, 12 << 20, 1 << 30, 4)?.band_rows() == 8
   expect plan(forecast, 24, 1 << 20, 1 << 30, 4) is none
 }
 
