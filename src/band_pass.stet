@@ -58,13 +58,18 @@ fn run_threads(path: Path, cells: io.File, start: BandPass, edit stations: Stati
   claim never uses Ledger.note_journaled except [keep_journal]
   claim never uses folder.save_progress except [keep_journal]
 
+  // The files that are synced are the grid's and its scratch file.
+  claim before keep_syncing(first, second) {
+    first.name == cells.name and second.name == folder.scratch_path(path).display()
+  }
+
   bands = start.bands
   old_rows = Ring.open(folder.scratch_path(path), bands, start.to_step)
   stations.begin_pass(bands)
   with Progress = recover(old_rows, start), Relay = stations.hand_over() {
     cores.each(3 + bands.workers, thread => match thread {
-      0 => keep_journal(path, bands.grid.height)
-      1 => keep_syncing(cells, old_rows.file, bands.grid.height)
+      0 => keep_journal(path)
+      1 => keep_syncing(cells, old_rows.file)
       2 => save_pieces(cells, old_rows, start)
       else => work(cells, old_rows, start, thread - 3)
     })
@@ -100,12 +105,16 @@ fn wake_syncer() {
 }
 
 // Returns once every row's new values are durable.
-fn keep_syncing(cells: io.File, scratch_file: io.File, height: Size) {
+fn keep_syncing(cells: io.File, scratch_file: io.File) {
   // An entry is only passed on once both files have been synced since it was drawn up.
   claim before Progress.note_synced(entry) {
     last wait_for<BandPass>(_, _) returned drawn_up
       and drawn_up == entry
       and after wait_for(_, _) returned _ { sync_both returned _ }
+  }
+
+  claim before sync_both(first, second) {
+    first.name == cells.name and second.name == scratch_file.name
   }
 
   // It's the ledger's own entry, and the last one has every row as done.
@@ -114,7 +123,7 @@ fn keep_syncing(cells: io.File, scratch_file: io.File, height: Size) {
   }
 
   claim if succeeds {
-    last Progress.note_synced(entry) returned _ and entry.done_rows == height
+    last Progress.note_synced(entry) returned _ and entry.done_rows == entry.bands.grid.height
   }
 
   loop {
@@ -122,7 +131,7 @@ fn keep_syncing(cells: io.File, scratch_file: io.File, height: Size) {
     sync_both(cells, scratch_file)
     Progress.note_synced(entry)
     synced.wake_all()
-    if entry.done_rows == height { return }
+    if entry.is_finished() { return }
   }
 }
 
@@ -136,7 +145,7 @@ fn sync_both(cells: io.File, scratch_file: io.File) {
 }
 
 // This has its own thread so that the disk isn't idle between syncs. It leaves out the last entry.
-fn keep_journal(path: Path, height: Size) {
+fn keep_journal(path: Path) {
   // No overwrite is allowed, and no saved piece is dropped, until the entry for it is durable.
   claim before Progress.note_journaled(entry) {
     last folder.save_progress(_, saved) returned _ and saved == entry
@@ -149,7 +158,7 @@ fn keep_journal(path: Path, height: Size) {
 
   loop {
     entry = wait_for(synced, () => Progress.synced_entry())
-    if entry.done_rows == height { return }
+    if entry.is_finished() { return }
 
     folder.save_progress(path, entry)
     Progress.note_journaled(entry)

@@ -59,6 +59,7 @@ pub fn BandPass.new(bands: Banding, from_step: Step) -> BandPass {
 }
 
 pub fn BandPass.from_step(self) -> Step { @to_step - @bands.steps }
+pub fn BandPass.is_finished(self) -> Bool { @done_rows == @bands.grid.height }
 pub fn BandPass.saved_rows(self) -> Size { @bands.piece_top(@saved_pieces) }
 pub fn BandPass.first_needed(self) -> Size { @bands.first_needed(@done_rows) }
 

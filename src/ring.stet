@@ -208,6 +208,8 @@ fn mirrored(cells: [u8]) -> List<u8> {
 pub type Ring { pub readonly file: io.File, bands: Banding, to_step: Int }
 
 pub fn Ring.open(path: Path, bands: Banding, to_step: Int) -> Ring {
+  claim if succeeds { result.file.name == path.display() }
+
   file = scratch.open(path, bands.ring_bytes)
   if bands.ring_bytes < bands.least_ring_bytes() { fail Damaged {} }
   Ring { file, bands, to_step }

@@ -25,6 +25,8 @@ pub fn create(path: Path, size: Int, memory: Int) {
 }
 
 pub fn open(path: Path, size: Int) -> io.File {
+  claim if succeeds { result.name == path.display() }
+
   file = io.open_to_write(path, create: false)
   if file.size() != size { fail Damaged {} }
   file
