@@ -77,6 +77,13 @@ pub fn check_size(cells: io.File, grid: Dimensions) {
 
 // Takes the cells that are in the folder as step 0, without copying them.
 pub fn init(folder: Path, grid: Dimensions) {
+  // A journal that's there is never replaced, and a new one only vouches for durable cells.
+  claim before save_journal(_, _) {
+    (any io.exists(path) returned false { path == journal_path(folder) })
+      and (any io.File.sync(file) returned _ { file.name == cells_path(folder).display() })
+      and any io.sync(path) returned _ { path == folder }
+  }
+
   _lock = lock(folder)
   if io.exists(journal_path(folder)) { fail FolderError.has_journal }
   if io.exists(scratch_path(folder)) { fail FolderError.lost_journal }
