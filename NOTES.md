@@ -1,7 +1,9 @@
 # Notes
 
 ## Open questions
-- **Should thin bands count toward "the most steps"?** The steps of a pass are the most that tiles fit, where a tile is never thinner than its borders are deep, unless it spans the grid or the grid's edge cuts it short. SPEC.md speaks of borders that *neighboring* tiles need. Bands take those same steps. Overwriting a row at a time, they could fit a few more (about 247 for 234, on 16,384 columns with 16M of scratch), at several syncs a row if the cells don't pack.
+- **Should thin bands count toward "the most steps"?** The steps of a pass are the most that tiles fit, where a tile is never thinner than its borders are deep, unless it spans the grid or the grid's edge cuts it short. SPEC.md speaks of borders that *neighboring* tiles need. Bands take those same steps. Where scratch space is the limit, bands could fit more, so by the letter of SPEC.md a pass may take too few. On 16,384 x 16,384 they'd fit 247 for 234 with 16M of scratch, and 2,994 for 2,246 with 256M. The ring would then have no room beyond the border, which costs several syncs a row if the cells don't pack: the 247 steps took 19 s, and the 234 took 4.7 s.
+- **Should a sparse `cells` be refused, or filled in?** It's accepted as it is, and `truncate` or NumPy's `memmap` makes one. Its holes take disk space as they're overwritten, outside `--scratch`. And on a disk where a failed sync spoils a newly written block for good, as Stet's simulated one does, rule 2 fails: the next run exits with 0, and the block is zeros after a restart. `init` could write the whole file once, but today it copies nothing.
+- **Do several machines share a grid's folder?** The lock is on the folder, which on NFS or SMB may only keep out commands on the same machine. Locking `cells` too would cover the others. Neither has been tried there.
 - **Is the most steps per pass always wanted?** SPEC.md says so, and it's the default. But it can leave small tiles, or scratch space for only a few rows beyond the border, and then a pass syncs often. Should the default be the fastest plan instead?
 - **Which spreading calculation?** SPEC.md gives no formula. Cells are unsigned 32-bit integers. At each step, a cell gives an eighth of its value, rounded down, to each of its four neighbors. Nothing crosses the grid's edge, so the total never changes.
 
@@ -15,10 +17,11 @@
 
 ## Other rules
 - A side has 1 to 268,435,456 cells and the last step is 10^18, so that offsets and step numbers fit in 64 bits.
-- A pass goes in bands if they fit the limits, the grid has at least 512 columns, and the steps are at most a quarter of its width and half of its height. The memory that it plans for depends on the number of cores.
+- A pass goes in bands if they fit the limits, the grid has at least 512 columns, and the steps are at most a quarter of its width and half of its height. The memory that it plans for depends on the number of cores, and includes up to a quarter more for the heap's rounding.
 - A pass that has journaled an overwrite keeps its steps, and its tiles or bands. A run whose limits are too small for it is refused, and told what it needs. Later passes follow the new limits and cap.
 - A run to a step before the grid's, or before the end of an unfinished pass, is refused.
 - All of a pass's scratch space is written before its first overwrite, and removed after its last. With several rows and columns of tiles, that's a little more than the borders fill. In bands, it's the border and up to 32 MiB more.
+- If that space doesn't fit the disk, the run removes what it wrote and fails, with the grid even. A scratch file that a stopped run left beside an even grid is removed by the next, even on a full disk.
 - A build from before bands reports the journal of an unfinished pass in bands as damaged. It reads any other journal.
 - If a needed scratch block or the journal is damaged or lost, the run stops, and there's no repair.
 - `init` refuses a folder that has a `journal` or a `scratch`, and a `cells` of the wrong size.

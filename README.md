@@ -45,7 +45,7 @@ In memory and in the ring, cells are packed 2 to 16 in a 64-bit word, as many as
 3. journals the overwrite with its step number
 4. overwrites the tile, syncs, and journals that it's done.
 
-A restart repeats 1 or 4, as the journal says. Both methods assume that the disk honors a sync, and that an interrupted write harms no bytes outside its own range.
+A restart repeats 1 or 4, as the journal says. Both methods assume that the disk honors a sync, and that an interrupted write harms no bytes outside its own range. Recovery from a failed sync also assumes that `cells` has no holes, so copy a sparse one with `cp --sparse=never`. If `init` reports a disk error, write `cells` anew.
 
 ## Speed
 
@@ -67,6 +67,7 @@ For every pass:
 
 - A new pass fits the limits, and no tile size would fit more steps, among tiles that are at least as thick as their borders or span the grid. This goes by the planner's formulas for memory and scratch space.
 - The scratch file is removed or made anew only once the journal has the whole grid at one step, and after any threads that write the journal have ended. No other file is removed.
+- Only `run` writes the cells or the scratch file, and only `run` and `init` write the journal. `init` does so only if it found none, and after syncing the cells.
 - `show` reads no cells unless the journal has them all at one step.
 - A cell's value never overflows.
 
@@ -99,6 +100,7 @@ In tiles:
 
 - That the whole finished grid equals a plain two-copy calculation in every cell. Beyond the proved parts, this covers the order in which bands go through the stages, that a row is read before it's overwritten, that scratch data reads back as it was saved, and where a restart begins. The threads are tried in many orders.
 - Recovery in both methods, after a simulated power cut or disk error at each change of a small run, and after real kills.
+- That a full disk doesn't keep out a later run that fits, and that a run outlives the reader of its output.
 - That the smallest ring lets a pass end, that the files stay within the scratch formula, and that a second command is refused during a run.
-- That the built program's peak memory is within its plan and the allowance above, in both methods, through every packing and over many passes (`test/memory.py`).
+- That the built program's peak memory is within its plan and the allowance above, in both methods, through every packing, over many passes and for drawn shapes and limits (`test/memory.py`).
 - That a 256 MiB grid comes out the same in one tile, in many, and in bands (`test/large.sh`).
