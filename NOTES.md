@@ -1,21 +1,20 @@
 # Notes
 
 ## Open questions
-- **Should thin bands count toward "the most steps"?** The steps of a pass are the most that tiles fit, where a tile is never thinner than its borders are deep, unless it spans the grid or the grid's edge cuts it short. SPEC.md speaks of borders that *neighboring* tiles need. Bands take those same steps. Where scratch space is the limit, bands could fit more, so by the letter of SPEC.md a pass may take too few. On 16,384 x 16,384 they'd fit 247 for 234 with 16M of scratch, and 2,994 for 2,246 with 256M. The ring would then have no room beyond the border, which costs several syncs a row if the cells don't pack: the 247 steps took 19 s, and the 234 took 4.7 s.
 - **Should a sparse `cells` be refused, or filled in?** It's accepted as it is, and `truncate` or NumPy's `memmap` makes one. Its holes take disk space as they're overwritten, outside `--scratch`. And on a disk where a failed sync spoils a newly written block for good, as Stet's simulated one does, rule 2 fails: the next run exits with 0, and the block is zeros after a restart. `init` could write the whole file once, but today it copies nothing.
 - **Do several machines share a grid's folder?** The lock is on the folder, which on NFS or SMB may only keep out commands on the same machine. Locking `cells` too would cover the others. Neither has been tried there.
-- **Is the most steps per pass always wanted?** SPEC.md says so, and it's the default. But it can leave small tiles, or scratch space for only a few rows beyond the border, and then a pass syncs often. Should the default be the fastest plan instead?
-- **Which spreading calculation?** SPEC.md gives no formula. Cells are unsigned 32-bit integers. At each step, a cell gives an eighth of its value, rounded down, to each of its four neighbors. Nothing crosses the grid's edge, so the total never changes.
 
 ## Rules that must always hold
 1. My finished grid equals a plain two-copy calculation in every cell.
 2. After a kill, a power cut or a disk error, running the command again gives me that same grid.
 3. A saved border is dropped only after every tile or band that reads it has durably advanced.
-4. A run's cells and files stay within the memory and scratch space that I gave it.
+4. A run's cells and files stay within the memory and scratch space that I gave it. The program itself may take 5 MiB beyond `--memory`, or 10 in a run of several passes.
 5. Each pass takes the most steps that fit those limits in tiles, unless I ask for fewer.
 6. I'm never shown a half-stepped grid as a result, and damaged scratch data never gets into my grid.
 
 ## Other rules
+- The owner has settled the rule of eighths in README.md, since SPEC.md gives no formula. Cells are unsigned 32-bit integers, and their total never changes.
+- By default, a pass takes the most steps that fit in tiles that are never thinner than their borders are deep, unless a tile spans the grid or its edge cuts one short. Bands take those same steps, even where thin ones would fit more, and even where fewer would be faster. `--max-steps-per-pass` asks for fewer.
 - A side has 1 to 268,435,456 cells and the last step is 10^18, so that offsets and step numbers fit in 64 bits.
 - A pass goes in bands if they fit the limits, the grid has at least 512 columns, and the steps are at most a quarter of its width and half of its height. The memory that it plans for depends on the number of cores, and includes up to a quarter more for the heap's rounding.
 - A pass that has journaled an overwrite keeps its steps, and its tiles or bands. A run whose limits are too small for it is refused, and told what it needs. Later passes follow the new limits and cap.
