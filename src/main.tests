@@ -40,6 +40,46 @@ test "init refuses the wrong size" with scenarios {
   })
 }
 
+test "a single release is taken as it is, and spreads" with scenarios {
+  with_grid([0, 0, 0, 0, 80, 0, 0, 0, 0], 3, () => {
+    expect run_command("show g") == CommandResult { stdout: "0 0 0\n0 80 0\n0 0 0\n" }
+    pass = "steps 0 to 2: 1 tile of 3 x 3, 96 bytes of memory, 296 of scratch\n"
+    expect run_command("run g --to 2 --memory 1K --scratch 1K")
+      == CommandResult { stdout: "{pass}3 x 3 cells at step 2\n" }
+    expect run_command("show g") == CommandResult { stdout: "2 12 2\n12 24 12\n2 12 2\n" }
+  })
+}
+
+test "init takes an empty field of the right size, after refusing the wrong one" with scenarios {
+  with_cells([0, 0, 0, 0], () => {
+    expect run_command("init g --width 3 --height 3")
+      == refusal("the cells file has 16 bytes, but should have 36")
+    expect run_command("init g --width 2 --height 2") == CommandResult {}
+  })
+}
+
+test "missing cells are an error, and are never created" with scenarios {
+  no_cells = refusal("\"g/cells\": no such file or folder")
+  no_journal = refusal("there's no journal in that folder, so run init first")
+  with_cells([0], () => {
+    remove_file("g/cells")
+    write_file("g/about", "The cells are not here yet.\n")
+    for _ in 0..2 {
+      expect run_command("init g --width 3 --height 3") == no_cells
+    }
+
+    expect run_command(tiled_run) == no_journal and run_command("show g") == no_journal
+
+    write_file("g/cells", plain.file_bytes([0]))
+    expect run_command("init g --width 1 --height 1") == CommandResult {}
+    remove_file("g/cells")
+    expect run_command("init g --width 1 --height 1")
+      == refusal("that folder already has a journal")
+    expect run_command(tiled_run) == no_cells and run_command("show g") == no_cells
+    expect read_file_bytes("g/cells") is none
+  })
+}
+
 test "init is all or nothing" with scenarios {
   with_cells(plain.noise(6, 1), () => {
     check_all_or_nothing("init g --width 3 --height 2", reads: ["status g"])
