@@ -1,0 +1,56 @@
+#!/usr/bin/env python3
+"""Gives the built program, $PROGRAM, sparse grids on a real disk."""
+import os
+import shutil
+import subprocess
+import sys
+
+PROGRAM = os.environ["PROGRAM"]
+CELLS = "grid/cells"
+
+
+def make_sparse(width, height, releases):
+    """`releases` has the places of the cells that aren't zero. Returns the command for init."""
+    shutil.rmtree("grid", ignore_errors=True)
+    os.mkdir("grid")
+    with open(CELLS, "wb") as file:
+        file.truncate(4 * width * height)
+        for place in releases:
+            file.seek(4 * place)
+            file.write(b"\0\0\0\7")
+    return [PROGRAM, "init", "grid", f"--width={width}", f"--height={height}"]
+
+
+def disk_bytes():
+    return 512 * os.stat(CELLS).st_blocks
+
+
+def has_holes():
+    with open(CELLS, "rb") as file:
+        first_hole = os.lseek(file.fileno(), 0, os.SEEK_HOLE)
+    return min(first_hole, disk_bytes()) < os.path.getsize(CELLS)
+
+
+def identity():
+    return os.stat(CELLS).st_ino, subprocess.check_output(["cksum", CELLS])
+
+
+def check_filled(width, height, releases):
+    init = make_sparse(width, height, releases)
+    before = identity()
+    assert subprocess.check_output(init, stderr=subprocess.STDOUT) == b""
+    assert not has_holes(), f"{disk_bytes():,} bytes of {width} x {height} cells are on the disk"
+    assert identity() == before
+
+
+def main():
+    make_sparse(1024, 1024, [])
+    if not has_holes():
+        with open(os.environ["SKIP_FILE"], "w") as file:
+            file.write("this disk has no sparse files")
+        sys.exit()
+
+    check_filled(16384, 16384, [16384 * 8192 + 8192])
+
+
+main()
