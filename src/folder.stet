@@ -1,6 +1,7 @@
 // A grid's folder. It holds `cells`, `journal` and, during a pass, `scratch`.
 import io
 import ./geometry { Dimensions, cell_bytes }
+import ./holes
 import ./journal { BandPass, Journal }
 
 pub type FolderError =
@@ -82,6 +83,13 @@ pub fn init(folder: Path, grid: Dimensions) {
     (any io.exists(path) returned false { path == journal_path(folder) })
       and (any io.File.sync(file) returned _ { file.name == cells_path(folder).display() })
       and any io.sync(path) returned _ { path == folder }
+  }
+
+  // It vouches that they have no holes, too, so each filling has been synced.
+  claim before save_journal(_, _) {
+    holes.are_filled(cells_path(folder).display()) and after io.File.write_at(_, _, _) returned _ {
+      any io.File.sync(file) returned _ { file.name == cells_path(folder).display() }
+    }
   }
 
   _lock = lock(folder)

@@ -39,10 +39,11 @@ const max_changes = 150
 test "a sparse grid's run needs no disk beyond its scratch space" {
   save_sparse(single_release())
   init("g", field)
+  changes_before = Disk.changes_tried
   Fs.free_bytes = request.limits.scratch
   run_quietly("g")
   expect_stepped()
-  expect Disk.changes_tried < max_changes
+  expect Disk.changes_tried - changes_before < max_changes
 }
 
 test "a sparse grid is right after a disk error at any change, a second run and a restart" {
@@ -56,4 +57,36 @@ test "a sparse grid is right after a disk error at any change, a second run and 
   run_quietly("g")
   Disk.restart(0)
   expect_stepped()
+}
+
+// Whether every byte is durably in a place of its own: after a power cut, the cells are as they
+// were, and can be overwritten on a full disk.
+fn expect_filled(cells: [u32]) {
+  Disk.restart(0)
+  expect io.read("g/cells") == plain.file_bytes(cells)
+  Fs.free_bytes = 0
+  io.open_to_write("g/cells").write_at(0, List.filled(cell_bytes * cells.size, u8(1)))
+}
+
+type RowSize = Int where 1 <= it <= 3000
+type Byte = Int where 0 <= it <= 3
+
+test "init gives any cells their place, and writes only over zeros" (
+  width: RowSize,
+  releases: List<(u16, u8, Byte)>,
+) {
+  var cells = List.filled(width, u32(0))
+  for (place, value, byte) in releases { cells[Int(place) % width] = u32(value) << (8 * byte) }
+  save_sparse(cells)
+  own_writes = Disk.write_at.calls.size
+  inode = io.open("g/cells").stat().inode
+
+  init("g", Dimensions { width, height: 1 })
+  for call in Disk.write_at.calls[own_writes..] {
+    if call.args.data == io.read("g/journal") { continue }
+    expect plain.file_bytes(cells)[call.args.at..][..call.args.data.size].all(byte => byte == 0)
+  }
+
+  expect io.open("g/cells").stat().inode == inode
+  expect_filled(cells)
 }

@@ -1,6 +1,7 @@
 #!/usr/bin/env python3
 """Gives the built program, $PROGRAM, sparse grids on a real disk."""
 import os
+import random
 import shutil
 import subprocess
 import sys
@@ -51,6 +52,14 @@ def main():
         sys.exit()
 
     check_filled(16384, 16384, [16384 * 8192 + 8192])
+
+    # Most of these end in a short block, and some cells are at the edge of a block or of a MiB.
+    rng = random.Random(1)
+    for _ in range(40):
+        width = rng.randint(1, 1 << rng.randint(1, 20))
+        steps = [rng.choice([1, 1 << 7, 1 << 10, 1 << 18]) for _ in range(rng.randrange(30))]
+        places = [rng.randrange(0, width, step) - rng.randrange(2) for step in steps]
+        check_filled(width, 1, [place % width for place in places])
 
 
 main()
