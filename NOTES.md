@@ -1,7 +1,6 @@
 # Notes
 
 ## Open questions
-- **Should a sparse `cells` be refused, or filled in?** It's accepted as it is, and `truncate` or NumPy's `memmap` makes one. Its holes take disk space as they're overwritten, outside `--scratch`. And on a disk where a failed sync spoils a newly written block for good, as Stet's simulated one does, rule 2 fails: the next run exits with 0, and the block is zeros after a restart. `init` could write the whole file once, but today it copies nothing.
 - **Do several machines share a grid's folder?** The lock is on the folder, which on NFS or SMB may only keep out commands on the same machine. Locking `cells` too would cover the others. Neither has been tried there.
 
 ## Rules that must always hold
@@ -11,6 +10,8 @@
 4. A run's cells and files stay within the memory and scratch space that I gave it. The program itself may take 5 MiB beyond `--memory`, or 10 in a run of several passes.
 5. Each pass takes the most steps that fit those limits in tiles, unless I ask for fewer.
 6. I'm never shown a half-stepped grid as a result, and damaged scratch data never gets into my grid.
+7. `init` never changes a cell's value, even if it's killed or the disk fills.
+8. Once `init` has accepted a sparse grid, a run needs no disk beyond `--scratch`, and recovers from a disk error as any other does.
 
 ## Other rules
 - The owner has settled the rule of eighths in README.md, since SPEC.md gives no formula. Cells are unsigned 32-bit integers, and their total never changes.
@@ -23,6 +24,7 @@
 - If that space doesn't fit the disk, the run removes what it wrote and fails, with the grid even. A scratch file that a stopped run left beside an even grid is removed by the next, even on a full disk.
 - A build from before bands reports the journal of an unfinished pass in bands as damaged. It reads any other journal.
 - If a needed scratch block or the journal is damaged or lost, the run stops, and there's no repair.
-- `init` refuses a folder that has a `journal` or a `scratch`, and a `cells` of the wrong size.
+- `init` refuses a folder that has a `journal` or a `scratch`, and a `cells` of the wrong size. It then fills in nothing.
+- `init` can't tell a hole from zeros that were written, so it writes zeros over every aligned 512 bytes of zeros, and over a shorter end that's all zeros. It writes over nothing else. What it has filled in stays so if it fails.
 - `init`, `run` and `show` don't wait for each other, and say that the grid is busy. `status` and `plan` work during a run.
 - `cells` and `scratch` can't be symbolic links that lead out of the folder.

@@ -25,6 +25,14 @@ A grid is a folder. Its file `cells` holds the rows one after another, as little
 
 The exit code is 2 for a wrong command line, and 1 for a refusal or a disk error. `run` carries on if its lines can't be printed. The other commands exit with 141 if their reader goes away, as after `| head`.
 
+### Sparse grids
+
+`cells` may be sparse, as `truncate` or NumPy's `memmap` makes it. `init` reads it once, in a few MiB of memory, and fills in its holes by writing zeros over zeros. It then takes its full size on the disk, so a run needs only `--scratch` more. If `init` is killed or the disk is full, the values are as they were, and you can repeat it. The limits are:
+
+- After any other disk error during `init`, or a power cut, write `cells` anew.
+- `run` doesn't look for holes. So it doesn't see those that are made after `init`, as by `cp` or a backup tool, or those in a grid from a build whose `init` didn't fill them in. Such a run takes more disk as it goes, and may give a wrong grid after a failed sync. Copy a grid with `cp --sparse=never --reflink=never`.
+- A disk that compresses or copies on write, such as ZFS or Btrfs, may need new room for any overwrite, so filling in can't keep a place there.
+
 ## How it works
 
 The planner finds the most steps, n, for which some tile and its borders fit the limits. The pass then takes those steps in bands if they fit too, and otherwise in tiles.
@@ -45,7 +53,7 @@ In memory and in the ring, cells are packed 2 to 16 in a 64-bit word, as many as
 3. journals the overwrite with its step number
 4. overwrites the tile, syncs, and journals that it's done.
 
-A restart repeats 1 or 4, as the journal says. Both methods assume that the disk honors a sync, and that an interrupted write harms no bytes outside its own range. Recovery from a failed sync also assumes that `cells` has no holes, so copy a sparse one with `cp --sparse=never`. If `init` reports a disk error, write `cells` anew.
+A restart repeats 1 or 4, as the journal says. Both methods assume that the disk honors a sync, and that an interrupted write harms no bytes outside its own range.
 
 ## Speed
 
@@ -63,11 +71,16 @@ Cells that use all 32 bits can't be packed as tightly. With those, the second lo
 
 The claims are about calls that return. None says that a run finishes. `src/model.stet` is the plain two-copy calculation that they refer to.
 
+For `init`, if nothing else changes `cells` meanwhile:
+
+- All that it writes in `cells` is zeros, over bytes that were zeros.
+- It saves a journal only if it found none, and only once every aligned 512 bytes of zeros, and a shorter end, have been written and the cells have been synced since. That this leaves no hole on the disk is only tested.
+
 For every pass:
 
 - A new pass fits the limits, and no tile size would fit more steps, among tiles that are at least as thick as their borders or span the grid. This goes by the planner's formulas for memory and scratch space.
 - The scratch file is removed or made anew only once the journal has the whole grid at one step, and after any threads that write the journal have ended. No other file is removed.
-- Only `run` writes the cells or the scratch file, and only `run` and `init` write the journal. `init` does so only if it found none, and after syncing the cells.
+- Only `run` writes the scratch file, and only `run` and `init` write the cells or the journal.
 - `show` reads no cells unless the journal has them all at one step.
 - A cell's value never overflows.
 
@@ -100,6 +113,7 @@ In tiles:
 
 - That the whole finished grid equals a plain two-copy calculation in every cell. Beyond the proved parts, this covers the order in which bands go through the stages, that a row is read before it's overwritten, that scratch data reads back as it was saved, and where a restart begins. The threads are tried in many orders.
 - Recovery in both methods, after a simulated power cut or disk error at each change of a small run, and after real kills.
+- That `init` leaves no hole, on a simulated disk and a real one (`test/holes.py`), that it can be repeated after a kill or a full disk, and that a refused one fills in nothing. That a run then needs no more disk than `--scratch`, and recovers from a disk error.
 - That a full disk doesn't keep out a later run that fits, and that a run outlives the reader of its output.
 - That the smallest ring lets a pass end, that the files stay within the scratch formula, and that a second command is refused during a run.
 - That the built program's peak memory is within its plan and the allowance above, in both methods, through every packing, over many passes and for drawn shapes and limits (`test/memory.py`).

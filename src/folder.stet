@@ -92,13 +92,21 @@ pub fn init(folder: Path, grid: Dimensions) {
     }
   }
 
+  // No value changes, wherever this is stopped.
+  claim before io.File.write_at(file, at, bytes) {
+    file.name == cells_path(folder).display() and holes.is_over_zeros(file.name, at, bytes)
+  }
+
   _lock = lock(folder)
   if io.exists(journal_path(folder)) { fail FolderError.has_journal }
   if io.exists(scratch_path(folder)) { fail FolderError.lost_journal }
   cells = io.open_to_write(cells_path(folder), create: false)
   check_size(cells, grid)
 
-  // Whatever wrote the cells may not have synced them, or their name.
+  // Whatever wrote the cells may not have synced them, or their name. Their values are made safe
+  // before the holes can fill the disk, since a sync that fails loses what it had to save.
+  cells.sync()
+  holes.fill(cells)
   cells.sync()
   io.sync(folder)
   save_journal(folder, :even(grid, 0))

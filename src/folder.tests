@@ -90,3 +90,30 @@ test "init gives any cells their place, and writes only over zeros" (
   expect io.open("g/cells").stat().inode == inode
   expect_filled(cells)
 }
+
+test "init can be repeated once a full disk has room" {
+  save_sparse(single_release())
+  Fs.free_bytes = each(0, 1, 3584, 5000, 9983, 9984)  // The holes take 9,984 bytes.
+  expect init("g", field) fails io.Error { reason: :full, .. }
+  Disk.restart(0)
+  expect Fs.files["g/cells"] == plain.file_bytes(single_release()) and not io.exists("g/journal")
+
+  Fs.free_bytes = 20_000
+  init("g", field)
+  expect_filled(single_release())
+}
+
+test "an init that's refused fills in nothing" {
+  save_sparse(single_release())
+  var grid = field, locks = List<io.Lock>()
+  match each(0..4) {
+    0 => io.save("g/journal", "")
+    1 => io.save("g/scratch", "")
+    2 => grid.height += 1
+    else => locks.push(lock("g"))
+  }
+
+  free_bytes = Fs.free_bytes
+  expect init("g", grid) fails FolderError(_)
+  expect Fs.free_bytes == free_bytes
+}

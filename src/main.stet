@@ -7,6 +7,7 @@ import ./band_pass
 import ./engine { Request }
 import ./folder
 import ./geometry { Dimensions, Side }
+import ./holes
 import ./journal { Step }
 import ./passes
 import ./planner { Limits }
@@ -18,11 +19,12 @@ import ./tiling { Steps }
 // The claims on what's journaled, written and removed name these calls, so there can be no others.
 claim never uses io.remove except [engine.run]
 claim never uses scratch.create except [engine.run]
-claim never uses io.File.write_at except [engine.run]
+claim never uses io.File.write_at except [engine.run, folder.init]
 claim never uses folder.save_progress except [engine.run]
 claim never uses folder.save_journal except [engine.run, folder.init]
 
 claim never uses io.File.write_at except [
+  holes.fill,
   scratch.create,
   passes.visit,
   band_pass.save_piece,

@@ -2,6 +2,7 @@
 """Gives the built program, $PROGRAM, sparse grids on a real disk."""
 import os
 import random
+import resource
 import shutil
 import subprocess
 import sys
@@ -44,6 +45,24 @@ def check_filled(width, height, releases):
     assert identity() == before
 
 
+def check_killed(side):
+    """Each kill comes once more of the file has been filled in."""
+    init = make_sparse(side, side, range(5, side * side, 100_003))
+    before = identity()
+    for eighth in range(1, 4):
+        process = subprocess.Popen(init)
+        while process.poll() is None and disk_bytes() < eighth * os.path.getsize(CELLS) // 8:
+            pass
+        process.kill()
+        process.wait()
+        assert identity() == before
+        if os.path.exists("grid/journal"):
+            break  # It outran the kill.
+    else:
+        subprocess.check_call(init)
+    assert not has_holes() and identity() == before
+
+
 def main():
     make_sparse(1024, 1024, [])
     if not has_holes():
@@ -52,6 +71,7 @@ def main():
         sys.exit()
 
     check_filled(16384, 16384, [16384 * 8192 + 8192])
+    check_killed(8192)
 
     # Most of these end in a short block, and some cells are at the edge of a block or of a MiB.
     rng = random.Random(1)
@@ -60,6 +80,10 @@ def main():
         steps = [rng.choice([1, 1 << 7, 1 << 10, 1 << 18]) for _ in range(rng.randrange(30))]
         places = [rng.randrange(0, width, step) - rng.randrange(2) for step in steps]
         check_filled(width, 1, [place % width for place in places])
+
+    # This counts what each child had from this script too.
+    peak = 1024 * resource.getrusage(resource.RUSAGE_CHILDREN).ru_maxrss
+    assert peak < 32 << 20, f"init took {peak:,} bytes of memory"
 
 
 main()
