@@ -117,3 +117,10 @@ test "an init that's refused fills in nothing" {
   expect init("g", grid) fails FolderError(_)
   expect Fs.free_bytes == free_bytes
 }
+
+test "an init whose last sync fails leaves no journal" {
+  save_sparse(single_release())
+  Fs.syncs_before_failure = 4  // Two of the cells, the folder's, and the journal's own.
+  expect init("g", field) fails io.Error(_)
+  expect not io.exists("g/journal")
+}
