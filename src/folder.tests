@@ -124,3 +124,20 @@ test "an init whose last sync fails leaves no journal" {
   expect init("g", field) fails io.Error(_)
   expect not io.exists("g/journal")
 }
+
+// A whole init makes fewer calls on the disk than this.
+const max_init_calls = 60
+
+test "whichever call fails, init keeps the values, and either fails with no journal or is done" {
+  save_sparse(single_release())
+  calls = each(0..=max_init_calls)
+  Fs.failing_calls = [calls]
+  var has_failed = false
+  init("g", field) catch io.Error(_) { has_failed = true }
+  if calls == max_init_calls { expect not Fs.failing_calls.is_empty() }
+  Fs.failing_calls = []
+
+  expect io.exists("g/journal") == not has_failed
+  expect io.read("g/cells") == plain.file_bytes(single_release())
+  if not has_failed { expect_filled(single_release()) }
+}
