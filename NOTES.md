@@ -26,5 +26,6 @@
 - If a needed scratch block or the journal is damaged or lost, the run stops, and there's no repair.
 - `init` refuses a folder that has a `journal` or a `scratch`, and a `cells` of the wrong size. It then fills in nothing.
 - `init` can't tell a hole from zeros that were written, so it writes zeros over every aligned 512 bytes of zeros, and over a shorter end that's all zeros. It writes over nothing else. What it has filled in stays so if it fails.
+- A journal of `init`'s can outlast it in two ways: a kill just after it's saved, or a failed save on a disk that then refuses to remove it too. The cells are filled in and synced by then, and another `init` says that there's a journal.
 - `init`, `run` and `show` don't wait for each other, and say that the grid is busy. `status` and `plan` work during a run.
 - `cells` and `scratch` can't be symbolic links that lead out of the folder.

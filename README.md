@@ -27,7 +27,7 @@ The exit code is 2 for a wrong command line, and 1 for a refusal or a disk error
 
 ### Sparse grids
 
-`cells` may be sparse, as `truncate` or NumPy's `memmap` makes it. `init` reads it once, in a few MiB of memory, and fills in its holes by writing zeros over zeros. It then takes its full size on the disk, so a run needs only `--scratch` more. If `init` is killed or the disk is full, the values are as they were, and you can repeat it. The limits are:
+`cells` may be sparse, as `truncate` or NumPy's `memmap` makes it. `init` reads it once, in a few MiB of memory, and fills in its holes by writing zeros over zeros. It then takes its full size on the disk, so a run needs only `--scratch` more. If the disk has no room or fails, `init` exits with 1 and leaves no journal. After a kill or a full disk, the values are as they were, and you can repeat it. The limits are:
 
 - After any other disk error during `init`, or a power cut, write `cells` anew.
 - `run` doesn't look for holes. So it doesn't see those that are made after `init`, as by `cp` or a backup tool, or those in a grid from a build whose `init` didn't fill them in. Such a run takes more disk as it goes, and may give a wrong grid after a failed sync. Copy a grid with `cp --sparse=never --reflink=never`.
@@ -75,11 +75,12 @@ For `init`, if nothing else changes `cells` meanwhile:
 
 - All that it writes in `cells` is zeros, over bytes that were zeros.
 - It saves a journal only if it found none, and only once every aligned 512 bytes of zeros, and a shorter end, have been written and the cells have been synced since. That this leaves no hole on the disk is only tested.
+- It removes no file but a journal that it has just failed to save.
 
 For every pass:
 
 - A new pass fits the limits, and no tile size would fit more steps, among tiles that are at least as thick as their borders or span the grid. This goes by the planner's formulas for memory and scratch space.
-- The scratch file is removed or made anew only once the journal has the whole grid at one step, and after any threads that write the journal have ended. No other file is removed.
+- The scratch file is removed or made anew only once the journal has the whole grid at one step, and after any threads that write the journal have ended. A run removes no other file.
 - Only `run` writes the scratch file, and only `run` and `init` write the cells or the journal.
 - `show` reads no cells unless the journal has them all at one step.
 - A cell's value never overflows.
@@ -113,7 +114,7 @@ In tiles:
 
 - That the whole finished grid equals a plain two-copy calculation in every cell. Beyond the proved parts, this covers the order in which bands go through the stages, that a row is read before it's overwritten, that scratch data reads back as it was saved, and where a restart begins. The threads are tried in many orders.
 - Recovery in both methods, after a simulated power cut or disk error at each change of a small run, and after real kills.
-- That `init` leaves no hole, on a simulated disk and a real one (`test/holes.py`), that it can be repeated after a kill or a full disk, and that a refused one fills in nothing. That a run then needs no more disk than `--scratch`, and recovers from a disk error.
+- That `init` leaves no hole, on a simulated disk and a real one (`test/holes.py`), that it can be repeated after a kill or a full disk, that a failed one leaves no journal, and that a refused one fills in nothing. That a run then needs no more disk than `--scratch`, and recovers from a disk error.
 - That a full disk doesn't keep out a later run that fits, and that a run outlives the reader of its output.
 - That the smallest ring lets a pass end, that the files stay within the scratch formula, and that a second command is refused during a run.
 - That the built program's peak memory is within its plan and the allowance above, in both methods, through every packing, over many passes and for drawn shapes and limits (`test/memory.py`).

@@ -97,6 +97,9 @@ pub fn init(folder: Path, grid: Dimensions) {
     file.name == cells_path(folder).display() and holes.is_over_zeros(file.name, at, bytes)
   }
 
+  // It removes nothing but its own journal.
+  claim before io.remove(removed, _) { removed == journal_path(folder) and save_journal failed _ }
+
   _lock = lock(folder)
   if io.exists(journal_path(folder)) { fail FolderError.has_journal }
   if io.exists(scratch_path(folder)) { fail FolderError.lost_journal }
@@ -109,7 +112,12 @@ pub fn init(folder: Path, grid: Dimensions) {
   holes.fill(cells)
   cells.sync()
   io.sync(folder)
-  save_journal(folder, :even(grid, 0))
+
+  // A save can fail after it has put the journal in place.
+  save_journal(folder, :even(grid, 0)) catch io.Error(error) {
+    io.remove(journal_path(folder)) catch io.Error(_) {}  // The first error is the one to report.
+    fail error
+  }
 }
 
 const piece_bytes = 64 * 1024

@@ -17,7 +17,7 @@ import ./scratch
 import ./tiling { Steps }
 
 // The claims on what's journaled, written and removed name these calls, so there can be no others.
-claim never uses io.remove except [engine.run]
+claim never uses io.remove except [engine.run, folder.init]
 claim never uses scratch.create except [engine.run]
 claim never uses io.File.write_at except [engine.run, folder.init]
 claim never uses folder.save_progress except [engine.run]
