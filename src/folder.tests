@@ -1,4 +1,6 @@
+import file_details
 import system { FakeDisk }
+import tasks
 import ./engine { Request }
 import ./plain
 import ./planner { Limits }
@@ -28,9 +30,13 @@ fn run_quietly(path: Path) {
   _ = engine.run(path, request, _ => {})
 }
 
+fn stepped_bytes() -> List<u8> {
+  plain.file_bytes(plain.after(single_release(), field.width, 2))
+}
+
 fn expect_stepped() {
   expect load_journal("g") == :even(field, 2)
-  expect io.read("g/cells") == plain.file_bytes(plain.after(single_release(), field.width, 2))
+  expect io.read("g/cells") == stepped_bytes()
 }
 
 // A whole run makes fewer disk changes than this.
@@ -140,4 +146,28 @@ test "whichever call fails, init keeps the values, and either fails with no jour
   expect io.exists("g/journal") == not has_failed
   expect io.read("g/cells") == plain.file_bytes(single_release())
   if not has_failed { expect_filled(single_release()) }
+}
+
+// Makes the grid g, and a folder h with a hard link to its cells and a copy of its journal.
+fn make_linked_grids() {
+  save_sparse(single_release())
+  init("g", field)
+  io.make_folders("h")
+  file_details.make_hard_link("g/cells", "h/cells")
+  io.copy_file("g/journal", "h/journal")
+}
+
+test "of two runs at once on the same cells, from two folders, one is refused" {
+  make_linked_grids()
+  (in_g, in_h) = tasks.all(() => is_run_let_in("g"), () => is_run_let_in("h"))
+  expect in_g != in_h
+  expect io.read("g/cells") == stepped_bytes()
+}
+
+fn is_run_let_in(path: Path) -> Bool {
+  _ = engine.run(path, request, _ => { _ = tasks.sleep(1s) }) catch FolderError.busy {
+    return false
+  }
+
+  true
 }

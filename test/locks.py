@@ -1,0 +1,66 @@
+#!/usr/bin/env python3
+"""Tries the built program, $PROGRAM, on cells that another command or flock holds."""
+import os
+import shutil
+import signal
+import subprocess
+
+PROGRAM = os.environ["PROGRAM"]
+SIZE = ["--width=4000", "--height=3000"]
+REQUEST = ["--to=300", "--memory=16M", "--scratch=8M"]
+
+
+def command(name, folder):
+    return [PROGRAM, name, folder, *{"init": SIZE, "run": REQUEST, "plan": REQUEST}.get(name, [])]
+
+
+def state(folder):
+    stats = {name: os.stat(f"{folder}/{name}") for name in os.listdir(folder)}
+    return {name: (stat.st_ino, stat.st_mtime_ns, stat.st_blocks) for name, stat in stats.items()}
+
+
+def expect_busy(name, folder, holder=()):
+    before = state(folder)
+    ended = subprocess.run([*holder, *command(name, folder)], capture_output=True, timeout=60)
+    assert ended.returncode == 1 and b"grid is busy" in ended.stderr, (name, ended.returncode)
+    assert ended.stdout == b"" and state(folder) == before
+
+
+def expect_done(name, folder, holder=()):
+    subprocess.check_call([*holder, *command(name, folder)], stdout=subprocess.DEVNULL, timeout=120)
+
+
+def start(arguments):
+    """Returns once the command has printed something, and so has its locks."""
+    process = subprocess.Popen(arguments, stdout=subprocess.PIPE)
+    assert process.stdout.read(1)
+    return process
+
+
+def check_hard_link():
+    os.mkdir("link")
+    os.link("grid/cells", "link/cells")
+    shutil.copy("grid/journal", "link")
+
+    # It's stopped in its first pass, of far more than it could finish.
+    run = start([PROGRAM, "run", "grid", "--to=1000000000", *REQUEST[1:]])
+    try:
+        run.send_signal(signal.SIGSTOP)
+        os.waitpid(run.pid, os.WUNTRACED)
+        expect_busy("run", "link")
+        expect_busy("show", "link")
+        expect_done("status", "grid")
+    finally:
+        run.kill()
+        run.wait()
+
+
+def main():
+    os.mkdir("grid")
+    with open("grid/cells", "wb") as file:
+        subprocess.check_call([PROGRAM, "generate", *SIZE], stdout=file)
+    expect_done("init", "grid")
+    check_hard_link()
+
+
+main()
