@@ -124,6 +124,11 @@ pub fn run(path: Path, request: Request, announce: fn(AnyPass)) -> Journal {
 
   claim never uses folder.save_progress except [band_pass.run_threads, announce]
 
+  // Nothing is changed until the cells are locked against every other command.
+  claim before io.File.write_at(_, _, _) { folder.has_locked_grid(path, false) } except [announce]
+  claim before io.remove(_, _) { folder.has_locked_grid(path, false) } except [announce]
+  claim before folder.save_journal(_, _) { folder.has_locked_grid(path, false) } except [announce]
+
   _lock = folder.lock(path)
   var journal = folder.load_journal(path)
   cells = io.open_to_write(folder.cells_path(path), create: false)

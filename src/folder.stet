@@ -36,6 +36,20 @@ pub fn lock(folder: Path, shared: Bool = false) -> io.Lock {
   io.lock("{folder}/", 0s, shared) catch io.Error { reason: :busy, .. } { fail FolderError.busy }
 }
 
+// Whether the cells have been locked in this way, with no wait.
+pub spec fn has_locked_cells(folder: Path, is_shared: Bool) -> Bool {
+  any io.File.lock(file, wait, shared) returned _ {
+    file.name == cells_path(folder).display() and wait == 0s and shared == is_shared
+  }
+}
+
+// The same, and the journal has been read since. Until then, a run on another machine could have
+// changed it.
+pub spec fn has_locked_grid(folder: Path, is_shared: Bool) -> Bool {
+  has_locked_cells(folder, is_shared)
+    and after io.File.lock(_, _, _) returned _ { load_journal returned _ }
+}
+
 pub fn load_journal(folder: Path) -> Journal {
   encoded = io.read(journal_path(folder)) catch io.Error { reason: :missing, .. } {
     fail FolderError.no_journal
@@ -76,6 +90,12 @@ pub fn check_size(cells: io.File, grid: Dimensions) {
   if found != expected { fail FolderError.wrong_size(found, expected) }
 }
 
+spec fn has_locked_new_cells(folder: Path) -> Bool {
+  has_locked_cells(folder, false) and after io.File.lock(_, _, _) returned _ {
+    any io.exists(path) returned false { path == journal_path(folder) }
+  }
+}
+
 // Takes the cells that are in the folder as step 0, without copying them.
 pub fn init(folder: Path, grid: Dimensions) {
   // A journal that's there is never replaced, and a new one only vouches for durable cells.
@@ -99,6 +119,10 @@ pub fn init(folder: Path, grid: Dimensions) {
 
   // It removes nothing but its own journal.
   claim before io.remove(removed, _) { removed == journal_path(folder) and save_journal failed _ }
+
+  // Nothing is written until the cells are locked, and no journal has been found since.
+  claim before io.File.write_at(_, _, _) { has_locked_new_cells(folder) }
+  claim before save_journal(_, _) { has_locked_new_cells(folder) }
 
   _lock = lock(folder)
   if io.exists(journal_path(folder)) { fail FolderError.has_journal }
@@ -128,6 +152,8 @@ pub fn show(folder: Path, add: fn([u8]) fails io.Error) {
   claim before io.File.read_exact(_, _, _) {
     last load_journal(_) returned entry and entry is :even(..)
   } except [add]
+
+  claim before io.File.read_exact(_, _, _) { has_locked_grid(folder, true) } except [add]
 
   _lock = lock(folder, shared: true)
   :even(grid, _) = load_journal(folder) else fail FolderError.uneven

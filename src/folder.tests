@@ -171,3 +171,56 @@ fn is_run_let_in(path: Path) -> Bool {
 
   true
 }
+
+type Attempt = init | run | show
+
+fn try_command(attempt: Attempt, path: Path) {
+  match attempt {
+    :init => init(path, field)
+    :run => run_quietly(path)
+    :show => show(path, _ => {})
+  }
+}
+
+test "a lock on the cells keeps out every command, but for a show beside a shared one" {
+  (attempt, shared) = (each(Attempt.all), each(false, true))
+  save_sparse(single_release())
+  if attempt is not :init { init("g", field) }
+  held = io.lock("g/cells", shared: shared)
+  if shared and attempt is :show { return try_command(attempt, "g") }
+
+  (files, free_bytes, began) = (copy Fs.files, Fs.free_bytes, Clock.monotonic())
+  expect try_command(attempt, "g") fails FolderError.busy
+  expect Fs.files == files and Fs.free_bytes == free_bytes and Clock.monotonic() == began
+
+  _ = take held
+  try_command(attempt, "g")
+}
+
+test "a run keeps out every command from another folder, in each of its passes" {
+  make_linked_grids()
+  attempt = each(Attempt.all)
+  if attempt is :init { io.remove("h/journal") }
+  _ = engine.run("g", Request { ..request, max_steps_per_pass: 1 }, _ => {
+    expect try_command(attempt, "h") fails FolderError.busy
+  })
+
+  expect_stepped()
+}
+
+test "a show keeps out a run from another folder, but not a show" {
+  make_linked_grids()
+  show("g", _ => {
+    expect run_quietly("h") fails FolderError.busy
+    show("h", _ => {}) catch FolderError(refusal) { panic("{refusal}") }
+  })
+}
+
+test "show needs only permission to read" {
+  save_sparse(single_release())
+  init("g", field)
+  file_details.chmod("g/cells", 0o444)
+  file_details.chmod("g/journal", 0o444)
+  file_details.chmod("g", 0o555)
+  try_command(:show, "g")
+}

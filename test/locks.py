@@ -37,6 +37,32 @@ def start(arguments):
     return process
 
 
+def check_flock():
+    shared, exclusive = ["flock", "-s", "grid/cells"], ["flock", "-x", "grid/cells"]
+    expect_busy("init", "grid", shared)
+    expect_done("init", "grid")
+    expect_busy("run", "grid", shared)
+    expect_done("show", "grid", shared)
+    expect_busy("show", "grid", exclusive)
+    expect_done("status", "grid", exclusive)
+    expect_done("plan", "grid", exclusive)
+
+
+def can_flock(kind):
+    return subprocess.call(["flock", "-n", kind, "grid/cells", "true"]) == 0
+
+
+def check_shows():
+    """The first waits for its reader, and keeps its lock meanwhile."""
+    show = start(command("show", "grid"))
+    try:
+        assert can_flock("-s") and not can_flock("-x")
+        expect_done("show", "grid")
+    finally:
+        show.kill()
+        show.wait()
+
+
 def check_hard_link():
     os.mkdir("link")
     os.link("grid/cells", "link/cells")
@@ -50,6 +76,7 @@ def check_hard_link():
         expect_busy("run", "link")
         expect_busy("show", "link")
         expect_done("status", "grid")
+        assert not can_flock("-s")
     finally:
         run.kill()
         run.wait()
@@ -59,8 +86,10 @@ def main():
     os.mkdir("grid")
     with open("grid/cells", "wb") as file:
         subprocess.check_call([PROGRAM, "generate", *SIZE], stdout=file)
-    expect_done("init", "grid")
+    check_flock()
+    check_shows()
     check_hard_link()
+    assert can_flock("-x"), "a run that was killed has kept its lock"
 
 
 main()
