@@ -1,7 +1,7 @@
 # Notes
 
 ## Open questions
-- **Do several machines share a grid's folder?** The lock is on the folder, which on NFS or SMB may only keep out commands on the same machine. Locking `cells` too would cover the others. Neither has been tried there.
+None.
 
 ## Rules that must always hold
 1. My finished grid equals a plain two-copy calculation in every cell.
@@ -12,6 +12,7 @@
 6. I'm never shown a half-stepped grid as a result, and damaged scratch data never gets into my grid.
 7. `init` never changes a cell's value, even if it's killed or the disk fills.
 8. Once `init` has accepted a sparse grid, a run needs no disk beyond `--scratch`, and recovers from a disk error as any other does.
+9. While a run is stepping my cells, no other command steps or shows them, from any folder.
 
 ## Other rules
 - The owner has settled the rule of eighths in README.md, since SPEC.md gives no formula. Cells are unsigned 32-bit integers, and their total never changes.
@@ -27,5 +28,5 @@
 - `init` refuses a folder that has a `journal` or a `scratch`, and a `cells` of the wrong size. It then fills in nothing.
 - `init` can't tell a hole from zeros that were written, so it writes zeros over every aligned 512 bytes of zeros, and over a shorter end that's all zeros. It writes over nothing else. What it has filled in stays so if it fails.
 - A journal of `init`'s can outlast it in two ways: a kill just after it's saved, or a failed save on a disk that then refuses to remove it too. The cells are filled in and synced by then, and another `init` says that there's a journal.
-- `init`, `run` and `show` don't wait for each other, and say that the grid is busy. `status` and `plan` work during a run.
+- A command that can't have a lock says that the grid is busy, whatever its journal says. If `cells` can't be opened, what's wrong with the journal is reported first. A missing `cells` is never created.
 - `cells` and `scratch` can't be symbolic links that lead out of the folder.

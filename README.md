@@ -33,6 +33,15 @@ The exit code is 2 for a wrong command line, and 1 for a refusal or a disk error
 - `run` doesn't look for holes. So it doesn't see those that are made after `init`, as by `cp` or a backup tool, or those in a grid from a build whose `init` didn't fill them in. Such a run takes more disk as it goes, and may give a wrong grid after a failed sync. Copy a grid with `cp --sparse=never --reflink=never`.
 - A disk that compresses or copies on write, such as ZFS or Btrfs, may need new room for any overwrite, so filling in can't keep a place there.
 
+### Sharing a grid
+
+`init` and `run` lock the folder and `cells` exclusively, and `show` locks them shared, with the kind of lock that `flock` takes. A command that can't have its locks exits with 1 at once, says that the grid is busy, and changes nothing. Several `show` commands can run together, and need only permission to read. `status` and `plan` work during a run. To keep out a run while you copy a result:
+
+    flock -s forecast/cells cp forecast/cells result
+
+- NFS and SMB are untried. The lock on `cells` keeps out another machine only if the disk passes locks on.
+- A hard link is no copy of a grid. Runs in the two folders can't overlap, but each changes the same cells, and the other's journal is then wrong about them. Nothing detects that.
+
 ## How it works
 
 The planner finds the most steps, n, for which some tile and its borders fit the limits. The pass then takes those steps in bands if they fit too, and otherwise in tiles.
@@ -70,6 +79,10 @@ Cells that use all 32 bits can't be packed as tightly. With those, the second lo
 ## What's proved
 
 The claims are about calls that return. None says that a run finishes. `src/model.stet` is the plain two-copy calculation that they refer to.
+
+For the locks:
+
+- `run` and `init` write no cell and no journal until they've locked `cells` exclusively, and `show` reads no cell until it has locked it shared. Each has looked for the journal since. That the lock is kept to the end, and keeps others out, is only tested.
 
 For `init`, if nothing else changes `cells` meanwhile:
 
@@ -116,6 +129,7 @@ In tiles:
 - Recovery in both methods, after a simulated power cut or disk error at each change of a small run, and after real kills.
 - That `init` leaves no hole, on a simulated disk and a real one (`test/holes.py`), that it can be repeated after a kill or a full disk, that a failed one leaves no journal, and that a refused one fills in nothing. That a run then needs no more disk than `--scratch`, and recovers from a disk error.
 - That a full disk doesn't keep out a later run that fits, and that a run outlives the reader of its output.
-- That the smallest ring lets a pass end, that the files stay within the scratch formula, and that a second command is refused during a run.
+- That the smallest ring lets a pass end, and that the files stay within the scratch formula.
+- That a second command is refused during a run, from the same folder or through a hard link, and that `flock` keeps commands out (`test/locks.py`).
 - That the built program's peak memory is within its plan and the allowance above, in both methods, through every packing, over many passes and for drawn shapes and limits (`test/memory.py`).
 - That a 256 MiB grid comes out the same in one tile, in many, and in bands (`test/large.sh`).

@@ -130,8 +130,12 @@ pub fn run(path: Path, request: Request, announce: fn(AnyPass)) -> Journal {
   claim before folder.save_journal(_, _) { folder.has_locked_grid(path, false) } except [announce]
 
   _lock = folder.lock(path)
+  cells = folder.lock_cells(path) catch io.Error(error) {
+    _ = folder.load_journal(path)  // What's wrong with the journal is reported first.
+    fail error
+  }
+
   var journal = folder.load_journal(path)
-  cells = io.open_to_write(folder.cells_path(path), create: false)
   folder.check_size(cells, journal.grid())
 
   save_again(path, journal)

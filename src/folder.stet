@@ -36,6 +36,15 @@ pub fn lock(folder: Path, shared: Bool = false) -> io.Lock {
   io.lock("{folder}/", 0s, shared) catch io.Error { reason: :busy, .. } { fail FolderError.busy }
 }
 
+// Opens the cells, for writing too unless `shared`, and locks them until they're closed. Unlike the
+// folder's lock, this one is seen through any name for them, and should be from other machines.
+pub fn lock_cells(folder: Path, shared: Bool = false) -> io.File {
+  path = cells_path(folder)
+  cells = if shared { io.open(path) } else { io.open_to_write(path, create: false) }
+  cells.lock(0s, shared) catch io.Error { reason: :busy, .. } { fail FolderError.busy }
+  cells
+}
+
 // Whether the cells have been locked in this way, with no wait.
 pub spec fn has_locked_cells(folder: Path, is_shared: Bool) -> Bool {
   any io.File.lock(file, wait, shared) returned _ {
@@ -90,6 +99,11 @@ pub fn check_size(cells: io.File, grid: Dimensions) {
   if found != expected { fail FolderError.wrong_size(found, expected) }
 }
 
+fn check_is_new(folder: Path) {
+  if io.exists(journal_path(folder)) { fail FolderError.has_journal }
+  if io.exists(scratch_path(folder)) { fail FolderError.lost_journal }
+}
+
 spec fn has_locked_new_cells(folder: Path) -> Bool {
   has_locked_cells(folder, false) and after io.File.lock(_, _, _) returned _ {
     any io.exists(path) returned false { path == journal_path(folder) }
@@ -125,9 +139,12 @@ pub fn init(folder: Path, grid: Dimensions) {
   claim before save_journal(_, _) { has_locked_new_cells(folder) }
 
   _lock = lock(folder)
-  if io.exists(journal_path(folder)) { fail FolderError.has_journal }
-  if io.exists(scratch_path(folder)) { fail FolderError.lost_journal }
-  cells = io.open_to_write(cells_path(folder), create: false)
+  cells = lock_cells(folder) catch io.Error(error) {
+    check_is_new(folder)  // What's wrong with the folder is reported first.
+    fail error
+  }
+
+  check_is_new(folder)
   check_size(cells, grid)
 
   // Whatever wrote the cells may not have synced them, or their name. Their values are made safe
@@ -144,6 +161,11 @@ pub fn init(folder: Path, grid: Dimensions) {
   }
 }
 
+fn even_grid(folder: Path) -> Dimensions {
+  :even(grid, _) = load_journal(folder) else fail FolderError.uneven
+  grid
+}
+
 const piece_bytes = 64 * 1024
 
 // Passes the cells to `add` as text, with a line for each row.
@@ -156,8 +178,12 @@ pub fn show(folder: Path, add: fn([u8]) fails io.Error) {
   claim before io.File.read_exact(_, _, _) { has_locked_grid(folder, true) } except [add]
 
   _lock = lock(folder, shared: true)
-  :even(grid, _) = load_journal(folder) else fail FolderError.uneven
-  cells = io.open(cells_path(folder))
+  cells = lock_cells(folder, shared: true) catch io.Error(error) {
+    _ = even_grid(folder)  // What's wrong with the journal is reported first.
+    fail error
+  }
+
+  grid = even_grid(folder)
   check_size(cells, grid)
 
   size = cell_bytes * grid.area().cell_count()

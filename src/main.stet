@@ -37,6 +37,7 @@ claim never uses files except [
   folder.save_journal,
   folder.save_progress,
   io.open_to_write,
+  io.File.lock,
   io.File.write_at,
   io.File.sync,
   io.sync,
