@@ -127,7 +127,7 @@ In tiles:
 
 - That the whole finished grid equals a plain two-copy calculation in every cell. Beyond the proved parts, this covers the order in which bands go through the stages, that a row is read before it's overwritten, that scratch data reads back as it was saved, and where a restart begins. The threads are tried in many orders.
 - Recovery in both methods, after a simulated power cut or disk error at each change of a small run, and after real kills.
-- That `init` leaves no hole, on a simulated disk and a real one (`test/holes.py`), that it can be repeated after a kill or a full disk, that a failed one leaves no journal, and that a refused one fills in nothing. That a run then needs no more disk than `--scratch`, and recovers from a disk error.
+- That `init` leaves no hole, on a simulated disk and a real one (`test/holes.py`), that its memory doesn't grow with the grid, that it can be repeated after a kill or a full disk, that a failed one leaves no journal, and that a refused one fills in nothing. That a run then needs no more disk than `--scratch`, and recovers from a disk error.
 - That a full disk doesn't keep out a later run that fits, and that a run outlives the reader of its output.
 - That the smallest ring lets a pass end, and that the files stay within the scratch formula.
 - That a second command is refused during a run, from the same folder or through a hard link, and that `flock` keeps commands out (`test/locks.py`).

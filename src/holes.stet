@@ -16,6 +16,7 @@ pub fn fill(file: io.File) {
 
   size = file.size()
   for start in 0..size by piece_bytes {
+    // Each piece begins at a sector, and the sectors before it are done.
     invariant start % sector_bytes == 0
     invariant every contents: List<u8> {
       if io.holds(file.name, contents) { are_filled_below(file.name, contents, start) }
@@ -57,7 +58,8 @@ spec fn is_blank(contents: [u8], start: Int, end: Int) -> Bool {
   every at in max(start, 0)..min(end, contents.size) { contents[at] == 0 }
 }
 
-// Whether each sector of the file that could have been a hole has been written whole.
+// Whether each sector of the file that could have been a hole has been written whole. It has its
+// own size for a sector, so that a larger one in the code would be refused.
 pub spec fn are_filled(name: Str) -> Bool {
   every contents: List<u8> {
     if io.holds(name, contents) { are_filled_below(name, contents, contents.size) }
