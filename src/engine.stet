@@ -128,6 +128,7 @@ pub fn run(path: Path, request: Request, announce: fn(AnyPass)) -> Journal {
   claim before io.File.write_at(_, _, _) { folder.has_locked_grid(path, false) } except [announce]
   claim before io.remove(_, _) { folder.has_locked_grid(path, false) } except [announce]
   claim before folder.save_journal(_, _) { folder.has_locked_grid(path, false) } except [announce]
+  claim before folder.save_progress(_, _) { folder.has_locked_grid(path, false) } except [announce]
 
   _lock = folder.lock(path)
   cells = folder.lock_cells(path) catch io.Error(error) {
