@@ -7,12 +7,15 @@ None.
 1. My finished grid equals a plain two-copy calculation in every cell.
 2. After a kill, a power cut or a disk error, running the command again gives me that same grid.
 3. A saved border is dropped only after every tile or band that reads it has durably advanced.
-4. A run's cells and files stay within the memory and scratch space that I gave it. The program itself may take 5 MiB beyond `--memory`, or 10 in a run of several passes.
+4. A run's cells and files stay within the memory and scratch space that I gave it. The program itself may take 5 MiB beyond `--memory`, or 10 in a run of several passes, however many readings it takes. Probes and readings don't count as scratch space.
 5. Each pass takes the most steps that fit those limits in tiles, unless I ask for fewer.
 6. I'm never shown a half-stepped grid as a result, and damaged scratch data never gets into my grid.
 7. `init` never changes a cell's value, even if it's killed or the disk fills.
 8. Once `init` has accepted a sparse grid, a run needs no disk beyond `--scratch`, and recovers from a disk error as any other does.
 9. While a run is stepping my cells, no other command steps or shows them, from any folder.
+10. Every reading is the plain two-copy calculation's value of that cell at that step.
+11. After any kills, power cuts, disk errors or changes of limits, I get each reading that's due exactly once.
+12. Probes never change my grid, or the steps that a pass takes. Damage to probes or readings never costs me the grid.
 
 ## Other rules
 - The owner has settled the rule of eighths in README.md, since SPEC.md gives no formula. Cells are unsigned 32-bit integers, and their total never changes.
@@ -23,10 +26,17 @@ None.
 - A run to a step before the grid's, or before the end of an unfinished pass, is refused.
 - All of a pass's scratch space is written before its first overwrite, and removed after its last. With several rows and columns of tiles, that's a little more than the borders fill. In bands, it's the border and up to 32 MiB more.
 - If that space doesn't fit the disk, the run removes what it wrote and fails, with the grid even. A scratch file that a stopped run left beside an even grid is removed by the next, even on a full disk.
-- A build from before bands reports the journal of an unfinished pass in bands as damaged. It reads any other journal.
+- A build from before bands reports the journal of an unfinished pass in bands as damaged. A build from before probes says the same of a grid that has probes or readings. They read any other journal.
 - If a needed scratch block or the journal is damaged or lost, the run stops, and there's no repair.
-- `init` refuses a folder that has a `journal` or a `scratch`, and a `cells` of the wrong size. It then fills in nothing.
+- `init` refuses a folder that has a `journal`, a `scratch` or a probe log, and a `cells` of the wrong size. It then fills in nothing.
 - `init` can't tell a hole from zeros that were written, so it writes zeros over every aligned 512 bytes of zeros, and over a shorter end that's all zeros. It writes over nothing else. What it has filled in stays so if it fails.
 - A journal of `init`'s can outlast it in two ways: a kill just after it's saved, or a failed save on a disk that then refuses to remove it too. The cells are filled in and synced by then, and another `init` says that there's a journal.
 - A command that can't have a lock says that the grid is busy, whatever its journal says. If `cells` can't be opened, what's wrong with the journal is reported first. A missing `cells` is never created.
-- `cells` and `scratch` can't be symbolic links that lead out of the folder.
+- `cells`, `scratch` and the probe log can't be symbolic links that lead out of the folder.
+- A list's numbers are plain digits, with no sign. Its lines are counted from 1, blank ones too, and may begin or end with spaces or tabs. A repeated name is bad where it's repeated, and a long list at its 1,001st probe.
+- A `watch` that fails with a disk error has also happened wholly or not at all, and can be repeated.
+- `readings` checks the whole probe log. `run` and `watch` check its size, its list, and its last 128 MiB or 10,000 records, whichever is less, so that a long history doesn't slow them. With an empty list, `run` skips that last check.
+- A run that finds damage exits with 1 even if it has no step to take, and so does a `watch` without `--clear`. `plan`, `status` and `show` don't look for it.
+- Putting back a true copy of the probe log mends the damage, unless a run has gone on with a pass without it.
+- A disk error on the probe log isn't damage. The run stops, even in the middle of a pass, so that no reading is lost.
+- A run that fills the disk gives back the room of any readings that it hadn't journaled.
