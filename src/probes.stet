@@ -1,0 +1,65 @@
+// Probes, which name the cells that a run reads, and the lists that people write of them.
+import io
+import ./geometry { Coordinate, Dimensions }
+import ./tiling { Steps }
+
+pub const max_probes = 1000
+
+const max_name_bytes = 32
+const name_bytes = ascii_set_where(c => c is 'a'..='z' | 'A'..='Z' | '0'..='9' | '-' | '_')
+const separators = ascii_set(" \t")
+
+// It's read at each step that's a multiple of `interval`.
+pub data Probe { name: Text, x: Coordinate, y: Coordinate, interval: Steps }
+
+pub table Problem | message: LogLine {
+  wrong_fields    | "expected NAME X Y EVERY"
+  bad_name        | "NAME must be 1 to 32 ASCII letters, digits, - or _"
+  repeated_name   | "an earlier probe has that name"
+  bad_cell        | "X and Y must be a column and a row of the grid, counting from 0"
+  bad_interval    | "EVERY must be 1 to 10^18"
+  too_many        | "a list can have at most 1,000 probes"
+}
+
+pub data BadLine { number: Int, problem: Problem }
+
+pub BadLine is Shown {
+  fn text(self) -> LogLine { "line {@number}: {@problem.message}" }
+}
+
+pub fn read_list(path: Path, grid: Dimensions) -> List<Probe> {
+  var list = List<Probe>(), number = 0
+  io.reader(path).each_line(line => {
+    number += 1
+    add_line(edit list, line, grid) catch problem { fail BadLine { number, problem } }
+  })
+
+  list
+}
+
+fn add_line(edit list: List<Probe>, line: [u8], grid: Dimensions) {
+  fields = line.split_in(separators).filter(field => not field.is_empty())
+  if fields.is_empty() { return }
+
+  probe = parse(fields, grid)
+  if list.any(earlier => earlier.name == probe.name) { fail Problem.repeated_name }
+  if list.size >= max_probes { fail Problem.too_many }
+  list.push(probe)
+}
+
+fn parse(fields: [[u8]], grid: Dimensions) -> Probe {
+  claim if succeeds { grid.area().has(result.x, result.y) }
+
+  [name, column, row, period] = fields else fail Problem.wrong_fields
+  if name.size > max_name_bytes or not name.all(byte => name_bytes.has(byte)) {
+    fail Problem.bad_name
+  }
+
+  x = column.parse_digits(10) else fail Problem.bad_cell
+  y = row.parse_digits(10) else fail Problem.bad_cell
+  if x >= grid.width or y >= grid.height { fail Problem.bad_cell }
+
+  number = period.parse_digits(10) else fail Problem.bad_interval
+  interval = Steps.of(number) else fail Problem.bad_interval
+  Probe { name: name.utf8_lossy(), x, y, interval }
+}
