@@ -11,7 +11,7 @@ import tasks
 import ./banding { Banding }
 import ./folder
 import ./geometry { cell_bytes }
-import ./journal { BandPass, Journal }
+import ./journal { BandPass, Journal, LogMark }
 import ./ledger { Ledger }
 import ./packing { Packing }
 import ./ring { Piece, Ring }
@@ -37,20 +37,32 @@ const synced = tasks.Notify.new()
 const journaled = tasks.Notify.new()
 
 // Returns the last journal entry, which is an even one.
-pub fn finish(path: Path, cells: io.File, start: BandPass, edit stations: Stations) -> Journal {
+pub fn finish(
+  path: Path,
+  cells: io.File,
+  start: BandPass,
+  mark: LogMark?,
+  edit stations: Stations,
+) -> Journal {
   claim if succeeds { result == :even(start.bands.grid, start.to_step) }
   claim if succeeds { folder.has_journaled(path, result) }
 
   // The grid is only journaled as even once every thread has ended without a failure.
-  claim before folder.save_journal(_, _) { run_threads returned _ }
+  claim before folder.save_journal(_, _, _) { run_threads returned _ }
 
-  run_threads(path, cells, start, edit stations)
+  run_threads(path, cells, start, mark, edit stations)
   last_entry = Journal.even(start.bands.grid, start.to_step)
-  folder.save_journal(path, last_entry)
+  folder.save_journal(path, last_entry, mark)
   last_entry
 }
 
-fn run_threads(path: Path, cells: io.File, start: BandPass, edit stations: Stations) {
+fn run_threads(
+  path: Path,
+  cells: io.File,
+  start: BandPass,
+  mark: LogMark?,
+  edit stations: Stations,
+) {
   // The ledger only hears from the functions whose claims say that they tell it the truth.
   claim never uses Ledger.note_saved except [save_piece]
   claim never uses Ledger.note_written except [overwrite_rows]
@@ -68,7 +80,7 @@ fn run_threads(path: Path, cells: io.File, start: BandPass, edit stations: Stati
   stations.begin_pass(bands)
   with Progress = recover(old_rows, start), Relay = stations.hand_over() {
     cores.each(3 + bands.workers, thread => match thread {
-      0 => keep_journal(path)
+      0 => keep_journal(path, mark)
       1 => keep_syncing(cells, old_rows.file)
       2 => save_pieces(cells, old_rows, start)
       else => work(cells, old_rows, start, thread - 3)
@@ -145,14 +157,14 @@ fn sync_both(cells: io.File, scratch_file: io.File) {
 }
 
 // This has its own thread so that the disk isn't idle between syncs. It leaves out the last entry.
-fn keep_journal(path: Path) {
+fn keep_journal(path: Path, mark: LogMark?) {
   // No overwrite is allowed, and no saved piece is dropped, until the entry for it is durable.
   claim before Progress.note_journaled(entry) {
-    last folder.save_progress(_, saved) returned _ and saved == entry
+    last folder.save_progress(_, saved, _) returned _ and saved == entry
   }
 
   // Only an entry that the ledger has as synced is journaled.
-  claim before folder.save_progress(_, entry) {
+  claim before folder.save_progress(_, entry, _) {
     last Progress.synced_entry returned some(confirmed) and confirmed == entry
   }
 
@@ -160,7 +172,7 @@ fn keep_journal(path: Path) {
     entry = wait_for(synced, () => Progress.synced_entry())
     if entry.is_finished() { return }
 
-    folder.save_progress(path, entry)
+    folder.save_progress(path, entry, mark)
     Progress.note_journaled(entry)
     journaled.wake_all()
   }

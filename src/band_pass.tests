@@ -24,7 +24,8 @@ fn check_pass_with(edit stations: Stations, start: [u32], bare: Banding, extra_r
   scratch.create("g/scratch", bands.ring_bytes, 1 << 20)
 
   last_entry = Journal.even(bands.grid, 7 + bands.steps)
-  expect finish("g", io.open_to_write("g/cells"), BandPass(bands, 7), edit stations) == last_entry
+  expect finish("g", io.open_to_write("g/cells"), BandPass(bands, 7), none, edit stations)
+    == last_entry
   expect Fs.files["g/cells"] == plain.file_bytes(plain.after(start, bands.grid.width, bands.steps))
   expect folder.load_journal("g") == last_entry
   expect Fs.files["g/scratch"].size == bands.ring_bytes
@@ -101,7 +102,7 @@ fn begin_sample() {
   Fs.files["g/cells"] = plain.file_bytes(sample_cells(0))
   folder.init("g", sample.grid)
   scratch.create("g/scratch", sample.ring_bytes, 1 << 20)
-  folder.save_journal("g", :banded(BandPass(sample, 0)))
+  folder.save_journal("g", :banded(BandPass(sample, 0)), none)
 }
 
 fn run_quietly(asked: Request = request) {

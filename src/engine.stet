@@ -3,7 +3,7 @@ import io
 import ./band_pass
 import ./folder
 import ./geometry { Side }
-import ./journal { Journal, Step }
+import ./journal { Contents, Journal, Step }
 import ./method { AnyPass }
 import ./passes
 import ./planner { Limits }
@@ -89,22 +89,22 @@ fn resume(pass: AnyPass, request: Request) -> AnyPass {
 // The threads of a pass in bands write the journal too, so the entry has to come after they've all
 // ended.
 spec fn is_even(path: Path) -> Bool {
-  last folder.save_journal(saved_in, saved) returned _
+  last folder.save_journal(saved_in, saved, _) returned _
     and saved_in == path
     and saved is :even(..)
     and band_pass.run_threads never failed
-    and after band_pass.run_threads(_, _, _, _) returned _ { folder.save_journal returned _ }
+    and after band_pass.run_threads(_, _, _, _, _) returned _ { folder.save_journal returned _ }
 }
 
 // Whether the journal was even when this run found it, has been synced since, and has had no other
 // entry.
 spec fn is_still_even(path: Path) -> Bool {
-  last folder.load_journal(loaded_from) returned found
+  last folder.load(loaded_from) returned found
     and loaded_from == path
-    and found is :even(..)
+    and found.entry is :even(..)
     and band_pass.run_threads never called
     and not (folder.save_journal returned _)
-    and (every folder.save_journal(_, saved) failed _ { saved == found })
+    and (every folder.save_journal(_, saved, _) failed _ { saved == found.entry })
     and last io.sync(synced) returned _
     and synced == path
 }
@@ -127,8 +127,12 @@ pub fn run(path: Path, request: Request, announce: fn(AnyPass)) -> Journal {
   // Nothing is changed until the cells are locked against every other command.
   claim before io.File.write_at(_, _, _) { folder.has_locked_grid(path, false) } except [announce]
   claim before io.remove(_, _) { folder.has_locked_grid(path, false) } except [announce]
-  claim before folder.save_journal(_, _) { folder.has_locked_grid(path, false) } except [announce]
-  claim before folder.save_progress(_, _) { folder.has_locked_grid(path, false) } except [announce]
+  claim before folder.save_journal(_, _, _) { folder.has_locked_grid(path, false) } except [
+    announce,
+  ]
+  claim before folder.save_progress(_, _, _) { folder.has_locked_grid(path, false) } except [
+    announce,
+  ]
 
   _lock = folder.lock(path)
   cells = folder.lock_cells(path) catch io.Error(error) {
@@ -136,10 +140,11 @@ pub fn run(path: Path, request: Request, announce: fn(AnyPass)) -> Journal {
     fail error
   }
 
-  var journal = folder.load_journal(path)
+  found = folder.load(path)
+  var journal = found.entry
   folder.check_size(cells, journal.grid())
 
-  save_again(path, journal)
+  save_again(path, found)
   var stations = Stations()
   loop {
     invariant folder.has_journaled(path, journal)
@@ -154,22 +159,22 @@ pub fn run(path: Path, request: Request, announce: fn(AnyPass)) -> Journal {
     journal = match pass {
       :in_tiles(start) => {
         stations = Stations()  // The tiles need that memory.
-        passes.finish(path, cells, start)
+        passes.finish(path, cells, start, found.mark)
       }
-      :in_bands(start) => band_pass.finish(path, cells, start, edit stations)
+      :in_bands(start) => band_pass.finish(path, cells, start, found.mark, edit stations)
     }
   }
 }
 
 // An earlier run may have been stopped before its last entry was durable, and this one is about to
 // rely on it. If the disk is full, that run's scratch file may be what has taken the room.
-fn save_again(path: Path, journal: Journal) {
-  folder.save_journal(path, journal) catch io.Error(error) {
-    if error.reason is not :full or journal is not :even(..) { fail error }
+fn save_again(path: Path, found: Contents) {
+  folder.save_journal(path, found.entry, found.mark) catch io.Error(error) {
+    if error.reason is not :full or found.entry is not :even(..) { fail error }
 
     io.sync(path)
     io.remove(folder.scratch_path(path))
-    folder.save_journal(path, journal)
+    folder.save_journal(path, found.entry, found.mark)
   }
 }
 

@@ -2,7 +2,7 @@
 import io
 import ./geometry { Dimensions, cell_bytes }
 import ./holes
-import ./journal { BandPass, Journal }
+import ./journal { BandPass, Contents, Journal, LogMark }
 
 pub type FolderError =
   | busy
@@ -55,11 +55,10 @@ pub spec fn has_locked_cells(folder: Path, is_shared: Bool) -> Bool {
 // The same, and the journal has been read since. Until then, a run on another machine could have
 // changed it.
 pub spec fn has_locked_grid(folder: Path, is_shared: Bool) -> Bool {
-  has_locked_cells(folder, is_shared)
-    and after io.File.lock(_, _, _) returned _ { load_journal returned _ }
+  has_locked_cells(folder, is_shared) and after io.File.lock(_, _, _) returned _ { load returned _ }
 }
 
-pub fn load_journal(folder: Path) -> Journal {
+pub fn load(folder: Path) -> Contents {
   encoded = io.read(journal_path(folder)) catch io.Error { reason: :missing, .. } {
     fail FolderError.no_journal
   }
@@ -67,31 +66,33 @@ pub fn load_journal(folder: Path) -> Journal {
   journal.decode(encoded) else fail FolderError.damaged_journal
 }
 
-spec fn has_replaced_journal(folder: Path, entry: Journal) -> Bool {
+pub fn load_journal(folder: Path) -> Journal { load(folder).entry }
+
+spec fn has_replaced_journal(folder: Path, entry: Journal, mark: LogMark?) -> Bool {
   last io.save(path, encoded, is_durable) returned _
     and path == journal_path(folder)
-    and encoded == journal.encode(entry)
+    and encoded == journal.encode(entry, mark)
     and is_durable
 }
 
 // The journal is durable when this returns. After a crash, it's the old one or the new one.
-pub fn save_journal(folder: Path, entry: Journal) {
-  claim if succeeds { has_replaced_journal(folder, entry) }
+pub fn save_journal(folder: Path, entry: Journal, mark: LogMark?) {
+  claim if succeeds { has_replaced_journal(folder, entry, mark) }
 
-  io.save(journal_path(folder), journal.encode(entry))
+  io.save(journal_path(folder), journal.encode(entry, mark))
 }
 
 // Whether this is the latest entry that `save_journal` was given, and it was saved.
 pub spec fn has_journaled(folder: Path, entry: Journal) -> Bool {
-  last save_journal(saved_in, saved) returned _ and saved_in == folder and saved == entry
+  last save_journal(saved_in, saved, _) returned _ and saved_in == folder and saved == entry
 }
 
 // Does what `save_journal` does, for the thread that journals a pass in bands. It has its own name
 // because a claim can't ask for the last call of a function that other threads call.
-pub fn save_progress(folder: Path, pass: BandPass) {
-  claim if succeeds { has_replaced_journal(folder, :banded(pass)) }
+pub fn save_progress(folder: Path, pass: BandPass, mark: LogMark?) {
+  claim if succeeds { has_replaced_journal(folder, :banded(pass), mark) }
 
-  io.save(journal_path(folder), journal.encode(:banded(pass)))
+  io.save(journal_path(folder), journal.encode(:banded(pass), mark))
 }
 
 pub fn check_size(cells: io.File, grid: Dimensions) {
@@ -113,14 +114,14 @@ spec fn has_locked_new_cells(folder: Path) -> Bool {
 // Takes the cells that are in the folder as step 0, without copying them.
 pub fn init(folder: Path, grid: Dimensions) {
   // A journal that's there is never replaced, and a new one only vouches for durable cells.
-  claim before save_journal(_, _) {
+  claim before save_journal(_, _, _) {
     (any io.exists(path) returned false { path == journal_path(folder) })
       and (any io.File.sync(file) returned _ { file.name == cells_path(folder).display() })
       and any io.sync(path) returned _ { path == folder }
   }
 
   // It vouches that they have no holes, too, so each filling has been synced.
-  claim before save_journal(_, _) {
+  claim before save_journal(_, _, _) {
     holes.are_filled(cells_path(folder).display()) and after io.File.write_at(_, _, _) returned _ {
       any io.File.sync(file) returned _ { file.name == cells_path(folder).display() }
     }
@@ -136,7 +137,7 @@ pub fn init(folder: Path, grid: Dimensions) {
 
   // Nothing is written until the cells are locked, and no journal has been found since.
   claim before io.File.write_at(_, _, _) { has_locked_new_cells(folder) }
-  claim before save_journal(_, _) { has_locked_new_cells(folder) }
+  claim before save_journal(_, _, _) { has_locked_new_cells(folder) }
 
   _lock = lock(folder)
   cells = lock_cells(folder) catch io.Error(error) {
@@ -155,7 +156,7 @@ pub fn init(folder: Path, grid: Dimensions) {
   io.sync(folder)
 
   // A save can fail after it has put the journal in place.
-  save_journal(folder, :even(grid, 0)) catch io.Error(error) {
+  save_journal(folder, :even(grid, 0), none) catch io.Error(error) {
     io.remove(journal_path(folder)) catch io.Error(_) {}  // The first error is the one to report.
     fail error
   }

@@ -71,16 +71,40 @@ pub fn Journal.grid(self) -> Dimensions {
   }
 }
 
-pub fn encode(journal: Journal) -> List<u8> {
-  var encoded = bytes.encode(journal)
+// The probe log has one of two numbers, so that a new one can be made while the journal relies on
+// the old.
+pub type LogNumber = Int where 1 <= it <= 2
+
+// The part of the probe log that counts, which is durable. Whatever follows it is left over from a
+// command that was stopped.
+pub data LogMark {
+  file: LogNumber?,  // none once a pass has gone on without the log, since it was damaged
+  size: Size,
+  checksum: u32,  // of all those bytes
+  list_at: Size,  // where the current list of probes is
+}
+
+pub LogMark is Bytes { is_saved = true }
+
+// One save changes both, so the readings always agree with the cells. A grid that has no probe log
+// has no mark, and its file is just as builds from before probes wrote it.
+pub data Contents { entry: Journal, mark: LogMark? }
+
+pub fn encode(entry: Journal, mark: LogMark?) -> List<u8> {
+  var encoded = bytes.encode(entry)
+  if mark is some(kept) { bytes.encode_to(kept, edit encoded) }
   encoded.put_le32(crc.crc32c(0, encoded))
   encoded
 }
 
 // Returns none if the bytes are damaged.
-pub fn decode(encoded: [u8]) -> Journal? {
+pub fn decode(encoded: [u8]) -> Contents? {
   checksum = try encoded.le32(encoded.size - 4)
   body = encoded[..encoded.size - 4]
   if crc.crc32c(0, body) != checksum { return none }
-  bytes.try_decode<Journal>(body)
+
+  var at = 0
+  entry = try bytes.try_decode_at<Journal>(body, edit at)
+  if at == body.size { return Contents { entry, mark: none } }
+  Contents { entry, mark: try bytes.try_decode<LogMark>(body[at..]) }
 }

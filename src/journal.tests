@@ -1,19 +1,27 @@
+import codec
 import ./banding { max_workers }
 import ./geometry { max_side }
 import ./planner
 
 test "a journal reads back, unless a byte is changed or it's cut short" (
-  journal: Journal,
+  contents: Contents,
   position: u8,
   change: u8,
 ) {
-  var encoded = encode(journal)
-  expect decode(encoded) == journal
+  var encoded = encode(contents.entry, contents.mark)
+  expect decode(encoded) == contents
 
   at = Int(position) % encoded.size
   expect decode(encoded[..at]) is none
   encoded[at] ^= change
   expect (decode(encoded) is none) == (change != 0)
+}
+
+const largest_mark = LogMark { file: 2, size: 1 << 56, checksum: u32.max_value(), list_at: 1 << 56 }
+
+test "a journal with no mark has the bytes that builds from before probes gave it" {
+  entry = Journal.even(Dimensions { width: 3, height: 2 }, 0)
+  expect codec.hex(encode(entry, none)) == "c2ed6682ff6e98fb020300d54279bf"
 }
 
 test "two copies of a journal with the largest numbers fit the planner's allowance" {
@@ -26,7 +34,7 @@ test "two copies of a journal with the largest numbers fit the planner's allowan
 
   tile = Tile { column: tiling.columns() - 1, row: tiling.rows() - 1 }
   pass = Pass { tiling, to_step: max_step, tile, phase: :overwriting }
-  expect 2 * encode(:uneven(pass)).size <= planner.journal_allowance
+  expect 2 * encode(:uneven(pass), largest_mark).size <= planner.journal_allowance
 }
 
 test "so do two copies of a pass in bands" {
@@ -47,5 +55,5 @@ test "so do two copies of a pass in bands" {
     ring_start: 1 << 56,
   }
 
-  expect 2 * encode(:banded(pass)).size <= planner.journal_allowance
+  expect 2 * encode(:banded(pass), largest_mark).size <= planner.journal_allowance
 }

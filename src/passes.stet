@@ -9,7 +9,7 @@ import io
 import ./cell_file { Region }
 import ./folder
 import ./geometry { Rect }
-import ./journal { Journal, Pass }
+import ./journal { Journal, LogMark, Pass }
 import ./layout
 import ./planner
 import ./scratch
@@ -17,14 +17,14 @@ import ./tiling { Border, reads }
 import ./window { Window }
 
 // Visits the remaining tiles, and returns the last journal entry, which is an even one.
-pub fn finish(path: Path, cells: io.File, start: Pass) -> Journal {
+pub fn finish(path: Path, cells: io.File, start: Pass, mark: LogMark?) -> Journal {
   claim if succeeds { result == :even(start.tiling.grid, start.to_step) }
   claim if succeeds { folder.has_journaled(path, result) }
 
   // After the first, each visit takes up just what the journal has.
   claim before visit(pass: visited) {
     if folder.save_journal called {
-      last folder.save_journal(_, saved) returned _ and saved == :uneven(visited)
+      last folder.save_journal(_, saved, _) returned _ and saved == :uneven(visited)
     } else {
       visited == start
     }
@@ -37,7 +37,7 @@ pub fn finish(path: Path, cells: io.File, start: Pass) -> Journal {
   loop {
     invariant pass.tiling == start.tiling and pass.to_step == start.to_step
 
-    entry = visit(path, cells, scratch_file, pass, edit window)
+    entry = visit(path, cells, scratch_file, pass, mark, edit window)
     :uneven(next) = entry else return entry
     pass = next
   }
@@ -46,7 +46,7 @@ pub fn finish(path: Path, cells: io.File, start: Pass) -> Journal {
 // Whether the journal has recorded this tile's overwrite, with its step number.
 spec fn is_journaled(pass: Pass) -> Bool {
   pass.phase is :overwriting
-    or (last folder.save_journal(_, saved) returned _
+    or (last folder.save_journal(_, saved, _) returned _
       and saved == :uneven(Pass { ..pass, phase: :overwriting }))
 }
 
@@ -55,6 +55,7 @@ fn visit(
   cells: io.File,
   scratch_file: io.File,
   pass: Pass,
+  mark: LogMark?,
   edit window: Window,
 ) -> Journal {
   // Only the scratch file is written until the journal has the overwrite, and only the grid after.
@@ -81,11 +82,11 @@ fn visit(
   }
 
   // The journal never vouches for a write that hasn't been synced.
-  claim before folder.save_journal(_, _) {
+  claim before folder.save_journal(_, _, _) {
     after io.File.write_at(_, _, _) returned _ { io.File.sync returned _ }
   }
 
-  claim before folder.save_journal(_, _) {
+  claim before folder.save_journal(_, _, _) {
     last io.File.sync(file) returned _
       and file.name == if is_journaled(pass) { cells.name } else { scratch_file.name }
   }
@@ -102,7 +103,7 @@ fn visit(
     :untouched => {
       prepare_tile(cells, scratch_file, pass, edit window)
       scratch_file.sync()
-      folder.save_journal(path, :uneven(Pass { ..pass, phase: :overwriting }))
+      folder.save_journal(path, :uneven(Pass { ..pass, phase: :overwriting }), mark)
     }
     :overwriting => scratch.load(scratch_file, pass, :new_values(pass.tile), edit window)
   }
@@ -110,7 +111,7 @@ fn visit(
   overwrite_tile(cells, pass, window)
   cells.sync()
   entry = pass.after_overwrite()
-  folder.save_journal(path, entry)
+  folder.save_journal(path, entry, mark)
   entry
 }
 
