@@ -1,14 +1,16 @@
-// A grid's folder. It holds `cells`, `journal` and, during a pass, `scratch`.
+// A grid's folder. It holds `cells`, `journal` and, during a pass, `scratch`. A grid that's
+// watched has a probe log too.
 import io
 import ./geometry { Dimensions, cell_bytes }
 import ./holes
-import ./journal { BandPass, Contents, Journal, LogMark }
+import ./journal { BandPass, Contents, Journal, LogMark, LogNumber }
 
 pub type FolderError =
   | busy
   | no_journal
   | has_journal
   | lost_journal
+  | has_probe_log
   | damaged_journal
   | uneven
   | wrong_size(found: Int, expected: Int)
@@ -20,6 +22,7 @@ pub FolderError is Shown {
       :no_journal => "there's no journal in that folder, so run init first"
       :has_journal => "that folder already has a journal"
       :lost_journal => "the journal of an unfinished pass is missing, so the cells may be uneven"
+      :has_probe_log => "that folder has an earlier grid's probes or readings"
       :damaged_journal => "the journal is damaged"
       :uneven => "the grid is in the middle of a pass, so run it again to finish"
       :wrong_size(found, expected) => "the cells file has {found} bytes, but should have {expected}"
@@ -29,6 +32,7 @@ pub FolderError is Shown {
 
 pub fn cells_path(folder: Path) -> Path { "{folder}/cells" }
 pub fn scratch_path(folder: Path) -> Path { "{folder}/scratch" }
+pub fn log_path(folder: Path, number: LogNumber) -> Path { "{folder}/probe-log-{number}" }
 fn journal_path(folder: Path) -> Path { "{folder}/journal" }
 
 // A run may take days, so this doesn't wait for one.
@@ -103,6 +107,9 @@ pub fn check_size(cells: io.File, grid: Dimensions) {
 fn check_is_new(folder: Path) {
   if io.exists(journal_path(folder)) { fail FolderError.has_journal }
   if io.exists(scratch_path(folder)) { fail FolderError.lost_journal }
+  if io.exists(log_path(folder, 1)) or io.exists(log_path(folder, 2)) {
+    fail FolderError.has_probe_log
+  }
 }
 
 spec fn has_locked_new_cells(folder: Path) -> Bool {

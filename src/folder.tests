@@ -4,6 +4,7 @@ import tasks
 import ./engine { Request }
 import ./plain
 import ./planner { Limits }
+import ./watch
 
 with Fs, Disk, FileInfo, FileControl = FakeDisk.new()
 
@@ -112,10 +113,12 @@ test "init can be repeated once a full disk has room" {
 test "an init that's refused fills in nothing" {
   save_sparse(single_release())
   var grid = field, locks = List<io.Lock>()
-  match each(0..4) {
+  match each(0..6) {
     0 => io.save("g/journal", "")
     1 => io.save("g/scratch", "")
     2 => grid.height += 1
+    3 => io.save("g/probe-log-1", "")
+    4 => io.save("g/probe-log-2", "")
     else => locks.push(lock("g"))
   }
 
@@ -172,13 +175,14 @@ fn is_run_let_in(path: Path) -> Bool {
   true
 }
 
-type Attempt = init | run | show
+type Attempt = init | run | show | watch
 
 fn try_command(attempt: Attempt, path: Path) {
   match attempt {
     :init => init(path, field)
     :run => run_quietly(path)
     :show => show(path, _ => {})
+    :watch => watch.replace_list(path, "/dev/null", false)
   }
 }
 

@@ -11,17 +11,19 @@ import ./holes
 import ./journal { Step }
 import ./passes
 import ./planner { Limits }
+import ./probe_log
 import ./report
 import ./sample
 import ./scratch
 import ./tiling { Steps }
+import ./watch
 
 // The claims on what's journaled, written and removed name these calls, so there can be no others.
-claim never uses io.remove except [engine.run, folder.init]
+claim never uses io.remove except [engine.run, folder.init, watch.replace_list]
 claim never uses scratch.create except [engine.run]
 claim never uses io.File.write_at except [engine.run, folder.init]
 claim never uses folder.save_progress except [engine.run]
-claim never uses folder.save_journal except [engine.run, folder.init]
+claim never uses folder.save_journal except [engine.run, folder.init, watch.replace_list]
 
 claim never uses io.File.write_at except [
   holes.fill,
@@ -31,6 +33,9 @@ claim never uses io.File.write_at except [
   band_pass.overwrite_rows,
 ]
 
+claim never uses io.File.add except [probe_log.Log.add]
+claim never uses io.File.resize except [probe_log.Log.open_to_add]
+
 claim never uses files except [
   files.read,
   folder.lock,
@@ -39,6 +44,8 @@ claim never uses files except [
   io.open_to_write,
   io.File.lock,
   io.File.write_at,
+  io.File.add,
+  io.File.resize,
   io.File.sync,
   io.sync,
   io.remove,
@@ -52,6 +59,8 @@ type Command =
   | run(folder: cli.File, RunOptions)    // advance the grid, or resume a run that was stopped
   | status(folder: cli.File)             // say which step the grid is at
   | show(folder: cli.File)               // print the cells as text
+  // have runs read FILE's probes, each a line NAME X Y EVERY
+  | watch(folder: cli.File, file: cli.File, WatchOptions)
 
 data GridOptions {
   width: Side,   // cells in a row
@@ -71,6 +80,10 @@ data RunOptions {
   max_steps_per_pass: Steps?,  // take fewer steps than fit, for larger tiles
 }
 
+data WatchOptions {
+  clear: Bool,  // drop the earlier readings
+}
+
 data ByteCount { bytes: Int }
 
 ByteCount is Shown {
@@ -88,6 +101,7 @@ ByteCount is FromText {
 Command is cli.Cli
 GridOptions is cli.Cli
 SampleOptions is cli.Cli
+WatchOptions is cli.Cli
 
 RunOptions is cli.Cli {
   to as "--to STEP", memory as "--memory SIZE", scratch as "--scratch SIZE"
@@ -136,6 +150,7 @@ fn execute(command: Command) {
     :run(named, options) => run(named.path(), options.request())
     :status(named) => print_result(report.status(folder.load_journal(named.path())))
     :show(named) => io.with_stdout(add => folder.show(named.path(), add))
+    :watch(named, file, options) => watch.replace_list(named.path(), file.path(), options.clear)
   }
 }
 

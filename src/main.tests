@@ -248,3 +248,33 @@ test "a grid that's half-stepped in bands has a status, but isn't shown" with sc
       == refusal("the grid is in the middle of a pass, so run it again to finish")
   })
 }
+
+test "watch prints nothing, and names the first bad line of a list" with scenarios {
+  with_grid(plain.noise(6, 1), 3, () => {
+    write_file("list", "a 2 1 1\n")
+    expect run_command("watch g list") == CommandResult {}
+
+    before = (read_file_bytes("g/journal"), read_file_bytes("g/probe-log-1"))
+    write_file("list", "a 2 1 1\n\nb 3 1 1\n")
+    expect run_command("watch g list --clear")
+      == refusal("line 3: X and Y must be a column and a row of the grid, counting from 0")
+    expect run_command("watch g nothing") == refusal("\"nothing\": no such file or folder")
+    expect (read_file_bytes("g/journal"), read_file_bytes("g/probe-log-1")) == before
+
+    remove_file("g/journal")
+    expect run_command("init g --width 3 --height 2")
+      == refusal("that folder has an earlier grid's probes or readings")
+  })
+}
+
+test "watch is refused in the middle of a pass" with scenarios {
+  with_grid(plain.noise(16 * 16, 1), 16, () => {
+    set_disk_fault(:error_after(20))
+    expect run_command(tiled_run).exit_code == 1
+    set_disk_fault(:ok)
+
+    write_file("list", "a 2 1 1\n")
+    expect run_command(each("watch g list", "watch g list --clear"))
+      == refusal("the grid is in the middle of a pass, so run it again to finish")
+  })
+}

@@ -1,0 +1,148 @@
+// The probe log, which has each list of probes and then the readings that it took.
+//
+// It's only added to, and the journal's mark says how much of it counts. A record is its body's
+// size, its body, that size again and a checksum. The checksum carries on from the record before,
+// so the one in the mark stands for the whole log.
+import bytes { Bytes }
+import crc
+import io
+import ./folder
+import ./journal { LogMark, LogNumber, Step }
+import ./probes { Probe }
+
+pub data Damaged {}
+
+pub Damaged is Shown {
+  fn text(self) -> LogLine {
+    "the stored probes or readings are damaged or lost, and watch with --clear starts afresh"
+  }
+}
+
+// Its probes are read after `from_step`, up to the step of the next list.
+pub data ProbeList { from_step: Step, probes: List<Probe> }
+
+pub ProbeList is Bytes { is_saved = true }
+
+// A body's first byte says which kind it is.
+pub type Record = list(ProbeList) | readings([u8])
+
+const list_kind = u8(1)
+const readings_kind = u8(2)
+
+const frame_bytes = 12
+
+// No body is this large, so a damaged size can't take much memory.
+const max_body_bytes = 192 * 1024
+
+// `mark` covers what has been added, which isn't durable until the file is synced.
+pub type Log { pub readonly file: io.File, pub readonly mark: LogMark, buffer: List<u8> = [] }
+
+// Makes an empty log, in place of any file that has its name.
+pub fn Log.create(path: Path, number: LogNumber) -> Log {
+  io.remove(folder.log_path(path, number))
+  file = io.open_to_write(folder.log_path(path, number))
+  Log { file, mark: LogMark { file: number, size: 0, checksum: 0, list_at: 0 } }
+}
+
+pub fn Log.open_to_read(path: Path, mark: LogMark) -> Log {
+  open_with(path, mark, name => io.open(name))
+}
+
+// Drops whatever follows the mark. Those bytes can't be written over instead, since a sync of them
+// may have failed.
+pub fn Log.open_to_add(path: Path, mark: LogMark) -> Log {
+  log = open_with(path, mark, name => io.open_to_write(name, create: false))
+  if log.file.size() > mark.size { log.file.resize(mark.size) }
+  log
+}
+
+fn open_with(path: Path, mark: LogMark, open: fn(Path) -> io.File fails io.Error) -> Log {
+  number = mark.file else fail Damaged {}
+  file = open(folder.log_path(path, number)) catch io.Error(error) {
+    if error.reason is :missing | :is_folder | :not_file { fail Damaged {} }
+    fail error
+  }
+
+  log = Log { file, mark }
+  if log.checksum_before(mark.size) != mark.checksum { fail Damaged {} }
+  log
+}
+
+fn Log.number_at(self, at: Int) -> u32 {
+  if not (0 <= at <= @mark.size - 4) { fail Damaged {} }
+  stored = @file.read_exact(at, 4) else fail Damaged {}
+  stored.load_le32(0)
+}
+
+fn Log.checksum_before(self, at: Size) -> u32 {
+  if at == 0 { 0 } else { @number_at(at - 4) }
+}
+
+// Loads and checks the record that starts at `at`, and returns where the next one does.
+pub fn Log.load(edit self, at: Size) -> Size {
+  body_bytes = Int(@number_at(at))
+  size = body_bytes + frame_bytes
+  if not (1 <= body_bytes <= max_body_bytes) or size > @mark.size - at { fail Damaged {} }
+
+  @buffer.grow_to(size, 0)
+  @buffer.truncate(size)
+  if @file.read_at(at, edit @buffer) < size { fail Damaged {} }
+
+  checksum = crc.crc32c(@checksum_before(at), @buffer[..size - 4])
+  if checksum != @buffer.load_le32(size - 4) { fail Damaged {} }
+  at + size
+}
+
+// The record that was loaded last.
+pub fn Log.record(self) -> Record {
+  contents = @buffer[5..@buffer.size - 8]
+  if @buffer[4] == readings_kind { return :readings(contents) }
+  :list(bytes.try_decode<ProbeList>(contents) else fail Damaged {})
+}
+
+pub fn Log.current_probes(edit self) -> List<Probe> {
+  _ = @load(@mark.list_at)
+  :list(list) = @record() else fail Damaged {}
+  list.probes
+}
+
+// Checking all of a long history would take longer than a short run does.
+const recent_bytes = 128 << 20
+const recent_records = 10_000
+
+pub fn Log.check_recent(edit self) {
+  var end = @mark.size
+  for _ in 0..recent_records {
+    if end == 0 or @mark.size - end >= recent_bytes { return }
+
+    start = Size.of(end - frame_bytes - @number_at(end - 8)) else fail Damaged {}
+    if @load(start) != end { fail Damaged {} }
+    end = start
+  }
+}
+
+pub fn Log.add_list(edit self, list: ProbeList) {
+  list_at = @mark.size
+  @add(list_kind, (edit body) => bytes.encode_to(list, edit body))
+  @mark.list_at = list_at
+}
+
+// `fill` adds the readings to the end of the list that it's given.
+pub fn Log.add_readings(edit self, fill: fn(edit List<u8>)) { @add(readings_kind, fill) }
+
+fn Log.add(edit self, kind: u8, fill: fn(edit List<u8>)) {
+  @buffer.clear()
+  @buffer.put_le32(0)
+  @buffer.push(kind)
+  fill(edit @buffer)
+
+  body_bytes = @buffer.size - 4
+  if body_bytes > max_body_bytes { panic("a record has to be small enough to load") }
+  @buffer.store_le32(0, u32(body_bytes))
+  @buffer.put_le32(u32(body_bytes))
+  checksum = crc.crc32c(@mark.checksum, @buffer)
+  @buffer.put_le32(checksum)
+
+  @file.add(@buffer)
+  @mark = LogMark { ..@mark, size: @mark.size + @buffer.size, checksum }
+}

@@ -1,0 +1,92 @@
+import system { FakeDisk }
+import ./geometry { Dimensions }
+import ./plain
+import ./probe_log { Damaged }
+
+with Fs, Disk, FileInfo, FileControl = FakeDisk.new()
+
+fn make_grid() {
+  Fs.files["g/cells"] = plain.file_bytes(plain.noise(6, 1))
+  folder.init("g", Dimensions { width: 3, height: 2 })
+}
+
+// Gives the grid a probe for each name.
+fn watch_names(names: [Text], should_clear: Bool = false) {
+  Fs.files["list"] = copy names.map(name => "{name} 2 1 1\n").join("").bytes
+  replace_list("g", "list", should_clear)
+}
+
+fn watched_names() -> List<Text> {
+  mark = folder.load("g").mark else return []
+  var log = Log.open_to_read("g", mark)
+  log.check_recent()
+  log.current_probes().map(probe => probe.name)
+}
+
+test "each list replaces the last, and only one log is kept" {
+  make_grid()
+  lists: List<List<Text>> = [["a", "b"], ["c"], [], ["d"]]
+  for names in lists {
+    watch_names(names, each(false, true))
+    Disk.restart(0)
+    expect watched_names() == names and io.list_names("g").size <= 3
+  }
+}
+
+test "an empty list that clears leaves the grid as if it had never been watched" {
+  make_grid()
+  journal = io.read("g/journal")
+  watch_names(["a"])
+  watch_names([], true)
+  expect io.list_names("g") == ["cells", "journal"] and io.read("g/journal") == journal
+}
+
+test "the longest list is kept" {
+  make_grid()
+  names = List.filled_by(1000, index => index.zero_pad(32))
+  watch_names(names)
+  expect watched_names() == names
+}
+
+// A whole watch makes fewer disk changes than this.
+const max_changes = 25
+
+test "a watch is all or nothing, through a disk error and then a power cut in the next" {
+  set_time_limit(120s)
+  make_grid()
+  watch_names(["a"])
+  should_clear = each(false, true)
+  changes = each(0..=max_changes)
+  Fs.failing_changes = [changes]
+  watch_names(["b"], should_clear) catch io.Error(_) {}
+  if changes == max_changes { expect not Fs.failing_changes.is_empty() }
+  Fs.failing_changes = []
+
+  Disk.garbles_torn_writes = true
+  Disk.power_loss_after = each(0..=max_changes)
+  var is_done = true
+  watch_names(["c"], should_clear) catch io.Error(_) { is_done = false }
+  Disk.restart(each(0..3))
+  [name] = watched_names() else panic("each list has one probe")
+  expect name == "c" or not is_done
+}
+
+test "a damaged log is refused until it's cleared" {
+  make_grid()
+  watch_names(["a"])
+  watch_names(["b"])
+  var stored = io.read("g/probe-log-1")
+  at = each(0..stored.size)
+  match each(0..3) {
+    0 => io.remove("g/probe-log-1")
+    1 => io.save("g/probe-log-1", stored[..at])
+    else => {
+      stored[at] ^= 0x40
+      io.save("g/probe-log-1", stored)
+    }
+  }
+
+  expect watch_names(["c"]) fails Damaged {}
+  watch_names(["c"], true)
+  expect watched_names() == ["c"]
+}
