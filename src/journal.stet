@@ -71,6 +71,15 @@ pub fn Journal.grid(self) -> Dimensions {
   }
 }
 
+// The step where the last finished pass ended.
+pub fn Journal.finished_step(self) -> Step {
+  match self {
+    :even(_, step) => step
+    :uneven(pass) => pass.from_step()
+    :banded(pass) => pass.from_step()
+  }
+}
+
 // The probe log has one of two numbers, so that a new one can be made while the journal relies on
 // the old.
 pub type LogNumber = Int where 1 <= it <= 2

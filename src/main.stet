@@ -12,6 +12,7 @@ import ./journal { Step }
 import ./passes
 import ./planner { Limits }
 import ./probe_log
+import ./readings
 import ./report
 import ./sample
 import ./scratch
@@ -60,6 +61,7 @@ type Command =
   | status(folder: cli.File)             // say which step the grid is at
   | show(folder: cli.File)               // print the cells as text
   // have runs read FILE's probes, each a line NAME X Y EVERY
+  | readings(folder: cli.File)           // print the probes' readings as CSV
   | watch(folder: cli.File, file: cli.File, WatchOptions)
 
 data GridOptions {
@@ -151,6 +153,7 @@ fn execute(command: Command) {
     :status(named) => print_result(report.status(folder.load_journal(named.path())))
     :show(named) => io.with_stdout(add => folder.show(named.path(), add))
     :watch(named, file, options) => watch.replace_list(named.path(), file.path(), options.clear)
+    :readings(named) => io.with_stdout(add => readings.print(named.path(), add))
   }
 }
 

@@ -12,6 +12,9 @@ const separators = ascii_set(" \t")
 // It's read at each step that's a multiple of `interval`.
 pub data Probe { name: Text, x: Coordinate, y: Coordinate, interval: Steps }
 
+// The cell of the probe that has this place in its list.
+pub data Tap { probe: Size, x: Coordinate, y: Coordinate }
+
 pub table Problem | message: LogLine {
   wrong_fields    | "expected NAME X Y EVERY"
   bad_name        | "NAME must be 1 to 32 ASCII letters, digits, - or _"

@@ -1,0 +1,163 @@
+// Prints the readings of finished passes.
+//
+// The log has a pass's readings in the order that its tiles or bands took them, and may have some
+// twice after a restart. So they're gathered a batch of steps at a time, and each one that's due is
+// then looked up.
+import io
+import ./folder
+import ./geometry { cell_bytes }
+import ./journal { Step }
+import ./probe_log { Damaged, Log, ProbeList }
+import ./probes { Probe }
+import ./series { Series }
+
+const batch_readings = 512 * 1024
+const piece_bytes = 64 * 1024
+
+// Passes the lines to `add`, and never part of one.
+pub fn print(path: Path, add: fn([u8]) fails io.Error, most_held: Size = batch_readings) {
+  var (opened, finished) = open(path)
+  add("step,probe,value\n")
+  edit log = opened else return
+  var at: Size = 0, values = List.filled(cell_bytes * most_held, u8(0))
+  while at < log.mark.size {
+    first_record = log.load(at)
+    :list(list) = log.record() else fail Damaged {}
+    at = print_list(edit log, list, first_record, finished, edit values, add)
+  }
+}
+
+// Returns the log, if there's one, and the step where the last finished pass ended.
+//
+// It takes no lock. No command changes the part of a log that a journal has marked, but `watch` may
+// remove the log before it's opened.
+fn open(path: Path) -> (Log?, Step) {
+  loop {
+    found = folder.load(path)
+    finished = found.entry.finished_step()
+    mark = found.mark else return (none, finished)
+    log = Log.open_to_read(path, mark) catch Damaged(damage) {
+      if folder.load(path).mark == mark { fail damage }
+      continue
+    }
+
+    return (log, finished)
+  }
+}
+
+// Returns where the next list is, or else the log's end.
+fn print_list(
+  edit log: Log,
+  list: ProbeList,
+  first_record: Size,
+  finished: Step,
+  edit values: [u8],
+  add: fn([u8]) fails io.Error,
+) -> Size {
+  // The records before `unprinted` have no readings after `from_step`.
+  var from_step = list.from_step, last_step = finished, unprinted = first_record
+  loop {
+    var batch = Batch(list.probes, from_step, last_step, values.size / cell_bytes), at = unprinted
+    while at < log.mark.size and (batch.missing > 0 or batch.to_step == last_step) {
+      end = log.load(at)
+      match log.record() {
+        :list(next) => {
+          last_step = next.from_step
+          break
+        }
+        :readings(body) => {
+          var has_later = false
+          series.each(body, found => if batch.gather(found, edit values) { has_later = true })
+          if at == unprinted and not has_later { unprinted = end }
+        }
+      }
+
+      at = end
+    }
+
+    batch.print(list.probes, last_step, values, add)
+    if batch.to_step >= last_step { return at }
+    from_step = batch.to_step
+  }
+}
+
+// A probe's readings in a batch, which are numbered from `first` as a series's are. Those that have
+// been found are among the batch's values from `start` on.
+data Column { first: Int, due: Size, start: Size, found: Size = 0 }
+
+// The readings that are due after one step, up to `to_step`.
+type Batch { to_step: Step, columns: List<Column>, missing: Size }
+
+// It goes as far towards `last_step` as `room` readings allow.
+fn Batch.new(list: [Probe], from_step: Step, last_step: Step, room: Size) -> Batch {
+  var to_step = last_step
+  if list.map(probe => probe.interval).min() is some(shortest) {
+    room_each = room / list.size
+    if (last_step - from_step) / room_each >= shortest {
+      to_step = from_step + room_each * shortest
+    }
+  }
+
+  var columns = List<Column>(), start: Size = 0
+  for probe in list {
+    earlier = from_step / probe.interval
+    due = Size.of(to_step / probe.interval - earlier) else fail Damaged {}
+    columns.push(Column { first: earlier + 1, due, start })
+    start += due
+  }
+
+  Batch { to_step, columns, missing: start }
+}
+
+// Takes the readings that its probe lacks, and returns whether it has any for a later batch.
+fn Batch.gather(edit self, found: Series, edit values: [u8]) -> Bool {
+  edit column = @columns.get(found.probe) else fail Damaged {}
+  skipped = column.first + column.found - found.first
+  if 0 <= skipped < found.count() {
+    count = min(found.count() - skipped, column.due - column.found)
+    taken = found.values[cell_bytes * skipped..][..cell_bytes * count]
+    values[cell_bytes * (column.start + column.found)..][..taken.size].copy_from(taken)
+    column.found += count
+    @missing -= count
+  }
+
+  found.first > column.first + column.due - found.count()
+}
+
+// The next reading of a probe that's to be printed.
+data Cursor { probe: Size, step: Int, printed: Size = 0 }
+
+// Prints those up to `last_step`, and fails at the first one that wasn't found.
+fn Batch.print(self, list: [Probe], last_step: Step, values: [u8], add: fn([u8]) fails io.Error) {
+  var cursors = List<Cursor>(), text = ""
+  for probe, column in @columns {
+    if column.due > 0 {
+      cursors.push(Cursor { probe, step: column.first * list[probe].interval })
+    }
+  }
+
+  while cursors.min_by(cursor => cursor.step)?.step is some(step)
+      and step <= min(@to_step, last_step) {
+    prefix = "{step},"
+    for edit cursor in cursors {
+      if cursor.step != step { continue }
+
+      column = @columns[cursor.probe]
+      if cursor.printed == column.found { fail Damaged {} }
+      text.add(prefix)
+      text.add(list[cursor.probe].name)
+      text.push(',')
+      text.add_int(values.load_le32(cell_bytes * (column.start + cursor.printed)))
+      text.push('\n')
+      cursor.printed += 1
+      cursor.step += list[cursor.probe].interval
+    }
+
+    if text.size >= piece_bytes {
+      add(text)
+      text.clear()
+    }
+  }
+
+  add(text)
+}

@@ -1,0 +1,126 @@
+// These tests give the recorder made-up values, with no pass.
+import system { FakeDisk }
+import ./geometry { Dimensions }
+import ./plain
+import ./recorder { Recorder }
+import ./tiling { max_step }
+import ./watch
+
+with Fs, Disk, FileInfo, FileControl = FakeDisk.new()
+
+const grid = Dimensions { width: 1, height: 1 }
+
+fn make_grid(step: Step) {
+  Fs.files["g/cells"] = plain.file_bytes([0])
+  folder.save_journal("g", :even(grid, step), none)
+}
+
+fn made_up(probe: Int, step: Int) -> u32 { u32.wrap(step) *% 2_654_435_761 +% u32(probe) }
+
+fn watch_every(intervals: [Int]) {
+  lines = List.filled_by(intervals.size, probe => "p{probe} 0 0 {intervals[probe]}\n")
+  Fs.files["list"] = copy lines.join("").bytes
+  watch.replace_list("g", "list", false)
+}
+
+// Records the next steps, last probe first, and journals them as the grid's if `is_finished`.
+fn record(steps: Size, is_finished: Bool = true) {
+  found = folder.load("g")
+  from_step = found.entry.finished_step()
+  var log = Log.open_to_add("g", found.mark else panic("the grid is watched"))
+  list = log.current_probes()
+  var recorder = Recorder(log, list, from_step)
+  for probe in reverse 0..list.size {
+    values = List.filled_by(steps, done => made_up(probe, from_step + done + 1))
+    for done in 0..steps by 5 { recorder.add(probe, done, values[done..].first_items(5)) }
+  }
+
+  recorder.sync()
+  folder.save_journal(
+    "g",
+    :even(grid, from_step + if is_finished { steps } else { 0 }),
+    recorder.synced,
+  )
+}
+
+fn due_lines(intervals: [Int], from_step: Int, steps: Int) -> Text {
+  var lines = ""
+  for step in from_step + 1..=from_step + steps {
+    for probe, interval in intervals {
+      if step % interval == 0 { lines.add("{step},p{probe},{made_up(probe, step)}\n") }
+    }
+  }
+
+  lines
+}
+
+fn printed(most_held: Size = batch_readings) -> Text {
+  var text = ""
+  print("g", lines => text.add(lines.utf8_lossy()), most_held)
+  text
+}
+
+type Few = Int where 0 <= it <= 4
+type Steps = Int where 0 <= it <= 30
+
+// A first attempt at each pass takes `tried` steps, and is stopped.
+data Watching { intervals: [Few; 4], count: Few, passes: [(Steps, Steps); 2] }
+
+test "each reading that's due is printed once, in order, whatever the size of a batch" (
+  watchings: [Watching; 3],
+  start: u16,
+  room: Steps,
+) {
+  make_grid(start)
+  var step = Int(start), expected = "step,probe,value\n"
+  for Watching { intervals, count, passes } in watchings {
+    list = intervals[..count].map(choice => [1, 2, 3, 17, max_step][choice])
+    watch_every(list)
+    if folder.load("g").mark is none { continue }
+
+    for (tried, steps) in passes {
+      record(min(tried, steps), is_finished: false)
+      expect printed(4 + room) == expected
+
+      record(steps)
+      expected.add(due_lines(list, step, steps))
+      step += steps
+    }
+  }
+
+  expect printed(4 + room) == expected
+}
+
+test "a thousand probes fill many records, up to the last step" {
+  intervals = List.filled_by(1000, probe => [1, 1, 7, max_step][probe % 4])
+  make_grid(max_step - 70)
+  watch_every(intervals)
+  record(70)
+  expect printed(each(20_000, batch_readings))
+    == "step,probe,value\n" + due_lines(intervals, max_step - 70, 70)
+}
+
+test "a reading that's due but isn't in the log is reported" {
+  make_grid(0)
+  watch_every([1, 2])
+  record(4)
+  folder.save_journal("g", :even(grid, 5), folder.load("g").mark)
+  expect printed(each(2, 100)) fails Damaged {}
+}
+
+test "any byte that's changed or cut off is reported, after no wrong line" {
+  make_grid(0)
+  for intervals in [[1, 2], [3, 1]] {
+    watch_every(intervals)
+    for _ in 0..2 { record(3) }
+  }
+
+  expected = printed()
+  var stored = io.read("g/probe-log-1"), text = ""
+  at = each(0..stored.size)
+  if each(false, true) { stored.truncate(at) } else { stored[at] ^= each(u8(1), 0x80) }
+  Fs.files["g/probe-log-1"] = stored
+
+  expect print("g", lines => text.add(lines.utf8_lossy()), 4) fails Damaged {}
+  expect expected.starts_with(text) and (text == "" or text.ends_with("\n"))
+}

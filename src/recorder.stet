@@ -1,0 +1,105 @@
+// Takes the values of the probes' cells during a pass, and adds those that are due to the log.
+//
+// Each probe's values come in the order of their steps, but the probes take turns in any way.
+import ./geometry { Rect, cell_bytes }
+import ./journal { LogMark, Step }
+import ./probe_log { Log }
+import ./probes { Probe, Tap }
+import ./series
+
+// The readings that may wait in memory. They count as the program's own.
+const most_waiting = 32 * 1024
+
+type Output = idle(LogMark?) | open(Log)
+
+// A probe's progress. Its next reading is due once the pass has taken `next_due` steps.
+data Gauge { interval: Int, next_due: Int, waiting: Size = 0 }
+
+// Each probe has a slot in `slots`, for its waiting readings as they're stored.
+pub type Recorder {
+  output: Output,
+  pub readonly synced: LogMark?,  // what the journal may say
+  from_step: Step = 0,
+  taps: List<Tap> = [],
+  gauges: List<Gauge> = [],
+  slot_size: Size = 0,
+  slots: List<u8> = [],
+}
+
+// It records nothing, and keeps this mark.
+pub fn Recorder.idle(mark: LogMark?) -> Recorder { Recorder { output: :idle(mark), synced: mark } }
+
+// For a pass that starts at `from_step`.
+pub fn Recorder.new(take log: Log, list: [Probe], from_step: Step) -> Recorder {
+  if list.is_empty() { return Recorder.idle(log.mark) }
+
+  var taps = List.filled_by(list.size, at => Tap { probe: at, x: list[at].x, y: list[at].y })
+  taps.sort_by_int(tap => tap.y)
+  gauges = list.map(probe => {
+    Gauge { interval: probe.interval, next_due: probe.interval - from_step % probe.interval }
+  })
+
+  synced = log.mark
+  slots = List.filled(cell_bytes * most_waiting, u8(0))
+  Recorder {
+    output: :open(log),
+    synced,
+    from_step,
+    taps,
+    gauges,
+    slot_size: most_waiting / list.size,
+    slots,
+  }
+}
+
+// The probes in an area that have a reading due in a pass of this many steps, from top to bottom.
+pub fn Recorder.taps_in(self, area: Rect, steps: Int) -> List<Tap> {
+  @taps.filter(tap => {
+    area.left <= tap.x < area.right
+      and area.top <= tap.y < area.bottom
+      and @gauges[tap.probe].next_due <= steps
+  })
+}
+
+// `values` has the probe's cell after each of the steps that follow the pass's first `steps_done`.
+pub inline fn Recorder.add(edit self, probe: Size, steps_done: Int, values: [u32]) {
+  while @gauges[probe].next_due - steps_done <= values.size {
+    if @gauges[probe].waiting == @slot_size { _ = @flush() }
+
+    edit gauge = @gauges[probe]
+    value = values[gauge.next_due - steps_done - 1]
+    @slots.store_le32(cell_bytes * (probe * @slot_size + gauge.waiting), value)
+    gauge.waiting += 1
+    gauge.next_due += gauge.interval
+  }
+}
+
+// Adds all the waiting readings to the log, and returns the mark that covers them.
+pub fn Recorder.flush(edit self) -> LogMark? {
+  match edit @output {
+    :idle(mark) => mark
+    :open(log) => {
+      if @gauges.all(gauge => gauge.waiting == 0) { return log.mark }
+
+      log.add_readings(
+        (edit body) => for probe, edit gauge in @gauges {
+          if gauge.waiting == 0 { continue }
+
+          first = (@from_step + gauge.next_due) / gauge.interval - gauge.waiting
+          values = @slots[cell_bytes * probe * @slot_size..][..cell_bytes * gauge.waiting]
+          series.put(edit body, series.Series { probe, first, values })
+          gauge.waiting = 0
+        }
+      )
+
+      log.mark
+    }
+  }
+}
+
+// Makes every reading so far durable.
+pub fn Recorder.sync(edit self) {
+  mark = @flush()
+  if mark != @synced and @output is :open(log) { log.file.sync() }
+  @synced = mark
+}
