@@ -119,7 +119,7 @@ fn grid_region(pass: Pass) -> Region { Region { start: 0, area: pass.tiling.grid
 
 fn prepare_tile(cells: io.File, scratch_file: io.File, pass: Pass, edit window: Window) {
   // It loads every border that the tile reads, and saves the tile's own before they're stepped.
-  claim before Window.advance(_, _, _) {
+  claim before Window.advance(_, _, _, _, _) {
     every border: Border {
       if pass.tiling.saves(border) and reads(pass.tile, border) {
         scratch.load(block: :border(border)) returned _
@@ -127,7 +127,7 @@ fn prepare_tile(cells: io.File, scratch_file: io.File, pass: Pass, edit window: 
     }
   }
 
-  claim before Window.advance(_, _, _) {
+  claim before Window.advance(_, _, _, _, _) {
     every border: Border {
       if pass.tiling.saves(border) and border.owner == pass.tile {
         scratch.save(block: :border(border)) returned _
@@ -150,7 +150,7 @@ fn prepare_tile(cells: io.File, scratch_file: io.File, pass: Pass, edit window: 
     scratch.save(scratch_file, pass, :border(border), window)
   }
 
-  window.advance(area, tiling.steps)
+  window.advance(area, tiling.steps, [], (_, _, _) => {})
   scratch.save(scratch_file, pass, :new_values(pass.tile), window)
 }
 

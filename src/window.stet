@@ -5,6 +5,7 @@
 import parallel
 import ./geometry { Coordinate, Dimensions, Rect, Side, max_side }
 import ./model { Grid }
+import ./probes { Tap }
 import ./rule
 
 part proofs/window
@@ -80,11 +81,21 @@ spec fn cell_at(cells: [u32], stride: Int, x: Int, y: Int) -> u32 {
 
 // Advances the cells of `tile`, given a window that reaches `steps` cells beyond it or ends where
 // the grid does. The window's other cells are left with no meaning.
-pub fn Window.advance(edit self, tile: Rect, steps: Int) {
+//
+// The taps are in the tile, from top to bottom. After each sweep, `record` is given each one's
+// probe, the number of steps before that sweep, and its cell's value after each of the sweep's.
+pub fn Window.advance<E>(
+  edit self,
+  tile: Rect,
+  steps: Int,
+  taps: [Tap],
+  record: fn(Size, Int, [u32]) fails E,
+) {
   require @area.contains(tile), steps >= 0
   claim every grid: Grid {
     whole = grid.size.area()
-    if whole.contains(@area)
+    if succeeds
+        and whole.contains(@area)
         and @area == tile.grown(steps, whole)
         and (old self).holds(grid, 0, @area) {
       @holds(grid, steps, tile)
@@ -103,7 +114,7 @@ pub fn Window.advance(edit self, tile: Rect, steps: Int) {
     spec before = self
     depth = min(steps_left, @depth)
     steps_left -= depth
-    @sweep(tile.grown(steps_left, @area), Sweep { bands, depth })
+    used = @sweep(tile.grown(steps_left, @area), Sweep { bands, depth }, taps)
     proof sweeps_add_up(
       (old self).as_grid(),
       before,
@@ -113,6 +124,12 @@ pub fn Window.advance(edit self, tile: Rect, steps: Int) {
       depth,
       steps_left,
     )
+
+    for buffers in @buffers[..used] {
+      for at, tap in buffers.taps {
+        record(tap.probe, steps - steps_left - depth, buffers.tapped[at * depth..][..depth])
+      }
+    }
   }
 }
 
@@ -123,6 +140,8 @@ type Buffers {
   below: List<u32>,
   row: List<u32>,  // the one in transit
   stages: List<Stage>,
+  taps: List<Tap> = [],    // those in the band, counting from the corner of what it sweeps
+  tapped: List<u32> = [],  // for each of them, its value after each step
 }
 
 fn Buffers.new(width: Side, depth: Side) -> Buffers {
@@ -148,7 +167,8 @@ fn copy_over(edit row: List<u32>, source: [u32]) {
 }
 
 // Advances the cells of `target` by the sweep's depth, with each band of rows on its own core.
-fn Window.sweep(edit self, target: Rect, sweep: Sweep) {
+// Returns the number of bands.
+fn Window.sweep(edit self, target: Rect, sweep: Sweep, taps: [Tap]) -> Size {
   claim @follows((old self).as_grid(), sweep.depth, target)
 
   source = target.grown(sweep.depth, @area)
@@ -167,6 +187,17 @@ fn Window.sweep(edit self, target: Rect, sweep: Sweep) {
     (start, end) = (top + band * band_rows, min(top + (band + 1) * band_rows, bottom))
     columns.copy_rows(@cells, max(start - sweep.depth, first_row), start, edit buffers[band].above)
     columns.copy_rows(@cells, end, min(end + sweep.depth, end_row), edit buffers[band].below)
+    buffers[band].taps.clear()
+    for tap in taps {
+      y = tap.y - @area.top
+      if start <= y < end {
+        buffers[band].taps.push(Tap {
+          ..tap,
+          x: tap.x - source.left,
+          y: y - max(start - sweep.depth, first_row),
+        })
+      }
+    }
   }
 
   edit rows = @cells[top * columns.stride..bottom * columns.stride]
@@ -187,6 +218,7 @@ fn Window.sweep(edit self, target: Rect, sweep: Sweep) {
   })
 
   proof target_is_swept(cut, rows, self, buffers.size)
+  buffers.size
 }
 
 // The columns to advance, in rows of `stride` cells.
@@ -221,6 +253,8 @@ fn sweep_band(edit band: [u32], columns: Columns, depth: Side, edit buffers: Buf
   band_end = band_start + band.size / columns.stride
   row_count = band_end + buffers.below.size / width
   edit row = buffers.row
+  buffers.tapped.grow_to(buffers.taps.size * depth, 0)
+  var first_tap: Size = 0
 
   // Each stage is one row behind the one before it.
   for tick in 0..band_end + depth {
@@ -249,6 +283,17 @@ fn sweep_band(edit band: [u32], columns: Columns, depth: Side, edit buffers: Buf
         proof_only(input),
         proof_only(level),
       )
+    }
+
+    // A stage has just been given the row that's as far behind as the steps that it has taken.
+    for at in first_tap..buffers.taps.size {
+      tap = buffers.taps[at]
+      taken = tick - tap.y
+      if taken < 1 { break }
+
+      value = if taken < depth { buffers.stages[taken].middle[tap.x] } else { row[tap.x] }
+      buffers.tapped[at * depth + taken - 1] = value
+      if taken == depth { first_tap = at + 1 }
     }
 
     finished = tick - depth

@@ -12,9 +12,27 @@ fn check_tile(grid: Dimensions, tile: Rect, steps: Int, core_count: Side) {
     window.row(area, y).copy_from(start[y * grid.width + area.left..][..area.width()])
   }
 
-  window.advance(tile, steps)
+  // Every cell of the tile is tapped.
+  var taps = List<Tap>()
+  for y in tile.top..tile.bottom {
+    for x in tile.left..tile.right { taps.push(Tap { probe: taps.size, x, y }) }
+  }
 
-  expected = plain.after(start, grid.width, steps)
+  var tapped = taps.map(_ => List<u32>())
+  window.advance(tile, steps, taps, (probe, steps_done, values) => {
+    expect tapped[probe].size == steps_done
+    tapped[probe].extend(values)
+  })
+
+  var expected = start
+  for step in 0..steps {
+    expected = plain.after(expected, grid.width, 1)
+    for tap in taps {
+      expect tapped[tap.probe][step] == expected[tap.y * grid.width + tap.x]
+    }
+  }
+
+  expect tapped.all(values => values.size == steps)
   for y in tile.top..tile.bottom {
     expect window.row(tile, y) == expected[y * grid.width + tile.left..][..tile.width()]
   }
