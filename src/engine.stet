@@ -3,10 +3,12 @@ import io
 import ./band_pass
 import ./folder
 import ./geometry { Side }
-import ./journal { Contents, Journal, Step }
+import ./journal { Contents, Journal, LogMark, Step }
 import ./method { AnyPass }
 import ./passes
 import ./planner { Limits }
+import ./probe_log { Log }
+import ./recorder { Recorder }
 import ./scratch
 import ./stations { Stations }
 import ./tiling { Steps, Tiling }
@@ -141,7 +143,7 @@ pub fn run(path: Path, request: Request, announce: fn(AnyPass)) -> Journal {
   }
 
   found = folder.load(path)
-  var journal = found.entry
+  var journal = found.entry, mark = found.mark
   folder.check_size(cells, journal.grid())
 
   save_again(path, found)
@@ -150,6 +152,7 @@ pub fn run(path: Path, request: Request, announce: fn(AnyPass)) -> Journal {
     invariant folder.has_journaled(path, journal)
 
     if journal is :even(..) { io.remove(folder.scratch_path(path)) }
+    var recorder = open_recorder(path, journal, mark)
     pass = next_pass(journal, request) else return journal
     announce(pass)
 
@@ -159,11 +162,19 @@ pub fn run(path: Path, request: Request, announce: fn(AnyPass)) -> Journal {
     journal = match pass {
       :in_tiles(start) => {
         stations = Stations()  // The tiles need that memory.
-        passes.finish(path, cells, start, found.mark)
+        passes.finish(path, cells, start, edit recorder)
       }
-      :in_bands(start) => band_pass.finish(path, cells, start, found.mark, edit stations)
+      :in_bands(start) => band_pass.finish(path, cells, start, mark, edit stations)
     }
+
+    mark = recorder.synced
   }
+}
+
+fn open_recorder(path: Path, journal: Journal, mark: LogMark?) -> Recorder {
+  var log = Log.open_to_add(path, mark else return Recorder.idle(none))
+  list = log.current_probes()
+  Recorder(log, list, journal.finished_step())
 }
 
 // An earlier run may have been stopped before its last entry was durable, and this one is about to

@@ -278,3 +278,78 @@ test "watch is refused in the middle of a pass" with scenarios {
       == refusal("the grid is in the middle of a pass, so run it again to finish")
   })
 }
+
+test "two lists take their readings, in one tile and in several" with scenarios {
+  var start = List.filled(12 * 10, u32(0))
+  (start[0], start[4 * 12 + 5], start[9 * 12 + 10]) = (320, 32_639, 10_000)
+  with_grid(start, 12, () => {
+    expect run_command("readings g") == CommandResult { stdout: "step,probe,value\n" }
+    write_file("first.txt", "source 5 4 1\nharbor\t8\t4\t2\n\ncorner  0 0 3\r\nsame_cell 5 4 4")
+    write_file("second.txt", "far-end 11 9 1\nharbor 6 6 3\nnever 1 1 1000000000000000000\n")
+    write_file("bad.txt", "inside 11 9 1\n\noutside 9 10 1\n")
+
+    expect run_command("watch g first.txt") == CommandResult {}
+    pass = "steps 0 to 4: 1 tile of 12 x 10, 768 bytes of memory, 740 of scratch\n"
+    expect run_command("run g --to 4 --memory 4K --scratch 4K")
+      == CommandResult { stdout: "{pass}12 x 10 cells at step 4\n" }
+
+    expect run_command("watch g second.txt") == CommandResult {}
+    expect run_command("watch g bad.txt --clear")
+      == refusal("line 3: X and Y must be a column and a row of the grid, counting from 0")
+    tiles = "4 tiles of 3 x 10, 448 bytes of memory, 548 of scratch"
+    passes = "steps 4 to 6: {tiles}\nsteps 6 to 8: {tiles}\nsteps 8 to 10: {tiles}\n"
+    expect run_command("run g --to 10 --memory 500 --scratch 4K")
+      == CommandResult { stdout: "{passes}12 x 10 cells at step 10\n" }
+
+    lines = """
+      step,probe,value
+      1,source,16323
+      2,source,10199
+      2,harbor,0
+      3,source,7143
+      3,corner,156
+      4,source,5391
+      4,harbor,130
+      4,same_cell,5391
+      5,far-end,1852
+      6,far-end,1783
+      6,harbor,630
+      7,far-end,1704
+      8,far-end,1622
+      9,far-end,1544
+      9,harbor,751
+      10,far-end,1468
+      """
+    expect run_command("readings g") == CommandResult { stdout: "{lines}\n" }
+    expect holds_step(start, 12, 10)
+    expect run_command("show g").stdout.ends_with("\n0 0 0 5 18 33 72 209 534 1002 1366 1468\n")
+  })
+}
+
+// Each is a gap between probes, where 0 is an empty list, and whether the watch clears.
+test "any lists and runs give the plain calculation's readings, and the same passes" (
+  width: SmallSide,
+  height: SmallSide,
+  rounds: [(SmallCount, Bool, SmallRun); 3],
+) with scenarios {
+  start = plain.noise(width * height, 1)
+  with_grid(start, width, () => {
+    var step = 0, expected = ""
+    for (gap, should_clear, SmallRun { steps, memory, scratch }) in rounds {
+      request = "g --to {step + steps} --memory {200 + 80 * memory} --scratch {450 + 50 * scratch}"
+      planned = run_command("plan {request}").stdout
+      list = if gap == 0 { List<plain.Probe>() } else { plain.scattered(width, height, gap) }
+      write_file("list", plain.list_text(list))
+      expect run_command("watch g list" + if should_clear { " --clear" } else { "" })
+        == CommandResult {}
+      expect run_command("plan {request}").stdout == planned
+      expect run_command("run {request}").stdout.starts_with(planned)
+
+      if should_clear { expected.clear() }
+      expected.add(plain.readings(start, width, list, step, step + steps))
+      step += steps
+      expect run_command("readings g") == CommandResult { stdout: plain.heading + expected }
+      expect holds_step(start, width, step)
+    }
+  })
+}

@@ -1,23 +1,24 @@
 // Takes a pass through the grid, a tile at a time. Each visit has two halves, and each half ends
 // with a sync and then a journal entry:
 //
-// 1. Put the tile's old borders and its new values in the scratch file. The grid is untouched, so
-//    after a crash this half starts again.
+// 1. Put the tile's old borders and its new values in the scratch file, and its readings in the
+//    probe log. The grid is untouched, so after a crash this half starts again.
 // 2. Overwrite the tile. After a crash, this half starts again from the scratch file's copy.
 import cores
 import io
 import ./cell_file { Region }
 import ./folder
 import ./geometry { Rect }
-import ./journal { Journal, LogMark, Pass }
+import ./journal { Journal, Pass }
 import ./layout
 import ./planner
+import ./recorder { Recorder }
 import ./scratch
 import ./tiling { Border, reads }
 import ./window { Window }
 
 // Visits the remaining tiles, and returns the last journal entry, which is an even one.
-pub fn finish(path: Path, cells: io.File, start: Pass, mark: LogMark?) -> Journal {
+pub fn finish(path: Path, cells: io.File, start: Pass, edit recorder: Recorder) -> Journal {
   claim if succeeds { result == :even(start.tiling.grid, start.to_step) }
   claim if succeeds { folder.has_journaled(path, result) }
 
@@ -37,7 +38,7 @@ pub fn finish(path: Path, cells: io.File, start: Pass, mark: LogMark?) -> Journa
   loop {
     invariant pass.tiling == start.tiling and pass.to_step == start.to_step
 
-    entry = visit(path, cells, scratch_file, pass, mark, edit window)
+    entry = visit(path, cells, scratch_file, pass, edit recorder, edit window)
     :uneven(next) = entry else return entry
     pass = next
   }
@@ -55,7 +56,7 @@ fn visit(
   cells: io.File,
   scratch_file: io.File,
   pass: Pass,
-  mark: LogMark?,
+  edit recorder: Recorder,
   edit window: Window,
 ) -> Journal {
   // Only the scratch file is written until the journal has the overwrite, and only the grid after.
@@ -101,9 +102,10 @@ fn visit(
   window.move_to(pass.tiling.window(pass.tile))
   match pass.phase {
     :untouched => {
-      prepare_tile(cells, scratch_file, pass, edit window)
+      prepare_tile(cells, scratch_file, pass, edit recorder, edit window)
+      recorder.sync()
       scratch_file.sync()
-      folder.save_journal(path, :uneven(Pass { ..pass, phase: :overwriting }), mark)
+      folder.save_journal(path, :uneven(Pass { ..pass, phase: :overwriting }), recorder.synced)
     }
     :overwriting => scratch.load(scratch_file, pass, :new_values(pass.tile), edit window)
   }
@@ -111,13 +113,19 @@ fn visit(
   overwrite_tile(cells, pass, window)
   cells.sync()
   entry = pass.after_overwrite()
-  folder.save_journal(path, entry, mark)
+  folder.save_journal(path, entry, recorder.synced)
   entry
 }
 
 fn grid_region(pass: Pass) -> Region { Region { start: 0, area: pass.tiling.grid.area() } }
 
-fn prepare_tile(cells: io.File, scratch_file: io.File, pass: Pass, edit window: Window) {
+fn prepare_tile(
+  cells: io.File,
+  scratch_file: io.File,
+  pass: Pass,
+  edit recorder: Recorder,
+  edit window: Window,
+) {
   // It loads every border that the tile reads, and saves the tile's own before they're stepped.
   claim before Window.advance(_, _, _, _, _) {
     every border: Border {
@@ -150,7 +158,11 @@ fn prepare_tile(cells: io.File, scratch_file: io.File, pass: Pass, edit window: 
     scratch.save(scratch_file, pass, :border(border), window)
   }
 
-  window.advance(area, tiling.steps, [], (_, _, _) => {})
+  taps = recorder.taps_in(area, tiling.steps)
+  window.advance(area, tiling.steps, taps, (probe, steps_done, values) => {
+    recorder.add(probe, steps_done, values)
+  })
+
   scratch.save(scratch_file, pass, :new_values(pass.tile), window)
 }
 

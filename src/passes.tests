@@ -26,7 +26,8 @@ test "a pass with any tiling gives the plain calculation's grid" (
   Fs.files["g/cells"] = plain.file_bytes(start)
   scratch.create("g/scratch", scratch.file_bytes(tiling), planner.memory_needed(tiling))
 
-  expect finish("g", io.open_to_write("g/cells"), Pass.new(tiling, 7), none)
+  var recorder = Recorder.idle(none)
+  expect finish("g", io.open_to_write("g/cells"), Pass.new(tiling, 7), edit recorder)
     == :even(grid, 7 + steps)
   expect Fs.files["g/cells"] == plain.file_bytes(plain.after(start, grid.width, steps))
   expect folder.load_journal("g") == :even(grid, 7 + steps)

@@ -46,3 +46,32 @@ test "a peak spreads, and a corner keeps what it can't give away" {
   expect after([0, 0, 0, 0, 80, 0, 0, 0, 0], 3, 1) == [0, 10, 0, 10, 40, 10, 0, 10, 0]
   expect after([87, 0, 0, 0], 2, 1) == [67, 10, 10, 0]
 }
+
+pub data Probe { name: Text, x: Int, y: Int, interval: Int }
+
+pub fn list_text(list: [Probe]) -> Text {
+  list.map(probe => "{probe.name} {probe.x} {probe.y} {probe.interval}\n").join("")
+}
+
+pub const heading = "step,probe,value\n"
+
+// The lines that a list gives, from a grid's `start` at step 0, after one step and up to another.
+pub fn readings(start: [u32], width: Int, list: [Probe], from_step: Int, to_step: Int) -> Text {
+  var cells = after(start, width, from_step), lines = ""
+  for step in from_step + 1..=to_step {
+    cells = after(cells, width, 1)
+    for Probe { name, x, y, interval } in list {
+      if step % interval == 0 { lines.add("{step},{name},{cells[y * width + x]}\n") }
+    }
+  }
+
+  lines
+}
+
+// A probe in each `gap`th cell, last cell first, with intervals of 1 to 3.
+pub fn scattered(width: Int, height: Int, gap: Int) -> List<Probe> {
+  List.filled_by((width * height).ceil_div(gap), index => {
+    at = width * height - 1 - index * gap
+    Probe { name: "p{index}", x: at % width, y: at / width, interval: [1, 1, 2, 1, 3][index % 5] }
+  })
+}
