@@ -5,7 +5,6 @@
 // then looked up.
 import io
 import ./folder
-import ./geometry { cell_bytes }
 import ./journal { Step }
 import ./probe_log { Damaged, Log, ProbeList }
 import ./probes { Probe }
@@ -19,7 +18,7 @@ pub fn print(path: Path, add: fn([u8]) fails io.Error, most_held: Size = batch_r
   var (opened, finished) = open(path)
   add("step,probe,value\n")
   edit log = opened else return
-  var at: Size = 0, values = List.filled(cell_bytes * most_held, u8(0))
+  var at: Size = 0, values = List.filled(most_held, u32(0))
   while at < log.mark.size {
     first_record = log.load(at)
     :list(list) = log.record() else fail Damaged {}
@@ -51,13 +50,13 @@ fn print_list(
   list: ProbeList,
   first_record: Size,
   finished: Step,
-  edit values: [u8],
+  edit values: [u32],
   add: fn([u8]) fails io.Error,
 ) -> Size {
   // The records before `unprinted` have no readings after `from_step`.
   var from_step = list.from_step, last_step = finished, unprinted = first_record
   loop {
-    var batch = Batch(list.probes, from_step, last_step, values.size / cell_bytes), at = unprinted
+    var batch = Batch(list.probes, from_step, last_step, values.size), at = unprinted
     while at < log.mark.size and (batch.missing > 0 or batch.to_step == last_step) {
       end = log.load(at)
       match log.record() {
@@ -67,7 +66,7 @@ fn print_list(
         }
         :readings(body) => {
           var has_later = false
-          series.each(body, found => if batch.gather(found, edit values) { has_later = true })
+          series.each_in(body, found => if batch.gather(found, edit values) { has_later = true })
           if at == unprinted and not has_later { unprinted = end }
         }
       }
@@ -110,25 +109,27 @@ fn Batch.new(list: [Probe], from_step: Step, last_step: Step, room: Size) -> Bat
 }
 
 // Takes the readings that its probe lacks, and returns whether it has any for a later batch.
-fn Batch.gather(edit self, found: Series, edit values: [u8]) -> Bool {
+fn Batch.gather(edit self, found: Series, edit values: [u32]) -> Bool {
   edit column = @columns.get(found.probe) else fail Damaged {}
   skipped = column.first + column.found - found.first
-  if 0 <= skipped < found.count() {
-    count = min(found.count() - skipped, column.due - column.found)
-    taken = found.values[cell_bytes * skipped..][..cell_bytes * count]
-    values[cell_bytes * (column.start + column.found)..][..taken.size].copy_from(taken)
+  if 0 <= skipped < found.count {
+    count = min(found.count - skipped, column.due - column.found)
+    for at in 0..count {
+      values[column.start + column.found + at] = found.value(skipped + at)
+    }
+
     column.found += count
     @missing -= count
   }
 
-  found.first > column.first + column.due - found.count()
+  found.first > column.first + column.due - found.count
 }
 
 // The next reading of a probe that's to be printed.
 data Cursor { probe: Size, step: Int, printed: Size = 0 }
 
 // Prints those up to `last_step`, and fails at the first one that wasn't found.
-fn Batch.print(self, list: [Probe], last_step: Step, values: [u8], add: fn([u8]) fails io.Error) {
+fn Batch.print(self, list: [Probe], last_step: Step, values: [u32], add: fn([u8]) fails io.Error) {
   var cursors = List<Cursor>(), text = ""
   for probe, column in @columns {
     if column.due > 0 {
@@ -147,7 +148,7 @@ fn Batch.print(self, list: [Probe], last_step: Step, values: [u8], add: fn([u8])
       text.add(prefix)
       text.add(list[cursor.probe].name)
       text.push(',')
-      text.add_int(values.load_le32(cell_bytes * (column.start + cursor.printed)))
+      text.add_int(values[column.start + cursor.printed])
       text.push('\n')
       cursor.printed += 1
       cursor.step += list[cursor.probe].interval

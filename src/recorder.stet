@@ -1,11 +1,12 @@
 // Takes the values of the probes' cells during a pass, and adds those that are due to the log.
 //
 // Each probe's values come in the order of their steps, but the probes take turns in any way.
-import ./geometry { Rect, cell_bytes }
+import ./geometry { Rect }
 import ./journal { LogMark, Step }
 import ./probe_log { Log }
 import ./probes { Probe, Tap }
 import ./series
+import ./tiling { Steps }
 
 // The readings that may wait in memory. They count as the program's own.
 const most_waiting = 32 * 1024
@@ -13,9 +14,9 @@ const most_waiting = 32 * 1024
 type Output = idle(LogMark?) | open(Log)
 
 // A probe's progress. Its next reading is due once the pass has taken `next_due` steps.
-data Gauge { interval: Int, next_due: Int, waiting: Size = 0 }
+data Gauge { interval: Steps, next_due: Int, waiting: Size = 0 }
 
-// Each probe has a slot in `slots`, for its waiting readings as they're stored.
+// Each probe has a slot in `slots`, for its waiting readings.
 pub type Recorder {
   output: Output,
   pub readonly synced: LogMark?,  // what the journal may say
@@ -23,7 +24,7 @@ pub type Recorder {
   taps: List<Tap> = [],
   gauges: List<Gauge> = [],
   slot_size: Size = 0,
-  slots: List<u8> = [],
+  slots: List<u32> = [],
 }
 
 // It records nothing, and keeps this mark.
@@ -40,7 +41,7 @@ pub fn Recorder.new(take log: Log, list: [Probe], from_step: Step) -> Recorder {
   })
 
   synced = log.mark
-  slots = List.filled(cell_bytes * most_waiting, u8(0))
+  slots = List.filled(most_waiting, u32(0))
   Recorder {
     output: :open(log),
     synced,
@@ -63,15 +64,19 @@ pub fn Recorder.taps_in(self, area: Rect, steps: Int) -> List<Tap> {
 
 // `values` has the probe's cell after each of the steps that follow the pass's first `steps_done`.
 pub inline fn Recorder.add(edit self, probe: Size, steps_done: Int, values: [u32]) {
-  while @gauges[probe].next_due - steps_done <= values.size {
-    if @gauges[probe].waiting == @slot_size { _ = @flush() }
+  require values.size <= @slot_size
 
-    edit gauge = @gauges[probe]
-    value = values[gauge.next_due - steps_done - 1]
-    @slots.store_le32(cell_bytes * (probe * @slot_size + gauge.waiting), value)
-    gauge.waiting += 1
-    gauge.next_due += gauge.interval
+  if @gauges[probe].waiting + values.size > @slot_size { _ = @flush() }
+
+  edit gauge = @gauges[probe]
+  var at = gauge.next_due - steps_done - 1, waiting = gauge.waiting
+  while at < values.size {
+    @slots[probe * @slot_size + waiting] = values[at]
+    waiting += 1
+    at += gauge.interval
   }
+
+  (gauge.next_due, gauge.waiting) = (steps_done + at + 1, waiting)
 }
 
 // Adds all the waiting readings to the log, and returns the mark that covers them.
@@ -86,8 +91,7 @@ pub fn Recorder.flush(edit self) -> LogMark? {
           if gauge.waiting == 0 { continue }
 
           first = (@from_step + gauge.next_due) / gauge.interval - gauge.waiting
-          values = @slots[cell_bytes * probe * @slot_size..][..cell_bytes * gauge.waiting]
-          series.put(edit body, series.Series { probe, first, values })
+          series.put(edit body, probe, first, @slots[probe * @slot_size..][..gauge.waiting])
           gauge.waiting = 0
         }
       )

@@ -82,8 +82,8 @@ spec fn cell_at(cells: [u32], stride: Int, x: Int, y: Int) -> u32 {
 // Advances the cells of `tile`, given a window that reaches `steps` cells beyond it or ends where
 // the grid does. The window's other cells are left with no meaning.
 //
-// The taps are in the tile, from top to bottom. After each sweep, `record` is given each one's
-// probe, the number of steps before that sweep, and its cell's value after each of the sweep's.
+// The taps are in the tile, from top to bottom. Every few steps, `record` is given each one's
+// probe, the number of steps before those, and its cell's value after each of them.
 pub fn Window.advance<E>(
   edit self,
   tile: Rect,
@@ -105,7 +105,7 @@ pub fn Window.advance<E>(
   }
 
   bands = band_count(@area.height(), @buffers.size)
-  var steps_left = steps
+  var steps_left = steps, history = List.filled(taps.size, [u32(0); max_depth]), held: Size = 0
   while steps_left > 0 {
     // The cells that the tile still depends on are right so far.
     invariant 0 <= steps_left <= steps
@@ -125,13 +125,22 @@ pub fn Window.advance<E>(
       steps_left,
     )
 
-    for buffers in @buffers[..used] {
-      for at, tap in buffers.taps {
-        record(tap.probe, steps - steps_left - depth, buffers.tapped[at * depth..][..depth])
+    for buffers in @buffers[..used] { buffers.copy_tapped(depth, edit history, held) }
+    held += depth
+
+    // A small window's sweeps are so short that a call after each would take longer than they do.
+    if held + @depth > max_depth or steps_left == 0 {
+      for at, tap in taps {
+        record(tap.probe, steps - steps_left - held, history[at][..held])
       }
+
+      held = 0
     }
   }
 }
+
+// A tap's values after each of a few steps.
+type History = [u32; max_depth]
 
 // What a core holds as it sweeps a band. The lists are made once, since freed ones would stay in
 // the heap, beyond the memory limit.
@@ -140,8 +149,10 @@ type Buffers {
   below: List<u32>,
   row: List<u32>,  // the one in transit
   stages: List<Stage>,
-  taps: List<Tap> = [],    // those in the band, counting from the corner of what it sweeps
-  tapped: List<u32> = [],  // for each of them, its value after each step
+  corner: (Coordinate, Coordinate) = (0, 0),  // where in the grid the first row starts
+  first_tap: Size = 0,                        // of those that are in the band
+  end_tap: Size = 0,
+  tapped: List<History> = [],  // for each of those, its value after each step
 }
 
 fn Buffers.new(width: Side, depth: Side) -> Buffers {
@@ -150,6 +161,15 @@ fn Buffers.new(width: Side, depth: Side) -> Buffers {
     below: with_room(depth * width),
     row: with_room(width),
     stages: List.filled_by(depth, _ => Stage { above: with_room(width), middle: with_room(width) }),
+  }
+}
+
+// Adds a sweep's values to the `held` that each of the band's taps has.
+fn Buffers.copy_tapped(self, depth: Side, edit history: [History], held: Size) {
+  edit own = history[@first_tap..@end_tap]
+  tapped = @tapped[..own.size]
+  for step in 0..depth {
+    for at in 0..own.size { own[at][held + step] = tapped[at][step] }
   }
 }
 
@@ -187,17 +207,9 @@ fn Window.sweep(edit self, target: Rect, sweep: Sweep, taps: [Tap]) -> Size {
     (start, end) = (top + band * band_rows, min(top + (band + 1) * band_rows, bottom))
     columns.copy_rows(@cells, max(start - sweep.depth, first_row), start, edit buffers[band].above)
     columns.copy_rows(@cells, end, min(end + sweep.depth, end_row), edit buffers[band].below)
-    buffers[band].taps.clear()
-    for tap in taps {
-      y = tap.y - @area.top
-      if start <= y < end {
-        buffers[band].taps.push(Tap {
-          ..tap,
-          x: tap.x - source.left,
-          y: y - max(start - sweep.depth, first_row),
-        })
-      }
-    }
+    buffers[band].first_tap = taps.partition_point(tap => tap.y - @area.top < start)
+    buffers[band].end_tap = taps.partition_point(tap => tap.y - @area.top < end)
+    buffers[band].corner = (source.left, @area.top + max(start - sweep.depth, first_row))
   }
 
   edit rows = @cells[top * columns.stride..bottom * columns.stride]
@@ -212,6 +224,7 @@ fn Window.sweep(edit self, target: Rect, sweep: Sweep, taps: [Tap]) -> Size {
       edit rows.chunk_up_to(band, band_rows * columns.stride),
       columns,
       sweep.depth,
+      taps,
       edit buffers[band],
     )
     proof band_is_swept(cut, before, rows, margins, band)
@@ -233,7 +246,7 @@ fn Columns.copy_rows(self, cells: [u32], top: Size, bottom: Size, edit rows: Lis
 }
 
 // Streams a band through one stage for each step, so that it's read and written only once.
-fn sweep_band(edit band: [u32], columns: Columns, depth: Side, edit buffers: Buffers) {
+fn sweep_band(edit band: [u32], columns: Columns, depth: Side, taps: [Tap], edit buffers: Buffers) {
   require columns.first + columns.count <= columns.stride, band.size >= columns.stride
   require band.size / columns.stride
       + buffers.above.size / columns.count
@@ -253,8 +266,11 @@ fn sweep_band(edit band: [u32], columns: Columns, depth: Side, edit buffers: Buf
   band_end = band_start + band.size / columns.stride
   row_count = band_end + buffers.below.size / width
   edit row = buffers.row
-  buffers.tapped.grow_to(buffers.taps.size * depth, 0)
-  var first_tap: Size = 0
+  (left, top) = buffers.corner
+  own_taps = taps[buffers.first_tap..buffers.end_tap]
+  buffers.tapped.grow_to(own_taps.size, [0; max_depth])
+  edit tapped = buffers.tapped[..]
+  var unfinished: Size = 0
 
   // Each stage is one row behind the one before it.
   for tick in 0..band_end + depth {
@@ -286,14 +302,12 @@ fn sweep_band(edit band: [u32], columns: Columns, depth: Side, edit buffers: Buf
     }
 
     // A stage has just been given the row that's as far behind as the steps that it has taken.
-    for at in first_tap..buffers.taps.size {
-      tap = buffers.taps[at]
-      taken = tick - tap.y
+    for at in unfinished..own_taps.size {
+      (x, taken) = (own_taps[at].x - left, tick - (own_taps[at].y - top))
       if taken < 1 { break }
 
-      value = if taken < depth { buffers.stages[taken].middle[tap.x] } else { row[tap.x] }
-      buffers.tapped[at * depth + taken - 1] = value
-      if taken == depth { first_tap = at + 1 }
+      tapped[at][taken - 1] = if taken < depth { buffers.stages[taken].middle[x] } else { row[x] }
+      if taken == depth { unfinished = at + 1 }
     }
 
     finished = tick - depth
