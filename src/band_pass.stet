@@ -291,7 +291,8 @@ fn step_band(bands: Banding, index: Size, top: Size, edges: Edges, edit band: St
   }
 
   if top == edges.top { held.reuse(band.packing) }
-  held.advance(edit band, top - earlier_steps, edges)
+  var traces = List<stage.Trace>()
+  held.advance(edit band, top - earlier_steps, edges, edit traces)
   _ = Relay.swap_stage(index, held)
 }
 

@@ -4,7 +4,7 @@
 // ring in the scratch file, where they serve both those bands and a restart after a crash.
 import ./geometry { Dimensions, Side, cell_bytes }
 import ./packing { Packing }
-import ./stage
+import ./stage { max_stage_steps }
 import ./strips { Shape }
 
 pub type RowCount = Int where 1 <= it <= 64
@@ -24,9 +24,6 @@ pub data Banding {
 
 // Before each piece in the ring. It's a whole vector, which keeps the copying aligned.
 pub const header_bytes = 64
-
-// A deeper stage would spend more on its rows' overhang than it saves in trips to memory.
-const max_stage_steps = 16
 
 pub fn Banding.band_rows(self) -> Side { @piece_rows * @band_pieces }
 pub fn Banding.piece_count(self) -> Size { @grid.height.ceil_div(@piece_rows) }

@@ -105,6 +105,15 @@ pub spec fn Packing.value(self, word: u64, field: Int) -> Int {
   if 0 <= field < @fields { Int(@base) + field_of(word, @bits(), field) } else { @base }
 }
 
+// The same, for code.
+pub inline fn Packing.read(self, word: u64, field: Size) -> u32 {
+  require field < @fields
+  claim result == @value(word, field)
+
+  proof mask_gives_field(self, word, field)
+  @base + (u32.wrap(word >> (field * @bits())) & u32(field_capacity(@fields) - 1))
+}
+
 // The number of cells that a line has room for.
 pub spec fn Packing.room(self, line: [u8]) -> Int { line.size / word_bytes * @fields }
 

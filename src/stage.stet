@@ -12,6 +12,9 @@ import ./strips { Shape, Strips, Vector, block, vector_at }
 
 part proofs/stage, proofs/sweep, proofs/advance
 
+// A deeper stage would spend more on its rows' overhang than it saves in trips to memory.
+pub const max_stage_steps = 16
+
 // The rows from `top` up to `bottom` are stepped as if they were the whole grid. A band may reach
 // past them, and its rows there have no meaning.
 pub data Edges { top: Int, bottom: Int }
@@ -37,6 +40,29 @@ pub spec fn Frame.allows(self, steps: Int, band: Strips) -> Bool {
   @step >= 0
     and steps <= @margin <= @grid.size.width
     and @grid.size.width + 2 * @margin <= band.shape.cell_count
+}
+
+// Follows one cell through a stage, and keeps its value after each step that has it in the band.
+//
+// It's in the row `row` as the band comes in, and in the line's vector `x` as it goes out. Before
+// that, it's further along the same strip, perhaps in the overhang.
+pub data Trace { row: Int, x: Size, lane: Lane, field: Size, values: [u32; max_stage_steps] }
+
+// `cell` is its place in the line as the band goes out.
+pub fn Trace.new(band: Strips, row: Int, cell: Size) -> Trace {
+  strip = cell / band.length()
+  Trace {
+    row,
+    x: cell % band.length(),
+    lane: strip % lanes,
+    field: strip / lanes,
+    values: [0; max_stage_steps],
+  }
+}
+
+// Of a stage's `steps`, the first that leaves the cell in a band, and the one after the last.
+pub fn Trace.steps_in(self, height: Size, steps: Size) -> (Int, Int) {
+  (max(-1 - @row, 0), min(height - 1 - @row, steps))
 }
 
 // Each has a row for each step.
@@ -77,7 +103,7 @@ pub spec fn Stage.is_given(self, frame: Frame, band: Strips, top: Int, edges: Ed
 }
 
 // `top` is the band's first row as it comes in. Its packing can't be narrower than the last band's.
-pub fn Stage.advance(edit self, edit band: Strips, top: Int, edges: Edges) {
+pub fn Stage.advance(edit self, edit band: Strips, top: Int, edges: Edges, edit traces: [Trace]) {
   require band.shape.height >= 2, 0 < 2 * @steps() <= band.shape.overhang, edges.top < edges.bottom
   require @above.shape == @middle.shape, @middle.shape.has_lines_of(band.shape)
 
@@ -99,7 +125,7 @@ pub fn Stage.advance(edit self, edit band: Strips, top: Int, edges: Edges) {
   proof widening_keeps_frames(given, self, band)
   if edges.top < last_top and bottom <= edges.bottom {
     spec before = (self, band)
-    @sweep(edit band, 0, @steps())
+    @sweep(edit band, 0, @steps(), edit traces)
     proof sweep_takes_all_steps(given, before.0, before.1, self, band)
   } else {
     for step in 0..@steps() {
@@ -109,7 +135,7 @@ pub fn Stage.advance(edit self, edit band: Strips, top: Int, edges: Edges) {
       spec before = (self, band)
       @mirror_edges(edit band, step, top - step, edges)
       spec mirrored = (self, band)
-      @sweep(edit band, step, step + 1)
+      @sweep(edit band, step, step + 1, edit traces)
       proof sweep_takes_one_step(
         given, before.0, before.1, mirrored.0, mirrored.1, self, band, step,
       )
@@ -144,7 +170,13 @@ const reach = block + 2
 
 // Takes a block of columns through all of these steps while it's in the fastest cache. Each step
 // works two vectors to the left of the one before, where that one's results are ready.
-simd fn Stage.sweep(edit self, edit band: Strips, first_step: Size, end_step: Size) {
+simd fn Stage.sweep(
+  edit self,
+  edit band: Strips,
+  first_step: Size,
+  end_step: Size,
+  edit traces: [Trace],
+) {
   require band.shape.height >= 2,
     2 * @steps() <= band.shape.overhang,
     first_step < end_step <= @steps()
@@ -173,6 +205,18 @@ simd fn Stage.sweep(edit self, edit band: Strips, first_step: Size, end_step: Si
       edit middle = @middle.vectors[at..][..reach]
       step_block(edit band.vectors, x, stride, height, edit above, edit middle, mask)
       proof block_moves_on(input, before, @rows_with(band), start, step)
+      if not traces.is_empty() { take_values(band, x, step, @steps(), edit traces) }
+    }
+  }
+}
+
+// Reads the traced cells that are in the block at the vector `x`, which has just taken a step.
+fn take_values(band: Strips, x: Size, step: Size, steps: Size, edit traces: [Trace]) {
+  for edit traced in traces {
+    (at, y) = (block + traced.x + steps - 1 - step, traced.row + step + 1)
+    if x <= at < x + block and 0 <= y < band.shape.height {
+      word = band.vectors[y * band.stride() + at][traced.lane]
+      traced.values[step] = band.packing.read(word, traced.field)
     }
   }
 }

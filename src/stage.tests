@@ -10,7 +10,13 @@ type Depth = Int where 1 <= it <= 16
 fn check_stage(cells: [u32], width: Size, steps: Size, band_rows: Size, widen_at: Int) {
   height = cells.size / width
   bytes = plain.file_bytes(cells)
-  expected = plain.file_bytes(plain.after(cells, width, steps))
+  var grids = List.filled(1, copy cells), traced_count = 0
+  for step in 0..steps { grids.push(plain.after(grids[step], width, 1)) }
+  expected = plain.file_bytes(grids[steps])
+
+  // In each row, the first and last cells that are compared are traced, and one between them.
+  last = width - 2 * steps - 1
+  places = List.filled_by(3 * height, at => (at / 3, [0, 37 * at % (last + 1), last][at % 3]))
   var packed = packing.for_range(packing.range_of(bytes))
   var band = Strips(shape_for(width, steps, band_rows), packed), stage = Stage(band, steps)
   for top in 0..height + steps by band_rows {
@@ -23,7 +29,16 @@ fn check_stage(cells: [u32], width: Size, steps: Size, band_rows: Size, widen_at
       band.load(y - top, line)
     }
 
-    stage.advance(edit band, top, Edges { top: 0, bottom: height })
+    var traces = places.map(((y, cell)) => Trace(band, y - top, cell))
+    stage.advance(edit band, top, Edges { top: 0, bottom: height }, edit traces)
+    for at, (y, cell) in places {
+      (first, end) = traces[at].steps_in(band_rows, steps)
+      for step in first..end {
+        expect traces[at].values[step] == grids[step + 1][y * width + steps + cell]
+        traced_count += 1
+      }
+    }
+
     var row = List.filled(4 * (width - 2 * steps), u8(0))
     for y in max(top - steps, 0)..min(top - steps + band_rows, height) {
       band.store(y + steps - top, edit line)
@@ -31,6 +46,8 @@ fn check_stage(cells: [u32], width: Size, steps: Size, band_rows: Size, widen_at
       expect row == expected[4 * (width * y + steps)..][..row.size]
     }
   }
+
+  expect traced_count == places.size * steps
 }
 
 test "a stage follows the plain calculation, for any packing, even one that widens on the way" (
