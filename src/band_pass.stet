@@ -11,11 +11,14 @@ import tasks
 import ./banding { Banding }
 import ./folder
 import ./geometry { cell_bytes }
-import ./journal { BandPass, Journal, LogMark }
+import ./journal { BandPass, Journal }
 import ./ledger { Ledger }
 import ./packing { Packing }
+import ./probe_log { Log }
+import ./probes { Tap }
+import ./recorder { Recorder }
 import ./ring { Piece, Ring }
-import ./stage { Edges, Stage }
+import ./stage { Edges, Stage, Trace }
 import ./stations { Stations }
 import ./strips { Strips }
 
@@ -31,6 +34,8 @@ locked port Progress = Ledger {
   note_journaled,
 }
 
+locked port Recording = Recorder { add, flush, note_synced, synced_mark, hand_over }
+
 // They wake the syncer, the journalist, and the threads that wait for the journal.
 const progressed = tasks.Notify.new()
 const synced = tasks.Notify.new()
@@ -41,7 +46,7 @@ pub fn finish(
   path: Path,
   cells: io.File,
   start: BandPass,
-  mark: LogMark?,
+  edit recorder: Recorder,
   edit stations: Stations,
 ) -> Journal {
   claim if succeeds { result == :even(start.bands.grid, start.to_step) }
@@ -50,9 +55,9 @@ pub fn finish(
   // The grid is only journaled as even once every thread has ended without a failure.
   claim before folder.save_journal(_, _, _) { run_threads returned _ }
 
-  run_threads(path, cells, start, mark, edit stations)
+  run_threads(path, cells, start, edit recorder, edit stations)
   last_entry = Journal.even(start.bands.grid, start.to_step)
-  folder.save_journal(path, last_entry, mark)
+  folder.save_journal(path, last_entry, recorder.synced)
   last_entry
 }
 
@@ -60,7 +65,7 @@ fn run_threads(
   path: Path,
   cells: io.File,
   start: BandPass,
-  mark: LogMark?,
+  edit recorder: Recorder,
   edit stations: Stations,
 ) {
   // The ledger only hears from the functions whose claims say that they tell it the truth.
@@ -71,22 +76,28 @@ fn run_threads(
   claim never uses folder.save_progress except [keep_journal]
 
   // The files that are synced are the grid's and its scratch file.
-  claim before keep_syncing(first, second) {
+  claim before keep_syncing(first, second, _) {
     first.name == cells.name and second.name == folder.scratch_path(path).display()
   }
 
   bands = start.bands
   old_rows = Ring.open(folder.scratch_path(path), bands, start.to_step)
+  log = recorder.open_to_sync(path)
+
+  // The readings of the rows that are done are in the log already.
+  taps = recorder.taps_in(bands.grid.area(), bands.steps).filter(tap => tap.y >= start.done_rows)
   stations.begin_pass(bands)
-  with Progress = recover(old_rows, start), Relay = stations.hand_over() {
+  with Progress = recover(old_rows, start),
+      Relay = stations.hand_over(),
+      Recording = recorder.hand_over() {
     cores.each(3 + bands.workers, thread => match thread {
-      0 => keep_journal(path, mark)
-      1 => keep_syncing(cells, old_rows.file)
+      0 => keep_journal(path)
+      1 => keep_syncing(cells, old_rows.file, log)
       2 => save_pieces(cells, old_rows, start)
-      else => work(cells, old_rows, start, thread - 3)
+      else => work(cells, old_rows, start, taps, thread - 3)
     })
 
-    stations = Relay.hand_over()
+    (stations, recorder) = (Relay.hand_over(), Recording.hand_over())
   }
 }
 
@@ -117,7 +128,7 @@ fn wake_syncer() {
 }
 
 // Returns once every row's new values are durable.
-fn keep_syncing(cells: io.File, scratch_file: io.File) {
+fn keep_syncing(cells: io.File, scratch_file: io.File, log: Log?) {
   // An entry is only passed on once both files have been synced since it was drawn up.
   claim before Progress.note_synced(entry) {
     last wait_for<BandPass>(_, _) returned drawn_up
@@ -141,9 +152,19 @@ fn keep_syncing(cells: io.File, scratch_file: io.File) {
   loop {
     entry = wait_for(progressed, () => Progress.next_entry())
     sync_both(cells, scratch_file)
+    if log is some(opened) { sync_readings(opened.file) }
     Progress.note_synced(entry)
     synced.wake_all()
     if entry.is_finished() { return }
+  }
+}
+
+// A row's readings are all taken before it's overwritten, so this covers an earlier entry's.
+fn sync_readings(log_file: io.File) {
+  mark = Recording.flush()
+  if mark != Recording.synced_mark() {
+    log_file.sync()
+    Recording.note_synced(mark)
   }
 }
 
@@ -157,7 +178,7 @@ fn sync_both(cells: io.File, scratch_file: io.File) {
 }
 
 // This has its own thread so that the disk isn't idle between syncs. It leaves out the last entry.
-fn keep_journal(path: Path, mark: LogMark?) {
+fn keep_journal(path: Path) {
   // No overwrite is allowed, and no saved piece is dropped, until the entry for it is durable.
   claim before Progress.note_journaled(entry) {
     last folder.save_progress(_, saved, _) returned _ and saved == entry
@@ -172,7 +193,7 @@ fn keep_journal(path: Path, mark: LogMark?) {
     entry = wait_for(synced, () => Progress.synced_entry())
     if entry.is_finished() { return }
 
-    folder.save_progress(path, entry, mark)
+    folder.save_progress(path, entry, Recording.synced_mark())
     Progress.note_journaled(entry)
     journaled.wake_all()
   }
@@ -231,19 +252,24 @@ fn at_station<E>(station: Size, turn: Size, f: fn() fails E) {
   turn_ended.derive(station).wake_all()
 }
 
-fn work(cells: io.File, old_rows: Ring, start: BandPass, worker: Size) {
+fn work(cells: io.File, old_rows: Ring, start: BandPass, taps: [Tap], worker: Size) {
   bands = start.bands
 
   // After a restart, the first rows come out wrong, but they're all done already.
   edges = Edges { top: bands.piece_top(start.first_needed()), bottom: bands.grid.height }
   turn_count = (edges.bottom + bands.steps - edges.top).ceil_div(bands.band_rows())
   var band = Relay.take_band() else Strips(bands.band_shape(), packing.narrowest)
-  var piece = Relay.take_piece()
+  var piece = Relay.take_piece(), traces = List<Trace>()
+  traces.reserve(taps.size)
   for turn in worker..turn_count by bands.workers {
     top = edges.top + turn * bands.band_rows()
     at_station(0, turn, () => load_band(cells, old_rows, bands, top, edit piece, edit band))
     for index in 0..bands.stage_count() {
-      at_station(index + 1, turn, () => step_band(bands, index, top, edges, edit band))
+      at_station(
+        index + 1,
+        turn,
+        () => step_band(bands, index, top, edges, taps, edit traces, edit band),
+      )
     }
 
     at_station(bands.stage_count() + 1, turn, () => {
@@ -284,15 +310,36 @@ fn load_band(
   _ = Relay.swap_packing(packed)
 }
 
-fn step_band(bands: Banding, index: Size, top: Size, edges: Edges, edit band: Strips) {
+fn step_band(
+  bands: Banding,
+  index: Size,
+  top: Size,
+  edges: Edges,
+  taps: [Tap],
+  edit traces: List<Trace>,
+  edit band: Strips,
+) {
   earlier_steps = index * bands.stage_steps()
   var held = Relay.swap_stage(index, none) else {
     Stage(band, min(bands.stage_steps(), bands.steps - earlier_steps))
   }
 
   if top == edges.top { held.reuse(band.packing) }
-  var traces = List<stage.Trace>()
-  held.advance(edit band, top - earlier_steps, edges, edit traces)
+
+  // At each step, the band moves up a row and its lines lose a cell of their mirror images.
+  (first_row, steps, height) = (top - earlier_steps, held.steps(), bands.band_rows())
+  margin = bands.steps - earlier_steps - steps
+  below = taps[taps.partition_point(tap => tap.y < first_row - steps)..]
+  reached = below[..below.partition_point(tap => tap.y < first_row + height - 1)]
+  traces.clear()
+  for tap in reached { traces.push(Trace(band, tap.y - first_row, margin + tap.x)) }
+
+  held.advance(edit band, first_row, edges, edit traces)
+  for at, traced in traces {
+    (first, end) = traced.steps_in(height, steps)
+    Recording.add(reached[at].probe, earlier_steps + first, traced.values[first..end])
+  }
+
   _ = Relay.swap_stage(index, held)
 }
 

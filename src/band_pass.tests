@@ -23,8 +23,9 @@ fn check_pass_with(edit stations: Stations, start: [u32], bare: Banding, extra_r
   Fs.files["g/cells"] = plain.file_bytes(start)
   scratch.create("g/scratch", bands.ring_bytes, 1 << 20)
 
+  var recorder = Recorder.idle(none)
   last_entry = Journal.even(bands.grid, 7 + bands.steps)
-  expect finish("g", io.open_to_write("g/cells"), BandPass(bands, 7), none, edit stations)
+  expect finish("g", io.open_to_write("g/cells"), BandPass(bands, 7), edit recorder, edit stations)
     == last_entry
   expect Fs.files["g/cells"] == plain.file_bytes(plain.after(start, bands.grid.width, bands.steps))
   expect folder.load_journal("g") == last_entry

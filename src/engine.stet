@@ -164,7 +164,7 @@ pub fn run(path: Path, request: Request, announce: fn(AnyPass)) -> Journal {
         stations = Stations()  // The tiles need that memory.
         passes.finish(path, cells, start, edit recorder)
       }
-      :in_bands(start) => band_pass.finish(path, cells, start, mark, edit stations)
+      :in_bands(start) => band_pass.finish(path, cells, start, edit recorder, edit stations)
     }
 
     mark = recorder.synced

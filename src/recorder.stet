@@ -1,6 +1,7 @@
 // Takes the values of the probes' cells during a pass, and adds those that are due to the log.
 //
 // Each probe's values come in the order of their steps, but the probes take turns in any way.
+import io
 import ./geometry { Rect }
 import ./journal { LogMark, Step }
 import ./probe_log { Log }
@@ -11,7 +12,8 @@ import ./tiling { Steps }
 // The readings that may wait in memory. They count as the program's own.
 const most_waiting = 32 * 1024
 
-type Output = idle(LogMark?) | open(Log)
+// A write that fails loses readings, so no thread gets a mark after that.
+type Output = idle(LogMark?) | open(Log) | failed(io.Error)
 
 // A probe's progress. Its next reading is due once the pass has taken `next_due` steps.
 data Gauge { interval: Steps, next_due: Int, waiting: Size = 0 }
@@ -63,7 +65,7 @@ pub fn Recorder.taps_in(self, area: Rect, steps: Int) -> List<Tap> {
 }
 
 // `values` has the probe's cell after each of the steps that follow the pass's first `steps_done`.
-pub inline fn Recorder.add(edit self, probe: Size, steps_done: Int, values: [u32]) {
+pub inline fn Recorder.add(edit self, probe: Size, steps_done: Int, values: [u32]) fails io.Error {
   require values.size <= @slot_size
 
   if @gauges[probe].waiting + values.size > @slot_size { _ = @flush() }
@@ -80,26 +82,42 @@ pub inline fn Recorder.add(edit self, probe: Size, steps_done: Int, values: [u32
 }
 
 // Adds all the waiting readings to the log, and returns the mark that covers them.
-pub fn Recorder.flush(edit self) -> LogMark? {
-  match edit @output {
+pub fn Recorder.flush(edit self) -> LogMark? fails io.Error {
+  @add_waiting() catch error {
+    @output = :failed(error)
+    fail error
+  }
+
+  match @output {
     :idle(mark) => mark
-    :open(log) => {
-      if @gauges.all(gauge => gauge.waiting == 0) { return log.mark }
-
-      log.add_readings(
-        (edit body) => for probe, edit gauge in @gauges {
-          if gauge.waiting == 0 { continue }
-
-          first = (@from_step + gauge.next_due) / gauge.interval - gauge.waiting
-          series.put(edit body, probe, first, @slots[probe * @slot_size..][..gauge.waiting])
-          gauge.waiting = 0
-        }
-      )
-
-      log.mark
-    }
+    :open(log) => log.mark
+    :failed(error) => fail error
   }
 }
+
+fn Recorder.add_waiting(edit self) {
+  if edit @output is :open(log) and @gauges.any(gauge => gauge.waiting > 0) {
+    log.add_readings(
+      (edit body) => for probe, edit gauge in @gauges {
+        if gauge.waiting == 0 { continue }
+
+        first = (@from_step + gauge.next_due) / gauge.interval - gauge.waiting
+        series.put(edit body, probe, first, @slots[probe * @slot_size..][..gauge.waiting])
+        gauge.waiting = 0
+      }
+    )
+  }
+}
+
+// Opens the log again, for a thread that syncs it while others add to it.
+pub fn Recorder.open_to_sync(self, path: Path) -> Log? {
+  :open(log) = @output else return none
+  Log.open_to_add(path, log.mark)
+}
+
+pub fn Recorder.hand_over(edit self) -> Recorder { replace(edit self, Recorder.idle(@synced)) }
+pub fn Recorder.note_synced(edit self, mark: LogMark?) { @synced = mark }
+pub fn Recorder.synced_mark(self) -> LogMark? { @synced }
 
 // Makes every reading so far durable.
 pub fn Recorder.sync(edit self) {

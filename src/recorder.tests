@@ -1,0 +1,195 @@
+// These tests take passes with probes, in tiles and in bands, and stop them at each disk change.
+import sim
+import system { FakeDisk }
+import ./banding { Banding }
+import ./engine { Request }
+import ./folder
+import ./geometry { Dimensions }
+import ./journal { BandPass }
+import ./plain
+import ./planner { Limits }
+import ./readings
+import ./scratch
+import ./watch
+
+with Fs, Disk, FileInfo, FileControl = FakeDisk.new()
+
+// A watched grid, and the run that's asked of it.
+data Scene { start: List<u32>, width: Int, list: List<plain.Probe>, request: Request }
+
+fn Scene.new(take start: List<u32>, grid: Dimensions, gap: Int, request: Request) -> Scene {
+  list = plain.scattered(grid.width, grid.height, gap)
+  Fs.files["g/cells"] = plain.file_bytes(start)
+  Fs.files["list"] = copy plain.list_text(list).bytes
+  folder.init("g", grid)
+  watch.replace_list("g", "list", false)
+  Scene { start, width: grid.width, list, request }
+}
+
+// The planner wouldn't choose bands for so small a grid.
+fn begin_in_bands(bands: Banding) {
+  scratch.create("g/scratch", bands.ring_bytes, 1 << 20)
+  folder.save_journal("g", :banded(BandPass(bands, 0)), folder.load("g").mark)
+}
+
+fn Scene.run(self) {
+  _ = engine.run("g", @request, _ => {})
+}
+
+fn printed() -> Text {
+  var text = ""
+  readings.print("g", lines => text.add(lines.utf8_lossy()), 5000)
+  text
+}
+
+fn Scene.expect_readings_of_finished_passes(self) {
+  finished = folder.load_journal("g").finished_step()
+  expect printed() == plain.heading + plain.readings(@start, @width, @list, 0, finished)
+}
+
+fn Scene.expect_grid(self, step: Int) {
+  expect folder.load_journal("g") is :even(_, found) and found == step
+  expect io.read("g/cells") == plain.file_bytes(plain.after(@start, @width, step))
+}
+
+fn Scene.expect_finished(self) {
+  @expect_grid(@request.to_step)
+  @expect_readings_of_finished_passes()
+}
+
+const roomy = Limits { memory: 1 << 24, scratch: 1 << 24 }
+
+type Few = Int where 1 <= it <= 4
+type SmallSide = Int where 1 <= it <= 24
+type Extra = Int where 0 <= it <= 150
+
+test "a pass with any bands takes the plain calculation's readings" (
+  depths: (SmallSide, SmallSide),
+  extra_width: Extra,
+  height: SmallSide,
+  sizes: (Few, Few, Few),
+  bits: plain.Bits,
+  outlier: (u16, u32),
+) {
+  steps = depths.0 + depths.1 - 1
+  grid = Dimensions { width: steps + extra_width, height }
+  var start = plain.narrow_noise(grid.width * height, bits, outlier.0)
+  start[Int(outlier.0) % start.size] = outlier.1
+
+  (piece_rows, pieces, workers) = sizes
+  bare = Banding {
+    grid,
+    steps,
+    piece_rows,
+    band_pieces: max(pieces, 3 - piece_rows),
+    workers,
+    ring_bytes: 0,
+  }
+
+  scene = Scene(start, grid, start.size.ceil_div(150), Request { to_step: steps, limits: roomy })
+  begin_in_bands(Banding { ..bare, ring_bytes: bare.least_ring_bytes() + extra_width })
+  scene.run()
+  scene.expect_finished()
+}
+
+type Method = tiles | bands
+
+// Each takes two passes.
+fn make_scene(method: Method, gap: Int = 11) -> Scene {
+  if method is :tiles {
+    request = Request { to_step: 3, limits: Limits { memory: 448, scratch: 684 } }
+    return Scene(plain.noise(12 * 13, 1), Dimensions { width: 12, height: 13 }, gap, request)
+  }
+
+  (grid, steps) = (Dimensions { width: 40, height: 23 }, 5)
+  bare = Banding { grid, steps, piece_rows: 2, band_pieces: 2, workers: 2, ring_bytes: 0 }
+  scene = Scene(plain.noise(40 * 23, 1), grid, gap, Request { to_step: steps + 1, limits: roomy })
+  begin_in_bands(Banding { ..bare, ring_bytes: bare.least_ring_bytes() + 600 })
+  scene
+}
+
+fn Scene.run_until_error(self, changes: Int) {
+  Fs.failing_changes = [changes]
+  @run() catch io.Error(_) {}
+  Fs.failing_changes = []
+}
+
+fn Scene.run_until_power_cut(self, changes: Int, seed: Int) {
+  Disk.garbles_torn_writes = true
+  Disk.power_loss_after = changes
+  @run() catch io.Error(_) {}
+  Disk.restart(seed)
+}
+
+// A whole run makes fewer disk changes than this.
+table max_changes(method: Method) -> Int {
+  :tiles => 480
+  :bands => 260
+}
+
+test "the tests below reach every change of both passes" {
+  method = each(Method.all)
+  scene = make_scene(method)
+  changes_before = Disk.changes_tried
+  scene.run()
+  expect max_changes(method) / 2 < Disk.changes_tried - changes_before < max_changes(method)
+}
+
+test "after a power cut at any change, each reading comes once its pass is finished" {
+  set_time_limit(120s)
+  method = each(Method.all)
+  scene = make_scene(method)
+  scene.run_until_power_cut(each(0..max_changes(method)), each(0..3))
+  scene.expect_readings_of_finished_passes()
+
+  scene.run()
+  Disk.restart(0)
+  scene.expect_finished()
+}
+
+// With so many probes, the log keeps reaching new blocks of the disk, which a failed sync spoils.
+test "after an error at any change, and perhaps a power cut in the next run, no reading is lost" {
+  set_time_limit(120s)
+  method = each(Method.all)
+  scene = make_scene(method, 2)
+  changes = each(0..max_changes(method))
+  scene.run_until_error(changes)
+  if each(false, true) { scene.run_until_power_cut(changes % 23, changes) }
+  scene.expect_readings_of_finished_passes()
+
+  scene.run()
+  Disk.restart(0)
+  scene.expect_finished()
+}
+
+test "once a write of readings has failed, no thread gets a mark to journal" {
+  _ = make_scene(:tiles)
+  var log = Log.open_to_add("g", folder.load("g").mark else panic("the grid is watched"))
+  list = log.current_probes()
+  var recorder = Recorder(log, list, 0)
+  recorder.add(0, 0, [7])
+  Fs.failing_changes = [0]
+  for _ in 0..2 { expect recorder.flush() fails io.Error(_) }
+}
+
+test "readings survive errors, power cuts and new limits, with the threads in any order" (
+  method: Method,
+  stops: [(u8, Bool); 4],
+) {
+  var scene = make_scene(method)
+  simulate(only: [], () => {
+    for (changes, is_power_cut) in stops {
+      if is_power_cut {
+        scene.run_until_power_cut(changes % 64, Sim.below(10))
+      } else {
+        scene.run_until_error(changes % 64)
+      }
+
+      scene.expect_readings_of_finished_passes()
+    }
+  })
+
+  scene.request = Request { to_step: 11, limits: roomy, max_steps_per_pass: 4 }
+  scene.run()
+  scene.expect_finished()
+}
