@@ -14,7 +14,7 @@ import ./geometry { cell_bytes }
 import ./journal { BandPass, Journal }
 import ./ledger { Ledger }
 import ./packing { Packing }
-import ./probe_log { Log }
+import ./probe_log { Damaged, Log }
 import ./probes { Tap }
 import ./recorder { Recorder }
 import ./ring { Piece, Ring }
@@ -34,7 +34,7 @@ locked port Progress = Ledger {
   note_journaled,
 }
 
-locked port Recording = Recorder { add, flush, note_synced, synced_mark, hand_over }
+locked port Recording = Recorder { add, flush, note_synced, synced_mark, give_up, hand_over }
 
 // They wake the syncer, the journalist, and the threads that wait for the journal.
 const progressed = tasks.Notify.new()
@@ -152,7 +152,7 @@ fn keep_syncing(cells: io.File, scratch_file: io.File, log: Log?) {
   loop {
     entry = wait_for(progressed, () => Progress.next_entry())
     sync_both(cells, scratch_file)
-    if log is some(opened) { sync_readings(opened.file) }
+    if log is some(opened) { sync_readings(opened) }
     Progress.note_synced(entry)
     synced.wake_all()
     if entry.is_finished() { return }
@@ -160,10 +160,10 @@ fn keep_syncing(cells: io.File, scratch_file: io.File, log: Log?) {
 }
 
 // A row's readings are all taken before it's overwritten, so this covers an earlier entry's.
-fn sync_readings(log_file: io.File) {
+fn sync_readings(log: Log) {
   mark = Recording.flush()
   if mark != Recording.synced_mark() {
-    log_file.sync()
+    log.sync() catch Damaged(_) { return Recording.give_up() }
     Recording.note_synced(mark)
   }
 }

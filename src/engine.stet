@@ -3,11 +3,11 @@ import io
 import ./band_pass
 import ./folder
 import ./geometry { Side }
-import ./journal { Contents, Journal, LogMark, Step }
+import ./journal { Contents, Journal, LogMark, Step, lost_log }
 import ./method { AnyPass }
 import ./passes
 import ./planner { Limits }
-import ./probe_log { Log }
+import ./probe_log { Damaged, Log }
 import ./recorder { Recorder }
 import ./scratch
 import ./stations { Stations }
@@ -147,12 +147,18 @@ pub fn run(path: Path, request: Request, announce: fn(AnyPass)) -> Journal {
   folder.check_size(cells, journal.grid())
 
   save_again(path, found)
-  var stations = Stations()
+  var stations = Stations(), is_first = true
   loop {
     invariant folder.has_journaled(path, journal)
 
     if journal is :even(..) { io.remove(folder.scratch_path(path)) }
-    var recorder = open_recorder(path, journal, mark)
+    var recorder = open_recorder(path, journal, mark, is_first) catch Damaged(damage) {
+      if journal is :even(..) { fail damage }
+
+      // The grid comes first. This mark has the damage reported once the pass is finished.
+      Recorder.idle(lost_log)
+    }
+
     pass = next_pass(journal, request) else return journal
     announce(pass)
 
@@ -167,13 +173,14 @@ pub fn run(path: Path, request: Request, announce: fn(AnyPass)) -> Journal {
       :in_bands(start) => band_pass.finish(path, cells, start, edit recorder, edit stations)
     }
 
-    mark = recorder.synced
+    (mark, is_first) = (recorder.synced, false)
   }
 }
 
-fn open_recorder(path: Path, journal: Journal, mark: LogMark?) -> Recorder {
+fn open_recorder(path: Path, journal: Journal, mark: LogMark?, should_check: Bool) -> Recorder {
   var log = Log.open_to_add(path, mark else return Recorder.idle(none))
   list = log.current_probes()
+  if should_check and not list.is_empty() { log.check_recent() }
   Recorder(log, list, journal.finished_step())
 }
 

@@ -95,6 +95,8 @@ pub data LogMark {
 
 pub LogMark is Bytes { is_saved = true }
 
+pub const lost_log = LogMark { file: none, size: 0, checksum: 0, list_at: 0 }
+
 // One save changes both, so the readings always agree with the cells. A grid that has no probe log
 // has no mark, and its file is just as builds from before probes wrote it.
 pub data Contents { entry: Journal, mark: LogMark? }

@@ -35,7 +35,7 @@ const frame_bytes = 12
 const max_body_bytes = 192 * 1024
 
 // `mark` covers what has been added, which isn't durable until the file is synced.
-pub type Log { pub readonly file: io.File, pub readonly mark: LogMark, buffer: List<u8> = [] }
+pub type Log { file: io.File, pub readonly mark: LogMark, buffer: List<u8> = [] }
 
 // Makes an empty log, in place of any file that has its name.
 pub fn Log.create(path: Path, number: LogNumber) -> Log {
@@ -64,7 +64,10 @@ fn open_with(path: Path, mark: LogMark, open: fn(Path) -> io.File fails io.Error
   }
 
   log = Log { file, mark }
-  if log.checksum_before(mark.size) != mark.checksum { fail Damaged {} }
+  if log.file.stat().kind is not :file or log.checksum_before(mark.size) != mark.checksum {
+    fail Damaged {}
+  }
+
   log
 }
 
@@ -119,6 +122,11 @@ pub fn Log.check_recent(edit self) {
     if @load(start) != end { fail Damaged {} }
     end = start
   }
+}
+
+// The system says `missing` if the log has been removed or replaced since it was opened.
+pub fn Log.sync(self) {
+  @file.sync() catch io.Error { reason: :missing, .. } { fail Damaged {} }
 }
 
 pub fn Log.add_list(edit self, list: ProbeList) {

@@ -3,8 +3,8 @@
 // Each probe's values come in the order of their steps, but the probes take turns in any way.
 import io
 import ./geometry { Rect }
-import ./journal { LogMark, Step }
-import ./probe_log { Log }
+import ./journal { LogMark, Step, lost_log }
+import ./probe_log { Damaged, Log }
 import ./probes { Probe, Tap }
 import ./series
 import ./tiling { Steps }
@@ -88,6 +88,7 @@ pub fn Recorder.flush(edit self) -> LogMark? fails io.Error {
     fail error
   }
 
+  for edit gauge in @gauges { gauge.waiting = 0 }
   match @output {
     :idle(mark) => mark
     :open(log) => log.mark
@@ -98,22 +99,27 @@ pub fn Recorder.flush(edit self) -> LogMark? fails io.Error {
 fn Recorder.add_waiting(edit self) {
   if edit @output is :open(log) and @gauges.any(gauge => gauge.waiting > 0) {
     log.add_readings(
-      (edit body) => for probe, edit gauge in @gauges {
+      (edit body) => for probe, gauge in @gauges {
         if gauge.waiting == 0 { continue }
 
         first = (@from_step + gauge.next_due) / gauge.interval - gauge.waiting
         series.put(edit body, probe, first, @slots[probe * @slot_size..][..gauge.waiting])
-        gauge.waiting = 0
       }
     )
   }
 }
 
 // Opens the log again, for a thread that syncs it while others add to it.
-pub fn Recorder.open_to_sync(self, path: Path) -> Log? {
+pub fn Recorder.open_to_sync(edit self, path: Path) -> Log? {
   :open(log) = @output else return none
-  Log.open_to_add(path, log.mark)
+  Log.open_to_add(path, log.mark) catch Damaged(_) {
+    @give_up()
+    return none
+  }
 }
+
+// For a log that's lost in the middle of a pass, which has to go on without it.
+pub fn Recorder.give_up(edit self) { (@output, @synced) = (:idle(lost_log), lost_log) }
 
 pub fn Recorder.hand_over(edit self) -> Recorder { replace(edit self, Recorder.idle(@synced)) }
 pub fn Recorder.note_synced(edit self, mark: LogMark?) { @synced = mark }
@@ -122,6 +128,9 @@ pub fn Recorder.synced_mark(self) -> LogMark? { @synced }
 // Makes every reading so far durable.
 pub fn Recorder.sync(edit self) {
   mark = @flush()
-  if mark != @synced and @output is :open(log) { log.file.sync() }
+  if mark != @synced and @output is :open(log) {
+    log.sync() catch Damaged(_) { return @give_up() }
+  }
+
   @synced = mark
 }

@@ -1,6 +1,7 @@
 // These tests take passes with probes, in tiles and in bands, and stop them at each disk change.
 import sim
 import system { FakeDisk }
+import tasks
 import ./banding { Banding }
 import ./engine { Request }
 import ./folder
@@ -8,6 +9,7 @@ import ./geometry { Dimensions }
 import ./journal { BandPass }
 import ./plain
 import ./planner { Limits }
+import ./probe_log { Damaged }
 import ./readings
 import ./scratch
 import ./watch
@@ -192,4 +194,106 @@ test "readings survive errors, power cuts and new limits, with the threads in an
   scene.request = Request { to_step: 11, limits: roomy, max_steps_per_pass: 4 }
   scene.run()
   scene.expect_finished()
+}
+
+type Harm = removed | cut_short | changed | made_a_folder
+
+// Harms the part of the log that counts.
+fn harm_log(harm: Harm, position: Size) {
+  mark = folder.load("g").mark else panic("the grid is watched")
+  var stored = io.read("g/probe-log-1")
+  io.remove("g/probe-log-1")
+  match harm {
+    :removed => {}
+    :cut_short => io.save("g/probe-log-1", stored[..position % mark.size])
+    :changed => {
+      stored[position % mark.size] ^= 0x40
+      io.save("g/probe-log-1", stored)
+    }
+    :made_a_folder => io.make_folders("g/probe-log-1")
+  }
+}
+
+test "a run that finds damage ends any pass and begins none, until the log is cleared" (
+  method: Method,
+  changes: u16,
+  harm: Harm,
+  position: u16,
+  changes_after: u8,
+) {
+  var scene = make_scene(method)
+  scene.run_until_power_cut(Int(changes) % max_changes(method), 0)
+  step = match folder.load_journal("g") {
+    :even(_, step) => step
+    :uneven(pass) => pass.to_step
+    :banded(pass) => pass.to_step
+  }
+
+  harm_log(harm, position)
+  expect printed() fails Damaged {}
+  scene.run_until_power_cut(changes_after % 64, 0) catch Damaged(_) { Disk.restart(0) }
+  for _ in 0..2 {
+    expect scene.run() fails Damaged {}
+    expect printed() fails Damaged {}
+    scene.expect_grid(step)
+    expect not io.exists("g/scratch")
+  }
+
+  watch.replace_list("g", "list", true)
+  scene.request = Request { to_step: step + 3, limits: roomy }
+  scene.run()
+  scene.expect_grid(step + 3)
+  expect printed()
+    == plain.heading + plain.readings(scene.start, scene.width, scene.list, step, step + 3)
+}
+
+test "a log that's put back is only trusted if no pass went on without it" {
+  scene = make_scene(:tiles)
+  is_uneven = each(false, true)
+  if is_uneven { scene.run_until_power_cut(80, 0) }
+  io.rename("g/probe-log-1", "kept")
+  expect scene.run() fails Damaged {}
+
+  io.rename("kept", "g/probe-log-1")
+  if is_uneven {
+    expect scene.run() fails Damaged {}
+    expect printed() fails Damaged {}
+  } else {
+    scene.run()
+    scene.expect_finished()
+  }
+}
+
+test "a log that's lost at any moment of a pass stops the run after that pass" {
+  method = each(Method.all)
+  scene = make_scene(method)
+  changes = Disk.changes_tried + each(20..120)
+  expect tasks.all(
+    () => scene.run(),
+    () => {
+      while Disk.changes_tried < changes { _ = tasks.sleep(100us) }
+      io.remove("g/probe-log-1", durable: false)
+    },
+  ) fails Damaged {}
+  scene.expect_grid(if method is :tiles { 2 } else { 5 })
+}
+
+test "so does a log that's lost just as a pass begins" {
+  method = each(Method.all)
+  scene = make_scene(method)
+  expect engine.run("g", scene.request, _ => io.remove("g/probe-log-1")) fails Damaged {}
+  scene.expect_grid(if method is :tiles { 2 } else { 5 })
+}
+
+test "another grid's log isn't taken for this one's, though it has the same size" {
+  scene = make_scene(:tiles)
+  scene.run()
+  other = io.read("g/probe-log-1")
+  io.remove_tree("g")
+
+  grid = Dimensions { width: 12, height: 13 }
+  Scene(scene.start.map(cell => cell ^ 0x100), grid, 11, scene.request).run()
+  expect io.read("g/probe-log-1").size == other.size
+  io.save("g/probe-log-1", other)
+  expect printed() fails Damaged {}
 }

@@ -37,6 +37,6 @@ fn save_list(path: Path, earlier: LogMark?, list: ProbeList, should_clear: Bool)
 
   log.check_recent()
   log.add_list(list)
-  log.file.sync()
+  log.sync()
   log.mark
 }
