@@ -146,6 +146,7 @@ pub fn run(path: Path, request: Request, announce: fn(AnyPass)) -> Journal {
   var journal = found.entry, mark = found.mark
   folder.check_size(cells, journal.grid())
 
+  trim_log(path, found.mark)
   save_again(path, found)
   var stations = Stations(), is_first = true
   loop {
@@ -171,6 +172,13 @@ pub fn run(path: Path, request: Request, announce: fn(AnyPass)) -> Journal {
         passes.finish(path, cells, start, edit recorder)
       }
       :in_bands(start) => band_pass.finish(path, cells, start, edit recorder, edit stations)
+    } catch io.Error(error) {
+      // The first error is the one to report.
+      if error.reason is :full {
+        trim_log(path, folder.load(path).mark) catch _ {}
+      }
+
+      fail error
     }
 
     (mark, is_first) = (recorder.synced, false)
@@ -182,6 +190,11 @@ fn open_recorder(path: Path, journal: Journal, mark: LogMark?, should_check: Boo
   list = log.current_probes()
   if should_check and not list.is_empty() { log.check_recent() }
   Recorder(log, list, journal.finished_step())
+}
+
+// Readings that a stopped pass didn't journal will be taken again, and may have filled the disk.
+fn trim_log(path: Path, mark: LogMark?) {
+  _ = Log.open_to_add(path, mark else return) catch Damaged(_) { return }
 }
 
 // An earlier run may have been stopped before its last entry was durable, and this one is about to

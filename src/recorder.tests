@@ -297,3 +297,24 @@ test "another grid's log isn't taken for this one's, though it has the same size
   io.save("g/probe-log-1", other)
   expect printed() fails Damaged {}
 }
+
+test "a run that fills the disk keeps no readings that don't count, and can be resumed" {
+  method = each(Method.all)
+  scene = make_scene(method, 2)
+  Fs.free_bytes = 97 * each(1..32)  // Any more would fit the whole run in tiles.
+  expect scene.run() fails io.Error { reason: :full, .. }
+  expect io.read("g/probe-log-1").size == folder.load("g").mark?.size
+  scene.expect_readings_of_finished_passes()
+
+  Fs.free_bytes = 1 << 20
+  scene.run()
+  scene.expect_finished()
+}
+
+test "readings that a killed run left on a full disk don't keep out the next" {
+  scene = make_scene(:tiles)
+  io.open_to_write("g/probe-log-1").add(List.filled(20_000, u8(7)))
+  Fs.free_bytes = 0
+  scene.run()
+  scene.expect_finished()
+}
