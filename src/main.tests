@@ -353,3 +353,49 @@ test "any lists and runs give the plain calculation's readings, and the same pas
     }
   })
 }
+
+test "watch is all or nothing" with scenarios {
+  with_grid(plain.noise(6, 1), 3, () => {
+    write_file("list", "a 2 1 1\n")
+    expect run_command("watch g list") == CommandResult {}
+    expect run_command("run g --to 2 --memory 1K --scratch 1K").exit_code == 0
+
+    write_file("list", each("", "b 0 0 1\n"))
+    check_all_or_nothing("watch g list --clear", reads: ["readings g"])
+  })
+}
+
+test "after a kill, a power cut or a disk fault, the same command gives each reading once"
+    with scenarios {
+  (width, height, command, steps) = each((16, 16, tiled_run, 1), (512, 40, banded_run, 3))
+  start = plain.noise(width * height, 1)
+  list = plain.scattered(width, height, start.size / 7)
+  expected = plain.heading + plain.readings(start, width, list, 0, steps)
+  with_grid(start, width, () => {
+    write_file("list", plain.list_text(list))
+    expect run_command("watch g list") == CommandResult {}
+    simulate(() => { _ = run_command(command) })
+
+    expect run_command(command).exit_code == 0
+    power_loss()
+    expect run_command("readings g") == CommandResult { stdout: expected }
+    expect holds_step(start, width, steps)
+  })
+}
+
+test "a lost probe log is reported, until watch clears it" with scenarios {
+  lost = refusal(
+    "the stored probes or readings are damaged or lost, and watch with --clear starts afresh"
+  )
+  with_grid(plain.noise(16 * 16, 1), 16, () => {
+    write_file("list", "a 2 1 2\n")
+    expect run_command("watch g list") == CommandResult {}
+    remove_file("g/probe-log-1")
+    for command in ["readings g", tiled_run, "watch g list"] { expect run_command(command) == lost }
+    expect run_command("status g").stdout == "16 x 16 cells at step 0\n"
+
+    expect run_command("watch g list --clear") == CommandResult {}
+    expect run_command(tiled_run).exit_code == 0
+    expect run_command("readings g") == CommandResult { stdout: plain.heading }
+  })
+}

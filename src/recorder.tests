@@ -1,4 +1,5 @@
 // These tests take passes with probes, in tiles and in bands, and stop them at each disk change.
+import file_details
 import sim
 import system { FakeDisk }
 import tasks
@@ -316,5 +317,35 @@ test "readings that a killed run left on a full disk don't keep out the next" {
   io.open_to_write("g/probe-log-1").add(List.filled(20_000, u8(7)))
   Fs.free_bytes = 0
   scene.run()
+  scene.expect_finished()
+}
+
+test "readings beside a run and a watch that clears prints whole passes, and keeps neither out" {
+  scene = make_scene(each(Method.all))
+  lines = List.filled_by(scene.request.to_step + 1, step => {
+    plain.heading + plain.readings(scene.start, scene.width, scene.list, 0, step)
+  })
+
+  simulate(only: [], () => {
+    _ = tasks.all(
+      () => {
+        for _ in 0..40 {
+          expect lines.has(printed())
+          _ = tasks.sleep(5ms)
+        }
+      },
+      () => {
+        scene.run()
+        for _ in 0..3 { watch.replace_list("g", "list", true) }
+      },
+    )
+  })
+}
+
+test "readings needs only permission to read" {
+  scene = make_scene(:tiles)
+  scene.run()
+  for name in io.list_names("g") { file_details.chmod("g/{name}", 0o444) }
+  file_details.chmod("g", 0o555)
   scene.expect_finished()
 }
