@@ -239,6 +239,8 @@ locked port Relay = Stations {
   keep_band,
   take_piece,
   keep_piece,
+  take_traces,
+  keep_traces,
   hand_over,
 }
 
@@ -259,7 +261,8 @@ fn work(cells: io.File, old_rows: Ring, start: BandPass, taps: [Tap], worker: Si
   edges = Edges { top: bands.piece_top(start.first_needed()), bottom: bands.grid.height }
   turn_count = (edges.bottom + bands.steps - edges.top).ceil_div(bands.band_rows())
   var band = Relay.take_band() else Strips(bands.band_shape(), packing.narrowest)
-  var piece = Relay.take_piece(), traces = List<Trace>()
+  var piece = Relay.take_piece(), traces = Relay.take_traces()
+  traces.clear()
   traces.reserve(taps.size)
   for turn in worker..turn_count by bands.workers {
     top = edges.top + turn * bands.band_rows()
@@ -279,6 +282,7 @@ fn work(cells: io.File, old_rows: Ring, start: BandPass, taps: [Tap], worker: Si
 
   Relay.keep_band(band)
   Relay.keep_piece(piece)
+  Relay.keep_traces(traces)
 }
 
 // A band is packed at least as widely as the one before it, since the stages mix their rows.

@@ -129,6 +129,13 @@ pub fn Log.sync(self) {
   @file.sync() catch io.Error { reason: :missing, .. } { fail Damaged {} }
 }
 
+// A buffer that grew in the threads of each pass would pile up in their heaps, beyond the memory
+// limit.
+pub fn Log.reserve_buffer(edit self) {
+  @buffer.clear()
+  @buffer.reserve(max_body_bytes + frame_bytes)
+}
+
 pub fn Log.add_list(edit self, list: ProbeList) {
   list_at = @mark.size
   @add(list_kind, (edit body) => bytes.encode_to(list, edit body))

@@ -10,7 +10,7 @@ import ./probe_log { Damaged, Log, ProbeList }
 import ./probes { Probe }
 import ./series { Series }
 
-const batch_readings = 512 * 1024
+const batch_readings = 256 * 1024
 const piece_bytes = 64 * 1024
 
 // Passes the lines to `add`, and never part of one.

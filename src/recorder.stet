@@ -42,6 +42,7 @@ pub fn Recorder.new(take log: Log, list: [Probe], from_step: Step) -> Recorder {
     Gauge { interval: probe.interval, next_due: probe.interval - from_step % probe.interval }
   })
 
+  log.reserve_buffer()
   synced = log.mark
   slots = List.filled(most_waiting, u32(0))
   Recorder {

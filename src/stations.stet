@@ -6,7 +6,7 @@
 import ./banding { Banding }
 import ./packing { Packing }
 import ./ring { Piece }
-import ./stage { Stage }
+import ./stage { Stage, Trace }
 import ./strips { Strips }
 
 pub type Stations {
@@ -16,6 +16,7 @@ pub type Stations {
   packing: Packing? = none,
   spare_bands: List<Strips> = [],
   spare_pieces: List<Piece> = [],
+  spare_traces: List<List<Trace>> = [],
 }
 
 pub fn Stations.new() -> Stations { Stations {} }
@@ -47,3 +48,5 @@ pub fn Stations.take_band(edit self) -> Strips? { @spare_bands.pop() }
 pub fn Stations.keep_band(edit self, take band: Strips) { @spare_bands.push(band) }
 pub fn Stations.take_piece(edit self) -> Piece { @spare_pieces.pop() else Piece() }
 pub fn Stations.keep_piece(edit self, take piece: Piece) { @spare_pieces.push(piece) }
+pub fn Stations.take_traces(edit self) -> List<Trace> { @spare_traces.pop() else [] }
+pub fn Stations.keep_traces(edit self, take traces: List<Trace>) { @spare_traces.push(traces) }

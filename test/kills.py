@@ -1,9 +1,11 @@
 #!/usr/bin/env python3
 """Kills the built program, $PROGRAM, again and again as it steps a grid that's far larger than its
 limits, and compares every cell of the result with a plain calculation. It does that in tiles, and
-in bands with a roomy ring and a tight one."""
+in bands with a roomy ring and a tight one. Each is tried again with probes, whose readings are
+compared too."""
 import os
 import random
+import re
 import shutil
 import subprocess
 import time
@@ -11,9 +13,14 @@ import time
 PROGRAM = os.environ["PROGRAM"]
 WIDTH, HEIGHT, STEPS = 2003, 1501, 70
 
+# Each is X, Y and EVERY.
+PROBES = [(0, 0, 1), (WIDTH - 1, HEIGHT - 1, 1)]
+PROBES += [(n * 769 % WIDTH, n * 577 % HEIGHT, 1 + n % 3) for n in range(998)]
+
 
 def plain_result(cells):
-    """Holds the grid as one large integer with 32 bits a cell, and makes a new one at each step."""
+    """Holds the grid as one large integer with 32 bits a cell, and makes a new one at each step.
+    Returns the last, and the lines that `readings` should print by each step."""
     def mask(row, rows):
         return int.from_bytes(row * rows, "little")
 
@@ -22,19 +29,34 @@ def plain_result(cells):
     has_east = mask(low_29_bits * (WIDTH - 1) + no_bits, HEIGHT)
     has_south = mask(low_29_bits * WIDTH, HEIGHT - 1)
     grid = int.from_bytes(cells, "little")
-    for _ in range(STEPS):
+    printed = ["step,probe,value\n"]
+    for step in range(1, STEPS + 1):
         shares = (grid >> 3) & everywhere
         for has_neighbor, distance in [(has_east, 32), (has_south, 32 * WIDTH)]:
             gain = ((shares >> distance) & has_neighbor) - (shares & has_neighbor)
             grid += gain - (gain << distance)
-    return grid.to_bytes(len(cells), "little")
+        stepped = grid.to_bytes(len(cells), "little")
+        values = memoryview(stepped).cast("I")
+        printed.append(printed[-1] + "".join(
+            f"{step},p{n},{values[y * WIDTH + x]}\n"
+            for n, (x, y, every) in enumerate(PROBES) if step % every == 0))
+    return stepped, printed
 
 
 def status():
     return subprocess.check_output([PROGRAM, "status", "grid"], text=True)
 
 
+def readings():
+    return subprocess.check_output([PROGRAM, "readings", "grid"], text=True)
+
+
 def check(start, expected, method, memory, scratch):
+    for is_watched in (False, True):
+        check_once(start, *expected, method, memory, scratch, is_watched)
+
+
+def check_once(start, expected, printed, method, memory, scratch, is_watched):
     limits = [f"--memory={memory}", f"--scratch={scratch}", "--max-steps-per-pass=40"]
     request = ["grid", f"--to={STEPS}", *limits]
     run = [PROGRAM, "run", *request]
@@ -42,6 +64,10 @@ def check(start, expected, method, memory, scratch):
     with open("grid/cells", "wb") as file:
         file.write(start)
     subprocess.check_call([PROGRAM, "init", "grid", f"--width={WIDTH}", f"--height={HEIGHT}"])
+    logs = ["probe-log-1"] if is_watched else []
+    if is_watched:
+        probes = "".join(f"p{n} {x} {y} {every}\n" for n, (x, y, every) in enumerate(PROBES))
+        subprocess.run([PROGRAM, "watch", "grid", "/dev/stdin"], input=probes.encode(), check=True)
     assert method in subprocess.check_output([PROGRAM, "plan", *request], text=True)
 
     uneven_stops = 0
@@ -55,13 +81,17 @@ def check(start, expected, method, memory, scratch):
         assert process.wait() in (0, -9)
 
         uneven_stops += "between steps" in status()
-        names = [name for name in os.listdir("grid") if name != "cells"]
+        names = [name for name in os.listdir("grid") if name not in ["cells", *logs]]
         assert sum(os.path.getsize(f"grid/{name}") for name in names) <= scratch, names
+        if is_watched:
+            finished = int(re.search(r"steps? (\d+)", status())[1])
+            assert readings() == printed[finished], f"the readings differ at step {finished}"
 
     assert uneven_stops > 0, "no kill came in the middle of a pass"
     subprocess.check_call(run)
     assert status() == f"{WIDTH} x {HEIGHT} cells at step {STEPS}\n"
-    assert sorted(os.listdir("grid")) == ["cells", "journal"]
+    assert sorted(os.listdir("grid")) == ["cells", "journal", *logs]
+    assert readings() == printed[STEPS if is_watched else 0], "the readings differ"
     with open("grid/cells", "rb") as file:
         assert file.read() == expected, "the cells differ from the plain calculation's"
     shutil.rmtree("grid")

@@ -11,7 +11,8 @@ REQUEST = ["--to=300", "--memory=16M", "--scratch=8M"]
 
 
 def command(name, folder):
-    return [PROGRAM, name, folder, *{"init": SIZE, "run": REQUEST, "plan": REQUEST}.get(name, [])]
+    arguments = {"init": SIZE, "run": REQUEST, "plan": REQUEST, "watch": ["/dev/null"]}
+    return [PROGRAM, name, folder, *arguments.get(name, [])]
 
 
 def state(folder):
@@ -42,7 +43,9 @@ def check_flock():
     expect_busy("init", "grid", shared)
     expect_done("init", "grid")
     expect_busy("run", "grid", shared)
+    expect_busy("watch", "grid", shared)
     expect_done("show", "grid", shared)
+    expect_done("readings", "grid", exclusive)
     expect_busy("show", "grid", exclusive)
     expect_done("status", "grid", exclusive)
     expect_done("plan", "grid", exclusive)
@@ -75,6 +78,8 @@ def check_hard_link():
         os.waitpid(run.pid, os.WUNTRACED)
         expect_busy("run", "link")
         expect_busy("show", "link")
+        expect_busy("watch", "link")
+        expect_done("readings", "grid")
         expect_done("status", "grid")
         assert not can_flock("-s")
     finally:

@@ -1,6 +1,6 @@
 #!/usr/bin/env python3
 """Checks the peak memory of the built program, $PROGRAM, against what its plan says, which is
-never more than --memory."""
+never more than --memory. The same holds with probes, and `readings` keeps to a fixed amount."""
 import os
 import random
 import re
@@ -37,27 +37,51 @@ def peak_so_far(pid):
     return 1024 * int(found[1]) if found else 0
 
 
+def watch(width, rows):
+    """Has 1,000 probes read at every step. A band holds the most if they're all in a few rows."""
+    with open("probes", "w") as file:
+        for n in range(1000):
+            print(f"{n:032} {n * 769 % width} {rows[n % len(rows)]} 1", file=file)
+    subprocess.check_call([PROGRAM, "watch", "grid", "probes"])
+
+
+def wait_for_peak(process):
+    peak = 0
+    while process.poll() is None:
+        peak = max(peak, peak_so_far(process.pid))
+        time.sleep(0.002)
+    assert process.returncode == 0, process.args
+    return peak
+
+
+def check_readings(count):
+    lines = subprocess.Popen(["wc", "-l"], stdin=subprocess.PIPE, stdout=subprocess.PIPE)
+    peak = wait_for_peak(subprocess.Popen([PROGRAM, "readings", "grid"], stdout=lines.stdin))
+    assert int(lines.communicate()[0]) == 1 + count
+    print(f"{count:,} readings: the peak was {peak:,}")
+    assert peak <= OWN_MEMORY
+
+
 def run(options, cores):
     """Returns the lines of the run's passes, and its peak memory."""
     command = [PROGRAM, "run", "grid", "--scratch=1G", *options]
     with open("printed", "w+") as printed:
         settings = {**os.environ, "STET_CORES": str(cores)}
-        process = subprocess.Popen(command, env=settings, stdout=printed)
-        peak = 0
-        while process.poll() is None:
-            peak = max(peak, peak_so_far(process.pid))
-            time.sleep(0.002)
-        assert process.returncode == 0, command
+        peak = wait_for_peak(subprocess.Popen(command, env=settings, stdout=printed))
         printed.seek(0)
         return printed.read().splitlines()[:-1], peak
 
 
-def check(method, width, height, steps, memory, passes=1, cores=4, short_by=0):
+def check(method, width, height, steps, memory, passes=1, cores=4, short_by=0, watched_rows=()):
     """The last pass takes `short_by` fewer steps than the others."""
     make_grid(width, height)
+    if watched_rows:
+        watch(width, watched_rows)
     to_step = steps * passes - short_by
     options = [f"--to={to_step}", f"--max-steps-per-pass={steps}", f"--memory={memory}"]
     lines, peak = run(options, cores)
+    if watched_rows:
+        check_readings(1000 * to_step)
     shutil.rmtree("grid")
     assert len(lines) == passes and all(method in line for line in lines), lines[0]
 
@@ -100,6 +124,14 @@ def main():
     check("tiles", 500, 32768, 20, 16 * MIB, passes=5)
     check("tiles", 4_000_000, 1, 3, 32 * MIB)
     check("tile", 8_000_000, 2, 1, 214 * MIB, passes=3)
+
+    check("1 tile", 64, 64, 20_000, MIB, watched_rows=range(64))
+    check("tiles", 2560, 2560, 642, 16 * MIB, watched_rows=range(0, 2560, 3))
+    check("tiles", 500, 32768, 20, 16 * MIB, passes=5, watched_rows=range(0, 7000, 7))
+    check("bands", 512, 512, 128, 16 * MIB, watched_rows=[300])
+    check("bands", 16384, 2048, 400, 256 * MIB, watched_rows=range(0, 2048, 2))
+    check("bands", 16384, 512, 24, 16 * MIB, passes=30, watched_rows=[300])
+    check("bands", 512, 64, 16, 2 * MIB, passes=300, watched_rows=[3])
 
     rng = random.Random(1)
     for _ in range(10):

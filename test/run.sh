@@ -50,7 +50,8 @@ expect_exit 0 "$PROGRAM" status grid
 expect_text out '3 x 2 cells at step 11'
 
 # What the other commands print is their result, so losing it is a failure.
-for command in 'status grid' 'show grid' "plan grid --to 12 $passes" 'generate --width 3 --height 2'
+for command in 'status grid' 'show grid' 'readings grid' "plan grid --to 12 $passes" \
+  'generate --width 3 --height 2'
 do
   expect_exit 141 unread "$PROGRAM" $command
   expect_exit 1 no_room "$PROGRAM" $command
