@@ -10,7 +10,7 @@ import ./packing { Packing, field_of, lanes }
 import ./rule
 import ./strips { Shape, Strips, Vector, block, vector_at }
 
-part proofs/stage, proofs/sweep, proofs/advance
+part proofs/stage, proofs/sweep, proofs/advance, proofs/traces
 
 // A deeper stage would spend more on its rows' overhang than it saves in trips to memory.
 pub const max_stage_steps = 16
@@ -50,6 +50,9 @@ pub data Trace { row: Int, x: Size, lane: Lane, field: Size, values: [u32; max_s
 
 // `cell` is its place in the line as the band goes out.
 pub fn Trace.new(band: Strips, row: Int, cell: Size) -> Trace {
+  require cell < band.shape.cell_count
+  claim result.row == row and result.is_in_line(band) and result.cell(band) == cell
+
   strip = cell / band.length()
   Trace {
     row,
@@ -62,7 +65,37 @@ pub fn Trace.new(band: Strips, row: Int, cell: Size) -> Trace {
 
 // Of a stage's `steps`, the first that leaves the cell in a band, and the one after the last.
 pub fn Trace.steps_in(self, height: Size, steps: Size) -> (Int, Int) {
+  claim every step in 0..steps { (result.0 <= step < result.1) == @is_in_band(step, height) }
+
   (max(-1 - @row, 0), min(height - 1 - @row, steps))
+}
+
+pub spec fn Trace.is_in_line(self, band: Strips) -> Bool {
+  @x < band.length() and @field < band.packing.fields
+}
+
+pub spec fn Trace.cell(self, band: Strips) -> Int { (@field * lanes + @lane) * band.length() + @x }
+
+// The grid's column that a trace follows through a stage of this many steps.
+pub spec fn Frame.column_of(self, traced: Trace, band: Strips, steps: Int) -> Int {
+  traced.cell(band) - (@margin - steps)
+}
+
+pub spec fn Frame.has_cell_of(self, traced: Trace, band: Strips, steps: Int) -> Bool {
+  traced.is_in_line(band) and @grid.has(@column_of(traced, band, steps), @top + traced.row)
+}
+
+// Whether the traces have the plain calculation's values after each of the first `done` steps.
+pub spec fn Frame.is_traced(self, traces: [Trace], band: Strips, steps: Int, done: Int) -> Bool {
+  every i in 0..traces.size {
+    every step in 0..min(done, max_stage_steps) {
+      traced = traces[i]
+      if @has_cell_of(traced, band, steps) and traced.is_in_band(step, band.shape.height) {
+        traced.values[step]
+          == @grid.value(@step + step + 1, @column_of(traced, band, steps), @top + traced.row)
+      }
+    }
+  }
 }
 
 // Each has a row for each step.
@@ -106,12 +139,21 @@ pub spec fn Stage.is_given(self, frame: Frame, band: Strips, top: Int, edges: Ed
 pub fn Stage.advance(edit self, edit band: Strips, top: Int, edges: Edges, edit traces: [Trace]) {
   require band.shape.height >= 2, 0 < 2 * @steps() <= band.shape.overhang, edges.top < edges.bottom
   require @above.shape == @middle.shape, @middle.shape.has_lines_of(band.shape)
+  require @steps() <= max_stage_steps
 
   // The plain calculation's rows come out, and the stage is then ready for the next band.
   claim every frame: Frame {
     if (old self).is_given(frame, old band, top, edges) {
       frame.after(@steps()).is_in(band, 0)
         and @is_ready_for(Frame { ..frame, top: frame.top + band.shape.height })
+    }
+  }
+
+  // Each trace gets the plain calculation's values of its cell.
+  claim are_same_cells(old traces, traces)
+  claim every frame: Frame {
+    if (old self).is_given(frame, old band, top, edges) {
+      frame.is_traced(traces, old band, @steps(), @steps())
     }
   }
 
@@ -127,22 +169,28 @@ pub fn Stage.advance(edit self, edit band: Strips, top: Int, edges: Edges, edit 
     spec before = (self, band)
     @sweep(edit band, 0, @steps(), edit traces)
     proof sweep_takes_all_steps(given, before.0, before.1, self, band)
+    proof sweep_traces_all_steps(given, before.0, before.1, old traces, traces)
   } else {
     for step in 0..@steps() {
       // The band has the plain calculation's rows after this many steps.
       invariant given.is_at(self, band, step)
+      invariant given.has_traced(traces, step) and are_same_cells(old traces, traces)
 
-      spec before = (self, band)
+      spec before = (self, band, traces)
       @mirror_edges(edit band, step, top - step, edges)
       spec mirrored = (self, band)
       @sweep(edit band, step, step + 1, edit traces)
       proof sweep_takes_one_step(
         given, before.0, before.1, mirrored.0, mirrored.1, self, band, step,
       )
+      proof sweep_traces_one_step(
+        given, before.0, before.1, mirrored.0, mirrored.1, step, before.2, traces,
+      )
     }
   }
 
   proof all_steps_are_taken(given, self, band)
+  proof all_steps_are_traced(given, traces)
 }
 
 // Makes the first and last rows stand in for their own missing neighbors.
@@ -184,14 +232,19 @@ simd fn Stage.sweep(
   spec input = Sweep.of(old self, old band, first_step, end_step)
   claim input.is_done(@rows_with(band), band.length() + 2 * @steps())
 
+  spec tracing = tracing_of(old self, old band, first_step, end_step, old traces)
+  claim tracing.is_done(traces, band.length())
+
   simd512.enable()
   (stride, height, mask) = (band.stride(), band.shape.height, share_masks[band.packing.fields])
   for column in 0..(band.length() + 2 * @steps()).ceil_div(block) {
     invariant input.is_under_way(@rows_with(band), column * block, first_step)
+    invariant tracing.is_under_way(traces, column * block, first_step)
 
     start = column * block
     for step in first_step..min(end_step, (start + block) / 2) {
       invariant input.is_under_way(@rows_with(band), start, step)
+      invariant tracing.is_under_way(traces, start, step)
 
       x = block + start - 2 * step
       at = step * stride + x
@@ -205,13 +258,18 @@ simd fn Stage.sweep(
       edit middle = @middle.vectors[at..][..reach]
       step_block(edit band.vectors, x, stride, height, edit above, edit middle, mask)
       proof block_moves_on(input, before, @rows_with(band), start, step)
+
+      spec earlier = traces
       if not traces.is_empty() { take_values(band, x, step, @steps(), edit traces) }
+      proof traces_move_on(tracing, band, earlier, traces, start, step)
     }
   }
 }
 
 // Reads the traced cells that are in the block at the vector `x`, which has just taken a step.
 fn take_values(band: Strips, x: Size, step: Size, steps: Size, edit traces: [Trace]) {
+  claim are_taken(band, x, step, steps, old traces, traces)
+
   for edit traced in traces {
     (at, y) = (block + traced.x + steps - 1 - step, traced.row + step + 1)
     if x <= at < x + block and 0 <= y < band.shape.height {
