@@ -8,7 +8,7 @@ import ./model { Grid }
 import ./probes { Tap }
 import ./rule
 
-part proofs/window
+part window_taps, proofs/window, proofs/window_taps
 
 // The most steps in one sweep through memory. Deeper sweeps would outgrow a core's cache.
 const max_depth = 16
@@ -79,6 +79,16 @@ spec fn cell_at(cells: [u32], stride: Int, x: Int, y: Int) -> u32 {
   cells.get(y * stride + x) else 0
 }
 
+// Whether it has the grid's cells at step 0, as far as a tile's steps reach.
+spec fn Window.is_enough(self, grid: Grid, tile: Rect, steps: Int) -> Bool {
+  whole = grid.size.area()
+  steps >= 0
+    and whole.contains(@area)
+    and whole.contains(tile)
+    and @area == tile.grown(steps, whole)
+    and @holds(grid, 0, @area)
+}
+
 // Advances the cells of `tile`, given a window that reaches `steps` cells beyond it or ends where
 // the grid does. The window's other cells are left with no meaning.
 //
@@ -91,7 +101,7 @@ pub fn Window.advance<E>(
   taps: [Tap],
   record: fn(Size, Int, [u32]) fails E,
 ) {
-  require @area.contains(tile), steps >= 0
+  require @area.contains(tile), steps >= 0, are_taps_of(taps, tile)
   claim every grid: Grid {
     whole = grid.size.area()
     if succeeds
@@ -104,17 +114,32 @@ pub fn Window.advance<E>(
     window_is_enough(old self, self, grid, tile, steps)
   }
 
+  // Each value that's recorded is the plain calculation's, at that cell and step.
+  claim before hand_over(tap, steps_done, values, _) {
+    (old self).gives(tile, steps, tap, steps_done, values)
+  }
+
   bands = band_count(@area.height(), @buffers.size)
-  var steps_left = steps, history = List.filled(taps.size, [u32(0); max_depth]), held: Size = 0
+  var steps_left = steps, histories = List.filled(taps.size, [u32(0); max_depth]), held: Size = 0
   while steps_left > 0 {
     // The cells that the tile still depends on are right so far.
     invariant 0 <= steps_left <= steps
       and @follows((old self).as_grid(), steps - steps_left, tile.grown(steps_left, @area))
+    invariant held <= steps - steps_left and histories.size == taps.size
+    invariant all_have_values(
+      histories,
+      taps,
+      @area,
+      (old self).as_grid(),
+      steps - steps_left - held,
+      0,
+      held,
+    )
 
-    spec before = self
+    spec (before, earlier) = (self, histories)
     depth = min(steps_left, @depth)
     steps_left -= depth
-    used = @sweep(tile.grown(steps_left, @area), Sweep { bands, depth }, taps)
+    @sweep(tile.grown(steps_left, @area), Sweep { bands, depth }, taps, edit histories, held)
     proof sweeps_add_up(
       (old self).as_grid(),
       before,
@@ -125,22 +150,32 @@ pub fn Window.advance<E>(
       steps_left,
     )
 
-    for buffers in @buffers[..used] { buffers.copy_tapped(depth, edit history, held) }
+    proof histories_add_up(
+      (old self).as_grid(),
+      before,
+      tile,
+      taps,
+      earlier,
+      histories,
+      steps - steps_left - depth,
+      held,
+      depth,
+      steps_left,
+    )
     held += depth
 
     // A small window's sweeps are so short that a call after each would take longer than they do.
     if held + @depth > max_depth or steps_left == 0 {
       for at, tap in taps {
-        record(tap.probe, steps - steps_left - held, history[at][..held])
+        (steps_done, values) = (steps - steps_left - held, histories[at][..held])
+        proof tap_is_enough(old self, tile, steps, tap, steps_done, values)
+        hand_over(tap, steps_done, values, record)
       }
 
       held = 0
     }
   }
 }
-
-// A tap's values after each of a few steps.
-type History = [u32; max_depth]
 
 // What a core holds as it sweeps a band. The lists are made once, since freed ones would stay in
 // the heap, beyond the memory limit.
@@ -149,10 +184,7 @@ type Buffers {
   below: List<u32>,
   row: List<u32>,  // the one in transit
   stages: List<Stage>,
-  corner: (Coordinate, Coordinate) = (0, 0),  // where in the grid the first row starts
-  first_tap: Size = 0,                        // of those that are in the band
-  end_tap: Size = 0,
-  tapped: List<History> = [],  // for each of those, its value after each step
+  taps: BandTaps = BandTaps {},
 }
 
 fn Buffers.new(width: Side, depth: Side) -> Buffers {
@@ -161,15 +193,6 @@ fn Buffers.new(width: Side, depth: Side) -> Buffers {
     below: with_room(depth * width),
     row: with_room(width),
     stages: List.filled_by(depth, _ => Stage { above: with_room(width), middle: with_room(width) }),
-  }
-}
-
-// Adds a sweep's values to the `held` that each of the band's taps has.
-fn Buffers.copy_tapped(self, depth: Side, edit history: [History], held: Size) {
-  edit own = history[@first_tap..@end_tap]
-  tapped = @tapped[..own.size]
-  for step in 0..depth {
-    for at in 0..own.size { own[at][held + step] = tapped[at][step] }
   }
 }
 
@@ -187,9 +210,20 @@ fn copy_over(edit row: List<u32>, source: [u32]) {
 }
 
 // Advances the cells of `target` by the sweep's depth, with each band of rows on its own core.
-// Returns the number of bands.
-fn Window.sweep(edit self, target: Rect, sweep: Sweep, taps: [Tap]) -> Size {
+// Each tap's values are added to the `held` that its history has.
+fn Window.sweep(
+  edit self,
+  target: Rect,
+  sweep: Sweep,
+  taps: [Tap],
+  edit histories: [History],
+  held: Size,
+) {
+  require held + sweep.depth <= max_depth, histories.size == taps.size
+  proved require are_in_order(taps, target)
   claim @follows((old self).as_grid(), sweep.depth, target)
+  claim keep_values(old histories, histories, held)
+  claim all_have_values(histories, taps, @area, (old self).as_grid(), 0, held, sweep.depth)
 
   source = target.grown(sweep.depth, @area)
   columns = Columns {
@@ -204,17 +238,27 @@ fn Window.sweep(edit self, target: Rect, sweep: Sweep, taps: [Tap]) -> Size {
   edit buffers = @buffers[..target.height().ceil_div(band_rows)]
   spec cut = Cut { window: old self, target, depth: sweep.depth, band_rows }
   for band in 0..buffers.size {
+    invariant every done in 0..band {
+      cut.has_margins(buffers[done], done) and cut.has_taps(buffers[done].taps, taps, done)
+    }
+
     (start, end) = (top + band * band_rows, min(top + (band + 1) * band_rows, bottom))
     columns.copy_rows(@cells, max(start - sweep.depth, first_row), start, edit buffers[band].above)
     columns.copy_rows(@cells, end, min(end + sweep.depth, end_row), edit buffers[band].below)
-    buffers[band].first_tap = taps.partition_point(tap => tap.y - @area.top < start)
-    buffers[band].end_tap = taps.partition_point(tap => tap.y - @area.top < end)
-    buffers[band].corner = (source.left, @area.top + max(start - sweep.depth, first_row))
+    buffers[band].taps.begin(
+      taps,
+      source.left,
+      @area.top + max(start - sweep.depth, first_row),
+      (@area.top + start, @area.top + end),
+    )
   }
 
   edit rows = @cells[top * columns.stride..bottom * columns.stride]
   parallel.each_index(buffers.size, band => {
     invariant every later in band..buffers.size { cut.has_margins(buffers[later], later) }
+    invariant every later in band..buffers.size { cut.has_taps(buffers[later].taps, taps, later) }
+
+    invariant every done in 0..band { cut.is_tapped(buffers[done].taps, taps, done) }
 
     prove cut.columns() == columns and rows.size == target.height() * columns.stride
     prove cut.start(band) == band * (band_rows * columns.stride)
@@ -228,10 +272,21 @@ fn Window.sweep(edit self, target: Rect, sweep: Sweep, taps: [Tap]) -> Size {
       edit buffers[band],
     )
     proof band_is_swept(cut, before, rows, margins, band)
+    proof band_is_tapped(cut, before, margins, buffers[band].taps, taps, band)
   })
 
+  for band in 0..buffers.size {
+    invariant keep_values(old histories, histories, held)
+    invariant every at in 0..taps.size {
+      if taps[at].y < @area.top + cut.top(band) {
+        has_values(histories, at, taps[at], @area, (old self).as_grid(), 0, held, sweep.depth)
+      }
+    }
+
+    buffers[band].taps.copy_to(edit histories, held, sweep.depth)
+  }
+
   proof target_is_swept(cut, rows, self, buffers.size)
-  buffers.size
 }
 
 // The columns to advance, in rows of `stride` cells.
@@ -253,6 +308,16 @@ fn sweep_band(edit band: [u32], columns: Columns, depth: Side, taps: [Tap], edit
       + buffers.below.size / columns.count
     <= max_side
   spec input = columns.as_grid(old band, old buffers)
+  proved require are_sorted(taps), depth <= max_depth
+  spec is_within = (old buffers).taps.are_within(taps, input)
+  claim buffers.taps.has_place_of((old buffers).taps)
+  claim not is_within
+    or buffers.taps.are_read(
+      taps,
+      input,
+      depth,
+      (old buffers).above.size / columns.count + band.size / columns.stride + depth,
+    )
   claim columns.are_stepped(
     band,
     input,
@@ -266,11 +331,7 @@ fn sweep_band(edit band: [u32], columns: Columns, depth: Side, taps: [Tap], edit
   band_end = band_start + band.size / columns.stride
   row_count = band_end + buffers.below.size / width
   edit row = buffers.row
-  (left, top) = buffers.corner
-  own_taps = taps[buffers.first_tap..buffers.end_tap]
-  buffers.tapped.grow_to(own_taps.size, [0; max_depth])
-  edit tapped = buffers.tapped[..]
-  var unfinished: Size = 0
+  buffers.taps.finished = buffers.taps.first
 
   // Each stage is one row behind the one before it.
   for tick in 0..band_end + depth {
@@ -279,6 +340,9 @@ fn sweep_band(edit band: [u32], columns: Columns, depth: Side, taps: [Tap], edit
     invariant every at in max(tick - band_start, 0) * columns.stride..band.size {
       band[at] == (old band)[at]
     }
+
+    invariant buffers.taps.has_place_of((old buffers).taps)
+    invariant not is_within or buffers.taps.are_read(taps, input, depth, tick)
 
     if tick < band_start {
       copy_over(edit row, buffers.above[tick * width..][..width])
@@ -301,14 +365,7 @@ fn sweep_band(edit band: [u32], columns: Columns, depth: Side, taps: [Tap], edit
       )
     }
 
-    // A stage has just been given the row that's as far behind as the steps that it has taken.
-    for at in unfinished..own_taps.size {
-      (x, taken) = (own_taps[at].x - left, tick - (own_taps[at].y - top))
-      if taken < 1 { break }
-
-      tapped[at][taken - 1] = if taken < depth { buffers.stages[taken].middle[x] } else { row[x] }
-      if taken == depth { unfinished = at + 1 }
-    }
+    buffers.taps.read(taps, buffers.stages, row, tick, depth, proof_only(input))
 
     finished = tick - depth
     if finished >= band_start {

@@ -228,6 +228,49 @@ spec fn Cut.is_swept(self, rows: [u32], bands: Int) -> Bool {
   }
 }
 
+// The cells that a band's sweep is given.
+spec fn Cut.source(self, band: Size) -> Rect {
+  columns = @columns()
+  Rect {
+    left: columns.first,
+    top: min(@first_row(band), @end_row(band) - 1),
+    right: columns.first + columns.count,
+    bottom: @end_row(band),
+  }
+}
+
+proof fn band_is_part(cut: Cut, before: [u32], margins: Buffers, band: Size) {
+  spec columns = cut.columns()
+  spec (top, bottom) = (cut.top(band) - cut.top(0), cut.top(band + 1) - cut.top(0))
+  spec (from, to) = (cut.start(band), cut.start(band + 1))
+
+  require top < bottom,
+    cut.is_swept(before, band),
+    cut.has_margins(margins, band),
+    to <= before.size
+
+  spec input = columns.as_grid(before[from..to], margins)
+
+  claim model.is_part(input, cut.window.as_grid(), 0, cut.source(band))
+  claim margins.above.size / columns.count == cut.top(band) - cut.first_row(band)
+  claim (to - from) / columns.stride == bottom - top
+
+  (start, area) = (cut.window.as_grid(), cut.source(band))
+  above = cut.top(band) - area.top
+  prove margins.above.size / columns.count == above and (to - from) / columns.stride == bottom - top
+  prove margins.below.size / columns.count == area.bottom - cut.top(band + 1)
+  prove every y in 0..area.height() {
+    every x in 0..area.width() {
+      input.value(0, x, y) == start.value(0, area.left + x, area.top + y)
+    }
+  } by {
+    if above <= y < above + bottom - top {
+      prove cell_at(before[from..to], columns.stride, area.left + x, y - above)
+        == cell_at(before, columns.stride, area.left + x, top + y - above)
+    }
+  }
+}
+
 proof fn band_is_swept(cut: Cut, before: [u32], now: [u32], margins: Buffers, band: Size) {
   spec columns = cut.columns()
   spec (top, bottom) = (cut.top(band) - cut.top(0), cut.top(band + 1) - cut.top(0))
@@ -253,26 +296,8 @@ proof fn band_is_swept(cut: Cut, before: [u32], now: [u32], margins: Buffers, ba
   claim cut.is_swept(now, band + 1)
 
   start = cut.window.as_grid()
-  area = Rect {
-    left: columns.first,
-    top: cut.first_row(band),
-    right: columns.first + columns.count,
-    bottom: cut.end_row(band),
-  }
-
-  above = cut.top(band) - area.top
-  prove margins.above.size / columns.count == above and (to - from) / columns.stride == bottom - top
-  prove margins.below.size / columns.count == area.bottom - cut.top(band + 1)
-  prove every y in 0..area.height() {
-    every x in 0..area.width() {
-      input.value(0, x, y) == start.value(0, area.left + x, area.top + y)
-    }
-  } by {
-    if above <= y < above + bottom - top {
-      prove cell_at(before[from..to], columns.stride, area.left + x, y - above)
-        == cell_at(before, columns.stride, area.left + x, top + y - above)
-    }
-  }
+  area = cut.source(band)
+  band_is_part(cut, before, margins, band)
 
   prove every y in top..bottom {
     every x in cut.target.left - cut.window.area.left..cut.target.right - cut.window.area.left {

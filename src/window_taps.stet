@@ -1,0 +1,105 @@
+// Reads single cells at each step of a sweep, from the rows that are on their way through it.
+part of window
+
+// A tap's values after each of a few steps.
+type History = [u32; max_depth]
+
+// Whether they're all in the area, from top to bottom.
+fn are_taps_of(taps: [Tap], area: Rect) -> Bool {
+  claim result == are_in_order(taps, area)
+
+  taps.all(tap => area.left <= tap.x < area.right and area.top <= tap.y < area.bottom)
+    and taps.map(tap => tap.y).is_sorted()
+}
+
+// The number of taps that are above a row.
+fn count_above(taps: [Tap], row: Int) -> Size {
+  proved require are_sorted(taps)
+  claim result <= taps.size and every at in 0..taps.size { (at < result) == (taps[at].y < row) }
+
+  taps.partition_point(tap => tap.y < row)
+}
+
+// A band has the taps from `first` up to `end`. The rows that it sweeps start at `left` and `top`.
+type BandTaps {
+  left: Coordinate = 0,
+  top: Coordinate = 0,
+  first: Size = 0,
+  end: Size = 0,
+  finished: Size = 0,  // The taps before this one have taken every step.
+  histories: List<History> = [],
+}
+
+fn BandTaps.begin(edit self, taps: [Tap], left: Coordinate, top: Coordinate, rows: (Int, Int)) {
+  proved require are_sorted(taps), rows.0 <= rows.1
+  claim @left == left and @top == top and @is_for(taps, rows.0, rows.1)
+
+  (@left, @top) = (left, top)
+  (@first, @end) = (count_above(taps, rows.0), count_above(taps, rows.1))
+  @histories.grow_to(@end - @first, [0; max_depth])
+}
+
+// At a tick, each stage has just been given the row that's as far behind as the steps that it has
+// taken, and `row` has taken them all. For the proof, they're the rows of `grid`.
+inline fn BandTaps.read(
+  edit self,
+  taps: [Tap],
+  stages: [Stage],
+  row: [u32],
+  tick: Size,
+  depth: Side,
+  grid: ProofOnly<Grid>,
+) {
+  proved require are_sorted(taps)
+  proved require are_fed(stages, grid, depth, tick, depth), depth <= max_depth
+  proved require if 0 <= tick - depth < grid.size.height { is_row(row, grid, depth, tick - depth) }
+  spec is_ready = (old self).are_within(taps, grid) and (old self).are_read(taps, grid, depth, tick)
+  claim @has_place_of(old self) and (not is_ready or @are_read(taps, grid, depth, tick + 1))
+
+  for at in @finished..@end {
+    invariant @has_place_of(old self) and (old self).finished <= @finished <= at
+    invariant not is_ready or every other in @first..@end {
+      next_tick = if other < at { tick + 1 } else { tick }
+      @has_read(taps, other, grid, depth, next_tick)
+        and (other < @finished) == (taps[other].y - @top + depth < next_tick)
+    }
+
+    (x, taken) = (taps[at].x - @left, tick - (taps[at].y - @top))
+    if taken < 1 { break }
+
+    @histories[at - @first][taken - 1] = if taken < depth {
+      stages[taken].middle[x]
+    } else {
+      row[x]
+    }
+
+    if taken == depth { @finished = at + 1 }
+  }
+}
+
+// Adds a sweep's values to the `held` that each of the band's taps has.
+fn BandTaps.copy_to(self, edit histories: [History], held: Size, depth: Side) {
+  require @first <= @end <= histories.size, @end - @first <= @histories.size
+  require held + depth <= max_depth
+  claim @are_copied(old histories, histories, held, depth, @first)
+
+  for step in 0..depth {
+    invariant @are_copied(old histories, histories, held, step, @first)
+
+    for at in @first..@end {
+      invariant @are_copied(old histories, histories, held, step, at)
+
+      histories[at][held + step] = @histories[at - @first][step]
+    }
+  }
+}
+
+// It's only here so that a claim can name the calls of `record`.
+inline fn hand_over<E>(
+  tap: Tap,
+  steps_done: Int,
+  values: [u32],
+  record: fn(Size, Int, [u32]) fails E,
+) {
+  record(tap.probe, steps_done, values)
+}
