@@ -72,6 +72,7 @@ fn run_threads(
   claim never uses Ledger.note_saved except [save_piece]
   claim never uses Ledger.note_written except [overwrite_rows]
   claim never uses Ledger.note_synced except [keep_syncing]
+  claim never uses Recorder.note_synced except [sync_readings]
   claim never uses Ledger.note_journaled except [keep_journal]
   claim never uses folder.save_progress except [keep_journal]
 
@@ -140,6 +141,11 @@ fn keep_syncing(cells: io.File, scratch_file: io.File, log: Log?) {
     first.name == cells.name and second.name == scratch_file.name
   }
 
+  // So have the readings that were taken by then.
+  claim before Progress.note_synced(_) {
+    log is none or after wait_for(_, _) returned _ { sync_readings returned _ }
+  }
+
   // It's the ledger's own entry, and the last one has every row as done.
   claim before Progress.note_synced(entry) {
     last Progress.next_entry returned some(drawn_up) and drawn_up == entry
@@ -161,6 +167,11 @@ fn keep_syncing(cells: io.File, scratch_file: io.File, log: Log?) {
 
 // A row's readings are all taken before it's overwritten, so this covers an earlier entry's.
 fn sync_readings(log: Log) {
+  claim before Recording.note_synced(mark) {
+    (last Recording.flush returned flushed and flushed == mark)
+      and after Recording.flush returned _ { Log.sync returned _ }
+  }
+
   mark = Recording.flush()
   if mark != Recording.synced_mark() {
     log.sync() catch Damaged(_) { return Recording.give_up() }
@@ -182,6 +193,10 @@ fn keep_journal(path: Path) {
   // No overwrite is allowed, and no saved piece is dropped, until the entry for it is durable.
   claim before Progress.note_journaled(entry) {
     last folder.save_progress(_, saved, _) returned _ and saved == entry
+  }
+
+  claim before folder.save_progress(_, _, mark) {
+    last Recording.synced_mark returned synced_mark and synced_mark == mark
   }
 
   // Only an entry that the ledger has as synced is journaled.

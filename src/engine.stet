@@ -128,6 +128,8 @@ pub fn run(path: Path, request: Request, announce: fn(AnyPass)) -> Journal {
 
   // Nothing is changed until the cells are locked against every other command.
   claim before io.File.write_at(_, _, _) { folder.has_locked_grid(path, false) } except [announce]
+  claim before io.File.add(_, _) { folder.has_locked_grid(path, false) } except [announce]
+  claim before io.File.resize(_, _) { folder.has_locked_grid(path, false) } except [announce]
   claim before io.remove(_, _) { folder.has_locked_grid(path, false) } except [announce]
   claim before folder.save_journal(_, _, _) { folder.has_locked_grid(path, false) } except [
     announce,

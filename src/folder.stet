@@ -99,6 +99,8 @@ pub fn save_progress(folder: Path, pass: BandPass, mark: LogMark?) {
   io.save(journal_path(folder), journal.encode(:banded(pass), mark))
 }
 
+pub fn remove_log(folder: Path, number: LogNumber) { io.remove(log_path(folder, number)) }
+
 pub fn check_size(cells: io.File, grid: Dimensions) {
   (found, expected) = (cells.size(), cell_bytes * grid.area().cell_count())
   if found != expected { fail FolderError.wrong_size(found, expected) }

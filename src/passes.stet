@@ -92,6 +92,11 @@ fn visit(
       and file.name == if is_journaled(pass) { cells.name } else { scratch_file.name }
   }
 
+  // A tile's overwrite isn't journaled until its readings are synced.
+  claim before folder.save_journal(_, _, _) {
+    after prepare_tile(_, _, _, _, _) returned _ { Recorder.sync returned _ }
+  }
+
   // The next tile, which may reuse a border's slot, isn't reached until this one is durable.
   claim if succeeds {
     result == pass.after_overwrite()

@@ -39,7 +39,7 @@ pub type Log { file: io.File, pub readonly mark: LogMark, buffer: List<u8> = [] 
 
 // Makes an empty log, in place of any file that has its name.
 pub fn Log.create(path: Path, number: LogNumber) -> Log {
-  io.remove(folder.log_path(path, number))
+  folder.remove_log(path, number)
   file = io.open_to_write(folder.log_path(path, number))
   Log { file, mark: LogMark { file: number, size: 0, checksum: 0, list_at: 0 } }
 }
@@ -126,6 +126,10 @@ pub fn Log.check_recent(edit self) {
 
 // The system says `missing` if the log has been removed or replaced since it was opened.
 pub fn Log.sync(self) {
+  claim if succeeds {
+    any io.File.sync(file) returned _ { file.name == @file.name }
+  }
+
   @file.sync() catch io.Error { reason: :missing, .. } { fail Damaged {} }
 }
 

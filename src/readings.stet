@@ -15,6 +15,11 @@ const piece_bytes = 64 * 1024
 
 // Passes the lines to `add`, and never part of one.
 pub fn print(path: Path, add: fn([u8]) fails io.Error, most_held: Size = batch_readings) {
+  // It changes nothing, and takes no lock.
+  claim never uses files except [files.read]
+  claim never uses io.File.lock
+  claim never uses io.lock
+
   var (opened, finished) = open(path)
   add("step,probe,value\n")
   edit log = opened else return

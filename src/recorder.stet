@@ -128,6 +128,10 @@ pub fn Recorder.synced_mark(self) -> LogMark? { @synced }
 
 // Makes every reading so far durable.
 pub fn Recorder.sync(edit self) {
+  claim if succeeds and @synced != old @synced and @output is :open(_) {
+    Log.sync returned _ and after io.File.add(_, _) returned _ { Log.sync returned _ }
+  }
+
   mark = @flush()
   if mark != @synced and @output is :open(log) {
     log.sync() catch Damaged(_) { return @give_up() }

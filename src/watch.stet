@@ -5,7 +5,37 @@ import ./journal { Contents, LogMark }
 import ./probe_log { Log, ProbeList }
 import ./probes
 
+// Whether the grid is locked and between passes, and the list is a good one.
+spec fn may_change(path: Path) -> Bool {
+  folder.has_locked_grid(path, false)
+    and (last folder.load(_) returned found and found.entry is :even(..))
+    and probes.read_list returned _
+}
+
+// Whether the journal, as it was found or as it has been saved since, does without this log.
+spec fn is_unused(number: Int) -> Bool {
+  if folder.save_journal called {
+    last folder.save_journal(_, _, mark) returned _ and mark?.file != number
+  } else {
+    last folder.load(_) returned found and found.mark?.file != number
+  }
+}
+
 pub fn replace_list(path: Path, list_file: Path, should_clear: Bool) {
+  claim before io.File.add(_, _) { may_change(path) }
+  claim before io.File.resize(_, _) { may_change(path) }
+  claim before folder.save_journal(_, _, _) { may_change(path) }
+
+  // The journal keeps what it says of the cells, and only marks a list that has been synced.
+  claim before folder.save_journal(_, entry, _) {
+    (last folder.load(_) returned found and found.entry == entry)
+      and after io.File.add(_, _) returned _ { Log.sync returned _ }
+  }
+
+  // It never removes the readings that count.
+  claim never uses io.remove except [folder.remove_log]
+  claim before folder.remove_log(_, number) { may_change(path) and is_unused(number) }
+
   _lock = folder.lock(path)
   _cells = folder.lock_cells(path) catch io.Error(error) {
     _ = folder.load_journal(path)  // What's wrong with the journal is reported first.
@@ -21,7 +51,7 @@ pub fn replace_list(path: Path, list_file: Path, should_clear: Bool) {
   mark = save_list(path, found.mark, list, should_clear)
   folder.save_journal(path, found.entry, mark)
   for number in 1..=2 {
-    if mark?.file != number { io.remove(folder.log_path(path, number)) }
+    if mark?.file != number { folder.remove_log(path, number) }
   }
 }
 
