@@ -275,6 +275,9 @@ fn Window.sweep(
     proof band_is_tapped(cut, before, margins, buffers[band].taps, taps, band)
   })
 
+  proof target_is_swept(cut, rows, self, buffers.size)
+  if taps.is_empty() { return }
+
   for band in 0..buffers.size {
     invariant keep_values(old histories, histories, held)
     invariant every at in 0..taps.size {
@@ -285,8 +288,6 @@ fn Window.sweep(
 
     buffers[band].taps.copy_to(edit histories, held, sweep.depth)
   }
-
-  proof target_is_swept(cut, rows, self, buffers.size)
 }
 
 // The columns to advance, in rows of `stride` cells.

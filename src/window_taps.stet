@@ -30,11 +30,20 @@ type BandTaps {
   histories: List<History> = [],
 }
 
-fn BandTaps.begin(edit self, taps: [Tap], left: Coordinate, top: Coordinate, rows: (Int, Int)) {
+inline fn BandTaps.begin(
+  edit self,
+  taps: [Tap],
+  left: Coordinate,
+  top: Coordinate,
+  rows: (Int, Int),
+) {
   proved require are_sorted(taps), rows.0 <= rows.1
   claim @left == left and @top == top and @is_for(taps, rows.0, rows.1)
 
   (@left, @top) = (left, top)
+  (@first, @end) = (0, 0)
+  if taps.is_empty() { return }
+
   (@first, @end) = (count_above(taps, rows.0), count_above(taps, rows.1))
   @histories.grow_to(@end - @first, [0; max_depth])
 }
