@@ -60,8 +60,8 @@ type Command =
   | run(folder: cli.File, RunOptions)    // advance the grid, or resume a run that was stopped
   | status(folder: cli.File)             // say which step the grid is at
   | show(folder: cli.File)               // print the cells as text
-  // have runs read FILE's probes, each a line NAME X Y EVERY
   | readings(folder: cli.File)           // print the probes' readings as CSV
+  // set the probes, a line NAME X Y EVERY for each
   | watch(folder: cli.File, file: cli.File, WatchOptions)
 
 data GridOptions {

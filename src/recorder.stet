@@ -73,6 +73,11 @@ pub inline fn Recorder.add(edit self, probe: Size, steps_done: Int, values: [u32
 
   edit gauge = @gauges[probe]
   var at = gauge.next_due - steps_done - 1, waiting = gauge.waiting
+  if gauge.interval == 1 and at == 0 {
+    @slots[probe * @slot_size + waiting..][..values.size].copy_from(values)
+    (at, waiting) = (values.size, waiting + values.size)
+  }
+
   while at < values.size {
     @slots[probe * @slot_size + waiting] = values[at]
     waiting += 1

@@ -61,3 +61,4 @@ done
 expect_exit 2 "$PROGRAM" init grid
 expect_exit 0 "$PROGRAM" --help
 expect_text out usage
+expect_text out 'NAME X Y EVERY'
