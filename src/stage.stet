@@ -172,7 +172,7 @@ pub fn Stage.advance(edit self, edit band: Strips, top: Int, edges: Edges, edit 
     proof sweep_traces_all_steps(given, before.0, before.1, old traces, traces)
   } else {
     for step in 0..@steps() {
-      // The band has the plain calculation's rows after this many steps.
+      // The band has the plain calculation's rows after this many steps, and the traces its values.
       invariant given.is_at(self, band, step)
       invariant given.has_traced(traces, step) and are_same_cells(old traces, traces)
 

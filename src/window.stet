@@ -125,7 +125,8 @@ pub fn Window.advance<E>(
     // The cells that the tile still depends on are right so far.
     invariant 0 <= steps_left <= steps
       and @follows((old self).as_grid(), steps - steps_left, tile.grown(steps_left, @area))
-    invariant held <= steps - steps_left and histories.size == taps.size
+
+    // So are the values that the taps hold, which are those of the latest steps.
     invariant all_have_values(
       histories,
       taps,
@@ -256,8 +257,6 @@ fn Window.sweep(
   edit rows = @cells[top * columns.stride..bottom * columns.stride]
   parallel.each_index(buffers.size, band => {
     invariant every later in band..buffers.size { cut.has_margins(buffers[later], later) }
-    invariant every later in band..buffers.size { cut.has_taps(buffers[later].taps, taps, later) }
-
     invariant every done in 0..band { cut.is_tapped(buffers[done].taps, taps, done) }
 
     prove cut.columns() == columns and rows.size == target.height() * columns.stride
@@ -279,7 +278,6 @@ fn Window.sweep(
   if taps.is_empty() { return }
 
   for band in 0..buffers.size {
-    invariant keep_values(old histories, histories, held)
     invariant every at in 0..taps.size {
       if taps[at].y < @area.top + cut.top(band) {
         has_values(histories, at, taps[at], @area, (old self).as_grid(), 0, held, sweep.depth)
@@ -341,9 +339,6 @@ fn sweep_band(edit band: [u32], columns: Columns, depth: Side, taps: [Tap], edit
     invariant every at in max(tick - band_start, 0) * columns.stride..band.size {
       band[at] == (old band)[at]
     }
-
-    invariant buffers.taps.has_place_of((old buffers).taps)
-    invariant not is_within or buffers.taps.are_read(taps, input, depth, tick)
 
     if tick < band_start {
       copy_over(edit row, buffers.above[tick * width..][..width])

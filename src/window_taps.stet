@@ -66,7 +66,6 @@ inline fn BandTaps.read(
   claim @has_place_of(old self) and (not is_ready or @are_read(taps, grid, depth, tick + 1))
 
   for at in @finished..@end {
-    invariant @has_place_of(old self) and (old self).finished <= @finished <= at
     invariant not is_ready or every other in @first..@end {
       next_tick = if other < at { tick + 1 } else { tick }
       @has_read(taps, other, grid, depth, next_tick)
@@ -93,13 +92,7 @@ fn BandTaps.copy_to(self, edit histories: [History], held: Size, depth: Side) {
   claim @are_copied(old histories, histories, held, depth, @first)
 
   for step in 0..depth {
-    invariant @are_copied(old histories, histories, held, step, @first)
-
-    for at in @first..@end {
-      invariant @are_copied(old histories, histories, held, step, at)
-
-      histories[at][held + step] = @histories[at - @first][step]
-    }
+    for at in @first..@end { histories[at][held + step] = @histories[at - @first][step] }
   }
 }
 

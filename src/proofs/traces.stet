@@ -140,8 +140,6 @@ proof fn value_is_plain(
   words_are_plain(stage, band, frame, first, end, step + 1, y)
   line = frame.after(step + 1).line(y)
   index = (traced.field * lanes + traced.lane) * band.length() + at - block
-  prove index == x + frame.margin - step - 1
-  prove line[index] == frame.grid.value(frame.step + step + 1, x, frame.top + traced.row)
   word = Sweep.of(stage, band, first, end).word(step + 1, y, at, traced.lane)
   prove band.packing.value(word, traced.field) == line[index]
 }
