@@ -1,7 +1,7 @@
 # Notes
 
 ## Open questions
-None.
+- Does "at most twice as long" with 100 probes cover a grid of only a few hundred cells? Its whole step takes about as long as 100 readings do, or less. A 12 x 10 grid takes about twice as long, and 100 x 1 over four times. README.md has the times.
 
 ## Rules that must always hold
 1. My finished grid equals a plain two-copy calculation in every cell.
@@ -34,7 +34,7 @@ None.
 - A command that can't have a lock says that the grid is busy, whatever its journal says. If `cells` can't be opened, what's wrong with the journal is reported first. A missing `cells` is never created.
 - `cells`, `scratch` and the probe log can't be symbolic links that lead out of the folder.
 - A list's numbers are plain digits, with no sign. Its lines are counted from 1, blank ones too, and may begin or end with spaces or tabs. A repeated name is bad where it's repeated, and a long list at its 1,001st probe.
-- A `watch` that fails with a disk error has also happened wholly or not at all, and can be repeated.
+- A `watch` that fails with a disk error has also happened wholly or not at all, and can be repeated. One that's stopped may leave a second log, which doesn't count, and which the next `watch` removes.
 - `readings` checks the whole probe log. `run` and `watch` check its size, its list, and its last 128 MiB or 10,000 records, whichever is less, so that a long history doesn't slow them. With an empty list, `run` skips that last check.
 - A run that finds damage exits with 1 even if it has no step to take, and so does a `watch` without `--clear`. `plan`, `status` and `show` don't look for it.
 - Putting back a true copy of the probe log mends the damage, unless a run has gone on with a pass without it.

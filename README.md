@@ -19,8 +19,8 @@ At each step, a cell gives an eighth of its value, rounded down, to each of its 
 A grid is a folder. Its file `cells` holds the rows one after another, as little-endian unsigned 32-bit integers. For your own data, move that file in and run `init`, which copies nothing. When `run` exits with 0, the same file is the result. In the middle of a pass it's a mix of two steps, and `status` says so.
 
 - `--to` is the step to reach, counting from `init`, so repeating a command is safe.
-- `--memory` covers the cells in memory and their buffers. On four cores, the program itself takes up to 5 MiB more, or 10 in a run of several passes.
-- `--scratch` covers the bytes of the folder's other two files, `scratch` and `journal`. K, M and G are powers of 1,024.
+- `--memory` covers the cells in memory and their buffers. On four cores, the program itself takes up to 5 MiB more, or 10 in a run of several passes, with or without probes.
+- `--scratch` covers the bytes of the folder's files `scratch` and `journal`. K, M and G are powers of 1,024.
 - Each pass takes the most steps that fit. `plan` shows whether it goes in bands or in tiles, and the most memory that it may need. Tiles are several times slower, and so are bands if the border leaves only a few rows of scratch space. A lower `--max-steps-per-pass` helps with both.
 
 The exit code is 2 for a wrong command line, and 1 for a refusal or a disk error. `run` carries on if its lines can't be printed. The other commands exit with 141 if their reader goes away, as after `| head`.
@@ -33,9 +33,29 @@ The exit code is 2 for a wrong command line, and 1 for a refusal or a disk error
 - `run` doesn't look for holes. So it doesn't see those that are made after `init`, as by `cp` or a backup tool, or those in a grid from a build whose `init` didn't fill them in. Such a run takes more disk as it goes, and may give a wrong grid after a failed sync. Copy a grid with `cp --sparse=never --reflink=never`.
 - A disk that compresses or copies on write, such as ZFS or Btrfs, may need new room for any overwrite, so filling in can't keep a place there.
 
+### Probes
+
+A probe names a cell for runs to read, even at the steps inside a pass.
+
+    printf 'harbor 120 45 1\nairport 3000 2100 10\n' > towns
+    ./gridstep watch forecast towns
+    ./gridstep run forecast --to 600 --memory 16M --scratch 8M
+    ./gridstep readings forecast > towns.csv
+
+- Each line is `NAME X Y EVERY`, with spaces or tabs between. NAME is 1 to 32 ASCII letters, digits, `-` or `_`, and unique. X and Y count from 0, and EVERY is 1 to 10^18. A list has up to 1,000 probes, and an empty one ends the watching.
+- `watch` replaces the list, wholly or not at all, and is refused in the middle of a pass. Earlier readings stay, unless you give `--clear`.
+- A probe is read at each later step that's a multiple of its EVERY, counting from `init`. Probes change neither the grid nor the passes.
+- `readings` prints `step,probe,value` and then the readings of finished passes, by step and then in their list's order. It takes under 5 MiB.
+- The lists and readings are in the folder's `probe-log-1` or `probe-log-2`, which the journal refers to, so copy them together. The log doesn't count toward `--scratch`. A reading takes up to 4 bytes if its probe has many in a pass, and about 20 if it has one. If they fill the disk, make room and repeat the run.
+
+If the log is damaged or lost, `readings` says so and exits with 1, perhaps after some right lines. A run that finds damage finishes any pass that's under way, begins no other, and exits with 1. `watch` with `--clear` then starts afresh.
+
+- A run only checks the recent part of a long log, and `readings` can't get past older damage. To check it all before a long run, use `readings forecast > /dev/null`.
+- If the disk can't read the log at all, a run stops even in the middle of a pass. Remove the log to give up the readings and let that pass finish.
+
 ### Sharing a grid
 
-`init` and `run` lock the folder and `cells` exclusively, and `show` locks them shared, with the kind of lock that `flock` takes. A command that can't have its locks exits with 1 at once, says that the grid is busy, and changes nothing. Several `show` commands can run together, and need only permission to read. `status` and `plan` work during a run. To keep out a run while you copy a result:
+`init`, `run` and `watch` lock the folder and `cells` exclusively, and `show` locks them shared, with the kind of lock that `flock` takes. A command that can't have its locks exits with 1 at once, says that the grid is busy, and changes nothing. Several `show` commands can run together, and need only permission to read. `status`, `plan` and `readings` take no lock and need only permission to read, so they work during a run. To keep out a run while you copy a result:
 
     flock -s forecast/cells cp forecast/cells result
 
@@ -64,6 +84,8 @@ In memory and in the ring, cells are packed 2 to 16 in a 64-bit word, as many as
 
 A restart repeats 1 or 4, as the journal says. Both methods assume that the disk honors a sync, and that an interrupted write harms no bytes outside its own range.
 
+**Probes** are read from the rows in memory as each step is taken. Their readings are added to the log in whatever order that gives, and synced before the journal has their tile as being overwritten or their row as done. Each journal entry marks how much of the log counts, and a restart cuts off the rest. `readings` gathers a batch of steps at a time, and looks up each reading that's due.
+
 ## Speed
 
 These are for cells from `generate`, on four cores with AVX-512, with the grid in the system's cache and a disk that wrote 6 GB/s. The last load is mostly the disk's time. When the disk slowed to 0.5 GB/s, the first took 7 to 13 s.
@@ -76,13 +98,29 @@ These are for cells from `generate`, on four cores with AVX-512, with the grid i
 
 Cells that use all 32 bits can't be packed as tightly. With those, the second load took 5 s and 57 MiB.
 
+These are with 100 probes in random cells, read at every step. Each time is the best of at least two, on four cores.
+
+| Grid | Steps | Passes | No probes | 100 probes |
+|-|-|-|-|-|
+| 16,384 x 16,384 | 1,600 | 4, in bands | 3.4 s | 3.6 s |
+| 512 x 512 | 100,000 | 782, in bands | 3.3 s | 3.6 s |
+| 4,000 x 3,000 | 700 | 3, the first in 108 tiles | 4.6 s | 4.3 s |
+| 400 x 2,000 | 1,000 | 13, the first in 125 tiles | 2.6 s | 2.8 s |
+| 1,000 x 1,000 | 20,000 | 1, in one tile | 2.0 s | 2.0 s |
+| 64 x 64 | 2,000,000 | 1, in one tile | 2.8 s | 3.2 s |
+| 20 x 20 | 6,000,000 | 1, in one tile | 2.4 s | 3.6 s |
+| 12 x 10 | 10,000,000 | 1, in one tile | 2.2 s | 4.2 s |
+| 100 x 1 | 20,000,000 | 1, in one tile | 1.9 s | 8.5 s |
+
+A reading costs 2 to 5 ns, so 100 probes can more than double the time of a grid of only a few hundred cells. `readings` prints tens of millions of lines a second, or fewer after a very long pass in several tiles.
+
 ## What's proved
 
 The claims are about calls that return. None says that a run finishes. `src/model.stet` is the plain two-copy calculation that they refer to.
 
 For the locks:
 
-- `run` and `init` write no cell and no journal until they've locked `cells` exclusively, and `show` reads no cell until it has locked it shared. Each has looked for the journal since. That the lock is kept to the end, and keeps others out, is only tested.
+- `run`, `init` and `watch` write no cell, journal or probe log until they've locked `cells` exclusively, and `show` reads no cell until it has locked it shared. Each has looked for the journal since. That the lock is kept to the end, and keeps others out, is only tested.
 
 For `init`, if nothing else changes `cells` meanwhile:
 
@@ -94,7 +132,7 @@ For every pass:
 
 - A new pass fits the limits, and no tile size would fit more steps, among tiles that are at least as thick as their borders or span the grid. This goes by the planner's formulas for memory and scratch space.
 - The scratch file is removed or made anew only once the journal has the whole grid at one step, and after any threads that write the journal have ended. A run removes no other file.
-- Only `run` writes the scratch file, and only `run` and `init` write the cells or the journal.
+- Only `run` writes the scratch file, only `run` and `init` write the cells, and only those and `watch` write the journal.
 - `show` reads no cells unless the journal has them all at one step.
 - A cell's value never overflows.
 
@@ -118,9 +156,19 @@ In tiles:
 - A visit writes to no cell of the grid outside its tile, and to no byte of an earlier tile's border that has yet to be read. A block is written and read only in its own place in the scratch file, which is clear of every other border that's still needed.
 - A visit writes to the grid only after the overwrite is journaled, and syncs its writes before each journal entry. The next visit starts only after that, with no tile skipped or repeated.
 
+For probes, the values are proved as they're taken in memory. Choosing the cells to read, keeping the values that are due, and storing and printing them are only tested.
+
+- In tiles, given a window with the old values, every value that's handed on is the plain calculation's for that cell and step.
+- In bands, given its bands in order, a stage gives each traced cell's plain value after every step that has it in the band.
+- The claims above on a window's and a stage's cells hold with any probes.
+- Before a tile's overwrite is journaled, or a band's entry is passed on to be, the call that syncs the readings has returned. That the journal's mark then covers each one that's due is only tested.
+- `watch` changes nothing in the middle of a pass, or until it has accepted the list. It keeps what the journal says of the cells, syncs the list before it saves the journal, and never removes the log that the journal names.
+- `readings` changes no file and takes no lock.
+
 ## What's checked as it runs
 
-- Checksums on the journal and on each scratch block, on every read. `cells` has none.
+- That `readings` has found each reading that's due, before it prints a later one.
+- Checksums on the journal, on each scratch block and on each record of the probe log, on every read. `cells` has none.
 - In bands, that pieces are saved and rows are overwritten in order with no gaps, and that an entry is still true when a thread reports it synced or saved. The ledger's proofs rely on these checks, and the run stops if one fails.
 
 ## What's only tested
@@ -128,8 +176,10 @@ In tiles:
 - That the whole finished grid equals a plain two-copy calculation in every cell. Beyond the proved parts, this covers the order in which bands go through the stages, that a row is read before it's overwritten, that scratch data reads back as it was saved, and where a restart begins. The threads are tried in many orders.
 - Recovery in both methods, after a simulated power cut or disk error at each change of a small run, and after real kills.
 - That `init` leaves no hole, on a simulated disk and a real one (`test/holes.py`), that its memory doesn't grow with the grid, that it can be repeated after a kill or a full disk, that a failed one leaves no journal, and that a refused one fills in nothing. That a run then needs no more disk than `--scratch`, and recovers from a disk error.
+- That each reading that's due is printed once and equals the plain calculation's, in both methods, after a power cut or disk error at each change of a small run, a full disk, new limits and real kills, and beside a run. That `watch` is all or nothing, and which lists it accepts.
+- That a damaged or lost probe log is reported, and lets the pass that's under way finish.
 - That a full disk doesn't keep out a later run that fits, and that a run outlives the reader of its output.
 - That the smallest ring lets a pass end, and that the files stay within the scratch formula.
 - That a second command is refused during a run, from the same folder or through a hard link, and that `flock` keeps commands out (`test/locks.py`).
-- That the built program's peak memory is within its plan and the allowance above, in both methods, through every packing, over many passes and for drawn shapes and limits (`test/memory.py`).
+- That the built program's peak memory is within its plan and the allowance above, in both methods, through every packing, over many passes, with 1,000 probes and for drawn shapes and limits (`test/memory.py`).
 - That a 256 MiB grid comes out the same in one tile, in many, and in bands (`test/large.sh`).
