@@ -164,6 +164,7 @@ For probes, the values are proved as they're taken in memory. Choosing the cells
 - Before a tile's overwrite is journaled, or a band's entry is passed on to be, the call that syncs the readings has returned. That the journal's mark then covers each one that's due is only tested.
 - `watch` changes nothing in the middle of a pass, or until it has accepted the list. It keeps what the journal says of the cells, syncs the list before it saves the journal, and never removes the log that the journal names.
 - `readings` changes no file and takes no lock.
+- A log is only added to in the file that was opened under a log's name, and only cut back to the mark that it was opened with.
 
 ## What's checked as it runs
 

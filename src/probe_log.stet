@@ -37,8 +37,14 @@ const max_body_bytes = 192 * 1024
 // `mark` covers what has been added, which isn't durable until the file is synced.
 pub type Log { file: io.File, pub readonly mark: LogMark, buffer: List<u8> = [] }
 
+spec fn is_a_log(path: Path, file: io.File) -> Bool {
+  file.name == folder.log_path(path, 1).display() or file.name == folder.log_path(path, 2).display()
+}
+
 // Makes an empty log, in place of any file that has its name.
 pub fn Log.create(path: Path, number: LogNumber) -> Log {
+  claim if succeeds { is_a_log(path, result.file) }
+
   folder.remove_log(path, number)
   file = io.open_to_write(folder.log_path(path, number))
   Log { file, mark: LogMark { file: number, size: 0, checksum: 0, list_at: 0 } }
@@ -51,6 +57,11 @@ pub fn Log.open_to_read(path: Path, mark: LogMark) -> Log {
 // Drops whatever follows the mark. Those bytes can't be written over instead, since a sync of them
 // may have failed.
 pub fn Log.open_to_add(path: Path, mark: LogMark) -> Log {
+  claim if succeeds { is_a_log(path, result.file) and result.mark == mark }
+
+  // No reading that counts is cut off, and no other file is cut.
+  claim before io.File.resize(file, size) { is_a_log(path, file) and size == mark.size }
+
   log = open_with(path, mark, name => io.open_to_write(name, create: false))
   if log.file.size() > mark.size { log.file.resize(mark.size) }
   log
@@ -150,6 +161,8 @@ pub fn Log.add_list(edit self, list: ProbeList) {
 pub fn Log.add_readings(edit self, fill: fn(edit List<u8>)) { @add(readings_kind, fill) }
 
 fn Log.add(edit self, kind: u8, fill: fn(edit List<u8>)) {
+  claim before io.File.add(file, _) { file.name == (old self).file.name }
+
   @buffer.clear()
   @buffer.put_le32(0)
   @buffer.push(kind)
