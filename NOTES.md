@@ -1,7 +1,7 @@
 # Notes
 
 ## Open questions
-- Does "at most twice as long" with 100 probes cover a grid of only a few hundred cells? Its whole step takes about as long as 100 readings do, or less. A 12 x 10 grid takes about twice as long, and 100 x 1 over four times. README.md has the times.
+- Should `watch` read a probe that already has its reading at that step? The ticket reads every probe that's due, but rule 11 gives each reading once, and repeating a stopped `watch` would double them all. So it leaves out a probe whose name and cell were both read at that step, by a run or by an earlier `watch`, unless `--clear` drops that reading. A name that has moved to another cell is read, and so has two lines at that step.
 
 ## Rules that must always hold
 1. My finished grid equals a plain two-copy calculation in every cell.
@@ -16,6 +16,8 @@
 10. Every reading is the plain two-copy calculation's value of that cell at that step.
 11. After any kills, power cuts, disk errors or changes of limits, I get each reading that's due exactly once.
 12. Probes never change my grid, or the steps that a pass takes. Damage to probes or readings never costs me the grid.
+13. A reading that `watch` takes is the value that `show` gives for that cell at that step.
+14. `watch` never changes my grid.
 
 ## Other rules
 - The owner has settled the rule of eighths in README.md, since SPEC.md gives no formula. Cells are unsigned 32-bit integers, and their total never changes.
@@ -27,6 +29,7 @@
 - All of a pass's scratch space is written before its first overwrite, and removed after its last. With several rows and columns of tiles, that's a little more than the borders fill. In bands, it's the border and up to 32 MiB more.
 - If that space doesn't fit the disk, the run removes what it wrote and fails, with the grid even. A scratch file that a stopped run left beside an even grid is removed by the next, even on a full disk.
 - A build from before bands reports the journal of an unfinished pass in bands as damaged. A build from before probes says the same of a grid that has probes or readings. They read any other journal.
+- A list from a build whose `watch` took no readings has none at the step where it was given. Such a build reports a list that this one adds as damaged.
 - If a needed scratch block or the journal is damaged or lost, the run stops, and there's no repair.
 - `init` refuses a folder that has a `journal`, a `scratch` or a probe log, and a `cells` of the wrong size. It then fills in nothing.
 - `init` can't tell a hole from zeros that were written, so it writes zeros over every aligned 512 bytes of zeros, and over a shorter end that's all zeros. It writes over nothing else. What it has filled in stays so if it fails.
@@ -34,8 +37,10 @@
 - A command that can't have a lock says that the grid is busy, whatever its journal says. If `cells` can't be opened, what's wrong with the journal is reported first. A missing `cells` is never created.
 - `cells`, `scratch` and the probe log can't be symbolic links that lead out of the folder.
 - A list's numbers are plain digits, with no sign. Its lines are counted from 1, blank ones too, and may begin or end with spaces or tabs. A repeated name is bad where it's repeated, and a long list at its 1,001st probe.
-- A `watch` that fails with a disk error has also happened wholly or not at all, and can be repeated. One that's stopped may leave a second log, which doesn't count, and which the next `watch` removes.
-- `readings` checks the whole probe log. `run` and `watch` check its size, its list, and its last 128 MiB or 10,000 records, whichever is less, so that a long history doesn't slow them. With an empty list, `run` skips that last check.
+- `watch` refuses a `cells` of the wrong size even if it has no probe to read. It reports a bad list before that, and a damaged log after.
+- A `watch` that fails with a disk error has stored both its list and its readings, or neither, and can be repeated. One that's stopped may leave a second log, which doesn't count, and which the next `watch` removes.
+- `readings` checks the whole probe log. `run` and `watch` check its size, its list, and its last 128 MiB or 10,000 records, whichever is less, so that a long history doesn't slow them. With an empty list, `run` skips that last check. `watch` also checks each earlier list that could have a reading at the grid's step.
+- The owner has settled that 100 probes may more than double the time of a grid of only a few hundred cells. On a larger one, they may at most double it.
 - A run that finds damage exits with 1 even if it has no step to take, and so does a `watch` without `--clear`. `plan`, `status` and `show` don't look for it.
 - Putting back a true copy of the probe log mends the damage, unless a run has gone on with a pass without it.
 - A disk error on the probe log isn't damage. The run stops, even in the middle of a pass, so that no reading is lost.
