@@ -267,6 +267,21 @@ test "watch prints nothing, and names the first bad line of a list" with scenari
   })
 }
 
+test "watch refuses cells of the wrong size, even with no probe to read" with scenarios {
+  with_grid(plain.noise(6, 1), 3, () => {
+    write_file("list", "a 0 0 1\n")
+    expect run_command("watch g list") == CommandResult {}
+
+    before = (read_file_bytes("g/journal"), read_file_bytes("g/probe-log-1"))
+    size = each(0, 23, 25)
+    write_file("g/cells", List.filled(size, u8(7)))
+    write_file("list", each("", "b 0 0 1\n"))
+    expect run_command(each("watch g list", "watch g list --clear"))
+      == refusal("the cells file has {size} bytes, but should have 24")
+    expect (read_file_bytes("g/journal"), read_file_bytes("g/probe-log-1")) == before
+  })
+}
+
 test "watch is refused in the middle of a pass" with scenarios {
   with_grid(plain.noise(16 * 16, 1), 16, () => {
     set_disk_fault(:error_after(20))

@@ -37,7 +37,7 @@ pub fn replace_list(path: Path, list_file: Path, should_clear: Bool) {
   claim before folder.remove_log(_, number) { may_change(path) and is_unused(number) }
 
   _lock = folder.lock(path)
-  _cells = folder.lock_cells(path) catch io.Error(error) {
+  cells = folder.lock_cells(path) catch io.Error(error) {
     _ = folder.load_journal(path)  // What's wrong with the journal is reported first.
     fail error
   }
@@ -45,6 +45,7 @@ pub fn replace_list(path: Path, list_file: Path, should_clear: Bool) {
   found = folder.load(path)
   :even(grid, step) = found.entry else fail FolderError.uneven
   list = ProbeList { from_step: step, probes: probes.read_list(list_file, grid) }
+  folder.check_size(cells, grid)
 
   // If a stopped command's journal isn't durable yet, the one before it may need the other log.
   io.sync(path)
