@@ -1,4 +1,5 @@
 // These tests run the real main on a simulated machine.
+import codec
 import server/scenarios {
   CommandResult, check_all_or_nothing, check_concurrent, power_loss, read_file_bytes, remove_file,
   run_command, set_disk_fault, write_file,
@@ -412,5 +413,34 @@ test "a lost probe log is reported, until watch clears it" with scenarios {
     expect run_command("watch g list --clear") == CommandResult {}
     expect run_command(tiled_run).exit_code == 0
     expect run_command("readings g") == CommandResult { stdout: plain.heading }
+  })
+}
+
+// A build whose watch took no readings made this 3 x 2 grid. It was given `a 1 1 1` and `b 0 0 2`
+// at step 0, took two passes, and was given `c 2 1 1` at step 2.
+fn with_earlier_builds_grid(scene: fn()) {
+  journal = "c2ed6682ff6e98fb02030284e00d87abfcfaa9fd18741b1f114cad18960148ddf875"
+  records = [
+    "1b0000000182b1651ab5a204df30a54b8badf8b241610101014162020000001b0000006e6cb350",
+    "1200000002000001000100000000000000881300000012000000a80d62e6",
+    "2300000002000001000200000000000000ac0d000000010001000100000000000000fa0000000023000000699feb6b",
+    "160000000182b1651ab5a104df30a54b8badf8b2416301020102160000001f114cad",
+  ]
+
+  with_cells([250, 1250, 250, 1375, 3500, 1375], () => {
+    write_file("g/journal", codec.from_hex(journal) else panic("it's hex"))
+    write_file("g/probe-log-1", codec.from_hex(records.join("")) else panic("it's hex"))
+    scene()
+  })
+}
+
+const earlier_builds_lines = "step,probe,value\n1,a,5000\n2,a,3500\n2,b,250\n"
+
+test "an earlier build's lists keep their readings, and gain none where they were given"
+    with scenarios {
+  with_earlier_builds_grid(() => {
+    expect run_command("readings g") == CommandResult { stdout: earlier_builds_lines }
+    expect run_command("run g --to 3 --memory 1K --scratch 1K").exit_code == 0
+    expect run_command("readings g") == CommandResult { stdout: "{earlier_builds_lines}3,c,1501\n" }
   })
 }

@@ -18,7 +18,8 @@ pub Damaged is Shown {
   }
 }
 
-// Its probes are read after `from_step`, up to the step of the next list.
+// Its probes' first values are from `from_step`. Runs read them after that, up to the step of the
+// next list.
 pub data ProbeList { from_step: Step, probes: List<Probe> }
 
 pub ProbeList is Bytes { is_saved = true }

@@ -10,7 +10,13 @@ const name_bytes = ascii_set_where(c => c is 'a'..='z' | 'A'..='Z' | '0'..='9' |
 const separators = ascii_set(" \t")
 
 // It's read at each step that's a multiple of `interval`.
-pub data Probe { name: Text, x: Coordinate, y: Coordinate, interval: Steps }
+pub data Probe {
+  name: Text,
+  x: Coordinate,
+  y: Coordinate,
+  interval: Steps,
+  first_value: u32? = none,  // its reading at the step where its list was given, if it took one
+}
 
 // The cell of the probe that has this place in its list.
 pub data Tap { probe: Size, x: Coordinate, y: Coordinate }

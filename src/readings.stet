@@ -1,4 +1,4 @@
-// Prints the readings of finished passes.
+// Prints the readings that each list began with, and those of finished passes.
 //
 // The log has a pass's readings in the order that its tiles or bands took them, and may have some
 // twice after a restart. So they're gathered a batch of steps at a time, and each one that's due is
@@ -27,6 +27,7 @@ pub fn print(path: Path, add: fn([u8]) fails io.Error, most_held: Size = batch_r
   while at < log.mark.size {
     first_record = log.load(at)
     :list(list) = log.record() else fail Damaged {}
+    add(first_lines(list))
     at = print_list(edit log, list, first_record, finished, edit values, add)
   }
 }
@@ -47,6 +48,15 @@ fn open(path: Path) -> (Log?, Step) {
 
     return (log, finished)
   }
+}
+
+fn first_lines(list: ProbeList) -> Text {
+  var text = ""
+  for probe in list.probes {
+    if probe.first_value is some(value) { text.add("{list.from_step},{probe.name},{value}\n") }
+  }
+
+  text
 }
 
 // Returns where the next list is, or else the log's end.

@@ -100,6 +100,28 @@ test "a thousand probes fill many records, up to the last step" {
     == "step,probe,value\n" + due_lines(intervals, max_step - 70, 70)
 }
 
+test "a list's first values come after the earlier list's readings, and before its own" {
+  make_grid(0)
+  watch_every([2])
+  record(2)
+
+  var log = Log.open_to_add("g", folder.load("g").mark else panic("the grid is watched"))
+  probe = Probe { name: "", x: 0, y: 0, interval: 3 }
+  probes: List<Probe> = [
+    Probe { ..probe, name: "z", first_value: u32.max_value() },
+    Probe { ..probe, name: "unread" },
+    Probe { ..probe, name: "a", first_value: 0 },
+  ]
+
+  log.add_list(ProbeList { from_step: 2, probes })
+  folder.save_journal("g", :even(grid, 2), log.mark)
+  expect printed().ends_with("\n2,p0,{made_up(0, 2)}\n2,z,4294967295\n2,a,0\n")
+
+  before = printed()
+  record(1)
+  expect printed() == "{before}3,z,{made_up(0, 3)}\n3,unread,{made_up(1, 3)}\n3,a,{made_up(2, 3)}\n"
+}
+
 test "a reading that's due but isn't in the log is reported" {
   make_grid(0)
   watch_every([1, 2])
