@@ -20,7 +20,11 @@ pub Damaged is Shown {
 
 // Its probes' first values are from `from_step`. Runs read them after that, up to the step of the
 // next list.
-pub data ProbeList { from_step: Step, probes: List<Probe> }
+pub data ProbeList {
+  from_step: Step,
+  probes: List<Probe>,
+  previous_at: Size? = none,  // where the list before it is, which earlier builds didn't store
+}
 
 pub ProbeList is Bytes { is_saved = true }
 
@@ -115,10 +119,43 @@ pub fn Log.record(self) -> Record {
   :list(bytes.try_decode<ProbeList>(contents) else fail Damaged {})
 }
 
-pub fn Log.current_probes(edit self) -> List<Probe> {
-  _ = @load(@mark.list_at)
+fn Log.load_list(edit self, at: Size) -> ProbeList {
+  _ = @load(at)
   :list(list) = @record() else fail Damaged {}
-  list.probes
+  list
+}
+
+pub fn Log.current_probes(edit self) -> List<Probe> { @load_list(@mark.list_at).probes }
+
+// Calls `f` with each probe that has a reading at `step`, where the last pass ended. Any number of
+// lists may have been given at that step, and a run took the readings of the one before them.
+pub fn Log.each_probe_read(edit self, step: Step, f: fn(Probe)) {
+  if @mark.size == 0 { return }
+
+  var at = @mark.list_at
+  loop {
+    list = @load_list(at)
+    has_run = list.from_step < step
+    for probe in list.probes {
+      if (has_run and probe.is_due(step)) or (not has_run and probe.first_value is not none) {
+        f(probe)
+      }
+    }
+
+    if has_run or at == 0 { return }
+    at = list.previous_at else @find_list_before(at)
+  }
+}
+
+// This has to go back through every record of readings in between.
+fn Log.find_list_before(self, end: Size) -> Size {
+  var at = @start_of_record(end)
+  while u8.wrap(@number_at(at + 4)) == readings_kind { at = @start_of_record(at) }
+  at
+}
+
+fn Log.start_of_record(self, end: Size) -> Size {
+  Size.of(end - frame_bytes - @number_at(end - 8)) else fail Damaged {}
 }
 
 // Checking all of a long history would take longer than a short run does.
@@ -130,7 +167,7 @@ pub fn Log.check_recent(edit self) {
   for _ in 0..recent_records {
     if end == 0 or @mark.size - end >= recent_bytes { return }
 
-    start = Size.of(end - frame_bytes - @number_at(end - 8)) else fail Damaged {}
+    start = @start_of_record(end)
     if @load(start) != end { fail Damaged {} }
     end = start
   }
@@ -154,7 +191,8 @@ pub fn Log.reserve_buffer(edit self) {
 
 pub fn Log.add_list(edit self, list: ProbeList) {
   list_at = @mark.size
-  @add(list_kind, (edit body) => bytes.encode_to(list, edit body))
+  linked = ProbeList { ..list, previous_at: if list_at > 0 { @mark.list_at } else { none } }
+  @add(list_kind, (edit body) => bytes.encode_to(linked, edit body))
   @mark.list_at = list_at
 }
 

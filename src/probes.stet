@@ -18,6 +18,8 @@ pub data Probe {
   first_value: u32? = none,  // its reading at the step where its list was given, if it took one
 }
 
+pub fn Probe.is_due(self, step: Int) -> Bool { step % @interval == 0 }
+
 // The cell of the probe that has this place in its list.
 pub data Tap { probe: Size, x: Coordinate, y: Coordinate }
 
