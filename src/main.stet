@@ -61,7 +61,7 @@ type Command =
   | status(folder: cli.File)             // say which step the grid is at
   | show(folder: cli.File)               // print the cells as text
   | readings(folder: cli.File)           // print the probes' readings as CSV
-  // set the probes, a line NAME X Y EVERY for each
+  // set the probes, a line NAME X Y EVERY for each, and read those that are due
   | watch(folder: cli.File, file: cli.File, WatchOptions)
 
 data GridOptions {

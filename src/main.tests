@@ -319,6 +319,10 @@ test "two lists take their readings, in one tile and in several" with scenarios 
 
     lines = """
       step,probe,value
+      0,source,32639
+      0,harbor,0
+      0,corner,320
+      0,same_cell,32639
       1,source,16323
       2,source,10199
       2,harbor,0
@@ -327,6 +331,7 @@ test "two lists take their readings, in one tile and in several" with scenarios 
       4,source,5391
       4,harbor,130
       4,same_cell,5391
+      4,far-end,1896
       5,far-end,1852
       6,far-end,1783
       6,harbor,630
@@ -342,6 +347,61 @@ test "two lists take their readings, in one tile and in several" with scenarios 
   })
 }
 
+fn expect_watch(arguments: Str, list: Str) {
+  write_file("list", list)
+  expect run_command("watch g {arguments}") == CommandResult {}
+}
+
+fn expect_readings(lines: Str) {
+  expect run_command("readings g") == CommandResult { stdout: plain.heading + lines }
+}
+
+test "watch reads the probes that are due at the grid's step" with scenarios {
+  with_grid([0, 0, 0, 0, 300, 0, 2_130_706_432, 0, 0, 0, 9, 0, 0, 0, 77], 5, () => {
+    expect_watch("list", "plant 1 1 2\nharbor 4 0 3\nrare 4 2 1000000000000000000\nclean 3 1 6\n")
+    first = "0,plant,2130706432\n0,harbor,300\n0,rare,77\n0,clean,0\n"
+    expect_readings(first)
+
+    pass = "steps 0 to 6: 1 tile of 5 x 3, 160 bytes of memory, 320 of scratch\n"
+    expect run_command("run g --to 6 --memory 4K --scratch 4K")
+      == CommandResult { stdout: "{pass}5 x 3 cells at step 6\n" }
+
+    expect_watch("list", "school 2 2 6\nfarm 0 0 4\nbridge 4 1 1\n")
+    later = """
+      2,plant,665845760
+      3,harbor,149
+      4,plant,376619008
+      6,plant,277798785
+      6,harbor,11582499
+      6,clean,68543462
+      6,school,154765257
+      6,bridge,17857285
+      """
+    expect_readings("{first}{later}\n")
+
+    expect_watch("list --clear", "farm 0 0 5\nclean 3 1 2\nplant 1 1 3\n")
+    expect_readings("6,clean,68543462\n6,plant,277798785\n")
+  })
+}
+
+test "a name and cell are read once at a step, whatever lists have them" with scenarios {
+  with_grid([0, 0, 0, 0, 8000, 0], 3, () => {
+    for _ in 0..2 {
+      expect_watch("list", "kept 1 1 1\nmoved 1 0 2\nslow 0 1 3\n")
+    }
+
+    expect run_command("run g --to 2 --memory 1K --scratch 1K").exit_code == 0
+    before = "0,kept,8000\n0,moved,0\n0,slow,0\n1,kept,5000\n2,kept,3500\n2,moved,1250\n"
+    expect_readings(before)
+
+    list = "renamed 1 1 1\nkept 1 1 2\nmoved 0 0 2\nslow 0 1 1\n"
+    for given in [list, list, "", "moved 1 0 1\n", list] {
+      expect_watch("list", given)
+      expect_readings("{before}2,renamed,3500\n2,moved,250\n2,slow,1375\n")
+    }
+  })
+}
+
 // Each is a gap between probes, where 0 is an empty list, and whether the watch clears.
 test "any lists and runs give the plain calculation's readings, and the same passes" (
   width: SmallSide,
@@ -350,7 +410,7 @@ test "any lists and runs give the plain calculation's readings, and the same pas
 ) with scenarios {
   start = plain.noise(width * height, 1)
   with_grid(start, width, () => {
-    var step = 0, expected = ""
+    var step = 0, expected = List<plain.Reading>()
     for (gap, should_clear, SmallRun { steps, memory, scratch }) in rounds {
       request = "g --to {step + steps} --memory {200 + 80 * memory} --scratch {450 + 50 * scratch}"
       planned = run_command("plan {request}").stdout
@@ -362,9 +422,13 @@ test "any lists and runs give the plain calculation's readings, and the same pas
       expect run_command("run {request}").stdout.starts_with(planned)
 
       if should_clear { expected.clear() }
-      expected.add(plain.readings(start, width, list, step, step + steps))
+      for reading in plain.due(start, width, list, step, step + steps) {
+        expected.push_unique(reading)
+      }
+
       step += steps
-      expect run_command("readings g") == CommandResult { stdout: plain.heading + expected }
+      expect run_command("readings g")
+        == CommandResult { stdout: plain.heading + plain.lines(expected) }
       expect holds_step(start, width, step)
     }
   })
@@ -412,7 +476,8 @@ test "a lost probe log is reported, until watch clears it" with scenarios {
 
     expect run_command("watch g list --clear") == CommandResult {}
     expect run_command(tiled_run).exit_code == 0
-    expect run_command("readings g") == CommandResult { stdout: plain.heading }
+    value = plain.noise(16 * 16, 1)[16 + 2]
+    expect run_command("readings g") == CommandResult { stdout: "{plain.heading}0,a,{value}\n" }
   })
 }
 
@@ -442,5 +507,16 @@ test "an earlier build's lists keep their readings, and gain none where they wer
     expect run_command("readings g") == CommandResult { stdout: earlier_builds_lines }
     expect run_command("run g --to 3 --memory 1K --scratch 1K").exit_code == 0
     expect run_command("readings g") == CommandResult { stdout: "{earlier_builds_lines}3,c,1501\n" }
+  })
+}
+
+test "a list that's given over an earlier build's takes just the readings that it lacks"
+    with scenarios {
+  with_earlier_builds_grid(() => {
+    for _ in 0..2 {
+      expect_watch("list", "c 2 1 1\nb 0 0 2\na 1 1 1\n")
+      expect run_command("readings g")
+        == CommandResult { stdout: "{earlier_builds_lines}2,c,1375\n" }
+    }
   })
 }

@@ -55,17 +55,29 @@ pub fn list_text(list: [Probe]) -> Text {
 
 pub const heading = "step,probe,value\n"
 
-// The lines that a list gives, from a grid's `start` at step 0, after one step and up to another.
-pub fn readings(start: [u32], width: Int, list: [Probe], from_step: Int, to_step: Int) -> Text {
-  var cells = after(start, width, from_step), lines = ""
-  for step in from_step + 1..=to_step {
-    cells = after(cells, width, 1)
+pub data Reading { step: Int, name: Text, x: Int, y: Int, value: u32 }
+
+// What's due from the step where a list is given up to another, on a grid that was `start` at 0.
+pub fn due(start: [u32], width: Int, list: [Probe], from_step: Int, to_step: Int) -> List<Reading> {
+  var cells = after(start, width, from_step), taken = List<Reading>()
+  for step in from_step..=to_step {
+    if step > from_step { cells = after(cells, width, 1) }
     for Probe { name, x, y, interval } in list {
-      if step % interval == 0 { lines.add("{step},{name},{cells[y * width + x]}\n") }
+      if step % interval == 0 {
+        taken.push(Reading { step, name, x, y, value: cells[y * width + x] })
+      }
     }
   }
 
-  lines
+  taken
+}
+
+pub fn lines(taken: [Reading]) -> Text {
+  taken.map(reading => "{reading.step},{reading.name},{reading.value}\n").join("")
+}
+
+pub fn readings(start: [u32], width: Int, list: [Probe], from_step: Int, to_step: Int) -> Text {
+  lines(due(start, width, list, from_step, to_step))
 }
 
 // A probe in each `gap`th cell, last cell first, with intervals of 1 to 3.

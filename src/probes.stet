@@ -20,6 +20,9 @@ pub data Probe {
 
 pub fn Probe.is_due(self, step: Int) -> Bool { step % @interval == 0 }
 
+// Probes of different lists take the same reading at a step if they agree in this.
+pub fn Probe.identity(self) -> (Text, Int, Int) { (@name, @x, @y) }
+
 // The cell of the probe that has this place in its list.
 pub data Tap { probe: Size, x: Coordinate, y: Coordinate }
 

@@ -1,4 +1,4 @@
-// These tests give the recorder made-up values, with no pass.
+// These tests give the recorder made-up values, with no pass. The cell that watch reads is 0.
 import system { FakeDisk }
 import ./geometry { Dimensions }
 import ./plain
@@ -54,6 +54,14 @@ fn due_lines(intervals: [Int], from_step: Int, steps: Int) -> Text {
   lines
 }
 
+// Adds the lines that watch takes, unless they're there already.
+fn add_first_lines(edit lines: Text, intervals: [Int], step: Int) {
+  for probe, interval in intervals {
+    start = "{step},p{probe},"
+    if step % interval == 0 and not lines.contains("\n{start}") { lines.add("{start}0\n") }
+  }
+}
+
 fn printed(most_held: Size = batch_readings) -> Text {
   var text = ""
   print("g", lines => text.add(lines.utf8_lossy()), most_held)
@@ -76,6 +84,7 @@ test "each reading that's due is printed once, in order, whatever the size of a 
   for Watching { intervals, count, passes } in watchings {
     list = intervals[..count].map(choice => [1, 2, 3, 17, max_step][choice])
     watch_every(list)
+    add_first_lines(edit expected, list, step)
     if folder.load("g").mark is none { continue }
 
     for (tried, steps) in passes {
@@ -96,8 +105,9 @@ test "a thousand probes fill many records, up to the last step" {
   make_grid(max_step - 70)
   watch_every(intervals)
   record(70)
-  expect printed(each(20_000, batch_readings))
-    == "step,probe,value\n" + due_lines(intervals, max_step - 70, 70)
+  var expected = "step,probe,value\n"
+  add_first_lines(edit expected, intervals, max_step - 70)
+  expect printed(each(20_000, batch_readings)) == expected + due_lines(intervals, max_step - 70, 70)
 }
 
 test "a list's first values come after the earlier list's readings, and before its own" {

@@ -322,8 +322,10 @@ test "readings that a killed run left on a full disk don't keep out the next" {
 
 test "readings beside a run and a watch that clears prints whole passes, and keeps neither out" {
   scene = make_scene(each(Method.all))
-  lines = List.filled_by(scene.request.to_step + 1, step => {
-    plain.heading + plain.readings(scene.start, scene.width, scene.list, 0, step)
+  last_step = scene.request.to_step
+  spans = List.filled_by(last_step + 1, step => (0, Int(step))) + [(last_step, last_step)]
+  lines = spans.map(((from_step, to_step)) => {
+    plain.heading + plain.readings(scene.start, scene.width, scene.list, from_step, to_step)
   })
 
   simulate(only: [], () => {

@@ -1,6 +1,8 @@
-// Replaces a grid's list of probes. The change takes effect when the journal is saved.
+// Replaces a grid's list of probes, and reads those that are due at the grid's step. One record has
+// the list and those readings, and it takes effect when the journal is saved.
 import io
 import ./folder { FolderError }
+import ./geometry { Dimensions, cell_bytes }
 import ./journal { Contents, LogMark }
 import ./probe_log { Log, ProbeList }
 import ./probes
@@ -44,8 +46,9 @@ pub fn replace_list(path: Path, list_file: Path, should_clear: Bool) {
 
   found = folder.load(path)
   :even(grid, step) = found.entry else fail FolderError.uneven
-  list = ProbeList { from_step: step, probes: probes.read_list(list_file, grid) }
+  var list = ProbeList { from_step: step, probes: probes.read_list(list_file, grid) }
   folder.check_size(cells, grid)
+  read_first_values(cells, grid, edit list)
 
   // If a stopped command's journal isn't durable yet, the one before it may need the other log.
   io.sync(path)
@@ -56,8 +59,28 @@ pub fn replace_list(path: Path, list_file: Path, should_clear: Bool) {
   }
 }
 
+fn read_first_values(cells: io.File, grid: Dimensions, edit list: ProbeList) {
+  for edit probe in list.probes {
+    if not probe.is_due(list.from_step) { continue }
+
+    at = cell_bytes * grid.area().index_of(probe.x, probe.y)
+    stored = cells.read_exact(at, cell_bytes) else fail cells.error(:changed)
+    probe.first_value = stored.load_le32(0)
+  }
+}
+
+// No reading is given twice, as it would be if a stopped watch were repeated, or if a list kept a
+// probe that a run has just read.
+fn drop_repeats(edit log: Log, edit list: ProbeList) {
+  var unread = Set.of(list.probes.map(probe => probe.identity()))
+  log.each_probe_read(list.from_step, probe => unread.swap_remove(probe.identity()))
+  for edit probe in list.probes {
+    if not unread.has(probe.identity()) { probe.first_value = none }
+  }
+}
+
 // Returns the mark to journal, which is none if there's nothing to keep.
-fn save_list(path: Path, earlier: LogMark?, list: ProbeList, should_clear: Bool) -> LogMark? {
+fn save_list(path: Path, earlier: LogMark?, take list: ProbeList, should_clear: Bool) -> LogMark? {
   var log = if earlier is some(mark) and not should_clear {
     Log.open_to_add(path, mark)
   } else if list.probes.is_empty() {
@@ -67,6 +90,7 @@ fn save_list(path: Path, earlier: LogMark?, list: ProbeList, should_clear: Bool)
   }
 
   log.check_recent()
+  drop_repeats(edit log, edit list)
   log.add_list(list)
   log.sync()
   log.mark

@@ -12,6 +12,7 @@ import time
 
 PROGRAM = os.environ["PROGRAM"]
 WIDTH, HEIGHT, STEPS = 2003, 1501, 70
+HEADING = "step,probe,value\n"
 
 # Each is X, Y and EVERY.
 PROBES = [(0, 0, 1), (WIDTH - 1, HEIGHT - 1, 1)]
@@ -24,22 +25,25 @@ def plain_result(cells):
     def mask(row, rows):
         return int.from_bytes(row * rows, "little")
 
+    def lines(step, stored):
+        values = memoryview(stored).cast("I")
+        return "".join(
+            f"{step},p{n},{values[y * WIDTH + x]}\n"
+            for n, (x, y, every) in enumerate(PROBES) if step % every == 0)
+
     low_29_bits, no_bits = b"\xff\xff\xff\x1f", bytes(4)
     everywhere = mask(low_29_bits * WIDTH, HEIGHT)
     has_east = mask(low_29_bits * (WIDTH - 1) + no_bits, HEIGHT)
     has_south = mask(low_29_bits * WIDTH, HEIGHT - 1)
     grid = int.from_bytes(cells, "little")
-    printed = ["step,probe,value\n"]
+    printed = [HEADING + lines(0, cells)]
     for step in range(1, STEPS + 1):
         shares = (grid >> 3) & everywhere
         for has_neighbor, distance in [(has_east, 32), (has_south, 32 * WIDTH)]:
             gain = ((shares >> distance) & has_neighbor) - (shares & has_neighbor)
             grid += gain - (gain << distance)
         stepped = grid.to_bytes(len(cells), "little")
-        values = memoryview(stepped).cast("I")
-        printed.append(printed[-1] + "".join(
-            f"{step},p{n},{values[y * WIDTH + x]}\n"
-            for n, (x, y, every) in enumerate(PROBES) if step % every == 0))
+        printed.append(printed[-1] + lines(step, stepped))
     return stepped, printed
 
 
@@ -91,7 +95,7 @@ def check_once(start, expected, printed, method, memory, scratch, is_watched):
     subprocess.check_call(run)
     assert status() == f"{WIDTH} x {HEIGHT} cells at step {STEPS}\n"
     assert sorted(os.listdir("grid")) == ["cells", "journal", *logs]
-    assert readings() == printed[STEPS if is_watched else 0], "the readings differ"
+    assert readings() == (printed[STEPS] if is_watched else HEADING), "the readings differ"
     with open("grid/cells", "rb") as file:
         assert file.read() == expected, "the cells differ from the plain calculation's"
     shutil.rmtree("grid")

@@ -81,7 +81,7 @@ def check(method, width, height, steps, memory, passes=1, cores=4, short_by=0, w
     options = [f"--to={to_step}", f"--max-steps-per-pass={steps}", f"--memory={memory}"]
     lines, peak = run(options, cores)
     if watched_rows:
-        check_readings(1000 * to_step)
+        check_readings(1000 * (to_step + 1))
     shutil.rmtree("grid")
     assert len(lines) == passes and all(method in line for line in lines), lines[0]
 
