@@ -445,6 +445,23 @@ test "watch is all or nothing" with scenarios {
   })
 }
 
+test "so is a watch that keeps the earlier readings" with scenarios {
+  with_grid(plain.noise(6, 1), 3, () => {
+    expect_watch("list", "a 2 1 1\n")
+    expect run_command("run g --to 2 --memory 1K --scratch 1K").exit_code == 0
+
+    write_file("list", "b 0 0 1\na 2 1 1\nc 1 0 2\n")
+    check_all_or_nothing("watch g list", reads: ["readings g", "show g"])
+  })
+}
+
+test "a watch beside a run reads the grid from before it or after it" with scenarios {
+  with_grid(plain.noise(16 * 16, 1), 16, () => {
+    write_file("list", "a 0 0 1\nb 15 15 1\n")
+    check_concurrent(tiled_run, "watch g list", busy: ["is busy"])
+  })
+}
+
 test "after a kill, a power cut or a disk fault, the same command gives each reading once"
     with scenarios {
   (width, height, command, steps) = each((16, 16, tiled_run, 1), (512, 40, banded_run, 3))

@@ -2,6 +2,7 @@ import system { FakeDisk }
 import ./geometry { Dimensions }
 import ./plain
 import ./probe_log { Damaged }
+import ./readings
 
 with Fs, Disk, FileInfo, FileControl = FakeDisk.new()
 
@@ -21,6 +22,17 @@ fn watched_names() -> List<Text> {
   var log = Log.open_to_read("g", mark)
   log.check_recent()
   log.current_probes().map(probe => probe.name)
+}
+
+fn printed() -> Text {
+  var text = ""
+  readings.print("g", lines => text.add(lines.utf8_lossy()), 1000)
+  text
+}
+
+fn first_lines(names: [Text]) -> Text {
+  value = plain.noise(6, 1)[5]
+  plain.heading + names.map(name => "0,{name},{value}\n").join("")
 }
 
 test "each list replaces the last, and only one log is kept" {
@@ -45,7 +57,7 @@ test "the longest list is kept" {
   make_grid()
   names = List.filled_by(1000, index => index.zero_pad(32))
   watch_names(names)
-  expect watched_names() == names
+  expect watched_names() == names and printed() == first_lines(names)
 }
 
 // A whole watch makes fewer disk changes than this.
@@ -69,6 +81,57 @@ test "a watch is all or nothing, through a disk error and then a power cut in th
   Disk.restart(each(0..3))
   [name] = watched_names() else panic("each list has one probe")
   expect name == "c" or not is_done
+
+  // The list that counts has its reading, and no list after it has one.
+  histories: List<List<Text>> = if should_clear {
+    [[name]]
+  } else {
+    [["a"], ["a", "b"], ["a", "c"], ["a", "b", "c"]]
+  }
+
+  expect histories.any(names => names.last() == name and printed() == first_lines(names))
+  expect io.read("g/cells") == plain.file_bytes(plain.noise(6, 1))
+}
+
+test "a watch that's repeated after an error or a power cut gives each reading once" {
+  make_grid()
+  watch_names(["a"])
+  (should_clear, is_power_cut, changes) =
+    (each(false, true), each(false, true), each(0..=max_changes))
+  if is_power_cut { Disk.power_loss_after = changes } else { Fs.failing_changes = [changes] }
+  watch_names(["b", "a"], should_clear) catch io.Error(_) {}
+  Fs.failing_changes = []
+  if is_power_cut { Disk.restart(each(0..3)) }
+
+  watch_names(["b", "a"], should_clear)
+  Disk.restart(0)
+  expect printed() == first_lines(if should_clear { ["b", "a"] } else { ["a", "b"] })
+}
+
+test "a watch that can't read the cells changes nothing, not even what a stopped one left" {
+  make_grid()
+  watch_names(["a"])
+  io.open_to_write("g/probe-log-1").add("left over")
+  io.save("g/probe-log-2", "left over")
+  Fs.files["list"] = copy "b 0 0 1\nc 1 0 1\nd 2 1 1\n".bytes
+  (files, should_clear) = (copy Fs.files, each(false, true))
+
+  // Each call in turn fails, until that's one that changes the disk.
+  var errors_on_cells = 0
+  for calls in 0..100 {
+    changes_before = Disk.changes_tried
+    Fs.failing_calls = [calls]
+    replace_list("g", "list", should_clear) catch io.Error(error) {
+      if "{error}".contains("g/cells") {
+        errors_on_cells += 1
+        expect Fs.files == files and Disk.changes_tried == changes_before
+      }
+    }
+
+    if Fs.files != files { break }
+  }
+
+  expect errors_on_cells >= 4  // It opens them, and reads three.
 }
 
 test "a damaged log is refused until it's cleared" {
