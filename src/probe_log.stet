@@ -42,7 +42,7 @@ const max_body_bytes = 192 * 1024
 // `mark` covers what has been added, which isn't durable until the file is synced.
 pub type Log { file: io.File, pub readonly mark: LogMark, buffer: List<u8> = [] }
 
-spec fn is_a_log(path: Path, file: io.File) -> Bool {
+pub spec fn is_a_log(path: Path, file: io.File) -> Bool {
   file.name == folder.log_path(path, 1).display() or file.name == folder.log_path(path, 2).display()
 }
 

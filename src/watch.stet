@@ -2,16 +2,31 @@
 // the list and those readings, and it takes effect when the journal is saved.
 import io
 import ./folder { FolderError }
-import ./geometry { Dimensions, cell_bytes }
+import ./geometry { Dimensions, cell_bytes, stored_cell }
 import ./journal { Contents, LogMark }
 import ./probe_log { Log, ProbeList }
-import ./probes
+import ./probes { Probe }
 
-// Whether the grid is locked and between passes, and the list is a good one.
+// Whether the grid is locked and between passes, the list is a good one, and its cells have been
+// read.
 spec fn may_change(path: Path) -> Bool {
   folder.has_locked_grid(path, false)
     and (last folder.load(_) returned found and found.entry is :even(..))
     and probes.read_list returned _
+    and folder.check_size returned _
+    and read_first_values returned _
+}
+
+// Whether each first value is due, and is what the named file has for that probe's cell.
+spec fn agrees_with_cells(list: ProbeList, name: Str, grid: Dimensions) -> Bool {
+  every contents: List<u8> {
+    every probe in list.probes {
+      if io.holds(name, contents) and probe.first_value is some(value) {
+        list.from_step % probe.interval == 0
+          and value == stored_cell(contents, probe.y * grid.width + probe.x)
+      }
+    }
+  }
 }
 
 // Whether the journal, as it was found or as it has been saved since, does without this log.
@@ -33,6 +48,20 @@ pub fn replace_list(path: Path, list_file: Path, should_clear: Bool) {
     (last folder.load(_) returned found and found.entry == entry)
       and after io.File.add(_, _) returned _ { Log.sync returned _ }
   }
+
+  // The readings that it stores are of the locked cells, at the step that the journal has for them.
+  claim before read_first_values(_, _, _) { folder.has_locked_grid(path, false) }
+  claim before Log.add_list(_, list) {
+    last folder.load(_) returned found
+      and found.entry is :even(grid, step)
+      and list.from_step == step
+      and agrees_with_cells(list, folder.cells_path(path).display(), grid)
+  }
+
+  // It writes over nothing, and only adds to or cuts a log.
+  claim never uses io.File.write_at
+  claim before io.File.add(file, _) { probe_log.is_a_log(path, file) }
+  claim before io.File.resize(file, _) { probe_log.is_a_log(path, file) }
 
   // It never removes the readings that count.
   claim never uses io.remove except [folder.remove_log]
@@ -60,18 +89,42 @@ pub fn replace_list(path: Path, list_file: Path, should_clear: Bool) {
 }
 
 fn read_first_values(cells: io.File, grid: Dimensions, edit list: ProbeList) {
-  for edit probe in list.probes {
-    if not probe.is_due(list.from_step) { continue }
-
-    at = cell_bytes * grid.area().index_of(probe.x, probe.y)
-    stored = cells.read_exact(at, cell_bytes) else fail cells.error(:changed)
-    probe.first_value = stored.load_le32(0)
+  claim never uses files except [files.read]
+  claim list.from_step == old list.from_step
+  claim if succeeds { agrees_with_cells(list, cells.name, grid) }
+  claim if succeeds {
+    every probe in list.probes {
+      if list.from_step % probe.interval == 0 { probe.first_value is not none }
+    }
   }
+
+  for edit probe in list.probes {
+    probe.first_value = if probe.is_due(list.from_step) {
+      read_cell(cells, grid.area().index_of(probe.x, probe.y))
+    } else {
+      none
+    }
+  }
+}
+
+fn read_cell(cells: io.File, index: Size) -> u32 {
+  claim every contents: List<u8> {
+    if succeeds and io.holds(cells.name, contents) { result == stored_cell(contents, index) }
+  }
+
+  stored = cells.read_exact(cell_bytes * index, cell_bytes) else fail cells.error(:changed)
+  stored.load_le32(0)
 }
 
 // No reading is given twice, as it would be if a stopped watch were repeated, or if a list kept a
 // probe that a run has just read.
 fn drop_repeats(edit log: Log, edit list: ProbeList) {
+  claim list.from_step == old list.from_step and list.probes.size == old list.probes.size
+  claim every at in 0..list.probes.size {
+    list.probes[at] == (old list).probes[at]
+      or list.probes[at] == Probe { ..(old list).probes[at], first_value: none }
+  }
+
   var unread = Set.of(list.probes.map(probe => probe.identity()))
   log.each_probe_read(list.from_step, probe => unread.swap_remove(probe.identity()))
   for edit probe in list.probes {
