@@ -35,7 +35,7 @@ The exit code is 2 for a wrong command line, and 1 for a refusal or a disk error
 
 ### Probes
 
-A probe names a cell for runs to read, even at the steps inside a pass.
+A probe names a cell to read, from the step where it's given, and even at the steps inside a pass.
 
     printf 'harbor 120 45 1\nairport 3000 2100 10\n' > towns
     ./gridstep watch forecast towns
@@ -43,9 +43,10 @@ A probe names a cell for runs to read, even at the steps inside a pass.
     ./gridstep readings forecast > towns.csv
 
 - Each line is `NAME X Y EVERY`, with spaces or tabs between. NAME is 1 to 32 ASCII letters, digits, `-` or `_`, and unique. X and Y count from 0, and EVERY is 1 to 10^18. A list has up to 1,000 probes, and an empty one ends the watching.
-- `watch` replaces the list, wholly or not at all, and is refused in the middle of a pass. Earlier readings stay, unless you give `--clear`.
-- A probe is read at each later step that's a multiple of its EVERY, counting from `init`. Probes change neither the grid nor the passes.
-- `readings` prints `step,probe,value` and then the readings of finished passes, by step and then in their list's order. It takes under 5 MiB.
+- A probe is read at each step that's a multiple of its EVERY, counting from `init`, so every probe is read at step 0. `watch` takes the readings at the grid's own step, and runs take the later ones. Probes change neither the grid nor the passes.
+- `watch` stores both the new list and its readings, or neither. It's refused in the middle of a pass, and if `cells` has the wrong size or can't be read. Earlier readings stay, unless you give `--clear`.
+- If a probe's name and cell already have a reading at that step, `watch` doesn't add another. So you can repeat it, or add a probe to your list, and get no line twice.
+- `readings` prints `step,probe,value` and then the readings of `watch` and of finished passes. They go by step, then from the earliest list to the latest, and then in their list's order. It takes under 5 MiB.
 - The lists and readings are in the folder's `probe-log-1` or `probe-log-2`, which the journal refers to, so copy them together. The log doesn't count toward `--scratch`. A reading takes up to 4 bytes if its probe has many in a pass, and about 20 if it has one. If they fill the disk, make room and repeat the run.
 
 If the log is damaged or lost, `readings` says so and exits with 1, perhaps after some right lines. A run that finds damage finishes any pass that's under way, begins no other, and exits with 1. `watch` with `--clear` then starts afresh.
@@ -84,7 +85,7 @@ In memory and in the ring, cells are packed 2 to 16 in a 64-bit word, as many as
 
 A restart repeats 1 or 4, as the journal says. Both methods assume that the disk honors a sync, and that an interrupted write harms no bytes outside its own range.
 
-**Probes** are read from the rows in memory as each step is taken. Their readings are added to the log in whatever order that gives, and synced before the journal has their tile as being overwritten or their row as done. Each journal entry marks how much of the log counts, and a restart cuts off the rest. `readings` gathers a batch of steps at a time, and looks up each reading that's due.
+**Probes** are first read from `cells` by `watch`, which logs the list and those values as one record. A run reads them from the rows in memory as each step is taken. Its readings are added to the log in whatever order that gives, and synced before the journal has their tile as being overwritten or their row as done. Each journal entry marks how much of the log counts, and a restart cuts off the rest. `readings` gathers a batch of steps at a time, and looks up each reading that's due.
 
 ## Speed
 
@@ -113,6 +114,8 @@ These are with 100 probes in random cells, read at every step. Each time is the 
 | 100 x 1 | 20,000,000 | 1, in one tile | 1.9 s | 8.5 s |
 
 A reading costs 2 to 5 ns, so 100 probes can more than double the time of a grid of only a few hundred cells. `readings` prints tens of millions of lines a second, or fewer after a very long pass in several tiles.
+
+`watch` took 0.01 s for 1,000 probes in random cells of the 4 GiB grid, and 0.05 s with none of it in the system's cache. With 570 MB of earlier readings, it took 0.09 s.
 
 ## What's proved
 
@@ -156,19 +159,21 @@ In tiles:
 - A visit writes to no cell of the grid outside its tile, and to no byte of an earlier tile's border that has yet to be read. A block is written and read only in its own place in the scratch file, which is clear of every other border that's still needed.
 - A visit writes to the grid only after the overwrite is journaled, and syncs its writes before each journal entry. The next visit starts only after that, with no tile skipped or repeated.
 
-For probes, the values are proved as they're taken in memory. Choosing the cells to read, keeping the values that are due, and storing and printing them are only tested.
+For probes, the values are proved as they're taken. Choosing the cells that a run reads, keeping the values that are due, and storing and printing them are only tested.
 
 - In tiles, given a window with the old values, every value that's handed on is the plain calculation's for that cell and step.
 - In bands, given its bands in order, a stage gives each traced cell's plain value after every step that has it in the band.
 - The claims above on a window's and a stage's cells hold with any probes.
 - Before a tile's overwrite is journaled, or a band's entry is passed on to be, the call that syncs the readings has returned. That the journal's mark then covers each one that's due is only tested.
-- `watch` changes nothing in the middle of a pass, or until it has accepted the list. It keeps what the journal says of the cells, syncs the list before it saves the journal, and never removes the log that the journal names.
+- Each reading that `watch` hands to the log is due at the journal's step, and is what `cells` has for that probe's cell, if nothing else changes `cells` meanwhile. It reads every probe that's due. Leaving out just those that already have their reading is only tested.
+- `watch` writes over nothing, and adds to or cuts no file but a probe log.
+- `watch` changes no log or journal in the middle of a pass, or until it has accepted the list, checked the size of `cells` and read them. It keeps what the journal says of the cells, syncs the list before it saves the journal, and never removes the log that the journal names.
 - `readings` changes no file and takes no lock.
 - A log is only added to in the file that was opened under a log's name, and only cut back to the mark that it was opened with.
 
 ## What's checked as it runs
 
-- That `readings` has found each reading that's due, before it prints a later one.
+- That `readings` has found each reading that's due from a run, before it prints a later one.
 - Checksums on the journal, on each scratch block and on each record of the probe log, on every read. `cells` has none.
 - In bands, that pieces are saved and rows are overwritten in order with no gaps, and that an entry is still true when a thread reports it synced or saved. The ledger's proofs rely on these checks, and the run stops if one fails.
 
@@ -177,7 +182,8 @@ For probes, the values are proved as they're taken in memory. Choosing the cells
 - That the whole finished grid equals a plain two-copy calculation in every cell. Beyond the proved parts, this covers the order in which bands go through the stages, that a row is read before it's overwritten, that scratch data reads back as it was saved, and where a restart begins. The threads are tried in many orders.
 - Recovery in both methods, after a simulated power cut or disk error at each change of a small run, and after real kills.
 - That `init` leaves no hole, on a simulated disk and a real one (`test/holes.py`), that its memory doesn't grow with the grid, that it can be repeated after a kill or a full disk, that a failed one leaves no journal, and that a refused one fills in nothing. That a run then needs no more disk than `--scratch`, and recovers from a disk error.
-- That each reading that's due is printed once and equals the plain calculation's, in both methods, after a power cut or disk error at each change of a small run, a full disk, new limits and real kills, and beside a run. That `watch` is all or nothing, and which lists it accepts.
+- That each reading that's due is printed once and equals the plain calculation's, in both methods, after a power cut or disk error at each change of a small run, a full disk, new limits and real kills, and beside a run. That `watch` is all or nothing, and can be repeated with no reading given twice, and which lists it accepts.
+- That an earlier build's lists keep their readings and gain none, and that `watch` is quick on a grid of more than 4 GiB (`test/watch.py`).
 - That a damaged or lost probe log is reported, and lets the pass that's under way finish.
 - That a full disk doesn't keep out a later run that fits, and that a run outlives the reader of its output.
 - That the smallest ring lets a pass end, and that the files stay within the scratch formula.
