@@ -119,21 +119,24 @@ A reading costs 2 to 5 ns, so 100 probes can more than double the time of a grid
 
 ## What's proved
 
-The claims are about calls that return. None says that a run finishes. `src/model.stet` is the plain two-copy calculation that they refer to.
+The proofs cover the parts below, one at a time. That the whole finished grid and the printed readings are right, even after a kill, is only tested. Nothing proves that a command finishes. "The plain calculation" is the two-copy one in `src/model.stet`.
+
+The rules about files go by their names. They assume that the folder's name leads to the same grid until the command ends, and nothing checks that. If you put another grid under that name during a run, by moving folders or changing a link, the run spoils both (see REVIEWS.md).
 
 For the locks:
 
-- `run`, `init` and `watch` write no cell, journal or probe log until they've locked `cells` exclusively, and `show` reads no cell until it has locked it shared. Each has looked for the journal since. That the lock is kept to the end, and keeps others out, is only tested.
+- `run`, `init` and `watch` write no cell, journal or probe log until they've locked `cells` exclusively, and `show` reads no cell until it has locked it shared. Each looks at the journal after it has the lock. That the lock is kept to the end, and keeps others out, is only tested.
 
 For `init`, if nothing else changes `cells` meanwhile:
 
 - All that it writes in `cells` is zeros, over bytes that were zeros.
-- It saves a journal only if it found none, and only once every aligned 512 bytes of zeros, and a shorter end, have been written and the cells have been synced since. That this leaves no hole on the disk is only tested.
+- It saves a journal only if it found none. Before that, it writes over every aligned 512 bytes of zeros, and over a shorter end of zeros, and then syncs the cells. That this leaves no hole on the disk is only tested.
 - It removes no file but a journal that it has just failed to save.
 
 For every pass:
 
-- A new pass fits the limits, and no tile size would fit more steps, among tiles that are at least as thick as their borders or span the grid. This goes by the planner's formulas for memory and scratch space.
+- A new pass takes the most steps that fit the limits, up to `--to` and `--max-steps-per-pass`. That's among tiles that are at least as thick as their borders or span the grid.
+- A pass fits the limits by the planner's formulas. The memory and scratch space that it really takes are only tested.
 - The scratch file is removed or made anew only once the journal has the whole grid at one step, and after any threads that write the journal have ended. A run removes no other file.
 - Only `run` writes the scratch file, only `run` and `init` write the cells, and only those and `watch` write the journal.
 - `show` reads no cells unless the journal has them all at one step.
@@ -144,32 +147,33 @@ In bands, each part that handles cells in memory is proved on its own. Passing t
 - Rows that are read from the grid are packed with every cell intact, between their mirror images. Copying them into a band, widening them and unpacking them change no cell.
 - Given its bands in order, a stage gives the plain calculation's rows, in every packing and at all four edges. That covers the vector code that runs.
 
-In bands, a ledger decides what the threads may write:
+In bands, the threads share a ledger of what they've written, which decides what they may write next:
 
 - A saved row keeps its place in the ring until the journal has every row within n of it as done. A new record shares no byte of the file with one that's kept, and is written whole, and only in the place that the ledger gave it.
 - A row is overwritten only once a saved journal entry has it as in the ring, and never once it's done.
-- A journal entry is true of the writes: its done rows have all been overwritten, no row below its saved ones has been, and the pieces that it needs have been written to the ring from where it says. It stays true until a later entry is saved. This says nothing of the values that were written.
+- A journal entry is right about which rows have been written, until a later entry is saved. Its done rows have all been overwritten, the rows below its saved ones are untouched, and the old rows that it needs were written to the ring where it says. This says nothing of the values that were written.
 - The threads tell the ledger just what they wrote, after they wrote it. Both files are synced between drawing up an entry and journaling it.
 - The grid is journaled as finished only once every thread has ended without a failure, and the syncing thread only ends that way with every row done.
 
 In tiles:
 
-- Given a window with the old values around a tile, stepping it in memory gives the plain calculation's tile, on any number of cores. Filling the window from the files and writing its values back are only tested.
+- A window is a tile and the n cells around it. Given one with the old values, stepping it in memory gives the plain calculation's tile, on any number of cores. Filling the window from the files and writing its values back are only tested.
 - Every old value that a later tile needs is in a border that its owner saves, before it steps, and that the later tile loads.
 - A visit writes to no cell of the grid outside its tile, and to no byte of an earlier tile's border that has yet to be read. A block is written and read only in its own place in the scratch file, which is clear of every other border that's still needed.
 - A visit writes to the grid only after the overwrite is journaled, and syncs its writes before each journal entry. The next visit starts only after that, with no tile skipped or repeated.
 
-For probes, the values are proved as they're taken. Choosing the cells that a run reads, keeping the values that are due, and storing and printing them are only tested.
+For probes, the values are proved as they're taken. The rest is only tested: reading your list, choosing the cells that a run reads, storing and printing each reading that's due exactly once, and keeping the earlier ones.
 
-- In tiles, given a window with the old values, every value that's handed on is the plain calculation's for that cell and step.
-- In bands, given its bands in order, a stage gives each traced cell's plain value after every step that has it in the band.
-- The claims above on a window's and a stage's cells hold with any probes.
-- Before a tile's overwrite is journaled, or a band's entry is passed on to be, the call that syncs the readings has returned. That the journal's mark then covers each one that's due is only tested.
-- Each reading that `watch` hands to the log is due at the journal's step, and is what `cells` has for that probe's cell, if nothing else changes `cells` meanwhile. It reads every probe that's due. Leaving out just those that already have their reading is only tested.
-- `watch` writes over nothing, and adds to or cuts no file but a probe log.
-- `watch` changes no log or journal in the middle of a pass, or until it has accepted the list, checked the size of `cells` and read them. It keeps what the journal says of the cells, syncs the list before it saves the journal, and never removes the log that the journal names.
+- In tiles, given a window with the old values, each value that's taken is the plain calculation's for that cell and step.
+- In bands, given its bands in order, a stage takes the plain calculation's values of each cell that it's asked to follow.
+- Probes don't change the cells that a window or a stage works out.
+- A run asks for its readings to be synced before it journals a tile's overwrite or a band's progress.
+- Each reading that `watch` takes is due at the grid's step, and is what `cells` has for that probe's cell, if nothing else changes `cells` meanwhile.
+- `watch` changes no file but the journal and the probe logs, and keeps what the journal says of the cells.
+- `watch` changes nothing in the middle of a pass, or until it has accepted the list, checked the size of `cells` and read the cell of every probe that's due.
+- `watch` syncs the log before it saves the journal, and never removes the log that the journal names.
 - `readings` changes no file and takes no lock.
-- A log is only added to in the file that was opened under a log's name, and only cut back to the mark that it was opened with.
+- No file but a probe log is ever cut short. That a cut drops only what a stopped command left unfinished is only tested.
 
 ## What's checked as it runs
 
