@@ -62,3 +62,49 @@ README.md or NOTES.md names or allows most of these. I tried each.
 - Peak memory for about 750 drawn shapes and limits, and over thousands of passes.
 
 I didn't try power cuts, older builds, network disks or a user without permission to write.
+
+## 2027-01-09, at 2cfee1e
+
+The code is the same as at 54aaa57, so the three bugs above are still open. This review looked where that one didn't. It found two small bugs, and no new way to get a wrong cell or reading.
+
+### Bugs, worst first
+
+**4. On a small grid, probes that are seldom read turn seconds into minutes.**
+
+    mkdir g; gridstep generate --width 32 --height 32 > g/cells
+    gridstep init g --width 32 --height 32
+    for i in $(seq 0 999); do echo "p$i $((i%32)) $((i/32)) 1000000"; done > list
+    gridstep watch g list
+    time gridstep run g --to 50000000 --memory 1M --scratch 1M
+
+- Right answer: about the 25 s that the run takes with no probes. README.md says that "a reading costs 2 to 5 ns", and gives no other cost for a probe. This run takes 50,000 readings, which comes to under a millisecond.
+- What it did: it took 138 s, or over 2 ms for each reading.
+- So a larger EVERY saves much less than README.md leads a user to expect. With 1,000 probes, 5,000,000 steps of a 64 x 64 grid took 30 s at EVERY 1, and 17 s at EVERY 1,000,000, against 6 s with none. A 4,000 x 3,000 grid wasn't slowed.
+
+**5. `watch` can take as much memory as a wrong file is large, before it refuses it.** Here the cells of an empty field are named in place of the list:
+
+    mkdir g; truncate -s 4G g/cells
+    gridstep init g --width 32768 --height 32768
+    gridstep watch g g/cells
+
+- Right answer: exit 1 with "line 1", in little memory. The ticket for probes asks that of any bad list, and the program is for grids that don't fit in memory.
+- What it did: it gave that answer only after its peak resident size had reached 4.0 GiB. Under `ulimit -v 2000000`, as a batch system might set, it ended with "stopped: Memory", a stack trace and exit 102. A good list was accepted under that same limit.
+
+### For the owner to decide
+README.md or NOTES.md allows each of these. I tried each.
+
+- **Should `watch` lock the grid before it has read its list?** A list that's made from the same grid's `show` can end the watching, with exit 0. In `gridstep watch g <(gridstep show g | awk 'NR==5{print "peak 3 4 1"}')`, `show` said that the grid was busy, so `watch` stored an empty list, and the next run took no readings. On a 600 x 600 grid, `watch` exited with 0 in 163 tries of 200 and with 1 in the rest, and never stored the probe. The pipe `show g | awk … | watch g /dev/stdin` on a 10 x 10 grid worked in 191 tries of 200, and ended the watching in 9.
+- **Should one run by the previous build cost all the readings?** I killed a run of a watched grid in the middle of a pass, and resumed it with the build at fc21ca4, as a machine that hadn't been updated would. That build finished the pass and called the log damaged. This build then did too, and printed none of the earlier readings, though no byte of the log had changed. NOTES.md says that such a build "reports" the list as damaged, but not that the loss is for good.
+
+### What I tried, with nothing else found
+Cells and readings were checked against a separate two-copy calculation in C, except in the trials of permissions, memory and speed.
+
+- **Power cuts:** about 31,000, at random points of 1,300 traced histories of the built `watch` and `run`, many with kills before the cut. I rebuilt the folder from what had been synced and a random part of the other sectors and names. About 18,000 left a pass unfinished, half of them in bands. Every one resumed to the right cells and readings.
+- **Older builds:** about 2,000 runs, about 1,000 of them stopped in a pass, handed either way between this build and those at c288a28, 4264bd0, 86990b4, 50dc095 and fc21ca4. Each came out right, or was refused as NOTES.md says. A pass in bands from 4264bd0 may ask for more `--memory` than it began with.
+- **Failed calls that the last review left out:** about 25,000 commands with an error put into a read, open, stat, lock, close, new thread or request for memory, among others. They included errors that network disks give, such as ESTALE, ENOLCK and EDQUOT. None gave a wrong answer or hung, and a later run always finished the grid.
+- **Damage in the middle of a pass:** about 15,000 flipped bits, and zeroed, misplaced, cut or added stretches, in `scratch`, the journal and the log. No wrong cell or line came of any.
+- **Permissions:** `status`, `plan`, `show`, `readings`, `watch` and `run`, with files or the folder unwritable, or the log or folder unreadable, between passes and in one.
+- **Memory:** about 640 runs on grids of up to 1.2 GB, with gradients and single releases, some resumed after a kill. None passed its allowance. I also tried up to 256 cores by `STET_CORES`.
+- Low limits on open files, file size and stack, four runs at once, busy cores, SIGSTOP and SIGCONT, 100 probes along one row, and 1,500 `watch` commands at one step.
+
+I didn't try a real power cut, a real network disk, a second user, or a processor without AVX-512.
