@@ -12,6 +12,7 @@ import ./journal { Step }
 import ./passes
 import ./planner { Limits }
 import ./probe_log
+import ./probes
 import ./readings
 import ./report
 import ./sample
@@ -50,6 +51,33 @@ claim never uses files except [
   io.File.sync,
   io.sync,
   io.remove,
+]
+
+// A folder's name may come to mean another grid at any time. So a command that uses several of its
+// files opens the folder once, and reaches them all through that.
+claim never uses files except [
+  io.Folder.open_to_read,
+  io.Folder.open_to_edit,
+  io.Folder.lock,
+  io.Folder.exists,
+  io.Folder.read,
+  io.Folder.open,
+  io.Folder.open_to_write,
+  io.Folder.save,
+  io.Folder.remove,
+  io.Folder.sync,
+  io.File.lock,
+  io.File.stat,
+  io.File.size,
+  io.File.read_at,
+  io.File.read_exact,
+  io.File.write_at,
+  io.File.add,
+  io.File.resize,
+  io.File.sync,
+  probes.read_list,
+  print_plan,
+  print_status,
 ]
 
 // Steps a grid in place. FOLDER/cells holds it row by row, as little-endian 32-bit integers.
@@ -135,12 +163,16 @@ fn print_plan(path: Path, request: Request) {
   })
 }
 
+fn print_status(path: Path) { print_result(report.status(folder.load_journal(path))) }
+
 fn run(path: Path, request: Request) {
   journal = engine.run(path, request, pass => print_progress(report.pass_summary(pass)))
   print_progress(report.status(journal))
 }
 
 fn execute(command: Command) {
+  claim io.Folder.open_to_read.calls.size + io.Folder.open_to_edit.calls.size <= 1
+
   match command {
     :generate(SampleOptions { width, height, seed }) => {
       io.with_stdout(add => sample.generate(Dimensions { width, height }, seed, add))
@@ -150,7 +182,7 @@ fn execute(command: Command) {
     }
     :plan(named, options) => print_plan(named.path(), options.request())
     :run(named, options) => run(named.path(), options.request())
-    :status(named) => print_result(report.status(folder.load_journal(named.path())))
+    :status(named) => print_status(named.path())
     :show(named) => io.with_stdout(add => folder.show(named.path(), add))
     :watch(named, file, options) => watch.replace_list(named.path(), file.path(), options.clear)
     :readings(named) => io.with_stdout(add => readings.print(named.path(), add))
