@@ -18,6 +18,7 @@
 12. Probes never change my grid, or the steps that a pass takes. Damage to probes or readings never costs me the grid.
 13. A reading that `watch` takes is the value that `show` gives for that cell at that step.
 14. `watch` never changes my grid.
+15. A command never changes or mixes in a second grid, whatever happens to the folder's name meanwhile.
 
 ## Other rules
 - The owner has settled the rule of eighths in README.md, since SPEC.md gives no formula. Cells are unsigned 32-bit integers, and their total never changes.
@@ -35,7 +36,8 @@
 - `init` can't tell a hole from zeros that were written, so it writes zeros over every aligned 512 bytes of zeros, and over a shorter end that's all zeros. It writes over nothing else. What it has filled in stays so if it fails.
 - A journal of `init`'s can outlast it in two ways: a kill just after it's saved, or a failed save on a disk that then refuses to remove it too. The cells are filled in and synced by then, and another `init` says that there's a journal.
 - A command that can't have a lock says that the grid is busy, whatever its journal says. If `cells` can't be opened, what's wrong with the journal is reported first. A missing `cells` is never created.
-- `cells`, `scratch` and the probe log can't be symbolic links that lead out of the folder.
+- `cells`, `scratch` and the probe log can't be symbolic links that lead out of the folder. If one of them or the journal is a link inside it, a command may stop with exit 1 once the folder's name has changed, and can be repeated under the new name.
+- Every command that takes a folder needs permission to read the folder itself, except `status` and `plan`.
 - A list's numbers are plain digits, with no sign. Its lines are counted from 1, blank ones too, and may begin or end with spaces or tabs. A repeated name is bad where it's repeated, and a long list at its 1,001st probe.
 - `watch` refuses a `cells` of the wrong size even if it has no probe to read. It reports a bad list before that, and a damaged log after.
 - A `watch` that fails with a disk error has stored both its list and its readings, or neither, and can be repeated. One that's stopped may leave a second log, which doesn't count, and which the next `watch` removes.

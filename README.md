@@ -60,6 +60,7 @@ If the log is damaged or lost, `readings` says so and exits with 1, perhaps afte
 
     flock -s forecast/cells cp forecast/cells result
 
+- A command keeps to the grid that its folder's name led to as it started. You can rename the folder or change a link to it meanwhile, and the command finishes that grid. Only if the grid's own files are symbolic links may it exit with 1 instead. Then repeat it under the new name.
 - NFS and SMB are untried. The lock on `cells` keeps out another machine only if the disk passes locks on.
 - A hard link is no copy of a grid. Runs in the two folders can't overlap, but each changes the same cells, and the other's journal is then wrong about them. Nothing detects that.
 
@@ -121,7 +122,11 @@ A reading costs 2 to 5 ns, so 100 probes can more than double the time of a grid
 
 The proofs cover the parts below, one at a time. That the whole finished grid and the printed readings are right, even after a kill, is only tested. Nothing proves that a command finishes. "The plain calculation" is the two-copy one in `src/model.stet`.
 
-The rules about files go by their names. They assume that the folder's name leads to the same grid until the command ends, and nothing checks that. If you put another grid under that name during a run, by moving folders or changing a link, the run spoils both (see REVIEWS.md).
+The rules about files go by their names within the folder, and assume that nobody else replaces one during a command.
+
+For keeping to one grid:
+
+- A command opens its folder at most once, and reads and changes the grid's files only through that handle. `status` and `plan` read the journal by its path instead, and change nothing. Finding where a link inside the folder leads is only tested.
 
 For the locks:
 
@@ -191,6 +196,7 @@ For probes, the values are proved as they're taken. The rest is only tested: rea
 - That a damaged or lost probe log is reported, and lets the pass that's under way finish.
 - That a full disk doesn't keep out a later run that fits, and that a run outlives the reader of its output.
 - That the smallest ring lets a pass end, and that the files stay within the scratch formula.
+- That `run` and `watch` finish their own grid and leave the other untouched, if folders are swapped at any change of a small run, or a link is changed during a real one (`test/renames.py`).
 - That a second command is refused during a run, from the same folder or through a hard link, and that `flock` keeps commands out (`test/locks.py`).
 - That the built program's peak memory is within its plan and the allowance above, in both methods, through every packing, over many passes, with 1,000 probes and for drawn shapes and limits (`test/memory.py`).
 - That a 256 MiB grid comes out the same in one tile, in many, and in bands (`test/large.sh`).

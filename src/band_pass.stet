@@ -9,6 +9,7 @@ import cores
 import io
 import tasks
 import ./banding { Banding }
+import ./directory { Directory }
 import ./folder
 import ./geometry { cell_bytes }
 import ./journal { BandPass, Journal }
@@ -43,26 +44,26 @@ const journaled = tasks.Notify.new()
 
 // Returns the last journal entry, which is an even one.
 pub fn finish(
-  path: Path,
+  dir: Directory,
   cells: io.File,
   start: BandPass,
   edit recorder: Recorder,
   edit stations: Stations,
 ) -> Journal {
   claim if succeeds { result == :even(start.bands.grid, start.to_step) }
-  claim if succeeds { folder.has_journaled(path, result) }
+  claim if succeeds { folder.has_journaled(dir, result) }
 
   // The grid is only journaled as even once every thread has ended without a failure.
   claim before folder.save_journal(_, _, _) { run_threads returned _ }
 
-  run_threads(path, cells, start, edit recorder, edit stations)
+  run_threads(dir, cells, start, edit recorder, edit stations)
   last_entry = Journal.even(start.bands.grid, start.to_step)
-  folder.save_journal(path, last_entry, recorder.synced)
+  folder.save_journal(dir, last_entry, recorder.synced)
   last_entry
 }
 
 fn run_threads(
-  path: Path,
+  dir: Directory,
   cells: io.File,
   start: BandPass,
   edit recorder: Recorder,
@@ -78,12 +79,12 @@ fn run_threads(
 
   // The files that are synced are the grid's and its scratch file.
   claim before keep_syncing(first, second, _) {
-    first.name == cells.name and second.name == folder.scratch_path(path).display()
+    first.name == cells.name and second.name == dir.name_of(:scratch)
   }
 
   bands = start.bands
-  old_rows = Ring.open(folder.scratch_path(path), bands, start.to_step)
-  log = recorder.open_to_sync(path)
+  old_rows = Ring.open(dir, bands, start.to_step)
+  log = recorder.open_to_sync(dir)
 
   // The readings of the rows that are done are in the log already.
   taps = recorder.taps_in(bands.grid.area(), bands.steps).filter(tap => tap.y >= start.done_rows)
@@ -92,7 +93,7 @@ fn run_threads(
       Relay = stations.hand_over(),
       Recording = recorder.hand_over() {
     cores.each(3 + bands.workers, thread => match thread {
-      0 => keep_journal(path)
+      0 => keep_journal(dir)
       1 => keep_syncing(cells, old_rows.file, log)
       2 => save_pieces(cells, old_rows, start)
       else => work(cells, old_rows, start, taps, thread - 3)
@@ -189,7 +190,7 @@ fn sync_both(cells: io.File, scratch_file: io.File) {
 }
 
 // This has its own thread so that the disk isn't idle between syncs. It leaves out the last entry.
-fn keep_journal(path: Path) {
+fn keep_journal(dir: Directory) {
   // No overwrite is allowed, and no saved piece is dropped, until the entry for it is durable.
   claim before Progress.note_journaled(entry) {
     last folder.save_progress(_, saved, _) returned _ and saved == entry
@@ -208,7 +209,7 @@ fn keep_journal(path: Path) {
     entry = wait_for(synced, () => Progress.synced_entry())
     if entry.is_finished() { return }
 
-    folder.save_progress(path, entry, Recording.synced_mark())
+    folder.save_progress(dir, entry, Recording.synced_mark())
     Progress.note_journaled(entry)
     journaled.wake_all()
   }

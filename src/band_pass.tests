@@ -2,6 +2,7 @@ import sim
 import system { FakeDisk }
 import ./engine { Refusal, Request }
 import ./geometry { Dimensions }
+import ./grids { g }
 import ./plain
 import ./planner { Limits }
 import ./scratch
@@ -21,11 +22,11 @@ fn check_pass(start: [u32], bare: Banding, extra_ring: Size) {
 fn check_pass_with(edit stations: Stations, start: [u32], bare: Banding, extra_ring: Size) {
   bands = Banding { ..bare, ring_bytes: bare.least_ring_bytes() + extra_ring }
   Fs.files["g/cells"] = plain.file_bytes(start)
-  scratch.create("g/scratch", bands.ring_bytes, 1 << 20)
+  scratch.create(g(), bands.ring_bytes, 1 << 20)
 
   var recorder = Recorder.idle(none)
   last_entry = Journal.even(bands.grid, 7 + bands.steps)
-  expect finish("g", io.open_to_write("g/cells"), BandPass(bands, 7), edit recorder, edit stations)
+  expect finish(g(), io.open_to_write("g/cells"), BandPass(bands, 7), edit recorder, edit stations)
     == last_entry
   expect Fs.files["g/cells"] == plain.file_bytes(plain.after(start, bands.grid.width, bands.steps))
   expect folder.load_journal("g") == last_entry
@@ -101,13 +102,13 @@ fn sample_cells(step: Int) -> List<u32> {
 
 fn begin_sample() {
   Fs.files["g/cells"] = plain.file_bytes(sample_cells(0))
-  folder.init("g", sample.grid)
-  scratch.create("g/scratch", sample.ring_bytes, 1 << 20)
-  folder.save_journal("g", :banded(BandPass(sample, 0)), none)
+  folder.init(g(), sample.grid)
+  scratch.create(g(), sample.ring_bytes, 1 << 20)
+  folder.save_journal(g(), :banded(BandPass(sample, 0)), none)
 }
 
 fn run_quietly(asked: Request = request) {
-  _ = engine.run("g", asked, _ => {})
+  _ = engine.run(g(), asked, _ => {})
 }
 
 fn run_until_error(changes: Int) {

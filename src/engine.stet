@@ -1,6 +1,7 @@
 // Runs passes until the grid reaches a step, starting from wherever the journal says that it is.
 import io
 import ./band_pass
+import ./directory { Directory, GridFile }
 import ./folder
 import ./geometry { Side }
 import ./journal { Contents, Journal, LogMark, Step, lost_log }
@@ -90,9 +91,9 @@ fn resume(pass: AnyPass, request: Request) -> AnyPass {
 
 // The threads of a pass in bands write the journal too, so the entry has to come after they've all
 // ended.
-spec fn is_even(path: Path) -> Bool {
+spec fn is_even(dir: Directory) -> Bool {
   last folder.save_journal(saved_in, saved, _) returned _
-    and saved_in == path
+    and saved_in == dir
     and saved is :even(..)
     and band_pass.run_threads never failed
     and after band_pass.run_threads(_, _, _, _, _) returned _ { folder.save_journal returned _ }
@@ -100,62 +101,58 @@ spec fn is_even(path: Path) -> Bool {
 
 // Whether the journal was even when this run found it, has been synced since, and has had no other
 // entry.
-spec fn is_still_even(path: Path) -> Bool {
+spec fn is_still_even(dir: Directory) -> Bool {
   last folder.load(loaded_from) returned found
-    and loaded_from == path
+    and loaded_from == dir
     and found.entry is :even(..)
     and band_pass.run_threads never called
     and not (folder.save_journal returned _)
     and (every folder.save_journal(_, saved, _) failed _ { saved == found.entry })
-    and last io.sync(synced) returned _
-    and synced == path
+    and last io.Folder.sync(_, synced) returned _
+    and synced == ""
 }
 
 // Calls `announce` before each pass, and returns the last journal entry.
-pub fn run(path: Path, request: Request, announce: fn(AnyPass)) -> Journal {
+pub fn run(dir: Directory, request: Request, announce: fn(AnyPass)) -> Journal {
   claim if succeeds { result is :even(_, step) and step == request.to_step }
 
   // The scratch file is only dropped, or made anew, once every cell is durably at the same step.
-  claim before io.remove(removed, _) {
-    removed == folder.scratch_path(path) and (is_even(path) or is_still_even(path))
+  claim before io.Folder.remove(_, removed, _) {
+    removed == GridFile.scratch.file_name and (is_even(dir) or is_still_even(dir))
   } except [announce]
 
-  claim before scratch.create(made, _, _) {
-    made == folder.scratch_path(path) and is_even(path)
-  } except [announce]
+  claim before scratch.create(_, _, _) { is_even(dir) } except [announce]
 
   claim never uses folder.save_progress except [band_pass.run_threads, announce]
 
   // Nothing is changed until the cells are locked against every other command.
-  claim before io.File.write_at(_, _, _) { folder.has_locked_grid(path, false) } except [announce]
-  claim before io.File.add(_, _) { folder.has_locked_grid(path, false) } except [announce]
-  claim before io.File.resize(_, _) { folder.has_locked_grid(path, false) } except [announce]
-  claim before io.remove(_, _) { folder.has_locked_grid(path, false) } except [announce]
-  claim before folder.save_journal(_, _, _) { folder.has_locked_grid(path, false) } except [
-    announce,
-  ]
-  claim before folder.save_progress(_, _, _) { folder.has_locked_grid(path, false) } except [
+  claim before io.File.write_at(_, _, _) { folder.has_locked_grid(dir, false) } except [announce]
+  claim before io.File.add(_, _) { folder.has_locked_grid(dir, false) } except [announce]
+  claim before io.File.resize(_, _) { folder.has_locked_grid(dir, false) } except [announce]
+  claim before io.Folder.remove(_, _, _) { folder.has_locked_grid(dir, false) } except [announce]
+  claim before folder.save_journal(_, _, _) { folder.has_locked_grid(dir, false) } except [announce]
+  claim before folder.save_progress(_, _, _) { folder.has_locked_grid(dir, false) } except [
     announce,
   ]
 
-  _lock = folder.lock(path)
-  cells = folder.lock_cells(path) catch io.Error(error) {
-    _ = folder.load_journal(path)  // What's wrong with the journal is reported first.
+  _lock = folder.lock(dir)
+  cells = folder.lock_cells(dir) catch io.Error(error) {
+    _ = folder.load(dir)  // What's wrong with the journal is reported first.
     fail error
   }
 
-  found = folder.load(path)
+  found = folder.load(dir)
   var journal = found.entry, mark = found.mark
   folder.check_size(cells, journal.grid())
 
-  trim_log(path, found.mark)
-  save_again(path, found)
+  trim_log(dir, found.mark)
+  save_again(dir, found)
   var stations = Stations(), is_first = true
   loop {
-    invariant folder.has_journaled(path, journal)
+    invariant folder.has_journaled(dir, journal)
 
-    if journal is :even(..) { io.remove(folder.scratch_path(path)) }
-    var recorder = open_recorder(path, journal, mark, is_first) catch Damaged(damage) {
+    if journal is :even(..) { dir.remove(:scratch) }
+    var recorder = open_recorder(dir, journal, mark, is_first) catch Damaged(damage) {
       if journal is :even(..) { fail damage }
 
       // The grid comes first. This mark has the damage reported once the pass is finished.
@@ -166,18 +163,18 @@ pub fn run(path: Path, request: Request, announce: fn(AnyPass)) -> Journal {
     announce(pass)
 
     // Until a pass journals its first overwrite, another run may plan a new one.
-    if journal is :even(..) { make_scratch(path, pass) }
+    if journal is :even(..) { make_scratch(dir, pass) }
 
     journal = match pass {
       :in_tiles(start) => {
         stations = Stations()  // The tiles need that memory.
-        passes.finish(path, cells, start, edit recorder)
+        passes.finish(dir, cells, start, edit recorder)
       }
-      :in_bands(start) => band_pass.finish(path, cells, start, edit recorder, edit stations)
+      :in_bands(start) => band_pass.finish(dir, cells, start, edit recorder, edit stations)
     } catch io.Error(error) {
       // The first error is the one to report.
       if error.reason is :full {
-        trim_log(path, folder.load(path).mark) catch _ {}
+        trim_log(dir, folder.load(dir).mark) catch _ {}
       }
 
       fail error
@@ -187,35 +184,34 @@ pub fn run(path: Path, request: Request, announce: fn(AnyPass)) -> Journal {
   }
 }
 
-fn open_recorder(path: Path, journal: Journal, mark: LogMark?, should_check: Bool) -> Recorder {
-  var log = Log.open_to_add(path, mark else return Recorder.idle(none))
+fn open_recorder(dir: Directory, journal: Journal, mark: LogMark?, should_check: Bool) -> Recorder {
+  var log = Log.open_to_add(dir, mark else return Recorder.idle(none))
   list = log.current_probes()
   if should_check and not list.is_empty() { log.check_recent() }
   Recorder(log, list, journal.finished_step())
 }
 
 // Readings that a stopped pass didn't journal will be taken again, and may have filled the disk.
-fn trim_log(path: Path, mark: LogMark?) {
-  _ = Log.open_to_add(path, mark else return) catch Damaged(_) { return }
+fn trim_log(dir: Directory, mark: LogMark?) {
+  _ = Log.open_to_add(dir, mark else return) catch Damaged(_) { return }
 }
 
 // An earlier run may have been stopped before its last entry was durable, and this one is about to
 // rely on it. If the disk is full, that run's scratch file may be what has taken the room.
-fn save_again(path: Path, found: Contents) {
-  folder.save_journal(path, found.entry, found.mark) catch io.Error(error) {
+fn save_again(dir: Directory, found: Contents) {
+  folder.save_journal(dir, found.entry, found.mark) catch io.Error(error) {
     if error.reason is not :full or found.entry is not :even(..) { fail error }
 
-    io.sync(path)
-    io.remove(folder.scratch_path(path))
-    folder.save_journal(path, found.entry, found.mark)
+    dir.sync()
+    dir.remove(:scratch)
+    folder.save_journal(dir, found.entry, found.mark)
   }
 }
 
 // A file that doesn't fit has filled the disk, so it isn't left there.
-fn make_scratch(path: Path, pass: AnyPass) {
-  file = folder.scratch_path(path)
-  scratch.create(file, pass.scratch_file_bytes(), pass.needs().memory) catch io.Error(error) {
-    io.remove(file) catch io.Error(_) {}  // The first error is the one to report.
+fn make_scratch(dir: Directory, pass: AnyPass) {
+  scratch.create(dir, pass.scratch_file_bytes(), pass.needs().memory) catch io.Error(error) {
+    dir.remove(:scratch) catch io.Error(_) {}  // The first error is the one to report.
     fail error
   }
 }

@@ -2,6 +2,7 @@
 import sim
 import system { FakeDisk }
 import ./geometry { Dimensions }
+import ./grids { g }
 import ./journal { Pass }
 import ./plain
 import ./planner
@@ -16,11 +17,11 @@ fn start_cells() -> List<u32> { plain.noise(grid.width * grid.height, 1) }
 
 fn make_grid() {
   Fs.files["g/cells"] = plain.file_bytes(start_cells())
-  folder.init("g", grid)
+  folder.init(g(), grid)
 }
 
 fn run_quietly(asked: Request = request) {
-  _ = run("g", asked, _ => {})
+  _ = run(g(), asked, _ => {})
 }
 
 fn expect_step(step: Int) {
@@ -78,7 +79,7 @@ test "the tests below reach every change of two passes" {
   make_grid()
   changes_before = Disk.changes_tried
   var tile_counts = List<Int>()
-  _ = run("g", request, pass => if pass is :in_tiles(tiled) {
+  _ = run(g(), request, pass => if pass is :in_tiles(tiled) {
     tile_counts.push(tiled.tiling.tile_count())
   })
 
@@ -167,7 +168,7 @@ test "an unfinished pass keeps its tiling, and later passes follow the new limit
 
   var steps = List<Int>()
   roomy = Request { to_step: 9, limits: Limits { memory: 1000, scratch: 1000 } }
-  _ = run("g", roomy, pass => steps.push(pass.steps()))
+  _ = run(g(), roomy, pass => steps.push(pass.steps()))
   expect steps == [2, 7]
   expect_step(9)
 }

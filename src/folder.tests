@@ -2,6 +2,7 @@ import file_details
 import system { FakeDisk }
 import tasks
 import ./engine { Request }
+import ./grids { folder_at, g }
 import ./plain
 import ./planner { Limits }
 import ./watch
@@ -28,7 +29,7 @@ fn single_release() -> List<u32> {
 }
 
 fn run_quietly(path: Path) {
-  _ = engine.run(path, request, _ => {})
+  _ = engine.run(folder_at(path), request, _ => {})
 }
 
 fn stepped_bytes() -> List<u8> {
@@ -45,7 +46,7 @@ const max_changes = 150
 
 test "a sparse grid's run needs no disk beyond its scratch space" {
   save_sparse(single_release())
-  init("g", field)
+  init(g(), field)
   changes_before = Disk.changes_tried
   Fs.free_bytes = request.limits.scratch
   run_quietly("g")
@@ -56,7 +57,7 @@ test "a sparse grid's run needs no disk beyond its scratch space" {
 test "a sparse grid is right after a disk error at any change, a second run and a restart" {
   set_time_limit(120s)
   save_sparse(single_release())
-  init("g", field)
+  init(g(), field)
   Fs.failing_changes = [each(0..max_changes)]
   run_quietly("g") catch io.Error(_) {}
   Fs.failing_changes = []
@@ -88,7 +89,7 @@ test "init gives any cells their place, and writes only over zeros" (
   own_writes = Disk.write_at.calls.size
   inode = io.open("g/cells").stat().inode
 
-  init("g", Dimensions { width, height: 1 })
+  init(g(), Dimensions { width, height: 1 })
   for call in Disk.write_at.calls[own_writes..] {
     if call.args.data == io.read("g/journal") { continue }
     expect plain.file_bytes(cells)[call.args.at..][..call.args.data.size].all(byte => byte == 0)
@@ -101,12 +102,12 @@ test "init gives any cells their place, and writes only over zeros" (
 test "init can be repeated once a full disk has room" {
   save_sparse(single_release())
   Fs.free_bytes = each(0, 1, 3584, 5000, 9983, 9984)  // The holes take 9,984 bytes.
-  expect init("g", field) fails io.Error { reason: :full, .. }
+  expect init(g(), field) fails io.Error { reason: :full, .. }
   Disk.restart(0)
   expect Fs.files["g/cells"] == plain.file_bytes(single_release()) and not io.exists("g/journal")
 
   Fs.free_bytes = 20_000
-  init("g", field)
+  init(g(), field)
   expect_filled(single_release())
 }
 
@@ -119,18 +120,18 @@ test "an init that's refused fills in nothing" {
     2 => grid.height += 1
     3 => io.save("g/probe-log-1", "")
     4 => io.save("g/probe-log-2", "")
-    else => locks.push(lock("g"))
+    else => locks.push(lock(g()))
   }
 
   free_bytes = Fs.free_bytes
-  expect init("g", grid) fails FolderError(_)
+  expect init(g(), grid) fails FolderError(_)
   expect Fs.free_bytes == free_bytes
 }
 
 test "an init whose last sync fails leaves no journal" {
   save_sparse(single_release())
   Fs.syncs_before_failure = 4  // Two of the cells, the folder's, and the journal's own.
-  expect init("g", field) fails io.Error(_)
+  expect init(g(), field) fails io.Error(_)
   expect not io.exists("g/journal")
 }
 
@@ -142,7 +143,7 @@ test "whichever call fails, init keeps the values, and either fails with no jour
   calls = each(0..=max_init_calls)
   Fs.failing_calls = [calls]
   var has_failed = false
-  init("g", field) catch io.Error(_) { has_failed = true }
+  init(g(), field) catch io.Error(_) { has_failed = true }
   if calls == max_init_calls { expect not Fs.failing_calls.is_empty() }
   Fs.failing_calls = []
 
@@ -154,7 +155,7 @@ test "whichever call fails, init keeps the values, and either fails with no jour
 // Makes the grid g, and a folder h with a hard link to its cells and a copy of its journal.
 fn make_linked_grids() {
   save_sparse(single_release())
-  init("g", field)
+  init(g(), field)
   io.make_folders("h")
   file_details.make_hard_link("g/cells", "h/cells")
   io.copy_file("g/journal", "h/journal")
@@ -168,7 +169,7 @@ test "of two runs at once on the same cells, from two folders, one is refused" {
 }
 
 fn is_run_let_in(path: Path) -> Bool {
-  _ = engine.run(path, request, _ => { _ = tasks.sleep(1s) }) catch FolderError.busy {
+  _ = engine.run(folder_at(path), request, _ => { _ = tasks.sleep(1s) }) catch FolderError.busy {
     return false
   }
 
@@ -179,17 +180,17 @@ type Attempt = init | run | show | watch
 
 fn try_command(attempt: Attempt, path: Path) {
   match attempt {
-    :init => init(path, field)
+    :init => init(folder_at(path), field)
     :run => run_quietly(path)
-    :show => show(path, _ => {})
-    :watch => watch.replace_list(path, "/dev/null", false)
+    :show => show(folder_at(path), _ => {})
+    :watch => watch.replace_list(folder_at(path), "/dev/null", false)
   }
 }
 
 test "a lock on the cells keeps out every command, but for a show beside a shared one" {
   (attempt, shared) = (each(Attempt.all), each(false, true))
   save_sparse(single_release())
-  if attempt is not :init { init("g", field) }
+  if attempt is not :init { init(g(), field) }
   held = io.lock("g/cells", shared: shared)
   if shared and attempt is :show { return try_command(attempt, "g") }
 
@@ -205,7 +206,7 @@ test "a run keeps out every command from another folder, in each of its passes" 
   make_linked_grids()
   attempt = each(Attempt.all)
   if attempt is :init { io.remove("h/journal") }
-  _ = engine.run("g", Request { ..request, max_steps_per_pass: 1 }, _ => {
+  _ = engine.run(g(), Request { ..request, max_steps_per_pass: 1 }, _ => {
     expect try_command(attempt, "h") fails FolderError.busy
   })
 
@@ -214,15 +215,15 @@ test "a run keeps out every command from another folder, in each of its passes" 
 
 test "a show keeps out a run from another folder, but not a show" {
   make_linked_grids()
-  show("g", _ => {
+  show(g(), _ => {
     expect run_quietly("h") fails FolderError.busy
-    show("h", _ => {}) catch FolderError(refusal) { panic("{refusal}") }
+    show(folder_at("h"), _ => {}) catch FolderError(refusal) { panic("{refusal}") }
   })
 }
 
 test "show needs only permission to read" {
   save_sparse(single_release())
-  init("g", field)
+  init(g(), field)
   file_details.chmod("g/cells", 0o444)
   file_details.chmod("g/journal", 0o444)
   file_details.chmod("g", 0o555)

@@ -4,8 +4,9 @@ import cores
 import io
 import settings
 import ./band_pass
+import ./directory { Directory }
 import ./engine { Request }
-import ./folder
+import ./folder { FolderError }
 import ./geometry { Dimensions, Side }
 import ./holes
 import ./journal { Step }
@@ -21,7 +22,7 @@ import ./tiling { Steps }
 import ./watch
 
 // The claims on what's journaled, written and removed name these calls, so there can be no others.
-claim never uses io.remove except [engine.run, folder.init, watch.replace_list]
+claim never uses io.Folder.remove except [engine.run, folder.init, watch.replace_list]
 claim never uses scratch.create except [engine.run]
 claim never uses io.File.write_at except [engine.run, folder.init]
 claim never uses folder.save_progress except [engine.run]
@@ -43,14 +44,15 @@ claim never uses files except [
   folder.lock,
   folder.save_journal,
   folder.save_progress,
-  io.open_to_write,
+  io.Folder.open_to_edit,
+  io.Folder.open_to_write,
+  io.Folder.sync,
+  io.Folder.remove,
   io.File.lock,
   io.File.write_at,
   io.File.add,
   io.File.resize,
   io.File.sync,
-  io.sync,
-  io.remove,
 ]
 
 // A folder's name may come to mean another grid at any time. So a command that uses several of its
@@ -60,6 +62,7 @@ claim never uses files except [
   io.Folder.open_to_edit,
   io.Folder.lock,
   io.Folder.exists,
+  io.Folder.stat,
   io.Folder.read,
   io.Folder.open,
   io.Folder.open_to_write,
@@ -75,6 +78,7 @@ claim never uses files except [
   io.File.add,
   io.File.resize,
   io.File.sync,
+  Directory.follow,
   probes.read_list,
   print_plan,
   print_status,
@@ -165,8 +169,17 @@ fn print_plan(path: Path, request: Request) {
 
 fn print_status(path: Path) { print_result(report.status(folder.load_journal(path))) }
 
+fn print_readings(path: Path) {
+  dir = Directory.open_to_read(path) catch io.Error { reason: :missing, .. } {
+    fail FolderError.no_journal
+  }
+
+  io.with_stdout(add => readings.print(dir, add))
+}
+
 fn run(path: Path, request: Request) {
-  journal = engine.run(path, request, pass => print_progress(report.pass_summary(pass)))
+  dir = Directory.open_to_edit(path)
+  journal = engine.run(dir, request, pass => print_progress(report.pass_summary(pass)))
   print_progress(report.status(journal))
 }
 
@@ -178,14 +191,19 @@ fn execute(command: Command) {
       io.with_stdout(add => sample.generate(Dimensions { width, height }, seed, add))
     }
     :init(named, GridOptions { width, height }) => {
-      folder.init(named.path(), Dimensions { width, height })
+      folder.init(Directory.open_to_edit(named.path()), Dimensions { width, height })
     }
     :plan(named, options) => print_plan(named.path(), options.request())
     :run(named, options) => run(named.path(), options.request())
     :status(named) => print_status(named.path())
-    :show(named) => io.with_stdout(add => folder.show(named.path(), add))
-    :watch(named, file, options) => watch.replace_list(named.path(), file.path(), options.clear)
-    :readings(named) => io.with_stdout(add => readings.print(named.path(), add))
+    :show(named) => {
+      dir = Directory.open_to_read(named.path())
+      io.with_stdout(add => folder.show(dir, add))
+    }
+    :watch(named, file, options) => {
+      watch.replace_list(Directory.open_to_edit(named.path()), file.path(), options.clear)
+    }
+    :readings(named) => print_readings(named.path())
   }
 }
 

@@ -7,6 +7,7 @@
 import cores
 import io
 import ./cell_file { Region }
+import ./directory { Directory }
 import ./folder
 import ./geometry { Rect }
 import ./journal { Journal, Pass }
@@ -18,9 +19,9 @@ import ./tiling { Border, reads }
 import ./window { Window }
 
 // Visits the remaining tiles, and returns the last journal entry, which is an even one.
-pub fn finish(path: Path, cells: io.File, start: Pass, edit recorder: Recorder) -> Journal {
+pub fn finish(dir: Directory, cells: io.File, start: Pass, edit recorder: Recorder) -> Journal {
   claim if succeeds { result == :even(start.tiling.grid, start.to_step) }
-  claim if succeeds { folder.has_journaled(path, result) }
+  claim if succeeds { folder.has_journaled(dir, result) }
 
   // After the first, each visit takes up just what the journal has.
   claim before visit(pass: visited) {
@@ -32,13 +33,13 @@ pub fn finish(path: Path, cells: io.File, start: Pass, edit recorder: Recorder) 
   }
 
   tiling = start.tiling
-  scratch_file = scratch.open(folder.scratch_path(path), scratch.file_bytes(tiling))
+  scratch_file = scratch.open(dir, scratch.file_bytes(tiling))
   var window = Window.new(tiling.window(start.tile), planner.largest_window(tiling), cores.count())
   var pass = start
   loop {
     invariant pass.tiling == start.tiling and pass.to_step == start.to_step
 
-    entry = visit(path, cells, scratch_file, pass, edit recorder, edit window)
+    entry = visit(dir, cells, scratch_file, pass, edit recorder, edit window)
     :uneven(next) = entry else return entry
     pass = next
   }
@@ -52,7 +53,7 @@ spec fn is_journaled(pass: Pass) -> Bool {
 }
 
 fn visit(
-  path: Path,
+  dir: Directory,
   cells: io.File,
   scratch_file: io.File,
   pass: Pass,
@@ -101,7 +102,7 @@ fn visit(
   claim if succeeds {
     result == pass.after_overwrite()
       and overwrite_tile returned _
-      and folder.has_journaled(path, result)
+      and folder.has_journaled(dir, result)
   }
 
   window.move_to(pass.tiling.window(pass.tile))
@@ -110,7 +111,7 @@ fn visit(
       prepare_tile(cells, scratch_file, pass, edit recorder, edit window)
       recorder.sync()
       scratch_file.sync()
-      folder.save_journal(path, :uneven(Pass { ..pass, phase: :overwriting }), recorder.synced)
+      folder.save_journal(dir, :uneven(Pass { ..pass, phase: :overwriting }), recorder.synced)
     }
     :overwriting => scratch.load(scratch_file, pass, :new_values(pass.tile), edit window)
   }
@@ -118,7 +119,7 @@ fn visit(
   overwrite_tile(cells, pass, window)
   cells.sync()
   entry = pass.after_overwrite()
-  folder.save_journal(path, entry, recorder.synced)
+  folder.save_journal(dir, entry, recorder.synced)
   entry
 }
 

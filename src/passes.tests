@@ -1,5 +1,6 @@
 import system { FakeDisk }
 import ./geometry { Dimensions }
+import ./grids { g }
 import ./plain
 import ./tiling { Tiling }
 
@@ -24,10 +25,10 @@ test "a pass with any tiling gives the plain calculation's grid" (
   tiling = Tiling { grid, tile, steps }
   start = plain.noise(grid.area().cell_count(), steps)
   Fs.files["g/cells"] = plain.file_bytes(start)
-  scratch.create("g/scratch", scratch.file_bytes(tiling), planner.memory_needed(tiling))
+  scratch.create(g(), scratch.file_bytes(tiling), planner.memory_needed(tiling))
 
   var recorder = Recorder.idle(none)
-  expect finish("g", io.open_to_write("g/cells"), Pass.new(tiling, 7), edit recorder)
+  expect finish(g(), io.open_to_write("g/cells"), Pass.new(tiling, 7), edit recorder)
     == :even(grid, 7 + steps)
   expect Fs.files["g/cells"] == plain.file_bytes(plain.after(start, grid.width, steps))
   expect folder.load_journal("g") == :even(grid, 7 + steps)

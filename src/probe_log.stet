@@ -6,6 +6,7 @@
 import bytes { Bytes }
 import crc
 import io
+import ./directory { Directory, GridFile }
 import ./folder
 import ./journal { LogMark, LogNumber, Step }
 import ./probes { Probe }
@@ -42,39 +43,39 @@ const max_body_bytes = 192 * 1024
 // `mark` covers what has been added, which isn't durable until the file is synced.
 pub type Log { file: io.File, pub readonly mark: LogMark, buffer: List<u8> = [] }
 
-pub spec fn is_a_log(path: Path, file: io.File) -> Bool {
-  file.name == folder.log_path(path, 1).display() or file.name == folder.log_path(path, 2).display()
+pub spec fn is_a_log(dir: Directory, file: io.File) -> Bool {
+  file.name == dir.name_of(:first_log) or file.name == dir.name_of(:second_log)
 }
 
 // Makes an empty log, in place of any file that has its name.
-pub fn Log.create(path: Path, number: LogNumber) -> Log {
-  claim if succeeds { is_a_log(path, result.file) }
+pub fn Log.create(dir: Directory, number: LogNumber) -> Log {
+  claim if succeeds { is_a_log(dir, result.file) }
 
-  folder.remove_log(path, number)
-  file = io.open_to_write(folder.log_path(path, number))
+  folder.remove_log(dir, number)
+  file = dir.open_to_write(folder.log_file(number), create: true)
   Log { file, mark: LogMark { file: number, size: 0, checksum: 0, list_at: 0 } }
 }
 
-pub fn Log.open_to_read(path: Path, mark: LogMark) -> Log {
-  open_with(path, mark, name => io.open(name))
+pub fn Log.open_to_read(dir: Directory, mark: LogMark) -> Log {
+  open_with(mark, file => dir.open(file))
 }
 
 // Drops whatever follows the mark. Those bytes can't be written over instead, since a sync of them
 // may have failed.
-pub fn Log.open_to_add(path: Path, mark: LogMark) -> Log {
-  claim if succeeds { is_a_log(path, result.file) and result.mark == mark }
+pub fn Log.open_to_add(dir: Directory, mark: LogMark) -> Log {
+  claim if succeeds { is_a_log(dir, result.file) and result.mark == mark }
 
   // No reading that counts is cut off, and no other file is cut.
-  claim before io.File.resize(file, size) { is_a_log(path, file) and size == mark.size }
+  claim before io.File.resize(file, size) { is_a_log(dir, file) and size == mark.size }
 
-  log = open_with(path, mark, name => io.open_to_write(name, create: false))
+  log = open_with(mark, file => dir.open_to_write(file, create: false))
   if log.file.size() > mark.size { log.file.resize(mark.size) }
   log
 }
 
-fn open_with(path: Path, mark: LogMark, open: fn(Path) -> io.File fails io.Error) -> Log {
+fn open_with(mark: LogMark, open: fn(GridFile) -> io.File fails io.Error) -> Log {
   number = mark.file else fail Damaged {}
-  file = open(folder.log_path(path, number)) catch io.Error(error) {
+  file = open(folder.log_file(number)) catch io.Error(error) {
     if error.reason is :missing | :is_folder | :not_file { fail Damaged {} }
     fail error
   }

@@ -1,5 +1,6 @@
 import system { FakeDisk }
 import ./geometry { max_side }
+import ./grids { g }
 import ./probes { max_probes }
 import ./tiling { max_step }
 
@@ -7,7 +8,7 @@ with Fs, Disk, FileInfo, FileControl = FakeDisk.new()
 
 fn new_log() -> Log {
   io.make_folders("g")
-  Log.create("g", 1)
+  Log.create(g(), 1)
 }
 
 fn probe(name: Str, interval: Int, first_value: u32? = none) -> Probe {

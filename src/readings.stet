@@ -4,6 +4,7 @@
 // twice after a restart. So they're gathered a batch of steps at a time, and each one that's due is
 // then looked up.
 import io
+import ./directory { Directory }
 import ./folder
 import ./journal { Step }
 import ./probe_log { Damaged, Log, ProbeList }
@@ -14,13 +15,13 @@ const batch_readings = 256 * 1024
 const piece_bytes = 64 * 1024
 
 // Passes the lines to `add`, and never part of one.
-pub fn print(path: Path, add: fn([u8]) fails io.Error, most_held: Size = batch_readings) {
+pub fn print(dir: Directory, add: fn([u8]) fails io.Error, most_held: Size = batch_readings) {
   // It changes nothing, and takes no lock.
   claim never uses files except [files.read]
   claim never uses io.File.lock
-  claim never uses io.lock
+  claim never uses io.Folder.lock
 
-  var (opened, finished) = open(path)
+  var (opened, finished) = open(dir)
   add("step,probe,value\n")
   edit log = opened else return
   var at: Size = 0, values = List.filled(most_held, u32(0))
@@ -36,13 +37,13 @@ pub fn print(path: Path, add: fn([u8]) fails io.Error, most_held: Size = batch_r
 //
 // It takes no lock. No command changes the part of a log that a journal has marked, but `watch` may
 // remove the log before it's opened.
-fn open(path: Path) -> (Log?, Step) {
+fn open(dir: Directory) -> (Log?, Step) {
   loop {
-    found = folder.load(path)
+    found = folder.load(dir)
     finished = found.entry.finished_step()
     mark = found.mark else return (none, finished)
-    log = Log.open_to_read(path, mark) catch Damaged(damage) {
-      if folder.load(path).mark == mark { fail damage }
+    log = Log.open_to_read(dir, mark) catch Damaged(damage) {
+      if folder.load(dir).mark == mark { fail damage }
       continue
     }
 

@@ -1,6 +1,7 @@
 // These tests give the recorder made-up values, with no pass. The cell that watch reads is 0.
 import system { FakeDisk }
 import ./geometry { Dimensions }
+import ./grids { g }
 import ./plain
 import ./recorder { Recorder }
 import ./tiling { max_step }
@@ -12,7 +13,7 @@ const grid = Dimensions { width: 1, height: 1 }
 
 fn make_grid(step: Step) {
   Fs.files["g/cells"] = plain.file_bytes([0])
-  folder.save_journal("g", :even(grid, step), none)
+  folder.save_journal(g(), :even(grid, step), none)
 }
 
 fn made_up(probe: Int, step: Int) -> u32 { u32.wrap(step) *% 2_654_435_761 +% u32(probe) }
@@ -20,14 +21,14 @@ fn made_up(probe: Int, step: Int) -> u32 { u32.wrap(step) *% 2_654_435_761 +% u3
 fn watch_every(intervals: [Int]) {
   lines = List.filled_by(intervals.size, probe => "p{probe} 0 0 {intervals[probe]}\n")
   Fs.files["list"] = copy lines.join("").bytes
-  watch.replace_list("g", "list", false)
+  watch.replace_list(g(), "list", false)
 }
 
 // Records the next steps, last probe first, and journals them as the grid's if `is_finished`.
 fn record(steps: Size, is_finished: Bool = true) {
-  found = folder.load("g")
+  found = folder.load(g())
   from_step = found.entry.finished_step()
-  var log = Log.open_to_add("g", found.mark else panic("the grid is watched"))
+  var log = Log.open_to_add(g(), found.mark else panic("the grid is watched"))
   list = log.current_probes()
   var recorder = Recorder(log, list, from_step)
   for probe in reverse 0..list.size {
@@ -37,7 +38,7 @@ fn record(steps: Size, is_finished: Bool = true) {
 
   recorder.sync()
   folder.save_journal(
-    "g",
+    g(),
     :even(grid, from_step + if is_finished { steps } else { 0 }),
     recorder.synced,
   )
@@ -64,7 +65,7 @@ fn add_first_lines(edit lines: Text, intervals: [Int], step: Int) {
 
 fn printed(most_held: Size = batch_readings) -> Text {
   var text = ""
-  print("g", lines => text.add(lines.utf8_lossy()), most_held)
+  print(g(), lines => text.add(lines.utf8_lossy()), most_held)
   text
 }
 
@@ -85,7 +86,7 @@ test "each reading that's due is printed once, in order, whatever the size of a 
     list = intervals[..count].map(choice => [1, 2, 3, 17, max_step][choice])
     watch_every(list)
     add_first_lines(edit expected, list, step)
-    if folder.load("g").mark is none { continue }
+    if folder.load(g()).mark is none { continue }
 
     for (tried, steps) in passes {
       record(min(tried, steps), is_finished: false)
@@ -115,7 +116,7 @@ test "a list's first values come after the earlier list's readings, and before i
   watch_every([2])
   record(2)
 
-  var log = Log.open_to_add("g", folder.load("g").mark else panic("the grid is watched"))
+  var log = Log.open_to_add(g(), folder.load(g()).mark else panic("the grid is watched"))
   probe = Probe { name: "", x: 0, y: 0, interval: 3 }
   probes: List<Probe> = [
     Probe { ..probe, name: "z", first_value: u32.max_value() },
@@ -124,7 +125,7 @@ test "a list's first values come after the earlier list's readings, and before i
   ]
 
   log.add_list(ProbeList { from_step: 2, probes })
-  folder.save_journal("g", :even(grid, 2), log.mark)
+  folder.save_journal(g(), :even(grid, 2), log.mark)
   expect printed().ends_with("\n2,p0,{made_up(0, 2)}\n2,z,4294967295\n2,a,0\n")
 
   before = printed()
@@ -136,7 +137,7 @@ test "a reading that's due but isn't in the log is reported" {
   make_grid(0)
   watch_every([1, 2])
   record(4)
-  folder.save_journal("g", :even(grid, 5), folder.load("g").mark)
+  folder.save_journal(g(), :even(grid, 5), folder.load(g()).mark)
   expect printed(each(2, 100)) fails Damaged {}
 }
 
@@ -153,6 +154,6 @@ test "any byte that's changed or cut off is reported, after no wrong line" {
   if each(false, true) { stored.truncate(at) } else { stored[at] ^= each(u8(1), 0x80) }
   Fs.files["g/probe-log-1"] = stored
 
-  expect print("g", lines => text.add(lines.utf8_lossy()), 4) fails Damaged {}
+  expect print(g(), lines => text.add(lines.utf8_lossy()), 4) fails Damaged {}
   expect expected.starts_with(text) and (text == "" or text.ends_with("\n"))
 }

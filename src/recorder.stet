@@ -2,6 +2,7 @@
 //
 // Each probe's values come in the order of their steps, but the probes take turns in any way.
 import io
+import ./directory { Directory }
 import ./geometry { Rect }
 import ./journal { LogMark, Step, lost_log }
 import ./probe_log { Damaged, Log }
@@ -116,9 +117,9 @@ fn Recorder.add_waiting(edit self) {
 }
 
 // Opens the log again, for a thread that syncs it while others add to it.
-pub fn Recorder.open_to_sync(edit self, path: Path) -> Log? {
+pub fn Recorder.open_to_sync(edit self, dir: Directory) -> Log? {
   :open(log) = @output else return none
-  Log.open_to_add(path, log.mark) catch Damaged(_) {
+  Log.open_to_add(dir, log.mark) catch Damaged(_) {
     @give_up()
     return none
   }

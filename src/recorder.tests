@@ -7,6 +7,7 @@ import ./banding { Banding }
 import ./engine { Request }
 import ./folder
 import ./geometry { Dimensions }
+import ./grids { g }
 import ./journal { BandPass }
 import ./plain
 import ./planner { Limits }
@@ -24,24 +25,24 @@ fn Scene.new(take start: List<u32>, grid: Dimensions, gap: Int, request: Request
   list = plain.scattered(grid.width, grid.height, gap)
   Fs.files["g/cells"] = plain.file_bytes(start)
   Fs.files["list"] = copy plain.list_text(list).bytes
-  folder.init("g", grid)
-  watch.replace_list("g", "list", false)
+  folder.init(g(), grid)
+  watch.replace_list(g(), "list", false)
   Scene { start, width: grid.width, list, request }
 }
 
 // The planner wouldn't choose bands for so small a grid.
 fn begin_in_bands(bands: Banding) {
-  scratch.create("g/scratch", bands.ring_bytes, 1 << 20)
-  folder.save_journal("g", :banded(BandPass(bands, 0)), folder.load("g").mark)
+  scratch.create(g(), bands.ring_bytes, 1 << 20)
+  folder.save_journal(g(), :banded(BandPass(bands, 0)), folder.load(g()).mark)
 }
 
 fn Scene.run(self) {
-  _ = engine.run("g", @request, _ => {})
+  _ = engine.run(g(), @request, _ => {})
 }
 
 fn printed() -> Text {
   var text = ""
-  readings.print("g", lines => text.add(lines.utf8_lossy()), 5000)
+  readings.print(g(), lines => text.add(lines.utf8_lossy()), 5000)
   text
 }
 
@@ -167,7 +168,7 @@ test "after an error at any change, and perhaps a power cut in the next run, no 
 
 test "once a write of readings has failed, no thread gets a mark to journal" {
   _ = make_scene(:tiles)
-  var log = Log.open_to_add("g", folder.load("g").mark else panic("the grid is watched"))
+  var log = Log.open_to_add(g(), folder.load(g()).mark else panic("the grid is watched"))
   list = log.current_probes()
   var recorder = Recorder(log, list, 0)
   recorder.add(0, 0, [7])
@@ -201,7 +202,7 @@ type Harm = removed | cut_short | changed | made_a_folder
 
 // Harms the part of the log that counts.
 fn harm_log(harm: Harm, position: Size) {
-  mark = folder.load("g").mark else panic("the grid is watched")
+  mark = folder.load(g()).mark else panic("the grid is watched")
   var stored = io.read("g/probe-log-1")
   io.remove("g/probe-log-1")
   match harm {
@@ -240,7 +241,7 @@ test "a run that finds damage ends any pass and begins none, until the log is cl
     expect not io.exists("g/scratch")
   }
 
-  watch.replace_list("g", "list", true)
+  watch.replace_list(g(), "list", true)
   scene.request = Request { to_step: step + 3, limits: roomy }
   scene.run()
   scene.expect_grid(step + 3)
@@ -282,7 +283,7 @@ test "a log that's lost at any moment of a pass stops the run after that pass" {
 test "so does a log that's lost just as a pass begins" {
   method = each(Method.all)
   scene = make_scene(method)
-  expect engine.run("g", scene.request, _ => io.remove("g/probe-log-1")) fails Damaged {}
+  expect engine.run(g(), scene.request, _ => io.remove("g/probe-log-1")) fails Damaged {}
   scene.expect_grid(if method is :tiles { 2 } else { 5 })
 }
 
@@ -304,7 +305,7 @@ test "a run that fills the disk keeps no readings that don't count, and can be r
   scene = make_scene(method, 2)
   Fs.free_bytes = 97 * each(1..32)  // Any more would fit the whole run in tiles.
   expect scene.run() fails io.Error { reason: :full, .. }
-  expect io.read("g/probe-log-1").size == folder.load("g").mark?.size
+  expect io.read("g/probe-log-1").size == folder.load(g()).mark?.size
   scene.expect_readings_of_finished_passes()
 
   Fs.free_bytes = 1 << 20
@@ -338,7 +339,7 @@ test "readings beside a run and a watch that clears prints whole passes, and kee
       },
       () => {
         scene.run()
-        for _ in 0..3 { watch.replace_list("g", "list", true) }
+        for _ in 0..3 { watch.replace_list(g(), "list", true) }
       },
     )
   })
@@ -372,7 +373,7 @@ test "a command keeps to its grid, at whichever change another grid takes its na
   scene = make_scene(method)
   changes = Disk.changes_tried + each(1..if is_run { max_changes(method) } else { 20 })
   _ = tasks.all(
-    () => if is_run { scene.run() } else { watch.replace_list("g", "list", true) },
+    () => if is_run { scene.run() } else { watch.replace_list(g(), "list", true) },
     () => {
       give_up_at = Clock.monotonic() + 1s  // The command may make fewer changes than that.
       while Disk.changes_tried < changes and Clock.monotonic() < give_up_at {

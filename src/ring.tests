@@ -1,5 +1,6 @@
 import system { FakeDisk }
 import ./geometry { Dimensions }
+import ./grids { folder_at }
 import ./plain
 
 with Fs, Disk, FileInfo, FileControl = FakeDisk.new()
@@ -16,16 +17,16 @@ const bands = Banding {
 // Saves the first piece for a pass to step 2, and returns it.
 fn save_first(position: Int) -> Piece {
   io.save("cells", plain.file_bytes([1, 2, 3, 4, 5, 6, 7, 800, 9, 10, 11, 12]))
-  scratch.create("scratch", bands.ring_bytes, 64)
+  scratch.create(folder_at("."), bands.ring_bytes, 64)
   var piece = Piece()
   piece.read(io.open("cells"), bands, 0, none)
-  Ring.open("scratch", bands, 2).save(position, 0, piece)
+  Ring.open(folder_at("."), bands, 2).save(position, 0, piece)
   piece
 }
 
 fn load(position: Int, index: Size, to_step: Int) -> Piece {
   var piece = Piece()
-  Ring.open("scratch", bands, to_step).load(position, index, edit piece)
+  Ring.open(folder_at("."), bands, to_step).load(position, index, edit piece)
   piece
 }
 

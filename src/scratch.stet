@@ -2,6 +2,8 @@
 import crc
 import io
 import ./cell_file { Region }
+import ./directory { Directory }
+import ./folder
 import ./geometry { cell_bytes }
 import ./journal { Pass }
 import ./layout { Block }
@@ -17,17 +19,17 @@ pub Damaged is Shown {
 pub fn file_bytes(tiling: Tiling) -> Int { cell_bytes * layout.file_size(tiling) }
 
 // Writes the whole file, so that a disk that's too full fails here, while the grid is still even.
-pub fn create(path: Path, size: Int, memory: Int) {
-  file = io.open_to_write(path)
+pub fn create(dir: Directory, size: Int, memory: Int) {
+  file = dir.open_to_write(:scratch, create: true)
   zeros = List.filled(min(1 << 20, memory), u8(0))
   for at in 0..size by zeros.size { file.write_at(at, zeros[..min(zeros.size, size - at)]) }
   file.sync()
 }
 
-pub fn open(path: Path, size: Int) -> io.File {
-  claim if succeeds { result.name == path.display() }
+pub fn open(dir: Directory, size: Int) -> io.File {
+  claim if succeeds { result.name == dir.name_of(:scratch) }
 
-  file = io.open_to_write(path, create: false)
+  file = dir.open_to_write(:scratch, create: false)
   if file.size() != size { fail Damaged {} }
   file
 }

@@ -1,6 +1,7 @@
 // Replaces a grid's list of probes, and reads those that are due at the grid's step. One record has
 // the list and those readings, and it takes effect when the journal is saved.
 import io
+import ./directory { Directory }
 import ./folder { FolderError }
 import ./geometry { Dimensions, cell_bytes, stored_cell }
 import ./journal { Contents, LogMark }
@@ -9,8 +10,8 @@ import ./probes { Probe }
 
 // Whether the grid is locked and between passes, the list is a good one, and its cells have been
 // read.
-spec fn may_change(path: Path) -> Bool {
-  folder.has_locked_grid(path, false)
+spec fn may_change(dir: Directory) -> Bool {
+  folder.has_locked_grid(dir, false)
     and (last folder.load(_) returned found and found.entry is :even(..))
     and probes.read_list returned _
     and folder.check_size returned _
@@ -38,10 +39,10 @@ spec fn is_unused(number: Int) -> Bool {
   }
 }
 
-pub fn replace_list(path: Path, list_file: Path, should_clear: Bool) {
-  claim before io.File.add(_, _) { may_change(path) }
-  claim before io.File.resize(_, _) { may_change(path) }
-  claim before folder.save_journal(_, _, _) { may_change(path) }
+pub fn replace_list(dir: Directory, list_file: Path, should_clear: Bool) {
+  claim before io.File.add(_, _) { may_change(dir) }
+  claim before io.File.resize(_, _) { may_change(dir) }
+  claim before folder.save_journal(_, _, _) { may_change(dir) }
 
   // The journal keeps what it says of the cells, and only marks a list that has been synced.
   claim before folder.save_journal(_, entry, _) {
@@ -50,41 +51,41 @@ pub fn replace_list(path: Path, list_file: Path, should_clear: Bool) {
   }
 
   // The readings that it stores are of the locked cells, at the step that the journal has for them.
-  claim before read_first_values(_, _, _) { folder.has_locked_grid(path, false) }
+  claim before read_first_values(_, _, _) { folder.has_locked_grid(dir, false) }
   claim before Log.add_list(_, list) {
     last folder.load(_) returned found
       and found.entry is :even(grid, step)
       and list.from_step == step
-      and agrees_with_cells(list, folder.cells_path(path).display(), grid)
+      and agrees_with_cells(list, dir.name_of(:cells), grid)
   }
 
   // It writes over nothing, and only adds to or cuts a log.
   claim never uses io.File.write_at
-  claim before io.File.add(file, _) { probe_log.is_a_log(path, file) }
-  claim before io.File.resize(file, _) { probe_log.is_a_log(path, file) }
+  claim before io.File.add(file, _) { probe_log.is_a_log(dir, file) }
+  claim before io.File.resize(file, _) { probe_log.is_a_log(dir, file) }
 
   // It never removes the readings that count.
-  claim never uses io.remove except [folder.remove_log]
-  claim before folder.remove_log(_, number) { may_change(path) and is_unused(number) }
+  claim never uses io.Folder.remove except [folder.remove_log]
+  claim before folder.remove_log(_, number) { may_change(dir) and is_unused(number) }
 
-  _lock = folder.lock(path)
-  cells = folder.lock_cells(path) catch io.Error(error) {
-    _ = folder.load_journal(path)  // What's wrong with the journal is reported first.
+  _lock = folder.lock(dir)
+  cells = folder.lock_cells(dir) catch io.Error(error) {
+    _ = folder.load(dir)  // What's wrong with the journal is reported first.
     fail error
   }
 
-  found = folder.load(path)
+  found = folder.load(dir)
   :even(grid, step) = found.entry else fail FolderError.uneven
   var list = ProbeList { from_step: step, probes: probes.read_list(list_file, grid) }
   folder.check_size(cells, grid)
   read_first_values(cells, grid, edit list)
 
   // If a stopped command's journal isn't durable yet, the one before it may need the other log.
-  io.sync(path)
-  mark = save_list(path, found.mark, list, should_clear)
-  folder.save_journal(path, found.entry, mark)
+  dir.sync()
+  mark = save_list(dir, found.mark, list, should_clear)
+  folder.save_journal(dir, found.entry, mark)
   for number in 1..=2 {
-    if mark?.file != number { folder.remove_log(path, number) }
+    if mark?.file != number { folder.remove_log(dir, number) }
   }
 }
 
@@ -133,13 +134,18 @@ fn drop_repeats(edit log: Log, edit list: ProbeList) {
 }
 
 // Returns the mark to journal, which is none if there's nothing to keep.
-fn save_list(path: Path, earlier: LogMark?, take list: ProbeList, should_clear: Bool) -> LogMark? {
+fn save_list(
+  dir: Directory,
+  earlier: LogMark?,
+  take list: ProbeList,
+  should_clear: Bool,
+) -> LogMark? {
   var log = if earlier is some(mark) and not should_clear {
-    Log.open_to_add(path, mark)
+    Log.open_to_add(dir, mark)
   } else if list.probes.is_empty() {
     return none
   } else {
-    Log.create(path, if earlier?.file == 1 { 2 } else { 1 })
+    Log.create(dir, if earlier?.file == 1 { 2 } else { 1 })
   }
 
   log.check_recent()

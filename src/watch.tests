@@ -1,5 +1,6 @@
 import system { FakeDisk }
 import ./geometry { Dimensions }
+import ./grids { g }
 import ./plain
 import ./probe_log { Damaged }
 import ./readings
@@ -8,25 +9,25 @@ with Fs, Disk, FileInfo, FileControl = FakeDisk.new()
 
 fn make_grid() {
   Fs.files["g/cells"] = plain.file_bytes(plain.noise(6, 1))
-  folder.init("g", Dimensions { width: 3, height: 2 })
+  folder.init(g(), Dimensions { width: 3, height: 2 })
 }
 
 // Gives the grid a probe for each name.
 fn watch_names(names: [Text], should_clear: Bool = false) {
   Fs.files["list"] = copy names.map(name => "{name} 2 1 1\n").join("").bytes
-  replace_list("g", "list", should_clear)
+  replace_list(g(), "list", should_clear)
 }
 
 fn watched_names() -> List<Text> {
-  mark = folder.load("g").mark else return []
-  var log = Log.open_to_read("g", mark)
+  mark = folder.load(g()).mark else return []
+  var log = Log.open_to_read(g(), mark)
   log.check_recent()
   log.current_probes().map(probe => probe.name)
 }
 
 fn printed() -> Text {
   var text = ""
-  readings.print("g", lines => text.add(lines.utf8_lossy()), 1000)
+  readings.print(g(), lines => text.add(lines.utf8_lossy()), 1000)
   text
 }
 
@@ -121,7 +122,7 @@ test "a watch that can't read the cells changes nothing, not even what a stopped
   for calls in 0..100 {
     changes_before = Disk.changes_tried
     Fs.failing_calls = [calls]
-    replace_list("g", "list", should_clear) catch io.Error(error) {
+    replace_list(g(), "list", should_clear) catch io.Error(error) {
       if "{error}".contains("g/cells") {
         errors_on_cells += 1
         expect Fs.files == files and Disk.changes_tried == changes_before

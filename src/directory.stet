@@ -1,0 +1,92 @@
+// A grid's folder, once it's open. Its files are found through the handle, so they're the same
+// grid's even if the folder is renamed, or its name is given to another.
+//
+// It differs from an `io.Folder` in following a link that stays inside it.
+import io
+
+pub table GridFile | file_name: Str {
+  cells            | "cells"
+  journal          | "journal"
+  scratch          | "scratch"
+  first_log        | "probe-log-1"
+  second_log       | "probe-log-2"
+}
+
+// The names are written out so that the compiler can check them against the program's limits.
+pub fn GridFile.path_in(self, folder: Path) -> Path {
+  match self {
+    :cells => "{folder}/cells"
+    :journal => "{folder}/journal"
+    :scratch => "{folder}/scratch"
+    :first_log => "{folder}/probe-log-1"
+    :second_log => "{folder}/probe-log-2"
+  }
+}
+
+pub type Directory { path: Path, opened: io.Folder }
+
+pub fn Directory.open_to_read(path: Path) -> Directory {
+  Directory { path, opened: io.Folder.open_to_read(path) }
+}
+
+pub fn Directory.open_to_edit(path: Path) -> Directory {
+  Directory { path, opened: io.Folder.open_to_edit(path) }
+}
+
+// What messages and claims call it.
+pub fn Directory.name_of(self, file: GridFile) -> Text { @opened.name_of(file.file_name) }
+
+// It doesn't wait.
+pub fn Directory.lock(self, shared: Bool) -> io.Lock { @opened.lock(0s, shared) }
+
+pub fn Directory.exists(self, file: GridFile) -> Bool { @opened.exists(file.file_name) }
+pub fn Directory.remove(self, file: GridFile) { @opened.remove(file.file_name) }
+pub fn Directory.sync(self) { @opened.sync() }
+pub fn Directory.read(self, file: GridFile) -> List<u8> { @opened.read(@follow(file)) }
+
+pub fn Directory.save(self, file: GridFile, contents: [u8]) {
+  claim if succeeds {
+    last io.Folder.save(_, name, saved, _, is_durable) returned _
+      and saved == contents
+      and is_durable
+      and last Directory.follow(_, followed) returned target
+      and followed == file
+      and target == name
+  }
+
+  @opened.save(@follow(file), contents)
+}
+
+pub fn Directory.open(self, file: GridFile) -> io.File {
+  claim if succeeds { result.name == @name_of(file) }
+
+  io.File.of(@opened.open(@follow(file)).into_handle(), @name_of(file))
+}
+
+pub fn Directory.open_to_write(self, file: GridFile, create: Bool) -> io.File {
+  claim if succeeds { result.name == @name_of(file) }
+
+  io.File.of(@opened.open_to_write(@follow(file), create).into_handle(), @name_of(file))
+}
+
+// Returns where a file is below the folder, with no link on the way. A link can only be followed
+// from the folder's name, so this fails with `changed` if that has come to lead somewhere else.
+fn Directory.follow(self, file: GridFile) -> Text {
+  claim never uses files except [files.read]
+
+  name = file.file_name
+  if @opened.stat(name)?.kind is not some(:link) { return name }
+
+  link = file.path_in(@path)
+  (top, real) = (io.real_path(@path), io.real_path(link)) catch io.Error(error) {
+    fail if @is_at("", @path) { error } else { @opened.error(name, :changed) }
+  }
+
+  target = real.strip_prefix("{top}/") else fail @opened.error(name, :denied)
+  if not @is_at(target, link) { fail @opened.error(name, :changed) }
+  target
+}
+
+fn Directory.is_at(self, name: Str, path: Path) -> Bool {
+  @opened.stat(name) is some(own) and io.stat(path) is some(named) and own.is_same_file(named)
+}
