@@ -87,12 +87,40 @@ def check_hard_link():
         run.wait()
 
 
+def check_list_from_show():
+    """The pipe opens once `watch` is waiting for its list, and only then does `show` start."""
+    os.mkfifo("pipe")
+    with subprocess.Popen([PROGRAM, "watch", "grid", "pipe"]) as watch, open("pipe", "w") as pipe:
+        rows = subprocess.check_output(command("show", "grid"), text=True).splitlines()
+        print("peak 3 4 1", file=pipe)
+    assert watch.returncode == 0
+    readings = subprocess.check_output(command("readings", "grid"), text=True)
+    assert readings == f"step,probe,value\n0,peak,{rows[4].split()[3]}\n"
+
+
+def check_list_from_shell():
+    """`show` and `watch` start together, so either may get to the grid first."""
+    os.mkdir("small")
+    size = ["--width=600", "--height=600"]
+    with open("small/cells", "wb") as file:
+        subprocess.check_call([PROGRAM, "generate", *size], stdout=file)
+    subprocess.check_call([PROGRAM, "init", "small", *size])
+
+    made = """"$0" show small | awk 'NR == 5 { print "peak 3 4 1" }'"""
+    watch = '"$0" watch small --clear'
+    for line in 20 * [f"{watch} <({made})", f"{made} | {watch} /dev/stdin"]:
+        subprocess.check_call(["bash", "-c", line, PROGRAM])
+        assert b"\n0,peak," in subprocess.check_output(command("readings", "small"))
+
+
 def main():
     os.mkdir("grid")
     with open("grid/cells", "wb") as file:
         subprocess.check_call([PROGRAM, "generate", *SIZE], stdout=file)
     check_flock()
     check_shows()
+    check_list_from_show()
+    check_list_from_shell()
     check_hard_link()
     assert can_flock("-x"), "a run that was killed has kept its lock"
 
