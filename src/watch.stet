@@ -40,6 +40,11 @@ spec fn is_unused(number: Int) -> Bool {
 }
 
 pub fn replace_list(dir: Directory, list_file: Path, should_clear: Bool) {
+  // The list may come from another command on this grid, so nothing is locked until it has ended.
+  claim probes.read_list.calls.size <= 1
+  claim before io.Folder.lock(_, _, _) { probes.read_list returned _ }
+  claim before io.File.lock(_, _, _) { probes.read_list returned _ }
+
   claim before io.File.add(_, _) { may_change(dir) }
   claim before io.File.resize(_, _) { may_change(dir) }
   claim before folder.save_journal(_, _, _) { may_change(dir) }
