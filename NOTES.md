@@ -19,6 +19,7 @@
 13. A reading that `watch` takes is the value that `show` gives for that cell at that step.
 14. `watch` never changes my grid.
 15. A command never changes or mixes in a second grid, whatever happens to the folder's name meanwhile.
+16. `watch` never keeps out the command that's making its list.
 
 ## Other rules
 - The owner has settled the rule of eighths in README.md, since SPEC.md gives no formula. Cells are unsigned 32-bit integers, and their total never changes.
@@ -39,7 +40,8 @@
 - `cells`, `scratch` and the probe log can't be symbolic links that lead out of the folder. If one of them or the journal is a link inside it, a command may stop with exit 1 once the folder's name has changed, and can be repeated under the new name.
 - Every command that takes a folder needs permission to read the folder itself, except `status` and `plan`.
 - A list's numbers are plain digits, with no sign. Its lines are counted from 1, blank ones too, and may begin or end with spaces or tabs. A repeated name is bad where it's repeated, and a long list at its 1,001st probe.
-- `watch` refuses a `cells` of the wrong size even if it has no probe to read. It reports a bad list before that, and a damaged log after.
+- `watch` refuses a `cells` of the wrong size even if it has no probe to read. It reports a damaged log after that.
+- `watch` refuses a bad list at its first bad line, before it takes a lock or reports anything about the grid. A good list is read to its end first, even if the folder has no journal yet.
 - A `watch` that fails with a disk error has stored both its list and its readings, or neither, and can be repeated. One that's stopped may leave a second log, which doesn't count, and which the next `watch` removes.
 - `readings` checks the whole probe log. `run` and `watch` check its size, its list, and its last 128 MiB or 10,000 records, whichever is less, so that a long history doesn't slow them. With an empty list, `run` skips that last check. `watch` also checks each earlier list that could have a reading at the grid's step.
 - The owner has settled that 100 probes may more than double the time of a grid of only a few hundred cells. On a larger one, they may at most double it.

@@ -60,6 +60,7 @@ If the log is damaged or lost, `readings` says so and exits with 1, perhaps afte
 
     flock -s forecast/cells cp forecast/cells result
 
+- `watch` takes its locks only once its list has ended, so the list can come from `show` on the same grid, by a pipe to `/dev/stdin` or by `<(...)`. Have the filter read to the end, or `show` may still hold the grid then.
 - A command keeps to the grid that its folder's name led to as it started. You can rename the folder or change a link to it meanwhile, and the command finishes that grid. Only if the grid's own files are symbolic links may it exit with 1 instead. Then repeat it under the new name.
 - NFS and SMB are untried. The lock on `cells` keeps out another machine only if the disk passes locks on.
 - A hard link is no copy of a grid. Runs in the two folders can't overlap, but each changes the same cells, and the other's journal is then wrong about them. Nothing detects that.
@@ -131,6 +132,7 @@ For keeping to one grid:
 For the locks:
 
 - `run`, `init` and `watch` write no cell, journal or probe log until they've locked `cells` exclusively, and `show` reads no cell until it has locked it shared. Each looks at the journal after it has the lock. That the lock is kept to the end, and keeps others out, is only tested.
+- `watch` takes no lock until it has read its list.
 
 For `init`, if nothing else changes `cells` meanwhile:
 
@@ -197,6 +199,6 @@ For probes, the values are proved as they're taken. The rest is only tested: rea
 - That a full disk doesn't keep out a later run that fits, and that a run outlives the reader of its output.
 - That the smallest ring lets a pass end, and that the files stay within the scratch formula.
 - That `run` and `watch` finish their own grid and leave the other untouched, if folders are swapped at any change of a small run, or a link is changed during a real one (`test/renames.py`).
-- That a second command is refused during a run, from the same folder or through a hard link, and that `flock` keeps commands out (`test/locks.py`).
+- That a second command is refused during a run, from the same folder or through a hard link, that `flock` keeps commands out, and that a list can be made from `show` (`test/locks.py`).
 - That the built program's peak memory is within its plan and the allowance above, in both methods, through every packing, over many passes, with 1,000 probes and for drawn shapes and limits (`test/memory.py`).
 - That a 256 MiB grid comes out the same in one tile, in many, and in bands (`test/large.sh`).

@@ -1,4 +1,5 @@
 import file_details
+import sim
 import system { FakeDisk }
 import tasks
 import ./engine { Request }
@@ -188,6 +189,7 @@ fn try_command(attempt: Attempt, path: Path) {
 }
 
 test "a lock on the cells keeps out every command, but for a show beside a shared one" {
+  sim.set_max_delay(0ms)  // So any time that passes is a wait for the lock.
   (attempt, shared) = (each(Attempt.all), each(false, true))
   save_sparse(single_release())
   if attempt is not :init { init(g(), field) }

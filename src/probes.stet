@@ -41,24 +41,42 @@ pub BadLine is Shown {
   fn text(self) -> LogLine { "line {@number}: {@problem.message}" }
 }
 
-pub fn read_list(path: Path, grid: Dimensions) -> List<Probe> {
-  var list = List<Probe>(), number = 0
+// A probe, and the number of the line that gave it.
+pub data Listed { number: Int, probe: Probe }
+
+pub fn read_list(path: Path, grid: Dimensions) -> List<Listed> {
+  var list = List<Listed>(), number = 0
   io.reader(path).each_line(line => {
     number += 1
-    add_line(edit list, line, grid) catch problem { fail BadLine { number, problem } }
+    add_line(edit list, number, line, grid) catch problem { fail BadLine { number, problem } }
   })
 
   list
 }
 
-fn add_line(edit list: List<Probe>, line: [u8], grid: Dimensions) {
+// Returns a list's probes, for a grid that may not be the size that it was read for.
+pub fn place(list: [Listed], grid: Dimensions) -> List<Probe> {
+  claim if succeeds {
+    every probe in result { grid.area().has(probe.x, probe.y) }
+  }
+
+  for Listed { number, probe } in list {
+    if probe.x >= grid.width or probe.y >= grid.height {
+      fail BadLine { number, problem: :bad_cell }
+    }
+  }
+
+  list.map(listed => listed.probe)
+}
+
+fn add_line(edit list: List<Listed>, number: Int, line: [u8], grid: Dimensions) {
   fields = line.split_in(separators).filter(field => not field.is_empty())
   if fields.is_empty() { return }
 
   probe = parse(fields, grid)
-  if list.any(earlier => earlier.name == probe.name) { fail Problem.repeated_name }
+  if list.any(earlier => earlier.probe.name == probe.name) { fail Problem.repeated_name }
   if list.size >= max_probes { fail Problem.too_many }
-  list.push(probe)
+  list.push(Listed { number, probe })
 }
 
 fn parse(fields: [[u8]], grid: Dimensions) -> Probe {

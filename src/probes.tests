@@ -4,7 +4,7 @@ with Fs, Disk, FileInfo, FileControl = FakeDisk.new()
 
 fn read(text: [u8]) -> List<Probe> {
   Fs.files["list"] = copy text
-  read_list("list", Dimensions { width: 12, height: 10 })
+  read_list("list", Dimensions { width: 12, height: 10 }).map(listed => listed.probe)
 }
 
 test "a list may have tabs, blank lines, CR LF and probes that share a cell" {

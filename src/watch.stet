@@ -3,7 +3,7 @@
 import io
 import ./directory { Directory }
 import ./folder { FolderError }
-import ./geometry { Dimensions, cell_bytes, stored_cell }
+import ./geometry { Dimensions, cell_bytes, max_side, stored_cell }
 import ./journal { Contents, LogMark }
 import ./probe_log { Log, ProbeList }
 import ./probes { Probe }
@@ -14,6 +14,7 @@ spec fn may_change(dir: Directory) -> Bool {
   folder.has_locked_grid(dir, false)
     and (last folder.load(_) returned found and found.entry is :even(..))
     and probes.read_list returned _
+    and probes.place returned _
     and folder.check_size returned _
     and read_first_values returned _
 }
@@ -73,6 +74,7 @@ pub fn replace_list(dir: Directory, list_file: Path, should_clear: Bool) {
   claim never uses io.Folder.remove except [folder.remove_log]
   claim before folder.remove_log(_, number) { may_change(dir) and is_unused(number) }
 
+  listed = probes.read_list(list_file, size_so_far(dir))
   _lock = folder.lock(dir)
   cells = folder.lock_cells(dir) catch io.Error(error) {
     _ = folder.load(dir)  // What's wrong with the journal is reported first.
@@ -81,7 +83,7 @@ pub fn replace_list(dir: Directory, list_file: Path, should_clear: Bool) {
 
   found = folder.load(dir)
   :even(grid, step) = found.entry else fail FolderError.uneven
-  var list = ProbeList { from_step: step, probes: probes.read_list(list_file, grid) }
+  var list = ProbeList { from_step: step, probes: probes.place(listed, grid) }
   folder.check_size(cells, grid)
   read_first_values(cells, grid, edit list)
 
@@ -91,6 +93,14 @@ pub fn replace_list(dir: Directory, list_file: Path, should_clear: Bool) {
   folder.save_journal(dir, found.entry, mark)
   for number in 1..=2 {
     if mark?.file != number { folder.remove_log(dir, number) }
+  }
+}
+
+// Lets a probe that's outside the grid be refused as soon as it's read. A missing or damaged
+// journal is only reported under the lock, since the command that makes the list may yet save one.
+fn size_so_far(dir: Directory) -> Dimensions {
+  folder.load(dir).entry.grid() catch FolderError(_) {
+    Dimensions { width: max_side, height: max_side }
   }
 }
 

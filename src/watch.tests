@@ -135,6 +135,28 @@ test "a watch that can't read the cells changes nothing, not even what a stopped
   expect errors_on_cells >= 4  // It opens them, and reads three.
 }
 
+test "a list is judged by the grid that's there once it has ended" {
+  Fs.files["list"] = copy "a 2 1 1\n\nb 3 1 1\n".bytes
+  listed = probes.read_list("list", Dimensions { width: 4, height: 2 })
+  expect probes.place(listed, Dimensions { width: 4, height: 2 }).size == 2
+  expect probes.place(listed, Dimensions { width: 3, height: 2 }) fails probes.BadLine {
+    number: 3,
+    problem: :bad_cell,
+  }
+}
+
+test "a busy grid is refused as busy, whatever its journal says" {
+  make_grid()
+  match each(0..3) {
+    0 => io.remove("g/journal")
+    1 => io.save("g/journal", "damaged")
+    else => {}
+  }
+
+  _held = io.lock("g/cells")
+  expect watch_names(["a"]) fails FolderError.busy
+}
+
 test "a damaged log is refused until it's cleared" {
   make_grid()
   watch_names(["a"])

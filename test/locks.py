@@ -98,6 +98,19 @@ def check_list_from_show():
     assert readings == f"step,probe,value\n0,peak,{rows[4].split()[3]}\n"
 
 
+def check_list_after_other_commands():
+    """They make the grid and step it while `watch` waits."""
+    os.mkdir("new")
+    with open("new/cells", "wb") as file:
+        file.write((800).to_bytes(8, "little"))
+    with subprocess.Popen([PROGRAM, "watch", "new", "pipe"]) as watch, open("pipe", "w") as pipe:
+        subprocess.check_call([PROGRAM, "init", "new", "--width=2", "--height=1"])
+        subprocess.check_output([PROGRAM, "run", "new", "--to=1", *REQUEST[1:]])
+        print("east 1 0 1", file=pipe)
+    assert watch.returncode == 0
+    assert subprocess.check_output(command("readings", "new")) == b"step,probe,value\n1,east,100\n"
+
+
 def check_list_from_shell():
     """`show` and `watch` start together, so either may get to the grid first."""
     os.mkdir("small")
@@ -120,6 +133,7 @@ def main():
     check_flock()
     check_shows()
     check_list_from_show()
+    check_list_after_other_commands()
     check_list_from_shell()
     check_hard_link()
     assert can_flock("-x"), "a run that was killed has kept its lock"
