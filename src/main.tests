@@ -384,6 +384,38 @@ test "watch reads the probes that are due at the grid's step" with scenarios {
   })
 }
 
+test "a line may have 4,096 bytes, and a longer one or a wrong file changes nothing"
+    with scenarios {
+  with_grid([0, 0, 0, 0, 300, 0, 2_130_706_432, 0, 0, 0, 9, 0, 0, 0, 77], 5, () => {
+    expect_watch("list", "peak 1 1 12\nrare 4 2 1000000000000000000\n")
+    expect run_command("watch g g/cells --clear") == refusal("line 1: expected NAME X Y EVERY")
+    write_file("long.txt", "peak 1 1 12\n" + "harbor 4 0 7".pad_end(4097) + "\n")
+    expect run_command("watch g long.txt --clear")
+      == refusal("line 2: a line can have at most 4,096 bytes")
+    first = "0,peak,2130706432\n0,rare,77\n"
+    expect_readings(first)
+
+    longest = "harbor 4 0 7".pad_end(4096)
+    expect_watch("list", "peak 1 1 12\n{longest}\nschool 2 2 29\nlate 0 2 31\n")
+    pass = "steps 0 to 30: 1 tile of 5 x 3, 160 bytes of memory, 320 of scratch\n"
+    expect run_command("run g --to 30 --memory 4K --scratch 4K")
+      == CommandResult { stdout: "{pass}5 x 3 cells at step 30\n" }
+    later = """
+      0,harbor,300
+      0,school,9
+      0,late,0
+      7,harbor,17652074
+      12,peak,203027758
+      14,harbor,57470539
+      21,harbor,83910010
+      24,peak,172693207
+      28,harbor,101336637
+      29,school,142405846
+      """
+    expect_readings("{first}{later}\n")
+  })
+}
+
 test "a name and cell are read once at a step, whatever lists have them" with scenarios {
   with_grid([0, 0, 0, 0, 8000, 0], 3, () => {
     for _ in 0..2 {

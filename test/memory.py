@@ -1,6 +1,7 @@
 #!/usr/bin/env python3
 """Checks the peak memory of the built program, $PROGRAM, against what its plan says, which is
-never more than --memory. The same holds with probes, and `readings` keeps to a fixed amount."""
+never more than --memory. The same holds with probes, and `readings` and `watch` keep to a fixed
+amount."""
 import os
 import random
 import re
@@ -45,12 +46,12 @@ def watch(width, rows):
     subprocess.check_call([PROGRAM, "watch", "grid", "probes"])
 
 
-def wait_for_peak(process):
+def wait_for_peak(process, exit_code=0):
     peak = 0
     while process.poll() is None:
         peak = max(peak, peak_so_far(process.pid))
         time.sleep(0.002)
-    assert process.returncode == 0, process.args
+    assert process.returncode == exit_code, process.args
     return peak
 
 
@@ -112,7 +113,23 @@ def check_drawn_bands(rng, eighth):
     check("bands", width, 2 * steps, steps, 1024 * MIB, passes=passes, short_by=short_by)
 
 
+def check_wrong_list():
+    """An empty field's cells are one long line."""
+    with open("zeros", "wb") as file:
+        file.truncate(4096 * MIB)
+    process = subprocess.Popen([PROGRAM, "watch", "grid", "zeros"], stderr=subprocess.PIPE)
+    assert wait_for_peak(process, 1) <= OWN_MEMORY and b"line 1:" in process.stderr.read()
+
+
+def check_lists():
+    make_grid(64, 64)
+    check_wrong_list()
+    shutil.rmtree("grid")
+
+
 def main():
+    check_lists()
+
     check("bands", 16384, 2048, 100, 24 * MIB)
     check("bands", 16384, 2048, 100, 24 * MIB, cores=1)
     check("bands", 16384, 2048, 400, 256 * MIB)
