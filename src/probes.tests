@@ -44,3 +44,18 @@ test "a list has up to 1,000 probes" {
   expect read(full).size == 1000
   expect read(full + "last 0 0 1") fails BadLine { number: 2001, problem: :too_many }
 }
+
+test "a line is bad just if it has more than 4,096 bytes, without its ending" {
+  (start, number) = each(("", 1), ("\u{feff}", 1), ("first 0 0 1\r\n\n", 3))
+  (line, size) = (each("", "a 1 1 1"), each(4095, 4096, 4097, 4098, 4101, 4102, 100_000))
+  text = start + line.pad_end(size) + each("", "\n", "\r\n", "\nlast 0 0 1\n")
+  if size <= 4096 {
+    expect read(text).size == text.count(" 1 1 1") + text.count(" 0 0 1")
+  } else {
+    expect read(text) fails BadLine { number, .. }
+  }
+}
+
+test "a bad line is reported before a long one that follows it" {
+  expect read("a\n" + " ".repeat(each(4097, 100_000))) fails BadLine { number: 1, .. }
+}

@@ -2,6 +2,7 @@
 """Checks the peak memory of the built program, $PROGRAM, against what its plan says, which is
 never more than --memory. The same holds with probes, and `readings` and `watch` keep to a fixed
 amount."""
+import contextlib
 import os
 import random
 import re
@@ -121,9 +122,29 @@ def check_wrong_list():
     assert wait_for_peak(process, 1) <= OWN_MEMORY and b"line 1:" in process.stderr.read()
 
 
+def check_streamed_list(start, repeated, bad_line):
+    """`repeated` comes again and again, up to 256 MiB. A bad list is dropped long before that."""
+    command = [PROGRAM, "watch", "grid", "/dev/stdin"]
+    process = subprocess.Popen(command, stdin=subprocess.PIPE, stderr=subprocess.PIPE, bufsize=0)
+    piece, peak, sent = repeated * (MIB // len(repeated)), 0, 0
+    with contextlib.suppress(BrokenPipeError), process.stdin:
+        process.stdin.write(start)
+        while sent < 256 * MIB:
+            peak = max(peak, peak_so_far(process.pid))
+            sent += process.stdin.write(piece)
+
+    assert max(peak, wait_for_peak(process, 1 if bad_line else 0)) <= OWN_MEMORY
+    assert not bad_line or (sent < MIB and f"line {bad_line}:".encode() in process.stderr.read())
+
+
 def check_lists():
     make_grid(64, 64)
     check_wrong_list()
+    longest = b"".join(f"{n:032} 0 0 1".ljust(4096).encode() + b"\r\n" for n in range(1000))
+    for start, lines in [(b"", 0), (longest, 1000)]:
+        for repeated in [b"\0", b" ", b"\r", b"a ", b"text\n", b"outside 64 0 1\n"]:
+            check_streamed_list(start, repeated, lines + 1)
+        check_streamed_list(start, b" " * 4096 + b"\n", None)
     shutil.rmtree("grid")
 
 
