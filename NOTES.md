@@ -20,6 +20,7 @@
 14. `watch` never changes my grid.
 15. A command never changes or mixes in a second grid, whatever happens to the folder's name meanwhile.
 16. `watch` never keeps out the command that's making its list.
+17. No list makes `watch` take more than a few MiB.
 
 ## Other rules
 - The owner has settled the rule of eighths in README.md, since SPEC.md gives no formula. Cells are unsigned 32-bit integers, and their total never changes.
@@ -39,7 +40,7 @@
 - A command that can't have a lock says that the grid is busy, whatever its journal says. If `cells` can't be opened, what's wrong with the journal is reported first. A missing `cells` is never created.
 - `cells`, `scratch` and the probe log can't be symbolic links that lead out of the folder. If one of them or the journal is a link inside it, a command may stop with exit 1 once the folder's name has changed, and can be repeated under the new name.
 - Every command that takes a folder needs permission to read the folder itself, except `status` and `plan`.
-- A list's numbers are plain digits, with no sign. Its lines are counted from 1, blank ones too, and may begin or end with spaces or tabs. A repeated name is bad where it's repeated, and a long list at its 1,001st probe.
+- A list's numbers are plain digits, with no sign. Its lines are counted from 1, blank ones too, and may begin or end with spaces or tabs. A byte-order mark at its start is dropped, and isn't counted in the first line's 4,096 bytes. A repeated name is bad where it's repeated, and a long list at its 1,001st probe.
 - `watch` refuses a `cells` of the wrong size even if it has no probe to read. It reports a damaged log after that.
 - `watch` refuses a bad list at its first bad line, before it takes a lock or reports anything about the grid. A good list is read to its end first, even if the folder has no journal yet.
 - A `watch` that fails with a disk error has stored both its list and its readings, or neither, and can be repeated. One that's stopped may leave a second log, which doesn't count, and which the next `watch` removes.

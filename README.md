@@ -43,6 +43,7 @@ A probe names a cell to read, from the step where it's given, and even at the st
     ./gridstep readings forecast > towns.csv
 
 - Each line is `NAME X Y EVERY`, with spaces or tabs between. NAME is 1 to 32 ASCII letters, digits, `-` or `_`, and unique. X and Y count from 0, and EVERY is 1 to 10^18. A list has up to 1,000 probes, and an empty one ends the watching.
+- A line has at most 4,096 bytes, not counting its ending, even if it's blank. `watch` stops at the first bad line, so a wrong file of any size is refused at once, in under 5 MiB.
 - A probe is read at each step that's a multiple of its EVERY, counting from `init`, so every probe is read at step 0. `watch` takes the readings at the grid's own step, and runs take the later ones. Probes change neither the grid nor the passes.
 - `watch` stores both the new list and its readings, or neither. It's refused in the middle of a pass, and if `cells` has the wrong size or can't be read. Earlier readings stay, unless you give `--clear`.
 - If a probe's name and cell already have a reading at that step, `watch` doesn't add another. So you can repeat it, or add a probe to your list, and get no line twice.
@@ -200,5 +201,5 @@ For probes, the values are proved as they're taken. The rest is only tested: rea
 - That the smallest ring lets a pass end, and that the files stay within the scratch formula.
 - That `run` and `watch` finish their own grid and leave the other untouched, if folders are swapped at any change of a small run, or a link is changed during a real one (`test/renames.py`).
 - That a second command is refused during a run, from the same folder or through a hard link, that `flock` keeps commands out, and that a list can be made from `show` (`test/locks.py`).
-- That the built program's peak memory is within its plan and the allowance above, in both methods, through every packing, over many passes, with 1,000 probes and for drawn shapes and limits (`test/memory.py`).
+- That the built program's peak memory is within its plan and the allowance above, in both methods, through every packing, over many passes, with 1,000 probes and for drawn shapes and limits. That no list, however long or wrong, makes `watch` take more than 5 MiB (`test/memory.py`).
 - That a 256 MiB grid comes out the same in one tile, in many, and in bands (`test/large.sh`).

@@ -386,7 +386,7 @@ test "watch reads the probes that are due at the grid's step" with scenarios {
 
 test "a line may have 4,096 bytes, and a longer one or a wrong file changes nothing"
     with scenarios {
-  with_grid([0, 0, 0, 0, 300, 0, 2_130_706_432, 0, 0, 0, 9, 0, 0, 0, 77], 5, () => {
+  with_grid([0, 0, 0, 0, 300, 0, 2_130_706_432, 0, 0, 0, 0, 0, 9, 0, 77], 5, () => {
     expect_watch("list", "peak 1 1 12\nrare 4 2 1000000000000000000\n")
     expect run_command("watch g g/cells --clear") == refusal("line 1: expected NAME X Y EVERY")
     write_file("long.txt", "peak 1 1 12\n" + "harbor 4 0 7".pad_end(4097) + "\n")

@@ -5,6 +5,7 @@ import ./tiling { Steps }
 
 pub const max_probes = 1000
 
+const max_line_bytes = 4096
 const max_name_bytes = 32
 const name_bytes = ascii_set_where(c => c is 'a'..='z' | 'A'..='Z' | '0'..='9' | '-' | '_')
 const separators = ascii_set(" \t")
@@ -27,6 +28,7 @@ pub fn Probe.identity(self) -> (Text, Int, Int) { (@name, @x, @y) }
 pub data Tap { probe: Size, x: Coordinate, y: Coordinate }
 
 pub table Problem | message: LogLine {
+  too_long        | "a line can have at most 4,096 bytes"
   wrong_fields    | "expected NAME X Y EVERY"
   bad_name        | "NAME must be 1 to 32 ASCII letters, digits, - or _"
   repeated_name   | "an earlier probe has that name"
@@ -46,10 +48,14 @@ pub data Listed { number: Int, probe: Probe }
 
 pub fn read_list(path: Path, grid: Dimensions) -> List<Listed> {
   var list = List<Listed>(), number = 0
-  io.reader(path).each_line(line => {
+
+  // The reader's limit also counts a byte-order mark and a CR LF.
+  io.reader(path).each_line(max_line_bytes + 5, line => {
     number += 1
     add_line(edit list, number, line, grid) catch problem { fail BadLine { number, problem } }
-  })
+  }) catch io.Error { reason: :too_large, .. } {
+    fail BadLine { number: number + 1, problem: :too_long }
+  }
 
   list
 }
@@ -70,6 +76,8 @@ pub fn place(list: [Listed], grid: Dimensions) -> List<Probe> {
 }
 
 fn add_line(edit list: List<Listed>, number: Int, line: [u8], grid: Dimensions) {
+  if line.size > max_line_bytes { fail Problem.too_long }
+
   fields = line.split_in(separators).filter(field => not field.is_empty())
   if fields.is_empty() { return }
 
