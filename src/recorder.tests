@@ -96,6 +96,31 @@ test "a pass with any bands takes the plain calculation's readings" (
   scene.expect_finished()
 }
 
+type Interval = Int where 1 <= it <= 70
+
+test "probes at any intervals are read in long passes, from any step" (
+  intervals: [Interval; 6],
+  first_steps: Interval,
+  shape: Few,
+) {
+  // The first goes in bands, and the others in tiles whose sweeps take 1, 3 or 16 steps.
+  (width, height) = [(512, 70), (5, 3), (3, 70), (1, 490)][shape - 1]
+  var scene = Scene(
+    plain.noise(width * height, 1),
+    Dimensions { width, height },
+    (width * height).ceil_div(6),
+    Request { to_step: first_steps, limits: roomy },
+  )
+
+  for at, edit probe in scene.list { probe.interval = intervals[at] }
+  Fs.files["list"] = copy plain.list_text(scene.list).bytes
+  watch.replace_list(g(), "list", true)
+  scene.run()
+  scene.request.to_step += 35
+  scene.run()
+  scene.expect_finished()
+}
+
 type Method = tiles | bands
 
 // Each takes two passes.
