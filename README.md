@@ -88,7 +88,7 @@ In memory and in the ring, cells are packed 2 to 16 in a 64-bit word, as many as
 
 A restart repeats 1 or 4, as the journal says. Both methods assume that the disk honors a sync, and that an interrupted write harms no bytes outside its own range.
 
-**Probes** are first read from `cells` by `watch`, which logs the list and those values as one record. A run reads them from the rows in memory as each step is taken. Its readings are added to the log in whatever order that gives, and synced before the journal has their tile as being overwritten or their row as done. Each journal entry marks how much of the log counts, and a restart cuts off the rest. `readings` gathers a batch of steps at a time, and looks up each reading that's due.
+**Probes** are first read from `cells` by `watch`, which logs the list and those values as one record. A run reads them from the rows in memory as each step is taken, and follows a probe only for the few steps around one where it's due. Its readings are added to the log in whatever order that gives, and synced before the journal has their tile as being overwritten or their row as done. Each journal entry marks how much of the log counts, and a restart cuts off the rest. `readings` gathers a batch of steps at a time, and looks up each reading that's due.
 
 ## Speed
 
@@ -116,7 +116,7 @@ These are with 100 probes in random cells, read at every step. Each time is the 
 | 12 x 10 | 10,000,000 | 1, in one tile | 2.2 s | 4.2 s |
 | 100 x 1 | 20,000,000 | 1, in one tile | 1.9 s | 8.5 s |
 
-A reading costs 2 to 5 ns, so 100 probes can more than double the time of a grid of only a few hundred cells. `readings` prints tens of millions of lines a second, or fewer after a very long pass in several tiles.
+A reading at every step costs 2 to 5 ns, so 100 probes can more than double the time of a grid of only a few hundred cells. A probe costs next to nothing at the steps where it isn't due: 1,000 at EVERY 1,000,000 add nothing that can be measured to a 32 x 32 grid's run. A reading that's seldom taken costs about 15 ns if the probes are due together, and up to about 1 µs if each is due in its own time. `readings` prints tens of millions of lines a second, or fewer after a very long pass in several tiles.
 
 `watch` took 0.01 s for 1,000 probes in random cells of the 4 GiB grid, and 0.05 s with none of it in the system's cache. With 570 MB of earlier readings, it took 0.09 s.
 
@@ -170,7 +170,7 @@ In tiles:
 - A visit writes to no cell of the grid outside its tile, and to no byte of an earlier tile's border that has yet to be read. A block is written and read only in its own place in the scratch file, which is clear of every other border that's still needed.
 - A visit writes to the grid only after the overwrite is journaled, and syncs its writes before each journal entry. The next visit starts only after that, with no tile skipped or repeated.
 
-For probes, the values are proved as they're taken. The rest is only tested: reading your list, choosing the cells that a run reads, storing and printing each reading that's due exactly once, and keeping the earlier ones.
+For probes, the values are proved as they're taken. The rest is only tested: reading your list, choosing the cells and steps that a run reads, storing and printing each reading that's due exactly once, and keeping the earlier ones.
 
 - In tiles, given a window with the old values, each value that's taken is the plain calculation's for that cell and step.
 - In bands, given its bands in order, a stage takes the plain calculation's values of each cell that it's asked to follow.
@@ -196,6 +196,7 @@ For probes, the values are proved as they're taken. The rest is only tested: rea
 - That `init` leaves no hole, on a simulated disk and a real one (`test/holes.py`), that its memory doesn't grow with the grid, that it can be repeated after a kill or a full disk, that a failed one leaves no journal, and that a refused one fills in nothing. That a run then needs no more disk than `--scratch`, and recovers from a disk error.
 - That each reading that's due is printed once and equals the plain calculation's, in both methods, after a power cut or disk error at each change of a small run, a full disk, new limits and real kills, and beside a run. That `watch` is all or nothing, and can be repeated with no reading given twice, and which lists it accepts.
 - That an earlier build's lists keep their readings and gain none, and that `watch` is quick on a grid of more than 4 GiB (`test/watch.py`).
+- That probes which are seldom due add at most half to a small grid's time (`test/speed.py`).
 - That a damaged or lost probe log is reported, and lets the pass that's under way finish.
 - That a full disk doesn't keep out a later run that fits, and that a run outlives the reader of its output.
 - That the smallest ring lets a pass end, and that the files stay within the scratch formula.

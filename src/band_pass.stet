@@ -351,13 +351,14 @@ fn step_band(
   margin = bands.steps - earlier_steps - steps
   below = taps[taps.partition_point(tap => tap.y < first_row - steps)..]
   reached = below[..below.partition_point(tap => tap.y < first_row + height - 1)]
+  due = reached.filter(tap => tap.due_after(earlier_steps) <= earlier_steps + steps)
   traces.clear()
-  for tap in reached { traces.push(Trace(band, tap.y - first_row, margin + tap.x)) }
+  for tap in due { traces.push(Trace(band, tap.y - first_row, margin + tap.x)) }
 
   held.advance(edit band, first_row, edges, edit traces)
   for at, traced in traces {
     (first, end) = traced.steps_in(height, steps)
-    Recording.add(reached[at].probe, earlier_steps + first, traced.values[first..end])
+    Recording.add(due[at].probe, earlier_steps + first, traced.values[first..end])
   }
 
   _ = Relay.swap_stage(index, held)

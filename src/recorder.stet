@@ -37,11 +37,13 @@ pub fn Recorder.idle(mark: LogMark?) -> Recorder { Recorder { output: :idle(mark
 pub fn Recorder.new(take log: Log, list: [Probe], from_step: Step) -> Recorder {
   if list.is_empty() { return Recorder.idle(log.mark) }
 
-  var taps = List.filled_by(list.size, at => Tap { probe: at, x: list[at].x, y: list[at].y })
-  taps.sort_by_int(tap => tap.y)
-  gauges = list.map(probe => {
-    Gauge { interval: probe.interval, next_due: probe.interval - from_step % probe.interval }
+  var taps = List.filled_by(list.size, at => {
+    Probe { x, y, interval, .. } = list[at]
+    Tap { probe: at, x, y, interval, next_due: interval - from_step % interval }
   })
+
+  gauges = taps.map(tap => Gauge { interval: tap.interval, next_due: tap.next_due })
+  taps.sort_by_int(tap => tap.y)
 
   log.reserve_buffer()
   synced = log.mark
@@ -67,6 +69,7 @@ pub fn Recorder.taps_in(self, area: Rect, steps: Int) -> List<Tap> {
 }
 
 // `values` has the probe's cell after each of the steps that follow the pass's first `steps_done`.
+// Steps at which it isn't due may be left out between calls.
 pub inline fn Recorder.add(edit self, probe: Size, steps_done: Int, values: [u32]) fails io.Error {
   require values.size <= @slot_size
 

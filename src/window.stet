@@ -92,8 +92,8 @@ spec fn Window.is_enough(self, grid: Grid, tile: Rect, steps: Int) -> Bool {
 // Advances the cells of `tile`, given a window that reaches `steps` cells beyond it or ends where
 // the grid does. The window's other cells are left with no meaning.
 //
-// The taps are in the tile, from top to bottom. Every few steps, `record` is given each one's
-// probe, the number of steps before those, and its cell's value after each of them.
+// The taps are in the tile, from top to bottom. For a few steps around each at which one is due,
+// `record` is given its probe, the number of steps before those, and its cell's value after each.
 pub fn Window.advance<E>(
   edit self,
   tile: Rect,
@@ -120,16 +120,18 @@ pub fn Window.advance<E>(
   }
 
   bands = band_count(@area.height(), @buffers.size)
-  var steps_left = steps, histories = List.filled(taps.size, [u32(0); max_depth]), held: Size = 0
+  var schedule = Schedule(taps), histories = List.filled(taps.size, [u32(0); max_depth])
+  var steps_left = steps, held: Size = 0
   while steps_left > 0 {
     // The cells that the tile still depends on are right so far.
     invariant 0 <= steps_left <= steps
       and @follows((old self).as_grid(), steps - steps_left, tile.grown(steps_left, @area))
 
     // So are the values that the taps hold, which are those of the latest steps.
+    invariant are_in_order(schedule.followed, tile) and schedule.followed.size <= histories.size
     invariant all_have_values(
       histories,
-      taps,
+      schedule.followed,
       @area,
       (old self).as_grid(),
       steps - steps_left - held,
@@ -137,10 +139,12 @@ pub fn Window.advance<E>(
       held,
     )
 
-    spec (before, earlier) = (self, histories)
     depth = min(steps_left, @depth)
+    if held == 0 { schedule.choose(taps, steps - steps_left, depth) }
+    followed = schedule.followed[..]
+    spec (before, earlier) = (self, histories)
     steps_left -= depth
-    @sweep(tile.grown(steps_left, @area), Sweep { bands, depth }, taps, edit histories, held)
+    @sweep(tile.grown(steps_left, @area), Sweep { bands, depth }, followed, edit histories, held)
     proof sweeps_add_up(
       (old self).as_grid(),
       before,
@@ -155,7 +159,7 @@ pub fn Window.advance<E>(
       (old self).as_grid(),
       before,
       tile,
-      taps,
+      followed,
       earlier,
       histories,
       steps - steps_left - depth,
@@ -166,8 +170,8 @@ pub fn Window.advance<E>(
     held += depth
 
     // A small window's sweeps are so short that a call after each would take longer than they do.
-    if held + @depth > max_depth or steps_left == 0 {
-      for at, tap in taps {
+    if held + @depth > max_depth or steps - steps_left >= min(steps, schedule.last_due) {
+      for at, tap in followed {
         (steps_done, values) = (steps - steps_left - held, histories[at][..held])
         proof tap_is_enough(old self, tile, steps, tap, steps_done, values)
         hand_over(tap, steps_done, values, record)
@@ -220,7 +224,7 @@ fn Window.sweep(
   edit histories: [History],
   held: Size,
 ) {
-  require held + sweep.depth <= max_depth, histories.size == taps.size
+  require held + sweep.depth <= max_depth, histories.size >= taps.size
   proved require are_in_order(taps, target)
   claim @follows((old self).as_grid(), sweep.depth, target)
   claim keep_values(old histories, histories, held)

@@ -15,7 +15,9 @@ fn check_tile(grid: Dimensions, tile: Rect, steps: Int, core_count: Side) {
   // Every cell of the tile is tapped.
   var taps = List<Tap>()
   for y in tile.top..tile.bottom {
-    for x in tile.left..tile.right { taps.push(Tap { probe: taps.size, x, y }) }
+    for x in tile.left..tile.right {
+      taps.push(Tap { probe: taps.size, x, y, interval: 1, next_due: 1 })
+    }
   }
 
   var tapped = taps.map(_ => List<u32>())
@@ -62,4 +64,31 @@ test "tall windows, with deep sweeps and several bands" {
 test "bands that are thinner than a sweep is deep" {
   tile = Rect { left: 0, top: 130, right: 2, bottom: 131 }
   check_tile(Dimensions { width: 2, height: 262 }, tile, 129, 2)
+}
+
+type Wait = Int where 1 <= it <= 100
+
+test "a tap is handed over at each step where it's due, and at none that's far from one" (
+  waits: List<(Wait, Wait)>,
+  steps: u8,
+) {
+  // Their sweeps take 1, 3 and 16 steps.
+  size = Dimensions { width: 1, height: each(2, 70, 490) }
+  taps = List.filled_by(waits.size, probe => {
+    (interval, wait) = waits[probe]
+    Tap { probe, x: 0, y: 1, interval, next_due: min(wait, interval) }
+  })
+
+  var window = Window.new(size.area(), size), handed = taps.map(_ => Set<Int>())
+  window.advance(size.area(), steps, taps, (probe, steps_done, values) => {
+    for at in 0..values.size { handed[probe].add(steps_done + at + 1) }
+  })
+
+  for tap in taps {
+    for step in tap.next_due..=steps by tap.interval { expect handed[tap.probe].has(step) }
+    for step in handed[tap.probe] {
+      past_due = (step - tap.next_due).floor_mod(tap.interval)
+      expect min(past_due, tap.interval - past_due) < max_depth
+    }
+  }
 }

@@ -12,6 +12,62 @@ fn are_taps_of(taps: [Tap], area: Rect) -> Bool {
     and taps.map(tap => tap.y).is_sorted()
 }
 
+// Chooses the taps that the sweeps follow, so that one costs nothing until it's nearly due.
+type Schedule {
+  next_due: List<Int>,  // for each tap
+  followed: List<Tap> = [],
+  last_due: Int = 0,    // They needn't be followed past this step.
+  changes_at: Int = 0,  // The same taps will do for the steps before this one.
+}
+
+const no_step = Int.max_value()
+
+fn Schedule.new(taps: [Tap]) -> Schedule { Schedule { next_due: taps.map(tap => tap.next_due) } }
+
+// Chooses for a new history, which begins with a sweep of `depth` steps.
+inline fn Schedule.choose(edit self, taps: [Tap], steps_done: Int, depth: Side) {
+  // Sweeps that follow no tap keep no history, so the next can choose again.
+  reach = steps_done + if @followed.is_empty() { depth } else { max_depth }
+  if reach >= @changes_at { @choose_again(taps, steps_done) }
+}
+
+fn Schedule.choose_again(edit self, taps: [Tap], steps_done: Int) {
+  claim @followed.size <= taps.size
+  claim every area: Rect {
+    if are_in_order(taps, area) { are_in_order(@followed, area) }
+  }
+
+  @followed.clear()
+  var last_due = 0, changes_at = no_step
+  reach = steps_done + max_depth
+  for at, edit next_due in @next_due {
+    invariant @followed.size <= at and @followed.size <= taps.size
+    invariant every area: Rect {
+      if are_in_order(taps, area) {
+        are_in_order(@followed, area) and every kept in @followed {
+          every later in at..taps.size { kept.y <= taps[later].y }
+        }
+      }
+    }
+
+    if next_due <= steps_done { next_due = taps[at].due_after(steps_done) }
+    if next_due > reach {
+      changes_at = min(changes_at, next_due)
+      continue
+    }
+
+    // It's due in every history, or else just once in this one.
+    @followed.push(taps[at])
+    if taps[at].interval <= max_depth {
+      last_due = no_step
+    } else {
+      (last_due, changes_at) = (max(last_due, next_due), 0)
+    }
+  }
+
+  (@last_due, @changes_at) = (last_due, changes_at)
+}
+
 // The number of taps that are above a row.
 fn count_above(taps: [Tap], row: Int) -> Size {
   proved require are_sorted(taps)

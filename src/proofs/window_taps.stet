@@ -195,7 +195,7 @@ proof fn histories_add_up(
   spec area = before.area
 
   require area.contains(tile), are_in_order(taps, tile), start.size == before.as_grid().size
-  require step >= 0, 0 <= steps_left <= Int.max_value() - depth, now.size == taps.size
+  require step >= 0, 0 <= steps_left <= Int.max_value() - depth, now.size >= taps.size
 
   spec source = tile.grown(steps_left + depth, area)
 
