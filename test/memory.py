@@ -20,14 +20,14 @@ OWN_MEMORY = 5 * MIB
 KEPT_BETWEEN_PASSES = 5 * MIB
 
 
-def make_grid(width, height):
-    """The values grow from row to row, so a pass in bands goes through every packing."""
+def make_grid(width, height, is_graded=True):
+    """Graded values grow from row to row, so a pass in bands goes through every packing."""
     noise = int.from_bytes(random.Random(1).randbytes(4 * width), "little")
     ones = int.from_bytes(b"\1\0\0\0" * width, "little")
     os.mkdir("grid")
     with open("grid/cells", "wb") as file:
         for y in range(height):
-            highest = (2 << (y * 32 // height)) - 1
+            highest = (2 << (y * 32 // height if is_graded else 31)) - 1
             file.write((noise & (ones * highest)).to_bytes(4 * width, "little"))
     subprocess.check_call([PROGRAM, "init", "grid", f"--width={width}", f"--height={height}"])
 
@@ -91,6 +91,17 @@ def check(method, width, height, steps, memory, passes=1, cores=4, short_by=0, w
     allowed = planned + OWN_MEMORY + (KEPT_BETWEEN_PASSES if passes > 1 else 0)
     print(f"{lines[-1]}: the peak was {peak:,}")
     assert planned <= memory and peak <= allowed, f"{peak:,} is more than {allowed:,}"
+
+
+def check_allowance(width, height, steps, to_step, memory, allowance, is_watched):
+    """The passes may be of any kinds, and the cells use all 32 bits."""
+    make_grid(width, height, is_graded=False)
+    if is_watched:
+        watch(width, range(height))
+    lines, peak = run([f"--to={to_step}", f"--max-steps-per-pass={steps}", f"--memory={memory}"], 4)
+    shutil.rmtree("grid")
+    print(f"{lines[0]}, and {len(lines) - 1} more: the peak was {peak:,}")
+    assert peak <= memory + allowance, f"{peak:,} is more than {memory + allowance:,}"
 
 
 def draw(rng, low, high):
@@ -170,6 +181,11 @@ def main():
     check("bands", 16384, 2048, 400, 256 * MIB, watched_rows=range(0, 2048, 2))
     check("bands", 16384, 512, 24, 16 * MIB, passes=30, watched_rows=[300])
     check("bands", 512, 64, 16, 2 * MIB, passes=300, watched_rows=[3])
+
+    # Bands that take all of the memory follow tiles that did.
+    for is_watched in [False, True, False, True]:
+        allowance = OWN_MEMORY + KEPT_BETWEEN_PASSES
+        check_allowance(5641, 1920, 553, 1363, 28400 * 1024, allowance, is_watched)
 
     rng = random.Random(1)
     for _ in range(10):
