@@ -6,9 +6,9 @@ import ./window { Window, spare_rows }
 
 part proofs/cell_file
 
-// Larger reads and writes are no faster. The plan has no room for a buffer, since a sweep takes the
-// window's spare rows, so this much counts as the program's own memory.
-const batch_bytes = 256 * 1024
+// Larger reads and writes are hardly faster. The plan has no room for a buffer, since a sweep takes
+// the window's spare rows, so this much counts as the program's own memory.
+const batch_bytes = 64 * 1024
 
 // A part of a file that holds `area` row by row, from the byte at `start`.
 pub data Region { start: Int, area: Rect }

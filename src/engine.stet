@@ -4,6 +4,7 @@ import ./band_pass
 import ./directory { Directory, GridFile }
 import ./folder
 import ./geometry { Side }
+import ./heap
 import ./journal { Contents, Journal, LogMark, Step, lost_log }
 import ./method { AnyPass }
 import ./passes
@@ -147,12 +148,12 @@ pub fn run(dir: Directory, request: Request, announce: fn(AnyPass)) -> Journal {
 
   trim_log(dir, found.mark)
   save_again(dir, found)
-  var stations = Stations(), is_first = true
+  var stations = Stations(), previous: AnyPass? = none
   loop {
     invariant folder.has_journaled(dir, journal)
 
     if journal is :even(..) { dir.remove(:scratch) }
-    var recorder = open_recorder(dir, journal, mark, is_first) catch Damaged(damage) {
+    var recorder = open_recorder(dir, journal, mark, previous is none) catch Damaged(damage) {
       if journal is :even(..) { fail damage }
 
       // The grid comes first. This mark has the damage reported once the pass is finished.
@@ -165,11 +166,14 @@ pub fn run(dir: Directory, request: Request, announce: fn(AnyPass)) -> Journal {
     // Until a pass journals its first overwrite, another run may plan a new one.
     if journal is :even(..) { make_scratch(dir, pass) }
 
+    // This pass may need all of the memory, so the last one's buffers go unless it can reuse them.
+    if previous is some(last) and not last.has_buffers_of(pass) {
+      stations = Stations()
+      heap.trim(last.needs().memory)
+    }
+
     journal = match pass {
-      :in_tiles(start) => {
-        stations = Stations()  // The tiles need that memory.
-        passes.finish(dir, cells, start, edit recorder)
-      }
+      :in_tiles(start) => passes.finish(dir, cells, start, edit recorder)
       :in_bands(start) => band_pass.finish(dir, cells, start, edit recorder, edit stations)
     } catch io.Error(error) {
       // The first error is the one to report.
@@ -180,7 +184,7 @@ pub fn run(dir: Directory, request: Request, announce: fn(AnyPass)) -> Journal {
       fail error
     }
 
-    (mark, is_first) = (recorder.synced, false)
+    (mark, previous) = (recorder.synced, pass)
   }
 }
 

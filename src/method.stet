@@ -61,6 +61,14 @@ pub fn AnyPass.needs(self) -> Limits {
   Limits { memory, scratch: @scratch_file_bytes() + journal_allowance }
 }
 
+pub fn AnyPass.has_buffers_of(self, other: AnyPass) -> Bool {
+  match (self, other) {
+    (:in_tiles(pass), :in_tiles(next)) => pass.tiling == next.tiling
+    (:in_bands(pass), :in_bands(next)) => pass.bands == next.bands
+    else => false
+  }
+}
+
 pub fn AnyPass.fits(self, limits: Limits) -> Bool {
   @needs().memory <= limits.memory and @needs().scratch <= limits.scratch
 }
