@@ -1,7 +1,7 @@
 # Notes
 
 ## Open questions
-- Should `watch` read a probe that already has its reading at that step? The ticket reads every probe that's due, but rule 11 gives each reading once, and repeating a stopped `watch` would double them all. So it leaves out a probe whose name and cell were both read at that step, by a run or by an earlier `watch`, unless `--clear` drops that reading. A name that has moved to another cell is read, and so has two lines at that step.
+None.
 
 ## Rules that must always hold
 1. My finished grid equals a plain two-copy calculation in every cell.
@@ -45,7 +45,9 @@
 - `watch` refuses a bad list at its first bad line, before it takes a lock or reports anything about the grid. A good list is read to its end first, even if the folder has no journal yet.
 - A `watch` that fails with a disk error has stored both its list and its readings, or neither, and can be repeated. One that's stopped may leave a second log, which doesn't count, and which the next `watch` removes.
 - `readings` checks the whole probe log. `run` and `watch` check its size, its list, and its last 128 MiB or 10,000 records, whichever is less, so that a long history doesn't slow them. With an empty list, `run` skips that last check. `watch` also checks each earlier list that could have a reading at the grid's step.
-- The owner has settled that 100 probes may more than double the time of a grid of only a few hundred cells. On a larger one, they may at most double it.
+- The owner has settled that 100 probes may more than double the time of a grid of up to about 1,000 cells. On a larger one, they may at most double it.
+- A probe costs next to nothing at the steps where it isn't due. 1,000 at EVERY 1,000,000 may add at most half to the time of a 32 x 32 grid.
+- The owner has settled that `watch` leaves out a probe whose name and cell were both read at that step, by a run or by an earlier `watch`, unless `--clear` drops that reading. A name that has moved to another cell is read, and so has two lines at that step.
 - A run that finds damage exits with 1 even if it has no step to take, and so does a `watch` without `--clear`. `plan`, `status` and `show` don't look for it.
 - Putting back a true copy of the probe log mends the damage, unless a run has gone on with a pass without it.
 - A disk error on the probe log isn't damage. The run stops, even in the middle of a pass, so that no reading is lost.

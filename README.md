@@ -46,9 +46,9 @@ A probe names a cell to read, from the step where it's given, and even at the st
 - A line has at most 4,096 bytes, not counting its ending, even if it's blank. `watch` stops at the first bad line, so a wrong file of any size is refused at once, in under 5 MiB.
 - A probe is read at each step that's a multiple of its EVERY, counting from `init`, so every probe is read at step 0. `watch` takes the readings at the grid's own step, and runs take the later ones. Probes change neither the grid nor the passes.
 - `watch` stores both the new list and its readings, or neither. It's refused in the middle of a pass, and if `cells` has the wrong size or can't be read. Earlier readings stay, unless you give `--clear`.
-- If a probe's name and cell already have a reading at that step, `watch` doesn't add another. So you can repeat it, or add a probe to your list, and get no line twice.
+- If a probe's name and cell already have a reading at that step, `watch` doesn't add another. So you can repeat it, or add a probe to your list, and get no line twice. Careful: that holds even if you've edited the cell by hand since. Only `--clear` replaces its reading at that step, and that drops all the earlier readings too.
 - `readings` prints `step,probe,value` and then the readings of `watch` and of finished passes. They go by step, then from the earliest list to the latest, and then in their list's order. It takes under 5 MiB.
-- The lists and readings are in the folder's `probe-log-1` or `probe-log-2`, which the journal refers to, so copy them together. The log doesn't count toward `--scratch`. A reading takes up to 4 bytes if its probe has many in a pass, and about 20 if it has one. If they fill the disk, make room and repeat the run.
+- The lists and readings are in the folder's `probe-log-1` or `probe-log-2`, which the journal refers to, so copy them together. The log doesn't count toward `--scratch`. A reading takes up to 4 bytes if its probe has many in a pass, and about 20 if it has one. Beside a probe that's read far more often, it may take nearly 20 either way. If they fill the disk, make room and repeat the run.
 
 If the log is damaged or lost, `readings` says so and exits with 1, perhaps after some right lines. A run that finds damage finishes any pass that's under way, begins no other, and exits with 1. `watch` with `--clear` then starts afresh.
 
@@ -118,7 +118,7 @@ These are with 100 probes in random cells, read at every step. Each time is the 
 | 12 x 10 | 10,000,000 | 1, in one tile | 2.2 s | 4.2 s |
 | 100 x 1 | 20,000,000 | 1, in one tile | 1.9 s | 8.5 s |
 
-A reading at every step costs 2 to 5 ns, so 100 probes can more than double the time of a grid of only a few hundred cells. A probe costs next to nothing at the steps where it isn't due: 1,000 at EVERY 1,000,000 add nothing that can be measured to a 32 x 32 grid's run. A reading that's seldom taken costs about 15 ns if the probes are due together, and up to about 1 µs if each is due in its own time. `readings` prints tens of millions of lines a second, or fewer after a very long pass in several tiles.
+A reading at every step costs 2 to 5 ns, so 100 probes can more than double the time of a grid of up to about 1,000 cells. A probe costs next to nothing at the steps where it isn't due: 1,000 at EVERY 1,000,000 add nothing that can be measured to a 32 x 32 grid's run. A reading that's seldom taken costs about 15 ns if the probes are due together, and up to about 1 µs if each is due in its own time. `readings` prints tens of millions of lines a second, or fewer after a very long pass in several tiles.
 
 `watch` took 0.01 s for 1,000 probes in random cells of the 4 GiB grid, and 0.05 s with none of it in the system's cache. With 570 MB of earlier readings, it took 0.09 s.
 
@@ -130,7 +130,7 @@ The rules about files go by their names within the folder, and assume that nobod
 
 For keeping to one grid:
 
-- A command opens its folder at most once, and reads and changes the grid's files only through that handle. `status` and `plan` read the journal by its path instead, and change nothing. Finding where a link inside the folder leads is only tested.
+- A command opens its folder at most once, and reads and changes the grid's files only through that handle. That leaves out `status` and `plan`, which read only the journal, and the list that `watch` is given. Finding where a link inside the folder leads is only tested.
 
 For the locks:
 
