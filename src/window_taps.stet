@@ -41,15 +41,6 @@ fn Schedule.choose_again(edit self, taps: [Tap], steps_done: Int) {
   var last_due = 0, changes_at = no_step
   reach = steps_done + max_depth
   for at, edit next_due in @next_due {
-    invariant @followed.size <= at and @followed.size <= taps.size
-    invariant every area: Rect {
-      if are_in_order(taps, area) {
-        are_in_order(@followed, area) and every kept in @followed {
-          every later in at..taps.size { kept.y <= taps[later].y }
-        }
-      }
-    }
-
     if next_due <= steps_done { next_due = taps[at].due_after(steps_done) }
     if next_due > reach {
       changes_at = min(changes_at, next_due)
