@@ -20,6 +20,7 @@ pub fn print(dir: Directory, add: fn([u8]) fails io.Error, most_held: Size = bat
   claim never uses files except [files.read]
   claim never uses io.File.lock
   claim never uses io.Folder.lock
+  claim never uses io.lock
 
   var (opened, finished) = open(dir)
   add("step,probe,value\n")
