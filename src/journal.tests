@@ -57,3 +57,14 @@ test "so do two copies of a pass in bands" {
 
   expect 2 * encode(:banded(pass), largest_mark).size <= planner.journal_allowance
 }
+
+test "an unfinished pass has the bytes that earlier builds gave it" {
+  grid = Dimensions { width: 12, height: 13 }
+  tiling = Tiling { grid, tile: Dimensions { width: 4, height: 4 }, steps: 2 }
+  expect codec.hex(encode(:uneven(Pass(tiling, 7)), none))
+    == "c1aa1384f30db7a977de78e882df277559000083f30d019d16b582ff6e98fb04040282ff6e98fb0d0c09c018c30bae43b7"
+
+  bands = Banding { grid, steps: 2, piece_rows: 2, band_pieces: 3, workers: 4, ring_bytes: 900 }
+  expect codec.hex(encode(:banded(BandPass(bands, 7)), none))
+    == "c195f385ed0fb148d355316a77de00008609030c3a019d16b53de4e4fa02040282ff6e98fb0d0c19840303000981c1c4b4"
+}

@@ -1,3 +1,4 @@
+import codec
 import system { FakeDisk }
 import ./geometry { max_side }
 import ./grids { g }
@@ -66,4 +67,12 @@ test "the largest list fits in a record" {
   largest = Probe { ..probe("n".repeat(32), max_step, u32.max_value()), x: max_side, y: max_side }
   for _ in 0..2 { log.give(max_step, List.filled(max_probes, largest)) }
   expect log.current_probes() == List.filled(max_probes, largest)
+}
+
+test "a list has the bytes that earlier builds gave it" {
+  var log = new_log()
+  log.give(6, [probe("taken", 3, 500), probe("not_due", 4)])
+  expect codec.hex(Fs.files["g/probe-log-1"])
+    == "2e0000000183b1651ab58eeda205df30a54b8e6a8badf8b24574616b656e0319f401"
+      + "0000476e6f745f64756504e0000006e02e00000066e00faa"
 }
