@@ -104,7 +104,7 @@ fn begin_sample() {
   Fs.files["g/cells"] = plain.file_bytes(sample_cells(0))
   folder.init(g(), sample.grid)
   scratch.create(g(), sample.ring_bytes, 1 << 20)
-  folder.save_journal(g(), :banded(BandPass(sample, 0)), none)
+  folder.save_journal(g(), :in_bands(BandPass(sample, 0)), none)
 }
 
 fn run_quietly(asked: Request = request) {
@@ -134,7 +134,7 @@ fn expect_true_journal() {
   names = io.list_names("g").filter(name => name != "cells")
   expect names.sum(name => io.read("g/{name}").size) <= request.limits.scratch
 
-  :banded(pass) = folder.load_journal("g") else return expect_finished()
+  :in_bands(pass) = folder.load_journal("g") else return expect_finished()
   cells = io.read("g/cells").load_le32s(value => value)
   (done, saved) = (20 * pass.done_rows, 20 * pass.saved_rows())
   expect cells[..done] == sample_cells(5)[..done] and cells[saved..] == sample_cells(0)[saved..]

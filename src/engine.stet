@@ -6,8 +6,8 @@ import ./folder
 import ./geometry { Side }
 import ./heap
 import ./journal { Contents, Journal, LogMark, Step, lost_log }
-import ./method { AnyPass }
-import ./passes
+import ./method { Pass }
+import ./tile_pass
 import ./planner { Limits }
 import ./probe_log { Damaged, Log }
 import ./recorder { Recorder }
@@ -41,7 +41,7 @@ pub Refusal is Shown {
 }
 
 // Returns the pass to resume or begin, or none if the grid is at the requested step.
-pub fn next_pass(journal: Journal, request: Request) -> AnyPass? {
+pub fn next_pass(journal: Journal, request: Request) -> Pass? {
   // No pass overshoots or breaks a limit, even one that was begun with other limits.
   claim if succeeds and result is some(pass) {
     pass.to_step() <= request.to_step and pass.fits(request.limits)
@@ -65,8 +65,8 @@ pub fn next_pass(journal: Journal, request: Request) -> AnyPass? {
   }
 
   match journal {
-    :uneven(pass) => resume(:in_tiles(pass), request)
-    :banded(pass) => resume(:in_bands(pass), request)
+    :in_tiles(pass) => resume(:in_tiles(pass), request)
+    :in_bands(pass) => resume(:in_bands(pass), request)
     :even(grid, step) => {
       if step > request.to_step { fail Refusal.already_past(step) }
       if step == request.to_step { return none }
@@ -77,7 +77,7 @@ pub fn next_pass(journal: Journal, request: Request) -> AnyPass? {
   }
 }
 
-fn resume(pass: AnyPass, request: Request) -> AnyPass {
+fn resume(pass: Pass, request: Request) -> Pass {
   claim if succeeds {
     result == pass and pass.to_step() <= request.to_step and pass.fits(request.limits)
   }
@@ -114,7 +114,7 @@ spec fn is_still_even(dir: Directory) -> Bool {
 }
 
 // Calls `announce` before each pass, and returns the last journal entry.
-pub fn run(dir: Directory, request: Request, announce: fn(AnyPass)) -> Journal {
+pub fn run(dir: Directory, request: Request, announce: fn(Pass)) -> Journal {
   claim if succeeds { result is :even(_, step) and step == request.to_step }
 
   // The scratch file is only dropped, or made anew, once every cell is durably at the same step.
@@ -148,7 +148,7 @@ pub fn run(dir: Directory, request: Request, announce: fn(AnyPass)) -> Journal {
 
   trim_log(dir, found.mark)
   save_again(dir, found)
-  var stations = Stations(), previous: AnyPass? = none
+  var stations = Stations(), previous: Pass? = none
   loop {
     invariant folder.has_journaled(dir, journal)
 
@@ -173,7 +173,7 @@ pub fn run(dir: Directory, request: Request, announce: fn(AnyPass)) -> Journal {
     }
 
     journal = match pass {
-      :in_tiles(start) => passes.finish(dir, cells, start, edit recorder)
+      :in_tiles(start) => tile_pass.finish(dir, cells, start, edit recorder)
       :in_bands(start) => band_pass.finish(dir, cells, start, edit recorder, edit stations)
     } catch io.Error(error) {
       // The first error is the one to report.
@@ -213,7 +213,7 @@ fn save_again(dir: Directory, found: Contents) {
 }
 
 // A file that doesn't fit has filled the disk, so it isn't left there.
-fn make_scratch(dir: Directory, pass: AnyPass) {
+fn make_scratch(dir: Directory, pass: Pass) {
   scratch.create(dir, pass.scratch_file_bytes(), pass.needs().memory) catch io.Error(error) {
     dir.remove(:scratch) catch io.Error(_) {}  // The first error is the one to report.
     fail error

@@ -3,7 +3,7 @@ import sim
 import system { FakeDisk }
 import ./geometry { Dimensions }
 import ./grids { g }
-import ./journal { Pass }
+import ./journal { TilePass }
 import ./plain
 import ./planner
 
@@ -39,12 +39,12 @@ fn expect_true_journal() {
 
   match folder.load_journal("g") {
     :even(_, step) => expect_step(step)
-    :uneven(pass) => expect_frontier(pass)
-    :banded(_) => panic("this grid is too narrow for bands")
+    :in_tiles(pass) => expect_frontier(pass)
+    :in_bands(_) => panic("this grid is too narrow for bands")
   }
 }
 
-fn expect_frontier(pass: Pass) {
+fn expect_frontier(pass: TilePass) {
   before = plain.after(start_cells(), grid.width, pass.from_step())
   after = plain.after(start_cells(), grid.width, pass.to_step)
   frontier = (pass.tile.row, pass.tile.column)

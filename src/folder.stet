@@ -95,9 +95,9 @@ pub spec fn has_journaled(dir: Directory, entry: Journal) -> Bool {
 // Does what `save_journal` does, for the thread that journals a pass in bands. It has its own name
 // because a claim can't ask for the last call of a function that other threads call.
 pub fn save_progress(dir: Directory, pass: BandPass, mark: LogMark?) {
-  claim if succeeds { has_replaced_journal(dir, :banded(pass), mark) }
+  claim if succeeds { has_replaced_journal(dir, :in_bands(pass), mark) }
 
-  dir.save(:journal, journal.encode(:banded(pass), mark))
+  dir.save(:journal, journal.encode(:in_bands(pass), mark))
 }
 
 pub fn remove_log(dir: Directory, number: LogNumber) { dir.remove(log_file(number)) }

@@ -7,38 +7,43 @@ import ./tiling { Tile, Tiling, first_tile, max_step }
 
 pub type Step = Int where 0 <= it <= max_step
 
-pub type Journal = even(grid: Dimensions, step: Step) | uneven(Pass) | banded(BandPass)
+pub type Journal = even(grid: Dimensions, step: Step) | in_tiles(TilePass) | in_bands(BandPass)
 
-pub Journal is Bytes { is_saved = true }
+// The cases are stored under the names that they first had.
+pub Journal is Bytes {
+  is_saved = true
+  in_tiles as "uneven"
+  in_bands as "banded"
+}
 
-// A pass that's under way. The tiles before `tile` are durably at `to_step`, and those after it are
-// still at `from_step()`.
-pub data Pass { tiling: Tiling, to_step: Step, tile: Tile, phase: Phase }
+// A pass in tiles that's under way. The tiles before `tile` are durably at `to_step`, and those
+// after it are still at `from_step()`.
+pub data TilePass { tiling: Tiling, to_step: Step, tile: Tile, phase: Phase }
   where tiling.steps <= to_step and tiling.has(tile)
 
 pub type Phase =
   | untouched    // The tile has its old values.
   | overwriting  // It may have any mix of old and new, and the scratch file has all the new ones.
 
-pub fn Pass.from_step(self) -> Step { @to_step - @tiling.steps }
+pub fn TilePass.from_step(self) -> Step { @to_step - @tiling.steps }
 
-pub fn Pass.new(tiling: Tiling, from_step: Step) -> Pass {
-  Pass { tiling, to_step: from_step + tiling.steps, tile: first_tile, phase: :untouched }
+pub fn TilePass.new(tiling: Tiling, from_step: Step) -> TilePass {
+  TilePass { tiling, to_step: from_step + tiling.steps, tile: first_tile, phase: :untouched }
 }
 
 // What to record once the tile's new values are durable in the grid.
-pub fn Pass.after_overwrite(self) -> Journal {
+pub fn TilePass.after_overwrite(self) -> Journal {
   // No tile is skipped or stepped twice, and the grid is only even once the last one is done.
   claim match result {
-    :uneven(next) => next == Pass { ..self, tile: next.tile, phase: :untouched }
+    :in_tiles(next) => next == TilePass { ..self, tile: next.tile, phase: :untouched }
       and @tiling.turn(next.tile) == @tiling.turn(@tile) + 1
     :even(grid, step) =>
       grid == @tiling.grid and step == @to_step and @tiling.turn(@tile) + 1 == @tiling.tile_count()
-    :banded(_) => false
+    :in_bands(_) => false
   }
 
   tile = @tiling.tile_after(@tile) else return :even(@tiling.grid, @to_step)
-  :uneven(Pass { ..self, tile, phase: :untouched })
+  :in_tiles(TilePass { ..self, tile, phase: :untouched })
 }
 
 // A pass in bands that's under way. The rows above `done_rows` are durably at `to_step`. The rest
@@ -66,8 +71,8 @@ pub fn BandPass.first_needed(self) -> Size { @bands.first_needed(@done_rows) }
 pub fn Journal.grid(self) -> Dimensions {
   match self {
     :even(grid, _) => grid
-    :uneven(pass) => pass.tiling.grid
-    :banded(pass) => pass.bands.grid
+    :in_tiles(pass) => pass.tiling.grid
+    :in_bands(pass) => pass.bands.grid
   }
 }
 
@@ -75,8 +80,8 @@ pub fn Journal.grid(self) -> Dimensions {
 pub fn Journal.finished_step(self) -> Step {
   match self {
     :even(_, step) => step
-    :uneven(pass) => pass.from_step()
-    :banded(pass) => pass.from_step()
+    :in_tiles(pass) => pass.from_step()
+    :in_bands(pass) => pass.from_step()
   }
 }
 

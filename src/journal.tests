@@ -33,8 +33,8 @@ test "two copies of a journal with the largest numbers fit the planner's allowan
   }
 
   tile = Tile { column: tiling.columns() - 1, row: tiling.rows() - 1 }
-  pass = Pass { tiling, to_step: max_step, tile, phase: :overwriting }
-  expect 2 * encode(:uneven(pass), largest_mark).size <= planner.journal_allowance
+  pass = TilePass { tiling, to_step: max_step, tile, phase: :overwriting }
+  expect 2 * encode(:in_tiles(pass), largest_mark).size <= planner.journal_allowance
 }
 
 test "so do two copies of a pass in bands" {
@@ -55,16 +55,16 @@ test "so do two copies of a pass in bands" {
     ring_start: 1 << 56,
   }
 
-  expect 2 * encode(:banded(pass), largest_mark).size <= planner.journal_allowance
+  expect 2 * encode(:in_bands(pass), largest_mark).size <= planner.journal_allowance
 }
 
 test "an unfinished pass has the bytes that earlier builds gave it" {
   grid = Dimensions { width: 12, height: 13 }
   tiling = Tiling { grid, tile: Dimensions { width: 4, height: 4 }, steps: 2 }
-  expect codec.hex(encode(:uneven(Pass(tiling, 7)), none))
+  expect codec.hex(encode(:in_tiles(TilePass(tiling, 7)), none))
     == "c1aa1384f30db7a977de78e882df277559000083f30d019d16b582ff6e98fb04040282ff6e98fb0d0c09c018c30bae43b7"
 
   bands = Banding { grid, steps: 2, piece_rows: 2, band_pieces: 3, workers: 4, ring_bytes: 900 }
-  expect codec.hex(encode(:banded(BandPass(bands, 7)), none))
+  expect codec.hex(encode(:in_bands(BandPass(bands, 7)), none))
     == "c195f385ed0fb148d355316a77de00008609030c3a019d16b53de4e4fa02040282ff6e98fb0d0c19840303000981c1c4b4"
 }

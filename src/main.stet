@@ -10,7 +10,7 @@ import ./folder { FolderError }
 import ./geometry { Dimensions, Side }
 import ./holes
 import ./journal { Step }
-import ./passes
+import ./tile_pass
 import ./planner { Limits }
 import ./probe_log
 import ./probes
@@ -31,7 +31,7 @@ claim never uses folder.save_journal except [engine.run, folder.init, watch.repl
 claim never uses io.File.write_at except [
   holes.fill,
   scratch.create,
-  passes.visit,
+  tile_pass.visit,
   band_pass.save_piece,
   band_pass.overwrite_rows,
 ]

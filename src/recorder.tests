@@ -33,7 +33,7 @@ fn Scene.new(take start: List<u32>, grid: Dimensions, gap: Int, request: Request
 // The planner wouldn't choose bands for so small a grid.
 fn begin_in_bands(bands: Banding) {
   scratch.create(g(), bands.ring_bytes, 1 << 20)
-  folder.save_journal(g(), :banded(BandPass(bands, 0)), folder.load(g()).mark)
+  folder.save_journal(g(), :in_bands(BandPass(bands, 0)), folder.load(g()).mark)
 }
 
 fn Scene.run(self) {
@@ -252,8 +252,8 @@ test "a run that finds damage ends any pass and begins none, until the log is cl
   scene.run_until_power_cut(Int(changes) % max_changes(method), 0)
   step = match folder.load_journal("g") {
     :even(_, step) => step
-    :uneven(pass) => pass.to_step
-    :banded(pass) => pass.to_step
+    :in_tiles(pass) => pass.to_step
+    :in_bands(pass) => pass.to_step
   }
 
   harm_log(harm, position)

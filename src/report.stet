@@ -1,7 +1,7 @@
 // The lines that the commands print.
 import ./geometry { Dimensions }
-import ./journal { BandPass, Journal, Pass }
-import ./method { AnyPass }
+import ./journal { BandPass, Journal, TilePass }
+import ./method { Pass }
 
 fn size_text(size: Dimensions) -> Text { "{size.width} x {size.height}" }
 
@@ -9,12 +9,12 @@ pub fn status(journal: Journal) -> Text {
   grid = "{size_text(journal.grid())} cells"
   match journal {
     :even(_, step) => "{grid} at step {step}"
-    :uneven(pass) => {
+    :in_tiles(pass) => {
       done = "{pass.tiling.turn(pass.tile)} of {pass.tiling.tile_count()} tiles done"
       overwrite = if pass.phase is :overwriting { ", and the next being overwritten" } else { "" }
       "{grid} between steps {pass.from_step()} and {pass.to_step}, with {done}{overwrite}"
     }
-    :banded(pass) => {
+    :in_bands(pass) => {
       done = "{pass.done_rows} of {pass.bands.grid.height} rows done"
       open_rows = pass.saved_rows() - pass.done_rows
       overwrite = if open_rows > 0 { ", and the next {open_rows} being overwritten" } else { "" }
@@ -23,9 +23,9 @@ pub fn status(journal: Journal) -> Text {
   }
 }
 
-fn parts(pass: AnyPass) -> Text {
+fn parts(pass: Pass) -> Text {
   match pass {
-    :in_tiles(Pass { tiling, .. }) => {
+    :in_tiles(TilePass { tiling, .. }) => {
       "{tiling.tile_count().with_noun("tile", "tiles")} of {size_text(tiling.tile)}"
     }
     :in_bands(BandPass { bands, .. }) => {
@@ -35,7 +35,7 @@ fn parts(pass: AnyPass) -> Text {
   }
 }
 
-pub fn pass_summary(pass: AnyPass) -> Text {
+pub fn pass_summary(pass: Pass) -> Text {
   memory = "{pass.needs().memory.with_commas()} bytes of memory"
   scratch = "{pass.needs().scratch.with_commas()} of scratch"
   "steps {pass.from_step()} to {pass.to_step()}: {parts(pass)}, {memory}, {scratch}"

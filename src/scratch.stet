@@ -5,7 +5,7 @@ import ./cell_file { Region }
 import ./directory { Directory }
 import ./folder
 import ./geometry { cell_bytes }
-import ./journal { Pass }
+import ./journal { TilePass }
 import ./layout { Block }
 import ./tiling { Border, Tiling }
 import ./window { Window }
@@ -40,7 +40,7 @@ fn region_of(tiling: Tiling, block: Block) -> Region {
 
 // A block's checksum also covers its step number and its place in the grid, so a block that was
 // left in the slot by another tile or pass doesn't match.
-fn seal(cells_checksum: u32, pass: Pass, region: Region) -> [u8; 4] {
+fn seal(cells_checksum: u32, pass: TilePass, region: Region) -> [u8; 4] {
   area = region.area
   var checksum = cells_checksum
   for number in [pass.to_step, area.left, area.top, area.right, area.bottom] {
@@ -73,7 +73,7 @@ pub spec fn spares_borders(tiling: Tiling, block: Block, at: Int, size: Int) -> 
 }
 
 // Copies a block from the window. It isn't durable until the file is synced.
-pub fn save(file: io.File, pass: Pass, block: Block, window: Window) {
+pub fn save(file: io.File, pass: TilePass, block: Block, window: Window) {
   claim before io.File.write_at(written, at, bytes) {
     written.name == file.name and is_in_block(pass.tiling, block, at, bytes.size)
   }
@@ -98,7 +98,7 @@ pub fn save(file: io.File, pass: Pass, block: Block, window: Window) {
 }
 
 // Copies as much of a block as overlaps the window.
-pub fn load(file: io.File, pass: Pass, block: Block, edit window: Window) {
+pub fn load(file: io.File, pass: TilePass, block: Block, edit window: Window) {
   claim before io.File.read_at(source, at, buffer) {
     source.name == file.name and is_in_block(pass.tiling, block, at, buffer.size)
   }

@@ -19,10 +19,10 @@ fn save_and_load(tile: Tile, from_step: Int, damaged_byte: Int? = none) {
   for y in 0..2 { saved.row(area, y).copy_from(plain.noise(2, y)) }
   create(folder_at("."), file_bytes(halves), 16)
   file = open(folder_at("."), file_bytes(halves))
-  save(file, Pass.new(halves, 0), :new_values(first_tile), saved)
+  save(file, TilePass.new(halves, 0), :new_values(first_tile), saved)
   if damaged_byte is some(at) { file.write_at(at, [~io.read("scratch")[at]]) }
 
-  load(file, Pass.new(halves, from_step), :new_values(tile), edit loaded)
+  load(file, TilePass.new(halves, from_step), :new_values(tile), edit loaded)
   for y in 0..2 { expect loaded.row(area, y) == saved.row(area, y) }
 }
 

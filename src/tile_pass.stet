@@ -10,7 +10,7 @@ import ./cell_file { Region }
 import ./directory { Directory }
 import ./folder
 import ./geometry { Rect }
-import ./journal { Journal, Pass }
+import ./journal { Journal, TilePass }
 import ./layout
 import ./planner
 import ./recorder { Recorder }
@@ -19,14 +19,14 @@ import ./tiling { Border, reads }
 import ./window { Window }
 
 // Visits the remaining tiles, and returns the last journal entry, which is an even one.
-pub fn finish(dir: Directory, cells: io.File, start: Pass, edit recorder: Recorder) -> Journal {
+pub fn finish(dir: Directory, cells: io.File, start: TilePass, edit recorder: Recorder) -> Journal {
   claim if succeeds { result == :even(start.tiling.grid, start.to_step) }
   claim if succeeds { folder.has_journaled(dir, result) }
 
   // After the first, each visit takes up just what the journal has.
   claim before visit(pass: visited) {
     if folder.save_journal called {
-      last folder.save_journal(_, saved, _) returned _ and saved == :uneven(visited)
+      last folder.save_journal(_, saved, _) returned _ and saved == :in_tiles(visited)
     } else {
       visited == start
     }
@@ -40,23 +40,23 @@ pub fn finish(dir: Directory, cells: io.File, start: Pass, edit recorder: Record
     invariant pass.tiling == start.tiling and pass.to_step == start.to_step
 
     entry = visit(dir, cells, scratch_file, pass, edit recorder, edit window)
-    :uneven(next) = entry else return entry
+    :in_tiles(next) = entry else return entry
     pass = next
   }
 }
 
 // Whether the journal has recorded this tile's overwrite, with its step number.
-spec fn is_journaled(pass: Pass) -> Bool {
+spec fn is_journaled(pass: TilePass) -> Bool {
   pass.phase is :overwriting
     or (last folder.save_journal(_, saved, _) returned _
-      and saved == :uneven(Pass { ..pass, phase: :overwriting }))
+      and saved == :in_tiles(TilePass { ..pass, phase: :overwriting }))
 }
 
 fn visit(
   dir: Directory,
   cells: io.File,
   scratch_file: io.File,
-  pass: Pass,
+  pass: TilePass,
   edit recorder: Recorder,
   edit window: Window,
 ) -> Journal {
@@ -111,7 +111,7 @@ fn visit(
       prepare_tile(cells, scratch_file, pass, edit recorder, edit window)
       recorder.sync()
       scratch_file.sync()
-      folder.save_journal(dir, :uneven(Pass { ..pass, phase: :overwriting }), recorder.synced)
+      folder.save_journal(dir, :in_tiles(TilePass { ..pass, phase: :overwriting }), recorder.synced)
     }
     :overwriting => scratch.load(scratch_file, pass, :new_values(pass.tile), edit window)
   }
@@ -123,12 +123,12 @@ fn visit(
   entry
 }
 
-fn grid_region(pass: Pass) -> Region { Region { start: 0, area: pass.tiling.grid.area() } }
+fn grid_region(pass: TilePass) -> Region { Region { start: 0, area: pass.tiling.grid.area() } }
 
 fn prepare_tile(
   cells: io.File,
   scratch_file: io.File,
-  pass: Pass,
+  pass: TilePass,
   edit recorder: Recorder,
   edit window: Window,
 ) {
@@ -172,6 +172,6 @@ fn prepare_tile(
   scratch.save(scratch_file, pass, :new_values(pass.tile), window)
 }
 
-fn overwrite_tile(cells: io.File, pass: Pass, window: Window) {
+fn overwrite_tile(cells: io.File, pass: TilePass, window: Window) {
   _ = cell_file.write(cells, grid_region(pass), pass.tiling.area(pass.tile), window)
 }

@@ -28,7 +28,7 @@ test "a pass with any tiling gives the plain calculation's grid" (
   scratch.create(g(), scratch.file_bytes(tiling), planner.memory_needed(tiling))
 
   var recorder = Recorder.idle(none)
-  expect finish(g(), io.open_to_write("g/cells"), Pass.new(tiling, 7), edit recorder)
+  expect finish(g(), io.open_to_write("g/cells"), TilePass.new(tiling, 7), edit recorder)
     == :even(grid, 7 + steps)
   expect Fs.files["g/cells"] == plain.file_bytes(plain.after(start, grid.width, steps))
   expect folder.load_journal("g") == :even(grid, 7 + steps)
