@@ -7,12 +7,12 @@ import ./geometry { Side }
 import ./heap
 import ./journal { Contents, Journal, LogMark, Step, lost_log }
 import ./method { Pass }
-import ./tile_pass
 import ./planner { Limits }
 import ./probe_log { Damaged, Log }
 import ./recorder { Recorder }
 import ./scratch
 import ./stations { Stations }
+import ./tile_pass
 import ./tiling { Steps, Tiling }
 
 // The step is a total and not a count, so repeating a request never steps the grid too far.

@@ -10,7 +10,6 @@ import ./folder { FolderError }
 import ./geometry { Dimensions, Side }
 import ./holes
 import ./journal { Step }
-import ./tile_pass
 import ./planner { Limits }
 import ./probe_log
 import ./probes
@@ -18,6 +17,7 @@ import ./readings
 import ./report
 import ./sample
 import ./scratch
+import ./tile_pass
 import ./tiling { Steps }
 import ./watch
 

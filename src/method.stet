@@ -1,9 +1,9 @@
 // The two ways to take a pass. Bands are much faster, and tiles work with any grid and limits.
 import ./banding
 import ./geometry { Dimensions, Side }
-import ./journal { BandPass, TilePass, Step }
+import ./journal { BandPass, Step, TilePass }
 import ./planner { Limits, journal_allowance }
-import ./scratch
+import ./tile_scratch
 import ./tiling { Steps, Tiling }
 
 pub type Pass = in_tiles(TilePass) | in_bands(BandPass)
@@ -46,7 +46,7 @@ pub fn Pass.from_step(self) -> Step { @to_step() - @steps() }
 
 pub fn Pass.scratch_file_bytes(self) -> Int {
   match self {
-    :in_tiles(pass) => scratch.file_bytes(pass.tiling)
+    :in_tiles(pass) => tile_scratch.file_bytes(pass.tiling)
     :in_bands(pass) => pass.bands.ring_bytes
   }
 }

@@ -1,6 +1,6 @@
 // Chooses the tiling for a pass: first the most steps that fit, and then the best tile for them.
 import ./geometry { Dimensions, Side, cell_bytes }
-import ./layout
+import ./tile_layout
 import ./tiling { Steps, Tiling }
 import ./window
 
@@ -26,7 +26,7 @@ pub fn memory_needed(tiling: Tiling) -> Int {
 }
 
 pub fn scratch_needed(tiling: Tiling) -> Int {
-  cell_bytes * layout.file_size(tiling) + journal_allowance
+  cell_bytes * tile_layout.file_size(tiling) + journal_allowance
 }
 
 pub fn Limits.allow(self, tiling: Tiling) -> Bool {

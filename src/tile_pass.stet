@@ -11,10 +11,11 @@ import ./directory { Directory }
 import ./folder
 import ./geometry { Rect }
 import ./journal { Journal, TilePass }
-import ./layout
 import ./planner
 import ./recorder { Recorder }
 import ./scratch
+import ./tile_layout
+import ./tile_scratch
 import ./tiling { Border, reads }
 import ./window { Window }
 
@@ -33,7 +34,7 @@ pub fn finish(dir: Directory, cells: io.File, start: TilePass, edit recorder: Re
   }
 
   tiling = start.tiling
-  scratch_file = scratch.open(dir, scratch.file_bytes(tiling))
+  scratch_file = scratch.open(dir, tile_scratch.file_bytes(tiling))
   var window = Window.new(tiling.window(start.tile), planner.largest_window(tiling), cores.count())
   var pass = start
   loop {
@@ -77,8 +78,8 @@ fn visit(
     every border: Border {
       if not is_journaled(pass)
           and border.owner != pass.tile
-          and layout.is_needed(pass.tiling, border, pass.tile) {
-        scratch.is_clear_of(pass.tiling, :border(border), at, bytes.size)
+          and tile_layout.is_needed(pass.tiling, border, pass.tile) {
+        tile_scratch.is_clear_of(pass.tiling, :border(border), at, bytes.size)
       }
     }
   }
@@ -113,7 +114,7 @@ fn visit(
       scratch_file.sync()
       folder.save_journal(dir, :in_tiles(TilePass { ..pass, phase: :overwriting }), recorder.synced)
     }
-    :overwriting => scratch.load(scratch_file, pass, :new_values(pass.tile), edit window)
+    :overwriting => tile_scratch.load(scratch_file, pass, :new_values(pass.tile), edit window)
   }
 
   overwrite_tile(cells, pass, window)
@@ -136,7 +137,7 @@ fn prepare_tile(
   claim before Window.advance(_, _, _, _, _) {
     every border: Border {
       if pass.tiling.saves(border) and reads(pass.tile, border) {
-        scratch.load(block: :border(border)) returned _
+        tile_scratch.load(block: :border(border)) returned _
       }
     }
   }
@@ -144,7 +145,7 @@ fn prepare_tile(
   claim before Window.advance(_, _, _, _, _) {
     every border: Border {
       if pass.tiling.saves(border) and border.owner == pass.tile {
-        scratch.save(block: :border(border)) returned _
+        tile_scratch.save(block: :border(border)) returned _
       }
     }
   }
@@ -157,11 +158,11 @@ fn prepare_tile(
   unvisited_rows = Rect { ..window.area, top: area.top }
   _ = cell_file.read(cells, grid_region(pass), unvisited_rows, edit window)
   for border in tiling.borders_read_by(pass.tile) {
-    scratch.load(scratch_file, pass, :border(border), edit window)
+    tile_scratch.load(scratch_file, pass, :border(border), edit window)
   }
 
   for border in tiling.borders_saved_by(pass.tile) {
-    scratch.save(scratch_file, pass, :border(border), window)
+    tile_scratch.save(scratch_file, pass, :border(border), window)
   }
 
   taps = recorder.taps_in(area, tiling.steps)
@@ -169,7 +170,7 @@ fn prepare_tile(
     recorder.add(probe, steps_done, values)
   })
 
-  scratch.save(scratch_file, pass, :new_values(pass.tile), window)
+  tile_scratch.save(scratch_file, pass, :new_values(pass.tile), window)
 }
 
 fn overwrite_tile(cells: io.File, pass: TilePass, window: Window) {

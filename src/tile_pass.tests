@@ -2,6 +2,7 @@ import system { FakeDisk }
 import ./geometry { Dimensions }
 import ./grids { g }
 import ./plain
+import ./tile_scratch
 import ./tiling { Tiling }
 
 with Fs, Disk, FileInfo, FileControl = FakeDisk.new()
@@ -25,7 +26,7 @@ test "a pass with any tiling gives the plain calculation's grid" (
   tiling = Tiling { grid, tile, steps }
   start = plain.noise(grid.area().cell_count(), steps)
   Fs.files["g/cells"] = plain.file_bytes(start)
-  scratch.create(g(), scratch.file_bytes(tiling), planner.memory_needed(tiling))
+  scratch.create(g(), tile_scratch.file_bytes(tiling), planner.memory_needed(tiling))
 
   var recorder = Recorder.idle(none)
   expect finish(g(), io.open_to_write("g/cells"), TilePass.new(tiling, 7), edit recorder)

@@ -1,4 +1,4 @@
-// Where each block goes in the scratch file. Positions and sizes here count cells.
+// Where a pass in tiles puts each block in the scratch file. Positions and sizes here count cells.
 //
 // The file has one slot for a tile's new values, two for right borders, and a ring of slots for
 // bottom borders. A border is dropped when a later one is written over it. Every slot has room for
@@ -6,7 +6,7 @@
 import ./geometry { Rect }
 import ./tiling { Border, Tile, Tiling, reads }
 
-part proofs/layout
+part proofs/tile_layout
 
 pub type Block = new_values(Tile) | border(Border)
 

@@ -1,5 +1,5 @@
 // Lemmas for the claims about the scratch file's layout.
-part of layout
+part of tile_layout
 
 // A block fits its slot, and the slot is in the part of the file for that kind of block.
 proof fn block_is_in_its_part(tiling: Tiling, block: Block) {

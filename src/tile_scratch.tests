@@ -17,8 +17,8 @@ fn save_and_load(tile: Tile, from_step: Int, damaged_byte: Int? = none) {
   area = halves.area(first_tile)
   var saved = Window.new(area, halves.tile), loaded = Window.new(area, halves.tile)
   for y in 0..2 { saved.row(area, y).copy_from(plain.noise(2, y)) }
-  create(folder_at("."), file_bytes(halves), 16)
-  file = open(folder_at("."), file_bytes(halves))
+  scratch.create(folder_at("."), file_bytes(halves), 16)
+  file = scratch.open(folder_at("."), file_bytes(halves))
   save(file, TilePass.new(halves, 0), :new_values(first_tile), saved)
   if damaged_byte is some(at) { file.write_at(at, [~io.read("scratch")[at]]) }
 
@@ -39,5 +39,5 @@ test "another tile's or another step's block is refused" {
 
 test "a file of the wrong size is refused" {
   io.save("scratch", "short")
-  expect open(folder_at("."), file_bytes(halves)) fails Damaged {}
+  expect scratch.open(folder_at("."), file_bytes(halves)) fails Damaged {}
 }
