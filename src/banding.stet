@@ -5,7 +5,7 @@
 import ./geometry { Dimensions, Side, cell_bytes }
 import ./packing { Packing }
 import ./stage { max_stage_steps }
-import ./strips { Shape }
+import ./strips { StripsShape }
 
 pub type RowCount = Int where 1 <= it <= 64
 pub type WorkerCount = Int where 1 <= it <= max_workers
@@ -59,7 +59,7 @@ pub fn Banding.stage_steps(self) -> Side {
   @steps.ceil_div(@stage_count())
 }
 
-pub fn Banding.band_shape(self) -> Shape {
+pub fn Banding.band_shape(self) -> StripsShape {
   stage.shape_for(@line_cells(), @stage_steps(), @band_rows())
 }
 
@@ -71,7 +71,7 @@ const most_rounding = 4 << 20
 pub fn Banding.memory_needed(self) -> Int {
   claim never panics
 
-  row = Shape { ..@band_shape(), height: 1 }.most_bytes()
+  row = StripsShape { ..@band_shape(), height: 1 }.most_bytes()
 
   // Each stage has two lists of rows, and each worker has one.
   strips = row * (2 * @steps + @workers * @band_rows())

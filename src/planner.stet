@@ -47,7 +47,7 @@ pub fn plan(grid: Dimensions, wanted: Steps, limits: Limits) -> Tiling? {
   }
 
   var best = try with_most_steps(grid, wanted, limits)
-  for shape in Shape.all {
+  for shape in TileShape.all {
     if with_largest_tile(shape, grid, best.steps, limits) is some(candidate)
         and cost(candidate) < cost(best) {
       best = candidate
@@ -58,14 +58,14 @@ pub fn plan(grid: Dimensions, wanted: Steps, limits: Limits) -> Tiling? {
 }
 
 // A tile that spans the grid one way saves no borders that way, so each shape has its own needs.
-table Shape | spans_width: Bool | spans_height: Bool {
-  whole     | true              | true
-  band      | true              | false
-  column    | false             | true
-  square    | false             | false
+table TileShape | spans_width: Bool | spans_height: Bool {
+  whole         | true              | true
+  full_width    | true              | false
+  full_height   | false             | true
+  square        | false             | false
 }
 
-fn shaped(shape: Shape, grid: Dimensions, steps: Steps, side: Steps) -> Tiling {
+fn shaped(shape: TileShape, grid: Dimensions, steps: Steps, side: Steps) -> Tiling {
   require steps <= side
 
   width = if shape.spans_width { grid.width } else { min(side, grid.width) }
@@ -85,7 +85,7 @@ fn with_smallest_tile(grid: Dimensions, steps: Steps, limits: Limits) -> Tiling?
     smallest_needs_least(other, steps)
   }
 
-  for shape in Shape.all {
+  for shape in TileShape.all {
     tiling = shaped(shape, grid, steps, steps)
     if limits.allow(tiling) { return tiling }
   }
@@ -114,7 +114,7 @@ fn with_most_steps(grid: Dimensions, wanted: Steps, limits: Limits) -> Tiling? {
   best
 }
 
-fn with_largest_tile(shape: Shape, grid: Dimensions, steps: Steps, limits: Limits) -> Tiling? {
+fn with_largest_tile(shape: TileShape, grid: Dimensions, steps: Steps, limits: Limits) -> Tiling? {
   claim if result is some(found) {
     found.grid == grid and found.steps == steps and limits.allow(found)
   }

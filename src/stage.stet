@@ -8,7 +8,7 @@ import cpu/simd512
 import ./model { Grid }
 import ./packing { Packing, field_of, lanes }
 import ./rule
-import ./strips { Shape, Strips, Vector, block, vector_at }
+import ./strips { Strips, StripsShape, Vector, block, vector_at }
 
 part proofs/stage, proofs/sweep, proofs/advance, proofs/traces
 
@@ -102,14 +102,14 @@ pub spec fn Frame.is_traced(self, traces: [Trace], band: Strips, steps: Int, don
 pub type Stage { above: Strips, middle: Strips }
 
 // The shape of rows that can take this many steps in one stage.
-pub fn shape_for(cell_count: Size, most_steps: Size, height: Size) -> Shape {
-  Shape { cell_count, overhang: 2 * most_steps, height }
+pub fn shape_for(cell_count: Size, most_steps: Size, height: Size) -> StripsShape {
+  StripsShape { cell_count, overhang: 2 * most_steps, height }
 }
 
 pub fn Stage.new(band: Strips, steps: Size) -> Stage {
   require 2 * steps <= band.shape.overhang
 
-  shape = Shape { ..band.shape, height: steps }
+  shape = StripsShape { ..band.shape, height: steps }
   Stage { above: Strips(shape, band.packing), middle: Strips(shape, band.packing) }
 }
 
@@ -229,7 +229,7 @@ simd fn Stage.sweep(
     2 * @steps() <= band.shape.overhang,
     first_step < end_step <= @steps()
 
-  spec input = Sweep.of(old self, old band, first_step, end_step)
+  spec input = StageSweep.of(old self, old band, first_step, end_step)
   claim input.is_done(@rows_with(band), band.length() + 2 * @steps())
 
   spec tracing = tracing_of(old self, old band, first_step, end_step, old traces)

@@ -16,32 +16,32 @@ pub const vector_bytes = lanes * word_bytes
 // The vectors that are stepped together. A row has room for a block on either side.
 pub const block = 8
 
-pub data Shape {
+pub data StripsShape {
   cell_count: Size,  // in a line
   overhang: Size,    // the vectors that `extend` adds to a line
   height: Size,
 } where 0 < cell_count <= 3 * max_side and overhang <= cell_count
 
 // From the start of one row to the next. It's odd, which spreads a column over the cache's sets.
-fn Shape.stride_in(self, packed: Packing) -> Size {
+fn StripsShape.stride_in(self, packed: Packing) -> Size {
   (packed.vector_count(@cell_count) + @overhang + 2 * block + 2) | 1
 }
 
-pub fn Shape.has_lines_of(self, other: Shape) -> Bool {
+pub fn StripsShape.has_lines_of(self, other: StripsShape) -> Bool {
   @cell_count == other.cell_count and @overhang == other.overhang
 }
 
-pub fn Shape.most_bytes(self) -> Int { vector_bytes * @stride_in(packing.widest) * @height }
+pub fn StripsShape.most_bytes(self) -> Int { vector_bytes * @stride_in(packing.widest) * @height }
 
 pub type Strips {
-  pub readonly shape: Shape,
+  pub readonly shape: StripsShape,
   pub readonly packing: Packing,
   pub vectors: List<Vector>,
 }
 
 // There's room for the widest packing, which takes no memory until it's used. A new list for each
 // wider packing would leave the old ones in the heap, beyond the memory limit.
-pub fn Strips.new(shape: Shape, packed: Packing) -> Strips {
+pub fn Strips.new(shape: StripsShape, packed: Packing) -> Strips {
   var rows = Strips { shape, packing: packed, vectors: [] }
   rows.vectors.reserve(shape.most_bytes() / vector_bytes)
   rows.reuse(packed)

@@ -1,4 +1,4 @@
-// A part of the grid in memory, and the code that advances it in place.
+// A tile and its margin in memory, and the code that advances them in place.
 //
 // A rectangle is stepped as if it were the whole grid. Where it isn't, wrong values creep in from
 // its edge by one cell a step, so a margin of n cells keeps its middle right for n steps.
@@ -13,8 +13,8 @@ part window_taps, proofs/window, proofs/window_taps
 // The most steps in one sweep through memory. Deeper sweeps would outgrow a core's cache.
 const max_depth = 16
 
-// A shorter band isn't worth a core of its own.
-const min_band_rows = 128
+// A slab is the rows of a window that one core steps. A shorter one isn't worth a core of its own.
+const min_slab_rows = 128
 
 // `cells` holds `area` row by row. It may be longer, so that one buffer serves every tile.
 pub type Window { pub readonly area: Rect, cells: List<u32>, depth: Side, buffers: List<Buffers> }
@@ -29,7 +29,7 @@ pub fn Window.new(area: Rect, largest: Dimensions, core_count: Side = 1) -> Wind
     area,
     cells: List.filled(largest.area().cell_count(), u32(0)),
     depth: sweep.depth,
-    buffers: List.filled_by(sweep.bands, _ => Buffers(largest.width, sweep.depth)),
+    buffers: List.filled_by(sweep.slabs, _ => Buffers(largest.width, sweep.depth)),
   }
 }
 
@@ -48,19 +48,19 @@ pub fn Window.row(self, part: Rect, y: Coordinate) -> edit [u32] {
 pub fn spare_rows(height: Side) -> Size { 5 + height / 8 }
 
 // How a sweep is shared among the cores, and how many steps it takes.
-data Sweep { bands: Side, depth: Side }
+data Sweep { slabs: Side, depth: Side }
 
-fn band_count(height: Side, core_count: Side) -> Side {
-  (height / min_band_rows).clamp(1, core_count)
+fn slab_count(height: Side, core_count: Side) -> Side {
+  (height / min_slab_rows).clamp(1, core_count)
 }
 
-// Each band holds two rows for each step, one in transit, and `depth` rows of each neighbor.
+// Each slab holds two rows for each step, one in transit, and `depth` rows of each neighbor.
 fn choose_sweep(height: Side, core_count: Side) -> Sweep {
-  claim result.bands * (4 * result.depth + 1) <= spare_rows(height)
+  claim result.slabs * (4 * result.depth + 1) <= spare_rows(height)
 
-  bands = band_count(height, core_count)
-  rows_each = spare_rows(height) / bands
-  Sweep { bands, depth: min((rows_each - 1) / 4, max_depth) }
+  slabs = slab_count(height, core_count)
+  rows_each = spare_rows(height) / slabs
+  Sweep { slabs, depth: min((rows_each - 1) / 4, max_depth) }
 }
 
 // Whether the cells of `part` are the plain calculation's at a step.
@@ -119,7 +119,7 @@ pub fn Window.advance<E>(
     (old self).gives(tile, steps, tap, steps_done, values)
   }
 
-  bands = band_count(@area.height(), @buffers.size)
+  slabs = slab_count(@area.height(), @buffers.size)
   var schedule = Schedule(taps), histories = List.filled(taps.size, [u32(0); max_depth])
   var steps_left = steps, held: Size = 0
   while steps_left > 0 {
@@ -144,7 +144,7 @@ pub fn Window.advance<E>(
     followed = schedule.followed[..]
     spec (before, earlier) = (self, histories)
     steps_left -= depth
-    @sweep(tile.grown(steps_left, @area), Sweep { bands, depth }, followed, edit histories, held)
+    @sweep(tile.grown(steps_left, @area), Sweep { slabs, depth }, followed, edit histories, held)
     proof sweeps_add_up(
       (old self).as_grid(),
       before,
@@ -182,14 +182,14 @@ pub fn Window.advance<E>(
   }
 }
 
-// What a core holds as it sweeps a band. The lists are made once, since freed ones would stay in
+// What a core holds as it sweeps a slab. The lists are made once, since freed ones would stay in
 // the heap, beyond the memory limit.
 type Buffers {
-  above: List<u32>,  // old rows of the neighboring bands, which are being overwritten meanwhile
+  above: List<u32>,  // old rows of the neighboring slabs, which are being overwritten meanwhile
   below: List<u32>,
   row: List<u32>,  // the one in transit
-  stages: List<Stage>,
-  taps: BandTaps = BandTaps {},
+  levels: List<Level>,
+  taps: SlabTaps = SlabTaps {},
 }
 
 fn Buffers.new(width: Side, depth: Side) -> Buffers {
@@ -197,7 +197,7 @@ fn Buffers.new(width: Side, depth: Side) -> Buffers {
     above: with_room(depth * width),
     below: with_room(depth * width),
     row: with_room(width),
-    stages: List.filled_by(depth, _ => Stage { above: with_room(width), middle: with_room(width) }),
+    levels: List.filled_by(depth, _ => Level { above: with_room(width), middle: with_room(width) }),
   }
 }
 
@@ -214,7 +214,7 @@ fn copy_over(edit row: List<u32>, source: [u32]) {
   row.extend(source)
 }
 
-// Advances the cells of `target` by the sweep's depth, with each band of rows on its own core.
+// Advances the cells of `target` by the sweep's depth, with each slab of rows on its own core.
 // Each tap's values are added to the `held` that its history has.
 fn Window.sweep(
   edit self,
@@ -239,18 +239,18 @@ fn Window.sweep(
 
   (first_row, end_row) = (source.top - @area.top, source.bottom - @area.top)
   (top, bottom) = (target.top - @area.top, target.bottom - @area.top)
-  band_rows = target.height().ceil_div(sweep.bands)
-  edit buffers = @buffers[..target.height().ceil_div(band_rows)]
-  spec cut = Cut { window: old self, target, depth: sweep.depth, band_rows }
-  for band in 0..buffers.size {
-    invariant every done in 0..band {
+  slab_rows = target.height().ceil_div(sweep.slabs)
+  edit buffers = @buffers[..target.height().ceil_div(slab_rows)]
+  spec cut = Cut { window: old self, target, depth: sweep.depth, slab_rows }
+  for slab in 0..buffers.size {
+    invariant every done in 0..slab {
       cut.has_margins(buffers[done], done) and cut.has_taps(buffers[done].taps, taps, done)
     }
 
-    (start, end) = (top + band * band_rows, min(top + (band + 1) * band_rows, bottom))
-    columns.copy_rows(@cells, max(start - sweep.depth, first_row), start, edit buffers[band].above)
-    columns.copy_rows(@cells, end, min(end + sweep.depth, end_row), edit buffers[band].below)
-    buffers[band].taps.begin(
+    (start, end) = (top + slab * slab_rows, min(top + (slab + 1) * slab_rows, bottom))
+    columns.copy_rows(@cells, max(start - sweep.depth, first_row), start, edit buffers[slab].above)
+    columns.copy_rows(@cells, end, min(end + sweep.depth, end_row), edit buffers[slab].below)
+    buffers[slab].taps.begin(
       taps,
       source.left,
       @area.top + max(start - sweep.depth, first_row),
@@ -259,36 +259,36 @@ fn Window.sweep(
   }
 
   edit rows = @cells[top * columns.stride..bottom * columns.stride]
-  parallel.each_index(buffers.size, band => {
-    invariant every later in band..buffers.size { cut.has_margins(buffers[later], later) }
-    invariant every done in 0..band { cut.is_tapped(buffers[done].taps, taps, done) }
+  parallel.each_index(buffers.size, slab => {
+    invariant every later in slab..buffers.size { cut.has_margins(buffers[later], later) }
+    invariant every done in 0..slab { cut.is_tapped(buffers[done].taps, taps, done) }
 
     prove cut.columns() == columns and rows.size == target.height() * columns.stride
-    prove cut.start(band) == band * (band_rows * columns.stride)
-    prove cut.start(band + 1) == min((band + 1) * (band_rows * columns.stride), rows.size)
-    spec (before, margins) = (rows, buffers[band])
-    sweep_band(
-      edit rows.chunk_up_to(band, band_rows * columns.stride),
+    prove cut.start(slab) == slab * (slab_rows * columns.stride)
+    prove cut.start(slab + 1) == min((slab + 1) * (slab_rows * columns.stride), rows.size)
+    spec (before, margins) = (rows, buffers[slab])
+    sweep_slab(
+      edit rows.chunk_up_to(slab, slab_rows * columns.stride),
       columns,
       sweep.depth,
       taps,
-      edit buffers[band],
+      edit buffers[slab],
     )
-    proof band_is_swept(cut, before, rows, margins, band)
-    proof band_is_tapped(cut, before, margins, buffers[band].taps, taps, band)
+    proof slab_is_swept(cut, before, rows, margins, slab)
+    proof slab_is_tapped(cut, before, margins, buffers[slab].taps, taps, slab)
   })
 
   proof target_is_swept(cut, rows, self, buffers.size)
   if taps.is_empty() { return }
 
-  for band in 0..buffers.size {
+  for slab in 0..buffers.size {
     invariant every at in 0..taps.size {
-      if taps[at].y < @area.top + cut.top(band) {
+      if taps[at].y < @area.top + cut.top(slab) {
         has_values(histories, at, taps[at], @area, (old self).as_grid(), 0, held, sweep.depth)
       }
     }
 
-    buffers[band].taps.copy_to(edit histories, held, sweep.depth)
+    buffers[slab].taps.copy_to(edit histories, held, sweep.depth)
   }
 }
 
@@ -303,14 +303,14 @@ fn Columns.copy_rows(self, cells: [u32], top: Size, bottom: Size, edit rows: Lis
   for y in top..bottom { rows.extend(cells[y * @stride + @first..][..@count]) }
 }
 
-// Streams a band through one stage for each step, so that it's read and written only once.
-fn sweep_band(edit band: [u32], columns: Columns, depth: Side, taps: [Tap], edit buffers: Buffers) {
-  require columns.first + columns.count <= columns.stride, band.size >= columns.stride
-  require band.size / columns.stride
+// Streams a slab through one level for each step, so that it's read and written only once.
+fn sweep_slab(edit slab: [u32], columns: Columns, depth: Side, taps: [Tap], edit buffers: Buffers) {
+  require columns.first + columns.count <= columns.stride, slab.size >= columns.stride
+  require slab.size / columns.stride
       + buffers.above.size / columns.count
       + buffers.below.size / columns.count
     <= max_side
-  spec input = columns.as_grid(old band, old buffers)
+  spec input = columns.as_grid(old slab, old buffers)
   proved require are_sorted(taps), depth <= max_depth
   spec is_within = (old buffers).taps.are_within(taps, input)
   claim buffers.taps.has_place_of((old buffers).taps)
@@ -319,44 +319,44 @@ fn sweep_band(edit band: [u32], columns: Columns, depth: Side, taps: [Tap], edit
       taps,
       input,
       depth,
-      (old buffers).above.size / columns.count + band.size / columns.stride + depth,
+      (old buffers).above.size / columns.count + slab.size / columns.stride + depth,
     )
   claim columns.are_stepped(
-    band,
+    slab,
     input,
     depth,
     (old buffers).above.size / columns.count,
-    band.size / columns.stride,
+    slab.size / columns.stride,
   )
 
   width = columns.count
-  band_start = buffers.above.size / width
-  band_end = band_start + band.size / columns.stride
-  row_count = band_end + buffers.below.size / width
+  slab_start = buffers.above.size / width
+  slab_end = slab_start + slab.size / columns.stride
+  row_count = slab_end + buffers.below.size / width
   edit row = buffers.row
   buffers.taps.finished = buffers.taps.first
 
-  // Each stage is one row behind the one before it.
-  for tick in 0..band_end + depth {
+  // Each level is one row behind the one before it.
+  for tick in 0..slab_end + depth {
     // The rows that have come out are stepped, and those that haven't gone in are untouched.
-    invariant columns.are_stepped(band, input, depth, band_start, tick - depth - band_start)
-    invariant every at in max(tick - band_start, 0) * columns.stride..band.size {
-      band[at] == (old band)[at]
+    invariant columns.are_stepped(slab, input, depth, slab_start, tick - depth - slab_start)
+    invariant every at in max(tick - slab_start, 0) * columns.stride..slab.size {
+      slab[at] == (old slab)[at]
     }
 
-    if tick < band_start {
+    if tick < slab_start {
       copy_over(edit row, buffers.above[tick * width..][..width])
-    } else if tick < band_end {
-      copy_over(edit row, band[(tick - band_start) * columns.stride + columns.first..][..width])
+    } else if tick < slab_end {
+      copy_over(edit row, slab[(tick - slab_start) * columns.stride + columns.first..][..width])
     } else if tick < row_count {
-      copy_over(edit row, buffers.below[(tick - band_end) * width..][..width])
+      copy_over(edit row, buffers.below[(tick - slab_end) * width..][..width])
     }
 
     for level in max(tick - row_count, 0)..min(tick + 1, depth) {
-      invariant are_fed(buffers.stages, input, depth, tick, level)
+      invariant are_fed(buffers.levels, input, depth, tick, level)
       invariant if 0 <= tick - level < row_count { is_row(row, input, level, tick - level) }
 
-      buffers.stages[level].feed(
+      buffers.levels[level].feed(
         edit row,
         tick - level,
         row_count,
@@ -365,22 +365,22 @@ fn sweep_band(edit band: [u32], columns: Columns, depth: Side, taps: [Tap], edit
       )
     }
 
-    buffers.taps.read(taps, buffers.stages, row, tick, depth, proof_only(input))
+    buffers.taps.read(taps, buffers.levels, row, tick, depth, proof_only(input))
 
     finished = tick - depth
-    if finished >= band_start {
-      band[(finished - band_start) * columns.stride + columns.first..][..width].copy_from(row)
+    if finished >= slab_start {
+      slab[(finished - slab_start) * columns.stride + columns.first..][..width].copy_from(row)
     }
   }
 }
 
 // One step of a sweep. It holds the last two rows that it was given.
-type Stage { above: List<u32>, middle: List<u32> }
+type Level { above: List<u32>, middle: List<u32> }
 
 // Takes row `y`, and leaves row `y - 1` in its place, one step on. The first and last rows stand in
 // for their own missing neighbors, so `y` runs up to `row_count` itself, where `row` is ignored.
 // For the proof, they're the rows of `grid` at `step`.
-fn Stage.feed(
+fn Level.feed(
   edit self,
   edit row: List<u32>,
   y: Int,

@@ -55,13 +55,13 @@ test "a tile anywhere in a grid advances as the plain calculation does" (
   check_tile(Dimensions { width: tile.right + right, height: tile.bottom + below }, tile, steps, 4)
 }
 
-test "tall windows, with deep sweeps and several bands" {
+test "tall windows, with deep sweeps and several slabs" {
   grid = Dimensions { width: 3, height: each(90, 300, 701) }
   middle = Rect { left: 1, top: 40, right: 2, bottom: grid.height - 9 }
   check_tile(grid, each(grid.area(), middle), 19, each(1, 4))
 }
 
-test "bands that are thinner than a sweep is deep" {
+test "slabs that are thinner than a sweep is deep" {
   tile = Rect { left: 0, top: 130, right: 2, bottom: 131 }
   check_tile(Dimensions { width: 2, height: 262 }, tile, 129, 2)
 }

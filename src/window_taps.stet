@@ -67,8 +67,8 @@ fn count_above(taps: [Tap], row: Int) -> Size {
   taps.partition_point(tap => tap.y < row)
 }
 
-// A band has the taps from `first` up to `end`. The rows that it sweeps start at `left` and `top`.
-type BandTaps {
+// A slab has the taps from `first` up to `end`. The rows that it sweeps start at `left` and `top`.
+type SlabTaps {
   left: Coordinate = 0,
   top: Coordinate = 0,
   first: Size = 0,
@@ -77,7 +77,7 @@ type BandTaps {
   histories: List<History> = [],
 }
 
-inline fn BandTaps.begin(
+inline fn SlabTaps.begin(
   edit self,
   taps: [Tap],
   left: Coordinate,
@@ -95,19 +95,19 @@ inline fn BandTaps.begin(
   @histories.grow_to(@end - @first, [0; max_depth])
 }
 
-// At a tick, each stage has just been given the row that's as far behind as the steps that it has
+// At a tick, each level has just been given the row that's as far behind as the steps that it has
 // taken, and `row` has taken them all. For the proof, they're the rows of `grid`.
-inline fn BandTaps.read(
+inline fn SlabTaps.read(
   edit self,
   taps: [Tap],
-  stages: [Stage],
+  levels: [Level],
   row: [u32],
   tick: Size,
   depth: Side,
   grid: ProofOnly<Grid>,
 ) {
   proved require are_sorted(taps)
-  proved require are_fed(stages, grid, depth, tick, depth), depth <= max_depth
+  proved require are_fed(levels, grid, depth, tick, depth), depth <= max_depth
   proved require if 0 <= tick - depth < grid.size.height { is_row(row, grid, depth, tick - depth) }
   spec is_ready = (old self).are_within(taps, grid) and (old self).are_read(taps, grid, depth, tick)
   claim @has_place_of(old self) and (not is_ready or @are_read(taps, grid, depth, tick + 1))
@@ -123,7 +123,7 @@ inline fn BandTaps.read(
     if taken < 1 { break }
 
     @histories[at - @first][taken - 1] = if taken < depth {
-      stages[taken].middle[x]
+      levels[taken].middle[x]
     } else {
       row[x]
     }
@@ -132,8 +132,8 @@ inline fn BandTaps.read(
   }
 }
 
-// Adds a sweep's values to the `held` that each of the band's taps has.
-fn BandTaps.copy_to(self, edit histories: [History], held: Size, depth: Side) {
+// Adds a sweep's values to the `held` that each of the slab's taps has.
+fn SlabTaps.copy_to(self, edit histories: [History], held: Size, depth: Side) {
   require @first <= @end <= histories.size, @end - @first <= @histories.size
   require held + depth <= max_depth
   claim @are_copied(old histories, histories, held, depth, @first)

@@ -40,7 +40,14 @@ spec fn Stage.suits(self, band: Strips) -> Bool {
     and 0 < 2 * @steps() <= band.shape.overhang
 }
 
-spec fn Sweep.holds(self, band: Strips, step: Int, y: Int, cells: [Int], overhang: Int) -> Bool {
+spec fn StageSweep.holds(
+  self,
+  band: Strips,
+  step: Int,
+  y: Int,
+  cells: [Int],
+  overhang: Int,
+) -> Bool {
   every x in block..block + band.length() + overhang {
     every lane in 0..lanes {
       every field in 0..band.packing.fields {
@@ -68,7 +75,7 @@ proof fn values_follow_the_rule(words: Words, packed: Packing, field: Int) {
 }
 
 proof fn row_is_stepped(
-  input: Sweep,
+  input: StageSweep,
   band: Strips,
   step: Int,
   y: Size,
@@ -139,7 +146,7 @@ proof fn words_are_plain(
 
   decreases step
 
-  spec input = Sweep.of(stage, band, first, end)
+  spec input = StageSweep.of(stage, band, first, end)
   claim input.holds(band, step, y, frame.after(step).line(y), 2 * (stage.steps() - step))
 
   overhang = 2 * (stage.steps() - step)
@@ -172,7 +179,7 @@ proof fn words_are_plain(
 }
 
 proof fn words_are_held(
-  input: Sweep,
+  input: StageSweep,
   band: Strips,
   rows: Strips,
   place: Int,
@@ -201,7 +208,7 @@ proof fn sweep_takes_steps(
   first: Size,
   end: Size,
 ) {
-  spec input = Sweep.of(stage, band, first, end)
+  spec input = StageSweep.of(stage, band, first, end)
 
   require stage.can_sweep(band, frame, first, end),
     new_stage.suits(new_band),
@@ -313,7 +320,7 @@ spec fn is_swept(
   first: Size,
   end: Size,
 ) -> Bool {
-  Sweep.of(stage, band, first, end)
+  StageSweep.of(stage, band, first, end)
     .is_done(new_stage.rows_with(new_band), band.length() + 2 * stage.steps())
 }
 

@@ -1,11 +1,11 @@
 // Lemmas for the claim that a plan has the most steps.
 part of planner
 
-spec fn shape_of(tiling: Tiling) -> Shape {
+spec fn shape_of(tiling: Tiling) -> TileShape {
   match (tiling.tile.width == tiling.grid.width, tiling.tile.height == tiling.grid.height) {
     (true, true) => :whole
-    (true, false) => :band
-    (false, true) => :column
+    (true, false) => :full_width
+    (false, true) => :full_height
     (false, false) => :square
   }
 }

@@ -8,10 +8,10 @@ spec fn Stage.rows_with(self, band: Strips) -> Rows {
 }
 
 // What `Stage.sweep` is given.
-spec data Sweep { rows: Rows, stride: Int, height: Size, first: Size, end: Size, mask: u64 }
+spec data StageSweep { rows: Rows, stride: Int, height: Size, first: Size, end: Size, mask: u64 }
 
-spec fn Sweep.of(stage: Stage, band: Strips, first: Size, end: Size) -> Sweep {
-  Sweep {
+spec fn StageSweep.of(stage: Stage, band: Strips, first: Size, end: Size) -> StageSweep {
+  StageSweep {
     rows: stage.rows_with(band),
     stride: band.stride(),
     height: band.shape.height,
@@ -25,7 +25,7 @@ type Lane = Int where 0 <= it < lanes
 
 // A word as it goes into a step, if each step took the whole band before the next began. The
 // stage's rows for that step are rows -2 and -1.
-spec fn Sweep.word(self, step: Int, y: Int, x: Int, lane: Lane) -> u64 {
+spec fn StageSweep.word(self, step: Int, y: Int, x: Int, lane: Lane) -> u64 {
   decreases max(step - @first, 0)
 
   if y == -2 { return vector_at(@rows.above, @stride, step, x)[lane] }
@@ -42,13 +42,13 @@ spec fn Sweep.word(self, step: Int, y: Int, x: Int, lane: Lane) -> u64 {
   next_word(words, @mask)
 }
 
-spec fn Sweep.has(self, vector: Vector, step: Int, y: Int, x: Int) -> Bool {
+spec fn StageSweep.has(self, vector: Vector, step: Int, y: Int, x: Int) -> Bool {
   every lane in 0..lanes { vector[lane] == @word(step, y, x, lane) }
 }
 
 // The band has taken every step, and the stage has the last two rows that went into each. A line
 // starts with `length` vectors, and loses two at each step.
-spec fn Sweep.is_done(self, now: Rows, length: Int) -> Bool {
+spec fn StageSweep.is_done(self, now: Rows, length: Int) -> Bool {
   (every y in 0..@height {
     every x in block..block + length - 2 * @end {
       @has(vector_at(now.band, @stride, y, x), @end, y, x)
@@ -68,13 +68,13 @@ spec fn frontier(step: Int, start: Int, next: Int) -> Int {
   block + start - 2 * step + if step < next { block } else { 0 }
 }
 
-spec fn Sweep.is_under_way(self, now: Rows, start: Int, next: Int) -> Bool {
+spec fn StageSweep.is_under_way(self, now: Rows, start: Int, next: Int) -> Bool {
   @band_is_at(now.band, start, next)
     and @stage_is_at(now.above, -2, start, next)
     and @stage_is_at(now.middle, -1, start, next)
 }
 
-spec fn Sweep.band_is_at(self, band: [Vector], start: Int, next: Int) -> Bool {
+spec fn StageSweep.band_is_at(self, band: [Vector], start: Int, next: Int) -> Bool {
   every step in @first..@end + 1 {
     every y in 0..@height {
       every x in block..@stride {
@@ -88,7 +88,7 @@ spec fn Sweep.band_is_at(self, band: [Vector], start: Int, next: Int) -> Bool {
 }
 
 // A stage's row `y` is replaced by the band's row `height + y`.
-spec fn Sweep.stage_is_at(self, kept: [Vector], y: Int, start: Int, next: Int) -> Bool {
+spec fn StageSweep.stage_is_at(self, kept: [Vector], y: Int, start: Int, next: Int) -> Bool {
   every step: Size {
     every x in block..@stride {
       is_new = @first <= step < @end and x < frontier(step, start, next)
@@ -97,7 +97,7 @@ spec fn Sweep.stage_is_at(self, kept: [Vector], y: Int, start: Int, next: Int) -
   }
 }
 
-proof fn block_moves_on(input: Sweep, before: Rows, now: Rows, start: Int, step: Int) {
+proof fn block_moves_on(input: StageSweep, before: Rows, now: Rows, start: Int, step: Int) {
   spec x = frontier(step, start, step)
   spec at = step * input.stride + x
 
@@ -135,7 +135,7 @@ proof fn block_moves_on(input: Sweep, before: Rows, now: Rows, start: Int, step:
   stage_moves_on(input, before.middle, now.middle, -1, column.row(input.height - 1), start, step)
 }
 
-proof fn vector_is_ready(input: Sweep, rows: Rows, start: Int, step: Size, y: Int, x: Int) {
+proof fn vector_is_ready(input: StageSweep, rows: Rows, start: Int, step: Size, y: Int, x: Int) {
   require input.first <= step < input.end, -2 <= y < input.height, block <= x < input.stride
   require 0 <= x - frontier(step, start, step) < reach, input.is_under_way(rows, start, step)
   claim if y == -2 {
@@ -151,7 +151,7 @@ proof fn vector_is_ready(input: Sweep, rows: Rows, start: Int, step: Size, y: In
   }
 }
 
-spec fn Sweep.is_ready(self, column: Column, step: Int) -> Bool {
+spec fn StageSweep.is_ready(self, column: Column, step: Int) -> Bool {
   every y in -2..@height {
     every i in 0..reach {
       if column.x + i >= block { @has(column.row(y)[i], step, y, column.x + i) }
@@ -159,7 +159,7 @@ spec fn Sweep.is_ready(self, column: Column, step: Int) -> Bool {
   }
 }
 
-proof fn band_moves_on(input: Sweep, column: Column, now: [Vector], start: Int, step: Int) {
+proof fn band_moves_on(input: StageSweep, column: Column, now: [Vector], start: Int, step: Int) {
   require input.first <= step < input.end,
     column.x == frontier(step, start, step),
     column.stride == input.stride
@@ -189,7 +189,7 @@ proof fn band_moves_on(input: Sweep, column: Column, now: [Vector], start: Int, 
 }
 
 proof fn stage_moves_on(
-  input: Sweep,
+  input: StageSweep,
   before: [Vector],
   now: [Vector],
   y: Int,

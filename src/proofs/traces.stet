@@ -41,7 +41,7 @@ spec fn Trace.has_taken(self, before: Trace, band: Strips, x: Int, step: Int, st
 }
 
 // What `Stage.sweep` is given to trace.
-spec data Tracing { input: Sweep, packing: Packing, steps: Int, traces: List<Trace> }
+spec data Tracing { input: StageSweep, packing: Packing, steps: Int, traces: List<Trace> }
 
 spec fn Tracing.has_value(self, traced: Trace, step: Int) -> Bool {
   at = traced.vector_after(step, @steps)
@@ -111,7 +111,7 @@ proof fn traces_move_on(
 
 spec fn tracing_of(stage: Stage, band: Strips, first: Size, end: Size, traces: [Trace]) -> Tracing {
   Tracing {
-    input: Sweep.of(stage, band, first, end),
+    input: StageSweep.of(stage, band, first, end),
     packing: band.packing,
     steps: stage.steps(),
     traces,
@@ -140,7 +140,7 @@ proof fn value_is_plain(
   words_are_plain(stage, band, frame, first, end, step + 1, y)
   line = frame.after(step + 1).line(y)
   index = (traced.field * lanes + traced.lane) * band.length() + at - block
-  word = Sweep.of(stage, band, first, end).word(step + 1, y, at, traced.lane)
+  word = StageSweep.of(stage, band, first, end).word(step + 1, y, at, traced.lane)
   prove band.packing.value(word, traced.field) == line[index]
 }
 

@@ -119,15 +119,15 @@ spec fn is_row(row: [u32], grid: Grid, step: Int, y: Int) -> Bool {
 }
 
 // It has the two rows above the row `y`.
-spec fn Stage.is_before(self, grid: Grid, step: Int, y: Int) -> Bool {
+spec fn Level.is_before(self, grid: Grid, step: Int, y: Int) -> Bool {
   is_row(@above, grid, step, max(y - 2, 0)) and is_row(@middle, grid, step, y - 1)
 }
 
-// The first `fed` stages have had their rows of this tick.
-spec fn are_fed(stages: [Stage], grid: Grid, depth: Int, tick: Int, fed: Int) -> Bool {
-  every level in 0..min(depth, stages.size) {
+// The first `fed` levels have had their rows of this tick.
+spec fn are_fed(levels: [Level], grid: Grid, depth: Int, tick: Int, fed: Int) -> Bool {
+  every level in 0..min(depth, levels.size) {
     y = tick - level + if level < fed { 1 } else { 0 }
-    if 0 < y <= grid.size.height { stages[level].is_before(grid, level, y) }
+    if 0 < y <= grid.size.height { levels[level].is_before(grid, level, y) }
   }
 }
 
@@ -139,40 +139,40 @@ spec fn Columns.are_copied(self, cells: [u32], top: Int, bottom: Int, rows: [u32
   }
 }
 
-spec fn Columns.row_count(self, band: [u32], buffers: Buffers) -> Int {
-  buffers.above.size / @count + band.size / @stride + buffers.below.size / @count
+spec fn Columns.row_count(self, slab: [u32], buffers: Buffers) -> Int {
+  buffers.above.size / @count + slab.size / @stride + buffers.below.size / @count
 }
 
-// A cell of a band with its neighbors' rows around it.
-spec fn Columns.cell(self, band: [u32], buffers: Buffers, x: Int, y: Int) -> u32 {
+// A cell of a slab with its neighbors' rows around it.
+spec fn Columns.cell(self, slab: [u32], buffers: Buffers, x: Int, y: Int) -> u32 {
   start = buffers.above.size / @count
-  end = start + band.size / @stride
+  end = start + slab.size / @stride
   if y < start { return cell_at(buffers.above, @count, x, y) }
   if y < end {
-    cell_at(band, @stride, @first + x, y - start)
+    cell_at(slab, @stride, @first + x, y - start)
   } else {
     cell_at(buffers.below, @count, x, y - end)
   }
 }
 
-spec fn Columns.as_grid(self, band: [u32], buffers: Buffers) -> Grid {
+spec fn Columns.as_grid(self, slab: [u32], buffers: Buffers) -> Grid {
   opaque
-  spec height = @row_count(band, buffers).clamp(1, max_side)
+  spec height = @row_count(slab, buffers).clamp(1, max_side)
   claim result.size.width == @count and result.size.height == height
   claim every y in 0..height {
-    every x in 0..@count { result.value(0, x, y) == @cell(band, buffers, x, y) }
+    every x in 0..@count { result.value(0, x, y) == @cell(slab, buffers, x, y) }
   }
 
-  size = Dimensions { width: @count, height: @row_count(band, buffers).clamp(1, max_side) }
+  size = Dimensions { width: @count, height: @row_count(slab, buffers).clamp(1, max_side) }
   rows =
-    range_list(0, size.height).map(y => range_list(0, @count).map(x => @cell(band, buffers, x, y)))
+    range_list(0, size.height).map(y => range_list(0, @count).map(x => @cell(slab, buffers, x, y)))
   Grid { size, rows }
 }
 
-// The band's first `count` rows are the grid's at a step, from its row `top` on.
+// The slab's first `count` rows are the grid's at a step, from its row `top` on.
 spec fn Columns.are_stepped(
   self,
-  band: [u32],
+  slab: [u32],
   grid: Grid,
   step: Int,
   top: Int,
@@ -180,24 +180,24 @@ spec fn Columns.are_stepped(
 ) -> Bool {
   every y in 0..count {
     every x in 0..@count {
-      cell_at(band, @stride, @first + x, y) == grid.value(step, x, top + y)
+      cell_at(slab, @stride, @first + x, y) == grid.value(step, x, top + y)
     }
   }
 }
 
-// How a sweep cuts its target into bands. Rows and columns count from the window's corner.
-spec data Cut { window: Window, target: Rect, depth: Side, band_rows: Side }
+// How a sweep cuts its target into slabs. Rows and columns count from the window's corner.
+spec data Cut { window: Window, target: Rect, depth: Side, slab_rows: Side }
   where window.area.contains(target)
 
-spec fn Cut.top(self, band: Int) -> Int {
-  min(@target.top + band * @band_rows, @target.bottom) - @window.area.top
+spec fn Cut.top(self, slab: Int) -> Int {
+  min(@target.top + slab * @slab_rows, @target.bottom) - @window.area.top
 }
 
-// Where a band starts among the cells of the target's rows.
-spec fn Cut.start(self, band: Int) -> Int { (@top(band) - @top(0)) * @window.area.width() }
+// Where a slab starts among the cells of the target's rows.
+spec fn Cut.start(self, slab: Int) -> Int { (@top(slab) - @top(0)) * @window.area.width() }
 
-spec fn Cut.first_row(self, band: Int) -> Int { max(@top(band) - @depth, 0) }
-spec fn Cut.end_row(self, band: Int) -> Int { min(@top(band + 1) + @depth, @window.area.height()) }
+spec fn Cut.first_row(self, slab: Int) -> Int { max(@top(slab) - @depth, 0) }
+spec fn Cut.end_row(self, slab: Int) -> Int { min(@top(slab + 1) + @depth, @window.area.height()) }
 
 spec fn Cut.columns(self) -> Columns {
   source = @target.grown(@depth, @window.area)
@@ -208,18 +208,18 @@ spec fn Cut.columns(self) -> Columns {
   }
 }
 
-spec fn Cut.has_margins(self, buffers: Buffers, band: Int) -> Bool {
-  @columns().are_copied(@window.cells, @first_row(band), @top(band), buffers.above)
-    and @columns().are_copied(@window.cells, @top(band + 1), @end_row(band), buffers.below)
+spec fn Cut.has_margins(self, buffers: Buffers, slab: Int) -> Bool {
+  @columns().are_copied(@window.cells, @first_row(slab), @top(slab), buffers.above)
+    and @columns().are_copied(@window.cells, @top(slab + 1), @end_row(slab), buffers.below)
 }
 
-// `rows` has the target's rows. Those in the first bands are stepped, and the rest are as they
+// `rows` has the target's rows. Those in the first slabs are stepped, and the rest are as they
 // were.
-spec fn Cut.is_swept(self, rows: [u32], bands: Int) -> Bool {
+spec fn Cut.is_swept(self, rows: [u32], slabs: Int) -> Bool {
   area = @window.area
   rows.size == @target.height() * area.width() and every y in 0..@target.height() {
     every x in 0..area.width() {
-      if y >= bands * @band_rows {
+      if y >= slabs * @slab_rows {
         cell_at(rows, area.width(), x, y) == @window.cell(x, @top(0) + y)
       } else if @target.left <= area.left + x < @target.right {
         cell_at(rows, area.width(), x, y) == @window.as_grid().value(@depth, x, @top(0) + y)
@@ -228,37 +228,37 @@ spec fn Cut.is_swept(self, rows: [u32], bands: Int) -> Bool {
   }
 }
 
-// The cells that a band's sweep is given.
-spec fn Cut.source(self, band: Size) -> Rect {
+// The cells that a slab's sweep is given.
+spec fn Cut.source(self, slab: Size) -> Rect {
   columns = @columns()
   Rect {
     left: columns.first,
-    top: min(@first_row(band), @end_row(band) - 1),
+    top: min(@first_row(slab), @end_row(slab) - 1),
     right: columns.first + columns.count,
-    bottom: @end_row(band),
+    bottom: @end_row(slab),
   }
 }
 
-proof fn band_is_part(cut: Cut, before: [u32], margins: Buffers, band: Size) {
+proof fn slab_is_part(cut: Cut, before: [u32], margins: Buffers, slab: Size) {
   spec columns = cut.columns()
-  spec (top, bottom) = (cut.top(band) - cut.top(0), cut.top(band + 1) - cut.top(0))
-  spec (from, to) = (cut.start(band), cut.start(band + 1))
+  spec (top, bottom) = (cut.top(slab) - cut.top(0), cut.top(slab + 1) - cut.top(0))
+  spec (from, to) = (cut.start(slab), cut.start(slab + 1))
 
   require top < bottom,
-    cut.is_swept(before, band),
-    cut.has_margins(margins, band),
+    cut.is_swept(before, slab),
+    cut.has_margins(margins, slab),
     to <= before.size
 
   spec input = columns.as_grid(before[from..to], margins)
 
-  claim model.is_part(input, cut.window.as_grid(), 0, cut.source(band))
-  claim margins.above.size / columns.count == cut.top(band) - cut.first_row(band)
+  claim model.is_part(input, cut.window.as_grid(), 0, cut.source(slab))
+  claim margins.above.size / columns.count == cut.top(slab) - cut.first_row(slab)
   claim (to - from) / columns.stride == bottom - top
 
-  (start, area) = (cut.window.as_grid(), cut.source(band))
-  above = cut.top(band) - area.top
+  (start, area) = (cut.window.as_grid(), cut.source(slab))
+  above = cut.top(slab) - area.top
   prove margins.above.size / columns.count == above and (to - from) / columns.stride == bottom - top
-  prove margins.below.size / columns.count == area.bottom - cut.top(band + 1)
+  prove margins.below.size / columns.count == area.bottom - cut.top(slab + 1)
   prove every y in 0..area.height() {
     every x in 0..area.width() {
       input.value(0, x, y) == start.value(0, area.left + x, area.top + y)
@@ -271,14 +271,14 @@ proof fn band_is_part(cut: Cut, before: [u32], margins: Buffers, band: Size) {
   }
 }
 
-proof fn band_is_swept(cut: Cut, before: [u32], now: [u32], margins: Buffers, band: Size) {
+proof fn slab_is_swept(cut: Cut, before: [u32], now: [u32], margins: Buffers, slab: Size) {
   spec columns = cut.columns()
-  spec (top, bottom) = (cut.top(band) - cut.top(0), cut.top(band + 1) - cut.top(0))
-  spec (from, to) = (cut.start(band), cut.start(band + 1))
+  spec (top, bottom) = (cut.top(slab) - cut.top(0), cut.top(slab + 1) - cut.top(0))
+  spec (from, to) = (cut.start(slab), cut.start(slab + 1))
 
   require top < bottom,
-    cut.is_swept(before, band),
-    cut.has_margins(margins, band),
+    cut.is_swept(before, slab),
+    cut.has_margins(margins, slab),
     now.size == before.size,
     to <= before.size
 
@@ -293,11 +293,11 @@ proof fn band_is_swept(cut: Cut, before: [u32], now: [u32], margins: Buffers, ba
     (to - from) / columns.stride,
   )
 
-  claim cut.is_swept(now, band + 1)
+  claim cut.is_swept(now, slab + 1)
 
   start = cut.window.as_grid()
-  area = cut.source(band)
-  band_is_part(cut, before, margins, band)
+  area = cut.source(slab)
+  slab_is_part(cut, before, margins, slab)
 
   prove every y in top..bottom {
     every x in cut.target.left - cut.window.area.left..cut.target.right - cut.window.area.left {
@@ -318,12 +318,12 @@ proof fn band_is_swept(cut: Cut, before: [u32], now: [u32], margins: Buffers, ba
   }
 }
 
-proof fn target_is_swept(cut: Cut, rows: [u32], now: Window, bands: Int) {
+proof fn target_is_swept(cut: Cut, rows: [u32], now: Window, slabs: Int) {
   spec stride = now.area.width()
 
   require now.area == cut.window.area,
-    cut.is_swept(rows, bands),
-    bands * cut.band_rows >= cut.target.height()
+    cut.is_swept(rows, slabs),
+    slabs * cut.slab_rows >= cut.target.height()
   require cut.top(0) * stride + rows.size <= now.cells.size,
     now.cells[cut.top(0) * stride..][..rows.size] == rows
 

@@ -12,18 +12,18 @@ spec fn are_in_order(taps: [Tap], area: Rect) -> Bool {
 }
 
 // It has just the taps in these rows, and room for their values.
-spec fn BandTaps.is_for(self, taps: [Tap], top: Int, bottom: Int) -> Bool {
+spec fn SlabTaps.is_for(self, taps: [Tap], top: Int, bottom: Int) -> Bool {
   @first <= @end <= taps.size
     and @end - @first <= @histories.size
     and every at in 0..taps.size { (@first <= at < @end) == (top <= taps[at].y < bottom) }
 }
 
-spec fn BandTaps.has_place_of(self, other: BandTaps) -> Bool {
+spec fn SlabTaps.has_place_of(self, other: SlabTaps) -> Bool {
   (@left, @top, @first, @end) == (other.left, other.top, other.first, other.end)
     and @histories.size == other.histories.size
 }
 
-spec fn BandTaps.are_within(self, taps: [Tap], grid: Grid) -> Bool {
+spec fn SlabTaps.are_within(self, taps: [Tap], grid: Grid) -> Bool {
   @first <= @end <= taps.size
     and @end - @first <= @histories.size
     and every at in @first..@end { grid.has(taps[at].x - @left, taps[at].y - @top) }
@@ -34,7 +34,7 @@ spec fn value_in(histories: [History], at: Int, step: Int) -> Int {
 }
 
 // A tap has the values that come before a tick.
-spec fn BandTaps.has_read(self, taps: [Tap], at: Int, grid: Grid, depth: Int, tick: Int) -> Bool {
+spec fn SlabTaps.has_read(self, taps: [Tap], at: Int, grid: Grid, depth: Int, tick: Int) -> Bool {
   0 <= at < taps.size and every step in 0..depth {
     (x, y) = (taps[at].x - @left, taps[at].y - @top)
     if y + step + 1 < tick {
@@ -43,7 +43,7 @@ spec fn BandTaps.has_read(self, taps: [Tap], at: Int, grid: Grid, depth: Int, ti
   }
 }
 
-spec fn BandTaps.are_read(self, taps: [Tap], grid: Grid, depth: Int, tick: Int) -> Bool {
+spec fn SlabTaps.are_read(self, taps: [Tap], grid: Grid, depth: Int, tick: Int) -> Bool {
   @first <= @finished <= @end <= taps.size and every at in @first..@end {
     @has_read(taps, at, grid, depth, tick)
       and (at < @finished) == (taps[at].y - @top + depth < tick)
@@ -51,7 +51,7 @@ spec fn BandTaps.are_read(self, taps: [Tap], grid: Grid, depth: Int, tick: Int) 
 }
 
 // The first `steps` values have been copied, and the next for the taps before `next`.
-spec fn BandTaps.are_copied(
+spec fn SlabTaps.are_copied(
   self,
   before: [History],
   now: [History],
@@ -97,15 +97,15 @@ spec fn keep_values(before: [History], now: [History], held: Int) -> Bool {
   }
 }
 
-spec fn Cut.has_taps(self, own: BandTaps, taps: [Tap], band: Int) -> Bool {
+spec fn Cut.has_taps(self, own: SlabTaps, taps: [Tap], slab: Int) -> Bool {
   area = @window.area
   own.left == area.left + @columns().first
-    and own.top == area.top + @first_row(band)
-    and own.is_for(taps, area.top + @top(band), area.top + @top(band + 1))
+    and own.top == area.top + @first_row(slab)
+    and own.is_for(taps, area.top + @top(slab), area.top + @top(slab + 1))
 }
 
-spec fn Cut.is_tapped(self, own: BandTaps, taps: [Tap], band: Int) -> Bool {
-  @has_taps(own, taps, band) and every at in own.first..own.end {
+spec fn Cut.is_tapped(self, own: SlabTaps, taps: [Tap], slab: Int) -> Bool {
+  @has_taps(own, taps, slab) and every at in own.first..own.end {
     has_values(
       own.histories,
       at - own.first,
@@ -119,23 +119,23 @@ spec fn Cut.is_tapped(self, own: BandTaps, taps: [Tap], band: Int) -> Bool {
   }
 }
 
-proof fn band_is_tapped(
+proof fn slab_is_tapped(
   cut: Cut,
   before: [u32],
   margins: Buffers,
-  own: BandTaps,
+  own: SlabTaps,
   taps: [Tap],
-  band: Size,
+  slab: Size,
 ) {
   spec columns = cut.columns()
-  spec (from, to) = (cut.start(band), cut.start(band + 1))
+  spec (from, to) = (cut.start(slab), cut.start(slab + 1))
 
-  require cut.top(band) < cut.top(band + 1),
-    cut.is_swept(before, band),
-    cut.has_margins(margins, band),
+  require cut.top(slab) < cut.top(slab + 1),
+    cut.is_swept(before, slab),
+    cut.has_margins(margins, slab),
     to <= before.size
   require are_in_order(taps, cut.target),
-    cut.has_taps(margins.taps, taps, band),
+    cut.has_taps(margins.taps, taps, slab),
     own.has_place_of(margins.taps)
 
   spec input = columns.as_grid(before[from..to], margins)
@@ -143,9 +143,9 @@ proof fn band_is_tapped(
 
   require not margins.taps.are_within(taps, input) or own.are_read(taps, input, cut.depth, ticks)
 
-  claim cut.is_tapped(own, taps, band)
+  claim cut.is_tapped(own, taps, slab)
 
-  band_is_part(cut, before, margins, band)
+  slab_is_part(cut, before, margins, slab)
   prove margins.taps.are_within(taps, input)
   area = cut.window.area
   prove every at in own.first..own.end {
@@ -158,7 +158,7 @@ proof fn band_is_tapped(
       input,
       cut.window.as_grid(),
       0,
-      cut.source(band),
+      cut.source(slab),
       step + 1,
       taps[at].x - area.left,
       taps[at].y - area.top,
