@@ -8,6 +8,7 @@
 import cores
 import io
 import tasks
+import ./band_pipeline { Pipeline }
 import ./banding { Banding }
 import ./directory { Directory }
 import ./folder
@@ -20,10 +21,9 @@ import ./probes { Tap }
 import ./recorder { Recorder }
 import ./ring { Piece, Ring }
 import ./stage { Edges, Stage, Trace }
-import ./stations { Stations }
 import ./strips { Strips }
 
-locked port Progress = Ledger {
+locked port SharedLedger = Ledger {
   position_for,
   note_saved,
   position_of,
@@ -35,7 +35,7 @@ locked port Progress = Ledger {
   note_journaled,
 }
 
-locked port Recording = Recorder { add, flush, note_synced, synced_mark, give_up, hand_over }
+locked port SharedRecorder = Recorder { add, flush, note_synced, synced_mark, give_up, hand_over }
 
 // They wake the syncer, the journalist, and the threads that wait for the journal.
 const progressed = tasks.Notify.new()
@@ -48,7 +48,7 @@ pub fn finish(
   cells: io.File,
   start: BandPass,
   edit recorder: Recorder,
-  edit stations: Stations,
+  edit pipeline: Pipeline,
 ) -> Journal {
   claim if succeeds { result == :even(start.bands.grid, start.to_step) }
   claim if succeeds { folder.has_journaled(dir, result) }
@@ -56,7 +56,7 @@ pub fn finish(
   // The grid is only journaled as even once every thread has ended without a failure.
   claim before folder.save_journal(_, _, _) { run_threads returned _ }
 
-  run_threads(dir, cells, start, edit recorder, edit stations)
+  run_threads(dir, cells, start, edit recorder, edit pipeline)
   last_entry = Journal.even(start.bands.grid, start.to_step)
   folder.save_journal(dir, last_entry, recorder.synced)
   last_entry
@@ -67,7 +67,7 @@ fn run_threads(
   cells: io.File,
   start: BandPass,
   edit recorder: Recorder,
-  edit stations: Stations,
+  edit pipeline: Pipeline,
 ) {
   // The ledger only hears from the functions whose claims say that they tell it the truth.
   claim never uses Ledger.note_saved except [save_piece]
@@ -88,10 +88,10 @@ fn run_threads(
 
   // The readings of the rows that are done are in the log already.
   taps = recorder.taps_in(bands.grid.area(), bands.steps).filter(tap => tap.y >= start.done_rows)
-  stations.begin_pass(bands)
-  with Progress = recover(old_rows, start),
-      Relay = stations.hand_over(),
-      Recording = recorder.hand_over() {
+  pipeline.begin_pass(bands)
+  with SharedLedger = recover(old_rows, start),
+      SharedPipeline = pipeline.hand_over(),
+      SharedRecorder = recorder.hand_over() {
     cores.each(3 + bands.workers, thread => match thread {
       0 => keep_journal(dir)
       1 => keep_syncing(cells, old_rows.file, log)
@@ -99,7 +99,7 @@ fn run_threads(
       else => work(cells, old_rows, start, taps, thread - 3)
     })
 
-    (stations, recorder) = (Relay.hand_over(), Recording.hand_over())
+    (pipeline, recorder) = (SharedPipeline.hand_over(), SharedRecorder.hand_over())
   }
 }
 
@@ -126,13 +126,13 @@ fn wait_for<T: Owned>(change: tasks.Notify, pick: nonblocking fn() -> T?) -> T {
 }
 
 fn wake_syncer() {
-  if Progress.next_entry() is not none { progressed.wake_all() }
+  if SharedLedger.next_entry() is not none { progressed.wake_all() }
 }
 
 // Returns once every row's new values are durable.
 fn keep_syncing(cells: io.File, scratch_file: io.File, log: Log?) {
   // An entry is only passed on once both files have been synced since it was drawn up.
-  claim before Progress.note_synced(entry) {
+  claim before SharedLedger.note_synced(entry) {
     last wait_for<BandPass>(_, _) returned drawn_up
       and drawn_up == entry
       and after wait_for(_, _) returned _ { sync_both returned _ }
@@ -143,24 +143,24 @@ fn keep_syncing(cells: io.File, scratch_file: io.File, log: Log?) {
   }
 
   // So have the readings that were taken by then.
-  claim before Progress.note_synced(_) {
+  claim before SharedLedger.note_synced(_) {
     log is none or after wait_for(_, _) returned _ { sync_readings returned _ }
   }
 
   // It's the ledger's own entry, and the last one has every row as done.
-  claim before Progress.note_synced(entry) {
-    last Progress.next_entry returned some(drawn_up) and drawn_up == entry
+  claim before SharedLedger.note_synced(entry) {
+    last SharedLedger.next_entry returned some(drawn_up) and drawn_up == entry
   }
 
   claim if succeeds {
-    last Progress.note_synced(entry) returned _ and entry.done_rows == entry.bands.grid.height
+    last SharedLedger.note_synced(entry) returned _ and entry.done_rows == entry.bands.grid.height
   }
 
   loop {
-    entry = wait_for(progressed, () => Progress.next_entry())
+    entry = wait_for(progressed, () => SharedLedger.next_entry())
     sync_both(cells, scratch_file)
     if log is some(opened) { sync_readings(opened) }
-    Progress.note_synced(entry)
+    SharedLedger.note_synced(entry)
     synced.wake_all()
     if entry.is_finished() { return }
   }
@@ -168,15 +168,15 @@ fn keep_syncing(cells: io.File, scratch_file: io.File, log: Log?) {
 
 // A row's readings are all taken before it's overwritten, so this covers an earlier entry's.
 fn sync_readings(log: Log) {
-  claim before Recording.note_synced(mark) {
-    (last Recording.flush returned flushed and flushed == mark)
-      and after Recording.flush returned _ { Log.sync returned _ }
+  claim before SharedRecorder.note_synced(mark) {
+    (last SharedRecorder.flush returned flushed and flushed == mark)
+      and after SharedRecorder.flush returned _ { Log.sync returned _ }
   }
 
-  mark = Recording.flush()
-  if mark != Recording.synced_mark() {
-    log.sync() catch Damaged(_) { return Recording.give_up() }
-    Recording.note_synced(mark)
+  mark = SharedRecorder.flush()
+  if mark != SharedRecorder.synced_mark() {
+    log.sync() catch Damaged(_) { return SharedRecorder.give_up() }
+    SharedRecorder.note_synced(mark)
   }
 }
 
@@ -192,61 +192,61 @@ fn sync_both(cells: io.File, scratch_file: io.File) {
 // This has its own thread so that the disk isn't idle between syncs. It leaves out the last entry.
 fn keep_journal(dir: Directory) {
   // No overwrite is allowed, and no saved piece is dropped, until the entry for it is durable.
-  claim before Progress.note_journaled(entry) {
+  claim before SharedLedger.note_journaled(entry) {
     last folder.save_progress(_, saved, _) returned _ and saved == entry
   }
 
   claim before folder.save_progress(_, _, mark) {
-    last Recording.synced_mark returned synced_mark and synced_mark == mark
+    last SharedRecorder.synced_mark returned synced_mark and synced_mark == mark
   }
 
   // Only an entry that the ledger has as synced is journaled.
   claim before folder.save_progress(_, entry, _) {
-    last Progress.synced_entry returned some(confirmed) and confirmed == entry
+    last SharedLedger.synced_entry returned some(confirmed) and confirmed == entry
   }
 
   loop {
-    entry = wait_for(synced, () => Progress.synced_entry())
+    entry = wait_for(synced, () => SharedLedger.synced_entry())
     if entry.is_finished() { return }
 
-    folder.save_progress(dir, entry, Recording.synced_mark())
-    Progress.note_journaled(entry)
+    folder.save_progress(dir, entry, SharedRecorder.synced_mark())
+    SharedLedger.note_journaled(entry)
     journaled.wake_all()
   }
 }
 
 fn save_pieces(cells: io.File, old_rows: Ring, start: BandPass) {
-  var piece = Relay.take_piece(), previous: Packing? = none
+  var piece = SharedPipeline.take_piece(), previous: Packing? = none
   for index in start.saved_pieces..start.bands.piece_count() {
     piece.read(cells, start.bands, index, previous)
     previous = piece.packing
     save_piece(old_rows, index, piece)
   }
 
-  Relay.keep_piece(piece)
+  SharedPipeline.keep_piece(piece)
 }
 
 fn save_piece(old_rows: Ring, index: Size, piece: Piece) {
   // It's written only where the ledger has room for it.
   claim never uses io.File.write_at except [Ring.save]
   claim before Ring.save(_, position, _, record) {
-    last Progress.position_for(size) returned some(given)
+    last SharedLedger.position_for(size) returned some(given)
       and (given, size) == (position, record.record_bytes())
   }
 
   // The ledger is told just what was written, and only afterward.
-  claim before Progress.note_saved(noted, position, size) {
+  claim before SharedLedger.note_saved(noted, position, size) {
     last Ring.save(_, saved_at, saved, record) returned _
       and (noted, position, size) == (saved, saved_at, record.record_bytes())
   }
 
-  position = wait_for(journaled, () => Progress.position_for(piece.record_bytes()))
+  position = wait_for(journaled, () => SharedLedger.position_for(piece.record_bytes()))
   old_rows.save(position, index, piece)
-  Progress.note_saved(index, position, piece.record_bytes())
+  SharedLedger.note_saved(index, position, piece.record_bytes())
   wake_syncer()
 }
 
-locked port Relay = Stations {
+locked port SharedPipeline = Pipeline {
   is_turn,
   end_turn,
   swap_stage,
@@ -262,12 +262,12 @@ locked port Relay = Stations {
 
 const turn_ended = tasks.Notify.new()
 
-// Runs `f` once every earlier band has left the station.
-fn at_station<E>(station: Size, turn: Size, f: fn() fails E) {
-  wait(turn_ended.derive(station), () => Relay.is_turn(station, turn))
+// Runs `f` once every earlier band has left that section of the pipeline.
+fn in_turn<E>(section: Size, turn: Size, f: fn() fails E) {
+  wait(turn_ended.derive(section), () => SharedPipeline.is_turn(section, turn))
   f()
-  Relay.end_turn(station)
-  turn_ended.derive(station).wake_all()
+  SharedPipeline.end_turn(section)
+  turn_ended.derive(section).wake_all()
 }
 
 fn work(cells: io.File, old_rows: Ring, start: BandPass, taps: [Tap], worker: Size) {
@@ -276,29 +276,29 @@ fn work(cells: io.File, old_rows: Ring, start: BandPass, taps: [Tap], worker: Si
   // After a restart, the first rows come out wrong, but they're all done already.
   edges = Edges { top: bands.piece_top(start.first_needed()), bottom: bands.grid.height }
   turn_count = (edges.bottom + bands.steps - edges.top).ceil_div(bands.band_rows())
-  var band = Relay.take_band() else Strips(bands.band_shape(), packing.narrowest)
-  var piece = Relay.take_piece(), traces = Relay.take_traces()
+  var band = SharedPipeline.take_band() else Strips(bands.band_shape(), packing.narrowest)
+  var piece = SharedPipeline.take_piece(), traces = SharedPipeline.take_traces()
   traces.clear()
   traces.reserve(taps.size)
   for turn in worker..turn_count by bands.workers {
     top = edges.top + turn * bands.band_rows()
-    at_station(0, turn, () => load_band(cells, old_rows, bands, top, edit piece, edit band))
+    in_turn(0, turn, () => load_band(cells, old_rows, bands, top, edit piece, edit band))
     for index in 0..bands.stage_count() {
-      at_station(
+      in_turn(
         index + 1,
         turn,
         () => step_band(bands, index, top, edges, taps, edit traces, edit band),
       )
     }
 
-    at_station(bands.stage_count() + 1, turn, () => {
+    in_turn(bands.stage_count() + 1, turn, () => {
       overwrite_band(cells, start, top - bands.steps, band, edit piece)
     })
   }
 
-  Relay.keep_band(band)
-  Relay.keep_piece(piece)
-  Relay.keep_traces(traces)
+  SharedPipeline.keep_band(band)
+  SharedPipeline.keep_piece(piece)
+  SharedPipeline.keep_traces(traces)
 }
 
 // A band is packed at least as widely as the one before it, since the stages mix their rows.
@@ -310,13 +310,13 @@ fn load_band(
   edit piece: Piece,
   edit band: Strips,
 ) {
-  var packed = Relay.swap_packing(none)
+  var packed = SharedPipeline.swap_packing(none)
   if packed is some(previous) { band.reuse(previous) }
 
   first = top / bands.piece_rows
   for index in first..min(first + bands.band_pieces, bands.piece_count()) {
     // A piece can't be overwritten until it's saved and this band has been stepped.
-    match Progress.position_of(index) {
+    match SharedLedger.position_of(index) {
       some(position) => old_rows.load(position, index, edit piece)
       none => piece.read(cells, bands, index, packed)
     }
@@ -327,7 +327,7 @@ fn load_band(
     piece.copy_to(bands, index, edit band, bands.piece_top(index) - top)
   }
 
-  _ = Relay.swap_packing(packed)
+  _ = SharedPipeline.swap_packing(packed)
 }
 
 fn step_band(
@@ -340,7 +340,7 @@ fn step_band(
   edit band: Strips,
 ) {
   earlier_steps = index * bands.stage_steps()
-  var held = Relay.swap_stage(index, none) else {
+  var held = SharedPipeline.swap_stage(index, none) else {
     Stage(band, min(bands.stage_steps(), bands.steps - earlier_steps))
   }
 
@@ -358,10 +358,10 @@ fn step_band(
   held.advance(edit band, first_row, edges, edit traces)
   for at, traced in traces {
     (first, end) = traced.steps_in(height, steps)
-    Recording.add(due[at].probe, earlier_steps + first, traced.values[first..end])
+    SharedRecorder.add(due[at].probe, earlier_steps + first, traced.values[first..end])
   }
 
-  _ = Relay.swap_stage(index, held)
+  _ = SharedPipeline.swap_stage(index, held)
 }
 
 // `top` is the band's first row now that it has been stepped. The band may reach past the grid.
@@ -382,20 +382,20 @@ fn overwrite_rows(cells: io.File, bands: Banding, top: Size, bottom: Size, new_v
 
   // Only rows whose overwrite is in the journal are written.
   claim before io.File.write_at(_, at, bytes) {
-    last Progress.may_overwrite(first, end) returned true
+    last SharedLedger.may_overwrite(first, end) returned true
       and are_rows(bands, first, end, at, bytes.size)
   }
 
   // The ledger is told just what was written, and only afterward.
-  claim before Progress.note_written(first, end) {
+  claim before SharedLedger.note_written(first, end) {
     last io.File.write_at(file, at, bytes) returned _
       and file.name == cells.name
       and are_rows(bands, first, end, at, bytes.size)
   }
 
-  wait(journaled, () => Progress.may_overwrite(top, bottom))
+  wait(journaled, () => SharedLedger.may_overwrite(top, bottom))
   cells.write_at(top * bands.row_bytes(), new_values)
-  Progress.note_written(top, bottom)
+  SharedLedger.note_written(top, bottom)
   wake_syncer()
 }
 

@@ -15,18 +15,18 @@ type Extra = Int where 0 <= it <= 150
 
 // Takes a pass from step 7 with this much more than the least ring, and checks all that it leaves.
 fn check_pass(start: [u32], bare: Banding, extra_ring: Size) {
-  var stations = Stations()
-  check_pass_with(edit stations, start, bare, extra_ring)
+  var pipeline = Pipeline()
+  check_pass_with(edit pipeline, start, bare, extra_ring)
 }
 
-fn check_pass_with(edit stations: Stations, start: [u32], bare: Banding, extra_ring: Size) {
+fn check_pass_with(edit pipeline: Pipeline, start: [u32], bare: Banding, extra_ring: Size) {
   bands = Banding { ..bare, ring_bytes: bare.least_ring_bytes() + extra_ring }
   Fs.files["g/cells"] = plain.file_bytes(start)
   scratch.create(g(), bands.ring_bytes, 1 << 20)
 
   var recorder = Recorder.idle(none)
   last_entry = Journal.even(bands.grid, 7 + bands.steps)
-  expect finish(g(), io.open_to_write("g/cells"), BandPass(bands, 7), edit recorder, edit stations)
+  expect finish(g(), io.open_to_write("g/cells"), BandPass(bands, 7), edit recorder, edit pipeline)
     == last_entry
   expect Fs.files["g/cells"] == plain.file_bytes(plain.after(start, bands.grid.width, bands.steps))
   expect folder.load_journal("g") == last_entry
@@ -65,12 +65,12 @@ test "a grid whose values grow from row to row is packed ever more widely" {
 test "what one pass leaves in its buffers doesn't reach the next" (
   passes: [(plain.Bits, u16, Bool); 4],
 ) {
-  var stations = Stations()
+  var pipeline = Pipeline()
   grid = Dimensions { width: 50, height: 21 }
   for (bits, seed, is_deep) in passes {
     steps = if is_deep { 18 } else { 3 }
     bare = Banding { grid, steps, piece_rows: 2, band_pieces: 2, workers: 2, ring_bytes: 0 }
-    check_pass_with(edit stations, plain.narrow_noise(50 * 21, bits, seed), bare, 0)
+    check_pass_with(edit pipeline, plain.narrow_noise(50 * 21, bits, seed), bare, 0)
     io.remove("g/scratch")
   }
 }

@@ -1,6 +1,7 @@
 // Runs passes until the grid reaches a step, starting from wherever the journal says that it is.
 import io
 import ./band_pass
+import ./band_pipeline { Pipeline }
 import ./directory { Directory, GridFile }
 import ./folder
 import ./geometry { Side }
@@ -11,7 +12,6 @@ import ./planner { Limits }
 import ./probe_log { Damaged, Log }
 import ./recorder { Recorder }
 import ./scratch
-import ./stations { Stations }
 import ./tile_pass
 import ./tiling { Steps, Tiling }
 
@@ -148,7 +148,7 @@ pub fn run(dir: Directory, request: Request, announce: fn(Pass)) -> Journal {
 
   trim_log(dir, found.mark)
   save_again(dir, found)
-  var stations = Stations(), previous: Pass? = none
+  var pipeline = Pipeline(), previous: Pass? = none
   loop {
     invariant folder.has_journaled(dir, journal)
 
@@ -168,13 +168,13 @@ pub fn run(dir: Directory, request: Request, announce: fn(Pass)) -> Journal {
 
     // This pass may need all of the memory, so the last one's buffers go unless it can reuse them.
     if previous is some(last) and not last.has_buffers_of(pass) {
-      stations = Stations()
+      pipeline = Pipeline()
       heap.trim(last.needs().memory)
     }
 
     journal = match pass {
       :in_tiles(start) => tile_pass.finish(dir, cells, start, edit recorder)
-      :in_bands(start) => band_pass.finish(dir, cells, start, edit recorder, edit stations)
+      :in_bands(start) => band_pass.finish(dir, cells, start, edit recorder, edit pipeline)
     } catch io.Error(error) {
       // The first error is the one to report.
       if error.reason is :full {
