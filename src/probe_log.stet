@@ -8,8 +8,10 @@ import crc
 import io
 import ./directory { Directory, GridFile }
 import ./folder
+import ./geometry { Coordinate }
 import ./journal { LogMark, LogNumber, Step }
 import ./probes { Probe }
+import ./tiling { Steps }
 
 pub data Damaged {}
 
@@ -19,15 +21,52 @@ pub Damaged is Shown {
   }
 }
 
-// Its probes' first values are from `from_step`. Runs read them after that, up to the step of the
-// next list.
-pub data ProbeList {
+// A list that was given at `from_step`, and the reading that `watch` took then of each probe, if it
+// took one. Runs read the probes after that, up to the step of the next list.
+pub data ProbeList { from_step: Step, probes: List<Probe>, first_values: List<u32?> }
+  where first_values.size == probes.size
+
+// The log's format for a list, which has a row for each probe.
+data StoredList {
   from_step: Step,
-  probes: List<Probe>,
+  probes: List<StoredRow>,
   previous_at: Size? = none,  // where the list before it is, which earlier builds didn't store
 }
 
-pub ProbeList is Bytes { is_saved = true }
+data StoredRow {
+  name: Text,
+  x: Coordinate,
+  y: Coordinate,
+  interval: Steps,
+  first_value: u32? = none,
+}
+
+StoredList is Bytes { is_saved = true }
+
+fn StoredList.new(list: ProbeList, previous_at: Size?) -> StoredList {
+  claim result.from_step == list.from_step and result.probes.size == list.probes.size
+  claim every at in 0..list.probes.size {
+    row = result.probes[at]
+    row.probe() == list.probes[at] and row.first_value == list.first_values[at]
+  }
+
+  rows = List.filled_by(list.probes.size, at => {
+    Probe { name, x, y, interval } = list.probes[at]
+    StoredRow { name, x, y, interval, first_value: list.first_values[at] }
+  })
+
+  StoredList { from_step: list.from_step, probes: rows, previous_at }
+}
+
+fn StoredList.list(take self) -> ProbeList {
+  first_values = @probes.map(row => row.first_value)
+  var list = List<Probe>()
+  list.reserve(@probes.size)
+  for row in take @probes { list.push(row.probe()) }
+  ProbeList { from_step: @from_step, probes: list, first_values }
+}
+
+fn StoredRow.probe(take self) -> Probe { Probe { name: @name, x: @x, y: @y, interval: @interval } }
 
 // A body's first byte says which kind it is.
 pub type Record = list(ProbeList) | readings([u8])
@@ -115,18 +154,23 @@ pub fn Log.load(edit self, at: Size) -> Size {
 
 // The record that was loaded last.
 pub fn Log.record(self) -> Record {
-  contents = @buffer[5..@buffer.size - 8]
-  if @buffer[4] == readings_kind { return :readings(contents) }
-  :list(bytes.try_decode<ProbeList>(contents) else fail Damaged {})
+  if @has_readings() { :readings(@contents()) } else { :list(@stored_list().list()) }
 }
 
-fn Log.load_list(edit self, at: Size) -> ProbeList {
+fn Log.has_readings(self) -> Bool { @buffer[4] == readings_kind }
+fn Log.contents(self) -> [u8] { @buffer[5..@buffer.size - 8] }
+
+fn Log.stored_list(self) -> StoredList {
+  bytes.try_decode<StoredList>(@contents()) else fail Damaged {}
+}
+
+fn Log.load_list(edit self, at: Size) -> StoredList {
   _ = @load(at)
-  :list(list) = @record() else fail Damaged {}
-  list
+  if @has_readings() { fail Damaged {} }
+  @stored_list()
 }
 
-pub fn Log.current_probes(edit self) -> List<Probe> { @load_list(@mark.list_at).probes }
+pub fn Log.current_probes(edit self) -> List<Probe> { @load_list(@mark.list_at).list().probes }
 
 // Calls `f` with each probe that has a reading at `step`, where the last pass ended. Any number of
 // lists may have been given at that step, and a run took the readings of the one before them.
@@ -135,16 +179,17 @@ pub fn Log.each_probe_read(edit self, step: Step, f: fn(Probe)) {
 
   var at = @mark.list_at
   loop {
-    list = @load_list(at)
+    stored = @load_list(at)
+    previous_at = stored.previous_at
+    list = stored.list()
     has_run = list.from_step < step
-    for probe in list.probes {
-      if (has_run and probe.is_due(step)) or (not has_run and probe.first_value is not none) {
-        f(probe)
-      }
+    for place, probe in list.probes {
+      is_read = if has_run { probe.is_due(step) } else { list.first_values[place] is not none }
+      if is_read { f(probe) }
     }
 
     if has_run or at == 0 { return }
-    at = list.previous_at else @find_list_before(at)
+    at = previous_at else @find_list_before(at)
   }
 }
 
@@ -192,8 +237,8 @@ pub fn Log.reserve_buffer(edit self) {
 
 pub fn Log.add_list(edit self, list: ProbeList) {
   list_at = @mark.size
-  linked = ProbeList { ..list, previous_at: if list_at > 0 { @mark.list_at } else { none } }
-  @add(list_kind, (edit body) => bytes.encode_to(linked, edit body))
+  stored = StoredList(list, if list_at > 0 { @mark.list_at } else { none })
+  @add(list_kind, (edit body) => bytes.encode_to(stored, edit body))
   @mark.list_at = list_at
 }
 

@@ -10,14 +10,8 @@ const max_name_bytes = 32
 const name_bytes = ascii_set_where(c => c is 'a'..='z' | 'A'..='Z' | '0'..='9' | '-' | '_')
 const separators = ascii_set(" \t")
 
-// It's read at each step that's a multiple of `interval`.
-pub data Probe {
-  name: Text,
-  x: Coordinate,
-  y: Coordinate,
-  interval: Steps,
-  first_value: u32? = none,  // its reading at the step where its list was given, if it took one
-}
+// A line of a list. Its cell is read at each step that's a multiple of `interval`.
+pub data Probe { name: Text, x: Coordinate, y: Coordinate, interval: Steps }
 
 pub fn Probe.is_due(self, step: Int) -> Bool { step % @interval == 0 }
 

@@ -54,8 +54,8 @@ fn open(dir: Directory) -> (Log?, Step) {
 
 fn first_lines(list: ProbeList) -> Text {
   var text = ""
-  for probe in list.probes {
-    if probe.first_value is some(value) { text.add("{list.from_step},{probe.name},{value}\n") }
+  for at, probe in list.probes {
+    if list.first_values[at] is some(value) { text.add("{list.from_step},{probe.name},{value}\n") }
   }
 
   text

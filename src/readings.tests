@@ -117,14 +117,8 @@ test "a list's first values come after the earlier list's readings, and before i
   record(2)
 
   var log = Log.open_to_add(g(), folder.load(g()).mark else panic("the grid is watched"))
-  probe = Probe { name: "", x: 0, y: 0, interval: 3 }
-  probes: List<Probe> = [
-    Probe { ..probe, name: "z", first_value: u32.max_value() },
-    Probe { ..probe, name: "unread" },
-    Probe { ..probe, name: "a", first_value: 0 },
-  ]
-
-  log.add_list(ProbeList { from_step: 2, probes })
+  probes = ["z", "unread", "a"].map(name => Probe { name, x: 0, y: 0, interval: 3 })
+  log.add_list(ProbeList { from_step: 2, probes, first_values: [u32.max_value(), none, 0] })
   folder.save_journal(g(), :even(grid, 2), log.mark)
   expect printed().ends_with("\n2,p0,{made_up(0, 2)}\n2,z,4294967295\n2,a,0\n")
 

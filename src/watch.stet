@@ -4,7 +4,7 @@ import io
 import ./directory { Directory }
 import ./folder { FolderError }
 import ./geometry { Dimensions, cell_bytes, max_side, stored_cell }
-import ./journal { Contents, LogMark }
+import ./journal { LogMark, Step }
 import ./probe_log { Log, ProbeList }
 import ./probes { Probe }
 
@@ -22,8 +22,9 @@ spec fn may_change(dir: Directory) -> Bool {
 // Whether each first value is due, and is what the named file has for that probe's cell.
 spec fn agrees_with_cells(list: ProbeList, name: Str, grid: Dimensions) -> Bool {
   every contents: List<u8> {
-    every probe in list.probes {
-      if io.holds(name, contents) and probe.first_value is some(value) {
+    every at in 0..list.probes.size {
+      probe = list.probes[at]
+      if io.holds(name, contents) and list.first_values[at] is some(value) {
         list.from_step % probe.interval == 0
           and value == stored_cell(contents, probe.y * grid.width + probe.x)
       }
@@ -57,7 +58,7 @@ pub fn replace_list(dir: Directory, list_file: Path, should_clear: Bool) {
   }
 
   // The readings that it stores are of the locked cells, at the step that the journal has for them.
-  claim before read_first_values(_, _, _) { folder.has_locked_grid(dir, false) }
+  claim before read_first_values(_, _, _, _) { folder.has_locked_grid(dir, false) }
   claim before Log.add_list(_, list) {
     last folder.load(_) returned found
       and found.entry is :even(grid, step)
@@ -83,9 +84,9 @@ pub fn replace_list(dir: Directory, list_file: Path, should_clear: Bool) {
 
   found = folder.load(dir)
   :even(grid, step) = found.entry else fail FolderError.uneven
-  var list = ProbeList { from_step: step, probes: probes.place(listed, grid) }
+  placed = probes.place(listed, grid)
   folder.check_size(cells, grid)
-  read_first_values(cells, grid, edit list)
+  list = read_first_values(cells, grid, step, placed)
 
   // If a stopped command's journal isn't durable yet, the one before it may need the other log.
   dir.sync()
@@ -104,23 +105,24 @@ fn size_so_far(dir: Directory) -> Dimensions {
   }
 }
 
-fn read_first_values(cells: io.File, grid: Dimensions, edit list: ProbeList) {
+fn read_first_values(cells: io.File, grid: Dimensions, step: Step, list: [Probe]) -> ProbeList {
   claim never uses files except [files.read]
-  claim list.from_step == old list.from_step
-  claim if succeeds { agrees_with_cells(list, cells.name, grid) }
+  claim if succeeds { result.from_step == step and result.probes == list }
+  claim if succeeds { agrees_with_cells(result, cells.name, grid) }
   claim if succeeds {
-    every probe in list.probes {
-      if list.from_step % probe.interval == 0 { probe.first_value is not none }
+    every at in 0..list.size {
+      if step % list[at].interval == 0 { result.first_values[at] is not none }
     }
   }
 
-  for edit probe in list.probes {
-    probe.first_value = if probe.is_due(list.from_step) {
-      read_cell(cells, grid.area().index_of(probe.x, probe.y))
-    } else {
-      none
+  var first_values: List<u32?> = List.filled(list.size, none)
+  for at, probe in list {
+    if probe.is_due(step) {
+      first_values[at] = read_cell(cells, grid.area().index_of(probe.x, probe.y))
     }
   }
+
+  ProbeList { from_step: step, probes: list, first_values }
 }
 
 fn read_cell(cells: io.File, index: Size) -> u32 {
@@ -135,16 +137,15 @@ fn read_cell(cells: io.File, index: Size) -> u32 {
 // No reading is given twice, as it would be if a stopped watch were repeated, or if a list kept a
 // probe that a run has just read.
 fn drop_repeats(edit log: Log, edit list: ProbeList) {
-  claim list.from_step == old list.from_step and list.probes.size == old list.probes.size
+  claim list.from_step == old list.from_step and list.probes == old list.probes
   claim every at in 0..list.probes.size {
-    list.probes[at] == (old list).probes[at]
-      or list.probes[at] == Probe { ..(old list).probes[at], first_value: none }
+    list.first_values[at] == (old list).first_values[at] or list.first_values[at] is none
   }
 
   var unread = Set.of(list.probes.map(probe => probe.identity()))
   log.each_probe_read(list.from_step, probe => unread.swap_remove(probe.identity()))
-  for edit probe in list.probes {
-    if not unread.has(probe.identity()) { probe.first_value = none }
+  for at in 0..list.probes.size {
+    if not unread.has(list.probes[at].identity()) { list.first_values[at] = none }
   }
 }
 
