@@ -17,11 +17,11 @@ import ./journal { BandPass, Journal }
 import ./ledger { Ledger }
 import ./packing { Packing }
 import ./probe_log { Damaged, Log }
-import ./probes { Tap }
 import ./recorder { Recorder }
 import ./ring { Piece, Ring }
 import ./stage { Edges, Stage, Trace }
 import ./strips { Strips }
+import ./tap { Tap }
 
 locked port SharedLedger = Ledger {
   position_for,

@@ -1,4 +1,5 @@
-// Probes, which name the cells that a run reads, and the lists that people write of them.
+// Probes, which name the cells that a run reads, and the lists that people write of them. tap.stet
+// tells the way from a list to its readings.
 import io
 import ./geometry { Coordinate, Dimensions }
 import ./tiling { Steps }
@@ -17,16 +18,6 @@ pub fn Probe.is_due(self, step: Int) -> Bool { step % @interval == 0 }
 
 // Probes of different lists take the same reading at a step if they agree in this.
 pub fn Probe.identity(self) -> (Text, Int, Int) { (@name, @x, @y) }
-
-// The cell of the probe that has this place in its list. It's due once a pass has taken `next_due`
-// steps, and then after every `interval` more.
-pub data Tap { probe: Size, x: Coordinate, y: Coordinate, interval: Steps, next_due: Int }
-
-// The first step after `steps_done` at which it's due.
-pub fn Tap.due_after(self, steps_done: Int) -> Int {
-  if @next_due > steps_done { return @next_due }
-  steps_done + @interval - (steps_done - @next_due) % @interval
-}
 
 pub table Problem | message: LogLine {
   too_long        | "a line can have at most 4,096 bytes"

@@ -6,9 +6,9 @@ import ./directory { Directory }
 import ./geometry { Rect }
 import ./journal { LogMark, Step, lost_log }
 import ./probe_log { Damaged, Log }
-import ./probes { Probe, Tap }
+import ./probes { Probe }
 import ./series
-import ./tiling { Steps }
+import ./tap { Tap }
 
 // The readings that may wait in memory. They count as the program's own.
 const most_waiting = 32 * 1024
@@ -16,18 +16,18 @@ const most_waiting = 32 * 1024
 // A write that fails loses readings, so no thread gets a mark after that.
 type Output = idle(LogMark?) | open(Log) | failed(io.Error)
 
-// A probe's progress. Its next reading is due once the pass has taken `next_due` steps.
-data Gauge { interval: Steps, next_due: Int, waiting: Size = 0 }
+// Counts the readings that a tap has given in this pass.
+data Slot { tap: Tap, logged: Int = 0, waiting: Size = 0 }
 
-// Each probe has a slot in `slots`, for its waiting readings.
+// The slots are in their list's order. Each has `slot_size` places in `readings`, for those that
+// are waiting.
 pub type Recorder {
   output: Output,
   pub readonly synced: LogMark?,  // what the journal may say
   from_step: Step = 0,
-  taps: List<Tap> = [],
-  gauges: List<Gauge> = [],
+  slots: List<Slot> = [],
   slot_size: Size = 0,
-  slots: List<u32> = [],
+  readings: List<u32> = [],
 }
 
 // It records nothing, and keeps this mark.
@@ -37,35 +37,28 @@ pub fn Recorder.idle(mark: LogMark?) -> Recorder { Recorder { output: :idle(mark
 pub fn Recorder.new(take log: Log, list: [Probe], from_step: Step) -> Recorder {
   if list.is_empty() { return Recorder.idle(log.mark) }
 
-  var taps = List.filled_by(list.size, at => {
-    Probe { x, y, interval, .. } = list[at]
-    Tap { probe: at, x, y, interval, next_due: interval - from_step % interval }
-  })
-
-  gauges = taps.map(tap => Gauge { interval: tap.interval, next_due: tap.next_due })
-  taps.sort_by_int(tap => tap.y)
-
   log.reserve_buffer()
   synced = log.mark
-  slots = List.filled(most_waiting, u32(0))
   Recorder {
     output: :open(log),
     synced,
     from_step,
-    taps,
-    gauges,
+    slots: List.filled_by(list.size, probe => Slot { tap: Tap(list, probe, from_step) }),
     slot_size: most_waiting / list.size,
-    slots,
+    readings: List.filled(most_waiting, u32(0)),
   }
 }
 
-// The probes in an area that have a reading due in a pass of this many steps, from top to bottom.
+// The taps in an area that have a reading due in a pass of this many steps, from top to bottom.
 pub fn Recorder.taps_in(self, area: Rect, steps: Int) -> List<Tap> {
-  @taps.filter(tap => {
-    area.left <= tap.x < area.right
-      and area.top <= tap.y < area.bottom
-      and @gauges[tap.probe].next_due <= steps
-  })
+  var taps = List<Tap>()
+  for Slot { tap, .. } in @slots {
+    is_inside = area.left <= tap.x < area.right and area.top <= tap.y < area.bottom
+    if is_inside and tap.first_due <= steps { taps.push(tap) }
+  }
+
+  taps.sort_by_int(tap => tap.y)
+  taps
 }
 
 // `values` has the probe's cell after each of the steps that follow the pass's first `steps_done`.
@@ -73,22 +66,24 @@ pub fn Recorder.taps_in(self, area: Rect, steps: Int) -> List<Tap> {
 pub inline fn Recorder.add(edit self, probe: Size, steps_done: Int, values: [u32]) fails io.Error {
   require values.size <= @slot_size
 
-  if @gauges[probe].waiting + values.size > @slot_size { _ = @flush() }
+  if @slots[probe].waiting + values.size > @slot_size { _ = @flush() }
 
-  edit gauge = @gauges[probe]
-  var at = gauge.next_due - steps_done - 1, waiting = gauge.waiting
-  if gauge.interval == 1 and at == 0 {
-    @slots[probe * @slot_size + waiting..][..values.size].copy_from(values)
+  edit slot = @slots[probe]
+  Tap { interval, first_due, .. } = slot.tap
+  var waiting = slot.waiting
+  var at = first_due + (slot.logged + waiting) * interval - steps_done - 1
+  if interval == 1 and at == 0 {
+    @readings[probe * @slot_size + waiting..][..values.size].copy_from(values)
     (at, waiting) = (values.size, waiting + values.size)
   }
 
   while at < values.size {
-    @slots[probe * @slot_size + waiting] = values[at]
+    @readings[probe * @slot_size + waiting] = values[at]
     waiting += 1
-    at += gauge.interval
+    at += interval
   }
 
-  (gauge.next_due, gauge.waiting) = (steps_done + at + 1, waiting)
+  slot.waiting = waiting
 }
 
 // Adds all the waiting readings to the log, and returns the mark that covers them.
@@ -98,7 +93,10 @@ pub fn Recorder.flush(edit self) -> LogMark? fails io.Error {
     fail error
   }
 
-  for edit gauge in @gauges { gauge.waiting = 0 }
+  for edit slot in @slots {
+    (slot.logged, slot.waiting) = (slot.logged + slot.waiting, 0)
+  }
+
   match @output {
     :idle(mark) => mark
     :open(log) => log.mark
@@ -107,13 +105,13 @@ pub fn Recorder.flush(edit self) -> LogMark? fails io.Error {
 }
 
 fn Recorder.add_waiting(edit self) {
-  if edit @output is :open(log) and @gauges.any(gauge => gauge.waiting > 0) {
+  if edit @output is :open(log) and @slots.any(slot => slot.waiting > 0) {
     log.add_readings(
-      (edit body) => for probe, gauge in @gauges {
-        if gauge.waiting == 0 { continue }
+      (edit body) => for probe, Slot { tap, logged, waiting } in @slots {
+        if waiting == 0 { continue }
 
-        first = (@from_step + gauge.next_due) / gauge.interval - gauge.waiting
-        series.put(edit body, probe, first, @slots[probe * @slot_size..][..gauge.waiting])
+        first = (@from_step + tap.first_due) / tap.interval + logged
+        series.put(edit body, probe, first, @readings[probe * @slot_size..][..waiting])
       }
     )
   }

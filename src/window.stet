@@ -5,8 +5,8 @@
 import parallel
 import ./geometry { Coordinate, Dimensions, Rect, Side, max_side }
 import ./model { Grid }
-import ./probes { Tap }
 import ./rule
+import ./tap { Tap }
 
 part window_taps, proofs/window, proofs/window_taps
 

@@ -16,7 +16,7 @@ fn check_tile(grid: Dimensions, tile: Rect, steps: Int, core_count: Side) {
   var taps = List<Tap>()
   for y in tile.top..tile.bottom {
     for x in tile.left..tile.right {
-      taps.push(Tap { probe: taps.size, x, y, interval: 1, next_due: 1 })
+      taps.push(Tap { probe: taps.size, x, y, interval: 1, first_due: 1 })
     }
   }
 
@@ -76,7 +76,7 @@ test "a tap is handed over at each step where it's due, and at none that's far f
   size = Dimensions { width: 1, height: each(2, 70, 490) }
   taps = List.filled_by(waits.size, probe => {
     (interval, wait) = waits[probe]
-    Tap { probe, x: 0, y: 1, interval, next_due: min(wait, interval) }
+    Tap { probe, x: 0, y: 1, interval, first_due: min(wait, interval) }
   })
 
   var window = Window.new(size.area(), size), handed = taps.map(_ => Set<Int>())
@@ -85,9 +85,9 @@ test "a tap is handed over at each step where it's due, and at none that's far f
   })
 
   for tap in taps {
-    for step in tap.next_due..=steps by tap.interval { expect handed[tap.probe].has(step) }
+    for step in tap.first_due..=steps by tap.interval { expect handed[tap.probe].has(step) }
     for step in handed[tap.probe] {
-      past_due = (step - tap.next_due).floor_mod(tap.interval)
+      past_due = (step - tap.first_due).floor_mod(tap.interval)
       expect min(past_due, tap.interval - past_due) < max_depth
     }
   }

@@ -22,7 +22,7 @@ type Schedule {
 
 const no_step = Int.max_value()
 
-fn Schedule.new(taps: [Tap]) -> Schedule { Schedule { next_due: taps.map(tap => tap.next_due) } }
+fn Schedule.new(taps: [Tap]) -> Schedule { Schedule { next_due: taps.map(tap => tap.first_due) } }
 
 // Chooses for a new history, which begins with a sweep of `depth` steps.
 inline fn Schedule.choose(edit self, taps: [Tap], steps_done: Int, depth: Side) {
