@@ -7,6 +7,7 @@ import ./geometry { Coordinate, Dimensions, Rect, Side, max_side }
 import ./model { Grid }
 import ./rule
 import ./tap { Tap }
+import ./tiling { max_step }
 
 part window_taps, proofs/window, proofs/window_taps
 
@@ -115,70 +116,77 @@ pub fn Window.advance<E>(
   }
 
   // Each value that's recorded is the plain calculation's, at that cell and step.
-  claim before hand_over(tap, steps_done, values, _) {
+  claim before record_history(tap, steps_done, values, _) {
     (old self).gives(tile, steps, tap, steps_done, values)
   }
 
-  slabs = slab_count(@area.height(), @buffers.size)
-  var schedule = Schedule(taps), histories = List.filled(taps.size, [u32(0); max_depth])
-  var steps_left = steps, held: Size = 0
-  while steps_left > 0 {
+  var schedule = Schedule(taps, @depth), histories = List.filled(taps.size, [u32(0); max_depth])
+  var steps_done = 0
+  while steps_done < steps {
     // The cells that the tile still depends on are right so far.
-    invariant 0 <= steps_left <= steps
-      and @follows((old self).as_grid(), steps - steps_left, tile.grown(steps_left, @area))
-
-    // So are the values that the taps hold, which are those of the latest steps.
+    invariant 0 <= steps_done <= steps
+      and @follows((old self).as_grid(), steps_done, tile.grown(steps - steps_done, @area))
     invariant are_in_order(schedule.followed, tile) and schedule.followed.size <= histories.size
-    invariant all_have_values(
-      histories,
-      schedule.followed,
-      @area,
-      (old self).as_grid(),
-      steps - steps_left - held,
-      0,
-      held,
-    )
 
-    depth = min(steps_left, @depth)
-    if held == 0 { schedule.choose(taps, steps - steps_left, depth) }
-    followed = schedule.followed[..]
-    spec (before, earlier) = (self, histories)
-    steps_left -= depth
-    @sweep(tile.grown(steps_left, @area), Sweep { slabs, depth }, followed, edit histories, held)
-    proof sweeps_add_up(
-      (old self).as_grid(),
-      before,
-      self,
-      tile,
-      steps - steps_left - depth,
-      depth,
-      steps_left,
-    )
-
+    stretch = min(schedule.begin_stretch(taps, steps_done), steps - steps_done)
+    steps_left = steps - steps_done - stretch
+    spec (start, before) = ((old self).as_grid(), self)
+    @take_stretch(tile, stretch, steps_left, schedule.followed, edit histories)
+    proof sweeps_add_up(start, before, self, tile, steps_done, stretch, steps_left)
     proof histories_add_up(
-      (old self).as_grid(),
+      start,
       before,
       tile,
-      followed,
-      earlier,
+      schedule.followed,
       histories,
-      steps - steps_left - depth,
-      held,
-      depth,
+      histories,
+      steps_done,
+      0,
+      stretch,
       steps_left,
     )
-    held += depth
 
-    // A small window's sweeps are so short that a call after each would take longer than they do.
-    if held + @depth > max_depth or steps - steps_left >= min(steps, schedule.last_due) {
-      for at, tap in followed {
-        (steps_done, values) = (steps - steps_left - held, histories[at][..held])
-        proof tap_is_enough(old self, tile, steps, tap, steps_done, values)
-        hand_over(tap, steps_done, values, record)
-      }
-
-      held = 0
+    for at, tap in schedule.followed {
+      values = histories[at][..stretch]
+      proof tap_is_enough(old self, tile, steps, tap, steps_done, values)
+      record_history(tap, steps_done, values, record)
     }
+
+    steps_done += stretch
+  }
+}
+
+// Takes a few steps of the cells that the tile depends on, with `steps_left` more to come. Each
+// tap's history gets its cell's value after each.
+inline fn Window.take_stretch(
+  edit self,
+  tile: Rect,
+  steps: Side,
+  steps_left: Int,
+  taps: [Tap],
+  edit histories: [History],
+) {
+  require @area.contains(tile), steps_left >= 0, histories.size >= taps.size
+  proved require are_in_order(taps, tile), steps_left + steps <= Int.max_value()
+  claim @follows((old self).as_grid(), steps, tile.grown(steps_left, @area))
+  claim all_have_values(histories, taps, @area, (old self).as_grid(), 0, 0, steps)
+
+  slabs = slab_count(@area.height(), @buffers.size)
+  var taken: Size = 0
+  while taken < steps {
+    invariant taken <= steps
+      and @follows((old self).as_grid(), taken, tile.grown(steps_left + steps - taken, @area))
+    invariant all_have_values(histories, taps, @area, (old self).as_grid(), 0, 0, taken)
+
+    depth = min(steps - taken, @depth)
+    margin = steps_left + steps - taken - depth
+    spec (start, before, earlier) = ((old self).as_grid(), self, histories)
+    @sweep(tile.grown(margin, @area), Sweep { slabs, depth }, taps, edit histories, taken)
+    proof sweeps_add_up(start, before, self, tile, taken, depth, margin)
+    proof histories_add_up(
+      start, before, tile, taps, earlier, histories, taken, taken, depth, margin,
+    )
+    taken += depth
   }
 }
 

@@ -12,51 +12,67 @@ fn are_taps_of(taps: [Tap], area: Rect) -> Bool {
     and taps.map(tap => tap.y).is_sorted()
 }
 
-// Chooses the taps that the sweeps follow, so that one costs nothing until it's nearly due.
+// Cuts a pass into stretches of steps, and chooses the taps that each follows, so that a tap costs
+// nothing until it's nearly due. A stretch is a whole number of sweeps, and fits in a history.
 type Schedule {
-  next_due: List<Int>,  // for each tap
+  sweep_steps: Side,
+  longest_stretch: Side,
+  next_due: List<Int>,  // each tap's `due_after`, which is too slow to work out at every choice
   followed: List<Tap> = [],
-  last_due: Int = 0,    // They needn't be followed past this step.
-  changes_at: Int = 0,  // The same taps will do for the steps before this one.
+  followed_until: Int = 0,  // the step at which to choose again
 }
 
-const no_step = Int.max_value()
-
-fn Schedule.new(taps: [Tap]) -> Schedule { Schedule { next_due: taps.map(tap => tap.first_due) } }
-
-// Chooses for a new history, which begins with a sweep of `depth` steps.
-inline fn Schedule.choose(edit self, taps: [Tap], steps_done: Int, depth: Side) {
-  // Sweeps that follow no tap keep no history, so the next can choose again.
-  reach = steps_done + if @followed.is_empty() { depth } else { max_depth }
-  if reach >= @changes_at { @choose_again(taps, steps_done) }
+fn Schedule.new(taps: [Tap], sweep_steps: Side) -> Schedule {
+  Schedule {
+    sweep_steps,
+    longest_stretch: max_depth / sweep_steps * sweep_steps,
+    next_due: taps.map(tap => tap.first_due),
+  }
 }
 
-fn Schedule.choose_again(edit self, taps: [Tap], steps_done: Int) {
+// Returns the number of steps in it.
+inline fn Schedule.begin_stretch(edit self, taps: [Tap], steps_done: Int) -> Side {
+  if steps_done >= @followed_until { @choose(taps, steps_done) }
+  min(@followed_until - steps_done, @longest_stretch)
+}
+
+// Follows the taps that are due within a history's reach. A frequent tap is due within any such
+// reach, and a rare one needn't be followed once it has been read.
+fn Schedule.choose(edit self, taps: [Tap], steps_done: Int) {
   claim @followed.size <= taps.size
   claim every area: Rect {
     if are_in_order(taps, area) { are_in_order(@followed, area) }
   }
 
   @followed.clear()
-  var last_due = 0, changes_at = no_step
-  reach = steps_done + max_depth
+  var has_frequent = false, has_rare = false
+  var longest_rare_wait = 0, shortest_other_wait = max_step
   for at, edit next_due in @next_due {
     if next_due <= steps_done { next_due = taps[at].due_after(steps_done) }
-    if next_due > reach {
-      changes_at = min(changes_at, next_due)
+    wait = next_due - steps_done
+    if wait > max_depth {
+      shortest_other_wait = min(shortest_other_wait, wait)
       continue
     }
 
-    // It's due in every history, or else just once in this one.
     @followed.push(taps[at])
     if taps[at].interval <= max_depth {
-      last_due = no_step
+      has_frequent = true
     } else {
-      (last_due, changes_at) = (max(last_due, next_due), 0)
+      (has_rare, longest_rare_wait) = (true, max(longest_rare_wait, wait))
     }
   }
 
-  (@last_due, @changes_at) = (last_due, changes_at)
+  // Frequent taps are cheapest in the longest stretches. With no rare tap to drop, the choice holds
+  // until just before another is due.
+  unit = if has_frequent { @longest_stretch } else { @sweep_steps }
+  steps = if has_rare {
+    min(longest_rare_wait.round_up(unit), @longest_stretch)
+  } else {
+    (shortest_other_wait - 1) / unit * unit
+  }
+
+  @followed_until = steps_done + steps
 }
 
 // The number of taps that are above a row.
@@ -144,7 +160,7 @@ fn SlabTaps.copy_to(self, edit histories: [History], held: Size, depth: Side) {
 }
 
 // It's only here so that a claim can name the calls of `record`.
-inline fn hand_over<E>(
+inline fn record_history<E>(
   tap: Tap,
   steps_done: Int,
   values: [u32],
