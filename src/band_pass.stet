@@ -9,6 +9,7 @@ import cores
 import io
 import tasks
 import ./band_pipeline { Pipeline }
+import ./band_taps { Stretch, Tracer }
 import ./banding { Banding }
 import ./directory { Directory }
 import ./folder
@@ -19,7 +20,7 @@ import ./packing { Packing }
 import ./probe_log { Damaged, Log }
 import ./recorder { Recorder }
 import ./ring { Piece, Ring }
-import ./stage { Edges, Stage, Trace }
+import ./stage { Edges, Stage }
 import ./strips { Strips }
 import ./tap { Tap }
 
@@ -255,8 +256,8 @@ locked port SharedPipeline = Pipeline {
   keep_band,
   take_piece,
   keep_piece,
-  take_traces,
-  keep_traces,
+  take_tracer,
+  keep_tracer,
   hand_over,
 }
 
@@ -277,9 +278,8 @@ fn work(cells: io.File, old_rows: Ring, start: BandPass, taps: [Tap], worker: Si
   edges = Edges { top: bands.piece_top(start.first_needed()), bottom: bands.grid.height }
   turn_count = (edges.bottom + bands.steps - edges.top).ceil_div(bands.band_rows())
   var band = SharedPipeline.take_band() else Strips(bands.band_shape(), packing.narrowest)
-  var piece = SharedPipeline.take_piece(), traces = SharedPipeline.take_traces()
-  traces.clear()
-  traces.reserve(taps.size)
+  var piece = SharedPipeline.take_piece(), tracer = SharedPipeline.take_tracer()
+  tracer.make_room(taps.size)
   for turn in worker..turn_count by bands.workers {
     top = edges.top + turn * bands.band_rows()
     in_turn(0, turn, () => load_band(cells, old_rows, bands, top, edit piece, edit band))
@@ -287,7 +287,7 @@ fn work(cells: io.File, old_rows: Ring, start: BandPass, taps: [Tap], worker: Si
       in_turn(
         index + 1,
         turn,
-        () => step_band(bands, index, top, edges, taps, edit traces, edit band),
+        () => step_band(bands, index, top, edges, taps, edit tracer, edit band),
       )
     }
 
@@ -298,7 +298,7 @@ fn work(cells: io.File, old_rows: Ring, start: BandPass, taps: [Tap], worker: Si
 
   SharedPipeline.keep_band(band)
   SharedPipeline.keep_piece(piece)
-  SharedPipeline.keep_traces(traces)
+  SharedPipeline.keep_tracer(tracer)
 }
 
 // A band is packed at least as widely as the one before it, since the stages mix their rows.
@@ -336,31 +336,28 @@ fn step_band(
   top: Size,
   edges: Edges,
   taps: [Tap],
-  edit traces: List<Trace>,
+  edit tracer: Tracer,
   edit band: Strips,
 ) {
-  earlier_steps = index * bands.stage_steps()
+  steps_done = index * bands.stage_steps()
   var held = SharedPipeline.swap_stage(index, none) else {
-    Stage(band, min(bands.stage_steps(), bands.steps - earlier_steps))
+    Stage(band, min(bands.stage_steps(), bands.steps - steps_done))
   }
 
   if top == edges.top { held.reuse(band.packing) }
 
   // At each step, the band moves up a row and its lines lose a cell of their mirror images.
-  (first_row, steps, height) = (top - earlier_steps, held.steps(), bands.band_rows())
-  margin = bands.steps - earlier_steps - steps
-  below = taps[taps.partition_point(tap => tap.y < first_row - steps)..]
-  reached = below[..below.partition_point(tap => tap.y < first_row + height - 1)]
-  due = reached.filter(tap => tap.due_after(earlier_steps) <= earlier_steps + steps)
-  traces.clear()
-  for tap in due { traces.push(Trace(band, tap.y - first_row, margin + tap.x)) }
-
-  held.advance(edit band, first_row, edges, edit traces)
-  for at, traced in traces {
-    (first, end) = traced.steps_in(height, steps)
-    SharedRecorder.add(due[at].probe, earlier_steps + first, traced.values[first..end])
+  stretch = Stretch {
+    steps_done,
+    steps: held.steps(),
+    top: top - steps_done,
+    height: bands.band_rows(),
+    margin: bands.steps - steps_done - held.steps(),
   }
 
+  tracer.choose(taps, band, stretch)
+  held.advance(edit band, stretch.top, edges, edit tracer.traces)
+  tracer.record_traces(stretch, (probe, done, values) => SharedRecorder.add(probe, done, values))
   _ = SharedPipeline.swap_stage(index, held)
 }
 

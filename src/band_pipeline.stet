@@ -3,10 +3,11 @@
 // Every band goes through the same sections of the pipeline in order: loading, each stage, and
 // overwriting. The buffers are kept from pass to pass, since freed ones would pile up in the
 // threads' heaps, beyond the memory limit.
+import ./band_taps { Tracer }
 import ./banding { Banding }
 import ./packing { Packing }
 import ./ring { Piece }
-import ./stage { Stage, Trace }
+import ./stage { Stage }
 import ./strips { Strips }
 
 pub type Pipeline {
@@ -16,7 +17,7 @@ pub type Pipeline {
   packing: Packing? = none,
   spare_bands: List<Strips> = [],
   spare_pieces: List<Piece> = [],
-  spare_traces: List<List<Trace>> = [],
+  spare_tracers: List<Tracer> = [],
 }
 
 pub fn Pipeline.new() -> Pipeline { Pipeline {} }
@@ -48,5 +49,5 @@ pub fn Pipeline.take_band(edit self) -> Strips? { @spare_bands.pop() }
 pub fn Pipeline.keep_band(edit self, take band: Strips) { @spare_bands.push(band) }
 pub fn Pipeline.take_piece(edit self) -> Piece { @spare_pieces.pop() else Piece() }
 pub fn Pipeline.keep_piece(edit self, take piece: Piece) { @spare_pieces.push(piece) }
-pub fn Pipeline.take_traces(edit self) -> List<Trace> { @spare_traces.pop() else [] }
-pub fn Pipeline.keep_traces(edit self, take traces: List<Trace>) { @spare_traces.push(traces) }
+pub fn Pipeline.take_tracer(edit self) -> Tracer { @spare_tracers.pop() else Tracer() }
+pub fn Pipeline.keep_tracer(edit self, take tracer: Tracer) { @spare_tracers.push(tracer) }

@@ -5,7 +5,7 @@
 // 2. For each pass, the `Recorder` makes a `Tap` of each probe in that list (recorder.stet).
 // 3. The code that steps the cells follows a tap for a few steps around one where it's due, and
 //    keeps its cell's value after each. In tiles they're kept in a `History` (window_taps.stet),
-//    and in bands in a `Trace` (stage.stet).
+//    and in bands in a `Trace` (band_taps.stet).
 // 4. Both give those values to `Recorder.add`. The ones that are due are the readings, and they
 //    wait in the tap's `Slot`.
 // 5. The recorder logs each slot's readings as a `Series` (series.stet), and `readings` prints them
