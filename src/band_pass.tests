@@ -2,7 +2,7 @@ import sim
 import system { FakeDisk }
 import ./engine { Refusal, Request }
 import ./geometry { Dimensions }
-import ./grids { g }
+import ./grids { run_quietly, run_until_error, run_until_power_cut, test_folder }
 import ./plain
 import ./planner { Limits }
 import ./scratch
@@ -22,12 +22,17 @@ fn check_pass(start: [u32], bare: Banding, extra_ring: Size) {
 fn check_pass_with(edit pipeline: Pipeline, start: [u32], bare: Banding, extra_ring: Size) {
   bands = Banding { ..bare, ring_bytes: bare.least_ring_bytes() + extra_ring }
   Fs.files["g/cells"] = plain.file_bytes(start)
-  scratch.create(g(), bands.ring_bytes, 1 << 20)
+  scratch.create(test_folder(), bands.ring_bytes, 1 << 20)
 
   var recorder = Recorder.idle(none)
   last_entry = Journal.even(bands.grid, 7 + bands.steps)
-  expect finish(g(), io.open_to_write("g/cells"), BandPass(bands, 7), edit recorder, edit pipeline)
-    == last_entry
+  expect finish(
+    test_folder(),
+    io.open_to_write("g/cells"),
+    BandPass(bands, 7),
+    edit recorder,
+    edit pipeline,
+  ) == last_entry
   expect Fs.files["g/cells"] == plain.file_bytes(plain.after(start, bands.grid.width, bands.steps))
   expect folder.load_journal("g") == last_entry
   expect Fs.files["g/scratch"].size == bands.ring_bytes
@@ -102,26 +107,9 @@ fn sample_cells(step: Int) -> List<u32> {
 
 fn begin_sample() {
   Fs.files["g/cells"] = plain.file_bytes(sample_cells(0))
-  folder.init(g(), sample.grid)
-  scratch.create(g(), sample.ring_bytes, 1 << 20)
-  folder.save_journal(g(), :in_bands(BandPass(sample, 0)), none)
-}
-
-fn run_quietly(asked: Request = request) {
-  _ = engine.run(g(), asked, _ => {})
-}
-
-fn run_until_error(changes: Int) {
-  Fs.failing_changes = [changes]
-  run_quietly() catch io.Error(_) {}
-  Fs.failing_changes = []
-}
-
-fn run_until_power_cut(changes: Int, seed: Int) {
-  Disk.garbles_torn_writes = true
-  Disk.power_loss_after = changes
-  run_quietly() catch io.Error(_) {}
-  Disk.restart(seed)
+  folder.init(test_folder(), sample.grid)
+  scratch.create(test_folder(), sample.ring_bytes, 1 << 20)
+  folder.save_journal(test_folder(), :in_bands(BandPass(sample, 0)), none)
 }
 
 fn expect_finished() {
@@ -146,17 +134,17 @@ const max_changes = 220
 test "the tests below reach every change of the pass" {
   begin_sample()
   changes_before = Disk.changes_tried
-  run_quietly()
+  run_quietly(request)
   expect max_changes / 2 < Disk.changes_tried - changes_before < max_changes
 }
 
 test "after a power cut at any change, the journal is true and the next run finishes" {
   set_time_limit(120s)
   begin_sample()
-  run_until_power_cut(each(0..max_changes), each(0..4))
+  run_until_power_cut(request, each(0..max_changes), each(0..4))
   expect_true_journal()
 
-  run_quietly()
+  run_quietly(request)
   Disk.restart(0)
   expect_finished()
 }
@@ -165,11 +153,11 @@ test "after an error at any change, a power cut early in the next run loses noth
   set_time_limit(120s)
   begin_sample()
   changes = each(0..max_changes)
-  run_until_error(changes)
-  run_until_power_cut(each(3, 7, 12, 20), changes)
+  run_until_error(request, changes)
+  run_until_power_cut(request, each(3, 7, 12, 20), changes)
   expect_true_journal()
 
-  run_quietly()
+  run_quietly(request)
   expect_finished()
 }
 
@@ -180,22 +168,22 @@ test "a run survives a series of errors and power cuts, with its threads in any 
   simulate(only: [], () => {
     for (changes, is_power_cut) in stops {
       if is_power_cut {
-        run_until_power_cut(changes % 64, Sim.below(10))
+        run_until_power_cut(request, changes % 64, Sim.below(10))
       } else {
-        run_until_error(changes % 64)
+        run_until_error(request, changes % 64)
       }
 
       expect_true_journal()
     }
   })
 
-  run_quietly()
+  run_quietly(request)
   expect_finished()
 }
 
 test "an unfinished pass keeps its bands, and is refused if they don't fit" {
   begin_sample()
-  run_until_power_cut(60, 0)
+  run_until_power_cut(request, 60, 0)
   memory = sample.memory_needed()
   expect run_quietly(Request { ..request, to_step: 4 }) fails Refusal.already_past(5)
   small = each(Limits { memory: memory - 1, scratch: 1756 }, Limits { memory, scratch: 1755 })
@@ -210,11 +198,11 @@ test "an unfinished pass keeps its bands, and is refused if they don't fit" {
 
 test "a damaged scratch byte either stops the run or isn't needed" (changes: u8, position: u16) {
   begin_sample()
-  run_until_power_cut(changes % 100, 0)
+  run_until_power_cut(request, changes % 100, 0)
   var bytes = io.read("g/scratch")
   bytes[Int(position) % bytes.size] ^= 0x40
   io.save("g/scratch", bytes)
 
-  run_quietly() catch scratch.Damaged(_) { return expect_true_journal() }
+  run_quietly(request) catch scratch.Damaged(_) { return expect_true_journal() }
   expect_finished()
 }

@@ -1,6 +1,6 @@
 import file_details
 import system { FakeDisk }
-import ./grids { g }
+import ./grids { test_folder }
 
 with Fs, Disk, FileInfo, FileControl = FakeDisk.new()
 
@@ -22,7 +22,7 @@ test "a file's path has its name" {
 
 test "its files are its own, after another folder has taken its name" {
   make_folders()
-  dir = g()
+  dir = test_folder()
   swap_folders()
   expect dir.read(:journal) == "g".bytes
   dir.save(:journal, "saved")
@@ -39,21 +39,21 @@ test "a link inside it is followed, and stays a link" {
   file_details.make_symlink("sub", "g/hop")
   target = each<Path>("sub/data", "hop/data", "../g/sub/data", "/here/g/sub/data")
   file_details.make_symlink(target, "g/cells")
-  expect g().read(:cells) == "g".bytes and g().open(:cells).name == "g/cells"
+  expect test_folder().read(:cells) == "g".bytes and test_folder().open(:cells).name == "g/cells"
 
-  g().save(:cells, "saved")
-  g().open_to_write(:cells, create: false).add(", added")
+  test_folder().save(:cells, "saved")
+  test_folder().open_to_write(:cells, create: false).add(", added")
   expect io.read_text("g/sub/data") == "saved, added"
 }
 
 test "a link never leads to another folder's file, or goes by another folder's link" {
   make_folders()
   file_details.make_symlink("../other/journal", "g/scratch")
-  expect g().read(:scratch) fails io.Error { reason: :denied, .. }
+  expect test_folder().read(:scratch) fails io.Error { reason: :denied, .. }
 
   file_details.make_symlink("journal", "g/cells")
   if each(false, true) { file_details.make_symlink("sub/data", "other/cells") }
-  dir = g()
+  dir = test_folder()
   swap_folders()
   expect dir.read(:cells) fails io.Error { reason: :changed, .. }
 }

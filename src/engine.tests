@@ -2,7 +2,7 @@
 import sim
 import system { FakeDisk }
 import ./geometry { Dimensions }
-import ./grids { g }
+import ./grids { run_quietly, run_until_error, run_until_power_cut, test_folder }
 import ./journal { TilePass }
 import ./plain
 import ./planner
@@ -17,11 +17,7 @@ fn start_cells() -> List<u32> { plain.noise(grid.width * grid.height, 1) }
 
 fn make_grid() {
   Fs.files["g/cells"] = plain.file_bytes(start_cells())
-  folder.init(g(), grid)
-}
-
-fn run_quietly(asked: Request = request) {
-  _ = run(g(), asked, _ => {})
+  folder.init(test_folder(), grid)
 }
 
 fn expect_step(step: Int) {
@@ -61,25 +57,11 @@ fn expect_frontier(pass: TilePass) {
 // A whole run makes fewer disk changes than this.
 const max_changes = 450
 
-// Runs until the disk fails one change, after this many.
-fn run_until_error(changes: Int) {
-  Fs.failing_changes = [changes]
-  run_quietly() catch io.Error(_) {}
-  Fs.failing_changes = []
-}
-
-fn run_until_power_cut(changes: Int, seed: Int) {
-  Disk.garbles_torn_writes = true
-  Disk.power_loss_after = changes
-  run_quietly() catch io.Error(_) {}
-  Disk.restart(seed)
-}
-
 test "the tests below reach every change of two passes" {
   make_grid()
   changes_before = Disk.changes_tried
   var tile_counts = List<Int>()
-  _ = run(g(), request, pass => if pass is :in_tiles(tiled) {
+  _ = run(test_folder(), request, pass => if pass is :in_tiles(tiled) {
     tile_counts.push(tiled.tiling.tile_count())
   })
 
@@ -90,10 +72,10 @@ test "the tests below reach every change of two passes" {
 test "after a power cut at any change, the journal is true and the next run finishes" {
   set_time_limit(120s)
   make_grid()
-  run_until_power_cut(each(0..max_changes), each(0..4))
+  run_until_power_cut(request, each(0..max_changes), each(0..4))
   expect_true_journal()
 
-  run_quietly()
+  run_quietly(request)
   Disk.restart(0)
   expect_step(3)
 }
@@ -102,11 +84,11 @@ test "after an error at any change, a power cut early in the next run loses noth
   set_time_limit(120s)
   make_grid()
   changes = each(0..max_changes)
-  run_until_error(changes)
-  run_until_power_cut(each(3, 7, 12, 20), changes)
+  run_until_error(request, changes)
+  run_until_power_cut(request, each(3, 7, 12, 20), changes)
   expect_true_journal()
 
-  run_quietly()
+  run_quietly(request)
   expect_step(3)
 }
 
@@ -114,22 +96,22 @@ test "a run survives a series of errors and power cuts" (stops: [(u8, Bool); 6])
   make_grid()
   for (changes, is_power_cut) in stops {
     if is_power_cut {
-      run_until_power_cut(changes % 64, Sim.below(10))
+      run_until_power_cut(request, changes % 64, Sim.below(10))
     } else {
-      run_until_error(changes % 64)
+      run_until_error(request, changes % 64)
     }
 
     expect_true_journal()
   }
 
-  run_quietly()
+  run_quietly(request)
   expect_step(3)
 }
 
 test "a disk with no room for the scratch file leaves the grid even" {
   make_grid()
   Fs.free_bytes = 100
-  expect run_quietly() fails io.Error { reason: :full, .. }
+  expect run_quietly(request) fails io.Error { reason: :full, .. }
   expect_step(0)
 }
 
@@ -138,7 +120,7 @@ const thrifty = Request { to_step: 3, limits: Limits { memory: 448, scratch: 400
 test "a scratch file that doesn't fit gives its room back, and a smaller one then does" {
   make_grid()
   Fs.free_bytes = thrifty.limits.scratch
-  expect run_quietly() fails io.Error { reason: :full, .. }
+  expect run_quietly(request) fails io.Error { reason: :full, .. }
   expect Fs.free_bytes == thrifty.limits.scratch
 
   run_quietly(thrifty)
@@ -148,7 +130,7 @@ test "a scratch file that doesn't fit gives its room back, and a smaller one the
 test "whatever a stopped run leaves beside an even grid, the next needs no room but its own" {
   set_time_limit(120s)
   make_grid()
-  run_until_power_cut(each(0..max_changes), each(0..2))
+  run_until_power_cut(request, each(0..max_changes), each(0..2))
   if folder.load_journal("g") is not :even(..) { return }
 
   // Something else fills the disk, but for what the next run is given.
@@ -159,7 +141,7 @@ test "whatever a stopped run leaves beside an even grid, the next needs no room 
 
 test "an unfinished pass keeps its tiling, and later passes follow the new limits" {
   make_grid()
-  run_until_power_cut(80, 0)
+  run_until_power_cut(request, 80, 0)
   expect run_quietly(Request { ..request, to_step: 1 }) fails Refusal.already_past(2)
   expect run_quietly(Request {
     ..request,
@@ -168,18 +150,18 @@ test "an unfinished pass keeps its tiling, and later passes follow the new limit
 
   var steps = List<Int>()
   roomy = Request { to_step: 9, limits: Limits { memory: 1000, scratch: 1000 } }
-  _ = run(g(), roomy, pass => steps.push(pass.steps()))
+  _ = run(test_folder(), roomy, pass => steps.push(pass.steps()))
   expect steps == [2, 7]
   expect_step(9)
 }
 
 test "a damaged scratch byte either stops the run or isn't needed" (changes: u8, position: u8) {
   make_grid()
-  run_until_power_cut(50 + changes % 200, 0)  // This is in the first pass.
+  run_until_power_cut(request, 50 + changes % 200, 0)  // This is in the first pass.
   var bytes = io.read("g/scratch")
   bytes[Int(position) % bytes.size] ^= 0x40
   io.save("g/scratch", bytes)
 
-  run_quietly() catch scratch.Damaged(_) { return expect_true_journal() }
+  run_quietly(request) catch scratch.Damaged(_) { return expect_true_journal() }
   expect_step(3)
 }

@@ -3,7 +3,7 @@ import sim
 import system { FakeDisk }
 import tasks
 import ./engine { Request }
-import ./grids { folder_at, g }
+import ./grids { folder_at, run_quietly, test_folder }
 import ./plain
 import ./planner { Limits }
 import ./watch
@@ -29,10 +29,6 @@ fn single_release() -> List<u32> {
   List.filled_by(field.width * field.height, at => if at == 15 * 64 + 9 { 8000 } else { u32(0) })
 }
 
-fn run_quietly(path: Path) {
-  _ = engine.run(folder_at(path), request, _ => {})
-}
-
 fn stepped_bytes() -> List<u8> {
   plain.file_bytes(plain.after(single_release(), field.width, 2))
 }
@@ -47,10 +43,10 @@ const max_changes = 150
 
 test "a sparse grid's run needs no disk beyond its scratch space" {
   save_sparse(single_release())
-  init(g(), field)
+  init(test_folder(), field)
   changes_before = Disk.changes_tried
   Fs.free_bytes = request.limits.scratch
-  run_quietly("g")
+  run_quietly(request)
   expect_stepped()
   expect Disk.changes_tried - changes_before < max_changes
 }
@@ -58,12 +54,12 @@ test "a sparse grid's run needs no disk beyond its scratch space" {
 test "a sparse grid is right after a disk error at any change, a second run and a restart" {
   set_time_limit(120s)
   save_sparse(single_release())
-  init(g(), field)
+  init(test_folder(), field)
   Fs.failing_changes = [each(0..max_changes)]
-  run_quietly("g") catch io.Error(_) {}
+  run_quietly(request) catch io.Error(_) {}
   Fs.failing_changes = []
 
-  run_quietly("g")
+  run_quietly(request)
   Disk.restart(0)
   expect_stepped()
 }
@@ -90,7 +86,7 @@ test "init gives any cells their place, and writes only over zeros" (
   own_writes = Disk.write_at.calls.size
   inode = io.open("g/cells").stat().inode
 
-  init(g(), Dimensions { width, height: 1 })
+  init(test_folder(), Dimensions { width, height: 1 })
   for call in Disk.write_at.calls[own_writes..] {
     if call.args.data == io.read("g/journal") { continue }
     expect plain.file_bytes(cells)[call.args.at..][..call.args.data.size].all(byte => byte == 0)
@@ -103,12 +99,12 @@ test "init gives any cells their place, and writes only over zeros" (
 test "init can be repeated once a full disk has room" {
   save_sparse(single_release())
   Fs.free_bytes = each(0, 1, 3584, 5000, 9983, 9984)  // The holes take 9,984 bytes.
-  expect init(g(), field) fails io.Error { reason: :full, .. }
+  expect init(test_folder(), field) fails io.Error { reason: :full, .. }
   Disk.restart(0)
   expect Fs.files["g/cells"] == plain.file_bytes(single_release()) and not io.exists("g/journal")
 
   Fs.free_bytes = 20_000
-  init(g(), field)
+  init(test_folder(), field)
   expect_filled(single_release())
 }
 
@@ -121,18 +117,18 @@ test "an init that's refused fills in nothing" {
     2 => grid.height += 1
     3 => io.save("g/probe-log-1", "")
     4 => io.save("g/probe-log-2", "")
-    else => locks.push(lock(g()))
+    else => locks.push(lock(test_folder()))
   }
 
   free_bytes = Fs.free_bytes
-  expect init(g(), grid) fails FolderError(_)
+  expect init(test_folder(), grid) fails FolderError(_)
   expect Fs.free_bytes == free_bytes
 }
 
 test "an init whose last sync fails leaves no journal" {
   save_sparse(single_release())
   Fs.syncs_before_failure = 4  // Two of the cells, the folder's, and the journal's own.
-  expect init(g(), field) fails io.Error(_)
+  expect init(test_folder(), field) fails io.Error(_)
   expect not io.exists("g/journal")
 }
 
@@ -144,7 +140,7 @@ test "whichever call fails, init keeps the values, and either fails with no jour
   calls = each(0..=max_init_calls)
   Fs.failing_calls = [calls]
   var has_failed = false
-  init(g(), field) catch io.Error(_) { has_failed = true }
+  init(test_folder(), field) catch io.Error(_) { has_failed = true }
   if calls == max_init_calls { expect not Fs.failing_calls.is_empty() }
   Fs.failing_calls = []
 
@@ -156,7 +152,7 @@ test "whichever call fails, init keeps the values, and either fails with no jour
 // Makes the grid g, and a folder h with a hard link to its cells and a copy of its journal.
 fn make_linked_grids() {
   save_sparse(single_release())
-  init(g(), field)
+  init(test_folder(), field)
   io.make_folders("h")
   file_details.make_hard_link("g/cells", "h/cells")
   io.copy_file("g/journal", "h/journal")
@@ -182,7 +178,7 @@ type Attempt = init | run | show | watch
 fn try_command(attempt: Attempt, path: Path) {
   match attempt {
     :init => init(folder_at(path), field)
-    :run => run_quietly(path)
+    :run => run_quietly(request, path)
     :show => show(folder_at(path), _ => {})
     :watch => watch.replace_list(folder_at(path), "/dev/null", false)
   }
@@ -192,7 +188,7 @@ test "a lock on the cells keeps out every command, but for a show beside a share
   sim.set_max_delay(0ms)  // So any time that passes is a wait for the lock.
   (attempt, shared) = (each(Attempt.all), each(false, true))
   save_sparse(single_release())
-  if attempt is not :init { init(g(), field) }
+  if attempt is not :init { init(test_folder(), field) }
   held = io.lock("g/cells", shared: shared)
   if shared and attempt is :show { return try_command(attempt, "g") }
 
@@ -208,7 +204,7 @@ test "a run keeps out every command from another folder, in each of its passes" 
   make_linked_grids()
   attempt = each(Attempt.all)
   if attempt is :init { io.remove("h/journal") }
-  _ = engine.run(g(), Request { ..request, max_steps_per_pass: 1 }, _ => {
+  _ = engine.run(test_folder(), Request { ..request, max_steps_per_pass: 1 }, _ => {
     expect try_command(attempt, "h") fails FolderError.busy
   })
 
@@ -217,15 +213,15 @@ test "a run keeps out every command from another folder, in each of its passes" 
 
 test "a show keeps out a run from another folder, but not a show" {
   make_linked_grids()
-  show(g(), _ => {
-    expect run_quietly("h") fails FolderError.busy
+  show(test_folder(), _ => {
+    expect run_quietly(request, "h") fails FolderError.busy
     show(folder_at("h"), _ => {}) catch FolderError(refusal) { panic("{refusal}") }
   })
 }
 
 test "show needs only permission to read" {
   save_sparse(single_release())
-  init(g(), field)
+  init(test_folder(), field)
   file_details.chmod("g/cells", 0o444)
   file_details.chmod("g/journal", 0o444)
   file_details.chmod("g", 0o555)

@@ -1,7 +1,7 @@
 import codec
 import system { FakeDisk }
 import ./geometry { max_side }
-import ./grids { g }
+import ./grids { test_folder }
 import ./probes { max_probes }
 import ./tiling { max_step }
 
@@ -9,7 +9,7 @@ with Fs, Disk, FileInfo, FileControl = FakeDisk.new()
 
 fn new_log() -> Log {
   io.make_folders("g")
-  Log.create(g(), 1)
+  Log.create(test_folder(), 1)
 }
 
 fn row(name: Str, interval: Int, first_value: u32? = none) -> StoredRow {

@@ -1,7 +1,7 @@
 // These tests give the recorder made-up values, with no pass. The cell that watch reads is 0.
 import system { FakeDisk }
 import ./geometry { Dimensions }
-import ./grids { g }
+import ./grids { printed, test_folder }
 import ./plain
 import ./recorder { Recorder }
 import ./tiling { max_step }
@@ -13,7 +13,7 @@ const grid = Dimensions { width: 1, height: 1 }
 
 fn make_grid(step: Step) {
   Fs.files["g/cells"] = plain.file_bytes([0])
-  folder.save_journal(g(), :even(grid, step), none)
+  folder.save_journal(test_folder(), :even(grid, step), none)
 }
 
 fn made_up(probe: Int, step: Int) -> u32 { u32.wrap(step) *% 2_654_435_761 +% u32(probe) }
@@ -21,14 +21,14 @@ fn made_up(probe: Int, step: Int) -> u32 { u32.wrap(step) *% 2_654_435_761 +% u3
 fn watch_every(intervals: [Int]) {
   lines = List.filled_by(intervals.size, probe => "p{probe} 0 0 {intervals[probe]}\n")
   Fs.files["list"] = copy lines.join("").bytes
-  watch.replace_list(g(), "list", false)
+  watch.replace_list(test_folder(), "list", false)
 }
 
 // Records the next steps, last probe first, and journals them as the grid's if `is_finished`.
 fn record(steps: Size, is_finished: Bool = true) {
-  found = folder.load(g())
+  found = folder.load(test_folder())
   from_step = found.entry.finished_step()
-  var log = Log.open_to_add(g(), found.mark else panic("the grid is watched"))
+  var log = Log.open_to_add(test_folder(), found.mark else panic("the grid is watched"))
   list = log.current_probes()
   var recorder = Recorder(log, list, from_step)
   for probe in reverse 0..list.size {
@@ -38,7 +38,7 @@ fn record(steps: Size, is_finished: Bool = true) {
 
   recorder.sync()
   folder.save_journal(
-    g(),
+    test_folder(),
     :even(grid, from_step + if is_finished { steps } else { 0 }),
     recorder.synced,
   )
@@ -63,12 +63,6 @@ fn add_first_lines(edit lines: Text, intervals: [Int], step: Int) {
   }
 }
 
-fn printed(most_held: Size = batch_readings) -> Text {
-  var text = ""
-  print(g(), lines => text.add(lines.utf8_lossy()), most_held)
-  text
-}
-
 type Few = Int where 0 <= it <= 4
 type Steps = Int where 0 <= it <= 30
 
@@ -86,7 +80,7 @@ test "each reading that's due is printed once, in order, whatever the size of a 
     list = intervals[..count].map(choice => [1, 2, 3, 17, max_step][choice])
     watch_every(list)
     add_first_lines(edit expected, list, step)
-    if folder.load(g()).mark is none { continue }
+    if folder.load(test_folder()).mark is none { continue }
 
     for (tried, steps) in passes {
       record(min(tried, steps), is_finished: false)
@@ -116,22 +110,26 @@ test "a list's first values come after the earlier list's readings, and before i
   watch_every([2])
   record(2)
 
-  var log = Log.open_to_add(g(), folder.load(g()).mark else panic("the grid is watched"))
+  var log = Log.open_to_add(
+    test_folder(),
+    folder.load(test_folder()).mark else panic("the grid is watched"),
+  )
   probes = ["z", "unread", "a"].map(name => Probe { name, x: 0, y: 0, interval: 3 })
   log.add_list(ProbeList { from_step: 2, probes, first_values: [u32.max_value(), none, 0] })
-  folder.save_journal(g(), :even(grid, 2), log.mark)
-  expect printed().ends_with("\n2,p0,{made_up(0, 2)}\n2,z,4294967295\n2,a,0\n")
+  folder.save_journal(test_folder(), :even(grid, 2), log.mark)
+  expect printed(batch_readings).ends_with("\n2,p0,{made_up(0, 2)}\n2,z,4294967295\n2,a,0\n")
 
-  before = printed()
+  before = printed(batch_readings)
   record(1)
-  expect printed() == "{before}3,z,{made_up(0, 3)}\n3,unread,{made_up(1, 3)}\n3,a,{made_up(2, 3)}\n"
+  expect printed(batch_readings)
+    == "{before}3,z,{made_up(0, 3)}\n3,unread,{made_up(1, 3)}\n3,a,{made_up(2, 3)}\n"
 }
 
 test "a reading that's due but isn't in the log is reported" {
   make_grid(0)
   watch_every([1, 2])
   record(4)
-  folder.save_journal(g(), :even(grid, 5), folder.load(g()).mark)
+  folder.save_journal(test_folder(), :even(grid, 5), folder.load(test_folder()).mark)
   expect printed(each(2, 100)) fails Damaged {}
 }
 
@@ -142,12 +140,12 @@ test "any byte that's changed or cut off is reported, after no wrong line" {
     for _ in 0..2 { record(3) }
   }
 
-  expected = printed()
+  expected = printed(batch_readings)
   var stored = io.read("g/probe-log-1"), text = ""
   at = each(0..stored.size)
   if each(false, true) { stored.truncate(at) } else { stored[at] ^= each(u8(1), 0x80) }
   Fs.files["g/probe-log-1"] = stored
 
-  expect print(g(), lines => text.add(lines.utf8_lossy()), 4) fails Damaged {}
+  expect print(test_folder(), lines => text.add(lines.utf8_lossy()), 4) fails Damaged {}
   expect expected.starts_with(text) and (text == "" or text.ends_with("\n"))
 }

@@ -7,12 +7,11 @@ import ./banding { Banding }
 import ./engine { Request }
 import ./folder
 import ./geometry { Dimensions }
-import ./grids { g }
+import ./grids { printed, run_quietly, run_until_error, run_until_power_cut, test_folder }
 import ./journal { BandPass }
 import ./plain
 import ./planner { Limits }
 import ./probe_log { Damaged }
-import ./readings
 import ./scratch
 import ./watch
 
@@ -25,26 +24,18 @@ fn Scene.new(take start: List<u32>, grid: Dimensions, gap: Int, request: Request
   list = plain.scattered(grid.width, grid.height, gap)
   Fs.files["g/cells"] = plain.file_bytes(start)
   Fs.files["list"] = copy plain.list_text(list).bytes
-  folder.init(g(), grid)
-  watch.replace_list(g(), "list", false)
+  folder.init(test_folder(), grid)
+  watch.replace_list(test_folder(), "list", false)
   Scene { start, width: grid.width, list, request }
 }
 
 // The planner wouldn't choose bands for so small a grid.
 fn begin_in_bands(bands: Banding) {
-  scratch.create(g(), bands.ring_bytes, 1 << 20)
-  folder.save_journal(g(), :in_bands(BandPass(bands, 0)), folder.load(g()).mark)
+  scratch.create(test_folder(), bands.ring_bytes, 1 << 20)
+  folder.save_journal(test_folder(), :in_bands(BandPass(bands, 0)), folder.load(test_folder()).mark)
 }
 
-fn Scene.run(self) {
-  _ = engine.run(g(), @request, _ => {})
-}
-
-fn printed() -> Text {
-  var text = ""
-  readings.print(g(), lines => text.add(lines.utf8_lossy()), 5000)
-  text
-}
+fn Scene.run(self) { run_quietly(@request) }
 
 fn Scene.expect_readings_of_finished_passes(self) {
   finished = folder.load_journal("g").finished_step()
@@ -114,7 +105,7 @@ test "probes at any intervals are read in long passes, from any step" (
 
   for at, edit probe in scene.list { probe.interval = intervals[at] }
   Fs.files["list"] = copy plain.list_text(scene.list).bytes
-  watch.replace_list(g(), "list", true)
+  watch.replace_list(test_folder(), "list", true)
   scene.run()
   scene.request.to_step += 35
   scene.run()
@@ -137,19 +128,6 @@ fn make_scene(method: Method, gap: Int = 11) -> Scene {
   scene
 }
 
-fn Scene.run_until_error(self, changes: Int) {
-  Fs.failing_changes = [changes]
-  @run() catch io.Error(_) {}
-  Fs.failing_changes = []
-}
-
-fn Scene.run_until_power_cut(self, changes: Int, seed: Int) {
-  Disk.garbles_torn_writes = true
-  Disk.power_loss_after = changes
-  @run() catch io.Error(_) {}
-  Disk.restart(seed)
-}
-
 // A whole run makes fewer disk changes than this.
 table max_changes(method: Method) -> Int {
   :tiles => 480
@@ -168,7 +146,7 @@ test "after a power cut at any change, each reading comes once its pass is finis
   set_time_limit(120s)
   method = each(Method.all)
   scene = make_scene(method)
-  scene.run_until_power_cut(each(0..max_changes(method)), each(0..3))
+  run_until_power_cut(scene.request, each(0..max_changes(method)), each(0..3))
   scene.expect_readings_of_finished_passes()
 
   scene.run()
@@ -182,8 +160,8 @@ test "after an error at any change, and perhaps a power cut in the next run, no 
   method = each(Method.all)
   scene = make_scene(method, 2)
   changes = each(0..max_changes(method))
-  scene.run_until_error(changes)
-  if each(false, true) { scene.run_until_power_cut(changes % 23, changes) }
+  run_until_error(scene.request, changes)
+  if each(false, true) { run_until_power_cut(scene.request, changes % 23, changes) }
   scene.expect_readings_of_finished_passes()
 
   scene.run()
@@ -193,7 +171,10 @@ test "after an error at any change, and perhaps a power cut in the next run, no 
 
 test "once a write of readings has failed, no thread gets a mark to journal" {
   _ = make_scene(:tiles)
-  var log = Log.open_to_add(g(), folder.load(g()).mark else panic("the grid is watched"))
+  var log = Log.open_to_add(
+    test_folder(),
+    folder.load(test_folder()).mark else panic("the grid is watched"),
+  )
   list = log.current_probes()
   var recorder = Recorder(log, list, 0)
   recorder.add(0, 0, [7])
@@ -209,9 +190,9 @@ test "readings survive errors, power cuts and new limits, with the threads in an
   simulate(only: [], () => {
     for (changes, is_power_cut) in stops {
       if is_power_cut {
-        scene.run_until_power_cut(changes % 64, Sim.below(10))
+        run_until_power_cut(scene.request, changes % 64, Sim.below(10))
       } else {
-        scene.run_until_error(changes % 64)
+        run_until_error(scene.request, changes % 64)
       }
 
       scene.expect_readings_of_finished_passes()
@@ -227,7 +208,7 @@ type Harm = removed | cut_short | changed | made_a_folder
 
 // Harms the part of the log that counts.
 fn harm_log(harm: Harm, position: Size) {
-  mark = folder.load(g()).mark else panic("the grid is watched")
+  mark = folder.load(test_folder()).mark else panic("the grid is watched")
   var stored = io.read("g/probe-log-1")
   io.remove("g/probe-log-1")
   match harm {
@@ -249,7 +230,7 @@ test "a run that finds damage ends any pass and begins none, until the log is cl
   changes_after: u8,
 ) {
   var scene = make_scene(method)
-  scene.run_until_power_cut(Int(changes) % max_changes(method), 0)
+  run_until_power_cut(scene.request, Int(changes) % max_changes(method), 0)
   step = match folder.load_journal("g") {
     :even(_, step) => step
     :in_tiles(pass) => pass.to_step
@@ -258,7 +239,7 @@ test "a run that finds damage ends any pass and begins none, until the log is cl
 
   harm_log(harm, position)
   expect printed() fails Damaged {}
-  scene.run_until_power_cut(changes_after % 64, 0) catch Damaged(_) { Disk.restart(0) }
+  run_until_power_cut(scene.request, changes_after % 64, 0) catch Damaged(_) { Disk.restart(0) }
   for _ in 0..2 {
     expect scene.run() fails Damaged {}
     expect printed() fails Damaged {}
@@ -266,7 +247,7 @@ test "a run that finds damage ends any pass and begins none, until the log is cl
     expect not io.exists("g/scratch")
   }
 
-  watch.replace_list(g(), "list", true)
+  watch.replace_list(test_folder(), "list", true)
   scene.request = Request { to_step: step + 3, limits: roomy }
   scene.run()
   scene.expect_grid(step + 3)
@@ -277,7 +258,7 @@ test "a run that finds damage ends any pass and begins none, until the log is cl
 test "a log that's put back is only trusted if no pass went on without it" {
   scene = make_scene(:tiles)
   is_uneven = each(false, true)
-  if is_uneven { scene.run_until_power_cut(80, 0) }
+  if is_uneven { run_until_power_cut(scene.request, 80, 0) }
   io.rename("g/probe-log-1", "kept")
   expect scene.run() fails Damaged {}
 
@@ -308,7 +289,7 @@ test "a log that's lost at any moment of a pass stops the run after that pass" {
 test "so does a log that's lost just as a pass begins" {
   method = each(Method.all)
   scene = make_scene(method)
-  expect engine.run(g(), scene.request, _ => io.remove("g/probe-log-1")) fails Damaged {}
+  expect engine.run(test_folder(), scene.request, _ => io.remove("g/probe-log-1")) fails Damaged {}
   scene.expect_grid(if method is :tiles { 2 } else { 5 })
 }
 
@@ -330,7 +311,7 @@ test "a run that fills the disk keeps no readings that don't count, and can be r
   scene = make_scene(method, 2)
   Fs.free_bytes = 97 * each(1..32)  // Any more would fit the whole run in tiles.
   expect scene.run() fails io.Error { reason: :full, .. }
-  expect io.read("g/probe-log-1").size == folder.load(g()).mark?.size
+  expect io.read("g/probe-log-1").size == folder.load(test_folder()).mark?.size
   scene.expect_readings_of_finished_passes()
 
   Fs.free_bytes = 1 << 20
@@ -364,7 +345,7 @@ test "readings beside a run and a watch that clears prints whole passes, and kee
       },
       () => {
         scene.run()
-        for _ in 0..3 { watch.replace_list(g(), "list", true) }
+        for _ in 0..3 { watch.replace_list(test_folder(), "list", true) }
       },
     )
   })
@@ -398,7 +379,7 @@ test "a command keeps to its grid, at whichever change another grid takes its na
   scene = make_scene(method)
   changes = Disk.changes_tried + each(1..if is_run { max_changes(method) } else { 20 })
   _ = tasks.all(
-    () => if is_run { scene.run() } else { watch.replace_list(g(), "list", true) },
+    () => if is_run { scene.run() } else { watch.replace_list(test_folder(), "list", true) },
     () => {
       give_up_at = Clock.monotonic() + 1s  // The command may make fewer changes than that.
       while Disk.changes_tried < changes and Clock.monotonic() < give_up_at {

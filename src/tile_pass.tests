@@ -1,6 +1,6 @@
 import system { FakeDisk }
 import ./geometry { Dimensions }
-import ./grids { g }
+import ./grids { test_folder }
 import ./plain
 import ./tile_scratch
 import ./tiling { Tiling }
@@ -26,10 +26,10 @@ test "a pass with any tiling gives the plain calculation's grid" (
   tiling = Tiling { grid, tile, steps }
   start = plain.noise(grid.area().cell_count(), steps)
   Fs.files["g/cells"] = plain.file_bytes(start)
-  scratch.create(g(), tile_scratch.file_bytes(tiling), planner.memory_needed(tiling))
+  scratch.create(test_folder(), tile_scratch.file_bytes(tiling), planner.memory_needed(tiling))
 
   var recorder = Recorder.idle(none)
-  expect finish(g(), io.open_to_write("g/cells"), TilePass.new(tiling, 7), edit recorder)
+  expect finish(test_folder(), io.open_to_write("g/cells"), TilePass.new(tiling, 7), edit recorder)
     == :even(grid, 7 + steps)
   expect Fs.files["g/cells"] == plain.file_bytes(plain.after(start, grid.width, steps))
   expect folder.load_journal("g") == :even(grid, 7 + steps)

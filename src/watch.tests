@@ -1,34 +1,27 @@
 import system { FakeDisk }
 import ./geometry { Dimensions }
-import ./grids { g }
+import ./grids { printed, test_folder }
 import ./plain
 import ./probe_log { Damaged }
-import ./readings
 
 with Fs, Disk, FileInfo, FileControl = FakeDisk.new()
 
 fn make_grid() {
   Fs.files["g/cells"] = plain.file_bytes(plain.noise(6, 1))
-  folder.init(g(), Dimensions { width: 3, height: 2 })
+  folder.init(test_folder(), Dimensions { width: 3, height: 2 })
 }
 
 // Gives the grid a probe for each name.
 fn watch_names(names: [Text], should_clear: Bool = false) {
   Fs.files["list"] = copy names.map(name => "{name} 2 1 1\n").join("").bytes
-  replace_list(g(), "list", should_clear)
+  replace_list(test_folder(), "list", should_clear)
 }
 
 fn watched_names() -> List<Text> {
-  mark = folder.load(g()).mark else return []
-  var log = Log.open_to_read(g(), mark)
+  mark = folder.load(test_folder()).mark else return []
+  var log = Log.open_to_read(test_folder(), mark)
   log.check_recent()
   log.current_probes().map(probe => probe.name)
-}
-
-fn printed() -> Text {
-  var text = ""
-  readings.print(g(), lines => text.add(lines.utf8_lossy()), 1000)
-  text
 }
 
 fn first_lines(names: [Text]) -> Text {
@@ -58,7 +51,7 @@ test "the longest list is kept" {
   make_grid()
   names = List.filled_by(1000, index => index.zero_pad(32))
   watch_names(names)
-  expect watched_names() == names and printed() == first_lines(names)
+  expect watched_names() == names and printed(1000) == first_lines(names)
 }
 
 // A whole watch makes fewer disk changes than this.
@@ -122,7 +115,7 @@ test "a watch that can't read the cells changes nothing, not even what a stopped
   for calls in 0..100 {
     changes_before = Disk.changes_tried
     Fs.failing_calls = [calls]
-    replace_list(g(), "list", should_clear) catch io.Error(error) {
+    replace_list(test_folder(), "list", should_clear) catch io.Error(error) {
       if "{error}".contains("g/cells") {
         errors_on_cells += 1
         expect Fs.files == files and Disk.changes_tried == changes_before
