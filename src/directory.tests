@@ -1,6 +1,9 @@
 import file_details
 import system { FakeDisk }
+import tasks
 import ./grids { test_folder }
+import ./scenes { Method, make_scene, max_changes }
+import ./watch
 
 with Fs, Disk, FileInfo, FileControl = FakeDisk.new()
 
@@ -56,4 +59,41 @@ test "a link never leads to another folder's file, or goes by another folder's l
   dir = test_folder()
   swap_folders()
   expect dir.read(:cells) fails io.Error { reason: :changed, .. }
+}
+
+fn files_of(path: Path) -> List<List<u8>> {
+  io.list_names(path).map(name => concat([name, io.read("{path}/{name}")]))
+}
+
+fn swap_grids() {
+  for (from, to) in [("g", "spare"), ("other", "g"), ("spare", "other")] {
+    io.rename("./{from}", "./{to}", durable: false)
+  }
+}
+
+test "a command keeps to its grid, at whichever change another grid takes its name" {
+  set_time_limit(120s)
+  make_scene(:bands, 7).run()
+  io.rename("g", "other")
+  untouched = files_of("other")
+
+  (method, is_run) = each((Method.tiles, true), (Method.bands, true), (Method.tiles, false))
+  scene = make_scene(method)
+  changes = Disk.changes_tried + each(1..if is_run { max_changes(method) } else { 20 })
+  _ = tasks.all(
+    () => if is_run { scene.run() } else { watch.replace_list(test_folder(), "list", true) },
+    () => {
+      give_up_at = Clock.monotonic() + 1s  // The command may make fewer changes than that.
+      while Disk.changes_tried < changes and Clock.monotonic() < give_up_at {
+        _ = tasks.sleep(100us)
+      }
+
+      swap_grids()
+    },
+  )
+
+  expect files_of("g") == untouched
+  swap_grids()
+  if not is_run { scene.run() }
+  scene.expect_finished()
 }

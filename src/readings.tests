@@ -1,9 +1,12 @@
-// These tests give the recorder made-up values, with no pass. The cell that watch reads is 0.
+// Most of these tests give the recorder made-up values, with no pass. The cell that watch reads
+// is 0.
+import file_details
 import system { FakeDisk }
 import ./geometry { Dimensions }
 import ./grids { printed, test_folder }
 import ./plain
 import ./recorder { Recorder }
+import ./scenes { make_scene }
 import ./tiling { max_step }
 import ./watch
 
@@ -148,4 +151,12 @@ test "any byte that's changed or cut off is reported, after no wrong line" {
 
   expect print(test_folder(), lines => text.add(lines.utf8_lossy()), 4) fails Damaged {}
   expect expected.starts_with(text) and (text == "" or text.ends_with("\n"))
+}
+
+test "readings needs only permission to read" {
+  scene = make_scene(:tiles)
+  scene.run()
+  for name in io.list_names("g") { file_details.chmod("g/{name}", 0o444) }
+  file_details.chmod("g", 0o555)
+  scene.expect_finished()
 }

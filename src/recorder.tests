@@ -1,5 +1,4 @@
 // These tests take passes with probes, in tiles and in bands, and stop them at each disk change.
-import file_details
 import sim
 import system { FakeDisk }
 import tasks
@@ -7,52 +6,13 @@ import ./banding { Banding }
 import ./engine { Request }
 import ./folder
 import ./geometry { Dimensions }
-import ./grids { printed, run_quietly, run_until_error, run_until_power_cut, test_folder }
-import ./journal { BandPass }
+import ./grids { printed, run_until_error, run_until_power_cut, test_folder }
 import ./plain
-import ./planner { Limits }
 import ./probe_log { Damaged }
-import ./scratch
+import ./scenes { Method, Scene, begin_in_bands, make_scene, max_changes, roomy }
 import ./watch
 
 with Fs, Disk, FileInfo, FileControl = FakeDisk.new()
-
-// A watched grid, and the run that's asked of it.
-data Scene { start: List<u32>, width: Int, list: List<plain.Probe>, request: Request }
-
-fn Scene.new(take start: List<u32>, grid: Dimensions, gap: Int, request: Request) -> Scene {
-  list = plain.scattered(grid.width, grid.height, gap)
-  Fs.files["g/cells"] = plain.file_bytes(start)
-  Fs.files["list"] = copy plain.list_text(list).bytes
-  folder.init(test_folder(), grid)
-  watch.replace_list(test_folder(), "list", false)
-  Scene { start, width: grid.width, list, request }
-}
-
-// The planner wouldn't choose bands for so small a grid.
-fn begin_in_bands(bands: Banding) {
-  scratch.create(test_folder(), bands.ring_bytes, 1 << 20)
-  folder.save_journal(test_folder(), :in_bands(BandPass(bands, 0)), folder.load(test_folder()).mark)
-}
-
-fn Scene.run(self) { run_quietly(@request) }
-
-fn Scene.expect_readings_of_finished_passes(self) {
-  finished = folder.load_journal("g").finished_step()
-  expect printed() == plain.heading + plain.readings(@start, @width, @list, 0, finished)
-}
-
-fn Scene.expect_grid(self, step: Int) {
-  expect folder.load_journal("g") is :even(_, found) and found == step
-  expect io.read("g/cells") == plain.file_bytes(plain.after(@start, @width, step))
-}
-
-fn Scene.expect_finished(self) {
-  @expect_grid(@request.to_step)
-  @expect_readings_of_finished_passes()
-}
-
-const roomy = Limits { memory: 1 << 24, scratch: 1 << 24 }
 
 type Few = Int where 1 <= it <= 4
 type SmallSide = Int where 1 <= it <= 24
@@ -110,28 +70,6 @@ test "probes at any intervals are read in long passes, from any step" (
   scene.request.to_step += 35
   scene.run()
   scene.expect_finished()
-}
-
-type Method = tiles | bands
-
-// Each takes two passes.
-fn make_scene(method: Method, gap: Int = 11) -> Scene {
-  if method is :tiles {
-    request = Request { to_step: 3, limits: Limits { memory: 448, scratch: 684 } }
-    return Scene(plain.noise(12 * 13, 1), Dimensions { width: 12, height: 13 }, gap, request)
-  }
-
-  (grid, steps) = (Dimensions { width: 40, height: 23 }, 5)
-  bare = Banding { grid, steps, piece_rows: 2, band_pieces: 2, workers: 2, ring_bytes: 0 }
-  scene = Scene(plain.noise(40 * 23, 1), grid, gap, Request { to_step: steps + 1, limits: roomy })
-  begin_in_bands(Banding { ..bare, ring_bytes: bare.least_ring_bytes() + 600 })
-  scene
-}
-
-// A whole run makes fewer disk changes than this.
-table max_changes(method: Method) -> Int {
-  :tiles => 480
-  :bands => 260
 }
 
 test "the tests below reach every change of both passes" {
@@ -349,49 +287,4 @@ test "readings beside a run and a watch that clears prints whole passes, and kee
       },
     )
   })
-}
-
-test "readings needs only permission to read" {
-  scene = make_scene(:tiles)
-  scene.run()
-  for name in io.list_names("g") { file_details.chmod("g/{name}", 0o444) }
-  file_details.chmod("g", 0o555)
-  scene.expect_finished()
-}
-
-fn files_of(path: Path) -> List<List<u8>> {
-  io.list_names(path).map(name => concat([name, io.read("{path}/{name}")]))
-}
-
-fn swap_grids() {
-  for (from, to) in [("g", "spare"), ("other", "g"), ("spare", "other")] {
-    io.rename("./{from}", "./{to}", durable: false)
-  }
-}
-
-test "a command keeps to its grid, at whichever change another grid takes its name" {
-  set_time_limit(120s)
-  make_scene(:bands, 7).run()
-  io.rename("g", "other")
-  untouched = files_of("other")
-
-  (method, is_run) = each((Method.tiles, true), (Method.bands, true), (Method.tiles, false))
-  scene = make_scene(method)
-  changes = Disk.changes_tried + each(1..if is_run { max_changes(method) } else { 20 })
-  _ = tasks.all(
-    () => if is_run { scene.run() } else { watch.replace_list(test_folder(), "list", true) },
-    () => {
-      give_up_at = Clock.monotonic() + 1s  // The command may make fewer changes than that.
-      while Disk.changes_tried < changes and Clock.monotonic() < give_up_at {
-        _ = tasks.sleep(100us)
-      }
-
-      swap_grids()
-    },
-  )
-
-  expect files_of("g") == untouched
-  swap_grids()
-  if not is_run { scene.run() }
-  scene.expect_finished()
 }
