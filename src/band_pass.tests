@@ -3,6 +3,7 @@ import system { FakeDisk }
 import ./engine { Refusal, Request }
 import ./geometry { Dimensions }
 import ./grids { run_quietly, run_until_error, run_until_power_cut, test_folder }
+import ./init
 import ./plain
 import ./planner { Limits }
 import ./scratch
@@ -107,7 +108,7 @@ fn sample_cells(step: Int) -> List<u32> {
 
 fn begin_sample() {
   Fs.files["g/cells"] = plain.file_bytes(sample_cells(0))
-  folder.init(test_folder(), sample.grid)
+  init.accept_cells(test_folder(), sample.grid)
   scratch.create(test_folder(), sample.ring_bytes, 1 << 20)
   folder.save_journal(test_folder(), :in_bands(BandPass(sample, 0)), none)
 }

@@ -3,6 +3,7 @@ import sim
 import system { FakeDisk }
 import ./geometry { Dimensions }
 import ./grids { run_quietly, run_until_error, run_until_power_cut, test_folder }
+import ./init
 import ./journal { TilePass }
 import ./plain
 import ./planner
@@ -17,7 +18,7 @@ fn start_cells() -> List<u32> { plain.noise(grid.width * grid.height, 1) }
 
 fn make_grid() {
   Fs.files["g/cells"] = plain.file_bytes(start_cells())
-  folder.init(test_folder(), grid)
+  init.accept_cells(test_folder(), grid)
 }
 
 fn expect_step(step: Int) {

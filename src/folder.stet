@@ -3,7 +3,6 @@
 import io
 import ./directory { Directory, GridFile }
 import ./geometry { Dimensions, cell_bytes }
-import ./holes
 import ./journal { BandPass, Contents, Journal, LogMark, LogNumber }
 
 pub type FolderError =
@@ -105,108 +104,4 @@ pub fn remove_log(dir: Directory, number: LogNumber) { dir.remove(log_file(numbe
 pub fn check_size(cells: io.File, grid: Dimensions) {
   (found, expected) = (cells.size(), cell_bytes * grid.area().cell_count())
   if found != expected { fail FolderError.wrong_size(found, expected) }
-}
-
-fn check_is_new(dir: Directory) {
-  if dir.exists(:journal) { fail FolderError.has_journal }
-  if dir.exists(:scratch) { fail FolderError.lost_journal }
-  if dir.exists(:first_log) or dir.exists(:second_log) { fail FolderError.has_probe_log }
-}
-
-spec fn has_locked_new_cells(dir: Directory) -> Bool {
-  has_locked_cells(dir, false) and after io.File.lock(_, _, _) returned _ {
-    any io.Folder.exists(_, name) returned false { name == GridFile.journal.file_name }
-  }
-}
-
-// Takes the cells that are in the folder as step 0, without copying them.
-pub fn init(dir: Directory, grid: Dimensions) {
-  // A journal that's there is never replaced, and a new one only vouches for durable cells.
-  claim before save_journal(_, _, _) {
-    (any io.Folder.exists(_, name) returned false { name == GridFile.journal.file_name })
-      and (any io.File.sync(file) returned _ { file.name == dir.name_of(:cells) })
-      and any io.Folder.sync(_, name) returned _ { name == "" }
-  }
-
-  // It vouches that they have no holes, too, so each filling has been synced.
-  claim before save_journal(_, _, _) {
-    holes.are_filled(dir.name_of(:cells)) and after io.File.write_at(_, _, _) returned _ {
-      any io.File.sync(file) returned _ { file.name == dir.name_of(:cells) }
-    }
-  }
-
-  // No value changes, wherever this is stopped.
-  claim before io.File.write_at(file, at, bytes) {
-    file.name == dir.name_of(:cells) and holes.is_over_zeros(file.name, at, bytes)
-  }
-
-  // It removes nothing but its own journal.
-  claim before io.Folder.remove(_, removed, _) {
-    removed == GridFile.journal.file_name and save_journal failed _
-  }
-
-  // Nothing is written until the cells are locked, and no journal has been found since.
-  claim before io.File.write_at(_, _, _) { has_locked_new_cells(dir) }
-  claim before save_journal(_, _, _) { has_locked_new_cells(dir) }
-
-  _lock = lock(dir)
-  cells = lock_cells(dir) catch io.Error(error) {
-    check_is_new(dir)  // What's wrong with the folder is reported first.
-    fail error
-  }
-
-  check_is_new(dir)
-  check_size(cells, grid)
-
-  // Whatever wrote the cells may not have synced them, or their name. Their values are made safe
-  // before the holes can fill the disk, since a sync that fails loses what it had to save.
-  cells.sync()
-  holes.fill(cells)
-  cells.sync()
-  dir.sync()
-
-  // A save can fail after it has put the journal in place.
-  save_journal(dir, :even(grid, 0), none) catch io.Error(error) {
-    dir.remove(:journal) catch io.Error(_) {}  // The first error is the one to report.
-    fail error
-  }
-}
-
-fn even_grid(dir: Directory) -> Dimensions {
-  :even(grid, _) = load(dir).entry else fail FolderError.uneven
-  grid
-}
-
-const piece_bytes = 64 * 1024
-
-// Passes the cells to `add` as text, with a line for each row.
-pub fn show(dir: Directory, add: fn([u8]) fails io.Error) {
-  // A grid whose tiles are at different steps is never shown.
-  claim before io.File.read_exact(_, _, _) {
-    last load(_) returned found and found.entry is :even(..)
-  } except [add]
-
-  claim before io.File.read_exact(_, _, _) { has_locked_grid(dir, true) } except [add]
-
-  _lock = lock(dir, shared: true)
-  cells = lock_cells(dir, shared: true) catch io.Error(error) {
-    _ = even_grid(dir)  // What's wrong with the journal is reported first.
-    fail error
-  }
-
-  grid = even_grid(dir)
-  check_size(cells, grid)
-
-  size = cell_bytes * grid.area().cell_count()
-  for start in 0..size by piece_bytes {
-    piece = cells.read_exact(start, min(piece_bytes, size - start)) else fail cells.error(:changed)
-    var text = ""
-    for at in 0..piece.size by cell_bytes {
-      ends_row = (start + at + cell_bytes) % (cell_bytes * grid.width) == 0
-      text.add_int(piece.load_le32(at))
-      text.push(if ends_row { '\n' } else { ' ' })
-    }
-
-    add(text)
-  }
 }

@@ -9,6 +9,7 @@ import ./engine { Request }
 import ./folder { FolderError }
 import ./geometry { Dimensions, Side }
 import ./holes
+import ./init
 import ./journal { Step }
 import ./planner { Limits }
 import ./probe_log
@@ -17,16 +18,17 @@ import ./readings
 import ./report
 import ./sample
 import ./scratch
+import ./show
 import ./tile_pass
 import ./tiling { Steps }
 import ./watch
 
 // The claims on what's journaled, written and removed name these calls, so there can be no others.
-claim never uses io.Folder.remove except [engine.run, folder.init, watch.replace_list]
+claim never uses io.Folder.remove except [engine.run, init.accept_cells, watch.replace_list]
 claim never uses scratch.create except [engine.run]
-claim never uses io.File.write_at except [engine.run, folder.init]
+claim never uses io.File.write_at except [engine.run, init.accept_cells]
 claim never uses folder.save_progress except [engine.run]
-claim never uses folder.save_journal except [engine.run, folder.init, watch.replace_list]
+claim never uses folder.save_journal except [engine.run, init.accept_cells, watch.replace_list]
 
 claim never uses io.File.write_at except [
   holes.fill,
@@ -191,14 +193,14 @@ fn execute(command: Command) {
       io.with_stdout(add => sample.generate(Dimensions { width, height }, seed, add))
     }
     :init(named, GridOptions { width, height }) => {
-      folder.init(Directory.open_to_edit(named.path()), Dimensions { width, height })
+      init.accept_cells(Directory.open_to_edit(named.path()), Dimensions { width, height })
     }
     :plan(named, options) => print_plan(named.path(), options.request())
     :run(named, options) => run(named.path(), options.request())
     :status(named) => print_status(named.path())
     :show(named) => {
       dir = Directory.open_to_read(named.path())
-      io.with_stdout(add => folder.show(dir, add))
+      io.with_stdout(add => show.print(dir, add))
     }
     :watch(named, file, options) => {
       watch.replace_list(Directory.open_to_edit(named.path()), file.path(), options.clear)

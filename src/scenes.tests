@@ -6,6 +6,7 @@ import ./engine { Request }
 import ./folder
 import ./geometry { Dimensions }
 import ./grids { printed, run_quietly, test_folder }
+import ./init
 import ./journal { BandPass }
 import ./plain
 import ./planner { Limits }
@@ -21,7 +22,7 @@ pub fn Scene.new(take start: List<u32>, grid: Dimensions, gap: Int, request: Req
   list = plain.scattered(grid.width, grid.height, gap)
   Fs.files["g/cells"] = plain.file_bytes(start)
   Fs.files["list"] = copy plain.list_text(list).bytes
-  folder.init(test_folder(), grid)
+  init.accept_cells(test_folder(), grid)
   watch.replace_list(test_folder(), "list", false)
   Scene { start, width: grid.width, list, request }
 }

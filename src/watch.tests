@@ -1,6 +1,7 @@
 import system { FakeDisk }
 import ./geometry { Dimensions }
 import ./grids { printed, test_folder }
+import ./init
 import ./plain
 import ./probe_log { Damaged }
 
@@ -8,7 +9,7 @@ with Fs, Disk, FileInfo, FileControl = FakeDisk.new()
 
 fn make_grid() {
   Fs.files["g/cells"] = plain.file_bytes(plain.noise(6, 1))
-  folder.init(test_folder(), Dimensions { width: 3, height: 2 })
+  init.accept_cells(test_folder(), Dimensions { width: 3, height: 2 })
 }
 
 // Gives the grid a probe for each name.

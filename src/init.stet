@@ -1,0 +1,71 @@
+// The init command, which makes a grid of a folder that has just its cells.
+import io
+import ./directory { Directory, GridFile }
+import ./folder { FolderError }
+import ./geometry { Dimensions }
+import ./holes
+
+fn check_is_new(dir: Directory) {
+  if dir.exists(:journal) { fail FolderError.has_journal }
+  if dir.exists(:scratch) { fail FolderError.lost_journal }
+  if dir.exists(:first_log) or dir.exists(:second_log) { fail FolderError.has_probe_log }
+}
+
+spec fn has_locked_new_cells(dir: Directory) -> Bool {
+  folder.has_locked_cells(dir, false) and after io.File.lock(_, _, _) returned _ {
+    any io.Folder.exists(_, name) returned false { name == GridFile.journal.file_name }
+  }
+}
+
+// Takes the cells that are in the folder as step 0, without copying them.
+pub fn accept_cells(dir: Directory, grid: Dimensions) {
+  // A journal that's there is never replaced, and a new one only vouches for durable cells.
+  claim before folder.save_journal(_, _, _) {
+    (any io.Folder.exists(_, name) returned false { name == GridFile.journal.file_name })
+      and (any io.File.sync(file) returned _ { file.name == dir.name_of(:cells) })
+      and any io.Folder.sync(_, name) returned _ { name == "" }
+  }
+
+  // It vouches that they have no holes, too, so each filling has been synced.
+  claim before folder.save_journal(_, _, _) {
+    holes.are_filled(dir.name_of(:cells)) and after io.File.write_at(_, _, _) returned _ {
+      any io.File.sync(file) returned _ { file.name == dir.name_of(:cells) }
+    }
+  }
+
+  // No value changes, wherever this is stopped.
+  claim before io.File.write_at(file, at, bytes) {
+    file.name == dir.name_of(:cells) and holes.is_over_zeros(file.name, at, bytes)
+  }
+
+  // It removes nothing but its own journal.
+  claim before io.Folder.remove(_, removed, _) {
+    removed == GridFile.journal.file_name and folder.save_journal failed _
+  }
+
+  // Nothing is written until the cells are locked, and no journal has been found since.
+  claim before io.File.write_at(_, _, _) { has_locked_new_cells(dir) }
+  claim before folder.save_journal(_, _, _) { has_locked_new_cells(dir) }
+
+  _lock = folder.lock(dir)
+  cells = folder.lock_cells(dir) catch io.Error(error) {
+    check_is_new(dir)  // What's wrong with the folder is reported first.
+    fail error
+  }
+
+  check_is_new(dir)
+  folder.check_size(cells, grid)
+
+  // Whatever wrote the cells may not have synced them, or their name. Their values are made safe
+  // before the holes can fill the disk, since a sync that fails loses what it had to save.
+  cells.sync()
+  holes.fill(cells)
+  cells.sync()
+  dir.sync()
+
+  // A save can fail after it has put the journal in place.
+  folder.save_journal(dir, :even(grid, 0), none) catch io.Error(error) {
+    dir.remove(:journal) catch io.Error(_) {}  // The first error is the one to report.
+    fail error
+  }
+}

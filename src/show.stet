@@ -1,0 +1,44 @@
+// The show command, which prints a grid's cells.
+import io
+import ./directory { Directory }
+import ./folder { FolderError }
+import ./geometry { Dimensions, cell_bytes }
+
+fn even_grid(dir: Directory) -> Dimensions {
+  :even(grid, _) = folder.load(dir).entry else fail FolderError.uneven
+  grid
+}
+
+const piece_bytes = 64 * 1024
+
+// Passes the cells to `add` as text, with a line for each row.
+pub fn print(dir: Directory, add: fn([u8]) fails io.Error) {
+  // A grid whose tiles are at different steps is never shown.
+  claim before io.File.read_exact(_, _, _) {
+    last folder.load(_) returned found and found.entry is :even(..)
+  } except [add]
+
+  claim before io.File.read_exact(_, _, _) { folder.has_locked_grid(dir, true) } except [add]
+
+  _lock = folder.lock(dir, shared: true)
+  cells = folder.lock_cells(dir, shared: true) catch io.Error(error) {
+    _ = even_grid(dir)  // What's wrong with the journal is reported first.
+    fail error
+  }
+
+  grid = even_grid(dir)
+  folder.check_size(cells, grid)
+
+  size = cell_bytes * grid.area().cell_count()
+  for start in 0..size by piece_bytes {
+    piece = cells.read_exact(start, min(piece_bytes, size - start)) else fail cells.error(:changed)
+    var text = ""
+    for at in 0..piece.size by cell_bytes {
+      ends_row = (start + at + cell_bytes) % (cell_bytes * grid.width) == 0
+      text.add_int(piece.load_le32(at))
+      text.push(if ends_row { '\n' } else { ' ' })
+    }
+
+    add(text)
+  }
+}
