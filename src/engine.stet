@@ -7,6 +7,7 @@ import ./folder
 import ./geometry { Side }
 import ./heap
 import ./journal { Contents, Journal, LogMark, Step, lost_log }
+import ./locks
 import ./method { Pass }
 import ./planner { Limits }
 import ./probe_log { Damaged, Log }
@@ -127,24 +128,16 @@ pub fn run(dir: Directory, request: Request, announce: fn(Pass)) -> Journal {
   claim never uses folder.save_progress except [band_pass.run_threads, announce]
 
   // Nothing is changed until the cells are locked against every other command.
-  claim before io.File.write_at(_, _, _) { folder.has_locked_grid(dir, false) } except [announce]
-  claim before io.File.add(_, _) { folder.has_locked_grid(dir, false) } except [announce]
-  claim before io.File.resize(_, _) { folder.has_locked_grid(dir, false) } except [announce]
-  claim before io.Folder.remove(_, _, _) { folder.has_locked_grid(dir, false) } except [announce]
-  claim before folder.save_journal(_, _, _) { folder.has_locked_grid(dir, false) } except [announce]
-  claim before folder.save_progress(_, _, _) { folder.has_locked_grid(dir, false) } except [
-    announce,
-  ]
+  claim before io.File.write_at(_, _, _) { locks.has_locked_grid(dir, false) } except [announce]
+  claim before io.File.add(_, _) { locks.has_locked_grid(dir, false) } except [announce]
+  claim before io.File.resize(_, _) { locks.has_locked_grid(dir, false) } except [announce]
+  claim before io.Folder.remove(_, _, _) { locks.has_locked_grid(dir, false) } except [announce]
+  claim before folder.save_journal(_, _, _) { locks.has_locked_grid(dir, false) } except [announce]
+  claim before folder.save_progress(_, _, _) { locks.has_locked_grid(dir, false) } except [announce]
 
-  _lock = folder.lock(dir)
-  cells = folder.lock_cells(dir) catch io.Error(error) {
-    _ = folder.load(dir)  // What's wrong with the journal is reported first.
-    fail error
-  }
-
-  found = folder.load(dir)
+  (locked, found) = locks.lock_grid(dir, shared: false, () => folder.load(dir))
   var journal = found.entry, mark = found.mark
-  folder.check_size(cells, journal.grid())
+  folder.check_size(locked.cells, journal.grid())
 
   trim_log(dir, found.mark)
   save_again(dir, found)
@@ -173,8 +166,8 @@ pub fn run(dir: Directory, request: Request, announce: fn(Pass)) -> Journal {
     }
 
     journal = match pass {
-      :in_tiles(start) => tile_pass.finish(dir, cells, start, edit recorder)
-      :in_bands(start) => band_pass.finish(dir, cells, start, edit recorder, edit pipeline)
+      :in_tiles(start) => tile_pass.finish(dir, locked.cells, start, edit recorder)
+      :in_bands(start) => band_pass.finish(dir, locked.cells, start, edit recorder, edit pipeline)
     } catch io.Error(error) {
       // The first error is the one to report.
       if error.reason is :full {

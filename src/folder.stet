@@ -34,32 +34,6 @@ pub fn log_file(number: LogNumber) -> GridFile {
   if number == 1 { :first_log } else { :second_log }
 }
 
-// A run may take days, so this doesn't wait for one.
-pub fn lock(dir: Directory, shared: Bool = false) -> io.Lock {
-  dir.lock(shared) catch io.Error { reason: :busy, .. } { fail FolderError.busy }
-}
-
-// Opens the cells, for writing too unless `shared`, and locks them until they're closed. Unlike the
-// folder's lock, this one is seen through any name for them, and should be from other machines.
-pub fn lock_cells(dir: Directory, shared: Bool = false) -> io.File {
-  cells = if shared { dir.open(:cells) } else { dir.open_to_write(:cells, create: false) }
-  cells.lock(0s, shared) catch io.Error { reason: :busy, .. } { fail FolderError.busy }
-  cells
-}
-
-// Whether the cells have been locked in this way, with no wait.
-pub spec fn has_locked_cells(dir: Directory, is_shared: Bool) -> Bool {
-  any io.File.lock(file, wait, shared) returned _ {
-    file.name == dir.name_of(:cells) and wait == 0s and shared == is_shared
-  }
-}
-
-// The same, and the journal has been read since. Until then, a run on another machine could have
-// changed it.
-pub spec fn has_locked_grid(dir: Directory, is_shared: Bool) -> Bool {
-  has_locked_cells(dir, is_shared) and after io.File.lock(_, _, _) returned _ { load returned _ }
-}
-
 pub fn load(dir: Directory) -> Contents { load_with(() => dir.read(:journal)) }
 
 // For a command that uses no other file of the grid, and so needn't be able to open its folder.

@@ -4,6 +4,7 @@ import ./directory { Directory, GridFile }
 import ./folder { FolderError }
 import ./geometry { Dimensions }
 import ./holes
+import ./locks
 
 fn check_is_new(dir: Directory) {
   if dir.exists(:journal) { fail FolderError.has_journal }
@@ -12,7 +13,7 @@ fn check_is_new(dir: Directory) {
 }
 
 spec fn has_locked_new_cells(dir: Directory) -> Bool {
-  folder.has_locked_cells(dir, false) and after io.File.lock(_, _, _) returned _ {
+  locks.has_locked_cells(dir, false) and after io.File.lock(_, _, _) returned _ {
     any io.Folder.exists(_, name) returned false { name == GridFile.journal.file_name }
   }
 }
@@ -47,13 +48,8 @@ pub fn accept_cells(dir: Directory, grid: Dimensions) {
   claim before io.File.write_at(_, _, _) { has_locked_new_cells(dir) }
   claim before folder.save_journal(_, _, _) { has_locked_new_cells(dir) }
 
-  _lock = folder.lock(dir)
-  cells = folder.lock_cells(dir) catch io.Error(error) {
-    check_is_new(dir)  // What's wrong with the folder is reported first.
-    fail error
-  }
-
-  check_is_new(dir)
+  (locked, _) = locks.lock_grid(dir, shared: false, () => check_is_new(dir))
+  cells = locked.cells
   folder.check_size(cells, grid)
 
   // Whatever wrote the cells may not have synced them, or their name. Their values are made safe

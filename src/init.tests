@@ -85,7 +85,7 @@ test "an init that's refused fills in nothing" {
     2 => grid.height += 1
     3 => io.save("g/probe-log-1", "")
     4 => io.save("g/probe-log-2", "")
-    else => locks.push(folder.lock(test_folder()))
+    else => locks.push(test_folder().lock(shared: false))
   }
 
   free_bytes = Fs.free_bytes

@@ -11,6 +11,7 @@ import ./geometry { Dimensions, Side }
 import ./holes
 import ./init
 import ./journal { Step }
+import ./locks
 import ./planner { Limits }
 import ./probe_log
 import ./probes
@@ -43,7 +44,7 @@ claim never uses io.File.resize except [probe_log.Log.open_to_add]
 
 claim never uses files except [
   files.read,
-  folder.lock,
+  locks.lock_grid,
   folder.save_journal,
   folder.save_progress,
   io.Folder.open_to_edit,

@@ -3,6 +3,7 @@ import io
 import ./directory { Directory }
 import ./folder { FolderError }
 import ./geometry { Dimensions, cell_bytes }
+import ./locks
 
 fn even_grid(dir: Directory) -> Dimensions {
   :even(grid, _) = folder.load(dir).entry else fail FolderError.uneven
@@ -18,15 +19,10 @@ pub fn print(dir: Directory, add: fn([u8]) fails io.Error) {
     last folder.load(_) returned found and found.entry is :even(..)
   } except [add]
 
-  claim before io.File.read_exact(_, _, _) { folder.has_locked_grid(dir, true) } except [add]
+  claim before io.File.read_exact(_, _, _) { locks.has_locked_grid(dir, true) } except [add]
 
-  _lock = folder.lock(dir, shared: true)
-  cells = folder.lock_cells(dir, shared: true) catch io.Error(error) {
-    _ = even_grid(dir)  // What's wrong with the journal is reported first.
-    fail error
-  }
-
-  grid = even_grid(dir)
+  (locked, grid) = locks.lock_grid(dir, shared: true, () => even_grid(dir))
+  cells = locked.cells
   folder.check_size(cells, grid)
 
   size = cell_bytes * grid.area().cell_count()

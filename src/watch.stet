@@ -5,13 +5,14 @@ import ./directory { Directory }
 import ./folder { FolderError }
 import ./geometry { Dimensions, cell_bytes, max_side, stored_cell }
 import ./journal { LogMark, Step }
+import ./locks
 import ./probe_log { Log, ProbeList }
 import ./probes { Probe }
 
 // Whether the grid is locked and between passes, the list is a good one, and its cells have been
 // read.
 spec fn may_change(dir: Directory) -> Bool {
-  folder.has_locked_grid(dir, false)
+  locks.has_locked_grid(dir, false)
     and (last folder.load(_) returned found and found.entry is :even(..))
     and probes.read_list returned _
     and probes.place returned _
@@ -58,7 +59,7 @@ pub fn replace_list(dir: Directory, list_file: Path, should_clear: Bool) {
   }
 
   // The readings that it stores are of the locked cells, at the step that the journal has for them.
-  claim before read_first_values(_, _, _, _) { folder.has_locked_grid(dir, false) }
+  claim before read_first_values(_, _, _, _) { locks.has_locked_grid(dir, false) }
   claim before Log.add_list(_, list) {
     last folder.load(_) returned found
       and found.entry is :even(grid, step)
@@ -76,17 +77,11 @@ pub fn replace_list(dir: Directory, list_file: Path, should_clear: Bool) {
   claim before folder.remove_log(_, number) { may_change(dir) and is_unused(number) }
 
   listed = probes.read_list(list_file, size_so_far(dir))
-  _lock = folder.lock(dir)
-  cells = folder.lock_cells(dir) catch io.Error(error) {
-    _ = folder.load(dir)  // What's wrong with the journal is reported first.
-    fail error
-  }
-
-  found = folder.load(dir)
+  (locked, found) = locks.lock_grid(dir, shared: false, () => folder.load(dir))
   :even(grid, step) = found.entry else fail FolderError.uneven
   placed = probes.place(listed, grid)
-  folder.check_size(cells, grid)
-  list = read_first_values(cells, grid, step, placed)
+  folder.check_size(locked.cells, grid)
+  list = read_first_values(locked.cells, grid, step, placed)
 
   // If a stopped command's journal isn't durable yet, the one before it may need the other log.
   dir.sync()

@@ -80,3 +80,13 @@ test "a show keeps out a run from another folder, but not a show" {
     show.print(folder_at("h"), _ => {}) catch FolderError(refusal) { panic("{refusal}") }
   })
 }
+
+test "the folder is locked for as long as the cells are" {
+  make_linked_grids()
+  _ = engine.run(test_folder(), request, _ => expect_folder_is_locked())
+  show.print(test_folder(), _ => expect_folder_is_locked())
+}
+
+fn expect_folder_is_locked() {
+  expect test_folder().lock(shared: false) fails io.Error { reason: :busy, .. }
+}
