@@ -12,9 +12,9 @@ import ./band_pipeline { Pipeline }
 import ./band_taps { Stretch, Tracer }
 import ./banding { Banding }
 import ./directory { Directory }
-import ./folder
 import ./geometry { cell_bytes }
 import ./journal { BandPass, Journal }
+import ./journal_file
 import ./ledger { Ledger }
 import ./packing { Packing }
 import ./probe_log { Damaged, Log }
@@ -52,14 +52,14 @@ pub fn finish(
   edit pipeline: Pipeline,
 ) -> Journal {
   claim if succeeds { result == :even(start.bands.grid, start.to_step) }
-  claim if succeeds { folder.has_journaled(dir, result) }
+  claim if succeeds { journal_file.has_journaled(dir, result) }
 
   // The grid is only journaled as even once every thread has ended without a failure.
-  claim before folder.save_journal(_, _, _) { run_threads returned _ }
+  claim before journal_file.save(_, _, _) { run_threads returned _ }
 
   run_threads(dir, cells, start, edit recorder, edit pipeline)
   last_entry = Journal.even(start.bands.grid, start.to_step)
-  folder.save_journal(dir, last_entry, recorder.synced)
+  journal_file.save(dir, last_entry, recorder.synced)
   last_entry
 }
 
@@ -76,7 +76,7 @@ fn run_threads(
   claim never uses Ledger.note_synced except [keep_syncing]
   claim never uses Recorder.note_synced except [sync_readings]
   claim never uses Ledger.note_journaled except [keep_journal]
-  claim never uses folder.save_progress except [keep_journal]
+  claim never uses journal_file.save_progress except [keep_journal]
 
   // The files that are synced are the grid's and its scratch file.
   claim before keep_syncing(first, second, _) {
@@ -194,15 +194,15 @@ fn sync_both(cells: io.File, scratch_file: io.File) {
 fn keep_journal(dir: Directory) {
   // No overwrite is allowed, and no saved piece is dropped, until the entry for it is durable.
   claim before SharedLedger.note_journaled(entry) {
-    last folder.save_progress(_, saved, _) returned _ and saved == entry
+    last journal_file.save_progress(_, saved, _) returned _ and saved == entry
   }
 
-  claim before folder.save_progress(_, _, mark) {
+  claim before journal_file.save_progress(_, _, mark) {
     last SharedRecorder.synced_mark returned synced_mark and synced_mark == mark
   }
 
   // Only an entry that the ledger has as synced is journaled.
-  claim before folder.save_progress(_, entry, _) {
+  claim before journal_file.save_progress(_, entry, _) {
     last SharedLedger.synced_entry returned some(confirmed) and confirmed == entry
   }
 
@@ -210,7 +210,7 @@ fn keep_journal(dir: Directory) {
     entry = wait_for(synced, () => SharedLedger.synced_entry())
     if entry.is_finished() { return }
 
-    folder.save_progress(dir, entry, SharedRecorder.synced_mark())
+    journal_file.save_progress(dir, entry, SharedRecorder.synced_mark())
     SharedLedger.note_journaled(entry)
     journaled.wake_all()
   }

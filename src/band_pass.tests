@@ -35,7 +35,7 @@ fn check_pass_with(edit pipeline: Pipeline, start: [u32], bare: Banding, extra_r
     edit pipeline,
   ) == last_entry
   expect Fs.files["g/cells"] == plain.file_bytes(plain.after(start, bands.grid.width, bands.steps))
-  expect folder.load_journal("g") == last_entry
+  expect journal_file.load_by_path("g") == last_entry
   expect Fs.files["g/scratch"].size == bands.ring_bytes
 }
 
@@ -110,11 +110,11 @@ fn begin_sample() {
   Fs.files["g/cells"] = plain.file_bytes(sample_cells(0))
   init.accept_cells(test_folder(), sample.grid)
   scratch.create(test_folder(), sample.ring_bytes, 1 << 20)
-  folder.save_journal(test_folder(), :in_bands(BandPass(sample, 0)), none)
+  journal_file.save(test_folder(), :in_bands(BandPass(sample, 0)), none)
 }
 
 fn expect_finished() {
-  expect folder.load_journal("g") == :even(sample.grid, 5)
+  expect journal_file.load_by_path("g") == :even(sample.grid, 5)
   expect io.read("g/cells") == plain.file_bytes(sample_cells(5))
 }
 
@@ -123,7 +123,7 @@ fn expect_true_journal() {
   names = io.list_names("g").filter(name => name != "cells")
   expect names.sum(name => io.read("g/{name}").size) <= request.limits.scratch
 
-  :in_bands(pass) = folder.load_journal("g") else return expect_finished()
+  :in_bands(pass) = journal_file.load_by_path("g") else return expect_finished()
   cells = io.read("g/cells").load_le32s(value => value)
   (done, saved) = (20 * pass.done_rows, 20 * pass.saved_rows())
   expect cells[..done] == sample_cells(5)[..done] and cells[saved..] == sample_cells(0)[saved..]

@@ -3,6 +3,7 @@
 //
 // It differs from an `io.Folder` in following a link that stays inside it.
 import io
+import ./geometry { Dimensions, cell_bytes }
 
 pub table GridFile | file_name: Str {
   cells            | "cells"
@@ -20,6 +21,31 @@ pub fn GridFile.path_in(self, folder: Path) -> Path {
     :scratch => "{folder}/scratch"
     :first_log => "{folder}/probe-log-1"
     :second_log => "{folder}/probe-log-2"
+  }
+}
+
+pub type FolderError =
+  | busy
+  | no_journal
+  | has_journal
+  | lost_journal
+  | has_probe_log
+  | damaged_journal
+  | uneven
+  | wrong_size(found: Int, expected: Int)
+
+pub FolderError is Shown {
+  fn text(self) -> LogLine {
+    match self {
+      :busy => "the grid is busy with another command"
+      :no_journal => "there's no journal in that folder, so run init first"
+      :has_journal => "that folder already has a journal"
+      :lost_journal => "the journal of an unfinished pass is missing, so the cells may be uneven"
+      :has_probe_log => "that folder has an earlier grid's probes or readings"
+      :damaged_journal => "the journal is damaged"
+      :uneven => "the grid is in the middle of a pass, so run it again to finish"
+      :wrong_size(found, expected) => "the cells file has {found} bytes, but should have {expected}"
+    }
   }
 }
 
@@ -89,4 +115,9 @@ fn Directory.follow(self, file: GridFile) -> Text {
 
 fn Directory.is_at(self, name: Str, path: Path) -> Bool {
   @opened.stat(name) is some(own) and io.stat(path) is some(named) and own.is_same_file(named)
+}
+
+pub fn check_size(cells: io.File, grid: Dimensions) {
+  (found, expected) = (cells.size(), cell_bytes * grid.area().cell_count())
+  if found != expected { fail FolderError.wrong_size(found, expected) }
 }

@@ -3,10 +3,10 @@ import io
 import ./band_pass
 import ./band_pipeline { Pipeline }
 import ./directory { Directory, GridFile }
-import ./folder
 import ./geometry { Side }
 import ./heap
 import ./journal { Contents, Journal, LogMark, Step, lost_log }
+import ./journal_file
 import ./locks
 import ./method { Pass }
 import ./planner { Limits }
@@ -94,22 +94,22 @@ fn resume(pass: Pass, request: Request) -> Pass {
 // The threads of a pass in bands write the journal too, so the entry has to come after they've all
 // ended.
 spec fn is_even(dir: Directory) -> Bool {
-  last folder.save_journal(saved_in, saved, _) returned _
+  last journal_file.save(saved_in, saved, _) returned _
     and saved_in == dir
     and saved is :even(..)
     and band_pass.run_threads never failed
-    and after band_pass.run_threads(_, _, _, _, _) returned _ { folder.save_journal returned _ }
+    and after band_pass.run_threads(_, _, _, _, _) returned _ { journal_file.save returned _ }
 }
 
 // Whether the journal was even when this run found it, has been synced since, and has had no other
 // entry.
 spec fn is_still_even(dir: Directory) -> Bool {
-  last folder.load(loaded_from) returned found
+  last journal_file.load_by_handle(loaded_from) returned found
     and loaded_from == dir
     and found.entry is :even(..)
     and band_pass.run_threads never called
-    and not (folder.save_journal returned _)
-    and (every folder.save_journal(_, saved, _) failed _ { saved == found.entry })
+    and not (journal_file.save returned _)
+    and (every journal_file.save(_, saved, _) failed _ { saved == found.entry })
     and last io.Folder.sync(_, synced) returned _
     and synced == ""
 }
@@ -125,25 +125,27 @@ pub fn run(dir: Directory, request: Request, announce: fn(Pass)) -> Journal {
 
   claim before scratch.create(_, _, _) { is_even(dir) } except [announce]
 
-  claim never uses folder.save_progress except [band_pass.run_threads, announce]
+  claim never uses journal_file.save_progress except [band_pass.run_threads, announce]
 
   // Nothing is changed until the cells are locked against every other command.
   claim before io.File.write_at(_, _, _) { locks.has_locked_grid(dir, false) } except [announce]
   claim before io.File.add(_, _) { locks.has_locked_grid(dir, false) } except [announce]
   claim before io.File.resize(_, _) { locks.has_locked_grid(dir, false) } except [announce]
   claim before io.Folder.remove(_, _, _) { locks.has_locked_grid(dir, false) } except [announce]
-  claim before folder.save_journal(_, _, _) { locks.has_locked_grid(dir, false) } except [announce]
-  claim before folder.save_progress(_, _, _) { locks.has_locked_grid(dir, false) } except [announce]
+  claim before journal_file.save(_, _, _) { locks.has_locked_grid(dir, false) } except [announce]
+  claim before journal_file.save_progress(_, _, _) { locks.has_locked_grid(dir, false) } except [
+    announce,
+  ]
 
-  (locked, found) = locks.lock_grid(dir, shared: false, () => folder.load(dir))
+  (locked, found) = locks.lock_grid(dir, shared: false, () => journal_file.load_by_handle(dir))
   var journal = found.entry, mark = found.mark
-  folder.check_size(locked.cells, journal.grid())
+  directory.check_size(locked.cells, journal.grid())
 
   trim_log(dir, found.mark)
   save_again(dir, found)
   var pipeline = Pipeline(), previous: Pass? = none
   loop {
-    invariant folder.has_journaled(dir, journal)
+    invariant journal_file.has_journaled(dir, journal)
 
     if journal is :even(..) { dir.remove(:scratch) }
     var recorder = open_recorder(dir, journal, mark, previous is none) catch Damaged(damage) {
@@ -171,7 +173,7 @@ pub fn run(dir: Directory, request: Request, announce: fn(Pass)) -> Journal {
     } catch io.Error(error) {
       // The first error is the one to report.
       if error.reason is :full {
-        trim_log(dir, folder.load(dir).mark) catch _ {}
+        trim_log(dir, journal_file.load_by_handle(dir).mark) catch _ {}
       }
 
       fail error
@@ -196,12 +198,12 @@ fn trim_log(dir: Directory, mark: LogMark?) {
 // An earlier run may have been stopped before its last entry was durable, and this one is about to
 // rely on it. If the disk is full, that run's scratch file may be what has taken the room.
 fn save_again(dir: Directory, found: Contents) {
-  folder.save_journal(dir, found.entry, found.mark) catch io.Error(error) {
+  journal_file.save(dir, found.entry, found.mark) catch io.Error(error) {
     if error.reason is not :full or found.entry is not :even(..) { fail error }
 
     dir.sync()
     dir.remove(:scratch)
-    folder.save_journal(dir, found.entry, found.mark)
+    journal_file.save(dir, found.entry, found.mark)
   }
 }
 

@@ -22,7 +22,7 @@ fn make_grid() {
 }
 
 fn expect_step(step: Int) {
-  expect folder.load_journal("g") == :even(grid, step)
+  expect journal_file.load_by_path("g") == :even(grid, step)
   expect io.read("g/cells") == plain.file_bytes(plain.after(start_cells(), grid.width, step))
 }
 
@@ -34,7 +34,7 @@ fn bytes_beside_cells() -> Int {
 fn expect_true_journal() {
   expect bytes_beside_cells() <= request.limits.scratch
 
-  match folder.load_journal("g") {
+  match journal_file.load_by_path("g") {
     :even(_, step) => expect_step(step)
     :in_tiles(pass) => expect_frontier(pass)
     :in_bands(_) => panic("this grid is too narrow for bands")
@@ -132,7 +132,7 @@ test "whatever a stopped run leaves beside an even grid, the next needs no room 
   set_time_limit(120s)
   make_grid()
   run_until_power_cut(request, each(0..max_changes), each(0..2))
-  if folder.load_journal("g") is not :even(..) { return }
+  if journal_file.load_by_path("g") is not :even(..) { return }
 
   // Something else fills the disk, but for what the next run is given.
   Fs.free_bytes = max(thrifty.limits.scratch - bytes_beside_cells(), 0)

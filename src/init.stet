@@ -1,9 +1,9 @@
 // The init command, which makes a grid of a folder that has just its cells.
 import io
-import ./directory { Directory, GridFile }
-import ./folder { FolderError }
+import ./directory { Directory, FolderError, GridFile }
 import ./geometry { Dimensions }
 import ./holes
+import ./journal_file
 import ./locks
 
 fn check_is_new(dir: Directory) {
@@ -21,14 +21,14 @@ spec fn has_locked_new_cells(dir: Directory) -> Bool {
 // Takes the cells that are in the folder as step 0, without copying them.
 pub fn accept_cells(dir: Directory, grid: Dimensions) {
   // A journal that's there is never replaced, and a new one only vouches for durable cells.
-  claim before folder.save_journal(_, _, _) {
+  claim before journal_file.save(_, _, _) {
     (any io.Folder.exists(_, name) returned false { name == GridFile.journal.file_name })
       and (any io.File.sync(file) returned _ { file.name == dir.name_of(:cells) })
       and any io.Folder.sync(_, name) returned _ { name == "" }
   }
 
   // It vouches that they have no holes, too, so each filling has been synced.
-  claim before folder.save_journal(_, _, _) {
+  claim before journal_file.save(_, _, _) {
     holes.are_filled(dir.name_of(:cells)) and after io.File.write_at(_, _, _) returned _ {
       any io.File.sync(file) returned _ { file.name == dir.name_of(:cells) }
     }
@@ -41,16 +41,16 @@ pub fn accept_cells(dir: Directory, grid: Dimensions) {
 
   // It removes nothing but its own journal.
   claim before io.Folder.remove(_, removed, _) {
-    removed == GridFile.journal.file_name and folder.save_journal failed _
+    removed == GridFile.journal.file_name and journal_file.save failed _
   }
 
   // Nothing is written until the cells are locked, and no journal has been found since.
   claim before io.File.write_at(_, _, _) { has_locked_new_cells(dir) }
-  claim before folder.save_journal(_, _, _) { has_locked_new_cells(dir) }
+  claim before journal_file.save(_, _, _) { has_locked_new_cells(dir) }
 
   (locked, _) = locks.lock_grid(dir, shared: false, () => check_is_new(dir))
   cells = locked.cells
-  folder.check_size(cells, grid)
+  directory.check_size(cells, grid)
 
   // Whatever wrote the cells may not have synced them, or their name. Their values are made safe
   // before the holes can fill the disk, since a sync that fails loses what it had to save.
@@ -60,7 +60,7 @@ pub fn accept_cells(dir: Directory, grid: Dimensions) {
   dir.sync()
 
   // A save can fail after it has put the journal in place.
-  folder.save_journal(dir, :even(grid, 0), none) catch io.Error(error) {
+  journal_file.save(dir, :even(grid, 0), none) catch io.Error(error) {
     dir.remove(:journal) catch io.Error(_) {}  // The first error is the one to report.
     fail error
   }

@@ -1,7 +1,7 @@
 // The locks that keep commands on one grid apart. A run may take days, so none waits for another.
 import io
-import ./directory { Directory }
-import ./folder { FolderError }
+import ./directory { Directory, FolderError }
+import ./journal_file
 
 // Both locks last until this is dropped. Unlike the folder's lock, the one on the cells is seen
 // through any name for them, and should be from other machines.
@@ -43,5 +43,5 @@ pub spec fn has_locked_cells(dir: Directory, is_shared: Bool) -> Bool {
 // changed it.
 pub spec fn has_locked_grid(dir: Directory, is_shared: Bool) -> Bool {
   has_locked_cells(dir, is_shared)
-    and after io.File.lock(_, _, _) returned _ { folder.load returned _ }
+    and after io.File.lock(_, _, _) returned _ { journal_file.load_by_handle returned _ }
 }

@@ -4,13 +4,13 @@ import cores
 import io
 import settings
 import ./band_pass
-import ./directory { Directory }
+import ./directory { Directory, FolderError }
 import ./engine { Request }
-import ./folder { FolderError }
 import ./geometry { Dimensions, Side }
 import ./holes
 import ./init
 import ./journal { Step }
+import ./journal_file
 import ./locks
 import ./planner { Limits }
 import ./probe_log
@@ -28,8 +28,8 @@ import ./watch
 claim never uses io.Folder.remove except [engine.run, init.accept_cells, watch.replace_list]
 claim never uses scratch.create except [engine.run]
 claim never uses io.File.write_at except [engine.run, init.accept_cells]
-claim never uses folder.save_progress except [engine.run]
-claim never uses folder.save_journal except [engine.run, init.accept_cells, watch.replace_list]
+claim never uses journal_file.save_progress except [engine.run]
+claim never uses journal_file.save except [engine.run, init.accept_cells, watch.replace_list]
 
 claim never uses io.File.write_at except [
   holes.fill,
@@ -45,8 +45,8 @@ claim never uses io.File.resize except [probe_log.Log.open_to_add]
 claim never uses files except [
   files.read,
   locks.lock_grid,
-  folder.save_journal,
-  folder.save_progress,
+  journal_file.save,
+  journal_file.save_progress,
   io.Folder.open_to_edit,
   io.Folder.open_to_write,
   io.Folder.sync,
@@ -163,14 +163,14 @@ fn print_progress(line: Str) {
 }
 
 fn print_plan(path: Path, request: Request) {
-  journal = folder.load_journal(path)
+  journal = journal_file.load_by_path(path)
   print_result(match engine.next_pass(journal, request) {
     some(pass) => report.pass_summary(pass)
     none => report.status(journal)
   })
 }
 
-fn print_status(path: Path) { print_result(report.status(folder.load_journal(path))) }
+fn print_status(path: Path) { print_result(report.status(journal_file.load_by_path(path))) }
 
 fn print_readings(path: Path) {
   dir = Directory.open_to_read(path) catch io.Error { reason: :missing, .. } {

@@ -7,7 +7,6 @@ import bytes { Bytes }
 import crc
 import io
 import ./directory { Directory, GridFile }
-import ./folder
 import ./geometry { Coordinate }
 import ./journal { LogMark, LogNumber, Step }
 import ./probes { Probe }
@@ -82,6 +81,12 @@ const max_body_bytes = 192 * 1024
 // `mark` covers what has been added, which isn't durable until the file is synced.
 pub type Log { file: io.File, pub readonly mark: LogMark, buffer: List<u8> = [] }
 
+fn log_file(number: LogNumber) -> GridFile {
+  if number == 1 { :first_log } else { :second_log }
+}
+
+pub fn remove(dir: Directory, number: LogNumber) { dir.remove(log_file(number)) }
+
 pub spec fn is_a_log(dir: Directory, file: io.File) -> Bool {
   file.name == dir.name_of(:first_log) or file.name == dir.name_of(:second_log)
 }
@@ -90,8 +95,8 @@ pub spec fn is_a_log(dir: Directory, file: io.File) -> Bool {
 pub fn Log.create(dir: Directory, number: LogNumber) -> Log {
   claim if succeeds { is_a_log(dir, result.file) }
 
-  folder.remove_log(dir, number)
-  file = dir.open_to_write(folder.log_file(number), create: true)
+  remove(dir, number)
+  file = dir.open_to_write(log_file(number), create: true)
   Log { file, mark: LogMark { file: number, size: 0, checksum: 0, list_at: 0 } }
 }
 
@@ -114,7 +119,7 @@ pub fn Log.open_to_add(dir: Directory, mark: LogMark) -> Log {
 
 fn open_with(mark: LogMark, open: fn(GridFile) -> io.File fails io.Error) -> Log {
   number = mark.file else fail Damaged {}
-  file = open(folder.log_file(number)) catch io.Error(error) {
+  file = open(log_file(number)) catch io.Error(error) {
     if error.reason is :missing | :is_folder | :not_file { fail Damaged {} }
     fail error
   }

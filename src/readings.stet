@@ -5,8 +5,8 @@
 // then looked up.
 import io
 import ./directory { Directory }
-import ./folder
 import ./journal { Step }
+import ./journal_file
 import ./probe_log { Damaged, Log, ProbeList }
 import ./probes { Probe }
 import ./series { Series }
@@ -40,11 +40,11 @@ pub fn print(dir: Directory, add: fn([u8]) fails io.Error, most_held: Size = bat
 // remove the log before it's opened.
 fn open(dir: Directory) -> (Log?, Step) {
   loop {
-    found = folder.load(dir)
+    found = journal_file.load_by_handle(dir)
     finished = found.entry.finished_step()
     mark = found.mark else return (none, finished)
     log = Log.open_to_read(dir, mark) catch Damaged(damage) {
-      if folder.load(dir).mark == mark { fail damage }
+      if journal_file.load_by_handle(dir).mark == mark { fail damage }
       continue
     }
 

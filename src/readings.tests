@@ -16,7 +16,7 @@ const grid = Dimensions { width: 1, height: 1 }
 
 fn make_grid(step: Step) {
   Fs.files["g/cells"] = plain.file_bytes([0])
-  folder.save_journal(test_folder(), :even(grid, step), none)
+  journal_file.save(test_folder(), :even(grid, step), none)
 }
 
 fn made_up(probe: Int, step: Int) -> u32 { u32.wrap(step) *% 2_654_435_761 +% u32(probe) }
@@ -29,7 +29,7 @@ fn watch_every(intervals: [Int]) {
 
 // Records the next steps, last probe first, and journals them as the grid's if `is_finished`.
 fn record(steps: Size, is_finished: Bool = true) {
-  found = folder.load(test_folder())
+  found = journal_file.load_by_handle(test_folder())
   from_step = found.entry.finished_step()
   var log = Log.open_to_add(test_folder(), found.mark else panic("the grid is watched"))
   list = log.current_probes()
@@ -40,7 +40,7 @@ fn record(steps: Size, is_finished: Bool = true) {
   }
 
   recorder.sync()
-  folder.save_journal(
+  journal_file.save(
     test_folder(),
     :even(grid, from_step + if is_finished { steps } else { 0 }),
     recorder.synced,
@@ -83,7 +83,7 @@ test "each reading that's due is printed once, in order, whatever the size of a 
     list = intervals[..count].map(choice => [1, 2, 3, 17, max_step][choice])
     watch_every(list)
     add_first_lines(edit expected, list, step)
-    if folder.load(test_folder()).mark is none { continue }
+    if journal_file.load_by_handle(test_folder()).mark is none { continue }
 
     for (tried, steps) in passes {
       record(min(tried, steps), is_finished: false)
@@ -115,11 +115,11 @@ test "a list's first values come after the earlier list's readings, and before i
 
   var log = Log.open_to_add(
     test_folder(),
-    folder.load(test_folder()).mark else panic("the grid is watched"),
+    journal_file.load_by_handle(test_folder()).mark else panic("the grid is watched"),
   )
   probes = ["z", "unread", "a"].map(name => Probe { name, x: 0, y: 0, interval: 3 })
   log.add_list(ProbeList { from_step: 2, probes, first_values: [u32.max_value(), none, 0] })
-  folder.save_journal(test_folder(), :even(grid, 2), log.mark)
+  journal_file.save(test_folder(), :even(grid, 2), log.mark)
   expect printed(batch_readings).ends_with("\n2,p0,{made_up(0, 2)}\n2,z,4294967295\n2,a,0\n")
 
   before = printed(batch_readings)
@@ -132,7 +132,7 @@ test "a reading that's due but isn't in the log is reported" {
   make_grid(0)
   watch_every([1, 2])
   record(4)
-  folder.save_journal(test_folder(), :even(grid, 5), folder.load(test_folder()).mark)
+  journal_file.save(test_folder(), :even(grid, 5), journal_file.load_by_handle(test_folder()).mark)
   expect printed(each(2, 100)) fails Damaged {}
 }
 

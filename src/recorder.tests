@@ -4,9 +4,9 @@ import system { FakeDisk }
 import tasks
 import ./banding { Banding }
 import ./engine { Request }
-import ./folder
 import ./geometry { Dimensions }
 import ./grids { printed, run_until_error, run_until_power_cut, test_folder }
+import ./journal_file
 import ./plain
 import ./probe_log { Damaged }
 import ./scenes { Method, Scene, begin_in_bands, make_scene, max_changes, roomy }
@@ -111,7 +111,7 @@ test "once a write of readings has failed, no thread gets a mark to journal" {
   _ = make_scene(:tiles)
   var log = Log.open_to_add(
     test_folder(),
-    folder.load(test_folder()).mark else panic("the grid is watched"),
+    journal_file.load_by_handle(test_folder()).mark else panic("the grid is watched"),
   )
   list = log.current_probes()
   var recorder = Recorder(log, list, 0)
@@ -146,7 +146,7 @@ type Harm = removed | cut_short | changed | made_a_folder
 
 // Harms the part of the log that counts.
 fn harm_log(harm: Harm, position: Size) {
-  mark = folder.load(test_folder()).mark else panic("the grid is watched")
+  mark = journal_file.load_by_handle(test_folder()).mark else panic("the grid is watched")
   var stored = io.read("g/probe-log-1")
   io.remove("g/probe-log-1")
   match harm {
@@ -169,7 +169,7 @@ test "a run that finds damage ends any pass and begins none, until the log is cl
 ) {
   var scene = make_scene(method)
   run_until_power_cut(scene.request, Int(changes) % max_changes(method), 0)
-  step = match folder.load_journal("g") {
+  step = match journal_file.load_by_path("g") {
     :even(_, step) => step
     :in_tiles(pass) => pass.to_step
     :in_bands(pass) => pass.to_step
@@ -249,7 +249,7 @@ test "a run that fills the disk keeps no readings that don't count, and can be r
   scene = make_scene(method, 2)
   Fs.free_bytes = 97 * each(1..32)  // Any more would fit the whole run in tiles.
   expect scene.run() fails io.Error { reason: :full, .. }
-  expect io.read("g/probe-log-1").size == folder.load(test_folder()).mark?.size
+  expect io.read("g/probe-log-1").size == journal_file.load_by_handle(test_folder()).mark?.size
   scene.expect_readings_of_finished_passes()
 
   Fs.free_bytes = 1 << 20

@@ -5,7 +5,6 @@ import crc
 import io
 import ./banding { Banding, header_bytes }
 import ./directory { Directory }
-import ./folder
 import ./geometry { cell_bytes, stored_cell }
 import ./model { reflected }
 import ./packing { Fields, Packing }

@@ -3,11 +3,11 @@ import io
 import system { FakeDisk }
 import ./banding { Banding }
 import ./engine { Request }
-import ./folder
 import ./geometry { Dimensions }
 import ./grids { printed, run_quietly, test_folder }
 import ./init
 import ./journal { BandPass }
+import ./journal_file
 import ./plain
 import ./planner { Limits }
 import ./scratch
@@ -30,18 +30,22 @@ pub fn Scene.new(take start: List<u32>, grid: Dimensions, gap: Int, request: Req
 // The planner wouldn't choose bands for so small a grid.
 pub fn begin_in_bands(bands: Banding) {
   scratch.create(test_folder(), bands.ring_bytes, 1 << 20)
-  folder.save_journal(test_folder(), :in_bands(BandPass(bands, 0)), folder.load(test_folder()).mark)
+  journal_file.save(
+    test_folder(),
+    :in_bands(BandPass(bands, 0)),
+    journal_file.load_by_handle(test_folder()).mark,
+  )
 }
 
 pub fn Scene.run(self) { run_quietly(@request) }
 
 pub fn Scene.expect_readings_of_finished_passes(self) {
-  finished = folder.load_journal("g").finished_step()
+  finished = journal_file.load_by_path("g").finished_step()
   expect printed() == plain.heading + plain.readings(@start, @width, @list, 0, finished)
 }
 
 pub fn Scene.expect_grid(self, step: Int) {
-  expect folder.load_journal("g") is :even(_, found) and found == step
+  expect journal_file.load_by_path("g") is :even(_, found) and found == step
   expect io.read("g/cells") == plain.file_bytes(plain.after(@start, @width, step))
 }
 

@@ -1,12 +1,12 @@
 // The show command, which prints a grid's cells.
 import io
-import ./directory { Directory }
-import ./folder { FolderError }
+import ./directory { Directory, FolderError }
 import ./geometry { Dimensions, cell_bytes }
+import ./journal_file
 import ./locks
 
 fn even_grid(dir: Directory) -> Dimensions {
-  :even(grid, _) = folder.load(dir).entry else fail FolderError.uneven
+  :even(grid, _) = journal_file.load_by_handle(dir).entry else fail FolderError.uneven
   grid
 }
 
@@ -16,14 +16,14 @@ const piece_bytes = 64 * 1024
 pub fn print(dir: Directory, add: fn([u8]) fails io.Error) {
   // A grid whose tiles are at different steps is never shown.
   claim before io.File.read_exact(_, _, _) {
-    last folder.load(_) returned found and found.entry is :even(..)
+    last journal_file.load_by_handle(_) returned found and found.entry is :even(..)
   } except [add]
 
   claim before io.File.read_exact(_, _, _) { locks.has_locked_grid(dir, true) } except [add]
 
   (locked, grid) = locks.lock_grid(dir, shared: true, () => even_grid(dir))
   cells = locked.cells
-  folder.check_size(cells, grid)
+  directory.check_size(cells, grid)
 
   size = cell_bytes * grid.area().cell_count()
   for start in 0..size by piece_bytes {

@@ -2,8 +2,8 @@
 import io
 import system { FakeDisk }
 import ./engine { Request }
-import ./folder
 import ./geometry { Dimensions, cell_bytes }
+import ./journal_file
 import ./plain
 import ./planner { Limits }
 
@@ -33,6 +33,6 @@ pub fn stepped_bytes() -> List<u8> {
 }
 
 pub fn expect_stepped() {
-  expect folder.load_journal("g") == :even(field, 2)
+  expect journal_file.load_by_path("g") == :even(field, 2)
   expect io.read("g/cells") == stepped_bytes()
 }

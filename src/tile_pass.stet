@@ -8,9 +8,9 @@ import cores
 import io
 import ./cell_file { Region }
 import ./directory { Directory }
-import ./folder
 import ./geometry { Rect }
 import ./journal { Journal, TilePass }
+import ./journal_file
 import ./planner
 import ./recorder { Recorder }
 import ./scratch
@@ -22,12 +22,12 @@ import ./window { Window }
 // Visits the remaining tiles, and returns the last journal entry, which is an even one.
 pub fn finish(dir: Directory, cells: io.File, start: TilePass, edit recorder: Recorder) -> Journal {
   claim if succeeds { result == :even(start.tiling.grid, start.to_step) }
-  claim if succeeds { folder.has_journaled(dir, result) }
+  claim if succeeds { journal_file.has_journaled(dir, result) }
 
   // After the first, each visit takes up just what the journal has.
   claim before visit(pass: visited) {
-    if folder.save_journal called {
-      last folder.save_journal(_, saved, _) returned _ and saved == :in_tiles(visited)
+    if journal_file.save called {
+      last journal_file.save(_, saved, _) returned _ and saved == :in_tiles(visited)
     } else {
       visited == start
     }
@@ -49,7 +49,7 @@ pub fn finish(dir: Directory, cells: io.File, start: TilePass, edit recorder: Re
 // Whether the journal has recorded this tile's overwrite, with its step number.
 spec fn is_journaled(pass: TilePass) -> Bool {
   pass.phase is :overwriting
-    or (last folder.save_journal(_, saved, _) returned _
+    or (last journal_file.save(_, saved, _) returned _
       and saved == :in_tiles(TilePass { ..pass, phase: :overwriting }))
 }
 
@@ -85,17 +85,17 @@ fn visit(
   }
 
   // The journal never vouches for a write that hasn't been synced.
-  claim before folder.save_journal(_, _, _) {
+  claim before journal_file.save(_, _, _) {
     after io.File.write_at(_, _, _) returned _ { io.File.sync returned _ }
   }
 
-  claim before folder.save_journal(_, _, _) {
+  claim before journal_file.save(_, _, _) {
     last io.File.sync(file) returned _
       and file.name == if is_journaled(pass) { cells.name } else { scratch_file.name }
   }
 
   // A tile's overwrite isn't journaled until its readings are synced.
-  claim before folder.save_journal(_, _, _) {
+  claim before journal_file.save(_, _, _) {
     after prepare_tile(_, _, _, _, _) returned _ { Recorder.sync returned _ }
   }
 
@@ -103,7 +103,7 @@ fn visit(
   claim if succeeds {
     result == pass.after_overwrite()
       and overwrite_tile returned _
-      and folder.has_journaled(dir, result)
+      and journal_file.has_journaled(dir, result)
   }
 
   window.move_to(pass.tiling.window(pass.tile))
@@ -112,7 +112,7 @@ fn visit(
       prepare_tile(cells, scratch_file, pass, edit recorder, edit window)
       recorder.sync()
       scratch_file.sync()
-      folder.save_journal(dir, :in_tiles(TilePass { ..pass, phase: :overwriting }), recorder.synced)
+      journal_file.save(dir, :in_tiles(TilePass { ..pass, phase: :overwriting }), recorder.synced)
     }
     :overwriting => tile_scratch.load(scratch_file, pass, :new_values(pass.tile), edit window)
   }
@@ -120,7 +120,7 @@ fn visit(
   overwrite_tile(cells, pass, window)
   cells.sync()
   entry = pass.after_overwrite()
-  folder.save_journal(dir, entry, recorder.synced)
+  journal_file.save(dir, entry, recorder.synced)
   entry
 }
 

@@ -32,6 +32,6 @@ test "a pass with any tiling gives the plain calculation's grid" (
   expect finish(test_folder(), io.open_to_write("g/cells"), TilePass.new(tiling, 7), edit recorder)
     == :even(grid, 7 + steps)
   expect Fs.files["g/cells"] == plain.file_bytes(plain.after(start, grid.width, steps))
-  expect folder.load_journal("g") == :even(grid, 7 + steps)
+  expect journal_file.load_by_path("g") == :even(grid, 7 + steps)
   expect Fs.files["g/scratch"].size + planner.journal_allowance == planner.scratch_needed(tiling)
 }

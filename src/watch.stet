@@ -1,10 +1,10 @@
 // Replaces a grid's list of probes, and reads those that are due at the grid's step. One record has
 // the list and those readings, and it takes effect when the journal is saved.
 import io
-import ./directory { Directory }
-import ./folder { FolderError }
+import ./directory { Directory, FolderError }
 import ./geometry { Dimensions, cell_bytes, max_side, stored_cell }
 import ./journal { LogMark, Step }
+import ./journal_file
 import ./locks
 import ./probe_log { Log, ProbeList }
 import ./probes { Probe }
@@ -13,10 +13,10 @@ import ./probes { Probe }
 // read.
 spec fn may_change(dir: Directory) -> Bool {
   locks.has_locked_grid(dir, false)
-    and (last folder.load(_) returned found and found.entry is :even(..))
+    and (last journal_file.load_by_handle(_) returned found and found.entry is :even(..))
     and probes.read_list returned _
     and probes.place returned _
-    and folder.check_size returned _
+    and directory.check_size returned _
     and read_first_values returned _
 }
 
@@ -35,10 +35,10 @@ spec fn agrees_with_cells(list: ProbeList, name: Str, grid: Dimensions) -> Bool 
 
 // Whether the journal, as it was found or as it has been saved since, does without this log.
 spec fn is_unused(number: Int) -> Bool {
-  if folder.save_journal called {
-    last folder.save_journal(_, _, mark) returned _ and mark?.file != number
+  if journal_file.save called {
+    last journal_file.save(_, _, mark) returned _ and mark?.file != number
   } else {
-    last folder.load(_) returned found and found.mark?.file != number
+    last journal_file.load_by_handle(_) returned found and found.mark?.file != number
   }
 }
 
@@ -50,18 +50,18 @@ pub fn replace_list(dir: Directory, list_file: Path, should_clear: Bool) {
 
   claim before io.File.add(_, _) { may_change(dir) }
   claim before io.File.resize(_, _) { may_change(dir) }
-  claim before folder.save_journal(_, _, _) { may_change(dir) }
+  claim before journal_file.save(_, _, _) { may_change(dir) }
 
   // The journal keeps what it says of the cells, and only marks a list that has been synced.
-  claim before folder.save_journal(_, entry, _) {
-    (last folder.load(_) returned found and found.entry == entry)
+  claim before journal_file.save(_, entry, _) {
+    (last journal_file.load_by_handle(_) returned found and found.entry == entry)
       and after io.File.add(_, _) returned _ { Log.sync returned _ }
   }
 
   // The readings that it stores are of the locked cells, at the step that the journal has for them.
   claim before read_first_values(_, _, _, _) { locks.has_locked_grid(dir, false) }
   claim before Log.add_list(_, list) {
-    last folder.load(_) returned found
+    last journal_file.load_by_handle(_) returned found
       and found.entry is :even(grid, step)
       and list.from_step == step
       and agrees_with_cells(list, dir.name_of(:cells), grid)
@@ -73,29 +73,29 @@ pub fn replace_list(dir: Directory, list_file: Path, should_clear: Bool) {
   claim before io.File.resize(file, _) { probe_log.is_a_log(dir, file) }
 
   // It never removes the readings that count.
-  claim never uses io.Folder.remove except [folder.remove_log]
-  claim before folder.remove_log(_, number) { may_change(dir) and is_unused(number) }
+  claim never uses io.Folder.remove except [probe_log.remove]
+  claim before probe_log.remove(_, number) { may_change(dir) and is_unused(number) }
 
   listed = probes.read_list(list_file, size_so_far(dir))
-  (locked, found) = locks.lock_grid(dir, shared: false, () => folder.load(dir))
+  (locked, found) = locks.lock_grid(dir, shared: false, () => journal_file.load_by_handle(dir))
   :even(grid, step) = found.entry else fail FolderError.uneven
   placed = probes.place(listed, grid)
-  folder.check_size(locked.cells, grid)
+  directory.check_size(locked.cells, grid)
   list = read_first_values(locked.cells, grid, step, placed)
 
   // If a stopped command's journal isn't durable yet, the one before it may need the other log.
   dir.sync()
   mark = save_list(dir, found.mark, list, should_clear)
-  folder.save_journal(dir, found.entry, mark)
+  journal_file.save(dir, found.entry, mark)
   for number in 1..=2 {
-    if mark?.file != number { folder.remove_log(dir, number) }
+    if mark?.file != number { probe_log.remove(dir, number) }
   }
 }
 
 // Lets a probe that's outside the grid be refused as soon as it's read. A missing or damaged
 // journal is only reported under the lock, since the command that makes the list may yet save one.
 fn size_so_far(dir: Directory) -> Dimensions {
-  folder.load(dir).entry.grid() catch FolderError(_) {
+  journal_file.load_by_handle(dir).entry.grid() catch FolderError(_) {
     Dimensions { width: max_side, height: max_side }
   }
 }

@@ -19,7 +19,7 @@ fn watch_names(names: [Text], should_clear: Bool = false) {
 }
 
 fn watched_names() -> List<Text> {
-  mark = folder.load(test_folder()).mark else return []
+  mark = journal_file.load_by_handle(test_folder()).mark else return []
   var log = Log.open_to_read(test_folder(), mark)
   log.check_recent()
   log.current_probes().map(probe => probe.name)
