@@ -11,8 +11,8 @@ import tasks
 import ./band_pipeline { Pipeline }
 import ./band_taps { Stretch, Tracer }
 import ./banding { Banding }
-import ./directory { Directory }
 import ./geometry { cell_bytes }
+import ./grid_folder { GridFolder }
 import ./journal { BandPass, Journal }
 import ./journal_file
 import ./ledger { Ledger }
@@ -45,26 +45,26 @@ const journaled = tasks.Notify.new()
 
 // Returns the last journal entry, which is an even one.
 pub fn finish(
-  dir: Directory,
+  folder: GridFolder,
   cells: io.File,
   start: BandPass,
   edit recorder: Recorder,
   edit pipeline: Pipeline,
 ) -> Journal {
   claim if succeeds { result == :even(start.bands.grid, start.to_step) }
-  claim if succeeds { journal_file.has_journaled(dir, result) }
+  claim if succeeds { journal_file.has_journaled(folder, result) }
 
   // The grid is only journaled as even once every thread has ended without a failure.
   claim before journal_file.save(_, _, _) { run_threads returned _ }
 
-  run_threads(dir, cells, start, edit recorder, edit pipeline)
+  run_threads(folder, cells, start, edit recorder, edit pipeline)
   last_entry = Journal.even(start.bands.grid, start.to_step)
-  journal_file.save(dir, last_entry, recorder.synced)
+  journal_file.save(folder, last_entry, recorder.synced)
   last_entry
 }
 
 fn run_threads(
-  dir: Directory,
+  folder: GridFolder,
   cells: io.File,
   start: BandPass,
   edit recorder: Recorder,
@@ -80,12 +80,12 @@ fn run_threads(
 
   // The files that are synced are the grid's and its scratch file.
   claim before keep_syncing(first, second, _) {
-    first.name == cells.name and second.name == dir.name_of(:scratch)
+    first.name == cells.name and second.name == folder.name_of(:scratch)
   }
 
   bands = start.bands
-  old_rows = Ring.open(dir, bands, start.to_step)
-  log = recorder.open_to_sync(dir)
+  old_rows = Ring.open(folder, bands, start.to_step)
+  log = recorder.open_to_sync(folder)
 
   // The readings of the rows that are done are in the log already.
   taps = recorder.taps_in(bands.grid.area(), bands.steps).filter(tap => tap.y >= start.done_rows)
@@ -94,7 +94,7 @@ fn run_threads(
       SharedPipeline = pipeline.hand_over(),
       SharedRecorder = recorder.hand_over() {
     cores.each(3 + bands.workers, thread => match thread {
-      0 => keep_journal(dir)
+      0 => keep_journal(folder)
       1 => keep_syncing(cells, old_rows.file, log)
       2 => save_pieces(cells, old_rows, start)
       else => work(cells, old_rows, start, taps, thread - 3)
@@ -191,7 +191,7 @@ fn sync_both(cells: io.File, scratch_file: io.File) {
 }
 
 // This has its own thread so that the disk isn't idle between syncs. It leaves out the last entry.
-fn keep_journal(dir: Directory) {
+fn keep_journal(folder: GridFolder) {
   // No overwrite is allowed, and no saved piece is dropped, until the entry for it is durable.
   claim before SharedLedger.note_journaled(entry) {
     last journal_file.save_progress(_, saved, _) returned _ and saved == entry
@@ -210,7 +210,7 @@ fn keep_journal(dir: Directory) {
     entry = wait_for(synced, () => SharedLedger.synced_entry())
     if entry.is_finished() { return }
 
-    journal_file.save_progress(dir, entry, SharedRecorder.synced_mark())
+    journal_file.save_progress(folder, entry, SharedRecorder.synced_mark())
     SharedLedger.note_journaled(entry)
     journaled.wake_all()
   }

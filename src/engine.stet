@@ -2,8 +2,8 @@
 import io
 import ./band_pass
 import ./band_pipeline { Pipeline }
-import ./directory { Directory, GridFile }
 import ./geometry { Side }
+import ./grid_folder { GridFile, GridFolder }
 import ./heap
 import ./journal { Contents, Journal, LogMark, Step, lost_log }
 import ./journal_file
@@ -93,9 +93,9 @@ fn resume(pass: Pass, request: Request) -> Pass {
 
 // The threads of a pass in bands write the journal too, so the entry has to come after they've all
 // ended.
-spec fn is_even(dir: Directory) -> Bool {
+spec fn is_even(folder: GridFolder) -> Bool {
   last journal_file.save(saved_in, saved, _) returned _
-    and saved_in == dir
+    and saved_in == folder
     and saved is :even(..)
     and band_pass.run_threads never failed
     and after band_pass.run_threads(_, _, _, _, _) returned _ { journal_file.save returned _ }
@@ -103,9 +103,9 @@ spec fn is_even(dir: Directory) -> Bool {
 
 // Whether the journal was even when this run found it, has been synced since, and has had no other
 // entry.
-spec fn is_still_even(dir: Directory) -> Bool {
+spec fn is_still_even(folder: GridFolder) -> Bool {
   last journal_file.load_by_handle(loaded_from) returned found
-    and loaded_from == dir
+    and loaded_from == folder
     and found.entry is :even(..)
     and band_pass.run_threads never called
     and not (journal_file.save returned _)
@@ -115,40 +115,41 @@ spec fn is_still_even(dir: Directory) -> Bool {
 }
 
 // Calls `announce` before each pass, and returns the last journal entry.
-pub fn run(dir: Directory, request: Request, announce: fn(Pass)) -> Journal {
+pub fn run(folder: GridFolder, request: Request, announce: fn(Pass)) -> Journal {
   claim if succeeds { result is :even(_, step) and step == request.to_step }
 
   // The scratch file is only dropped, or made anew, once every cell is durably at the same step.
   claim before io.Folder.remove(_, removed, _) {
-    removed == GridFile.scratch.file_name and (is_even(dir) or is_still_even(dir))
+    removed == GridFile.scratch.file_name and (is_even(folder) or is_still_even(folder))
   } except [announce]
 
-  claim before scratch.create(_, _, _) { is_even(dir) } except [announce]
+  claim before scratch.create(_, _, _) { is_even(folder) } except [announce]
 
   claim never uses journal_file.save_progress except [band_pass.run_threads, announce]
 
   // Nothing is changed until the cells are locked against every other command.
-  claim before io.File.write_at(_, _, _) { locks.has_locked_grid(dir, false) } except [announce]
-  claim before io.File.add(_, _) { locks.has_locked_grid(dir, false) } except [announce]
-  claim before io.File.resize(_, _) { locks.has_locked_grid(dir, false) } except [announce]
-  claim before io.Folder.remove(_, _, _) { locks.has_locked_grid(dir, false) } except [announce]
-  claim before journal_file.save(_, _, _) { locks.has_locked_grid(dir, false) } except [announce]
-  claim before journal_file.save_progress(_, _, _) { locks.has_locked_grid(dir, false) } except [
+  claim before io.File.write_at(_, _, _) { locks.has_locked_grid(folder, false) } except [announce]
+  claim before io.File.add(_, _) { locks.has_locked_grid(folder, false) } except [announce]
+  claim before io.File.resize(_, _) { locks.has_locked_grid(folder, false) } except [announce]
+  claim before io.Folder.remove(_, _, _) { locks.has_locked_grid(folder, false) } except [announce]
+  claim before journal_file.save(_, _, _) { locks.has_locked_grid(folder, false) } except [announce]
+  claim before journal_file.save_progress(_, _, _) { locks.has_locked_grid(folder, false) } except [
     announce,
   ]
 
-  (locked, found) = locks.lock_grid(dir, shared: false, () => journal_file.load_by_handle(dir))
+  (locked, found) =
+    locks.lock_grid(folder, shared: false, () => journal_file.load_by_handle(folder))
   var journal = found.entry, mark = found.mark
-  directory.check_size(locked.cells, journal.grid())
+  grid_folder.check_size(locked.cells, journal.grid())
 
-  trim_log(dir, found.mark)
-  save_again(dir, found)
+  trim_log(folder, found.mark)
+  save_again(folder, found)
   var pipeline = Pipeline(), previous: Pass? = none
   loop {
-    invariant journal_file.has_journaled(dir, journal)
+    invariant journal_file.has_journaled(folder, journal)
 
-    if journal is :even(..) { dir.remove(:scratch) }
-    var recorder = open_recorder(dir, journal, mark, previous is none) catch Damaged(damage) {
+    if journal is :even(..) { folder.remove(:scratch) }
+    var recorder = open_recorder(folder, journal, mark, previous is none) catch Damaged(damage) {
       if journal is :even(..) { fail damage }
 
       // The grid comes first. This mark has the damage reported once the pass is finished.
@@ -159,7 +160,7 @@ pub fn run(dir: Directory, request: Request, announce: fn(Pass)) -> Journal {
     announce(pass)
 
     // Until a pass journals its first overwrite, another run may plan a new one.
-    if journal is :even(..) { make_scratch(dir, pass) }
+    if journal is :even(..) { make_scratch(folder, pass) }
 
     // This pass may need all of the memory, so the last one's buffers go unless it can reuse them.
     if previous is some(last) and not last.has_buffers_of(pass) {
@@ -168,12 +169,13 @@ pub fn run(dir: Directory, request: Request, announce: fn(Pass)) -> Journal {
     }
 
     journal = match pass {
-      :in_tiles(start) => tile_pass.finish(dir, locked.cells, start, edit recorder)
-      :in_bands(start) => band_pass.finish(dir, locked.cells, start, edit recorder, edit pipeline)
+      :in_tiles(start) => tile_pass.finish(folder, locked.cells, start, edit recorder)
+      :in_bands(start) =>
+        band_pass.finish(folder, locked.cells, start, edit recorder, edit pipeline)
     } catch io.Error(error) {
       // The first error is the one to report.
       if error.reason is :full {
-        trim_log(dir, journal_file.load_by_handle(dir).mark) catch _ {}
+        trim_log(folder, journal_file.load_by_handle(folder).mark) catch _ {}
       }
 
       fail error
@@ -183,34 +185,39 @@ pub fn run(dir: Directory, request: Request, announce: fn(Pass)) -> Journal {
   }
 }
 
-fn open_recorder(dir: Directory, journal: Journal, mark: LogMark?, should_check: Bool) -> Recorder {
-  var log = Log.open_to_add(dir, mark else return Recorder.idle(none))
+fn open_recorder(
+  folder: GridFolder,
+  journal: Journal,
+  mark: LogMark?,
+  should_check: Bool,
+) -> Recorder {
+  var log = Log.open_to_add(folder, mark else return Recorder.idle(none))
   list = log.current_probes()
   if should_check and not list.is_empty() { log.check_recent() }
   Recorder(log, list, journal.finished_step())
 }
 
 // Readings that a stopped pass didn't journal will be taken again, and may have filled the disk.
-fn trim_log(dir: Directory, mark: LogMark?) {
-  _ = Log.open_to_add(dir, mark else return) catch Damaged(_) { return }
+fn trim_log(folder: GridFolder, mark: LogMark?) {
+  _ = Log.open_to_add(folder, mark else return) catch Damaged(_) { return }
 }
 
 // An earlier run may have been stopped before its last entry was durable, and this one is about to
 // rely on it. If the disk is full, that run's scratch file may be what has taken the room.
-fn save_again(dir: Directory, found: Contents) {
-  journal_file.save(dir, found.entry, found.mark) catch io.Error(error) {
+fn save_again(folder: GridFolder, found: Contents) {
+  journal_file.save(folder, found.entry, found.mark) catch io.Error(error) {
     if error.reason is not :full or found.entry is not :even(..) { fail error }
 
-    dir.sync()
-    dir.remove(:scratch)
-    journal_file.save(dir, found.entry, found.mark)
+    folder.sync()
+    folder.remove(:scratch)
+    journal_file.save(folder, found.entry, found.mark)
   }
 }
 
 // A file that doesn't fit has filled the disk, so it isn't left there.
-fn make_scratch(dir: Directory, pass: Pass) {
-  scratch.create(dir, pass.scratch_file_bytes(), pass.needs().memory) catch io.Error(error) {
-    dir.remove(:scratch) catch io.Error(_) {}  // The first error is the one to report.
+fn make_scratch(folder: GridFolder, pass: Pass) {
+  scratch.create(folder, pass.scratch_file_bytes(), pass.needs().memory) catch io.Error(error) {
+    folder.remove(:scratch) catch io.Error(_) {}  // The first error is the one to report.
     fail error
   }
 }

@@ -1,14 +1,14 @@
 // Helpers for the tests that keep a grid on a fake disk, in the folder g unless they name another.
 import io
 import system { FakeDisk }
-import ./directory { Directory }
 import ./engine { Request }
+import ./grid_folder { GridFolder }
 import ./readings
 
 with Fs, Disk, FileInfo, FileControl = FakeDisk.new()
 
-pub fn folder_at(path: Path) -> Directory { Directory.open_to_edit(path) }
-pub fn test_folder() -> Directory { folder_at("g") }
+pub fn folder_at(path: Path) -> GridFolder { GridFolder.open_to_edit(path) }
+pub fn test_folder() -> GridFolder { folder_at("g") }
 
 pub fn run_quietly(request: Request, path: Path = "g") {
   _ = engine.run(folder_at(path), request, _ => {})

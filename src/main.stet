@@ -4,9 +4,9 @@ import cores
 import io
 import settings
 import ./band_pass
-import ./directory { Directory, FolderError }
 import ./engine { Request }
 import ./geometry { Dimensions, Side }
+import ./grid_folder { FolderError, GridFolder }
 import ./holes
 import ./init
 import ./journal { Step }
@@ -81,7 +81,7 @@ claim never uses files except [
   io.File.add,
   io.File.resize,
   io.File.sync,
-  Directory.follow,
+  GridFolder.follow,
   probes.read_list,
   print_plan,
   print_status,
@@ -173,16 +173,16 @@ fn print_plan(path: Path, request: Request) {
 fn print_status(path: Path) { print_result(report.status(journal_file.load_by_path(path))) }
 
 fn print_readings(path: Path) {
-  dir = Directory.open_to_read(path) catch io.Error { reason: :missing, .. } {
+  folder = GridFolder.open_to_read(path) catch io.Error { reason: :missing, .. } {
     fail FolderError.no_journal
   }
 
-  io.with_stdout(add => readings.print(dir, add))
+  io.with_stdout(add => readings.print(folder, add))
 }
 
 fn run(path: Path, request: Request) {
-  dir = Directory.open_to_edit(path)
-  journal = engine.run(dir, request, pass => print_progress(report.pass_summary(pass)))
+  folder = GridFolder.open_to_edit(path)
+  journal = engine.run(folder, request, pass => print_progress(report.pass_summary(pass)))
   print_progress(report.status(journal))
 }
 
@@ -194,17 +194,17 @@ fn execute(command: Command) {
       io.with_stdout(add => sample.generate(Dimensions { width, height }, seed, add))
     }
     :init(named, GridOptions { width, height }) => {
-      init.accept_cells(Directory.open_to_edit(named.path()), Dimensions { width, height })
+      init.accept_cells(GridFolder.open_to_edit(named.path()), Dimensions { width, height })
     }
     :plan(named, options) => print_plan(named.path(), options.request())
     :run(named, options) => run(named.path(), options.request())
     :status(named) => print_status(named.path())
     :show(named) => {
-      dir = Directory.open_to_read(named.path())
-      io.with_stdout(add => show.print(dir, add))
+      folder = GridFolder.open_to_read(named.path())
+      io.with_stdout(add => show.print(folder, add))
     }
     :watch(named, file, options) => {
-      watch.replace_list(Directory.open_to_edit(named.path()), file.path(), options.clear)
+      watch.replace_list(GridFolder.open_to_edit(named.path()), file.path(), options.clear)
     }
     :readings(named) => print_readings(named.path())
   }

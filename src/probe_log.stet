@@ -6,8 +6,8 @@
 import bytes { Bytes }
 import crc
 import io
-import ./directory { Directory, GridFile }
 import ./geometry { Coordinate }
+import ./grid_folder { GridFile, GridFolder }
 import ./journal { LogMark, LogNumber, Step }
 import ./probes { Probe }
 import ./tiling { Steps }
@@ -85,34 +85,34 @@ fn log_file(number: LogNumber) -> GridFile {
   if number == 1 { :first_log } else { :second_log }
 }
 
-pub fn remove(dir: Directory, number: LogNumber) { dir.remove(log_file(number)) }
+pub fn remove(folder: GridFolder, number: LogNumber) { folder.remove(log_file(number)) }
 
-pub spec fn is_a_log(dir: Directory, file: io.File) -> Bool {
-  file.name == dir.name_of(:first_log) or file.name == dir.name_of(:second_log)
+pub spec fn is_a_log(folder: GridFolder, file: io.File) -> Bool {
+  file.name == folder.name_of(:first_log) or file.name == folder.name_of(:second_log)
 }
 
 // Makes an empty log, in place of any file that has its name.
-pub fn Log.create(dir: Directory, number: LogNumber) -> Log {
-  claim if succeeds { is_a_log(dir, result.file) }
+pub fn Log.create(folder: GridFolder, number: LogNumber) -> Log {
+  claim if succeeds { is_a_log(folder, result.file) }
 
-  remove(dir, number)
-  file = dir.open_to_write(log_file(number), create: true)
+  remove(folder, number)
+  file = folder.open_to_write(log_file(number), create: true)
   Log { file, mark: LogMark { file: number, size: 0, checksum: 0, list_at: 0 } }
 }
 
-pub fn Log.open_to_read(dir: Directory, mark: LogMark) -> Log {
-  open_with(mark, file => dir.open(file))
+pub fn Log.open_to_read(folder: GridFolder, mark: LogMark) -> Log {
+  open_with(mark, file => folder.open(file))
 }
 
 // Drops whatever follows the mark. Those bytes can't be written over instead, since a sync of them
 // may have failed.
-pub fn Log.open_to_add(dir: Directory, mark: LogMark) -> Log {
-  claim if succeeds { is_a_log(dir, result.file) and result.mark == mark }
+pub fn Log.open_to_add(folder: GridFolder, mark: LogMark) -> Log {
+  claim if succeeds { is_a_log(folder, result.file) and result.mark == mark }
 
   // No reading that counts is cut off, and no other file is cut.
-  claim before io.File.resize(file, size) { is_a_log(dir, file) and size == mark.size }
+  claim before io.File.resize(file, size) { is_a_log(folder, file) and size == mark.size }
 
-  log = open_with(mark, file => dir.open_to_write(file, create: false))
+  log = open_with(mark, file => folder.open_to_write(file, create: false))
   if log.file.size() > mark.size { log.file.resize(mark.size) }
   log
 }

@@ -4,7 +4,7 @@
 // twice after a restart. So they're gathered a batch of steps at a time, and each one that's due is
 // then looked up.
 import io
-import ./directory { Directory }
+import ./grid_folder { GridFolder }
 import ./journal { Step }
 import ./journal_file
 import ./probe_log { Damaged, Log, ProbeList }
@@ -15,14 +15,14 @@ const batch_readings = 256 * 1024
 const piece_bytes = 64 * 1024
 
 // Passes the lines to `add`, and never part of one.
-pub fn print(dir: Directory, add: fn([u8]) fails io.Error, most_held: Size = batch_readings) {
+pub fn print(folder: GridFolder, add: fn([u8]) fails io.Error, most_held: Size = batch_readings) {
   // It changes nothing, and takes no lock.
   claim never uses files except [files.read]
   claim never uses io.File.lock
   claim never uses io.Folder.lock
   claim never uses io.lock
 
-  var (opened, finished) = open(dir)
+  var (opened, finished) = open(folder)
   add("step,probe,value\n")
   edit log = opened else return
   var at: Size = 0, values = List.filled(most_held, u32(0))
@@ -38,13 +38,13 @@ pub fn print(dir: Directory, add: fn([u8]) fails io.Error, most_held: Size = bat
 //
 // It takes no lock. No command changes the part of a log that a journal has marked, but `watch` may
 // remove the log before it's opened.
-fn open(dir: Directory) -> (Log?, Step) {
+fn open(folder: GridFolder) -> (Log?, Step) {
   loop {
-    found = journal_file.load_by_handle(dir)
+    found = journal_file.load_by_handle(folder)
     finished = found.entry.finished_step()
     mark = found.mark else return (none, finished)
-    log = Log.open_to_read(dir, mark) catch Damaged(damage) {
-      if journal_file.load_by_handle(dir).mark == mark { fail damage }
+    log = Log.open_to_read(folder, mark) catch Damaged(damage) {
+      if journal_file.load_by_handle(folder).mark == mark { fail damage }
       continue
     }
 

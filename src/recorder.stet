@@ -2,8 +2,8 @@
 //
 // Each probe's values come in the order of their steps, but the probes take turns in any way.
 import io
-import ./directory { Directory }
 import ./geometry { Rect }
+import ./grid_folder { GridFolder }
 import ./journal { LogMark, Step, lost_log }
 import ./probe_log { Damaged, Log }
 import ./probes { Probe }
@@ -118,9 +118,9 @@ fn Recorder.add_waiting(edit self) {
 }
 
 // Opens the log again, for a thread that syncs it while others add to it.
-pub fn Recorder.open_to_sync(edit self, dir: Directory) -> Log? {
+pub fn Recorder.open_to_sync(edit self, folder: GridFolder) -> Log? {
   :open(log) = @output else return none
-  Log.open_to_add(dir, log.mark) catch Damaged(_) {
+  Log.open_to_add(folder, log.mark) catch Damaged(_) {
     @give_up()
     return none
   }

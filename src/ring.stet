@@ -4,8 +4,8 @@
 import crc
 import io
 import ./banding { Banding, header_bytes }
-import ./directory { Directory }
 import ./geometry { cell_bytes, stored_cell }
+import ./grid_folder { GridFolder }
 import ./model { reflected }
 import ./packing { Fields, Packing }
 import ./scratch { Damaged }
@@ -208,10 +208,10 @@ fn mirrored(cells: [u8]) -> List<u8> {
 // `to_step` is the step that the pass is taking the grid to.
 pub type Ring { pub readonly file: io.File, bands: Banding, to_step: Int }
 
-pub fn Ring.open(dir: Directory, bands: Banding, to_step: Int) -> Ring {
-  claim if succeeds { result.file.name == dir.name_of(:scratch) }
+pub fn Ring.open(folder: GridFolder, bands: Banding, to_step: Int) -> Ring {
+  claim if succeeds { result.file.name == folder.name_of(:scratch) }
 
-  file = scratch.open(dir, bands.ring_bytes)
+  file = scratch.open(folder, bands.ring_bytes)
   if bands.ring_bytes < bands.least_ring_bytes() { fail Damaged {} }
   Ring { file, bands, to_step }
 }

@@ -1,29 +1,29 @@
 // The show command, which prints a grid's cells.
 import io
-import ./directory { Directory, FolderError }
 import ./geometry { Dimensions, cell_bytes }
+import ./grid_folder { FolderError, GridFolder }
 import ./journal_file
 import ./locks
 
-fn even_grid(dir: Directory) -> Dimensions {
-  :even(grid, _) = journal_file.load_by_handle(dir).entry else fail FolderError.uneven
+fn even_grid(folder: GridFolder) -> Dimensions {
+  :even(grid, _) = journal_file.load_by_handle(folder).entry else fail FolderError.uneven
   grid
 }
 
 const piece_bytes = 64 * 1024
 
 // Passes the cells to `add` as text, with a line for each row.
-pub fn print(dir: Directory, add: fn([u8]) fails io.Error) {
+pub fn print(folder: GridFolder, add: fn([u8]) fails io.Error) {
   // A grid whose tiles are at different steps is never shown.
   claim before io.File.read_exact(_, _, _) {
     last journal_file.load_by_handle(_) returned found and found.entry is :even(..)
   } except [add]
 
-  claim before io.File.read_exact(_, _, _) { locks.has_locked_grid(dir, true) } except [add]
+  claim before io.File.read_exact(_, _, _) { locks.has_locked_grid(folder, true) } except [add]
 
-  (locked, grid) = locks.lock_grid(dir, shared: true, () => even_grid(dir))
+  (locked, grid) = locks.lock_grid(folder, shared: true, () => even_grid(folder))
   cells = locked.cells
-  directory.check_size(cells, grid)
+  grid_folder.check_size(cells, grid)
 
   size = cell_bytes * grid.area().cell_count()
   for start in 0..size by piece_bytes {

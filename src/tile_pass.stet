@@ -7,8 +7,8 @@
 import cores
 import io
 import ./cell_file { Region }
-import ./directory { Directory }
 import ./geometry { Rect }
+import ./grid_folder { GridFolder }
 import ./journal { Journal, TilePass }
 import ./journal_file
 import ./planner
@@ -20,9 +20,14 @@ import ./tiling { Border, reads }
 import ./window { Window }
 
 // Visits the remaining tiles, and returns the last journal entry, which is an even one.
-pub fn finish(dir: Directory, cells: io.File, start: TilePass, edit recorder: Recorder) -> Journal {
+pub fn finish(
+  folder: GridFolder,
+  cells: io.File,
+  start: TilePass,
+  edit recorder: Recorder,
+) -> Journal {
   claim if succeeds { result == :even(start.tiling.grid, start.to_step) }
-  claim if succeeds { journal_file.has_journaled(dir, result) }
+  claim if succeeds { journal_file.has_journaled(folder, result) }
 
   // After the first, each visit takes up just what the journal has.
   claim before visit(pass: visited) {
@@ -34,13 +39,13 @@ pub fn finish(dir: Directory, cells: io.File, start: TilePass, edit recorder: Re
   }
 
   tiling = start.tiling
-  scratch_file = scratch.open(dir, tile_scratch.file_bytes(tiling))
+  scratch_file = scratch.open(folder, tile_scratch.file_bytes(tiling))
   var window = Window.new(tiling.window(start.tile), planner.largest_window(tiling), cores.count())
   var pass = start
   loop {
     invariant pass.tiling == start.tiling and pass.to_step == start.to_step
 
-    entry = visit(dir, cells, scratch_file, pass, edit recorder, edit window)
+    entry = visit(folder, cells, scratch_file, pass, edit recorder, edit window)
     :in_tiles(next) = entry else return entry
     pass = next
   }
@@ -54,7 +59,7 @@ spec fn is_journaled(pass: TilePass) -> Bool {
 }
 
 fn visit(
-  dir: Directory,
+  folder: GridFolder,
   cells: io.File,
   scratch_file: io.File,
   pass: TilePass,
@@ -103,7 +108,7 @@ fn visit(
   claim if succeeds {
     result == pass.after_overwrite()
       and overwrite_tile returned _
-      and journal_file.has_journaled(dir, result)
+      and journal_file.has_journaled(folder, result)
   }
 
   window.move_to(pass.tiling.window(pass.tile))
@@ -112,7 +117,11 @@ fn visit(
       prepare_tile(cells, scratch_file, pass, edit recorder, edit window)
       recorder.sync()
       scratch_file.sync()
-      journal_file.save(dir, :in_tiles(TilePass { ..pass, phase: :overwriting }), recorder.synced)
+      journal_file.save(
+        folder,
+        :in_tiles(TilePass { ..pass, phase: :overwriting }),
+        recorder.synced,
+      )
     }
     :overwriting => tile_scratch.load(scratch_file, pass, :new_values(pass.tile), edit window)
   }
@@ -120,7 +129,7 @@ fn visit(
   overwrite_tile(cells, pass, window)
   cells.sync()
   entry = pass.after_overwrite()
-  journal_file.save(dir, entry, recorder.synced)
+  journal_file.save(folder, entry, recorder.synced)
   entry
 }
 

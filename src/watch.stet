@@ -1,8 +1,8 @@
 // Replaces a grid's list of probes, and reads those that are due at the grid's step. One record has
 // the list and those readings, and it takes effect when the journal is saved.
 import io
-import ./directory { Directory, FolderError }
 import ./geometry { Dimensions, cell_bytes, max_side, stored_cell }
+import ./grid_folder { FolderError, GridFolder }
 import ./journal { LogMark, Step }
 import ./journal_file
 import ./locks
@@ -11,12 +11,12 @@ import ./probes { Probe }
 
 // Whether the grid is locked and between passes, the list is a good one, and its cells have been
 // read.
-spec fn may_change(dir: Directory) -> Bool {
-  locks.has_locked_grid(dir, false)
+spec fn may_change(folder: GridFolder) -> Bool {
+  locks.has_locked_grid(folder, false)
     and (last journal_file.load_by_handle(_) returned found and found.entry is :even(..))
     and probes.read_list returned _
     and probes.place returned _
-    and directory.check_size returned _
+    and grid_folder.check_size returned _
     and read_first_values returned _
 }
 
@@ -42,15 +42,15 @@ spec fn is_unused(number: Int) -> Bool {
   }
 }
 
-pub fn replace_list(dir: Directory, list_file: Path, should_clear: Bool) {
+pub fn replace_list(folder: GridFolder, list_file: Path, should_clear: Bool) {
   // The list may come from another command on this grid, so nothing is locked until it has ended.
   claim probes.read_list.calls.size <= 1
   claim before io.Folder.lock(_, _, _) { probes.read_list returned _ }
   claim before io.File.lock(_, _, _) { probes.read_list returned _ }
 
-  claim before io.File.add(_, _) { may_change(dir) }
-  claim before io.File.resize(_, _) { may_change(dir) }
-  claim before journal_file.save(_, _, _) { may_change(dir) }
+  claim before io.File.add(_, _) { may_change(folder) }
+  claim before io.File.resize(_, _) { may_change(folder) }
+  claim before journal_file.save(_, _, _) { may_change(folder) }
 
   // The journal keeps what it says of the cells, and only marks a list that has been synced.
   claim before journal_file.save(_, entry, _) {
@@ -59,43 +59,44 @@ pub fn replace_list(dir: Directory, list_file: Path, should_clear: Bool) {
   }
 
   // The readings that it stores are of the locked cells, at the step that the journal has for them.
-  claim before read_first_values(_, _, _, _) { locks.has_locked_grid(dir, false) }
+  claim before read_first_values(_, _, _, _) { locks.has_locked_grid(folder, false) }
   claim before Log.add_list(_, list) {
     last journal_file.load_by_handle(_) returned found
       and found.entry is :even(grid, step)
       and list.from_step == step
-      and agrees_with_cells(list, dir.name_of(:cells), grid)
+      and agrees_with_cells(list, folder.name_of(:cells), grid)
   }
 
   // It writes over nothing, and only adds to or cuts a log.
   claim never uses io.File.write_at
-  claim before io.File.add(file, _) { probe_log.is_a_log(dir, file) }
-  claim before io.File.resize(file, _) { probe_log.is_a_log(dir, file) }
+  claim before io.File.add(file, _) { probe_log.is_a_log(folder, file) }
+  claim before io.File.resize(file, _) { probe_log.is_a_log(folder, file) }
 
   // It never removes the readings that count.
   claim never uses io.Folder.remove except [probe_log.remove]
-  claim before probe_log.remove(_, number) { may_change(dir) and is_unused(number) }
+  claim before probe_log.remove(_, number) { may_change(folder) and is_unused(number) }
 
-  listed = probes.read_list(list_file, size_so_far(dir))
-  (locked, found) = locks.lock_grid(dir, shared: false, () => journal_file.load_by_handle(dir))
+  listed = probes.read_list(list_file, size_so_far(folder))
+  (locked, found) =
+    locks.lock_grid(folder, shared: false, () => journal_file.load_by_handle(folder))
   :even(grid, step) = found.entry else fail FolderError.uneven
   placed = probes.place(listed, grid)
-  directory.check_size(locked.cells, grid)
+  grid_folder.check_size(locked.cells, grid)
   list = read_first_values(locked.cells, grid, step, placed)
 
   // If a stopped command's journal isn't durable yet, the one before it may need the other log.
-  dir.sync()
-  mark = save_list(dir, found.mark, list, should_clear)
-  journal_file.save(dir, found.entry, mark)
+  folder.sync()
+  mark = save_list(folder, found.mark, list, should_clear)
+  journal_file.save(folder, found.entry, mark)
   for number in 1..=2 {
-    if mark?.file != number { probe_log.remove(dir, number) }
+    if mark?.file != number { probe_log.remove(folder, number) }
   }
 }
 
 // Lets a probe that's outside the grid be refused as soon as it's read. A missing or damaged
 // journal is only reported under the lock, since the command that makes the list may yet save one.
-fn size_so_far(dir: Directory) -> Dimensions {
-  journal_file.load_by_handle(dir).entry.grid() catch FolderError(_) {
+fn size_so_far(folder: GridFolder) -> Dimensions {
+  journal_file.load_by_handle(folder).entry.grid() catch FolderError(_) {
     Dimensions { width: max_side, height: max_side }
   }
 }
@@ -146,17 +147,17 @@ fn drop_repeats(edit log: Log, edit list: ProbeList) {
 
 // Returns the mark to journal, which is none if there's nothing to keep.
 fn save_list(
-  dir: Directory,
+  folder: GridFolder,
   earlier: LogMark?,
   take list: ProbeList,
   should_clear: Bool,
 ) -> LogMark? {
   var log = if earlier is some(mark) and not should_clear {
-    Log.open_to_add(dir, mark)
+    Log.open_to_add(folder, mark)
   } else if list.probes.is_empty() {
     return none
   } else {
-    Log.create(dir, if earlier?.file == 1 { 2 } else { 1 })
+    Log.create(folder, if earlier?.file == 1 { 2 } else { 1 })
   }
 
   log.check_recent()

@@ -25,14 +25,14 @@ test "a file's path has its name" {
 
 test "its files are its own, after another folder has taken its name" {
   make_folders()
-  dir = test_folder()
+  folder = test_folder()
   swap_folders()
-  expect dir.read(:journal) == "g".bytes
-  dir.save(:journal, "saved")
-  dir.open_to_write(:scratch, create: true).add("added")
+  expect folder.read(:journal) == "g".bytes
+  folder.save(:journal, "saved")
+  folder.open_to_write(:scratch, create: true).add("added")
   expect io.read_text("moved/journal") == "saved" and io.read_text("moved/scratch") == "added"
 
-  dir.remove(:journal)
+  folder.remove(:journal)
   expect io.list_names("moved") == ["scratch", "sub"] and io.list_names("g") == ["journal", "sub"]
   expect io.read_text("g/journal") == "other"
 }
@@ -56,9 +56,9 @@ test "a link never leads to another folder's file, or goes by another folder's l
 
   file_details.make_symlink("journal", "g/cells")
   if each(false, true) { file_details.make_symlink("sub/data", "other/cells") }
-  dir = test_folder()
+  folder = test_folder()
   swap_folders()
-  expect dir.read(:cells) fails io.Error { reason: :changed, .. }
+  expect folder.read(:cells) fails io.Error { reason: :changed, .. }
 }
 
 fn files_of(path: Path) -> List<List<u8>> {

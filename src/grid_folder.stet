@@ -49,33 +49,33 @@ pub FolderError is Shown {
   }
 }
 
-pub type Directory { path: Path, opened: io.Folder }
+pub type GridFolder { path: Path, opened: io.Folder }
 
-pub fn Directory.open_to_read(path: Path) -> Directory {
-  Directory { path, opened: io.Folder.open_to_read(path) }
+pub fn GridFolder.open_to_read(path: Path) -> GridFolder {
+  GridFolder { path, opened: io.Folder.open_to_read(path) }
 }
 
-pub fn Directory.open_to_edit(path: Path) -> Directory {
-  Directory { path, opened: io.Folder.open_to_edit(path) }
+pub fn GridFolder.open_to_edit(path: Path) -> GridFolder {
+  GridFolder { path, opened: io.Folder.open_to_edit(path) }
 }
 
 // What messages and claims call it.
-pub fn Directory.name_of(self, file: GridFile) -> Text { @opened.name_of(file.file_name) }
+pub fn GridFolder.name_of(self, file: GridFile) -> Text { @opened.name_of(file.file_name) }
 
 // It doesn't wait.
-pub fn Directory.lock(self, shared: Bool) -> io.Lock { @opened.lock(0s, shared) }
+pub fn GridFolder.lock(self, shared: Bool) -> io.Lock { @opened.lock(0s, shared) }
 
-pub fn Directory.exists(self, file: GridFile) -> Bool { @opened.exists(file.file_name) }
-pub fn Directory.remove(self, file: GridFile) { @opened.remove(file.file_name) }
-pub fn Directory.sync(self) { @opened.sync() }
-pub fn Directory.read(self, file: GridFile) -> List<u8> { @opened.read(@follow(file)) }
+pub fn GridFolder.exists(self, file: GridFile) -> Bool { @opened.exists(file.file_name) }
+pub fn GridFolder.remove(self, file: GridFile) { @opened.remove(file.file_name) }
+pub fn GridFolder.sync(self) { @opened.sync() }
+pub fn GridFolder.read(self, file: GridFile) -> List<u8> { @opened.read(@follow(file)) }
 
-pub fn Directory.save(self, file: GridFile, contents: [u8]) {
+pub fn GridFolder.save(self, file: GridFile, contents: [u8]) {
   claim if succeeds {
     last io.Folder.save(_, name, saved, _, is_durable) returned _
       and saved == contents
       and is_durable
-      and last Directory.follow(_, followed) returned target
+      and last GridFolder.follow(_, followed) returned target
       and followed == file
       and target == name
   }
@@ -83,13 +83,13 @@ pub fn Directory.save(self, file: GridFile, contents: [u8]) {
   @opened.save(@follow(file), contents)
 }
 
-pub fn Directory.open(self, file: GridFile) -> io.File {
+pub fn GridFolder.open(self, file: GridFile) -> io.File {
   claim if succeeds { result.name == @name_of(file) }
 
   io.File.of(@opened.open(@follow(file)).into_handle(), @name_of(file))
 }
 
-pub fn Directory.open_to_write(self, file: GridFile, create: Bool) -> io.File {
+pub fn GridFolder.open_to_write(self, file: GridFile, create: Bool) -> io.File {
   claim if succeeds { result.name == @name_of(file) }
 
   io.File.of(@opened.open_to_write(@follow(file), create).into_handle(), @name_of(file))
@@ -97,7 +97,7 @@ pub fn Directory.open_to_write(self, file: GridFile, create: Bool) -> io.File {
 
 // Returns where a file is below the folder, with no link on the way. A link can only be followed
 // from the folder's name, so this fails with `changed` if that has come to lead somewhere else.
-fn Directory.follow(self, file: GridFile) -> Text {
+fn GridFolder.follow(self, file: GridFile) -> Text {
   claim never uses files except [files.read]
 
   name = file.file_name
@@ -113,7 +113,7 @@ fn Directory.follow(self, file: GridFile) -> Text {
   target
 }
 
-fn Directory.is_at(self, name: Str, path: Path) -> Bool {
+fn GridFolder.is_at(self, name: Str, path: Path) -> Bool {
   @opened.stat(name) is some(own) and io.stat(path) is some(named) and own.is_same_file(named)
 }
 
