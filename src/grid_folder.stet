@@ -13,6 +13,10 @@ pub table GridFile | file_name: Str {
   second_log       | "probe-log-2"
 }
 
+claim every file: GridFile {
+  every other: GridFile { file == other or file.file_name != other.file_name }
+}
+
 // The names are written out so that the compiler can check them against the program's limits.
 pub fn GridFile.path_in(self, folder: Path) -> Path {
   match self {
@@ -68,29 +72,45 @@ pub fn GridFolder.lock(self, shared: Bool) -> io.Lock { @opened.lock(0s, shared)
 pub fn GridFolder.exists(self, file: GridFile) -> Bool { @opened.exists(file.file_name) }
 pub fn GridFolder.remove(self, file: GridFile) { @opened.remove(file.file_name) }
 pub fn GridFolder.sync(self) { @opened.sync() }
-pub fn GridFolder.read(self, file: GridFile) -> List<u8> { @opened.read(@follow(file)) }
+
+// Whether `follow` has just found this file there.
+spec fn is_place_of(file: GridFile, name: Str) -> Bool {
+  last GridFolder.follow(_, followed) returned target and followed == file and target == name
+}
+
+pub fn GridFolder.read(self, file: GridFile) -> List<u8> {
+  claim before io.Folder.read(_, name, _) { is_place_of(file, name) }
+
+  @opened.read(@follow(file))
+}
 
 pub fn GridFolder.save(self, file: GridFile, contents: [u8]) {
   claim if succeeds {
     last io.Folder.save(_, name, saved, _, is_durable) returned _
       and saved == contents
       and is_durable
-      and last GridFolder.follow(_, followed) returned target
-      and followed == file
-      and target == name
+      and is_place_of(file, name)
   }
 
   @opened.save(@follow(file), contents)
 }
 
+// Other claims know a file by its name, so it has to be opened from the place that has that name.
 pub fn GridFolder.open(self, file: GridFile) -> io.File {
-  claim if succeeds { result.name == @name_of(file) }
+  claim if succeeds { result.name == @name_of(file) and io.Folder.open returned _ }
+  claim before io.Folder.open(_, name) { is_place_of(file, name) }
+  claim never uses files except [GridFolder.follow, io.Folder.open]
 
   io.File.of(@opened.open(@follow(file)).into_handle(), @name_of(file))
 }
 
 pub fn GridFolder.open_to_write(self, file: GridFile, create: Bool) -> io.File {
-  claim if succeeds { result.name == @name_of(file) }
+  claim if succeeds {
+    result.name == @name_of(file) and io.Folder.open_to_write returned _
+  }
+
+  claim before io.Folder.open_to_write(_, name, _, _, _) { is_place_of(file, name) }
+  claim never uses files except [GridFolder.follow, io.Folder.open_to_write]
 
   io.File.of(@opened.open_to_write(@follow(file), create).into_handle(), @name_of(file))
 }
@@ -99,6 +119,13 @@ pub fn GridFolder.open_to_write(self, file: GridFile, create: Bool) -> io.File {
 // from the folder's name, so this fails with `changed` if that has come to lead somewhere else.
 fn GridFolder.follow(self, file: GridFile) -> Text {
   claim never uses files except [files.read]
+
+  // A file that isn't a link is under its own name.
+  claim if succeeds {
+    result == file.file_name or any io.Folder.stat(_, name) returned found {
+      name == file.file_name and found?.kind is some(:link)
+    }
+  }
 
   name = file.file_name
   if @opened.stat(name)?.kind is not some(:link) { return name }
