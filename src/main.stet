@@ -41,25 +41,13 @@ claim never uses io.File.write_at except [
 
 claim never uses io.File.add except [probe_log.Log.add]
 claim never uses io.File.resize except [probe_log.Log.open_to_add]
-
-claim never uses files except [
-  files.read,
-  locks.lock_grid,
-  journal_file.save,
-  journal_file.save_progress,
-  io.Folder.open_to_edit,
-  io.Folder.open_to_write,
-  io.Folder.sync,
-  io.Folder.remove,
-  io.File.lock,
-  io.File.write_at,
-  io.File.add,
-  io.File.resize,
-  io.File.sync,
-]
+claim never uses io.Folder.save except [journal_file.save, journal_file.save_progress]
+claim never uses io.Folder.lock except [locks.lock_grid]
 
 // A folder's name may come to mean another grid at any time. So a command that uses several of its
-// files opens the folder once, and reaches them all through that.
+// files opens the folder once, and reaches them all through that. This list also keeps out any way
+// to change a file that the claims above don't name. Its last four functions go by a path, and each
+// claims that it only reads.
 claim never uses files except [
   io.Folder.open_to_read,
   io.Folder.open_to_edit,
@@ -163,6 +151,8 @@ fn print_progress(line: Str) {
 }
 
 fn print_plan(path: Path, request: Request) {
+  claim never uses files except [files.read]
+
   journal = journal_file.load_by_path(path)
   print_result(match engine.next_pass(journal, request) {
     some(pass) => report.pass_summary(pass)
@@ -170,7 +160,11 @@ fn print_plan(path: Path, request: Request) {
   })
 }
 
-fn print_status(path: Path) { print_result(report.status(journal_file.load_by_path(path))) }
+fn print_status(path: Path) {
+  claim never uses files except [files.read]
+
+  print_result(report.status(journal_file.load_by_path(path)))
+}
 
 fn print_readings(path: Path) {
   folder = GridFolder.open_to_read(path) catch io.Error { reason: :missing, .. } {

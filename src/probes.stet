@@ -39,6 +39,8 @@ pub BadLine is Shown {
 pub data Listed { number: Int, probe: Probe }
 
 pub fn read_list(path: Path, grid: Dimensions) -> List<Listed> {
+  claim never uses files except [files.read]
+
   var list = List<Listed>(), number = 0
 
   // The reader's limit also counts a byte-order mark and a CR LF.
