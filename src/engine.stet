@@ -1,16 +1,15 @@
 // Runs passes until the grid reaches a step, starting from wherever the journal says that it is.
 import io
 import ./band_pass
-import ./band_pipeline { Pipeline }
+import ./full_disk
+import ./pass_buffers { PassBuffers }
 import ./geometry { Side }
 import ./grid_folder { GridFile, GridFolder }
-import ./heap
-import ./journal { Contents, Journal, LogMark, Step, lost_log }
+import ./journal { Journal, Step }
 import ./journal_file
 import ./locks
 import ./method { Pass }
 import ./planner { Limits }
-import ./probe_log { Damaged, Log }
 import ./recorder { Recorder }
 import ./scratch
 import ./tile_pass
@@ -142,82 +141,39 @@ pub fn run(folder: GridFolder, request: Request, announce: fn(Pass)) -> Journal 
   var journal = found.entry, mark = found.mark
   grid_folder.check_size(locked.cells, journal.grid())
 
-  trim_log(folder, found.mark)
-  save_again(folder, found)
-  var pipeline = Pipeline(), previous: Pass? = none
+  full_disk.trim_log(folder, found.mark)
+  full_disk.save_again(folder, found)
+  var buffers = PassBuffers(), is_first = true
   loop {
     invariant journal_file.has_journaled(folder, journal)
 
     if journal is :even(..) { folder.remove(:scratch) }
-    var recorder = open_recorder(folder, journal, mark, previous is none) catch Damaged(damage) {
-      if journal is :even(..) { fail damage }
-
-      // The grid comes first. This mark has the damage reported once the pass is finished.
-      Recorder.idle(lost_log)
-    }
-
+    var recorder = Recorder.open(folder, journal, mark, should_check: is_first)
     pass = next_pass(journal, request) else return journal
     announce(pass)
 
     // Until a pass journals its first overwrite, another run may plan a new one.
-    if journal is :even(..) { make_scratch(folder, pass) }
+    if journal is :even(..) { full_disk.make_scratch(folder, pass) }
 
-    // This pass may need all of the memory, so the last one's buffers go unless it can reuse them.
-    if previous is some(last) and not last.has_buffers_of(pass) {
-      pipeline = Pipeline()
-      heap.trim(last.needs().memory)
-    }
-
-    journal = match pass {
-      :in_tiles(start) => tile_pass.finish(folder, locked.cells, start, edit recorder)
-      :in_bands(start) =>
-        band_pass.finish(folder, locked.cells, start, edit recorder, edit pipeline)
-    } catch io.Error(error) {
-      // The first error is the one to report.
-      if error.reason is :full {
-        trim_log(folder, journal_file.load_by_handle(folder).mark) catch _ {}
-      }
-
-      fail error
-    }
-
-    (mark, previous) = (recorder.synced, pass)
+    journal = finish_pass(folder, locked.cells, pass, edit recorder, edit buffers)
+    (mark, is_first) = (recorder.synced, false)
   }
 }
 
-fn open_recorder(
+// Returns the last journal entry, which is an even one.
+fn finish_pass(
   folder: GridFolder,
-  journal: Journal,
-  mark: LogMark?,
-  should_check: Bool,
-) -> Recorder {
-  var log = Log.open_to_add(folder, mark else return Recorder.idle(none))
-  list = log.current_probes()
-  if should_check and not list.is_empty() { log.check_recent() }
-  Recorder(log, list, journal.finished_step())
-}
-
-// Readings that a stopped pass didn't journal will be taken again, and may have filled the disk.
-fn trim_log(folder: GridFolder, mark: LogMark?) {
-  _ = Log.open_to_add(folder, mark else return) catch Damaged(_) { return }
-}
-
-// An earlier run may have been stopped before its last entry was durable, and this one is about to
-// rely on it. If the disk is full, that run's scratch file may be what has taken the room.
-fn save_again(folder: GridFolder, found: Contents) {
-  journal_file.save(folder, found.entry, found.mark) catch io.Error(error) {
-    if error.reason is not :full or found.entry is not :even(..) { fail error }
-
-    folder.sync()
-    folder.remove(:scratch)
-    journal_file.save(folder, found.entry, found.mark)
-  }
-}
-
-// A file that doesn't fit has filled the disk, so it isn't left there.
-fn make_scratch(folder: GridFolder, pass: Pass) {
-  scratch.create(folder, pass.scratch_file_bytes(), pass.needs().memory) catch io.Error(error) {
-    folder.remove(:scratch) catch io.Error(_) {}  // The first error is the one to report.
+  cells: io.File,
+  pass: Pass,
+  edit recorder: Recorder,
+  edit buffers: PassBuffers,
+) -> Journal {
+  buffers.prepare_for(pass)
+  match pass {
+    :in_tiles(start) => tile_pass.finish(folder, cells, start, edit recorder)
+    :in_bands(start) => band_pass.finish(folder, cells, start, edit recorder, edit buffers.pipeline)
+  } catch io.Error(error) {
+    if error.reason is :full { full_disk.trim_log_after_failure(folder) }
     fail error
   }
 }

@@ -4,7 +4,7 @@
 import io
 import ./geometry { Rect }
 import ./grid_folder { GridFolder }
-import ./journal { LogMark, Step, lost_log }
+import ./journal { Journal, LogMark, Step, lost_log }
 import ./probe_log { Damaged, Log }
 import ./probes { Probe }
 import ./series
@@ -46,6 +46,26 @@ pub fn Recorder.new(take log: Log, list: [Probe], from_step: Step) -> Recorder {
     slots: List.filled_by(list.size, probe => Slot { tap: Tap(list, probe, from_step) }),
     slot_size: most_waiting / list.size,
     readings: List.filled(most_waiting, u32(0)),
+  }
+}
+
+// For the pass that the journal has under way, or else the next. A damaged log keeps a new pass
+// from beginning. But the grid comes first, so one that's under way goes on without it, with a mark
+// that has the damage reported afterward.
+pub fn Recorder.open(
+  folder: GridFolder,
+  journal: Journal,
+  mark: LogMark?,
+  should_check: Bool,
+) -> Recorder {
+  {
+    var log = Log.open_to_add(folder, mark else return Recorder.idle(none))
+    list = log.current_probes()
+    if should_check and not list.is_empty() { log.check_recent() }
+    Recorder(log, list, journal.finished_step())
+  } catch Damaged(damage) {
+    if journal is :even(..) { fail damage }
+    Recorder.idle(lost_log)
   }
 }
 
