@@ -88,7 +88,7 @@ In memory and in the ring, cells are packed 2 to 16 in a 64-bit word, as many as
 
 A restart repeats 1 or 4, as the journal says. Both methods assume that the disk honors a sync, and that an interrupted write harms no bytes outside its own range.
 
-Between passes that need different buffers, the run has the heap give the old ones back to the system. That relies on how the heap was measured to behave, so run `test/allowance.py` after any change of Stet's version.
+Between passes that need different buffers, the run has the heap give the old ones back to the system. That relies on how the heap was measured to behave, so run `test/memory_at_limit.py` after any change of Stet's version.
 
 **Probes** are first read from `cells` by `watch`, which logs the list and those values as one record. A run reads them from the rows in memory as each step is taken, and follows a probe only for the few steps around one where it's due. Its readings are added to the log in whatever order that gives, and synced before the journal has their tile as being overwritten or their row as done. Each journal entry marks how much of the log counts, and a restart cuts off the rest. `readings` gathers a batch of steps at a time, and looks up each reading that's due.
 
@@ -204,5 +204,5 @@ For probes, the values are proved as they're taken. The rest is only tested: rea
 - That the smallest ring lets a pass end, and that the files stay within the scratch formula.
 - That `run` and `watch` finish their own grid and leave the other untouched, if folders are swapped at any change of a small run, or a link is changed during a real one (`test/renames.py`).
 - That a second command is refused during a run, from the same folder or through a hard link, that `flock` keeps commands out, and that a list can be made from `show` (`test/locks.py`).
-- That the built program's peak memory is within its plan and the allowance above, in both methods, through every packing, over many passes, as tiles give way to bands, with 1,000 probes and for drawn shapes and limits. That no list, however long or wrong, makes `watch` take more than 5 MiB (`test/memory.py` and `test/allowance.py`).
+- That the built program's peak memory is within its plan and the allowance above, in both methods, through every packing, over many passes, as tiles give way to bands, with 1,000 probes and for drawn shapes and limits. That no list, however long or wrong, makes `watch` take more than 5 MiB (`test/memory_within_plan.py` and `test/memory_at_limit.py`).
 - That a 256 MiB grid comes out the same in one tile, in many, and in bands (`test/large.sh`).

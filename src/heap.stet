@@ -3,7 +3,8 @@
 //
 // There's no call to return them. But before the heap takes more from the system, it returns as
 // much of what it has kept, oldest first, down to its last 8 MiB. Room that's never written takes
-// no memory, so this asks for some. The sizes were measured, and test/allowance.py checks them.
+// no memory, so this asks for some. The sizes were measured, and test/memory_at_limit.py checks
+// them.
 
 // A list this large isn't kept once it's freed.
 const sweeping_bytes = 40 << 20

@@ -7,7 +7,8 @@ import shutil
 import subprocess
 import sys
 
-PROGRAM = os.environ["PROGRAM"]
+from helpers import PROGRAM
+
 CELLS = "grid/cells"
 
 

@@ -10,7 +10,8 @@ import shutil
 import subprocess
 import time
 
-PROGRAM = os.environ["PROGRAM"]
+from helpers import PROGRAM, init
+
 WIDTH, HEIGHT, STEPS = 2003, 1501, 70
 HEADING = "step,probe,value\n"
 
@@ -67,7 +68,7 @@ def check_once(start, expected, printed, method, memory, scratch, is_watched):
     os.mkdir("grid")
     with open("grid/cells", "wb") as file:
         file.write(start)
-    subprocess.check_call([PROGRAM, "init", "grid", f"--width={WIDTH}", f"--height={HEIGHT}"])
+    init("grid", WIDTH, HEIGHT)
     logs = ["probe-log-1"] if is_watched else []
     if is_watched:
         probes = "".join(f"p{n} {x} {y} {every}\n" for n, (x, y, every) in enumerate(PROBES))

@@ -5,19 +5,16 @@ import shutil
 import signal
 import subprocess
 
-PROGRAM = os.environ["PROGRAM"]
-SIZE = ["--width=4000", "--height=3000"]
+from helpers import PROGRAM, generate_cells, generate_grid, init, state
+
+WIDTH, HEIGHT = 4000, 3000
+SIZE = [f"--width={WIDTH}", f"--height={HEIGHT}"]
 REQUEST = ["--to=300", "--memory=16M", "--scratch=8M"]
 
 
 def command(name, folder):
     arguments = {"init": SIZE, "run": REQUEST, "plan": REQUEST, "watch": ["/dev/null"]}
     return [PROGRAM, name, folder, *arguments.get(name, [])]
-
-
-def state(folder):
-    stats = {name: os.stat(f"{folder}/{name}") for name in os.listdir(folder)}
-    return {name: (stat.st_ino, stat.st_mtime_ns, stat.st_blocks) for name, stat in stats.items()}
 
 
 def expect_busy(name, folder, holder=()):
@@ -104,7 +101,7 @@ def check_list_after_other_commands():
     with open("new/cells", "wb") as file:
         file.write((800).to_bytes(8, "little"))
     with subprocess.Popen([PROGRAM, "watch", "new", "pipe"]) as watch, open("pipe", "w") as pipe:
-        subprocess.check_call([PROGRAM, "init", "new", "--width=2", "--height=1"])
+        init("new", 2, 1)
         subprocess.check_output([PROGRAM, "run", "new", "--to=1", *REQUEST[1:]])
         print("east 1 0 1", file=pipe)
     assert watch.returncode == 0
@@ -113,12 +110,7 @@ def check_list_after_other_commands():
 
 def check_list_from_shell():
     """`show` and `watch` start together, so either may get to the grid first."""
-    os.mkdir("small")
-    size = ["--width=600", "--height=600"]
-    with open("small/cells", "wb") as file:
-        subprocess.check_call([PROGRAM, "generate", *size], stdout=file)
-    subprocess.check_call([PROGRAM, "init", "small", *size])
-
+    generate_grid("small", 600, 600)
     made = """"$0" show small | awk 'NR == 5 { print "peak 3 4 1" }'"""
     watch = '"$0" watch small --clear'
     for line in 20 * [f"{watch} <({made})", f"{made} | {watch} /dev/stdin"]:
@@ -127,9 +119,7 @@ def check_list_from_shell():
 
 
 def main():
-    os.mkdir("grid")
-    with open("grid/cells", "wb") as file:
-        subprocess.check_call([PROGRAM, "generate", *SIZE], stdout=file)
+    generate_cells("grid", WIDTH, HEIGHT)
     check_flock()
     check_shows()
     check_list_from_show()

@@ -6,7 +6,7 @@ import shutil
 import signal
 import subprocess
 
-PROGRAM = os.environ["PROGRAM"]
+from helpers import PROGRAM, generate_grid, state
 
 # One tile, several tiles and bands.
 LIMITS = [
@@ -18,20 +18,6 @@ LIMITS = [
 
 def output(*arguments):
     return subprocess.check_output([PROGRAM, *arguments], text=True)
-
-
-def make_grid(name, width, height, seed):
-    shutil.rmtree(name, ignore_errors=True)
-    os.mkdir(name)
-    size = [f"--width={width}", f"--height={height}"]
-    with open(f"{name}/cells", "wb") as file:
-        subprocess.check_call([PROGRAM, "generate", *size, f"--seed={seed}"], stdout=file)
-    output("init", name, *size)
-
-
-def state(folder):
-    stats = {name: os.stat(f"{folder}/{name}") for name in [".", *os.listdir(folder)]}
-    return {name: (stat.st_ino, stat.st_mtime_ns) for name, stat in stats.items()}
 
 
 def swap_names(is_link):
@@ -51,7 +37,7 @@ def name_first_grid(is_link):
 
 def check_run(is_link, limits, is_watched):
     for name, seed in [("day1", 1), ("day2", 2), ("undisturbed", 1)]:
-        make_grid(name, 4000, 3000, seed)
+        generate_grid(name, 4000, 3000, seed)
         if is_watched:
             output("watch", name, "probes")
     output("run", "undisturbed", *limits)
@@ -74,8 +60,8 @@ def check_run(is_link, limits, is_watched):
 
 
 def check_watch(is_link):
-    make_grid("day1", 3, 2, 1)
-    make_grid("day2", 5, 5, 2)
+    generate_grid("day1", 3, 2, 1)
+    generate_grid("day2", 5, 5, 2)
     output("run", "day2", "--to=4", "--memory=1M", "--scratch=1M")
     before = state("day2")
 

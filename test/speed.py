@@ -1,26 +1,14 @@
 #!/usr/bin/env python3
 """Checks that probes which are seldom read hardly slow the built program, $PROGRAM."""
-import os
-import resource
-import shutil
 import subprocess
 
-PROGRAM = os.environ["PROGRAM"]
+from helpers import PROGRAM, cpu_seconds, generate_grid
+
 LIMITS = ["--memory=1M", "--scratch=1M"]
 
 
-def cpu_seconds():
-    """Unlike the time on the clock, this hardly depends on the scripts that run beside this one."""
-    usage = resource.getrusage(resource.RUSAGE_CHILDREN)
-    return usage.ru_utime + usage.ru_stime
-
-
 def time_run(width, height, steps, intervals):
-    size = [f"--width={width}", f"--height={height}"]
-    os.mkdir("grid")
-    with open("grid/cells", "wb") as file:
-        subprocess.check_call([PROGRAM, "generate", *size], stdout=file)
-    subprocess.check_call([PROGRAM, "init", "grid", *size])
+    generate_grid("grid", width, height)
     with open("probes", "w") as file:
         for n, interval in enumerate(intervals):
             print(f"p{n} {n % width} {n // width % height} {interval}", file=file)
@@ -31,7 +19,6 @@ def time_run(width, height, steps, intervals):
     seconds = cpu_seconds() - began
     lines = subprocess.check_output([PROGRAM, "readings", "grid"]).count(b"\n")
     assert lines == 1 + sum(1 + steps // interval for interval in intervals)
-    shutil.rmtree("grid")
     return seconds
 
 

@@ -2,10 +2,10 @@
 """Has the built program, $PROGRAM, read 1,000 probes in a grid of more than 4 GiB, quickly."""
 import os
 import random
-import resource
 import subprocess
 
-PROGRAM = os.environ["PROGRAM"]
+from helpers import PROGRAM, cpu_seconds
+
 WIDTH, HEIGHT = 40_000, 30_000
 
 # What init saves for that size. Running it would fill in the holes, and take 4.8 GB of disk.
@@ -21,12 +21,6 @@ def make_grid(values):
         for at, value in values.items():
             file.seek(4 * at)
             file.write(value.to_bytes(4, "little"))
-
-
-def cpu_seconds():
-    """Unlike the time on the clock, this doesn't depend on the scripts that run beside this one."""
-    usage = resource.getrusage(resource.RUSAGE_CHILDREN)
-    return usage.ru_utime + usage.ru_stime
 
 
 def main():

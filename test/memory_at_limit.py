@@ -5,10 +5,9 @@ import random
 import re
 import shutil
 import subprocess
-import sys
 
-sys.dont_write_bytecode = True
-from memory import KEPT_BETWEEN_PASSES, MIB, OWN_MEMORY, PROGRAM, draw, make_grid, run, watch
+from helpers import PROGRAM
+from memory_helpers import KEPT_BETWEEN_PASSES, MIB, OWN_MEMORY, draw, make_grid, run, watch
 
 
 def check_allowance(width, height, steps, to_step, memory, allowance, watched):
