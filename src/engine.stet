@@ -2,13 +2,13 @@
 import io
 import ./band_pass
 import ./full_disk
-import ./pass_buffers { PassBuffers }
 import ./geometry { Side }
 import ./grid_folder { GridFile, GridFolder }
 import ./journal { Journal, Step }
 import ./journal_file
 import ./locks
 import ./method { Pass }
+import ./pass_buffers { PassBuffers }
 import ./planner { Limits }
 import ./recorder { Recorder }
 import ./scratch

@@ -19,6 +19,8 @@ type Output = idle(LogMark?) | open(Log) | failed(io.Error)
 // Counts the readings that a tap has given in this pass.
 data Slot { tap: Tap, logged: Int = 0, waiting: Size = 0 }
 
+inline fn Slot.empty(edit self) { (@logged, @waiting) = (@logged + @waiting, 0) }
+
 // The slots are in their list's order. Each has `slot_size` places in `readings`, for those that
 // are waiting.
 pub type Recorder {
@@ -113,25 +115,26 @@ pub fn Recorder.flush(edit self) -> LogMark? fails io.Error {
     fail error
   }
 
-  for edit slot in @slots {
-    (slot.logged, slot.waiting) = (slot.logged + slot.waiting, 0)
-  }
-
   match @output {
-    :idle(mark) => mark
+    :idle(mark) => {
+      for edit slot in @slots { slot.empty() }
+      mark
+    }
     :open(log) => log.mark
     :failed(error) => fail error
   }
 }
 
+// It empties each slot as it goes, since one frequent probe in a long list makes for many flushes.
 fn Recorder.add_waiting(edit self) {
   if edit @output is :open(log) and @slots.any(slot => slot.waiting > 0) {
     log.add_readings(
-      (edit body) => for probe, Slot { tap, logged, waiting } in @slots {
-        if waiting == 0 { continue }
+      (edit body) => for probe, edit slot in @slots {
+        if slot.waiting == 0 { continue }
 
-        first = (@from_step + tap.first_due) / tap.interval + logged
-        series.put(edit body, probe, first, @readings[probe * @slot_size..][..waiting])
+        first = (@from_step + slot.tap.first_due) / slot.tap.interval + slot.logged
+        series.put(edit body, probe, first, @readings[probe * @slot_size..][..slot.waiting])
+        slot.empty()
       }
     )
   }

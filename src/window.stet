@@ -7,7 +7,6 @@ import ./geometry { Coordinate, Dimensions, Rect, Side, max_side }
 import ./model { Grid }
 import ./rule
 import ./tap { Tap }
-import ./tiling { max_step }
 
 part window_taps, proofs/window, proofs/window_taps
 

@@ -46,12 +46,12 @@ fn Schedule.choose(edit self, taps: [Tap], steps_done: Int) {
 
   @followed.clear()
   var has_frequent = false, has_rare = false
-  var longest_rare_wait = 0, shortest_other_wait = max_step
+  var last_rare_due = steps_done, first_other_due = Int.max_value()
+  reach = steps_done + max_depth
   for at, edit next_due in @next_due {
     if next_due <= steps_done { next_due = taps[at].due_after(steps_done) }
-    wait = next_due - steps_done
-    if wait > max_depth {
-      shortest_other_wait = min(shortest_other_wait, wait)
+    if next_due > reach {
+      first_other_due = min(first_other_due, next_due)
       continue
     }
 
@@ -59,7 +59,7 @@ fn Schedule.choose(edit self, taps: [Tap], steps_done: Int) {
     if taps[at].interval <= max_depth {
       has_frequent = true
     } else {
-      (has_rare, longest_rare_wait) = (true, max(longest_rare_wait, wait))
+      (has_rare, last_rare_due) = (true, max(last_rare_due, next_due))
     }
   }
 
@@ -67,9 +67,9 @@ fn Schedule.choose(edit self, taps: [Tap], steps_done: Int) {
   // until just before another is due.
   unit = if has_frequent { @longest_stretch } else { @sweep_steps }
   steps = if has_rare {
-    min(longest_rare_wait.round_up(unit), @longest_stretch)
+    min((last_rare_due - steps_done).round_up(unit), @longest_stretch)
   } else {
-    (shortest_other_wait - 1) / unit * unit
+    (first_other_due - steps_done - 1) / unit * unit
   }
 
   @followed_until = steps_done + steps
