@@ -19,7 +19,7 @@
 - The total of a grid's cells never changes.
 - A side has 1 to 268,435,456 cells and the last step is 10^18, so that offsets and step numbers fit in 64 bits.
 - The tiles that decide a pass's steps are never thinner than their borders are deep, unless a tile spans the grid or its edge cuts one short. Bands take those same steps, even where thin ones would fit more, and even where fewer would be faster.
-- A pass goes in bands if they fit the limits, the grid has at least 512 columns, and the steps are at most a quarter of its width and half of its height. The memory that it plans for depends on the number of cores, and includes up to a quarter more for the heap's rounding.
+- A pass goes in bands if they fit the limits, the grid has at least 512 columns, and the steps are at most a quarter of its width and half of its height. A band is up to 64 rows tall. The memory that it plans for depends on the number of cores, and includes up to a quarter more for the heap's rounding.
 - A pass that has journaled an overwrite keeps its steps, and its tiles or bands. A run whose limits are too small for it is refused, and told what it needs. Later passes follow the new limits and cap.
 - A run to a step before the grid's, or before the end of an unfinished pass, is refused.
 - All of a pass's scratch space is written before its first overwrite, and removed after its last. With several rows and columns of tiles, that's a little more than the borders fill. In bands, it's the border and up to 32 MiB more.
@@ -28,7 +28,7 @@
 
 ### `init`
 - It refuses a folder that has a `journal`, a `scratch` or a probe log, and a `cells` of the wrong size. It then fills in nothing.
-- It can't tell a hole from zeros that were written, so it writes zeros over every aligned 512 bytes of zeros, and over a shorter end that's all zeros. What it has filled in stays so if it fails.
+- It reads `cells` once, in a few MiB of memory. It can't tell a hole from zeros that were written, so it writes zeros over every aligned 512 bytes of zeros, and over a shorter end that's all zeros. What it has filled in stays so if it fails.
 - Its journal can outlast it in two ways: a kill just after it's saved, or a failed save on a disk that then refuses to remove it too. The cells are filled in and synced by then, and another `init` says that there's a journal.
 
 ### Opening a grid
@@ -37,7 +37,7 @@
 - Every command that takes a folder needs permission to read the folder itself, except `status` and `plan`.
 
 ### Lists of probes
-- A list's numbers are plain digits, with no sign. Its lines are counted from 1, blank ones too, and may begin or end with spaces or tabs. A byte-order mark at its start is dropped, and isn't counted in the first line's 4,096 bytes. A repeated name is bad where it's repeated, and a long list at its 1,001st probe.
+- A list's numbers are plain digits, with no sign. Its lines are counted from 1, blank ones too, and may begin or end with spaces or tabs. A byte-order mark at its start is dropped, and isn't counted in the first line's 4,096 bytes. That limit holds for a blank line too. A repeated name is bad where it's repeated, and a long list at its 1,001st probe.
 - `watch` refuses a bad list before it takes a lock or reports anything about the grid. A good list is read to its end first, even if the folder has no journal yet.
 - `watch` refuses a `cells` of the wrong size even if it has no probe to read. It reports a damaged log after that.
 - A name that has moved to another cell is read again by `watch`, and so has two lines at that step.

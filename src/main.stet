@@ -24,7 +24,8 @@ import ./tile_pass
 import ./tiling { Steps }
 import ./watch
 
-// The claims on what's journaled, written and removed name these calls, so there can be no others.
+// The claims on what's locked, journaled, written and removed name these calls, so there can be no
+// others.
 claim never uses io.Folder.remove except [engine.run, init.accept_cells, watch.replace_list]
 claim never uses scratch.create except [engine.run]
 claim never uses io.File.write_at except [engine.run, init.accept_cells]
