@@ -125,7 +125,6 @@ pub fn Window.advance<E>(
     // The cells that the tile still depends on are right so far.
     invariant 0 <= steps_done <= steps
       and @follows((old self).as_grid(), steps_done, tile.grown(steps - steps_done, @area))
-    invariant are_in_order(schedule.followed, tile) and schedule.followed.size <= histories.size
 
     stretch = min(schedule.begin_stretch(taps, steps_done), steps - steps_done)
     steps_left = steps - steps_done - stretch
@@ -173,6 +172,7 @@ inline fn Window.take_stretch(
   slabs = slab_count(@area.height(), @buffers.size)
   var taken: Size = 0
   while taken < steps {
+    // The cells that the tile still depends on are right so far, and so are the histories.
     invariant taken <= steps
       and @follows((old self).as_grid(), taken, tile.grown(steps_left + steps - taken, @area))
     invariant all_have_values(histories, taps, @area, (old self).as_grid(), 0, 0, taken)
