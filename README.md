@@ -106,7 +106,7 @@ The lists and readings are in the folder's log, `probe-log-1` or `probe-log-2`. 
 The proofs cover parts of the program, one at a time. **That the whole finished grid and the printed readings are right is only tested,** and nothing proves that a command finishes. The rules about files assume that nobody else changes them during a command. "The plain calculation" is the two-copy one in `src/model.stet`.
 
 - **The arithmetic is right.** Given the right cells in memory, both tiles and bands step them just as the plain calculation does, and no value overflows. Getting the right cells from the files to that code, and back, is only tested.
-- **A new pass takes the most steps that fit** your limits, among tiles that span the grid or are at least as thick as their borders. That goes by the planner's formulas, and the memory and disk that a run really takes are only tested.
+- **A new pass takes the most steps that fit** your limits, `--to` and `--max-steps-per-pass`, among tiles that span the grid or are at least as thick as their borders. That goes by the planner's formulas, and the memory and disk that a run really takes are only tested.
 - **Old values are kept while they're needed.** A pass in tiles saves every border that a later tile needs, and never writes over one that has yet to be read. A pass in bands keeps a saved row's place until the journal has all the rows that need it as done. The scratch file is removed only when the journal has the whole grid at one step.
 - **The journal comes before each overwrite,** and the files are synced before it records that as done. This is about the order of the writes, and not their values. In bands, it relies on checks that are made as the pass runs, which stop it if they fail.
 - **`show` never prints a grid that the journal has in the middle of a pass.**
@@ -122,7 +122,7 @@ The tests compare the program with a separate two-copy calculation, on a simulat
 
 - The finished grid is right in every cell, in tiles and in bands. That holds after real kills, and after a simulated power cut or disk error at each change of a small run.
 - Each reading that's due is printed once and is right, after those same faults, a full disk or new limits. `watch` is all or nothing, and refuses a bad list.
-- A damaged journal, scratch file or log is reported and not used. They have checksums, which are checked on every read.
+- Damaged data in the journal, the scratch file or the log is never used. Each has checksums, which are checked on every read.
 - A run stays within its limits, `readings` and `watch` take under 5 MiB, and probes that are seldom due hardly slow a run.
 - `init` leaves no hole, and a full disk doesn't keep out a later run that fits.
 - A second command is kept out, even through a hard link, and a command whose folder is renamed leaves the other grid untouched.

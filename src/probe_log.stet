@@ -85,7 +85,13 @@ fn log_file(number: LogNumber) -> GridFile {
   if number == 1 { :first_log } else { :second_log }
 }
 
-pub fn remove(folder: GridFolder, number: LogNumber) { folder.remove(log_file(number)) }
+pub fn remove(folder: GridFolder, number: LogNumber) {
+  claim before io.Folder.remove(_, name, _) {
+    name == if number == 1 { "probe-log-1" } else { "probe-log-2" }
+  }
+
+  folder.remove(log_file(number))
+}
 
 pub spec fn is_a_log(folder: GridFolder, file: io.File) -> Bool {
   file.name == folder.name_of(:first_log) or file.name == folder.name_of(:second_log)
