@@ -218,6 +218,39 @@ test "the steps of a pass can be capped" with scenarios {
   })
 }
 
+test "a capped run, refused ones and a plan in the least memory leave the right grid"
+    with scenarios {
+  var start = List.filled(6 * 4, u32(0))
+  for (at, value) in [(5, 127), (7, 2_139_062_143), (16, 20_000), (18, 7), (23, 8)] {
+    start[at] = u32(value)
+  }
+
+  with_grid(start, 6, () => {
+    tile = "1 tile of 6 x 4, 216 bytes of memory, 356 of scratch"
+    passes = "steps 0 to 2: {tile}\nsteps 2 to 4: {tile}\nsteps 4 to 5: {tile}\n"
+    expect run_command("run g --to 5 --memory 4K --scratch 4K --max-steps-per-pass 2")
+      == CommandResult { stdout: "{passes}6 x 4 cells at step 5\n" }
+
+    expect run_command("run g --to 4 --memory 4K --scratch 4K")
+      == refusal("the grid can't go back from step 5")
+    expect run_command("run g --to 9 --memory 95 --scratch 4K")
+      == refusal("not even one step fits in that memory and scratch space")
+    expect run_command("plan g --to 9 --memory 96 --scratch 4K").stdout
+      == "steps 5 to 6: 24 tiles of 1 x 1, 96 bytes of memory, 352 of scratch\n"
+    misread = run_command("run g --to 9 --memory lots --scratch 4K")
+    expect misread.exit_code == 2 and misread.stderr.contains("size")
+
+    rows = """
+      191920248 252629721 149815376 42431727 5875838 326892
+      252629718 305179357 190614992 63386991 12078421 1372287
+      150141705 191920360 115870813 34599650 5225176 328766
+      48306464 75462576 39820584 8487670 655154 1799
+      """
+    expect run_command("status g") == CommandResult { stdout: "6 x 4 cells at step 5\n" }
+    expect run_command("show g") == CommandResult { stdout: "{rows}\n" }
+  })
+}
+
 // A 512 x 40 grid takes this in one pass of bands.
 const banded_run = "run g --to 3 --memory 8M --scratch 24K"
 
